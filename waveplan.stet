@@ -1,1 +1,46 @@
 // Plans a software rollout across a fleet of cars, in waves, for each hardware variant by itself.
+
+import ./core/plan { Plan }
+import ./core/problem { Problem }
+import ./core/rollout { Answer, Rollout }
+
+// Where a car is kept: its variant's position, and its own among that variant's cars.
+data Home { variant: Size, at: Size }
+
+// The rollout of one update.
+pub type Campaign { variants: Map<Text, Rollout> = Map(), homes: Map<Text, Home> = Map() }
+
+export fn Campaign.new() -> Campaign { Campaign {} }
+
+export fn Campaign.add_variant(edit self, variant: Str, plan: Plan) fails Problem {
+  if variant.is_empty() { fail :empty_name }
+  if @variants.has(variant) { fail :variant_exists }
+  @variants[variant] = Rollout.new(plan)
+}
+
+// Adds a car, whose owner hasn't consented yet. Repeating the call does nothing.
+export fn Campaign.enroll(edit self, car: Str, variant: Str) fails Problem {
+  if car.is_empty() { fail :empty_name }
+  position = @variants.position(variant) else fail :unknown_variant
+  if @homes.get(car) is some(home) {
+    if home.variant != position { fail :car_exists }
+    return
+  }
+
+  at = @variants.value_at(position).enroll()
+  @homes[car] = Home { variant: position, at }
+}
+
+fn Campaign.home(self, car: Str) -> Home fails Problem { @homes.get(car) else fail :unknown_car }
+
+// Withdrawing consent doesn't free an offer's place, since the car may be installing already.
+export fn Campaign.set_consent(edit self, car: Str, has_consent: Bool) fails Problem {
+  home = @home(car)
+  @variants.value_at(home.variant).set_consent(home.at, has_consent)
+}
+
+// Decides whether to offer a car the update. One with an outstanding offer gets the same one again.
+export fn Campaign.check_in(edit self, car: Str) -> Answer fails Problem {
+  home = @home(car)
+  @variants.value_at(home.variant).check_in(home.at)
+}

@@ -1,0 +1,19 @@
+// What a carmaker decides for one hardware variant before its rollout starts.
+
+import ./problem { Problem }
+
+// Both numbers count only the cars that get their offer in this wave.
+pub data Wave { cap: Int, healthy_needed: Int }
+
+pub data Plan {
+  // After the last of these comes the general release, which has no cap.
+  waves: List<Wave>,
+}
+
+pub fn Plan.problem(self) -> Problem? {
+  if @waves.is_empty() { return :no_waves }
+
+  // A wave that needed no cars would pass untested, and one that needed too many never could.
+  if not @waves.all(wave => 1 <= wave.healthy_needed <= wave.cap) { return :bad_wave }
+  none
+}

@@ -1,0 +1,9 @@
+// Why a call was refused. A call that's refused changes nothing.
+pub type Problem =
+  | empty_name
+  | no_waves
+  | bad_wave
+  | unknown_variant
+  | variant_exists
+  | unknown_car
+  | car_exists
