@@ -1,0 +1,73 @@
+// Package waveplan decides which cars get a software update, and when each hardware variant's
+// rollout widens or halts. It only converts values. Every rule is in the Stet library.
+package waveplan
+
+// #include "library.h"
+import "C"
+
+import (
+	"runtime"
+	"unsafe"
+)
+
+// New returns a campaign with no variants.
+func New() (*Campaign, error) {
+	c := allocate()
+	if err := c.call(func() status { return C.waveplan_try_Campaign_new(c.heap, c.handle) }); err != nil {
+		return nil, err
+	}
+	return c, nil
+}
+
+// AddVariant starts a hardware variant's rollout at its first wave.
+func (c *Campaign) AddVariant(variant string, plan Plan) error {
+	waves := make([]C.waveplan_Wave, len(plan.Waves))
+	for i, wave := range plan.Waves {
+		waves[i] = C.waveplan_Wave{cap: C.int64_t(wave.Cap), healthy_needed: C.int64_t(wave.HealthyNeeded)}
+	}
+	var pinner runtime.Pinner
+	defer pinner.Unpin()
+	pinner.Pin(unsafe.SliceData(waves))
+
+	native := C.waveplan_Plan{
+		waves: C.waveplan_WaveList{data: unsafe.SliceData(waves), size: C.size_t(len(waves))},
+	}
+	return c.change(func(result *C.waveplan_NothingOrProblem) status {
+		return C.waveplan_try_Campaign_add_variant(c.heap, c.handle, str(variant), &native, result)
+	}, variant)
+}
+
+// Enroll adds a car, whose owner hasn't consented yet. Repeating the call does nothing.
+func (c *Campaign) Enroll(car, variant string) error {
+	return c.change(func(result *C.waveplan_NothingOrProblem) status {
+		return C.waveplan_try_Campaign_enroll(c.heap, c.handle, str(car), str(variant), result)
+	}, car, variant)
+}
+
+// SetConsent records the owner's latest choice. Withdrawing consent doesn't free an offer's place,
+// since the car may be installing already.
+func (c *Campaign) SetConsent(car string, hasConsent bool) error {
+	return c.change(func(result *C.waveplan_NothingOrProblem) status {
+		return C.waveplan_try_Campaign_set_consent(c.heap, c.handle, str(car), C.bool(hasConsent), result)
+	}, car)
+}
+
+// CheckIn returns Offer or Defer. A car with an outstanding offer gets the same one again.
+func (c *Campaign) CheckIn(car string) (Decision, error) {
+	var result C.waveplan_AnswerOrProblem
+	err := c.call(func() status {
+		return C.waveplan_try_Campaign_check_in(c.heap, c.handle, str(car), &result)
+	}, car)
+	if err == nil {
+		err = refusal(result.kind, result.anon0[:])
+	}
+	if err != nil {
+		return Decision{}, err
+	}
+
+	answer := member[C.waveplan_Answer](result.anon0[:])
+	if answer.kind == C.waveplan_Answer_offer {
+		return Decision{Kind: Offer, Offer: int(*member[C.int64_t](answer.anon0[:]))}, nil
+	}
+	return Decision{Kind: Defer, Reason: deferrals[answer.anon0[0]]}, nil
+}

@@ -1,0 +1,103 @@
+package waveplan
+
+import (
+	"errors"
+	"fmt"
+	"reflect"
+	"sync"
+	"sync/atomic"
+	"testing"
+)
+
+func smallPlan() Plan {
+	return Plan{
+		Waves: []Wave{{Cap: 3, HealthyNeeded: 2}, {Cap: 5, HealthyNeeded: 4}},
+	}
+}
+
+func check(err error) {
+	if err != nil {
+		panic(err)
+	}
+}
+
+func must[T any](value T, err error) T {
+	check(err)
+	return value
+}
+
+func same[T any](t *testing.T, got, want T) {
+	t.Helper()
+	if !reflect.DeepEqual(got, want) {
+		t.Fatalf("got %+v, want %+v", got, want)
+	}
+}
+
+func refused(t *testing.T, got, want error) {
+	t.Helper()
+	if !errors.Is(got, want) {
+		t.Fatalf("got error %v, want %v", got, want)
+	}
+}
+
+func errorOf[T any](_ T, err error) error { return err }
+
+// fleet has the variants "a" and "b", with consenting cars "a0", "b0", "a1" and so on.
+func fleet(t *testing.T, plan Plan, size int) *Campaign {
+	c := must(New())
+	t.Cleanup(c.Close)
+	for _, variant := range []string{"a", "b"} {
+		check(c.AddVariant(variant, plan))
+		for i := range size {
+			check(c.Enroll(fmt.Sprint(variant, i), variant))
+			check(c.SetConsent(fmt.Sprint(variant, i), true))
+		}
+	}
+	return c
+}
+
+func TestOffersAndDeferrals(t *testing.T) {
+	c := fleet(t, smallPlan(), 5)
+	for _, car := range []string{"a0", "a1", "a2", "a0", "b0"} {
+		same(t, must(c.CheckIn(car)), Decision{Kind: Offer, Offer: 1})
+	}
+	same(t, must(c.CheckIn("a3")), Decision{Kind: Defer, Reason: WaveFull})
+	check(c.SetConsent("b1", false))
+	same(t, must(c.CheckIn("b1")), Decision{Kind: Defer, Reason: NoConsent})
+}
+
+func TestBadInputIsRefusedAndCostsNothing(t *testing.T) {
+	c := fleet(t, smallPlan(), 5)
+	refused(t, c.AddVariant("c", Plan{}), ErrNoWaves)
+	refused(t, c.AddVariant("c", Plan{Waves: []Wave{{Cap: -1, HealthyNeeded: 1}}}), ErrBadWave)
+	refused(t, c.AddVariant("a", smallPlan()), ErrVariantExists)
+	refused(t, c.Enroll("", "a"), ErrEmptyName)
+	refused(t, c.Enroll("c0", "c"), ErrUnknownVariant)
+	refused(t, c.Enroll("a0", "b"), ErrCarExists)
+	refused(t, errorOf(c.CheckIn("nobody")), ErrUnknownCar)
+	refused(t, errorOf(c.CheckIn("\xff")), ErrBadText)
+	same(t, must(c.CheckIn("a0")).Kind, Offer)
+
+	c.Close()
+	refused(t, errorOf(c.CheckIn("a0")), ErrClosed)
+}
+
+func TestCarsCheckingInAtOnceFillTheCapExactly(t *testing.T) {
+	plan := smallPlan()
+	plan.Waves[0].Cap = 100
+	c := fleet(t, plan, 1600)
+
+	var offers atomic.Int64
+	var group sync.WaitGroup
+	for first := range 16 {
+		group.Go(func() {
+			for i := first; i < 1600; i += 16 {
+				if must(c.CheckIn(fmt.Sprint("a", i))).Kind == Offer {
+					offers.Add(1)
+				}
+			}
+		})
+	}
+	group.Wait()
+	same(t, offers.Load(), 100)
+}

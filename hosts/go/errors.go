@@ -1,0 +1,32 @@
+package waveplan
+
+// #include "library.h"
+import "C"
+
+import "errors"
+
+// ErrLost means that a call ran out of memory or met a bug in the library. The campaign is closed.
+var ErrLost = errors.New("waveplan: the campaign was lost")
+
+// A call that fails with one of these has changed nothing.
+var (
+	ErrClosed         = errors.New("waveplan: the campaign is closed")
+	ErrBadText        = errors.New("waveplan: a text isn't valid UTF-8")
+	ErrEmptyName      = errors.New("waveplan: a name is empty")
+	ErrNoWaves        = errors.New("waveplan: a plan needs at least one wave")
+	ErrBadWave        = errors.New("waveplan: a wave has to need from 1 healthy car up to its cap")
+	ErrUnknownVariant = errors.New("waveplan: no such variant")
+	ErrVariantExists  = errors.New("waveplan: the variant was already added")
+	ErrUnknownCar     = errors.New("waveplan: no such car")
+	ErrCarExists      = errors.New("waveplan: the car is enrolled under another variant")
+)
+
+var problems = [...]error{
+	C.waveplan_Problem_empty_name:      ErrEmptyName,
+	C.waveplan_Problem_no_waves:        ErrNoWaves,
+	C.waveplan_Problem_bad_wave:        ErrBadWave,
+	C.waveplan_Problem_unknown_variant: ErrUnknownVariant,
+	C.waveplan_Problem_variant_exists:  ErrVariantExists,
+	C.waveplan_Problem_unknown_car:     ErrUnknownCar,
+	C.waveplan_Problem_car_exists:      ErrCarExists,
+}

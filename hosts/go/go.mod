@@ -1,0 +1,3 @@
+module waveplan
+
+go 1.25

@@ -1,0 +1,2 @@
+#include "lib/waveplan_rt.c"
+#include "lib/waveplan_try.c"

@@ -1,0 +1,5 @@
+#include "lib/waveplan.h"
+
+// The header defines these types' names as macros too, which confuses cgo.
+#undef waveplan_Str
+#undef waveplan_WaveList
