@@ -1,5 +1,6 @@
 // Plans a software rollout across a fleet of cars, in waves, for each hardware variant by itself.
 
+import ./core/car { HealthReport, Outcome }
 import ./core/plan { Plan }
 import ./core/problem { Problem }
 import ./core/rollout { Answer, Rollout }
@@ -43,4 +44,30 @@ export fn Campaign.set_consent(edit self, car: Str, has_consent: Bool) fails Pro
 export fn Campaign.check_in(edit self, car: Str) -> Answer fails Problem {
   home = @home(car)
   @variants.value_at(home.variant).check_in(home.at)
+}
+
+// Records what became of an offer. `now` is the server's time, here and in every other call.
+export fn Campaign.report_install(edit self, car: Str, offer: Int, outcome: Outcome, now: Moment)
+    fails Problem {
+  home = @home(car)
+  @variants.value_at(home.variant).report_install(home.at, offer, outcome, now)
+}
+
+export fn Campaign.report_health(edit self, car: Str, report: HealthReport, now: Moment)
+    fails Problem {
+  home = @home(car)
+  @variants.value_at(home.variant).report_health(home.at, report, now)
+}
+
+// `wave` is the one that has opened, counting from 0. One past the plan's last is the release.
+pub data Widening { variant: Text, wave: Int }
+
+// Widens each variant whose wave has passed. It looks at every car, so call it on a timer.
+export fn Campaign.review(edit self, now: Moment) -> List<Widening> {
+  var widenings = List<Widening>()
+  for variant, edit rollout in @variants {
+    if rollout.widen(now) { widenings.push(Widening { variant, wave: rollout.wave }) }
+  }
+
+  widenings
 }

@@ -1,8 +1,16 @@
+import ./core/car { Health }
 import ./core/plan { Wave }
+import ./core/rollout { Deferral }
 
 fn small_plan() -> Plan {
-  Plan { waves: [Wave { cap: 3, healthy_needed: 2 }, Wave { cap: 5, healthy_needed: 4 }] }
+  Plan {
+    waves: [Wave { cap: 3, healthy_needed: 2 }, Wave { cap: 5, healthy_needed: 4 }],
+    observation: 48h,
+    max_silence: 24h,
+  }
 }
+
+fn hour(number: Int) -> Moment { Moment.from_seconds(1_800_000_000) + 1h * number }
 
 // Has the variants "a" and "b", with consenting cars "a0" to "a19" and "b0" to "b19".
 fn fleet(plan: Plan = small_plan()) -> Campaign {
@@ -18,11 +26,36 @@ fn fleet(plan: Plan = small_plan()) -> Campaign {
   campaign
 }
 
+fn Campaign.install(edit self, cars: [Str], at: Int = 0) {
+  for car in cars {
+    :offer(offer) = @check_in(car) else panic("{car} got no offer")
+    @report_install(car, offer, :installed, hour(at))
+  }
+}
+
+// The car reports on time, and truthfully says whether it has the update.
+fn Campaign.hear(edit self, car: Str, at: Int, health: Health = :healthy) {
+  home = @home(car)
+  runs_update = @variants.value_at(home.variant).cars[home.at].install is :running(_)
+  @report_health(car, HealthReport { taken_at: hour(at), runs_update, health }, hour(at))
+}
+
+// Each car installs, and then stays healthy for 48 hours.
+fn Campaign.succeed(edit self, cars: [Str], from: Int = 0) {
+  @install(cars, from)
+  for car in cars {
+    @hear(car, from + 24)
+    @hear(car, from + 48)
+  }
+}
+
 test "a plan that could pass untested, or never pass, is refused" {
   var campaign = Campaign.new()
   expect campaign.add_variant("a", Plan { ..small_plan(), waves: [] }) fails :no_waves
   wave = Wave { cap: 3, healthy_needed: each(-1, 0, 4) }
   expect campaign.add_variant("a", Plan { ..small_plan(), waves: [wave] }) fails :bad_wave
+  expect campaign.add_variant("a", Plan { ..small_plan(), observation: 0s }) fails :bad_duration
+  expect campaign.add_variant("a", Plan { ..small_plan(), max_silence: 0s }) fails :bad_duration
 }
 
 test "names have to be known, and can't be reused" {
@@ -53,4 +86,103 @@ test "outstanding offers fill their own variant's wave, once each" {
   campaign.set_consent("a0", false)
   expect campaign.check_in("a3") == :defer(:wave_full)
   expect campaign.check_in("b0") == :offer(1)
+}
+
+test "a variant widens on its own cars, wave by wave, up to the release" {
+  var campaign = fleet()
+  campaign.succeed(["a0", "b0"])
+  expect campaign.review(hour(48)).is_empty()
+  campaign.succeed(["a1", "a2"])
+  expect campaign.review(hour(48)) == [Widening { variant: "a", wave: 1 }]
+
+  // The first wave's cars don't count toward the second.
+  campaign.succeed(["a3", "a4", "a5"])
+  expect campaign.review(hour(48)).is_empty()
+  campaign.succeed(["a6", "a7"])
+  expect campaign.check_in("a8") == :defer(:wave_full)
+  expect campaign.review(hour(48)) == [Widening { variant: "a", wave: 2 }]
+
+  for number in 8..20 { expect campaign.check_in("a{number}") == :offer(1) }
+  expect campaign.check_in("a0") == :defer(:already_updated)
+  expect campaign.review(hour(48)).is_empty()
+}
+
+test "a car that's silent after, during or at the end of observation is no success" {
+  var campaign = fleet()
+  campaign.succeed(["a0"])
+  campaign.install(["a1"])
+  for at in each<List<Int>>([], [24], [24, 47], [48], [23, 48]) { campaign.hear("a1", at) }
+  expect campaign.review(hour(48)).is_empty()
+}
+
+test "a success lapses while the car is silent" {
+  var campaign = fleet()
+  campaign.succeed(["a0", "a1"])
+  expect campaign.review(hour(72) + 1us).is_empty()
+  expect campaign.review(hour(72)).size == 1
+}
+
+test "a car that comes back from silence is observed afresh" {
+  var campaign = fleet()
+  campaign.install(["a0", "a1"])
+  for at in [100, 124, 148] {
+    for car in ["a0", "a1"] { campaign.hear(car, at) }
+    expect campaign.review(hour(at)).size == if at == 148 { 1 } else { 0 }
+  }
+}
+
+test "reports that are dated in the future don't shorten observation" {
+  var campaign = fleet()
+  campaign.succeed(["a0"])
+  campaign.install(["a1"], 47)
+  for at in [71, 95, 1_000_000] {
+    report = HealthReport { taken_at: hour(at), runs_update: true, health: :healthy }
+    campaign.report_health("a1", report, hour(48))
+  }
+
+  expect campaign.review(hour(48)).is_empty()
+}
+
+test "a fault spoils a success, however late it's delivered" {
+  var campaign = fleet()
+  campaign.succeed(["a0", "a1"])
+  report = HealthReport { taken_at: hour(each(-5, 1)), runs_update: true, health: :fault }
+  campaign.report_health("a1", report, hour(49))
+  campaign.hear("a1", 50)
+  expect campaign.review(hour(50)).is_empty()
+}
+
+test "going back to the old software is a failure, but a late report from before isn't" {
+  var campaign = fleet()
+  campaign.succeed(["a0"])
+  for (at, reason) in [(-1, Deferral.already_updated), (49, Deferral.install_failed)] {
+    report = HealthReport { taken_at: hour(at), runs_update: false, health: :healthy }
+    campaign.report_health("a0", report, hour(49))
+    expect campaign.check_in("a0") == :defer(reason)
+  }
+}
+
+test "a health report stands in for an install result that was lost" {
+  var campaign = fleet()
+  campaign.succeed(["a0"])
+  expect campaign.check_in("a1") == :offer(1)
+  for at in [0, 24, 48] {
+    report = HealthReport { taken_at: hour(at), runs_update: true, health: :healthy }
+    campaign.report_health("a1", report, hour(at))
+  }
+
+  expect campaign.review(hour(48)).size == 1
+}
+
+test "only dropping the latest offer, untried, frees its place" {
+  var campaign = fleet()
+  for car in ["a0", "a1", "a2"] { expect campaign.check_in(car) == :offer(1) }
+  expect campaign.report_install("a0", each(0, 2), :dropped, hour(0)) fails :unknown_offer
+  campaign.report_install("a0", 1, :dropped, hour(0))
+  expect campaign.check_in("a0") == :offer(2)
+
+  campaign.report_install("a1", 1, :failed, hour(0))
+  campaign.report_install("a2", 1, :installed, hour(0))
+  for car in ["a0", "a1", "a2"] { campaign.report_install(car, 1, :dropped, hour(1)) }
+  expect campaign.check_in("a3") == :defer(:wave_full)
 }

@@ -1,18 +1,95 @@
 // What's known about one car.
 
+import ./plan { Plan }
+
+// `dropped` means that the car has given up the offer untried, and can no longer act on it.
+pub type Outcome = installed | failed | dropped
+
+// A report covers the time since the car's last one, so `healthy` means no fault since then.
+pub type Health = healthy | fault
+
+pub data HealthReport { taken_at: Moment, runs_update: Bool, health: Health }
+
+// A stretch of time on the update that's covered by healthy reports, with no silence in it.
+pub data Streak { since: Moment, until: Moment }
+
+pub type Install = untried | running(Streak) | failed
+
+// Only a car that's `healthy` counts as a success.
+pub type Standing = waiting | offered | failed | faulty | silent | observing | healthy
+
 pub type Car {
   pub readonly has_consent: Bool = false,
   // The wave in which it holds a place, from the moment that it's offered the update.
   pub readonly wave: Size? = none,
   // A car's offers are numbered from 1, so that a late answer to an old one can be told apart.
   pub readonly last_offer: Size = 0,
+  pub readonly install: Install = :untried,
+  // These two are never reset, so a car can't live down a failure or a fault on the update.
+  pub readonly has_failed: Bool = false,
+  pub readonly worst: Health = :healthy,
 }
 
 pub fn Car.new() -> Car { Car {} }
+
+pub fn Car.standing(self, plan: Plan, now: Moment) -> Standing {
+  match @install {
+    :untried => if @wave is none { :waiting } else { :offered }
+    :failed => :failed
+    :running(_) if @has_failed or @worst != :healthy => :faulty
+    :running(streak) if now - streak.until > plan.max_silence => :silent
+    :running(streak) if streak.until - streak.since < plan.observation => :observing
+    :running(_) => :healthy
+  }
+}
 
 pub fn Car.set_consent(edit self, has_consent: Bool) { @has_consent = has_consent }
 
 pub fn Car.offer(edit self, wave: Size) {
   @wave = wave
   @last_offer += 1
+}
+
+pub fn Car.report_install(edit self, offer: Int, outcome: Outcome, now: Moment) {
+  match outcome {
+    :installed => @start_running(now)
+    :failed => @fail_install()
+    // A late answer to an older offer mustn't free the place of one that's still outstanding.
+    :dropped => if offer == @last_offer and @install is :untried { @wave = none }
+  }
+}
+
+// Observation starts when the server hears of the install, which can only be later than the truth.
+fn Car.start_running(edit self, now: Moment) {
+  if @install is :running(_) { return }
+  @install = :running(Streak { since: now, until: now })
+}
+
+fn Car.fail_install(edit self) {
+  @install = :failed
+  @has_failed = true
+}
+
+pub fn Car.report_health(edit self, report: HealthReport, plan: Plan, now: Moment) {
+  // A car whose clock runs fast can't vouch for time that hasn't passed.
+  taken_at = min(report.taken_at, now)
+
+  if report.runs_update {
+    // The install's own result may be late or lost.
+    @start_running(now)
+    match report.health {
+      :healthy => @extend_streak(taken_at, plan)
+      :fault => @worst = :fault
+    }
+  } else if @install is :running(streak) and taken_at > streak.until {
+    // It has gone back to its old software.
+    @fail_install()
+  }
+}
+
+fn Car.extend_streak(edit self, healthy_at: Moment, plan: Plan) {
+  :running(streak) = @install else return
+  if healthy_at <= streak.until { return }
+  since = if healthy_at - streak.until > plan.max_silence { healthy_at } else { streak.since }
+  @install = :running(Streak { since, until: healthy_at })
 }

@@ -8,6 +8,10 @@ pub data Wave { cap: Int, healthy_needed: Int }
 pub data Plan {
   // After the last of these comes the general release, which has no cap.
   waves: List<Wave>,
+  // How long a car has to stay healthy on the update.
+  observation: Duration,
+  // A car that goes longer than this without a health report is silent.
+  max_silence: Duration,
 }
 
 pub fn Plan.problem(self) -> Problem? {
@@ -15,5 +19,6 @@ pub fn Plan.problem(self) -> Problem? {
 
   // A wave that needed no cars would pass untested, and one that needed too many never could.
   if not @waves.all(wave => 1 <= wave.healthy_needed <= wave.cap) { return :bad_wave }
+  if @observation <= 0s or @max_silence <= 0s { return :bad_duration }
   none
 }

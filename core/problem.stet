@@ -3,7 +3,9 @@ pub type Problem =
   | empty_name
   | no_waves
   | bad_wave
+  | bad_duration
   | unknown_variant
   | variant_exists
   | unknown_car
   | car_exists
+  | unknown_offer

@@ -1,10 +1,10 @@
 // The rollout of one hardware variant. It knows nothing of the others.
 
-import ./car { Car }
+import ./car { Car, HealthReport, Outcome }
 import ./plan { Plan }
 import ./problem { Problem }
 
-pub type Deferral = no_consent | wave_full
+pub type Deferral = already_updated | install_failed | no_consent | wave_full
 
 // An offer has a number, which the car's result has to quote.
 pub type Answer = offer(Int) | defer(Deferral)
@@ -19,6 +19,9 @@ pub type Rollout {
 }
   claim @wave <= @plan.waves.size
   claim @taken == @cars.count(car => car.wave == @wave)
+  claim every car in @cars {
+    if car.wave is some(number) { number <= @wave }
+  }
   // No wave ever has more cars than its cap.
   claim every number, wave in @plan.waves { @cars.count(car => car.wave == number) <= wave.cap }
 
@@ -41,6 +44,8 @@ pub fn Rollout.set_consent(edit self, at: Size, has_consent: Bool) {
 
 // Returns why a car can't have the update now, if it can't.
 fn Rollout.deferral(self, car: Car) -> Deferral? {
+  if car.install is :running(_) { return :already_updated }
+  if car.install is :failed { return :install_failed }
   if not car.has_consent { return :no_consent }
 
   // An offer that's repeated takes no second place.
@@ -60,4 +65,34 @@ pub fn Rollout.check_in(edit self, at: Size) -> Answer {
   }
 
   :offer(@cars[at].last_offer)
+}
+
+pub fn Rollout.report_install(edit self, at: Size, offer: Int, outcome: Outcome, now: Moment)
+    fails Problem {
+  require at < @cars.size
+
+  if not 1 <= offer <= @cars[at].last_offer { fail :unknown_offer }
+  was_in_wave = @cars[at].wave == @wave
+  @cars[at].report_install(offer, outcome, now)
+  if was_in_wave and @cars[at].wave is none { @taken -= 1 }
+}
+
+pub fn Rollout.report_health(edit self, at: Size, report: HealthReport, now: Moment) {
+  require at < @cars.size
+
+  @cars[at].report_health(report, @plan, now)
+}
+
+// Returns how many of the current wave's cars count as successes.
+pub fn Rollout.successes(self, now: Moment) -> Int {
+  @cars.count(car => car.wave == @wave and car.standing(@plan, now) == :healthy)
+}
+
+// Opens the next wave if this one has passed, and returns whether it did.
+pub fn Rollout.widen(edit self, now: Moment) -> Bool {
+  wave = @plan.waves.get(@wave) else return false
+  if @successes(now) < wave.healthy_needed { return false }
+  @wave += 1
+  @taken = 0
+  true
 }

@@ -7,6 +7,7 @@ import "C"
 
 import (
 	"runtime"
+	"time"
 	"unsafe"
 )
 
@@ -30,7 +31,9 @@ func (c *Campaign) AddVariant(variant string, plan Plan) error {
 	pinner.Pin(unsafe.SliceData(waves))
 
 	native := C.waveplan_Plan{
-		waves: C.waveplan_WaveList{data: unsafe.SliceData(waves), size: C.size_t(len(waves))},
+		waves:       C.waveplan_WaveList{data: unsafe.SliceData(waves), size: C.size_t(len(waves))},
+		observation: C.waveplan_Duration(plan.Observation.Microseconds()),
+		max_silence: C.waveplan_Duration(plan.MaxSilence.Microseconds()),
 	}
 	return c.change(func(result *C.waveplan_NothingOrProblem) status {
 		return C.waveplan_try_Campaign_add_variant(c.heap, c.handle, str(variant), &native, result)
@@ -70,4 +73,59 @@ func (c *Campaign) CheckIn(car string) (Decision, error) {
 		return Decision{Kind: Offer, Offer: int(*member[C.int64_t](answer.anon0[:]))}, nil
 	}
 	return Decision{Kind: Defer, Reason: deferrals[answer.anon0[0]]}, nil
+}
+
+// ReportInstall records what became of an offer. Here and in every other call, now is the server's time.
+func (c *Campaign) ReportInstall(car string, offer int, outcome Outcome, now time.Time) error {
+	at, err := moment(now)
+	if err != nil {
+		return err
+	}
+	native, ok := outcomes[outcome]
+	if !ok {
+		return ErrBadReport
+	}
+	return c.change(func(result *C.waveplan_NothingOrProblem) status {
+		return C.waveplan_try_Campaign_report_install(c.heap, c.handle, str(car), C.int64_t(offer), native, at, result)
+	}, car)
+}
+
+// ReportHealth records a report, which may be late, repeated or out of order.
+func (c *Campaign) ReportHealth(car string, report HealthReport, now time.Time) error {
+	at, err := moment(now)
+	if err != nil {
+		return err
+	}
+	takenAt, err := moment(report.TakenAt)
+	if err != nil {
+		return err
+	}
+	health, ok := healths[report.Health]
+	if !ok {
+		return ErrBadReport
+	}
+	native := C.waveplan_HealthReport{taken_at: takenAt, runs_update: C.bool(report.RunsUpdate), health: health}
+	return c.change(func(result *C.waveplan_NothingOrProblem) status {
+		return C.waveplan_try_Campaign_report_health(c.heap, c.handle, str(car), &native, at, result)
+	}, car)
+}
+
+// Review returns a Widen for each variant whose wave has passed. It looks at every car, so call it on a timer.
+func (c *Campaign) Review(now time.Time) ([]Decision, error) {
+	at, err := moment(now)
+	if err != nil {
+		return nil, err
+	}
+	var decisions []Decision
+	err = c.call(func() status {
+		var list C.waveplan_WideningList
+		if s := C.waveplan_try_Campaign_review(c.heap, c.handle, at, &list); s != C.waveplan_RETURNED {
+			return s
+		}
+		for _, widening := range unsafe.Slice(list.data, list.size) {
+			decisions = append(decisions, Decision{Kind: Widen, Variant: goText(widening.variant), Wave: int(widening.wave)})
+		}
+		return C.waveplan_try_drop_WideningList(c.heap, &list)
+	})
+	return decisions, err
 }

@@ -7,12 +7,23 @@ import (
 	"sync"
 	"sync/atomic"
 	"testing"
+	"time"
 )
 
 func smallPlan() Plan {
 	return Plan{
-		Waves: []Wave{{Cap: 3, HealthyNeeded: 2}, {Cap: 5, HealthyNeeded: 4}},
+		Waves:       []Wave{{Cap: 3, HealthyNeeded: 2}, {Cap: 5, HealthyNeeded: 4}},
+		Observation: 48 * time.Hour,
+		MaxSilence:  24 * time.Hour,
 	}
+}
+
+func hour(n int) time.Time {
+	return time.Unix(1_800_000_000, 0).UTC().Add(time.Duration(n) * time.Hour)
+}
+
+func updated(at int, health Health) HealthReport {
+	return HealthReport{TakenAt: hour(at), RunsUpdate: true, Health: health}
 }
 
 func check(err error) {
@@ -76,6 +87,11 @@ func TestBadInputIsRefusedAndCostsNothing(t *testing.T) {
 	refused(t, c.Enroll("a0", "b"), ErrCarExists)
 	refused(t, errorOf(c.CheckIn("nobody")), ErrUnknownCar)
 	refused(t, errorOf(c.CheckIn("\xff")), ErrBadText)
+	refused(t, c.AddVariant("c", Plan{Waves: smallPlan().Waves}), ErrBadDuration)
+	refused(t, c.ReportInstall("a0", 1, Installed, hour(0)), ErrUnknownOffer)
+	refused(t, c.ReportInstall("a0", 1, "", hour(0)), ErrBadReport)
+	refused(t, c.ReportHealth("a0", HealthReport{}, hour(0)), ErrBadReport)
+	refused(t, errorOf(c.Review(time.Unix(1<<62, 0))), ErrBadTime)
 	same(t, must(c.CheckIn("a0")).Kind, Offer)
 
 	c.Close()
@@ -100,4 +116,22 @@ func TestCarsCheckingInAtOnceFillTheCapExactly(t *testing.T) {
 	}
 	group.Wait()
 	same(t, offers.Load(), 100)
+}
+
+func TestAVariantWidensAfterObservation(t *testing.T) {
+	c := fleet(t, smallPlan(), 5)
+	for _, car := range []string{"b0", "b1"} {
+		check(c.ReportInstall(car, must(c.CheckIn(car)).Offer, Installed, hour(0)))
+		check(c.ReportHealth(car, updated(24, Healthy), hour(24)))
+		same(t, must(c.Review(hour(48))), nil)
+		check(c.ReportHealth(car, updated(48, Healthy), hour(48)))
+	}
+	same(t, must(c.Review(hour(73))), nil)
+	same(t, must(c.Review(hour(48))), []Decision{{Kind: Widen, Variant: "b", Wave: 1}})
+	same(t, must(c.CheckIn("b0")).Reason, AlreadyUpdated)
+
+	check(c.ReportInstall("b2", must(c.CheckIn("b2")).Offer, Dropped, hour(49)))
+	same(t, must(c.CheckIn("b2")).Offer, 2)
+	check(c.ReportInstall("b2", 2, Failed, hour(49)))
+	same(t, must(c.CheckIn("b2")).Reason, InstallFailed)
 }

@@ -12,21 +12,27 @@ var ErrLost = errors.New("waveplan: the campaign was lost")
 var (
 	ErrClosed         = errors.New("waveplan: the campaign is closed")
 	ErrBadText        = errors.New("waveplan: a text isn't valid UTF-8")
+	ErrBadTime        = errors.New("waveplan: a time is more than 18,000 years from 1970")
+	ErrBadReport      = errors.New("waveplan: no such outcome or health")
 	ErrEmptyName      = errors.New("waveplan: a name is empty")
 	ErrNoWaves        = errors.New("waveplan: a plan needs at least one wave")
 	ErrBadWave        = errors.New("waveplan: a wave has to need from 1 healthy car up to its cap")
+	ErrBadDuration    = errors.New("waveplan: a plan's durations have to be at least a microsecond")
 	ErrUnknownVariant = errors.New("waveplan: no such variant")
 	ErrVariantExists  = errors.New("waveplan: the variant was already added")
 	ErrUnknownCar     = errors.New("waveplan: no such car")
 	ErrCarExists      = errors.New("waveplan: the car is enrolled under another variant")
+	ErrUnknownOffer   = errors.New("waveplan: the car was made no such offer")
 )
 
 var problems = [...]error{
 	C.waveplan_Problem_empty_name:      ErrEmptyName,
 	C.waveplan_Problem_no_waves:        ErrNoWaves,
 	C.waveplan_Problem_bad_wave:        ErrBadWave,
+	C.waveplan_Problem_bad_duration:    ErrBadDuration,
 	C.waveplan_Problem_unknown_variant: ErrUnknownVariant,
 	C.waveplan_Problem_variant_exists:  ErrVariantExists,
 	C.waveplan_Problem_unknown_car:     ErrUnknownCar,
 	C.waveplan_Problem_car_exists:      ErrCarExists,
+	C.waveplan_Problem_unknown_offer:   ErrUnknownOffer,
 }

@@ -2,4 +2,6 @@
 
 // The header defines these types' names as macros too, which confuses cgo.
 #undef waveplan_Str
+#undef waveplan_Text
 #undef waveplan_WaveList
+#undef waveplan_WideningList

@@ -10,6 +10,7 @@ import (
 	"fmt"
 	"runtime"
 	"sync"
+	"time"
 	"unicode/utf8"
 	"unsafe"
 )
@@ -103,4 +104,17 @@ func (c *Campaign) change(f func(*C.waveplan_NothingOrProblem) status, texts ...
 
 func str(s string) C.waveplan_Str {
 	return C.waveplan_Str{data: (*C.char)(unsafe.Pointer(unsafe.StringData(s))), size: C.size_t(len(s))}
+}
+
+func goText(text C.waveplan_Text) string {
+	return string(unsafe.Slice((*byte)(unsafe.Pointer(text.data)), text.size))
+}
+
+// moment checks a time's range, because one outside it would stop the call.
+func moment(t time.Time) (C.waveplan_Moment, error) {
+	const limit = 1 << 59 / 1_000_000
+	if seconds := t.Unix(); seconds <= -limit || seconds >= limit {
+		return 0, ErrBadTime
+	}
+	return C.waveplan_Moment(t.UnixMicro()), nil
 }

@@ -3,6 +3,8 @@ package waveplan
 // #include "library.h"
 import "C"
 
+import "time"
+
 // A Wave's numbers count only the cars that get their offer in that wave.
 type Wave struct {
 	Cap           int // The most cars that it may have, counting outstanding offers.
@@ -13,6 +15,47 @@ type Wave struct {
 type Plan struct {
 	// After the last of these comes the general release, which has no cap.
 	Waves []Wave
+	// How long a car has to stay healthy on the update.
+	Observation time.Duration
+	// A car that goes longer than this without a health report is silent.
+	MaxSilence time.Duration
+}
+
+// An Outcome says what became of an offer.
+type Outcome string
+
+const (
+	Installed Outcome = "installed"
+	Failed    Outcome = "failed"
+	// Dropped frees the offer's place, so only report it once the car can no longer act on the offer.
+	Dropped Outcome = "dropped"
+)
+
+var outcomes = map[Outcome]C.waveplan_Outcome{
+	Installed: C.waveplan_Outcome_installed,
+	Failed:    C.waveplan_Outcome_failed,
+	Dropped:   C.waveplan_Outcome_dropped,
+}
+
+// Health is the worst that has happened to a car since its last report. It's a string so that a
+// field that's left unset is refused, and can't pass for Healthy.
+type Health string
+
+const (
+	Healthy Health = "healthy"
+	Fault   Health = "fault"
+)
+
+var healths = map[Health]C.waveplan_Health{
+	Healthy: C.waveplan_Health_healthy,
+	Fault:   C.waveplan_Health_fault,
+}
+
+// A HealthReport comes from any car, whether it has the update or is still waiting.
+type HealthReport struct {
+	TakenAt    time.Time // By the car's clock.
+	RunsUpdate bool      // Whether it was running the update then.
+	Health     Health
 }
 
 // A Kind says what the server should do.
@@ -21,24 +64,31 @@ type Kind string
 const (
 	Offer Kind = "offer" // Offer the car the update.
 	Defer Kind = "defer" // Don't, for now.
+	Widen Kind = "widen" // A variant's next wave has opened.
 )
 
 // A Reason says why a car was deferred.
 type Reason string
 
 const (
-	NoConsent Reason = "no consent"
-	WaveFull  Reason = "wave full"
+	AlreadyUpdated Reason = "already updated"
+	InstallFailed  Reason = "install failed"
+	NoConsent      Reason = "no consent"
+	WaveFull       Reason = "wave full"
 )
 
 var deferrals = [...]Reason{
-	C.waveplan_Deferral_no_consent: NoConsent,
-	C.waveplan_Deferral_wave_full:  WaveFull,
+	C.waveplan_Deferral_already_updated: AlreadyUpdated,
+	C.waveplan_Deferral_install_failed:  InstallFailed,
+	C.waveplan_Deferral_no_consent:      NoConsent,
+	C.waveplan_Deferral_wave_full:       WaveFull,
 }
 
 // A Decision is the library's answer. Fields that don't apply to its Kind are zero.
 type Decision struct {
-	Kind   Kind
-	Reason Reason // Defer
-	Offer  int    // Offer: its number, which the car's result has to quote
+	Kind    Kind
+	Reason  Reason // Defer
+	Offer   int    // Offer: its number, which the car's result has to quote
+	Variant string // Widen
+	Wave    int    // Widen: an index into Plan.Waves, or their number for the general release
 }
