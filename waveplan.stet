@@ -3,13 +3,23 @@
 import ./core/car { HealthReport, Outcome }
 import ./core/plan { Plan }
 import ./core/problem { Problem }
-import ./core/rollout { Answer, Rollout }
+import ./core/rollout { Answer, Cause, Rollout }
 
 // Where a car is kept: its variant's position, and its own among that variant's cars.
 data Home { variant: Size, at: Size }
 
+pub data Halt { variant: Text, number: Int, cause: Cause }
+
+// A `resume` holds the number of the halt that it lifted.
+pub type Action = halt | resume(Int)
+pub data Order { person: Text, variant: Text, action: Action, given_at: Moment }
+
 // The rollout of one update.
-pub type Campaign { variants: Map<Text, Rollout> = Map(), homes: Map<Text, Home> = Map() }
+pub type Campaign {
+  variants: Map<Text, Rollout> = Map(),
+  homes: Map<Text, Home> = Map(),
+  orders: List<Order> = [],
+}
 
 export fn Campaign.new() -> Campaign { Campaign {} }
 
@@ -19,10 +29,14 @@ export fn Campaign.add_variant(edit self, variant: Str, plan: Plan) fails Proble
   @variants[variant] = Rollout.new(plan)
 }
 
+fn Campaign.position(self, variant: Str) -> Size fails Problem {
+  @variants.position(variant) else fail :unknown_variant
+}
+
 // Adds a car, whose owner hasn't consented yet. Repeating the call does nothing.
 export fn Campaign.enroll(edit self, car: Str, variant: Str) fails Problem {
   if car.is_empty() { fail :empty_name }
-  position = @variants.position(variant) else fail :unknown_variant
+  position = @position(variant)
   if @homes.get(car) is some(home) {
     if home.variant != position { fail :car_exists }
     return
@@ -53,10 +67,20 @@ export fn Campaign.report_install(edit self, car: Str, offer: Int, outcome: Outc
   @variants.value_at(home.variant).report_install(home.at, offer, outcome, now)
 }
 
-export fn Campaign.report_health(edit self, car: Str, report: HealthReport, now: Moment)
+// Records a report from any car, updated or not. Returns the halt that it caused, if any.
+export fn Campaign.report_health(edit self, car: Str, report: HealthReport, now: Moment) -> Halt?
     fails Problem {
   home = @home(car)
+  known = @variants.value_at(home.variant).last_halt
   @variants.value_at(home.variant).report_health(home.at, report, now)
+  @halt_after(home.variant, known)
+}
+
+// Returns the variant's halt if it's newer than the one numbered `known`.
+fn Campaign.halt_after(self, position: Size, known: Size) -> Halt? {
+  rollout = @variants.value_at(position)
+  if rollout.last_halt == known { return none }
+  Halt { variant: @variants.key_at(position), number: rollout.last_halt, cause: try rollout.halt }
 }
 
 // `wave` is the one that has opened, counting from 0. One past the plan's last is the release.
@@ -71,3 +95,24 @@ export fn Campaign.review(edit self, now: Moment) -> List<Widening> {
 
   widenings
 }
+
+// Halts a variant on a person's order. This replaces any halt that's in force.
+export fn Campaign.halt(edit self, variant: Str, person: Str, now: Moment) -> Halt fails Problem {
+  if person.is_blank() { fail :empty_name }
+  position = @position(variant)
+  @variants.value_at(position).stop(:ordered)
+  @orders.push(Order { person, variant, action: :halt, given_at: now })
+  Halt { variant, number: @variants.value_at(position).last_halt, cause: :ordered }
+}
+
+// Lifts the halt with this number, so an order that's late or repeated can't lift a newer one.
+export fn Campaign.resume(edit self, variant: Str, halt: Int, person: Str, now: Moment)
+    fails Problem {
+  if person.is_blank() { fail :empty_name }
+  position = @position(variant)
+  @variants.value_at(position).resume(halt)
+  @orders.push(Order { person, variant, action: :resume(halt), given_at: now })
+}
+
+// Returns every order that was carried out, oldest first.
+export fn Campaign.order_log(self) -> [Order] { @orders }

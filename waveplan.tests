@@ -34,7 +34,7 @@ fn Campaign.install(edit self, cars: [Str], at: Int = 0) {
 }
 
 // The car reports on time, and truthfully says whether it has the update.
-fn Campaign.hear(edit self, car: Str, at: Int, health: Health = :healthy) {
+fn Campaign.hear(edit self, car: Str, at: Int, health: Health = :healthy) -> ignorable Halt? {
   home = @home(car)
   runs_update = @variants.value_at(home.variant).cars[home.at].install is :running(_)
   @report_health(car, HealthReport { taken_at: hour(at), runs_update, health }, hour(at))
@@ -137,7 +137,7 @@ test "reports that are dated in the future don't shorten observation" {
   campaign.install(["a1"], 47)
   for at in [71, 95, 1_000_000] {
     report = HealthReport { taken_at: hour(at), runs_update: true, health: :healthy }
-    campaign.report_health("a1", report, hour(48))
+    _ = campaign.report_health("a1", report, hour(48))
   }
 
   expect campaign.review(hour(48)).is_empty()
@@ -147,7 +147,7 @@ test "a fault spoils a success, however late it's delivered" {
   var campaign = fleet()
   campaign.succeed(["a0", "a1"])
   report = HealthReport { taken_at: hour(each(-5, 1)), runs_update: true, health: :fault }
-  campaign.report_health("a1", report, hour(49))
+  _ = campaign.report_health("a1", report, hour(49))
   campaign.hear("a1", 50)
   expect campaign.review(hour(50)).is_empty()
 }
@@ -157,7 +157,7 @@ test "going back to the old software is a failure, but a late report from before
   campaign.succeed(["a0"])
   for (at, reason) in [(-1, Deferral.already_updated), (49, Deferral.install_failed)] {
     report = HealthReport { taken_at: hour(at), runs_update: false, health: :healthy }
-    campaign.report_health("a0", report, hour(49))
+    _ = campaign.report_health("a0", report, hour(49))
     expect campaign.check_in("a0") == :defer(reason)
   }
 }
@@ -168,7 +168,7 @@ test "a health report stands in for an install result that was lost" {
   expect campaign.check_in("a1") == :offer(1)
   for at in [0, 24, 48] {
     report = HealthReport { taken_at: hour(at), runs_update: true, health: :healthy }
-    campaign.report_health("a1", report, hour(at))
+    _ = campaign.report_health("a1", report, hour(at))
   }
 
   expect campaign.review(hour(48)).size == 1
@@ -185,4 +185,36 @@ test "only dropping the latest offer, untried, frees its place" {
   campaign.report_install("a2", 1, :installed, hour(0))
   for car in ["a0", "a1", "a2"] { campaign.report_install(car, 1, :dropped, hour(1)) }
   expect campaign.check_in("a3") == :defer(:wave_full)
+}
+
+test "a critical fault halts just its own variant, until a person resumes it" {
+  var campaign = fleet()
+  campaign.succeed(["a0", "a1", "b0", "b1"])
+  expect campaign.check_in("a2") == :offer(1)
+  expect campaign.hear("a3", 48, :critical) is none
+  expect campaign.hear("a2", 48, :critical)
+    == Halt { variant: "a", number: 1, cause: :critical_fault }
+
+  campaign.hear("a2", 49)
+  expect campaign.check_in(each("a2", "a4")) == :defer(:halted)
+  expect campaign.review(hour(49)) == [Widening { variant: "b", wave: 1 }]
+
+  expect campaign.resume("a", 1, each("", " "), hour(50)) fails :empty_name
+  campaign.resume("a", 1, "Ines", hour(50))
+  expect campaign.hear("a2", 50, :critical) is none
+  expect campaign.review(hour(50)) == [Widening { variant: "a", wave: 1 }]
+}
+
+test "an order to resume can't lift a halt that its giver hasn't seen" {
+  var campaign = fleet()
+  campaign.install(["a0"])
+  expect campaign.resume("a", 0, "Ines", hour(0)) fails :not_halted
+  expect campaign.halt("a", "Omar", hour(1)) == Halt { variant: "a", number: 1, cause: :ordered }
+  expect campaign.hear("a0", 2, :critical)?.number == 2
+  expect campaign.resume("a", 1, "Ines", hour(3)) fails :stale_order
+  campaign.resume("a", 2, "Ines", hour(4))
+  expect campaign.order_log() == [
+    Order { person: "Omar", variant: "a", action: :halt, given_at: hour(1) },
+    Order { person: "Ines", variant: "a", action: :resume(2), given_at: hour(4) },
+  ]
 }

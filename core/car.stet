@@ -6,7 +6,7 @@ import ./plan { Plan }
 pub type Outcome = installed | failed | dropped
 
 // A report covers the time since the car's last one, so `healthy` means no fault since then.
-pub type Health = healthy | fault
+pub type Health = healthy | fault | critical
 
 pub data HealthReport { taken_at: Moment, runs_update: Bool, health: Health }
 
@@ -77,13 +77,16 @@ pub fn Car.report_health(edit self, report: HealthReport, plan: Plan, now: Momen
   if report.runs_update {
     // The install's own result may be late or lost.
     @start_running(now)
-    match report.health {
-      :healthy => @extend_streak(taken_at, plan)
-      :fault => @worst = :fault
-    }
+    if report.health == :healthy { @extend_streak(taken_at, plan) }
+    if report.health == :fault and @worst == :healthy { @worst = :fault }
   } else if @install is :running(streak) and taken_at > streak.until {
     // It has gone back to its old software.
     @fail_install()
+  }
+
+  // An install that's under way or has failed can do harm too.
+  if report.health == :critical and (@wave is not none or @install is not :untried) {
+    @worst = :critical
   }
 }
 

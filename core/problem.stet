@@ -9,3 +9,5 @@ pub type Problem =
   | unknown_car
   | car_exists
   | unknown_offer
+  | not_halted
+  | stale_order

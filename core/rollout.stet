@@ -4,10 +4,12 @@ import ./car { Car, HealthReport, Outcome }
 import ./plan { Plan }
 import ./problem { Problem }
 
-pub type Deferral = already_updated | install_failed | no_consent | wave_full
+pub type Deferral = already_updated | install_failed | halted | no_consent | wave_full
 
 // An offer has a number, which the car's result has to quote.
 pub type Answer = offer(Int) | defer(Deferral)
+
+pub type Cause = ordered | critical_fault
 
 pub type Rollout {
   pub readonly plan: Plan,
@@ -16,6 +18,9 @@ pub type Rollout {
   pub readonly wave: Size = 0,
   // How many cars hold a place in that wave.
   pub readonly taken: Size = 0,
+  pub readonly halt: Cause? = none,
+  // Halts are numbered from 1, and an order to resume has to quote the latest.
+  pub readonly last_halt: Size = 0,
 }
   claim @wave <= @plan.waves.size
   claim @taken == @cars.count(car => car.wave == @wave)
@@ -46,6 +51,7 @@ pub fn Rollout.set_consent(edit self, at: Size, has_consent: Bool) {
 fn Rollout.deferral(self, car: Car) -> Deferral? {
   if car.install is :running(_) { return :already_updated }
   if car.install is :failed { return :install_failed }
+  if @halt is not none { return :halted }
   if not car.has_consent { return :no_consent }
 
   // An offer that's repeated takes no second place.
@@ -80,7 +86,11 @@ pub fn Rollout.report_install(edit self, at: Size, offer: Int, outcome: Outcome,
 pub fn Rollout.report_health(edit self, at: Size, report: HealthReport, now: Moment) {
   require at < @cars.size
 
+  was_critical = @cars[at].worst == :critical
   @cars[at].report_health(report, @plan, now)
+
+  // This replaces a halt that's in force, so that nobody resumes without having heard of it.
+  if @cars[at].worst == :critical and not was_critical { @stop(:critical_fault) }
 }
 
 // Returns how many of the current wave's cars count as successes.
@@ -91,8 +101,19 @@ pub fn Rollout.successes(self, now: Moment) -> Int {
 // Opens the next wave if this one has passed, and returns whether it did.
 pub fn Rollout.widen(edit self, now: Moment) -> Bool {
   wave = @plan.waves.get(@wave) else return false
-  if @successes(now) < wave.healthy_needed { return false }
+  if @halt is not none or @successes(now) < wave.healthy_needed { return false }
   @wave += 1
   @taken = 0
   true
+}
+
+pub fn Rollout.stop(edit self, cause: Cause) {
+  @halt = cause
+  @last_halt += 1
+}
+
+pub fn Rollout.resume(edit self, halt: Int) fails Problem {
+  if @halt is none { fail :not_halted }
+  if halt != @last_halt { fail :stale_order }
+  @halt = none
 }

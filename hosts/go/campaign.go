@@ -90,22 +90,22 @@ func (c *Campaign) ReportInstall(car string, offer int, outcome Outcome, now tim
 	}, car)
 }
 
-// ReportHealth records a report, which may be late, repeated or out of order.
-func (c *Campaign) ReportHealth(car string, report HealthReport, now time.Time) error {
+// ReportHealth records a report, which may be late, repeated or out of order. It returns Halt or None.
+func (c *Campaign) ReportHealth(car string, report HealthReport, now time.Time) (Decision, error) {
 	at, err := moment(now)
 	if err != nil {
-		return err
+		return Decision{}, err
 	}
 	takenAt, err := moment(report.TakenAt)
 	if err != nil {
-		return err
+		return Decision{}, err
 	}
 	health, ok := healths[report.Health]
 	if !ok {
-		return ErrBadReport
+		return Decision{}, ErrBadReport
 	}
 	native := C.waveplan_HealthReport{taken_at: takenAt, runs_update: C.bool(report.RunsUpdate), health: health}
-	return c.change(func(result *C.waveplan_NothingOrProblem) status {
+	return c.mayHalt(func(result *C.waveplan_HaltOrNoneOrProblem) status {
 		return C.waveplan_try_Campaign_report_health(c.heap, c.handle, str(car), &native, at, result)
 	}, car)
 }

@@ -90,7 +90,7 @@ func TestBadInputIsRefusedAndCostsNothing(t *testing.T) {
 	refused(t, c.AddVariant("c", Plan{Waves: smallPlan().Waves}), ErrBadDuration)
 	refused(t, c.ReportInstall("a0", 1, Installed, hour(0)), ErrUnknownOffer)
 	refused(t, c.ReportInstall("a0", 1, "", hour(0)), ErrBadReport)
-	refused(t, c.ReportHealth("a0", HealthReport{}, hour(0)), ErrBadReport)
+	refused(t, errorOf(c.ReportHealth("a0", HealthReport{}, hour(0))), ErrBadReport)
 	refused(t, errorOf(c.Review(time.Unix(1<<62, 0))), ErrBadTime)
 	same(t, must(c.CheckIn("a0")).Kind, Offer)
 
@@ -122,9 +122,9 @@ func TestAVariantWidensAfterObservation(t *testing.T) {
 	c := fleet(t, smallPlan(), 5)
 	for _, car := range []string{"b0", "b1"} {
 		check(c.ReportInstall(car, must(c.CheckIn(car)).Offer, Installed, hour(0)))
-		check(c.ReportHealth(car, updated(24, Healthy), hour(24)))
+		must(c.ReportHealth(car, updated(24, Healthy), hour(24)))
 		same(t, must(c.Review(hour(48))), nil)
-		check(c.ReportHealth(car, updated(48, Healthy), hour(48)))
+		must(c.ReportHealth(car, updated(48, Healthy), hour(48)))
 	}
 	same(t, must(c.Review(hour(73))), nil)
 	same(t, must(c.Review(hour(48))), []Decision{{Kind: Widen, Variant: "b", Wave: 1}})
@@ -134,4 +134,25 @@ func TestAVariantWidensAfterObservation(t *testing.T) {
 	same(t, must(c.CheckIn("b2")).Offer, 2)
 	check(c.ReportInstall("b2", 2, Failed, hour(49)))
 	same(t, must(c.CheckIn("b2")).Reason, InstallFailed)
+}
+
+func TestHaltsAndOrders(t *testing.T) {
+	c := fleet(t, smallPlan(), 5)
+	refused(t, c.Resume("a", 1, "Ines", hour(0)), ErrNotHalted)
+	refused(t, errorOf(c.Halt("a", "", hour(0))), ErrEmptyName)
+	refused(t, errorOf(c.ReportHealth("nobody", updated(0, Fault), hour(0))), ErrUnknownCar)
+	same(t, must(c.Halt("a", "Omar", hour(1))), Decision{Kind: Halt, Variant: "a", Halt: 1, Reason: Ordered})
+	same(t, must(c.ReportHealth("a0", updated(2, Healthy), hour(2))), Decision{})
+	same(t, must(c.ReportHealth("a0", updated(2, Critical), hour(2))),
+		Decision{Kind: Halt, Variant: "a", Halt: 2, Reason: CriticalFault})
+	same(t, must(c.CheckIn("a1")).Reason, Halted)
+	same(t, must(c.CheckIn("b1")).Kind, Offer)
+
+	refused(t, c.Resume("a", 1, "Ines", hour(3)), ErrStaleOrder)
+	check(c.Resume("a", 2, "Ines", hour(3)))
+	same(t, must(c.CheckIn("a1")).Kind, Offer)
+	same(t, must(c.Orders()), []Order{
+		{Person: "Omar", Variant: "a", GivenAt: hour(1), Action: HaltAction},
+		{Person: "Ines", Variant: "a", GivenAt: hour(3), Action: ResumeAction, Halt: 2},
+	})
 }

@@ -23,6 +23,8 @@ var (
 	ErrUnknownCar     = errors.New("waveplan: no such car")
 	ErrCarExists      = errors.New("waveplan: the car is enrolled under another variant")
 	ErrUnknownOffer   = errors.New("waveplan: the car was made no such offer")
+	ErrNotHalted      = errors.New("waveplan: the variant isn't halted")
+	ErrStaleOrder     = errors.New("waveplan: the order is about another halt or wave than the current one")
 )
 
 var problems = [...]error{
@@ -35,4 +37,6 @@ var problems = [...]error{
 	C.waveplan_Problem_unknown_car:     ErrUnknownCar,
 	C.waveplan_Problem_car_exists:      ErrCarExists,
 	C.waveplan_Problem_unknown_offer:   ErrUnknownOffer,
+	C.waveplan_Problem_not_halted:      ErrNotHalted,
+	C.waveplan_Problem_stale_order:     ErrStaleOrder,
 }

@@ -5,3 +5,4 @@
 #undef waveplan_Text
 #undef waveplan_WaveList
 #undef waveplan_WideningList
+#undef waveplan_OrderSlice

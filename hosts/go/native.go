@@ -118,3 +118,27 @@ func moment(t time.Time) (C.waveplan_Moment, error) {
 	}
 	return C.waveplan_Moment(t.UnixMicro()), nil
 }
+
+func haltDecision(halt *C.waveplan_Halt) Decision {
+	return Decision{Kind: Halt, Variant: goText(halt.variant), Halt: int(halt.number), Reason: causes[halt.cause]}
+}
+
+// mayHalt is call for an export that may return a halt.
+func (c *Campaign) mayHalt(f func(*C.waveplan_HaltOrNoneOrProblem) status, texts ...string) (Decision, error) {
+	var decision Decision
+	var result C.waveplan_HaltOrNoneOrProblem
+	err := c.call(func() status {
+		if s := f(&result); s != C.waveplan_RETURNED || result.kind != C.waveplan_HaltOrNoneOrProblem_ok {
+			return s
+		}
+		halt := member[C.waveplan_HaltOrNone](result.anon0[:])
+		if halt.is_some {
+			decision = haltDecision(&halt.value)
+		}
+		return C.waveplan_try_drop_HaltOrNone(c.heap, halt)
+	}, texts...)
+	if err != nil {
+		return Decision{}, err
+	}
+	return decision, refusal(result.kind, result.anon0[:])
+}

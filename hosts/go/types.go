@@ -44,11 +44,14 @@ type Health string
 const (
 	Healthy Health = "healthy"
 	Fault   Health = "fault"
+	// One of these, on a car that holds an offer or has tried the update, halts its variant.
+	Critical Health = "critical"
 )
 
 var healths = map[Health]C.waveplan_Health{
-	Healthy: C.waveplan_Health_healthy,
-	Fault:   C.waveplan_Health_fault,
+	Healthy:  C.waveplan_Health_healthy,
+	Fault:    C.waveplan_Health_fault,
+	Critical: C.waveplan_Health_critical,
 }
 
 // A HealthReport comes from any car, whether it has the update or is still waiting.
@@ -62,33 +65,46 @@ type HealthReport struct {
 type Kind string
 
 const (
+	None  Kind = ""      // Nothing.
 	Offer Kind = "offer" // Offer the car the update.
 	Defer Kind = "defer" // Don't, for now.
 	Widen Kind = "widen" // A variant's next wave has opened.
+	Halt  Kind = "halt"  // A variant has stopped. Tell a person, and call back its outstanding offers.
 )
 
-// A Reason says why a car was deferred.
+// A Reason says why a car was deferred, or a variant was halted.
 type Reason string
 
 const (
 	AlreadyUpdated Reason = "already updated"
 	InstallFailed  Reason = "install failed"
+	Halted         Reason = "halted"
 	NoConsent      Reason = "no consent"
 	WaveFull       Reason = "wave full"
+
+	Ordered       Reason = "ordered"
+	CriticalFault Reason = "critical fault"
 )
 
 var deferrals = [...]Reason{
 	C.waveplan_Deferral_already_updated: AlreadyUpdated,
 	C.waveplan_Deferral_install_failed:  InstallFailed,
+	C.waveplan_Deferral_halted:          Halted,
 	C.waveplan_Deferral_no_consent:      NoConsent,
 	C.waveplan_Deferral_wave_full:       WaveFull,
+}
+
+var causes = [...]Reason{
+	C.waveplan_Cause_ordered:        Ordered,
+	C.waveplan_Cause_critical_fault: CriticalFault,
 }
 
 // A Decision is the library's answer. Fields that don't apply to its Kind are zero.
 type Decision struct {
 	Kind    Kind
-	Reason  Reason // Defer
+	Reason  Reason // Defer and Halt
 	Offer   int    // Offer: its number, which the car's result has to quote
-	Variant string // Widen
+	Variant string // Widen and Halt
 	Wave    int    // Widen: an index into Plan.Waves, or their number for the general release
+	Halt    int    // Halt: its number, which an order to resume has to quote
 }

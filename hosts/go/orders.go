@@ -1,0 +1,92 @@
+package waveplan
+
+// #include "library.h"
+import "C"
+
+import (
+	"time"
+	"unsafe"
+)
+
+// An Action is what a person ordered.
+type Action string
+
+const (
+	HaltAction   Action = "halt"
+	ResumeAction Action = "resume"
+)
+
+// An Order is one that was carried out. The server has to check that Person may give it.
+type Order struct {
+	Person  string
+	Variant string
+	GivenAt time.Time
+	Action  Action
+	Halt    int // ResumeAction: the halt that was lifted
+}
+
+// Halt stops a variant on a person's order. This replaces any halt that's in force.
+func (c *Campaign) Halt(variant, person string, now time.Time) (Decision, error) {
+	at, err := moment(now)
+	if err != nil {
+		return Decision{}, err
+	}
+	var decision Decision
+	var result C.waveplan_HaltOrProblem
+	err = c.call(func() status {
+		s := C.waveplan_try_Campaign_halt(c.heap, c.handle, str(variant), str(person), at, &result)
+		if s != C.waveplan_RETURNED || result.kind != C.waveplan_HaltOrProblem_ok {
+			return s
+		}
+		halt := member[C.waveplan_Halt](result.anon0[:])
+		decision = haltDecision(halt)
+		return C.waveplan_try_drop_Halt(c.heap, halt)
+	}, variant, person)
+	if err != nil {
+		return Decision{}, err
+	}
+	return decision, refusal(result.kind, result.anon0[:])
+}
+
+// Resume lifts the halt with this number, so an order that's late or repeated can't lift a newer one.
+func (c *Campaign) Resume(variant string, halt int, person string, now time.Time) error {
+	at, err := moment(now)
+	if err != nil {
+		return err
+	}
+	return c.change(func(result *C.waveplan_NothingOrProblem) status {
+		return C.waveplan_try_Campaign_resume(c.heap, c.handle, str(variant), C.int64_t(halt), str(person), at, result)
+	}, variant, person)
+}
+
+// Orders returns every order that was carried out, oldest first.
+func (c *Campaign) Orders() ([]Order, error) {
+	var orders []Order
+	err := c.call(func() status {
+		var log C.waveplan_OrderSlice // This points into the campaign, so it isn't freed.
+		s := C.waveplan_try_Campaign_order_log(c.heap, c.handle, &log)
+		if s == C.waveplan_RETURNED {
+			for _, order := range unsafe.Slice(log.data, log.size) {
+				orders = append(orders, goOrder(order))
+			}
+		}
+		return s
+	})
+	return orders, err
+}
+
+func goOrder(native C.waveplan_Order) Order {
+	order := Order{
+		Person:  goText(native.person),
+		Variant: goText(native.variant),
+		GivenAt: time.UnixMicro(int64(native.given_at)).UTC(),
+	}
+	value := native.action.anon0[:]
+	switch native.action.kind {
+	case C.waveplan_Action_halt:
+		order.Action = HaltAction
+	case C.waveplan_Action_resume:
+		order.Action, order.Halt = ResumeAction, int(*member[C.int64_t](value))
+	}
+	return order
+}
