@@ -60,16 +60,28 @@ export fn Campaign.check_in(edit self, car: Str) -> Answer fails Problem {
   @variants.value_at(home.variant).check_in(home.at)
 }
 
-// Records what became of an offer. `now` is the server's time, here and in every other call.
-export fn Campaign.report_install(edit self, car: Str, offer: Int, outcome: Outcome, now: Moment)
-    fails Problem {
+// Records what became of an offer, and returns the halt that it caused, if any. `now` is the
+// server's time, here and in every other call.
+export fn Campaign.report_install(
+  edit self,
+  car: Str,
+  offer: Int,
+  outcome: Outcome,
+  now: Moment,
+) -> ignorable Halt? fails Problem {
   home = @home(car)
+  known = @variants.value_at(home.variant).last_halt
   @variants.value_at(home.variant).report_install(home.at, offer, outcome, now)
+  @halt_after(home.variant, known)
 }
 
 // Records a report from any car, updated or not. Returns the halt that it caused, if any.
-export fn Campaign.report_health(edit self, car: Str, report: HealthReport, now: Moment) -> Halt?
-    fails Problem {
+export fn Campaign.report_health(
+  edit self,
+  car: Str,
+  report: HealthReport,
+  now: Moment,
+) -> ignorable Halt? fails Problem {
   home = @home(car)
   known = @variants.value_at(home.variant).last_halt
   @variants.value_at(home.variant).report_health(home.at, report, now)
@@ -106,12 +118,20 @@ export fn Campaign.halt(edit self, variant: Str, person: Str, now: Moment) -> Ha
 }
 
 // Lifts the halt with this number, so an order that's late or repeated can't lift a newer one.
-export fn Campaign.resume(edit self, variant: Str, halt: Int, person: Str, now: Moment)
-    fails Problem {
+// Returns a new halt if the variant has other trouble.
+export fn Campaign.resume(
+  edit self,
+  variant: Str,
+  halt: Int,
+  person: Str,
+  now: Moment,
+) -> ignorable Halt? fails Problem {
   if person.is_blank() { fail :empty_name }
   position = @position(variant)
+  known = @variants.value_at(position).last_halt
   @variants.value_at(position).resume(halt)
   @orders.push(Order { person, variant, action: :resume(halt), given_at: now })
+  @halt_after(position, known)
 }
 
 // Returns every order that was carried out, oldest first.

@@ -1,5 +1,5 @@
 import ./core/car { Health }
-import ./core/plan { Wave }
+import ./core/plan { Allowance, Wave }
 import ./core/rollout { Deferral }
 
 fn small_plan() -> Plan {
@@ -7,6 +7,8 @@ fn small_plan() -> Plan {
     waves: [Wave { cap: 3, healthy_needed: 2 }, Wave { cap: 5, healthy_needed: 4 }],
     observation: 48h,
     max_silence: 24h,
+    faults: Allowance { percent: 200, spare: 1 },
+    failed_installs: Allowance { percent: 10, spare: 1 },
   }
 }
 
@@ -137,7 +139,7 @@ test "reports that are dated in the future don't shorten observation" {
   campaign.install(["a1"], 47)
   for at in [71, 95, 1_000_000] {
     report = HealthReport { taken_at: hour(at), runs_update: true, health: :healthy }
-    _ = campaign.report_health("a1", report, hour(48))
+    campaign.report_health("a1", report, hour(48))
   }
 
   expect campaign.review(hour(48)).is_empty()
@@ -147,7 +149,7 @@ test "a fault spoils a success, however late it's delivered" {
   var campaign = fleet()
   campaign.succeed(["a0", "a1"])
   report = HealthReport { taken_at: hour(each(-5, 1)), runs_update: true, health: :fault }
-  _ = campaign.report_health("a1", report, hour(49))
+  campaign.report_health("a1", report, hour(49))
   campaign.hear("a1", 50)
   expect campaign.review(hour(50)).is_empty()
 }
@@ -157,7 +159,7 @@ test "going back to the old software is a failure, but a late report from before
   campaign.succeed(["a0"])
   for (at, reason) in [(-1, Deferral.already_updated), (49, Deferral.install_failed)] {
     report = HealthReport { taken_at: hour(at), runs_update: false, health: :healthy }
-    _ = campaign.report_health("a0", report, hour(49))
+    campaign.report_health("a0", report, hour(49))
     expect campaign.check_in("a0") == :defer(reason)
   }
 }
@@ -168,7 +170,7 @@ test "a health report stands in for an install result that was lost" {
   expect campaign.check_in("a1") == :offer(1)
   for at in [0, 24, 48] {
     report = HealthReport { taken_at: hour(at), runs_update: true, health: :healthy }
-    _ = campaign.report_health("a1", report, hour(at))
+    campaign.report_health("a1", report, hour(at))
   }
 
   expect campaign.review(hour(48)).size == 1
@@ -217,4 +219,76 @@ test "an order to resume can't lift a halt that its giver hasn't seen" {
     Order { person: "Omar", variant: "a", action: :halt, given_at: hour(1) },
     Order { person: "Ines", variant: "a", action: :resume(2), given_at: hour(4) },
   ]
+}
+
+test "the same faults halt a variant only if its waiting cars don't have them too" {
+  var campaign = fleet()
+  for number in 3..9 {
+    campaign.hear("a{number}", 0)
+    campaign.hear("b{number}", 0)
+  }
+
+  campaign.install(["a0", "a1", "a2", "b0", "b1", "b2"])
+  for number in 3..9 {
+    campaign.hear("a{number}", 24)
+    campaign.hear("b{number}", 24, if number < 6 { :fault } else { :healthy })
+  }
+
+  for car in ["a0", "a0", "b0", "b1"] { expect campaign.hear(car, 24, :fault) is none }
+  expect campaign.hear("a1", 24, :fault) == Halt { variant: "a", number: 1, cause: :excess_faults }
+  expect campaign.check_in("a9") == :defer(:halted)
+  expect campaign.check_in("b9") == :defer(:wave_full)
+}
+
+test "waiting cars that were always faulty, or keep faulting, excuse little" {
+  var campaign = fleet()
+  for at in 0..=24 {
+    for number in 3..9 { campaign.hear("a{number}", at, :fault) }
+    campaign.hear("a9", at, if at % 2 == 0 { :healthy } else { :fault })
+    for number in 10..20 { campaign.hear("a{number}", at) }
+  }
+
+  expect campaign.check_in("a3") == :defer(:has_fault)
+  campaign.install(["a0", "a1"])
+  campaign.hear("a0", 24, :fault)
+  expect campaign.hear("a1", 24, :fault)?.cause == :excess_faults
+}
+
+test "in the release, a fault from before the update isn't blamed on it" {
+  var campaign = fleet(Plan { ..small_plan(), waves: [Wave { cap: 1, healthy_needed: 1 }] })
+  campaign.succeed(["a0"])
+  expect campaign.review(hour(48)).size == 1
+  for car in ["a1", "a2"] {
+    campaign.hear(car, 48, :fault)
+    campaign.install([car], 49)
+    expect campaign.hear(car, 50, :fault) is none
+  }
+
+  campaign.install(["a3"], 49)
+  expect campaign.hear("a3", 50, :fault) is none
+  campaign.hear("a1", 51)
+  expect campaign.hear("a1", 52, :fault)?.cause == :excess_faults
+}
+
+test "failed installs halt a variant, counting each car once" {
+  var campaign = fleet()
+  for car in ["a0", "a1"] { expect campaign.check_in(car) == :offer(1) }
+  for _ in 0..3 {
+    expect campaign.report_install("a0", 1, :failed, hour(0)) is none
+  }
+
+  expect campaign.report_install("a1", 1, :failed, hour(0))?.cause == :failed_installs
+  expect campaign.resume("a", 1, "Ines", hour(1)) is none
+  expect campaign.report_install("a1", 1, :failed, hour(2)) is none
+}
+
+test "lifting one halt doesn't excuse trouble that came up during it" {
+  var campaign = fleet()
+  campaign.install(["a0", "a1"])
+  _ = campaign.halt("a", "Omar", hour(0))
+  for car in ["a0", "a1"] { expect campaign.hear(car, 1, :fault) is none }
+  expect campaign.resume("a", 1, "Ines", hour(2))?.cause == :excess_faults
+  expect campaign.check_in("a2") == :defer(:halted)
+  expect campaign.resume("a", 2, "Ines", hour(3)) is none
+  expect campaign.check_in("a2") == :offer(1)
 }

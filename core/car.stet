@@ -1,5 +1,6 @@
 // What's known about one car.
 
+import ./evidence { Exposure }
 import ./plan { Plan }
 
 // `dropped` means that the car has given up the offer untried, and can no longer act on it.
@@ -15,6 +16,10 @@ pub data Streak { since: Moment, until: Moment }
 
 pub type Install = untried | running(Streak) | failed
 
+// For the comparison, a car is watched from a time when it's healthy until its first fault, once
+// while it waits and once on the update. So an old fault isn't counted, and nor is a repeated one.
+type Watch = not_yet | since(Moment) | over
+
 // Only a car that's `healthy` counts as a success.
 pub type Standing = waiting | offered | failed | faulty | silent | observing | healthy
 
@@ -28,6 +33,9 @@ pub type Car {
   // These two are never reset, so a car can't live down a failure or a fault on the update.
   pub readonly has_failed: Bool = false,
   pub readonly worst: Health = :healthy,
+  // Whether the last report to arrive told of a fault.
+  pub readonly is_unwell: Bool = false,
+  watch: Watch = :not_yet,
 }
 
 pub fn Car.new() -> Car { Car {} }
@@ -63,6 +71,9 @@ pub fn Car.report_install(edit self, offer: Int, outcome: Outcome, now: Moment) 
 fn Car.start_running(edit self, now: Moment) {
   if @install is :running(_) { return }
   @install = :running(Streak { since: now, until: now })
+  if @worst == :healthy {
+    @watch = if @is_unwell { :not_yet } else { :since(now) }
+  }
 }
 
 fn Car.fail_install(edit self) {
@@ -70,7 +81,8 @@ fn Car.fail_install(edit self) {
   @has_failed = true
 }
 
-pub fn Car.report_health(edit self, report: HealthReport, plan: Plan, now: Moment) {
+// Returns what the report adds to the comparison.
+pub fn Car.report_health(edit self, report: HealthReport, plan: Plan, now: Moment) -> Exposure {
   // A car whose clock runs fast can't vouch for time that hasn't passed.
   taken_at = min(report.taken_at, now)
 
@@ -88,6 +100,23 @@ pub fn Car.report_health(edit self, report: HealthReport, plan: Plan, now: Momen
   if report.health == :critical and (@wave is not none or @install is not :untried) {
     @worst = :critical
   }
+
+  @is_unwell = report.health != :healthy
+
+  // A car that has tried the update no longer shows what waiting is like.
+  if not report.runs_update and @install is not :untried { return Exposure {} }
+  @watch_until(taken_at, plan)
+}
+
+fn Car.watch_until(edit self, taken_at: Moment, plan: Plan) -> Exposure {
+  if @watch is :not_yet and not @is_unwell { @watch = :since(taken_at) }
+  :since(since) = @watch else return Exposure {}
+  until = max(since, taken_at)
+  @watch = if @is_unwell { :over } else { :since(until) }
+
+  // Time that a car spent silent doesn't count in its group's favor.
+  seconds = min(until.seconds() - since.seconds(), plan.max_silence.seconds())
+  Exposure { faults: if @is_unwell { 1 } else { 0 }, seconds }
 }
 
 fn Car.extend_streak(edit self, healthy_at: Moment, plan: Plan) {

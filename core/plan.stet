@@ -5,6 +5,10 @@ import ./problem { Problem }
 // Both numbers count only the cars that get their offer in this wave.
 pub data Wave { cap: Int, healthy_needed: Int }
 
+// Allows `percent` of some number, and `spare` more, so that bad luck in a small wave needn't halt
+// it.
+pub data Allowance { percent: u16, spare: u32 }
+
 pub data Plan {
   // After the last of these comes the general release, which has no cap.
   waves: List<Wave>,
@@ -12,6 +16,10 @@ pub data Plan {
   observation: Duration,
   // A car that goes longer than this without a health report is silent.
   max_silence: Duration,
+  // Of the faults that the updated cars would have had at the waiting cars' rate.
+  faults: Allowance,
+  // Of the installs that were tried.
+  failed_installs: Allowance,
 }
 
 pub fn Plan.problem(self) -> Problem? {

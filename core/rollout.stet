@@ -1,15 +1,16 @@
 // The rollout of one hardware variant. It knows nothing of the others.
 
 import ./car { Car, HealthReport, Outcome }
+import ./evidence { Evidence }
 import ./plan { Plan }
 import ./problem { Problem }
 
-pub type Deferral = already_updated | install_failed | halted | no_consent | wave_full
+pub type Deferral = already_updated | install_failed | halted | no_consent | has_fault | wave_full
 
 // An offer has a number, which the car's result has to quote.
 pub type Answer = offer(Int) | defer(Deferral)
 
-pub type Cause = ordered | critical_fault
+pub type Cause = ordered | critical_fault | excess_faults | failed_installs
 
 pub type Rollout {
   pub readonly plan: Plan,
@@ -21,6 +22,7 @@ pub type Rollout {
   pub readonly halt: Cause? = none,
   // Halts are numbered from 1, and an order to resume has to quote the latest.
   pub readonly last_halt: Size = 0,
+  pub readonly evidence: Evidence = Evidence {},
 }
   claim @wave <= @plan.waves.size
   claim @taken == @cars.count(car => car.wave == @wave)
@@ -57,6 +59,9 @@ fn Rollout.deferral(self, car: Car) -> Deferral? {
   // An offer that's repeated takes no second place.
   if car.wave is not none { return none }
   wave = @plan.waves.get(@wave) else return none
+
+  // It could never count as healthy, so it would waste a place.
+  if car.is_unwell { return :has_fault }
   if @taken >= wave.cap { return :wave_full }
   none
 }
@@ -78,19 +83,41 @@ pub fn Rollout.report_install(edit self, at: Size, offer: Int, outcome: Outcome,
   require at < @cars.size
 
   if not 1 <= offer <= @cars[at].last_offer { fail :unknown_offer }
-  was_in_wave = @cars[at].wave == @wave
+  before = copy @cars[at]
   @cars[at].report_install(offer, outcome, now)
-  if was_in_wave and @cars[at].wave is none { @taken -= 1 }
+  if before.wave == @wave and @cars[at].wave is none { @taken -= 1 }
+  @weigh(before, at)
 }
 
 pub fn Rollout.report_health(edit self, at: Size, report: HealthReport, now: Moment) {
   require at < @cars.size
 
-  was_critical = @cars[at].worst == :critical
-  @cars[at].report_health(report, @plan, now)
+  before = copy @cars[at]
+  exposure = @cars[at].report_health(report, @plan, now)
+  @evidence.add(exposure, report.runs_update)
+  @weigh(before, at)
+}
+
+// Counts what a report has changed about a car, and halts if that calls for it.
+fn Rollout.weigh(edit self, before: Car, at: Size) {
+  require at < @cars.size
+
+  car = @cars[at]
+  if before.install is :untried and car.install is not :untried { @evidence.installs_tried += 1 }
+  if car.has_failed and not before.has_failed { @evidence.installs_failed += 1 }
 
   // This replaces a halt that's in force, so that nobody resumes without having heard of it.
-  if @cars[at].worst == :critical and not was_critical { @stop(:critical_fault) }
+  if car.worst == :critical and before.worst != :critical { @stop(:critical_fault) }
+  @stop_if_in_trouble()
+}
+
+fn Rollout.stop_if_in_trouble(edit self) {
+  if @halt is not none { return }
+  if @evidence.has_excess_faults(@plan) {
+    @stop(:excess_faults)
+  } else if @evidence.has_excess_failures(@plan) {
+    @stop(:failed_installs)
+  }
 }
 
 // Returns how many of the current wave's cars count as successes.
@@ -104,6 +131,8 @@ pub fn Rollout.widen(edit self, now: Moment) -> Bool {
   if @halt is not none or @successes(now) < wave.healthy_needed { return false }
   @wave += 1
   @taken = 0
+  @evidence.restart_faults()
+  @evidence.restart_installs()
   true
 }
 
@@ -112,8 +141,12 @@ pub fn Rollout.stop(edit self, cause: Cause) {
   @last_halt += 1
 }
 
+// The order excuses only what caused this halt. If there's other trouble, it halts again.
 pub fn Rollout.resume(edit self, halt: Int) fails Problem {
   if @halt is none { fail :not_halted }
   if halt != @last_halt { fail :stale_order }
+  if @halt == :excess_faults { @evidence.restart_faults() }
+  if @halt == :failed_installs { @evidence.restart_installs() }
   @halt = none
+  @stop_if_in_trouble()
 }

@@ -31,9 +31,11 @@ func (c *Campaign) AddVariant(variant string, plan Plan) error {
 	pinner.Pin(unsafe.SliceData(waves))
 
 	native := C.waveplan_Plan{
-		waves:       C.waveplan_WaveList{data: unsafe.SliceData(waves), size: C.size_t(len(waves))},
-		observation: C.waveplan_Duration(plan.Observation.Microseconds()),
-		max_silence: C.waveplan_Duration(plan.MaxSilence.Microseconds()),
+		waves:           C.waveplan_WaveList{data: unsafe.SliceData(waves), size: C.size_t(len(waves))},
+		observation:     C.waveplan_Duration(plan.Observation.Microseconds()),
+		max_silence:     C.waveplan_Duration(plan.MaxSilence.Microseconds()),
+		faults:          plan.Faults.native(),
+		failed_installs: plan.FailedInstalls.native(),
 	}
 	return c.change(func(result *C.waveplan_NothingOrProblem) status {
 		return C.waveplan_try_Campaign_add_variant(c.heap, c.handle, str(variant), &native, result)
@@ -75,17 +77,18 @@ func (c *Campaign) CheckIn(car string) (Decision, error) {
 	return Decision{Kind: Defer, Reason: deferrals[answer.anon0[0]]}, nil
 }
 
-// ReportInstall records what became of an offer. Here and in every other call, now is the server's time.
-func (c *Campaign) ReportInstall(car string, offer int, outcome Outcome, now time.Time) error {
+// ReportInstall records what became of an offer, and returns Halt or None.
+// Here and in every other call, now is the server's time.
+func (c *Campaign) ReportInstall(car string, offer int, outcome Outcome, now time.Time) (Decision, error) {
 	at, err := moment(now)
 	if err != nil {
-		return err
+		return Decision{}, err
 	}
 	native, ok := outcomes[outcome]
 	if !ok {
-		return ErrBadReport
+		return Decision{}, ErrBadReport
 	}
-	return c.change(func(result *C.waveplan_NothingOrProblem) status {
+	return c.mayHalt(func(result *C.waveplan_HaltOrNoneOrProblem) status {
 		return C.waveplan_try_Campaign_report_install(c.heap, c.handle, str(car), C.int64_t(offer), native, at, result)
 	}, car)
 }

@@ -12,9 +12,11 @@ import (
 
 func smallPlan() Plan {
 	return Plan{
-		Waves:       []Wave{{Cap: 3, HealthyNeeded: 2}, {Cap: 5, HealthyNeeded: 4}},
-		Observation: 48 * time.Hour,
-		MaxSilence:  24 * time.Hour,
+		Waves:          []Wave{{Cap: 3, HealthyNeeded: 2}, {Cap: 5, HealthyNeeded: 4}},
+		Observation:    48 * time.Hour,
+		MaxSilence:     24 * time.Hour,
+		Faults:         Allowance{Percent: 200, Spare: 1},
+		FailedInstalls: Allowance{Percent: 10, Spare: 2},
 	}
 }
 
@@ -88,8 +90,8 @@ func TestBadInputIsRefusedAndCostsNothing(t *testing.T) {
 	refused(t, errorOf(c.CheckIn("nobody")), ErrUnknownCar)
 	refused(t, errorOf(c.CheckIn("\xff")), ErrBadText)
 	refused(t, c.AddVariant("c", Plan{Waves: smallPlan().Waves}), ErrBadDuration)
-	refused(t, c.ReportInstall("a0", 1, Installed, hour(0)), ErrUnknownOffer)
-	refused(t, c.ReportInstall("a0", 1, "", hour(0)), ErrBadReport)
+	refused(t, errorOf(c.ReportInstall("a0", 1, Installed, hour(0))), ErrUnknownOffer)
+	refused(t, errorOf(c.ReportInstall("a0", 1, "", hour(0))), ErrBadReport)
 	refused(t, errorOf(c.ReportHealth("a0", HealthReport{}, hour(0))), ErrBadReport)
 	refused(t, errorOf(c.Review(time.Unix(1<<62, 0))), ErrBadTime)
 	same(t, must(c.CheckIn("a0")).Kind, Offer)
@@ -121,7 +123,7 @@ func TestCarsCheckingInAtOnceFillTheCapExactly(t *testing.T) {
 func TestAVariantWidensAfterObservation(t *testing.T) {
 	c := fleet(t, smallPlan(), 5)
 	for _, car := range []string{"b0", "b1"} {
-		check(c.ReportInstall(car, must(c.CheckIn(car)).Offer, Installed, hour(0)))
+		must(c.ReportInstall(car, must(c.CheckIn(car)).Offer, Installed, hour(0)))
 		must(c.ReportHealth(car, updated(24, Healthy), hour(24)))
 		same(t, must(c.Review(hour(48))), nil)
 		must(c.ReportHealth(car, updated(48, Healthy), hour(48)))
@@ -130,15 +132,15 @@ func TestAVariantWidensAfterObservation(t *testing.T) {
 	same(t, must(c.Review(hour(48))), []Decision{{Kind: Widen, Variant: "b", Wave: 1}})
 	same(t, must(c.CheckIn("b0")).Reason, AlreadyUpdated)
 
-	check(c.ReportInstall("b2", must(c.CheckIn("b2")).Offer, Dropped, hour(49)))
+	must(c.ReportInstall("b2", must(c.CheckIn("b2")).Offer, Dropped, hour(49)))
 	same(t, must(c.CheckIn("b2")).Offer, 2)
-	check(c.ReportInstall("b2", 2, Failed, hour(49)))
+	must(c.ReportInstall("b2", 2, Failed, hour(49)))
 	same(t, must(c.CheckIn("b2")).Reason, InstallFailed)
 }
 
 func TestHaltsAndOrders(t *testing.T) {
 	c := fleet(t, smallPlan(), 5)
-	refused(t, c.Resume("a", 1, "Ines", hour(0)), ErrNotHalted)
+	refused(t, errorOf(c.Resume("a", 1, "Ines", hour(0))), ErrNotHalted)
 	refused(t, errorOf(c.Halt("a", "", hour(0))), ErrEmptyName)
 	refused(t, errorOf(c.ReportHealth("nobody", updated(0, Fault), hour(0))), ErrUnknownCar)
 	same(t, must(c.Halt("a", "Omar", hour(1))), Decision{Kind: Halt, Variant: "a", Halt: 1, Reason: Ordered})
@@ -148,11 +150,24 @@ func TestHaltsAndOrders(t *testing.T) {
 	same(t, must(c.CheckIn("a1")).Reason, Halted)
 	same(t, must(c.CheckIn("b1")).Kind, Offer)
 
-	refused(t, c.Resume("a", 1, "Ines", hour(3)), ErrStaleOrder)
-	check(c.Resume("a", 2, "Ines", hour(3)))
+	refused(t, errorOf(c.Resume("a", 1, "Ines", hour(3))), ErrStaleOrder)
+	must(c.Resume("a", 2, "Ines", hour(3)))
 	same(t, must(c.CheckIn("a1")).Kind, Offer)
 	same(t, must(c.Orders()), []Order{
 		{Person: "Omar", Variant: "a", GivenAt: hour(1), Action: HaltAction},
 		{Person: "Ines", Variant: "a", GivenAt: hour(3), Action: ResumeAction, Halt: 2},
 	})
+}
+
+func TestFaultsAndFailuresHalt(t *testing.T) {
+	c := fleet(t, smallPlan(), 5)
+	same(t, must(c.ReportHealth("a0", updated(1, Fault), hour(1))).Kind, None)
+	same(t, must(c.ReportHealth("a1", updated(1, Fault), hour(1))).Reason, ExcessFaults)
+
+	must(c.ReportHealth("b4", HealthReport{TakenAt: hour(1), Health: Fault}, hour(1)))
+	same(t, must(c.CheckIn("b4")).Reason, HasFault)
+	for i, want := range []Reason{"", "", FailedInstalls} {
+		car := fmt.Sprint("b", i)
+		same(t, must(c.ReportInstall(car, must(c.CheckIn(car)).Offer, Failed, hour(1))).Reason, want)
+	}
 }

@@ -49,12 +49,13 @@ func (c *Campaign) Halt(variant, person string, now time.Time) (Decision, error)
 }
 
 // Resume lifts the halt with this number, so an order that's late or repeated can't lift a newer one.
-func (c *Campaign) Resume(variant string, halt int, person string, now time.Time) error {
+// It excuses only what caused that halt, and returns a new Halt if there's other trouble, or else None.
+func (c *Campaign) Resume(variant string, halt int, person string, now time.Time) (Decision, error) {
 	at, err := moment(now)
 	if err != nil {
-		return err
+		return Decision{}, err
 	}
-	return c.change(func(result *C.waveplan_NothingOrProblem) status {
+	return c.mayHalt(func(result *C.waveplan_HaltOrNoneOrProblem) status {
 		return C.waveplan_try_Campaign_resume(c.heap, c.handle, str(variant), C.int64_t(halt), str(person), at, result)
 	}, variant, person)
 }

@@ -11,6 +11,17 @@ type Wave struct {
 	HealthyNeeded int // How many of them have to stay healthy before the next wave opens.
 }
 
+// An Allowance allows Percent of some number, and Spare more, so that bad luck in a small wave
+// needn't halt it. The zero value allows nothing.
+type Allowance struct {
+	Percent uint16
+	Spare   uint32
+}
+
+func (a Allowance) native() C.waveplan_Allowance {
+	return C.waveplan_Allowance{percent: C.uint16_t(a.Percent), spare: C.uint32_t(a.Spare)}
+}
+
 // A Plan holds the rules for one hardware variant.
 type Plan struct {
 	// After the last of these comes the general release, which has no cap.
@@ -19,6 +30,10 @@ type Plan struct {
 	Observation time.Duration
 	// A car that goes longer than this without a health report is silent.
 	MaxSilence time.Duration
+	// Of the faults that the updated cars would have had at the waiting cars' rate.
+	Faults Allowance
+	// Of the installs that were tried.
+	FailedInstalls Allowance
 }
 
 // An Outcome says what became of an offer.
@@ -80,10 +95,13 @@ const (
 	InstallFailed  Reason = "install failed"
 	Halted         Reason = "halted"
 	NoConsent      Reason = "no consent"
+	HasFault       Reason = "has a fault"
 	WaveFull       Reason = "wave full"
 
-	Ordered       Reason = "ordered"
-	CriticalFault Reason = "critical fault"
+	Ordered        Reason = "ordered"
+	CriticalFault  Reason = "critical fault"
+	ExcessFaults   Reason = "excess faults"
+	FailedInstalls Reason = "failed installs"
 )
 
 var deferrals = [...]Reason{
@@ -91,12 +109,15 @@ var deferrals = [...]Reason{
 	C.waveplan_Deferral_install_failed:  InstallFailed,
 	C.waveplan_Deferral_halted:          Halted,
 	C.waveplan_Deferral_no_consent:      NoConsent,
+	C.waveplan_Deferral_has_fault:       HasFault,
 	C.waveplan_Deferral_wave_full:       WaveFull,
 }
 
 var causes = [...]Reason{
-	C.waveplan_Cause_ordered:        Ordered,
-	C.waveplan_Cause_critical_fault: CriticalFault,
+	C.waveplan_Cause_ordered:         Ordered,
+	C.waveplan_Cause_critical_fault:  CriticalFault,
+	C.waveplan_Cause_excess_faults:   ExcessFaults,
+	C.waveplan_Cause_failed_installs: FailedInstalls,
 }
 
 // A Decision is the library's answer. Fields that don't apply to its Kind are zero.

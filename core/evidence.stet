@@ -1,0 +1,66 @@
+// Totals of faults and failed installs, and the tests of whether there are too many.
+
+import ./plan { Plan }
+
+pub type Seconds = Int where it >= 0
+
+// New faults, and the time for which cars were watched, added up over a group of cars. Rates are
+// compared, and not shares of cars, because a waiting car has been watched for longer.
+pub data Exposure { faults: u32 = 0, seconds: Seconds = 0 }
+
+fn Exposure.add(edit self, more: Exposure) {
+  @faults += more.faults
+  @seconds += more.seconds
+}
+
+// All but `ever_waiting` start again with each wave, so that a long good record can't hide new
+// trouble.
+pub data Evidence {
+  updated: Exposure = Exposure {},
+  waiting: Exposure = Exposure {},
+  ever_waiting: Exposure = Exposure {},
+  installs_tried: u32 = 0,
+  installs_failed: u32 = 0,
+}
+
+pub fn Evidence.add(edit self, exposure: Exposure, runs_update: Bool) {
+  if runs_update {
+    @updated.add(exposure)
+  } else {
+    @waiting.add(exposure)
+    @ever_waiting.add(exposure)
+  }
+}
+
+pub fn Evidence.restart_faults(edit self) {
+  @updated = Exposure {}
+  @waiting = Exposure {}
+}
+
+pub fn Evidence.restart_installs(edit self) {
+  @installs_tried = 0
+  @installs_failed = 0
+}
+
+// Waiting cars from the same days are the fairest comparison, as both groups had the same weather.
+// Where there are too few of those, the whole campaign's stand in.
+pub fn Evidence.baseline(self) -> Exposure {
+  if @waiting.seconds >= @updated.seconds { @waiting } else { @ever_waiting }
+}
+
+pub fn Evidence.has_excess_faults(self, plan: Plan) -> Bool {
+  baseline = @baseline()
+
+  // With no waiting cars to compare with, no fault is put down to chance.
+  if baseline.seconds == 0 { return @updated.faults > plan.faults.spare }
+
+  // At the waiting cars' rate, the updated ones would have had this many, over baseline.seconds.
+  expected = i128(baseline.faults) * @updated.seconds
+  beyond_spare = i128(@updated.faults) - plan.faults.spare
+  beyond_spare * 100 * baseline.seconds > expected * plan.faults.percent
+}
+
+pub fn Evidence.has_excess_failures(self, plan: Plan) -> Bool {
+  beyond_spare = Int(@installs_failed) - plan.failed_installs.spare
+  beyond_spare * 100 > Int(@installs_tried) * plan.failed_installs.percent
+}
