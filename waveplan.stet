@@ -33,16 +33,19 @@ fn Campaign.position(self, variant: Str) -> Size fails Problem {
   @variants.position(variant) else fail :unknown_variant
 }
 
-// Adds a car, whose owner hasn't consented yet. Repeating the call does nothing.
-export fn Campaign.enroll(edit self, car: Str, variant: Str) fails Problem {
+// Adds a car, whose owner hasn't consented yet. Repeating the call does nothing. Its segment is
+// any label that early waves should be representative of, such as a climate and a kind of use.
+export fn Campaign.enroll(edit self, car: Str, variant: Str, segment: Str) fails Problem {
   if car.is_empty() { fail :empty_name }
   position = @position(variant)
   if @homes.get(car) is some(home) {
-    if home.variant != position { fail :car_exists }
+    rollout = @variants.value_at(home.variant)
+    is_same_segment = rollout.segments.find(segment) == rollout.cars[home.at].segment
+    if home.variant != position or not is_same_segment { fail :car_exists }
     return
   }
 
-  at = @variants.value_at(position).enroll()
+  at = @variants.value_at(position).enroll(segment)
   @homes[car] = Home { variant: position, at }
 }
 
@@ -55,9 +58,9 @@ export fn Campaign.set_consent(edit self, car: Str, has_consent: Bool) fails Pro
 }
 
 // Decides whether to offer a car the update. One with an outstanding offer gets the same one again.
-export fn Campaign.check_in(edit self, car: Str) -> Answer fails Problem {
+export fn Campaign.check_in(edit self, car: Str, now: Moment) -> Answer fails Problem {
   home = @home(car)
-  @variants.value_at(home.variant).check_in(home.at)
+  @variants.value_at(home.variant).check_in(home.at, now)
 }
 
 // Records what became of an offer, and returns the halt that it caused, if any. `now` is the

@@ -7,6 +7,7 @@ fn small_plan() -> Plan {
     waves: [Wave { cap: 3, healthy_needed: 2 }, Wave { cap: 5, healthy_needed: 4 }],
     observation: 48h,
     max_silence: 24h,
+    reserve: 12h,
     faults: Allowance { percent: 200, spare: 1 },
     failed_installs: Allowance { percent: 10, spare: 1 },
   }
@@ -20,7 +21,7 @@ fn fleet(plan: Plan = small_plan()) -> Campaign {
   for variant in ["a", "b"] {
     campaign.add_variant(variant, plan)
     for number in 0..20 {
-      campaign.enroll("{variant}{number}", variant)
+      campaign.enroll("{variant}{number}", variant, "city")
       campaign.set_consent("{variant}{number}", true)
     }
   }
@@ -28,9 +29,11 @@ fn fleet(plan: Plan = small_plan()) -> Campaign {
   campaign
 }
 
+fn Campaign.ask(edit self, car: Str, at: Int = 0) -> Answer { @check_in(car, hour(at)) }
+
 fn Campaign.install(edit self, cars: [Str], at: Int = 0) {
   for car in cars {
-    :offer(offer) = @check_in(car) else panic("{car} got no offer")
+    :offer(offer) = @ask(car, at) else panic("{car} got no offer")
     @report_install(car, offer, :installed, hour(at))
   }
 }
@@ -58,36 +61,38 @@ test "a plan that could pass untested, or never pass, is refused" {
   expect campaign.add_variant("a", Plan { ..small_plan(), waves: [wave] }) fails :bad_wave
   expect campaign.add_variant("a", Plan { ..small_plan(), observation: 0s }) fails :bad_duration
   expect campaign.add_variant("a", Plan { ..small_plan(), max_silence: 0s }) fails :bad_duration
+  expect campaign.add_variant("a", Plan { ..small_plan(), reserve: 0s }) fails :bad_duration
 }
 
 test "names have to be known, and can't be reused" {
   var campaign = fleet()
   expect campaign.add_variant("", small_plan()) fails :empty_name
   expect campaign.add_variant("a", small_plan()) fails :variant_exists
-  expect campaign.enroll("", "a") fails :empty_name
-  expect campaign.enroll("c0", "c") fails :unknown_variant
-  expect campaign.enroll("a0", "b") fails :car_exists
-  expect campaign.check_in("c0") fails :unknown_car
-  campaign.enroll("a0", "a")
+  expect campaign.enroll("", "a", "city") fails :empty_name
+  expect campaign.enroll("c0", "c", "city") fails :unknown_variant
+  expect campaign.enroll("a0", "b", "city") fails :car_exists
+  expect campaign.enroll("a0", "a", "farm") fails :car_exists
+  expect campaign.ask("c0") fails :unknown_car
+  campaign.enroll("a0", "a", "city")
   expect campaign == fleet()
 }
 
 test "only a car whose owner consents is offered the update" {
   var campaign = fleet()
-  campaign.enroll("new", "a")
-  expect campaign.check_in("new") == :defer(:no_consent)
+  campaign.enroll("new", "a", "city")
+  expect campaign.ask("new") == :defer(:no_consent)
   campaign.set_consent("new", true)
-  expect campaign.check_in("new") == :offer(1)
+  expect campaign.ask("new") == :offer(1)
   campaign.set_consent("new", false)
-  expect campaign.check_in("new") == :defer(:no_consent)
+  expect campaign.ask("new") == :defer(:no_consent)
 }
 
 test "outstanding offers fill their own variant's wave, once each" {
   var campaign = fleet()
-  for car in ["a0", "a0", "a1", "a2", "a2"] { expect campaign.check_in(car) == :offer(1) }
+  for car in ["a0", "a0", "a1", "a2", "a2"] { expect campaign.ask(car) == :offer(1) }
   campaign.set_consent("a0", false)
-  expect campaign.check_in("a3") == :defer(:wave_full)
-  expect campaign.check_in("b0") == :offer(1)
+  expect campaign.ask("a3") == :defer(:wave_full)
+  expect campaign.ask("b0") == :offer(1)
 }
 
 test "a variant widens on its own cars, wave by wave, up to the release" {
@@ -101,11 +106,11 @@ test "a variant widens on its own cars, wave by wave, up to the release" {
   campaign.succeed(["a3", "a4", "a5"])
   expect campaign.review(hour(48)).is_empty()
   campaign.succeed(["a6", "a7"])
-  expect campaign.check_in("a8") == :defer(:wave_full)
+  expect campaign.ask("a8") == :defer(:wave_full)
   expect campaign.review(hour(48)) == [Widening { variant: "a", wave: 2 }]
 
-  for number in 8..20 { expect campaign.check_in("a{number}") == :offer(1) }
-  expect campaign.check_in("a0") == :defer(:already_updated)
+  for number in 8..20 { expect campaign.ask("a{number}") == :offer(1) }
+  expect campaign.ask("a0") == :defer(:already_updated)
   expect campaign.review(hour(48)).is_empty()
 }
 
@@ -160,14 +165,14 @@ test "going back to the old software is a failure, but a late report from before
   for (at, reason) in [(-1, Deferral.already_updated), (49, Deferral.install_failed)] {
     report = HealthReport { taken_at: hour(at), runs_update: false, health: :healthy }
     campaign.report_health("a0", report, hour(49))
-    expect campaign.check_in("a0") == :defer(reason)
+    expect campaign.ask("a0") == :defer(reason)
   }
 }
 
 test "a health report stands in for an install result that was lost" {
   var campaign = fleet()
   campaign.succeed(["a0"])
-  expect campaign.check_in("a1") == :offer(1)
+  expect campaign.ask("a1") == :offer(1)
   for at in [0, 24, 48] {
     report = HealthReport { taken_at: hour(at), runs_update: true, health: :healthy }
     campaign.report_health("a1", report, hour(at))
@@ -178,27 +183,27 @@ test "a health report stands in for an install result that was lost" {
 
 test "only dropping the latest offer, untried, frees its place" {
   var campaign = fleet()
-  for car in ["a0", "a1", "a2"] { expect campaign.check_in(car) == :offer(1) }
+  for car in ["a0", "a1", "a2"] { expect campaign.ask(car) == :offer(1) }
   expect campaign.report_install("a0", each(0, 2), :dropped, hour(0)) fails :unknown_offer
   campaign.report_install("a0", 1, :dropped, hour(0))
-  expect campaign.check_in("a0") == :offer(2)
+  expect campaign.ask("a0") == :offer(2)
 
   campaign.report_install("a1", 1, :failed, hour(0))
   campaign.report_install("a2", 1, :installed, hour(0))
   for car in ["a0", "a1", "a2"] { campaign.report_install(car, 1, :dropped, hour(1)) }
-  expect campaign.check_in("a3") == :defer(:wave_full)
+  expect campaign.ask("a3") == :defer(:wave_full)
 }
 
 test "a critical fault halts just its own variant, until a person resumes it" {
   var campaign = fleet()
   campaign.succeed(["a0", "a1", "b0", "b1"])
-  expect campaign.check_in("a2") == :offer(1)
+  expect campaign.ask("a2") == :offer(1)
   expect campaign.hear("a3", 48, :critical) is none
   expect campaign.hear("a2", 48, :critical)
     == Halt { variant: "a", number: 1, cause: :critical_fault }
 
   campaign.hear("a2", 49)
-  expect campaign.check_in(each("a2", "a4")) == :defer(:halted)
+  expect campaign.ask(each("a2", "a4")) == :defer(:halted)
   expect campaign.review(hour(49)) == [Widening { variant: "b", wave: 1 }]
 
   expect campaign.resume("a", 1, each("", " "), hour(50)) fails :empty_name
@@ -236,8 +241,8 @@ test "the same faults halt a variant only if its waiting cars don't have them to
 
   for car in ["a0", "a0", "b0", "b1"] { expect campaign.hear(car, 24, :fault) is none }
   expect campaign.hear("a1", 24, :fault) == Halt { variant: "a", number: 1, cause: :excess_faults }
-  expect campaign.check_in("a9") == :defer(:halted)
-  expect campaign.check_in("b9") == :defer(:wave_full)
+  expect campaign.ask("a9") == :defer(:halted)
+  expect campaign.ask("b9") == :defer(:wave_full)
 }
 
 test "waiting cars that were always faulty, or keep faulting, excuse little" {
@@ -248,7 +253,7 @@ test "waiting cars that were always faulty, or keep faulting, excuse little" {
     for number in 10..20 { campaign.hear("a{number}", at) }
   }
 
-  expect campaign.check_in("a3") == :defer(:has_fault)
+  expect campaign.ask("a3") == :defer(:has_fault)
   campaign.install(["a0", "a1"])
   campaign.hear("a0", 24, :fault)
   expect campaign.hear("a1", 24, :fault)?.cause == :excess_faults
@@ -272,7 +277,7 @@ test "in the release, a fault from before the update isn't blamed on it" {
 
 test "failed installs halt a variant, counting each car once" {
   var campaign = fleet()
-  for car in ["a0", "a1"] { expect campaign.check_in(car) == :offer(1) }
+  for car in ["a0", "a1"] { expect campaign.ask(car) == :offer(1) }
   for _ in 0..3 {
     expect campaign.report_install("a0", 1, :failed, hour(0)) is none
   }
@@ -288,7 +293,40 @@ test "lifting one halt doesn't excuse trouble that came up during it" {
   _ = campaign.halt("a", "Omar", hour(0))
   for car in ["a0", "a1"] { expect campaign.hear(car, 1, :fault) is none }
   expect campaign.resume("a", 1, "Ines", hour(2))?.cause == :excess_faults
-  expect campaign.check_in("a2") == :defer(:halted)
+  expect campaign.ask("a2") == :defer(:halted)
   expect campaign.resume("a", 2, "Ines", hour(3)) is none
-  expect campaign.check_in("a2") == :offer(1)
+  expect campaign.ask("a2") == :offer(1)
+}
+
+// Variant "a" also has one car in a rare segment.
+fn fleet_with_arctic_car() -> Campaign {
+  var campaign = fleet()
+  campaign.enroll("arctic", "a", "arctic")
+  campaign.set_consent("arctic", true)
+  campaign
+}
+
+test "a wave keeps a place for a rare segment, but not once its cars are used up" {
+  var campaign = fleet_with_arctic_car()
+  campaign.succeed(["a0", "a1"])
+  expect campaign.ask("a2", 11) == :defer(:places_reserved)
+  expect campaign.ask("arctic", 11) == :offer(1)
+  expect campaign.review(hour(48)).size == 1
+  campaign.install(["a2", "a3", "a4", "a5", "a6"], 48)
+}
+
+test "a place that's kept goes to anyone after a while" {
+  var campaign = fleet_with_arctic_car()
+  campaign.install(["a0", "a1"], 100)
+  expect campaign.ask("a2", 111) == :defer(:places_reserved)
+  expect campaign.ask("a2", 112) == :offer(1)
+  expect campaign.ask("arctic", 112) == :defer(:wave_full)
+}
+
+test "a dropped offer's place goes back to its segment" {
+  var campaign = fleet_with_arctic_car()
+  for car in ["a0", "a1"] { expect campaign.ask(car) == :offer(1) }
+  campaign.report_install("a0", 1, :dropped, hour(0))
+  expect campaign.ask("a2") == :offer(1)
+  expect campaign.ask("a3") == :defer(:places_reserved)
 }

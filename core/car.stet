@@ -24,6 +24,7 @@ type Watch = not_yet | since(Moment) | over
 pub type Standing = waiting | offered | failed | faulty | silent | observing | healthy
 
 pub type Car {
+  pub readonly segment: Size,
   pub readonly has_consent: Bool = false,
   // The wave in which it holds a place, from the moment that it's offered the update.
   pub readonly wave: Size? = none,
@@ -38,7 +39,9 @@ pub type Car {
   watch: Watch = :not_yet,
 }
 
-pub fn Car.new() -> Car { Car {} }
+pub fn Car.new(segment: Size) -> Car { Car { segment } }
+
+pub fn Car.is_waiting(self) -> Bool { @wave is none and @install is :untried }
 
 pub fn Car.standing(self, plan: Plan, now: Moment) -> Standing {
   match @install {

@@ -6,6 +6,7 @@ fn allowing(percent: u16, spare: u32) -> Plan {
     waves: [],
     observation: 1h,
     max_silence: 1h,
+    reserve: 1h,
     faults: allowance,
     failed_installs: allowance,
   }

@@ -16,6 +16,8 @@ pub data Plan {
   observation: Duration,
   // A car that goes longer than this without a health report is silent.
   max_silence: Duration,
+  // How long a wave keeps places for segments whose cars haven't turned up.
+  reserve: Duration,
   // Of the faults that the updated cars would have had at the waiting cars' rate.
   faults: Allowance,
   // Of the installs that were tried.
@@ -27,6 +29,6 @@ pub fn Plan.problem(self) -> Problem? {
 
   // A wave that needed no cars would pass untested, and one that needed too many never could.
   if not @waves.all(wave => 1 <= wave.healthy_needed <= wave.cap) { return :bad_wave }
-  if @observation <= 0s or @max_silence <= 0s { return :bad_duration }
+  if @observation <= 0s or @max_silence <= 0s or @reserve <= 0s { return :bad_duration }
   none
 }

@@ -4,8 +4,16 @@ import ./car { Car, HealthReport, Outcome }
 import ./evidence { Evidence }
 import ./plan { Plan }
 import ./problem { Problem }
+import ./segments { Segments }
 
-pub type Deferral = already_updated | install_failed | halted | no_consent | has_fault | wave_full
+pub type Deferral =
+  | already_updated
+  | install_failed
+  | halted
+  | no_consent
+  | has_fault
+  | wave_full
+  | places_reserved
 
 // An offer has a number, which the car's result has to quote.
 pub type Answer = offer(Int) | defer(Deferral)
@@ -23,6 +31,7 @@ pub type Rollout {
   // Halts are numbered from 1, and an order to resume has to quote the latest.
   pub readonly last_halt: Size = 0,
   pub readonly evidence: Evidence = Evidence {},
+  pub readonly segments: Segments,
 }
   claim @wave <= @plan.waves.size
   claim @taken == @cars.count(car => car.wave == @wave)
@@ -34,12 +43,12 @@ pub type Rollout {
 
 pub fn Rollout.new(plan: Plan) -> Rollout fails Problem {
   if plan.problem() is some(problem) { fail problem }
-  Rollout { plan }
+  Rollout { plan, segments: Segments.new() }
 }
 
 // Returns the car's position, by which the other methods know it.
-pub fn Rollout.enroll(edit self) -> Size {
-  @cars.push(Car.new())
+pub fn Rollout.enroll(edit self, segment: Str) -> Size {
+  @cars.push(Car.new(@segments.enroll(segment)))
   @cars.size - 1
 }
 
@@ -66,12 +75,20 @@ fn Rollout.deferral(self, car: Car) -> Deferral? {
   none
 }
 
-pub fn Rollout.check_in(edit self, at: Size) -> Answer {
+pub fn Rollout.check_in(edit self, at: Size, now: Moment) -> Answer {
   require at < @cars.size
 
   if @deferral(@cars[at]) is some(reason) { return :defer(reason) }
   if @cars[at].wave is none {
+    segment = @cars[at].segment
+    if @plan.waves.get(@wave) is some(wave) {
+      if not @segments.admits(segment, wave.cap, @plan.reserve, now) {
+        return :defer(:places_reserved)
+      }
+    }
+
     @cars[at].offer(@wave)
+    @segments.take_place(segment)
     @taken += 1
   }
 
@@ -85,7 +102,11 @@ pub fn Rollout.report_install(edit self, at: Size, offer: Int, outcome: Outcome,
   if not 1 <= offer <= @cars[at].last_offer { fail :unknown_offer }
   before = copy @cars[at]
   @cars[at].report_install(offer, outcome, now)
-  if before.wave == @wave and @cars[at].wave is none { @taken -= 1 }
+  if before.wave == @wave and @cars[at].wave is none {
+    @segments.free_place(before.segment)
+    @taken -= 1
+  }
+
   @weigh(before, at)
 }
 
@@ -131,6 +152,7 @@ pub fn Rollout.widen(edit self, now: Moment) -> Bool {
   if @halt is not none or @successes(now) < wave.healthy_needed { return false }
   @wave += 1
   @taken = 0
+  @segments.start_wave(@cars.filter_map(car => if car.is_waiting() { car.segment } else { none }))
   @evidence.restart_faults()
   @evidence.restart_installs()
   true
@@ -148,5 +170,6 @@ pub fn Rollout.resume(edit self, halt: Int) fails Problem {
   if @halt == :excess_faults { @evidence.restart_faults() }
   if @halt == :failed_installs { @evidence.restart_installs() }
   @halt = none
+  @segments.keep_afresh()
   @stop_if_in_trouble()
 }

@@ -34,6 +34,7 @@ func (c *Campaign) AddVariant(variant string, plan Plan) error {
 		waves:           C.waveplan_WaveList{data: unsafe.SliceData(waves), size: C.size_t(len(waves))},
 		observation:     C.waveplan_Duration(plan.Observation.Microseconds()),
 		max_silence:     C.waveplan_Duration(plan.MaxSilence.Microseconds()),
+		reserve:         C.waveplan_Duration(plan.Reserve.Microseconds()),
 		faults:          plan.Faults.native(),
 		failed_installs: plan.FailedInstalls.native(),
 	}
@@ -42,11 +43,12 @@ func (c *Campaign) AddVariant(variant string, plan Plan) error {
 	}, variant)
 }
 
-// Enroll adds a car, whose owner hasn't consented yet. Repeating the call does nothing.
-func (c *Campaign) Enroll(car, variant string) error {
+// Enroll adds a car, whose owner hasn't consented yet. Repeating the call does nothing. Its segment is
+// any label that early waves should be representative of, such as a climate and a kind of use.
+func (c *Campaign) Enroll(car, variant, segment string) error {
 	return c.change(func(result *C.waveplan_NothingOrProblem) status {
-		return C.waveplan_try_Campaign_enroll(c.heap, c.handle, str(car), str(variant), result)
-	}, car, variant)
+		return C.waveplan_try_Campaign_enroll(c.heap, c.handle, str(car), str(variant), str(segment), result)
+	}, car, variant, segment)
 }
 
 // SetConsent records the owner's latest choice. Withdrawing consent doesn't free an offer's place,
@@ -58,10 +60,14 @@ func (c *Campaign) SetConsent(car string, hasConsent bool) error {
 }
 
 // CheckIn returns Offer or Defer. A car with an outstanding offer gets the same one again.
-func (c *Campaign) CheckIn(car string) (Decision, error) {
+func (c *Campaign) CheckIn(car string, now time.Time) (Decision, error) {
+	at, err := moment(now)
+	if err != nil {
+		return Decision{}, err
+	}
 	var result C.waveplan_AnswerOrProblem
-	err := c.call(func() status {
-		return C.waveplan_try_Campaign_check_in(c.heap, c.handle, str(car), &result)
+	err = c.call(func() status {
+		return C.waveplan_try_Campaign_check_in(c.heap, c.handle, str(car), at, &result)
 	}, car)
 	if err == nil {
 		err = refusal(result.kind, result.anon0[:])

@@ -15,6 +15,7 @@ func smallPlan() Plan {
 		Waves:          []Wave{{Cap: 3, HealthyNeeded: 2}, {Cap: 5, HealthyNeeded: 4}},
 		Observation:    48 * time.Hour,
 		MaxSilence:     24 * time.Hour,
+		Reserve:        12 * time.Hour,
 		Faults:         Allowance{Percent: 200, Spare: 1},
 		FailedInstalls: Allowance{Percent: 10, Spare: 2},
 	}
@@ -62,7 +63,7 @@ func fleet(t *testing.T, plan Plan, size int) *Campaign {
 	for _, variant := range []string{"a", "b"} {
 		check(c.AddVariant(variant, plan))
 		for i := range size {
-			check(c.Enroll(fmt.Sprint(variant, i), variant))
+			check(c.Enroll(fmt.Sprint(variant, i), variant, "city"))
 			check(c.SetConsent(fmt.Sprint(variant, i), true))
 		}
 	}
@@ -72,11 +73,11 @@ func fleet(t *testing.T, plan Plan, size int) *Campaign {
 func TestOffersAndDeferrals(t *testing.T) {
 	c := fleet(t, smallPlan(), 5)
 	for _, car := range []string{"a0", "a1", "a2", "a0", "b0"} {
-		same(t, must(c.CheckIn(car)), Decision{Kind: Offer, Offer: 1})
+		same(t, must(c.CheckIn(car, hour(0))), Decision{Kind: Offer, Offer: 1})
 	}
-	same(t, must(c.CheckIn("a3")), Decision{Kind: Defer, Reason: WaveFull})
+	same(t, must(c.CheckIn("a3", hour(0))), Decision{Kind: Defer, Reason: WaveFull})
 	check(c.SetConsent("b1", false))
-	same(t, must(c.CheckIn("b1")), Decision{Kind: Defer, Reason: NoConsent})
+	same(t, must(c.CheckIn("b1", hour(0))), Decision{Kind: Defer, Reason: NoConsent})
 }
 
 func TestBadInputIsRefusedAndCostsNothing(t *testing.T) {
@@ -84,20 +85,20 @@ func TestBadInputIsRefusedAndCostsNothing(t *testing.T) {
 	refused(t, c.AddVariant("c", Plan{}), ErrNoWaves)
 	refused(t, c.AddVariant("c", Plan{Waves: []Wave{{Cap: -1, HealthyNeeded: 1}}}), ErrBadWave)
 	refused(t, c.AddVariant("a", smallPlan()), ErrVariantExists)
-	refused(t, c.Enroll("", "a"), ErrEmptyName)
-	refused(t, c.Enroll("c0", "c"), ErrUnknownVariant)
-	refused(t, c.Enroll("a0", "b"), ErrCarExists)
-	refused(t, errorOf(c.CheckIn("nobody")), ErrUnknownCar)
-	refused(t, errorOf(c.CheckIn("\xff")), ErrBadText)
+	refused(t, c.Enroll("", "a", "city"), ErrEmptyName)
+	refused(t, c.Enroll("c0", "c", "city"), ErrUnknownVariant)
+	refused(t, c.Enroll("a0", "b", "city"), ErrCarExists)
+	refused(t, errorOf(c.CheckIn("nobody", hour(0))), ErrUnknownCar)
+	refused(t, errorOf(c.CheckIn("\xff", hour(0))), ErrBadText)
 	refused(t, c.AddVariant("c", Plan{Waves: smallPlan().Waves}), ErrBadDuration)
 	refused(t, errorOf(c.ReportInstall("a0", 1, Installed, hour(0))), ErrUnknownOffer)
 	refused(t, errorOf(c.ReportInstall("a0", 1, "", hour(0))), ErrBadReport)
 	refused(t, errorOf(c.ReportHealth("a0", HealthReport{}, hour(0))), ErrBadReport)
 	refused(t, errorOf(c.Review(time.Unix(1<<62, 0))), ErrBadTime)
-	same(t, must(c.CheckIn("a0")).Kind, Offer)
+	same(t, must(c.CheckIn("a0", hour(0))).Kind, Offer)
 
 	c.Close()
-	refused(t, errorOf(c.CheckIn("a0")), ErrClosed)
+	refused(t, errorOf(c.CheckIn("a0", hour(0))), ErrClosed)
 }
 
 func TestCarsCheckingInAtOnceFillTheCapExactly(t *testing.T) {
@@ -110,7 +111,7 @@ func TestCarsCheckingInAtOnceFillTheCapExactly(t *testing.T) {
 	for first := range 16 {
 		group.Go(func() {
 			for i := first; i < 1600; i += 16 {
-				if must(c.CheckIn(fmt.Sprint("a", i))).Kind == Offer {
+				if must(c.CheckIn(fmt.Sprint("a", i), hour(0))).Kind == Offer {
 					offers.Add(1)
 				}
 			}
@@ -123,19 +124,19 @@ func TestCarsCheckingInAtOnceFillTheCapExactly(t *testing.T) {
 func TestAVariantWidensAfterObservation(t *testing.T) {
 	c := fleet(t, smallPlan(), 5)
 	for _, car := range []string{"b0", "b1"} {
-		must(c.ReportInstall(car, must(c.CheckIn(car)).Offer, Installed, hour(0)))
+		must(c.ReportInstall(car, must(c.CheckIn(car, hour(0))).Offer, Installed, hour(0)))
 		must(c.ReportHealth(car, updated(24, Healthy), hour(24)))
 		same(t, must(c.Review(hour(48))), nil)
 		must(c.ReportHealth(car, updated(48, Healthy), hour(48)))
 	}
 	same(t, must(c.Review(hour(73))), nil)
 	same(t, must(c.Review(hour(48))), []Decision{{Kind: Widen, Variant: "b", Wave: 1}})
-	same(t, must(c.CheckIn("b0")).Reason, AlreadyUpdated)
+	same(t, must(c.CheckIn("b0", hour(0))).Reason, AlreadyUpdated)
 
-	must(c.ReportInstall("b2", must(c.CheckIn("b2")).Offer, Dropped, hour(49)))
-	same(t, must(c.CheckIn("b2")).Offer, 2)
+	must(c.ReportInstall("b2", must(c.CheckIn("b2", hour(0))).Offer, Dropped, hour(49)))
+	same(t, must(c.CheckIn("b2", hour(0))).Offer, 2)
 	must(c.ReportInstall("b2", 2, Failed, hour(49)))
-	same(t, must(c.CheckIn("b2")).Reason, InstallFailed)
+	same(t, must(c.CheckIn("b2", hour(0))).Reason, InstallFailed)
 }
 
 func TestHaltsAndOrders(t *testing.T) {
@@ -147,12 +148,12 @@ func TestHaltsAndOrders(t *testing.T) {
 	same(t, must(c.ReportHealth("a0", updated(2, Healthy), hour(2))), Decision{})
 	same(t, must(c.ReportHealth("a0", updated(2, Critical), hour(2))),
 		Decision{Kind: Halt, Variant: "a", Halt: 2, Reason: CriticalFault})
-	same(t, must(c.CheckIn("a1")).Reason, Halted)
-	same(t, must(c.CheckIn("b1")).Kind, Offer)
+	same(t, must(c.CheckIn("a1", hour(0))).Reason, Halted)
+	same(t, must(c.CheckIn("b1", hour(0))).Kind, Offer)
 
 	refused(t, errorOf(c.Resume("a", 1, "Ines", hour(3))), ErrStaleOrder)
 	must(c.Resume("a", 2, "Ines", hour(3)))
-	same(t, must(c.CheckIn("a1")).Kind, Offer)
+	same(t, must(c.CheckIn("a1", hour(0))).Kind, Offer)
 	same(t, must(c.Orders()), []Order{
 		{Person: "Omar", Variant: "a", GivenAt: hour(1), Action: HaltAction},
 		{Person: "Ines", Variant: "a", GivenAt: hour(3), Action: ResumeAction, Halt: 2},
@@ -165,9 +166,18 @@ func TestFaultsAndFailuresHalt(t *testing.T) {
 	same(t, must(c.ReportHealth("a1", updated(1, Fault), hour(1))).Reason, ExcessFaults)
 
 	must(c.ReportHealth("b4", HealthReport{TakenAt: hour(1), Health: Fault}, hour(1)))
-	same(t, must(c.CheckIn("b4")).Reason, HasFault)
+	same(t, must(c.CheckIn("b4", hour(0))).Reason, HasFault)
 	for i, want := range []Reason{"", "", FailedInstalls} {
 		car := fmt.Sprint("b", i)
-		same(t, must(c.ReportInstall(car, must(c.CheckIn(car)).Offer, Failed, hour(1))).Reason, want)
+		same(t, must(c.ReportInstall(car, must(c.CheckIn(car, hour(0))).Offer, Failed, hour(1))).Reason, want)
 	}
+}
+
+func TestPlacesAreKeptForRareSegments(t *testing.T) {
+	c := fleet(t, smallPlan(), 5)
+	check(c.Enroll("arctic", "a", "arctic"))
+	must(c.CheckIn("a0", hour(0)))
+	must(c.CheckIn("a1", hour(0)))
+	same(t, must(c.CheckIn("a2", hour(11))).Reason, PlacesReserved)
+	same(t, must(c.CheckIn("a2", hour(12))).Kind, Offer)
 }

@@ -21,7 +21,7 @@ var (
 	ErrUnknownVariant = errors.New("waveplan: no such variant")
 	ErrVariantExists  = errors.New("waveplan: the variant was already added")
 	ErrUnknownCar     = errors.New("waveplan: no such car")
-	ErrCarExists      = errors.New("waveplan: the car is enrolled under another variant")
+	ErrCarExists      = errors.New("waveplan: the car is enrolled under another variant or segment")
 	ErrUnknownOffer   = errors.New("waveplan: the car was made no such offer")
 	ErrNotHalted      = errors.New("waveplan: the variant isn't halted")
 	ErrStaleOrder     = errors.New("waveplan: the order is about another halt or wave than the current one")

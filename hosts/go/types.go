@@ -30,6 +30,8 @@ type Plan struct {
 	Observation time.Duration
 	// A car that goes longer than this without a health report is silent.
 	MaxSilence time.Duration
+	// How long a wave keeps places for segments whose cars haven't turned up.
+	Reserve time.Duration
 	// Of the faults that the updated cars would have had at the waiting cars' rate.
 	Faults Allowance
 	// Of the installs that were tried.
@@ -97,6 +99,7 @@ const (
 	NoConsent      Reason = "no consent"
 	HasFault       Reason = "has a fault"
 	WaveFull       Reason = "wave full"
+	PlacesReserved Reason = "places reserved" // Those that are left are kept for other segments.
 
 	Ordered        Reason = "ordered"
 	CriticalFault  Reason = "critical fault"
@@ -111,6 +114,7 @@ var deferrals = [...]Reason{
 	C.waveplan_Deferral_no_consent:      NoConsent,
 	C.waveplan_Deferral_has_fault:       HasFault,
 	C.waveplan_Deferral_wave_full:       WaveFull,
+	C.waveplan_Deferral_places_reserved: PlacesReserved,
 }
 
 var causes = [...]Reason{

@@ -1,0 +1,69 @@
+// Makes a wave representative, by sharing its places among the segments of a variant's cars.
+
+// `cars` could have a place in this wave, and `taken` of those do.
+data Segment { cars: u32 = 0, taken: Int = 0 }
+
+pub type Segments {
+  by_name: Map<Text, Segment> = Map(),
+  // When a car first asked for one of the places that are now being kept.
+  kept_since: Moment? = none,
+}
+
+pub fn Segments.new() -> Segments { Segments {} }
+
+pub fn Segments.find(self, name: Str) -> Size? { @by_name.position(name) }
+
+// Counts a new car, and returns its segment's position.
+pub fn Segments.enroll(edit self, name: Str) -> Size {
+  segment = @by_name.position_or_insert(name, Segment {})
+  @at(segment).cars += 1
+  segment
+}
+
+fn Segments.at(self, segment: Size) -> edit Segment {
+  if segment >= @by_name.size { panic("a car's segment comes from enroll") }
+  @by_name.value_at(segment)
+}
+
+// Starts a wave. `candidates` has the segment of each car that's still waiting.
+pub fn Segments.start_wave(edit self, candidates: [Size]) {
+  for _, edit segment in @by_name { segment = Segment {} }
+  for segment in candidates { @at(segment).cars += 1 }
+  @keep_afresh()
+}
+
+pub fn Segments.keep_afresh(edit self) { @kept_since = none }
+
+// Says whether a segment may have one more of the wave's places. After `reserve` any may, so that
+// cars which never turn up can't stall the wave.
+pub fn Segments.admits(edit self, segment: Size, cap: Int, reserve: Duration, now: Moment) -> Bool {
+  since = @kept_since else now
+  @kept_since = since
+  if now - since >= reserve { return true }
+  @at(segment).taken < shares(cap, @by_name.map((_, each) => each.cars))[segment]
+}
+
+pub fn Segments.take_place(edit self, segment: Size) { @at(segment).taken += 1 }
+
+pub fn Segments.free_place(edit self, segment: Size) { @at(segment).taken -= 1 }
+
+// Gives each segment that has cars one place, if there are enough, and shares the rest by size.
+fn shares(places: Int, sizes: [u32]) -> List<Int> {
+  total = sizes.sum(size => Int(size))
+  if places >= total { return sizes.map(size => Int(size)) }
+  occupied = sizes.count(size => size > 0)
+  floor = if places >= occupied { 1 } else { 0 }
+  rest = places - floor * occupied
+  whole = total - floor * occupied
+
+  // What rounding takes from one segment is carried to the next, so that no place is lost.
+  var given = List<Int>(), carry = i128(0)
+  for size in sizes {
+    first = min(floor, Int(size))
+    due = i128(rest) * (Int(size) - first) + carry
+    given.push(first + Int(due / whole))
+    carry = due % whole
+  }
+
+  given
+}
