@@ -10,8 +10,8 @@ data Home { variant: Size, at: Size }
 
 pub data Halt { variant: Text, number: Int, cause: Cause }
 
-// A `resume` holds the number of the halt that it lifted.
-pub type Action = halt | resume(Int)
+// These hold the halt that was lifted, the new cap and the car.
+pub type Action = halt | resume(Int) | raise_cap(Int) | retry(Text)
 pub data Order { person: Text, variant: Text, action: Action, given_at: Moment }
 
 // The rollout of one update.
@@ -135,6 +135,24 @@ export fn Campaign.resume(
   @variants.value_at(position).resume(halt)
   @orders.push(Order { person, variant, action: :resume(halt), given_at: now })
   @halt_after(position, known)
+}
+
+// Makes room in the current wave, when silent or faulty cars have left too few to pass it.
+export fn Campaign.raise_cap(edit self, variant: Str, wave: Int, cap: Int, person: Str, now: Moment)
+    fails Problem {
+  if person.is_blank() { fail :empty_name }
+  position = @position(variant)
+  @variants.value_at(position).raise_cap(wave, cap)
+  @orders.push(Order { person, variant, action: :raise_cap(cap), given_at: now })
+}
+
+// Lets a car whose install failed be offered the update again. It still can't count as a success.
+export fn Campaign.allow_retry(edit self, car: Str, person: Str, now: Moment) fails Problem {
+  if person.is_blank() { fail :empty_name }
+  home = @home(car)
+  @variants.value_at(home.variant).allow_retry(home.at)
+  variant = @variants.key_at(home.variant)
+  @orders.push(Order { person, variant, action: :retry(car), given_at: now })
 }
 
 // Returns every order that was carried out, oldest first.

@@ -330,3 +330,36 @@ test "a dropped offer's place goes back to its segment" {
   expect campaign.ask("a2") == :offer(1)
   expect campaign.ask("a3") == :defer(:places_reserved)
 }
+
+test "a person can make room in a wave that's stuck, but the wave still has to pass" {
+  var campaign = fleet()
+  campaign.succeed(["a0"])
+  campaign.install(["a1", "a2"])
+  expect campaign.raise_cap("a", 1, 4, "Ines", hour(48)) fails :stale_order
+  expect campaign.raise_cap("a", 0, 4, "", hour(48)) fails :empty_name
+  campaign.raise_cap("a", 0, 4, "Ines", hour(48))
+  expect campaign.raise_cap("a", 0, 4, "Ines", hour(48)) fails :cap_too_low
+  expect campaign.review(hour(48)).is_empty()
+
+  campaign.succeed(["a3"])
+  expect campaign.ask("a4") == :defer(:wave_full)
+  expect campaign.review(hour(48)).size == 1
+}
+
+test "a failed install is tried again only on an order, in its own place, and is no success" {
+  var campaign = fleet()
+  campaign.succeed(["a0"])
+  for car in ["a1", "a2"] { expect campaign.ask(car) == :offer(1) }
+  expect campaign.allow_retry("a1", "Ines", hour(0)) fails :not_failed
+  campaign.report_install("a1", 1, :failed, hour(0))
+  expect campaign.ask("a1") == :defer(:install_failed)
+
+  expect campaign.allow_retry("a1", "", hour(0)) fails :empty_name
+  campaign.allow_retry("a1", "Ines", hour(0))
+  campaign.report_install("a1", 1, :failed, hour(0))
+  campaign.report_install("a1", 2, :dropped, hour(0))
+  expect campaign.ask("a3") == :defer(:wave_full)
+  expect campaign.ask("a1") == :offer(2)
+  campaign.succeed(["a1"])
+  expect campaign.review(hour(48)).is_empty()
+}

@@ -2,6 +2,7 @@
 
 import ./evidence { Exposure }
 import ./plan { Plan }
+import ./problem { Problem }
 
 // `dropped` means that the car has given up the offer untried, and can no longer act on it.
 pub type Outcome = installed | failed | dropped
@@ -14,7 +15,8 @@ pub data HealthReport { taken_at: Moment, runs_update: Bool, health: Health }
 // A stretch of time on the update that's covered by healthy reports, with no silence in it.
 pub data Streak { since: Moment, until: Moment }
 
-pub type Install = untried | running(Streak) | failed
+// `retrying` means that the install failed, and a person has allowed another try.
+pub type Install = untried | running(Streak) | failed | retrying
 
 // For the comparison, a car is watched from a time when it's healthy until its first fault, once
 // while it waits and once on the update. So an old fault isn't counted, and nor is a repeated one.
@@ -46,7 +48,7 @@ pub fn Car.is_waiting(self) -> Bool { @wave is none and @install is :untried }
 pub fn Car.standing(self, plan: Plan, now: Moment) -> Standing {
   match @install {
     :untried => if @wave is none { :waiting } else { :offered }
-    :failed => :failed
+    :failed | :retrying => :failed
     :running(_) if @has_failed or @worst != :healthy => :faulty
     :running(streak) if now - streak.until > plan.max_silence => :silent
     :running(streak) if streak.until - streak.since < plan.observation => :observing
@@ -61,10 +63,18 @@ pub fn Car.offer(edit self, wave: Size) {
   @last_offer += 1
 }
 
+// The car keeps its place, so the new offer exposes no further car to the update.
+pub fn Car.allow_retry(edit self) fails Problem {
+  if @install is not :failed { fail :not_failed }
+  @install = :retrying
+  if @wave is not none { @last_offer += 1 }
+}
+
 pub fn Car.report_install(edit self, offer: Int, outcome: Outcome, now: Moment) {
   match outcome {
     :installed => @start_running(now)
-    :failed => @fail_install()
+    // A repeat of an old failure mustn't cancel a retry.
+    :failed => if offer == @last_offer or not @has_failed { @fail_install() }
     // A late answer to an older offer mustn't free the place of one that's still outstanding.
     :dropped => if offer == @last_offer and @install is :untried { @wave = none }
   }

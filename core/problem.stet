@@ -11,3 +11,5 @@ pub type Problem =
   | unknown_offer
   | not_halted
   | stale_order
+  | cap_too_low
+  | not_failed

@@ -173,3 +173,17 @@ pub fn Rollout.resume(edit self, halt: Int) fails Problem {
   @segments.keep_afresh()
   @stop_if_in_trouble()
 }
+
+// The order names the wave and its new cap, so repeating it adds no more places.
+pub fn Rollout.raise_cap(edit self, wave: Int, cap: Int) fails Problem {
+  if wave != @wave or @wave == @plan.waves.size { fail :stale_order }
+  if cap <= @plan.waves[@wave].cap { fail :cap_too_low }
+  @plan.waves[@wave].cap = cap
+  @segments.keep_afresh()
+}
+
+pub fn Rollout.allow_retry(edit self, at: Size) fails Problem {
+  require at < @cars.size
+
+  @cars[at].allow_retry()
+}

@@ -181,3 +181,20 @@ func TestPlacesAreKeptForRareSegments(t *testing.T) {
 	same(t, must(c.CheckIn("a2", hour(11))).Reason, PlacesReserved)
 	same(t, must(c.CheckIn("a2", hour(12))).Kind, Offer)
 }
+
+func TestRaisingACapAndRetrying(t *testing.T) {
+	c := fleet(t, smallPlan(), 5)
+	refused(t, c.RaiseCap("a", 0, 3, "Ines", hour(0)), ErrCapTooLow)
+	refused(t, c.AllowRetry("a0", "Ines", hour(0)), ErrNotFailed)
+	check(c.RaiseCap("a", 0, 4, "Ines", hour(0)))
+	for i := range 4 {
+		same(t, must(c.CheckIn(fmt.Sprint("a", i), hour(0))).Offer, 1)
+	}
+	must(c.ReportInstall("a0", 1, Failed, hour(1)))
+	check(c.AllowRetry("a0", "Omar", hour(2)))
+	same(t, must(c.CheckIn("a0", hour(2))).Offer, 2)
+	same(t, must(c.Orders()), []Order{
+		{Person: "Ines", Variant: "a", GivenAt: hour(0), Action: RaiseCapAction, Cap: 4},
+		{Person: "Omar", Variant: "a", GivenAt: hour(2), Action: RetryAction, Car: "a0"},
+	})
+}

@@ -25,6 +25,8 @@ var (
 	ErrUnknownOffer   = errors.New("waveplan: the car was made no such offer")
 	ErrNotHalted      = errors.New("waveplan: the variant isn't halted")
 	ErrStaleOrder     = errors.New("waveplan: the order is about another halt or wave than the current one")
+	ErrCapTooLow      = errors.New("waveplan: the new cap isn't above the current one")
+	ErrNotFailed      = errors.New("waveplan: the car has no failed install to retry")
 )
 
 var problems = [...]error{
@@ -39,4 +41,6 @@ var problems = [...]error{
 	C.waveplan_Problem_unknown_offer:   ErrUnknownOffer,
 	C.waveplan_Problem_not_halted:      ErrNotHalted,
 	C.waveplan_Problem_stale_order:     ErrStaleOrder,
+	C.waveplan_Problem_cap_too_low:     ErrCapTooLow,
+	C.waveplan_Problem_not_failed:      ErrNotFailed,
 }

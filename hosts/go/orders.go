@@ -12,8 +12,10 @@ import (
 type Action string
 
 const (
-	HaltAction   Action = "halt"
-	ResumeAction Action = "resume"
+	HaltAction     Action = "halt"
+	ResumeAction   Action = "resume"
+	RaiseCapAction Action = "raise cap"
+	RetryAction    Action = "retry"
 )
 
 // An Order is one that was carried out. The server has to check that Person may give it.
@@ -22,7 +24,9 @@ type Order struct {
 	Variant string
 	GivenAt time.Time
 	Action  Action
-	Halt    int // ResumeAction: the halt that was lifted
+	Halt    int    // ResumeAction: the halt that was lifted
+	Cap     int    // RaiseCapAction: the new cap
+	Car     string // RetryAction
 }
 
 // Halt stops a variant on a person's order. This replaces any halt that's in force.
@@ -60,6 +64,29 @@ func (c *Campaign) Resume(variant string, halt int, person string, now time.Time
 	}, variant, person)
 }
 
+// RaiseCap makes room in the current wave, when silent or faulty cars have left too few to pass it.
+func (c *Campaign) RaiseCap(variant string, wave, newCap int, person string, now time.Time) error {
+	at, err := moment(now)
+	if err != nil {
+		return err
+	}
+	return c.change(func(result *C.waveplan_NothingOrProblem) status {
+		return C.waveplan_try_Campaign_raise_cap(
+			c.heap, c.handle, str(variant), C.int64_t(wave), C.int64_t(newCap), str(person), at, result)
+	}, variant, person)
+}
+
+// AllowRetry lets a car whose install failed be offered the update again. It still can't count as a success.
+func (c *Campaign) AllowRetry(car, person string, now time.Time) error {
+	at, err := moment(now)
+	if err != nil {
+		return err
+	}
+	return c.change(func(result *C.waveplan_NothingOrProblem) status {
+		return C.waveplan_try_Campaign_allow_retry(c.heap, c.handle, str(car), str(person), at, result)
+	}, car, person)
+}
+
 // Orders returns every order that was carried out, oldest first.
 func (c *Campaign) Orders() ([]Order, error) {
 	var orders []Order
@@ -88,6 +115,10 @@ func goOrder(native C.waveplan_Order) Order {
 		order.Action = HaltAction
 	case C.waveplan_Action_resume:
 		order.Action, order.Halt = ResumeAction, int(*member[C.int64_t](value))
+	case C.waveplan_Action_raise_cap:
+		order.Action, order.Cap = RaiseCapAction, int(*member[C.int64_t](value))
+	case C.waveplan_Action_retry:
+		order.Action, order.Car = RetryAction, goText(*member[C.waveplan_Text](value))
 	}
 	return order
 }
