@@ -4,6 +4,7 @@ import ./core/car { HealthReport, Outcome }
 import ./core/plan { Plan }
 import ./core/problem { Problem }
 import ./core/rollout { Answer, Cause, Rollout }
+import ./core/status { Status, status_of }
 
 // Where a car is kept: its variant's position, and its own among that variant's cars.
 data Home { variant: Size, at: Size }
@@ -109,6 +110,10 @@ export fn Campaign.review(edit self, now: Moment) -> List<Widening> {
   }
 
   widenings
+}
+
+export fn Campaign.status(self, variant: Str, now: Moment) -> Status fails Problem {
+  status_of(@variants.value_at(@position(variant)), now)
 }
 
 // Halts a variant on a person's order. This replaces any halt that's in force.

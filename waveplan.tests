@@ -1,6 +1,8 @@
 import ./core/car { Health }
+import ./core/evidence { Exposure }
 import ./core/plan { Allowance, Wave }
 import ./core/rollout { Deferral }
+import ./core/status { Census }
 
 fn small_plan() -> Plan {
   Plan {
@@ -362,4 +364,40 @@ test "a failed install is tried again only on an order, in its own place, and is
   expect campaign.ask("a1") == :offer(2)
   campaign.succeed(["a1"])
   expect campaign.review(hour(48)).is_empty()
+}
+
+test "the status accounts for every car" {
+  var campaign = fleet(Plan { ..small_plan(), waves: [Wave { cap: 9, healthy_needed: 5 }] })
+  campaign.succeed(["a0"])
+  campaign.install(["a1"])
+  campaign.install(["a2", "a3"], 47)
+  campaign.hear("a3", 48, :fault)
+  for car in ["a4", "a5"] { expect campaign.ask(car) == :offer(1) }
+  campaign.report_install("a5", 1, :failed, hour(48))
+
+  // Of these 48 hours, the car was silent for 24.
+  campaign.hear("a9", 0)
+  campaign.hear("a9", 48)
+
+  expect campaign.status("a", hour(48)) == Status {
+    wave: 0,
+    limits: Wave { cap: 9, healthy_needed: 5 },
+    places_taken: 6,
+    successes: 1,
+    halt: none,
+    last_halt: 0,
+    cars: Census {
+      waiting: 14,
+      offered: 1,
+      failed: 1,
+      faulty: 1,
+      silent: 1,
+      observing: 1,
+      healthy: 1,
+    },
+    updated: Exposure { faults: 1, seconds: 49 * 3600 },
+    baseline: Exposure { faults: 0, seconds: 24 * 3600 },
+    installs_tried: 5,
+    installs_failed: 1,
+  }
 }

@@ -198,3 +198,41 @@ func TestRaisingACapAndRetrying(t *testing.T) {
 		{Person: "Omar", Variant: "a", GivenAt: hour(2), Action: RetryAction, Car: "a0"},
 	})
 }
+
+func TestStatus(t *testing.T) {
+	plan := smallPlan()
+	plan.Waves[0] = Wave{Cap: 30, HealthyNeeded: 20}
+	plan.Faults.Spare = 9
+	c := fleet(t, plan, 28)
+
+	// Each standing gets a different number of cars.
+	for i := range 21 {
+		car := fmt.Sprint("a", i)
+		must(c.CheckIn(car, hour(0)))
+		switch {
+		case i < 1:
+			must(c.ReportInstall(car, 1, Failed, hour(0)))
+		case i < 3:
+			must(c.ReportHealth(car, updated(48, Fault), hour(48)))
+		case i < 6:
+			must(c.ReportInstall(car, 1, Installed, hour(0)))
+		case i < 10:
+			must(c.ReportInstall(car, 1, Installed, hour(48)))
+		case i < 15:
+			for _, at := range []int{0, 24, 48} {
+				must(c.ReportHealth(car, updated(at, Healthy), hour(at)))
+			}
+		}
+	}
+	must(c.ReportHealth("a27", HealthReport{TakenAt: hour(47), Health: Healthy}, hour(48)))
+	must(c.ReportHealth("a27", HealthReport{TakenAt: hour(48), Health: Fault}, hour(48)))
+	must(c.Halt("a", "Omar", hour(48)))
+
+	refused(t, errorOf(c.Status("c", hour(48))), ErrUnknownVariant)
+	same(t, must(c.Status("a", hour(48))), Status{
+		Limits: plan.Waves[0], PlacesTaken: 21, Successes: 5, Halt: 1, Reason: Ordered,
+		Cars:    Census{Failed: 1, Faulty: 2, Silent: 3, Observing: 4, Healthy: 5, Offered: 6, Waiting: 7},
+		Updated: Exposure{2, 5 * 48 * 3600}, Baseline: Exposure{1, 3600},
+		InstallsTried: 15, InstallsFailed: 1,
+	})
+}
