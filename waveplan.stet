@@ -1,5 +1,7 @@
 // Plans a software rollout across a fleet of cars, in waves, for each hardware variant by itself.
 
+import bytes { Bytes }
+import crc
 import ./core/car { HealthReport, Outcome }
 import ./core/plan { Plan }
 import ./core/problem { Problem }
@@ -21,6 +23,8 @@ pub type Campaign {
   homes: Map<Text, Home> = Map(),
   orders: List<Order> = [],
 }
+
+Campaign is Bytes
 
 export fn Campaign.new() -> Campaign { Campaign {} }
 
@@ -162,3 +166,17 @@ export fn Campaign.allow_retry(edit self, car: Str, person: Str, now: Moment) fa
 
 // Returns every order that was carried out, oldest first.
 export fn Campaign.order_log(self) -> [Order] { @orders }
+
+// Returns the whole campaign, followed by a checksum, since one flipped bit could lift a halt.
+export fn Campaign.save(self) -> List<u8> {
+  var snapshot = bytes.encode(self)
+  snapshot.put_le32(crc.crc32(0, snapshot))
+  snapshot
+}
+
+export fn Campaign.load(snapshot: [u8]) -> Campaign fails Problem {
+  if snapshot.size < 4 { fail :bad_snapshot }
+  body = snapshot[..snapshot.size - 4]
+  if snapshot.le32(body.size) != crc.crc32(0, body) { fail :bad_snapshot }
+  bytes.try_decode<Campaign>(body) else fail :bad_snapshot
+}

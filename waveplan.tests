@@ -401,3 +401,20 @@ test "the status accounts for every car" {
     installs_failed: 1,
   }
 }
+
+test "a saved campaign loads as it was, and a damaged one doesn't load" {
+  var campaign = fleet_with_arctic_car()
+  campaign.succeed(["a0"])
+  expect campaign.ask("a1") == :offer(1)
+  campaign.hear("a0", 49, :critical)
+  _ = campaign.halt("b", "Omar", hour(50))
+  snapshot = campaign.save()
+  expect Campaign.load(snapshot) == campaign
+
+  for at in 0..snapshot.size {
+    var damaged = copy snapshot
+    damaged[at] ^= 1
+    expect Campaign.load(damaged) fails :bad_snapshot
+    expect Campaign.load(snapshot[..at]) fails :bad_snapshot
+  }
+}

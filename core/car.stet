@@ -1,5 +1,6 @@
 // What's known about one car.
 
+import bytes { Bytes }
 import ./evidence { Exposure }
 import ./plan { Plan }
 import ./problem { Problem }
@@ -40,6 +41,8 @@ pub type Car {
   pub readonly is_unwell: Bool = false,
   watch: Watch = :not_yet,
 }
+
+pub Car is Bytes
 
 pub fn Car.new(segment: Size) -> Car { Car { segment } }
 

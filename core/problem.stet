@@ -13,3 +13,4 @@ pub type Problem =
   | stale_order
   | cap_too_low
   | not_failed
+  | bad_snapshot

@@ -1,5 +1,6 @@
 // The rollout of one hardware variant. It knows nothing of the others.
 
+import bytes { Bytes }
 import ./car { Car, HealthReport, Outcome }
 import ./evidence { Evidence }
 import ./plan { Plan }
@@ -40,6 +41,8 @@ pub type Rollout {
   }
   // No wave ever has more cars than its cap.
   claim every number, wave in @plan.waves { @cars.count(car => car.wave == number) <= wave.cap }
+
+pub Rollout is Bytes
 
 pub fn Rollout.new(plan: Plan) -> Rollout fails Problem {
   if plan.problem() is some(problem) { fail problem }

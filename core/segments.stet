@@ -1,5 +1,7 @@
 // Makes a wave representative, by sharing its places among the segments of a variant's cars.
 
+import bytes { Bytes }
+
 // `cars` could have a place in this wave, and `taken` of those do.
 data Segment { cars: u32 = 0, taken: Int = 0 }
 
@@ -8,6 +10,8 @@ pub type Segments {
   // When a car first asked for one of the places that are now being kept.
   kept_since: Moment? = none,
 }
+
+pub Segments is Bytes
 
 pub fn Segments.new() -> Segments { Segments {} }
 

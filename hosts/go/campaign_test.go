@@ -236,3 +236,22 @@ func TestStatus(t *testing.T) {
 		InstallsTried: 15, InstallsFailed: 1,
 	})
 }
+
+func TestARestartKeepsHaltsAndOffers(t *testing.T) {
+	before := fleet(t, smallPlan(), 5)
+	for _, car := range []string{"a0", "a1", "a2"} {
+		must(before.CheckIn(car, hour(0)))
+	}
+	must(before.Halt("b", "Omar", hour(0)))
+	snapshot := must(before.Save())
+	before.Close()
+	refused(t, errorOf(Load(nil)), ErrBadSnapshot)
+	refused(t, errorOf(Load(snapshot[1:])), ErrBadSnapshot)
+
+	c := must(Load(snapshot))
+	defer c.Close()
+	clear(snapshot)
+	same(t, must(c.CheckIn("a0", hour(1))).Offer, 1)
+	same(t, must(c.CheckIn("a3", hour(1))).Reason, WaveFull)
+	same(t, must(c.CheckIn("b0", hour(1))).Reason, Halted)
+}

@@ -5,7 +5,8 @@ import "C"
 
 import "errors"
 
-// ErrLost means that a call ran out of memory or met a bug in the library. The campaign is closed.
+// ErrLost means that a call ran out of memory or met a bug in the library. The campaign is closed,
+// and has to be loaded again from a snapshot.
 var ErrLost = errors.New("waveplan: the campaign was lost")
 
 // A call that fails with one of these has changed nothing.
@@ -27,6 +28,7 @@ var (
 	ErrStaleOrder     = errors.New("waveplan: the order is about another halt or wave than the current one")
 	ErrCapTooLow      = errors.New("waveplan: the new cap isn't above the current one")
 	ErrNotFailed      = errors.New("waveplan: the car has no failed install to retry")
+	ErrBadSnapshot    = errors.New("waveplan: the snapshot is damaged, or isn't one that this version can read")
 )
 
 var problems = [...]error{
@@ -43,4 +45,5 @@ var problems = [...]error{
 	C.waveplan_Problem_stale_order:     ErrStaleOrder,
 	C.waveplan_Problem_cap_too_low:     ErrCapTooLow,
 	C.waveplan_Problem_not_failed:      ErrNotFailed,
+	C.waveplan_Problem_bad_snapshot:    ErrBadSnapshot,
 }

@@ -6,3 +6,5 @@
 #undef waveplan_WaveList
 #undef waveplan_WideningList
 #undef waveplan_OrderSlice
+#undef waveplan_Bytes
+#undef waveplan_U8List
