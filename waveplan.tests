@@ -333,6 +333,40 @@ test "a dropped offer's place goes back to its segment" {
   expect campaign.ask("a3") == :defer(:places_reserved)
 }
 
+test "a car that drops an earlier wave's offer can have a place in this one" {
+  var campaign = fleet(Plan {
+    ..small_plan(),
+    waves: [small_plan().waves[0], Wave { cap: 18, healthy_needed: 1 }],
+  })
+
+  campaign.succeed(["a0", "a1"])
+  expect campaign.ask("a2") == :offer(1)
+  expect campaign.review(hour(48)).size == 1
+  for number in 3..20 { expect campaign.ask("a{number}", 48) == :offer(1) }
+  campaign.report_install("a2", 1, :dropped, hour(48))
+  expect campaign.ask("a2", 48) == :offer(2)
+}
+
+test "no place is kept for a car that got the update some other way" {
+  var campaign = fleet_with_arctic_car()
+  report = HealthReport { taken_at: hour(0), runs_update: true, health: :healthy }
+  campaign.report_health("arctic", report, hour(0))
+  campaign.install(["a0", "a1", "a2"])
+}
+
+test "a car that failed outside any wave needs a place for its retry, and can get the last" {
+  var campaign = fleet(Plan { ..small_plan(), waves: [Wave { cap: 20, healthy_needed: 1 }] })
+  for (at, runs_update) in [(0, true), (1, false)] {
+    report = HealthReport { taken_at: hour(at), runs_update, health: :healthy }
+    campaign.report_health("a0", report, hour(at))
+  }
+
+  for number in 1..20 { expect campaign.ask("a{number}", 1) == :offer(1) }
+  campaign.allow_retry("a0", "Ines", hour(1))
+  expect campaign.ask("a0", 1) == :offer(1)
+  expect campaign.status("a", hour(1)).places_taken == 20
+}
+
 test "a person can make room in a wave that's stuck, but the wave still has to pass" {
   var campaign = fleet()
   campaign.succeed(["a0"])

@@ -46,7 +46,10 @@ pub Car is Bytes
 
 pub fn Car.new(segment: Size) -> Car { Car { segment } }
 
-pub fn Car.is_waiting(self) -> Bool { @wave is none and @install is :untried }
+// Whether it has a place in this wave, or could still get one.
+pub fn Car.is_candidate(self, wave: Size) -> Bool {
+  @wave == wave or (@wave is none and @install is :untried | :retrying)
+}
 
 pub fn Car.standing(self, plan: Plan, now: Moment) -> Standing {
   match @install {

@@ -40,6 +40,7 @@ pub type Rollout {
     if car.wave is some(number) { number <= @wave }
   }
   // No wave ever has more cars than its cap.
+  // allow(slow-guard): Loading makes one pass over the cars for each wave, and plans have few.
   claim every number, wave in @plan.waves { @cars.count(car => car.wave == number) <= wave.cap }
 
 pub Rollout is Bytes
@@ -122,11 +123,15 @@ pub fn Rollout.report_health(edit self, at: Size, report: HealthReport, now: Mom
   @weigh(before, at)
 }
 
-// Counts what a report has changed about a car, and halts if that calls for it.
+// Counts what has just changed about a car, and halts if that calls for it.
 fn Rollout.weigh(edit self, before: Car, at: Size) {
   require at < @cars.size
 
   car = @cars[at]
+  if car.is_candidate(@wave) != before.is_candidate(@wave) {
+    @segments.recount(car.segment, if car.is_candidate(@wave) { 1 } else { -1 })
+  }
+
   if before.install is :untried and car.install is not :untried { @evidence.installs_tried += 1 }
   if car.has_failed and not before.has_failed { @evidence.installs_failed += 1 }
 
@@ -155,7 +160,7 @@ pub fn Rollout.widen(edit self, now: Moment) -> Bool {
   if @halt is not none or @successes(now) < wave.healthy_needed { return false }
   @wave += 1
   @taken = 0
-  @segments.start_wave(@cars.filter_map(car => if car.is_waiting() { car.segment } else { none }))
+  @segments.start_wave(@cars.filter(car => car.is_candidate(@wave)).map(car => car.segment))
   @evidence.restart_faults()
   @evidence.restart_installs()
   true
@@ -188,5 +193,7 @@ pub fn Rollout.raise_cap(edit self, wave: Int, cap: Int) fails Problem {
 pub fn Rollout.allow_retry(edit self, at: Size) fails Problem {
   require at < @cars.size
 
+  before = copy @cars[at]
   @cars[at].allow_retry()
+  @weigh(before, at)
 }

@@ -36,6 +36,12 @@ pub fn Segments.start_wave(edit self, candidates: [Size]) {
   @keep_afresh()
 }
 
+pub fn Segments.recount(edit self, segment: Size, change: i8) {
+  edit counts = @at(segment)
+  counts.cars =
+    u32.of(Int(counts.cars) + change) else panic("a car only leaves a count that it's in")
+}
+
 pub fn Segments.keep_afresh(edit self) { @kept_since = none }
 
 // Says whether a segment may have one more of the wave's places. After `reserve` any may, so that
