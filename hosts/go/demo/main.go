@@ -1,0 +1,173 @@
+// The demo plays a campaign server, and a fleet for it to update. The update is sound on three
+// hardware variants, and causes faults on a rare fourth.
+package main
+
+import (
+	"flag"
+	"fmt"
+	"io"
+	"log"
+	"math/rand/v2"
+	"os"
+	"time"
+
+	"waveplan"
+)
+
+const day = 24 * time.Hour
+
+type variant struct {
+	name     string
+	perMille int     // Its share of the fleet.
+	harm     float64 // The daily chance of a fault that the update adds.
+}
+
+var variants = []variant{{"sedan", 550, 0}, {"estate", 300, 0}, {"van", 140, 0}, {"van-tow-hitch", 10, 0.15}}
+var segments = []string{"city", "city", "city", "city", "rural", "rural", "desert", "arctic"}
+
+// planFor opens with 20 cars and then a tenth of the variant, and needs most of each to stay healthy.
+func planFor(cars int) waveplan.Plan {
+	second := max(cars/10, 40)
+	return waveplan.Plan{
+		Waves:          []waveplan.Wave{{Cap: 20, HealthyNeeded: 15}, {Cap: second, HealthyNeeded: second * 3 / 4}},
+		Observation:    3 * day,
+		MaxSilence:     2 * day,
+		Reserve:        day,
+		Faults:         waveplan.Allowance{Percent: 300, Spare: 4},
+		FailedInstalls: waveplan.Allowance{Percent: 2, Spare: 2},
+	}
+}
+
+type car struct {
+	vin                 string
+	variant             variant
+	offer               int // The one that it holds, or 0.
+	isUpdated, isSilent bool
+}
+
+type server struct {
+	campaign *waveplan.Campaign
+	fleet    []car
+	random   *rand.Rand
+	out      io.Writer
+}
+
+func check(err error) {
+	if err != nil {
+		log.Fatal(err)
+	}
+}
+
+func must[T any](value T, err error) T {
+	check(err)
+	return value
+}
+
+func (s *server) chance(p float64) bool { return s.random.Float64() < p }
+
+func newServer(cars int, seed uint64, out io.Writer) *server {
+	s := &server{campaign: must(waveplan.New()), random: rand.New(rand.NewPCG(seed, 0)), out: out}
+	for _, v := range variants {
+		count := cars * v.perMille / 1000
+		check(s.campaign.AddVariant(v.name, planFor(count)))
+		for range count {
+			vin := fmt.Sprintf("VIN%014d", len(s.fleet))
+			check(s.campaign.Enroll(vin, v.name, segments[s.random.IntN(len(segments))]))
+			check(s.campaign.SetConsent(vin, s.chance(0.9)))
+			s.fleet = append(s.fleet, car{vin: vin, variant: v})
+		}
+	}
+	s.random.Shuffle(len(s.fleet), func(i, j int) { s.fleet[i], s.fleet[j] = s.fleet[j], s.fleet[i] })
+	return s
+}
+
+// connect is one car's daily visit. It reports its health, and then installs or asks for an offer.
+func (s *server) connect(c *car, now time.Time) {
+	report := waveplan.HealthReport{TakenAt: now, RunsUpdate: c.isUpdated, Health: waveplan.Healthy}
+	if s.chance(0.003) || c.isUpdated && s.chance(c.variant.harm) {
+		report.Health = waveplan.Fault
+	}
+	s.announce(must(s.campaign.ReportHealth(c.vin, report, now)), now)
+	if c.isUpdated {
+		return
+	}
+
+	decision := must(s.campaign.CheckIn(c.vin, now))
+	switch {
+	case c.offer == 0:
+		c.offer = decision.Offer
+	case decision.Kind == waveplan.Offer:
+		outcome := waveplan.Installed
+		if s.chance(0.003) {
+			outcome = waveplan.Failed
+		}
+		s.announce(must(s.campaign.ReportInstall(c.vin, c.offer, outcome, now)), now)
+		c.offer, c.isUpdated = 0, outcome == waveplan.Installed
+	default: // The offer no longer stands, so the car gives it up.
+		s.announce(must(s.campaign.ReportInstall(c.vin, c.offer, waveplan.Dropped, now)), now)
+		c.offer = 0
+	}
+}
+
+func (s *server) announce(decision waveplan.Decision, now time.Time) {
+	date := now.Format("Jan 02")
+	switch {
+	case decision.Kind == waveplan.Halt:
+		fmt.Fprintf(s.out, "%s  halt   %s: %s\n", date, decision.Variant, decision.Reason)
+	case decision.Kind == waveplan.Widen && must(s.campaign.Status(decision.Variant, now)).IsReleased:
+		fmt.Fprintf(s.out, "%s  widen  %s to every car\n", date, decision.Variant)
+	case decision.Kind == waveplan.Widen:
+		fmt.Fprintf(s.out, "%s  widen  %s to wave %d\n", date, decision.Variant, decision.Wave)
+	}
+}
+
+// run plays three weeks, with a restart of the server after each, and returns how each variant ends.
+func (s *server) run() []waveplan.Status {
+	defer func() { s.campaign.Close() }()
+	now := time.Date(2027, time.March, 1, 12, 0, 0, 0, time.UTC)
+	for days := 1; days <= 21; days++ {
+		now = now.Add(day)
+		for i := range s.fleet {
+			c := &s.fleet[i]
+			c.isSilent = c.isSilent || s.chance(0.002)
+			if !c.isSilent && s.chance(0.9) {
+				s.connect(c, now)
+			}
+		}
+		for _, decision := range must(s.campaign.Review(now)) {
+			s.announce(decision, now)
+		}
+		if days%7 == 0 {
+			snapshot := must(s.campaign.Save())
+			s.campaign.Close()
+			s.campaign = must(waveplan.Load(snapshot))
+		}
+	}
+
+	var statuses []waveplan.Status
+	for _, v := range variants {
+		statuses = append(statuses, must(s.campaign.Status(v.name, now)))
+	}
+	return statuses
+}
+
+func main() {
+	cars := flag.Int("cars", 20_000, "the size of the fleet")
+	seed := flag.Uint64("seed", 1, "decides what happens to each car")
+	flag.Parse()
+
+	statuses := newServer(*cars, *seed, os.Stdout).run()
+	const row = "%-14v %8v %8v %7v %7v %7v %10v %8v  %v\n"
+	fmt.Printf("\n"+row, "variant", "waiting", "offered", "failed", "faulty", "silent", "observing", "healthy", "state")
+	for i, status := range statuses {
+		state := fmt.Sprint("wave ", status.Wave)
+		if status.IsReleased {
+			state = "released"
+		}
+		if status.Halt != 0 {
+			state += ", halted"
+		}
+		n := status.Cars
+		fmt.Printf(row, variants[i].name, n.Waiting, n.Offered, n.Failed, n.Faulty, n.Silent, n.Observing, n.Healthy, state)
+	}
+}
