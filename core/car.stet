@@ -41,6 +41,14 @@ pub type Car {
   pub readonly is_unwell: Bool = false,
   watch: Watch = :not_yet,
 }
+  // A fault or a failure is never forgotten.
+  claim every pub method {
+    if (old self).is_spoiled() { @is_spoiled() }
+  }
+  // Time alone earns nothing. Only a health report lengthens a streak.
+  claim every pub method except [report_health] {
+    if @install is :running(streak) { @install == old @install or streak.since == streak.until }
+  }
 
 pub Car is Bytes
 
@@ -51,7 +59,19 @@ pub fn Car.is_candidate(self, wave: Size) -> Bool {
   @wave == wave or (@wave is none and @install is :untried | :retrying)
 }
 
+spec fn Car.is_spoiled(self) -> Bool { @has_failed or @worst != :healthy }
+
+// The car has stayed healthy through the observation period, and hasn't gone silent since.
+pub spec fn Car.is_success(self, plan: Plan, now: Moment) -> Bool {
+  @install is :running(streak)
+    and not @is_spoiled()
+    and streak.until.micros() - streak.since.micros() >= plan.observation.micros()
+    and now.micros() - streak.until.micros() <= plan.max_silence.micros()
+}
+
 pub fn Car.standing(self, plan: Plan, now: Moment) -> Standing {
+  claim (result == :healthy) == @is_success(plan, now)
+
   match @install {
     :untried => if @wave is none { :waiting } else { :offered }
     :failed | :retrying => :failed
@@ -77,6 +97,8 @@ pub fn Car.allow_retry(edit self) fails Problem {
 }
 
 pub fn Car.report_install(edit self, offer: Int, outcome: Outcome, now: Moment) {
+  claim if outcome == :failed { @is_spoiled() }
+
   match outcome {
     :installed => @start_running(now)
     // A repeat of an old failure mustn't cancel a retry.
@@ -102,6 +124,22 @@ fn Car.fail_install(edit self) {
 
 // Returns what the report adds to the comparison.
 pub fn Car.report_health(edit self, report: HealthReport, plan: Plan, now: Moment) -> Exposure {
+  claim if report.runs_update and report.health != :healthy { @is_spoiled() }
+
+  // A streak only grows by a healthy report on the update. It never reaches past that report or
+  // the server's clock, and never spans a silence.
+  claim if @install is :running(streak)
+      and @install != old @install
+      and streak.since != streak.until {
+    report.runs_update
+      and report.health == :healthy
+      and streak.until <= report.taken_at
+      and streak.until <= now
+      and old @install is :running(earlier)
+      and streak.since == earlier.since
+      and streak.until.micros() - earlier.until.micros() <= plan.max_silence.micros()
+  }
+
   // A car whose clock runs fast can't vouch for time that hasn't passed.
   taken_at = min(report.taken_at, now)
 

@@ -42,10 +42,42 @@ pub type Rollout {
   // No wave ever has more cars than its cap.
   // allow(slow-guard): Loading makes one pass over the cars for each wave, and plans have few.
   claim every number, wave in @plan.waves { @cars.count(car => car.wave == number) <= wave.cap }
+  claim every pub method except [widen] { @wave == old @wave }
+  claim every pub method except [raise_cap] { @plan == old @plan }
+  claim every pub method except [resume] {
+    if old @halt is not none { @halt is not none }
+  }
+  claim every pub method {
+    if (old self).halts_for_trouble() { @halts_for_trouble() }
+  }
+  // No car is forgotten, and none loses its place except by what it reports of its offer.
+  claim every pub method { @cars.size >= old @cars.size }
+  claim every pub method except [report_install] {
+    every at, was in old @cars { was.wave is none or @cars[at].wave == was.wave }
+  }
+
+// A variant that has too many faults or failed installs isn't left running.
+pub spec fn Rollout.halts_for_trouble(self) -> Bool {
+  @halt is not none
+    or not (@evidence.has_excess_faults(@plan) or @evidence.has_excess_failures(@plan))
+}
+
+// The variant may advance: it's in a wave, it isn't halted, and enough of that wave's cars
+// succeeded.
+pub spec fn Rollout.has_passed(self, now: Moment) -> Bool {
+  @halt is none
+    and @wave < @plan.waves.size
+    and @cars.count(car => car.wave == @wave and car.is_success(@plan, now))
+      >= @plan.waves[@wave].healthy_needed
+}
 
 pub Rollout is Bytes
 
 pub fn Rollout.new(plan: Plan) -> Rollout fails Problem {
+  claim if succeeds {
+    result.halts_for_trouble() and result.wave == 0 and result.plan == plan
+  }
+
   if plan.problem() is some(problem) { fail problem }
   Rollout { plan, segments: Segments.new() }
 }
@@ -81,6 +113,9 @@ fn Rollout.deferral(self, car: Car) -> Deferral? {
 
 pub fn Rollout.check_in(edit self, at: Size, now: Moment) -> Answer {
   require at < @cars.size
+  claim if result is :offer(_) {
+    (old @cars[at]).has_consent and old @halt is none and @cars[at].wave is not none
+  }
 
   if @deferral(@cars[at]) is some(reason) { return :defer(reason) }
   if @cars[at].wave is none {
@@ -102,6 +137,13 @@ pub fn Rollout.check_in(edit self, at: Size, now: Moment) -> Answer {
 pub fn Rollout.report_install(edit self, at: Size, offer: Int, outcome: Outcome, now: Moment)
     fails Problem {
   require at < @cars.size
+  claim every other, was in old @cars {
+    @cars[other].wave == was.wave
+      or (other == at
+        and outcome == :dropped
+        and offer == was.last_offer
+        and was.install is :untried)
+  }
 
   if not 1 <= offer <= @cars[at].last_offer { fail :unknown_offer }
   before = copy @cars[at]
@@ -116,6 +158,9 @@ pub fn Rollout.report_install(edit self, at: Size, offer: Int, outcome: Outcome,
 
 pub fn Rollout.report_health(edit self, at: Size, report: HealthReport, now: Moment) {
   require at < @cars.size
+  claim if report.runs_update and report.health == :critical and old @cars[at].worst != :critical {
+    @halt == :critical_fault
+  }
 
   before = copy @cars[at]
   exposure = @cars[at].report_health(report, @plan, now)
@@ -156,6 +201,9 @@ pub fn Rollout.successes(self, now: Moment) -> Int {
 
 // Opens the next wave if this one has passed, and returns whether it did.
 pub fn Rollout.widen(edit self, now: Moment) -> Bool {
+  claim result == (old self).has_passed(now)
+  claim @wave == old @wave + if result { 1 } else { 0 }
+
   wave = @plan.waves.get(@wave) else return false
   if @halt is not none or @successes(now) < wave.healthy_needed { return false }
   @wave += 1
@@ -173,6 +221,9 @@ pub fn Rollout.stop(edit self, cause: Cause) {
 
 // The order excuses only what caused this halt. If there's other trouble, it halts again.
 pub fn Rollout.resume(edit self, halt: Int) fails Problem {
+  claim succeeds == (old @halt is not none and halt == old @last_halt)
+  claim if fails { identical(self, old self) }
+
   if @halt is none { fail :not_halted }
   if halt != @last_halt { fail :stale_order }
   if @halt == :excess_faults { @evidence.restart_faults() }
@@ -184,6 +235,11 @@ pub fn Rollout.resume(edit self, halt: Int) fails Problem {
 
 // The order names the wave and its new cap, so repeating it adds no more places.
 pub fn Rollout.raise_cap(edit self, wave: Int, cap: Int) fails Problem {
+  // Nobody can lower what it takes to pass.
+  claim @plan == Plan { ..old @plan, waves: @plan.waves }
+  claim @plan.waves.map(each => each.healthy_needed)
+    == (old @plan.waves).map(each => each.healthy_needed)
+
   if wave != @wave or @wave == @plan.waves.size { fail :stale_order }
   if cap <= @plan.waves[@wave].cap { fail :cap_too_low }
   @plan.waves[@wave].cap = cap
