@@ -1,5 +1,8 @@
 // Plans a software rollout across a fleet of cars, in waves, for each hardware variant by itself.
 
+// A panic would cost the server its campaign.
+must only panic explicitly
+
 import bytes { Bytes }
 import crc
 import ./core/car { HealthReport, Outcome }
@@ -22,6 +25,34 @@ pub type Campaign {
   variants: Map<Text, Rollout> = Map(),
   homes: Map<Text, Home> = Map(),
   orders: List<Order> = [],
+}
+  claim every _, home in @homes {
+    home.variant < @variants.size and home.at < @variants.value_at(home.variant).cars.size
+  }
+  claim every pub method except [review] {
+    every variant, was in old @variants { @variants.get(variant)?.wave == was.wave }
+  }
+  claim every pub method except [resume] {
+    every variant, was in old @variants { was.halt is none or @is_halted(variant) }
+  }
+  claim every pub method {
+    if (old self).halts_for_trouble() { @halts_for_trouble() }
+  }
+
+spec fn Campaign.is_halted(self, variant: Str) -> Bool {
+  @variants.get(variant) is some(rollout) and rollout.halt is not none
+}
+
+spec fn Campaign.halts_for_trouble(self) -> Bool {
+  every _, rollout in @variants { rollout.halts_for_trouble() }
+}
+
+// Every variant but this car's is exactly as it was.
+spec fn spares_other_variants(was: Campaign, now: Campaign, car: Str) -> Bool {
+  now.variants.size == was.variants.size and every position in 0..was.variants.size {
+    was.homes.get(car)?.variant == position
+      or identical(now.variants.value_at(position), was.variants.value_at(position))
+  }
 }
 
 Campaign is Bytes
@@ -58,12 +89,26 @@ fn Campaign.home(self, car: Str) -> Home fails Problem { @homes.get(car) else fa
 
 // Withdrawing consent doesn't free an offer's place, since the car may be installing already.
 export fn Campaign.set_consent(edit self, car: Str, has_consent: Bool) fails Problem {
+  claim succeeds == @homes.has(car)
+  claim if @homes.get(car) is some(home) {
+    @variants.value_at(home.variant).cars[home.at].has_consent == has_consent
+  }
+
   home = @home(car)
   @variants.value_at(home.variant).set_consent(home.at, has_consent)
 }
 
 // Decides whether to offer a car the update. One with an outstanding offer gets the same one again.
 export fn Campaign.check_in(edit self, car: Str, now: Moment) -> Answer fails Problem {
+  claim if succeeds and result is :offer(_) and @homes.get(car) is some(home) {
+    @variants.value_at(home.variant).halt is none
+      and @variants.value_at(home.variant).cars[home.at].has_consent
+      and @variants.value_at(home.variant).cars[home.at].wave is not none
+  }
+
+  claim succeeds == @homes.has(car)
+  claim spares_other_variants(old self, self, car)
+
   home = @home(car)
   @variants.value_at(home.variant).check_in(home.at, now)
 }
@@ -77,6 +122,8 @@ export fn Campaign.report_install(
   outcome: Outcome,
   now: Moment,
 ) -> ignorable Halt? fails Problem {
+  claim spares_other_variants(old self, self, car)
+
   home = @home(car)
   known = @variants.value_at(home.variant).last_halt
   @variants.value_at(home.variant).report_install(home.at, offer, outcome, now)
@@ -90,6 +137,8 @@ export fn Campaign.report_health(
   report: HealthReport,
   now: Moment,
 ) -> ignorable Halt? fails Problem {
+  claim spares_other_variants(old self, self, car)
+
   home = @home(car)
   known = @variants.value_at(home.variant).last_halt
   @variants.value_at(home.variant).report_health(home.at, report, now)
@@ -98,6 +147,8 @@ export fn Campaign.report_health(
 
 // Returns the variant's halt if it's newer than the one numbered `known`.
 fn Campaign.halt_after(self, position: Size, known: Size) -> Halt? {
+  require position < @variants.size
+
   rollout = @variants.value_at(position)
   if rollout.last_halt == known { return none }
   Halt { variant: @variants.key_at(position), number: rollout.last_halt, cause: try rollout.halt }
@@ -108,6 +159,10 @@ pub data Widening { variant: Text, wave: Int }
 
 // Widens each variant whose wave has passed. It looks at every car, so call it on a timer.
 export fn Campaign.review(edit self, now: Moment) -> List<Widening> {
+  claim every variant, was in old @variants {
+    @variants.get(variant)?.wave == was.wave + if was.has_passed(now) { 1 } else { 0 }
+  }
+
   var widenings = List<Widening>()
   for variant, edit rollout in @variants {
     if rollout.widen(now) { widenings.push(Widening { variant, wave: rollout.wave }) }
@@ -122,6 +177,8 @@ export fn Campaign.status(self, variant: Str, now: Moment) -> Status fails Probl
 
 // Halts a variant on a person's order. This replaces any halt that's in force.
 export fn Campaign.halt(edit self, variant: Str, person: Str, now: Moment) -> Halt fails Problem {
+  claim if @variants.has(variant) and not person.is_blank() { succeeds and @is_halted(variant) }
+
   if person.is_blank() { fail :empty_name }
   position = @position(variant)
   @variants.value_at(position).stop(:ordered)
@@ -138,6 +195,11 @@ export fn Campaign.resume(
   person: Str,
   now: Moment,
 ) -> ignorable Halt? fails Problem {
+  claim if succeeds { not person.is_blank() and @orders.last()?.person == person }
+  claim every other, was in old @variants {
+    (succeeds and other == variant) or identical(@variants.get(other), was)
+  }
+
   if person.is_blank() { fail :empty_name }
   position = @position(variant)
   known = @variants.value_at(position).last_halt
@@ -169,6 +231,8 @@ export fn Campaign.order_log(self) -> [Order] { @orders }
 
 // Returns the whole campaign, followed by a checksum, since one flipped bit could lift a halt.
 export fn Campaign.save(self) -> List<u8> {
+  claim Campaign.load(result) returns loaded and identical(loaded, self)
+
   var snapshot = bytes.encode(self)
   snapshot.put_le32(crc.crc32(0, snapshot))
   snapshot

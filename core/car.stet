@@ -45,6 +45,7 @@ pub type Car {
   claim every pub method {
     if (old self).is_spoiled() { @is_spoiled() }
   }
+  claim every pub method except [set_consent] { @has_consent == old @has_consent }
   // Time alone earns nothing. Only a health report lengthens a streak.
   claim every pub method except [report_health] {
     if @install is :running(streak) { @install == old @install or streak.since == streak.until }
@@ -124,6 +125,7 @@ fn Car.fail_install(edit self) {
 
 // Returns what the report adds to the comparison.
 pub fn Car.report_health(edit self, report: HealthReport, plan: Plan, now: Moment) -> Exposure {
+  require plan.max_silence > 0s
   claim if report.runs_update and report.health != :healthy { @is_spoiled() }
 
   // A streak only grows by a healthy report on the update. It never reaches past that report or
@@ -166,6 +168,8 @@ pub fn Car.report_health(edit self, report: HealthReport, plan: Plan, now: Momen
 }
 
 fn Car.watch_until(edit self, taken_at: Moment, plan: Plan) -> Exposure {
+  require plan.max_silence > 0s
+
   if @watch is :not_yet and not @is_unwell { @watch = :since(taken_at) }
   :since(since) = @watch else return Exposure {}
   until = max(since, taken_at)

@@ -9,8 +9,14 @@ pub type Seconds = Int where it >= 0
 pub data Exposure { faults: u32 = 0, seconds: Seconds = 0 }
 
 fn Exposure.add(edit self, more: Exposure) {
-  @faults += more.faults
-  @seconds += more.seconds
+  @faults = add_cars(@faults, more.faults)
+  @seconds =
+    @seconds.checked_add(more.seconds) else panic("cars are watched for under 2^63 s in all")
+}
+
+// Each count here has a car at most once.
+fn add_cars(count: u32, more: u32) -> u32 {
+  count.checked_add(more) else panic("a variant has fewer than 2^32 cars")
 }
 
 // All but `ever_waiting` start again with each wave, so that a long good record can't hide new
@@ -32,6 +38,10 @@ pub fn Evidence.add(edit self, exposure: Exposure, runs_update: Bool) {
   }
 }
 
+pub fn Evidence.count_try(edit self) { @installs_tried = add_cars(@installs_tried, 1) }
+
+pub fn Evidence.count_failure(edit self) { @installs_failed = add_cars(@installs_failed, 1) }
+
 pub fn Evidence.restart_faults(edit self) {
   @updated = Exposure {}
   @waiting = Exposure {}
@@ -49,6 +59,18 @@ pub fn Evidence.baseline(self) -> Exposure {
 }
 
 pub fn Evidence.has_excess_faults(self, plan: Plan) -> Bool {
+  claim if @updated.faults <= plan.faults.spare { not result }
+
+  // If no waiting car has had a fault, nothing excuses more than the spare ones.
+  claim if @waiting.faults == 0 and @ever_waiting.faults == 0 {
+    result == (@updated.faults > plan.faults.spare)
+  }
+
+  // Updated cars that fare no worse than the waiting ones aren't blamed.
+  claim if plan.faults.percent >= 100 and @baseline().seconds > 0 {
+    if @updated.faults * @baseline().seconds <= @baseline().faults * @updated.seconds { not result }
+  }
+
   baseline = @baseline()
 
   // With no waiting cars to compare with, no fault is put down to chance.

@@ -34,6 +34,9 @@ pub type Rollout {
   pub readonly evidence: Evidence = Evidence {},
   pub readonly segments: Segments,
 }
+  // No wave can pass without a car that has been observed for some time.
+  claim @plan.observation > 0s and @plan.max_silence > 0s
+  claim every wave in @plan.waves { wave.healthy_needed >= 1 }
   claim @wave <= @plan.waves.size
   claim @taken == @cars.count(car => car.wave == @wave)
   claim every car in @cars {
@@ -177,8 +180,8 @@ fn Rollout.weigh(edit self, before: Car, at: Size) {
     @segments.recount(car.segment, if car.is_candidate(@wave) { 1 } else { -1 })
   }
 
-  if before.install is :untried and car.install is not :untried { @evidence.installs_tried += 1 }
-  if car.has_failed and not before.has_failed { @evidence.installs_failed += 1 }
+  if before.install is :untried and car.install is not :untried { @evidence.count_try() }
+  if car.has_failed and not before.has_failed { @evidence.count_failure() }
 
   // This replaces a halt that's in force, so that nobody resumes without having heard of it.
   if car.worst == :critical and before.worst != :critical { @stop(:critical_fault) }
@@ -235,6 +238,8 @@ pub fn Rollout.resume(edit self, halt: Int) fails Problem {
 
 // The order names the wave and its new cap, so repeating it adds no more places.
 pub fn Rollout.raise_cap(edit self, wave: Int, cap: Int) fails Problem {
+  claim if succeeds { @wave < @plan.waves.size and @plan.waves[@wave].cap == cap }
+
   // Nobody can lower what it takes to pass.
   claim @plan == Plan { ..old @plan, waves: @plan.waves }
   claim @plan.waves.map(each => each.healthy_needed)

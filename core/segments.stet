@@ -20,7 +20,7 @@ pub fn Segments.find(self, name: Str) -> Size? { @by_name.position(name) }
 // Counts a new car, and returns its segment's position.
 pub fn Segments.enroll(edit self, name: Str) -> Size {
   segment = @by_name.position_or_insert(name, Segment {})
-  @at(segment).cars += 1
+  @recount(segment, 1)
   segment
 }
 
@@ -32,14 +32,14 @@ fn Segments.at(self, segment: Size) -> edit Segment {
 // Starts a wave. `candidates` has the segment of each car that's still waiting.
 pub fn Segments.start_wave(edit self, candidates: [Size]) {
   for _, edit segment in @by_name { segment = Segment {} }
-  for segment in candidates { @at(segment).cars += 1 }
+  for segment in candidates { @recount(segment, 1) }
   @keep_afresh()
 }
 
 pub fn Segments.recount(edit self, segment: Size, change: i8) {
   edit counts = @at(segment)
   counts.cars =
-    u32.of(Int(counts.cars) + change) else panic("a car only leaves a count that it's in")
+    u32.of(Int(counts.cars) + change) else panic("a segment has from 0 to 2^32 - 1 cars")
 }
 
 pub fn Segments.keep_afresh(edit self) { @kept_since = none }
@@ -47,6 +47,8 @@ pub fn Segments.keep_afresh(edit self) { @kept_since = none }
 // Says whether a segment may have one more of the wave's places. After `reserve` any may, so that
 // cars which never turn up can't stall the wave.
 pub fn Segments.admits(edit self, segment: Size, cap: Int, reserve: Duration, now: Moment) -> Bool {
+  require cap >= 0
+
   since = @kept_since else now
   @kept_since = since
   if now - since >= reserve { return true }
@@ -59,7 +61,10 @@ pub fn Segments.free_place(edit self, segment: Size) { @at(segment).taken -= 1 }
 
 // Gives each segment that has cars one place, if there are enough, and shares the rest by size.
 fn shares(places: Int, sizes: [u32]) -> List<Int> {
-  total = sizes.sum(size => Int(size))
+  require places >= 0
+  claim result.size == sizes.size
+
+  total = sizes.sum(size => i128(size))
   if places >= total { return sizes.map(size => Int(size)) }
   occupied = sizes.count(size => size > 0)
   floor = if places >= occupied { 1 } else { 0 }
