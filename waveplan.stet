@@ -137,6 +137,16 @@ export fn Campaign.report_health(
   report: HealthReport,
   now: Moment,
 ) -> ignorable Halt? fails Problem {
+  claim succeeds == @homes.has(car)
+  claim if @homes.get(car) is some(home) and report.runs_update and report.health != :healthy {
+    @variants.value_at(home.variant).cars[home.at].worst != :healthy
+  }
+
+  claim if @homes.get(car) is some(home) and report.runs_update and report.health == :critical {
+    (old @variants).value_at(home.variant).cars[home.at].worst == :critical
+      or @variants.value_at(home.variant).halt is not none
+  }
+
   claim spares_other_variants(old self, self, car)
 
   home = @home(car)
@@ -231,7 +241,7 @@ export fn Campaign.order_log(self) -> [Order] { @orders }
 
 // Returns the whole campaign, followed by a checksum, since one flipped bit could lift a halt.
 export fn Campaign.save(self) -> List<u8> {
-  claim Campaign.load(result) returns loaded and identical(loaded, self)
+  claim Campaign.load(result) returns loaded and loaded == self
 
   var snapshot = bytes.encode(self)
   snapshot.put_le32(crc.crc32(0, snapshot))

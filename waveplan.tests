@@ -445,6 +445,9 @@ test "a saved campaign loads as it was, and a damaged one doesn't load" {
   snapshot = campaign.save()
   expect Campaign.load(snapshot) == campaign
 
+  // `==` ignores the order of a Map, which matters here, since cars are found by position.
+  expect Campaign.load(snapshot).save() == snapshot
+
   for at in 0..snapshot.size {
     var damaged = copy snapshot
     damaged[at] ^= 1

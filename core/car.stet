@@ -53,7 +53,11 @@ pub type Car {
 
 pub Car is Bytes
 
-pub fn Car.new(segment: Size) -> Car { Car { segment } }
+pub fn Car.new(segment: Size) -> Car {
+  claim not result.has_consent and result.install is :untried
+
+  Car { segment }
+}
 
 // Whether it has a place in this wave, or could still get one.
 pub fn Car.is_candidate(self, wave: Size) -> Bool {
