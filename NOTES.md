@@ -18,3 +18,18 @@ The spec is a brief, so these were decided here, each toward caution.
 5. No car is offered the update without its owner's consent.
 6. A variant in trouble halts at once, and no other variant is affected.
 7. Saving and loading a campaign loses no halt, offer or report.
+
+## Other rules
+- Observation starts when the server hears of the install. A report that's dated in the future counts as taken when it arrived.
+- A report from a car that runs the update stands in for an install result that's late or lost. A later one from the old software means that the car rolled back, which is a failed install.
+- A car that gets the update without holding an offer, as in a workshop or after dropping one, takes no place and is no success. Its faults count.
+- An offer that's outstanding when its wave passes stays in that wave, and doesn't count toward the next.
+- Withdrawing consent, or a halt, stops an outstanding offer from being repeated, but doesn't free its place.
+- A car whose install failed keeps its place, gets no offer until a person allows a retry, and is never a success.
+- Until the general release, a car whose last report told of a fault gets no new offer.
+- Within a segment, places go to the consenting cars that ask first. A wave can pass before every segment has filled its share.
+- The time for which places are reserved runs from the first request for one, and starts again after a resume or a raised cap.
+- A car adds at most one fault to the comparison while it waits, and one on the update. A fault that it already had isn't counted until it has reported healthy. A report adds at most `MaxSilence` of watched time.
+- Counts of faults and failed installs start again with each wave. The baseline is the waiting cars in the same wave, or in the whole campaign while those have been watched for less time than the updated cars. With no baseline, only the spare faults are allowed.
+- A car's first critical fault while it holds an offer, or after it has tried the update, halts its variant even if the fault is an old one.
+- A critical fault or an order to halt replaces the halt that's in force, under a new number. Resuming clears only the count that caused the latest halt, so other trouble halts the variant again at once.

@@ -1,3 +1,97 @@
 # waveplan
+A library that a Go campaign server calls to roll a software update out to a fleet of cars. Each hardware variant widens by itself, wave by wave, once enough of its own cars have stayed healthy, and only a variant in trouble halts. The server keeps the connections, the packages and the clock.
 
-Plans a software rollout across a fleet of cars, in waves, for each hardware variant by itself.
+## Build it, and run the demo
+You need Stet, Go and a C compiler.
+
+    stet build --lib c waveplan.stet -o hosts/go/lib
+    cd hosts/go
+    go run ./demo
+
+The demo plays a server with 20,000 cars, where the update harms one rare variant. It takes `-cars` and `-seed`. For a build to ship, write `release` in place of `build`.
+
+## Use it
+The Go module is hosts/go. Point your go.mod at it, with `require waveplan v0.0.0` and `replace waveplan => PATH/hosts/go`.
+
+```go
+package main
+
+import (
+	"fmt"
+	"log"
+	"time"
+
+	"waveplan"
+)
+
+func check(err error) {
+	if err != nil {
+		log.Fatal(err)
+	}
+}
+
+func must[T any](value T, err error) T {
+	check(err)
+	return value
+}
+
+func main() {
+	campaign := must(waveplan.New())
+	defer campaign.Close()
+	check(campaign.AddVariant("van", waveplan.Plan{
+		Waves:          []waveplan.Wave{{Cap: 2, HealthyNeeded: 1}, {Cap: 200, HealthyNeeded: 160}},
+		Observation:    48 * time.Hour,
+		MaxSilence:     36 * time.Hour,
+		Reserve:        24 * time.Hour,
+		Faults:         waveplan.Allowance{Percent: 300, Spare: 4},
+		FailedInstalls: waveplan.Allowance{Percent: 2, Spare: 2},
+	}))
+	check(campaign.Enroll("VIN1", "van", "arctic"))
+	check(campaign.SetConsent("VIN1", true))
+
+	now := time.Now()
+	if decision := must(campaign.CheckIn("VIN1", now)); decision.Kind == waveplan.Offer {
+		must(campaign.ReportInstall("VIN1", decision.Offer, waveplan.Installed, now))
+	}
+	for range 2 {
+		now = now.Add(24 * time.Hour)
+		report := waveplan.HealthReport{TakenAt: now, RunsUpdate: true, Health: waveplan.Healthy}
+		if decision := must(campaign.ReportHealth("VIN1", report, now)); decision.Kind == waveplan.Halt {
+			fmt.Println("tell a person:", decision.Reason)
+		}
+	}
+	for _, decision := range must(campaign.Review(now)) {
+		fmt.Println(decision.Kind, decision.Variant, decision.Wave) // widen van 1
+	}
+}
+```
+
+| When | Call | Decision |
+|-|-|-|
+| A car connects | `CheckIn` | `Offer`, or `Defer` with a reason |
+| A car installs, fails to, or drops its offer | `ReportInstall` | maybe `Halt` |
+| Any car reports, updated or still waiting | `ReportHealth` | maybe `Halt` |
+| A timer fires | `Review` | `Widen` for each variant that has passed |
+| A person looks | `Status`, `Orders` | |
+| A person gives an order | `Halt`, `Resume`, `RaiseCap`, `AllowRetry` | |
+
+**Waves.** Each segment, such as a climate, gets one of a wave's places if there are enough, and the rest are shared by size. After `Reserve`, any car may have a place that's left. After the last wave comes the general release, which has no cap but can still halt.
+
+**Halts.** A variant halts on a critical fault, on too many failed installs, or when its updated cars have too many faults beside its waiting ones. `Faults: {300, 4}` allows three times the faults that they'd have had at the waiting cars' rate, and four more. A tighter allowance halts sooner, and more often by chance. The demo's halted the harmed variant in all of 400 runs, and a sound one about one time in a hundred.
+
+**Restarts.** `Save` and `Load` keep the whole campaign, but a crash loses whatever came after the last snapshot. So log each call durably before you act on its decision, in the order that they're made, and repeat them after `Load`.
+
+**Size.** Goroutines may share a campaign, and take turns. With a million cars, a check-in or a report took about 1 µs, `Review` 30 ms, and `Save` 0.1 s for 58 MB.
+
+NOTES.md has the open questions and the finer rules.
+
+## What's proved
+- A car counts as a success only after healthy reports on the update have covered the observation period, with no silence in them or since. A car that has reported a fault on the update, or a failed install, never does.
+- A variant advances by one wave exactly when it's reviewed, isn't halted, and has its required number of successes in the current wave.
+- Every car that's offered the update holds a place, no wave has more places taken than its cap, and a place is only freed when its car drops its latest offer untried.
+- No offer is made without consent, or by a halted variant. Only a named person's order to resume, which quotes the latest halt, lifts one.
+- A check-in or a report changes no variant but the car's own.
+- A variant is never left running while its totals of faults or failed installs are over the allowance, and a car's first critical fault on the update halts it. Adding up those totals, choosing the baseline and the exact allowance are only tested.
+- A snapshot loads, with every variant, car and order as it was saved. That variants and segments keep their positions, by which cars are linked to them, is only tested.
+
+Also only tested: that each call's values reach the right car unchanged, that a car which may have an offer gets one, the sharing of places among segments, the status, the decisions that report a halt or a widening, the refusal of damaged snapshots, and all of the Go code. Counters are checked for overflow at run time, and so is each car's link to its segment. If such a check fails, or memory runs out, the call returns `ErrLost`.
