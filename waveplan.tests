@@ -277,6 +277,43 @@ test "in the release, a fault from before the update isn't blamed on it" {
   expect campaign.hear("a1", 52, :fault)?.cause == :excess_faults
 }
 
+test "faults count on the cars of an earlier wave" {
+  var campaign = fleet()
+  campaign.succeed(["a0", "a1"])
+  expect campaign.review(hour(48)).size == 1
+  expect campaign.hear("a0", 49, :fault) is none
+  expect campaign.hear("a1", 49, :fault)?.cause == :excess_faults
+}
+
+test "each wave has its own spare fault" {
+  var campaign = fleet()
+  campaign.succeed(["a0", "a1", "a2"])
+  expect campaign.hear("a2", 48, :fault) is none
+  expect campaign.review(hour(48)).size == 1
+  campaign.install(["a3", "a4"], 48)
+  expect campaign.hear("a3", 49, :fault) is none
+  expect campaign.hear("a4", 49, :fault)?.cause == :excess_faults
+}
+
+test "an earlier wave's good installs don't excuse this one's failures" {
+  var campaign =
+    fleet(Plan { ..small_plan(), failed_installs: Allowance { percent: 50, spare: 0 } })
+  campaign.succeed(["a0", "a1"])
+  expect campaign.review(hour(48)).size == 1
+  expect campaign.ask("a2", 48) == :offer(1)
+  expect campaign.report_install("a2", 1, :failed, hour(48))?.cause == :failed_installs
+}
+
+test "a car that has tried the update adds nothing to the baseline" {
+  var campaign = fleet()
+  campaign.hear("a0", 0)
+  expect campaign.ask("a0") == :offer(1)
+  campaign.report_install("a0", 1, each(:installed, :failed), hour(1))
+  report = HealthReport { taken_at: hour(24), runs_update: false, health: each(:healthy, :fault) }
+  campaign.report_health("a0", report, hour(24))
+  expect campaign.status("a", hour(24)).baseline == Exposure {}
+}
+
 test "failed installs halt a variant, counting each car once" {
   var campaign = fleet()
   for car in ["a0", "a1"] { expect campaign.ask(car) == :offer(1) }
@@ -323,6 +360,21 @@ test "a place that's kept goes to anyone after a while" {
   expect campaign.ask("a2", 111) == :defer(:places_reserved)
   expect campaign.ask("a2", 112) == :offer(1)
   expect campaign.ask("arctic", 112) == :defer(:wave_full)
+}
+
+test "places are kept afresh after a resume or a raised cap" {
+  var campaign = fleet_with_arctic_car()
+  campaign.install(["a0", "a1"])
+  if each(true, false) {
+    campaign.resume("a", campaign.halt("a", "Omar", hour(1)).number, "Ines", hour(100))
+  } else {
+    campaign.raise_cap("a", 0, 4, "Ines", hour(100))
+    campaign.install(["a2"], 105)
+  }
+
+  expect campaign.ask("a3", 105) == :defer(:places_reserved)
+  expect campaign.ask("a3", 116) == :defer(:places_reserved)
+  expect campaign.ask("a3", 117) == :offer(1)
 }
 
 test "a dropped offer's place goes back to its segment" {
