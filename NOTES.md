@@ -31,5 +31,5 @@ The spec is a brief, so these were decided here, each toward caution.
 - The time for which places are reserved runs from the first request for one, and starts again after a resume or a raised cap.
 - A car adds at most one fault to the comparison while it waits, and one on the update. A fault that it already had isn't counted until it has reported healthy. A report adds at most `MaxSilence` of watched time.
 - Counts of faults and failed installs start again with each wave. The baseline is the waiting cars in the same wave, or in the whole campaign while those have been watched for less time than the updated cars. With no baseline, only the spare faults are allowed.
-- A car's first critical fault while it holds an offer, or after it has tried the update, halts its variant even if the fault is an old one.
+- A car's first critical fault while it holds an offer halts its variant, even if the fault is an old one. So does its first after a failed install, and its first on the update. Once a person has resumed, only one at a later of those three stages halts it again. Such a car may still be offered the update, but is never a success.
 - A critical fault or an order to halt replaces the halt that's in force, under a new number. Resuming clears only the count that caused the latest halt, so other trouble halts the variant again at once.

@@ -143,7 +143,7 @@ export fn Campaign.report_health(
   }
 
   claim if @homes.get(car) is some(home) and report.runs_update and report.health == :critical {
-    (old @variants).value_at(home.variant).cars[home.at].worst == :critical
+    (old @variants).value_at(home.variant).cars[home.at].critical_at == :updated
       or @variants.value_at(home.variant).halt is not none
   }
 

@@ -214,6 +214,40 @@ test "a critical fault halts just its own variant, until a person resumes it" {
   expect campaign.review(hour(50)) == [Widening { variant: "a", wave: 1 }]
 }
 
+// Car "a0" has had a critical fault on its old software, which a person has excused, and now holds
+// a second offer.
+fn fleet_after_old_critical_fault() -> Campaign {
+  var campaign = fleet(Plan { ..small_plan(), faults: Allowance { percent: 300, spare: 4 } })
+  campaign.hear("a0", 0)
+  expect campaign.ask("a0") == :offer(1)
+  expect campaign.hear("a0", 1, :critical)?.number == 1
+  campaign.report_install("a0", 1, :dropped, hour(1))
+  campaign.resume("a", 1, "Ines", hour(2))
+  campaign.hear("a0", 3)
+  expect campaign.ask("a0", 3) == :offer(2)
+  campaign
+}
+
+test "a critical fault on the old software doesn't excuse one on the update or in its install" {
+  var campaign = fleet_after_old_critical_fault()
+  campaign.report_install("a0", 2, each(:installed, :failed), hour(4))
+  expect campaign.hear("a0", 5, :critical)
+    == Halt { variant: "a", number: 2, cause: :critical_fault }
+
+  campaign.resume("a", 2, "Ines", hour(6))
+  expect campaign.hear("a0", 7, :critical) is none
+}
+
+test "after a critical fault on its old software, a car is no success, and its faults count" {
+  var campaign = fleet_after_old_critical_fault()
+  campaign.succeed(["a0"], 4)
+  late = HealthReport { taken_at: hour(1), runs_update: false, health: :critical }
+  expect campaign.report_health("a0", late, hour(52)) is none
+  expect campaign.status("a", hour(52)).successes == 0
+  campaign.hear("a0", 53, :fault)
+  expect campaign.status("a", hour(53)).updated.faults == 1
+}
+
 test "an order to resume can't lift a halt that its giver hasn't seen" {
   var campaign = fleet()
   campaign.install(["a0"])
@@ -506,4 +540,18 @@ test "a saved campaign loads as it was, and a damaged one doesn't load" {
     expect Campaign.load(damaged) fails :bad_snapshot
     expect Campaign.load(snapshot[..at]) fails :bad_snapshot
   }
+}
+
+// The first version saved this at hour 48. Car "a0" had succeeded, "a1" had halted the variant by a
+// critical fault while it held an offer, and "a2" was waiting.
+const first_layout: [u8] = embed "tests/first_layout.snapshot"
+
+test "a snapshot from the first version keeps its halt, offer and reports" {
+  var campaign = Campaign.load(first_layout)
+  expect campaign.status("a", hour(48)).cars == Census { waiting: 1, offered: 1, healthy: 1 }
+  expect campaign.ask("a2", 48) == :defer(:halted)
+  campaign.resume("a", 1, "Ines", hour(48))
+  campaign.succeed(["a1"], 48)
+  expect campaign.status("a", hour(96)).cars == Census { waiting: 1, silent: 1, faulty: 1 }
+  expect campaign.hear("a1", 97, :critical)?.cause == :critical_fault
 }

@@ -19,6 +19,9 @@ pub data Streak { since: Moment, until: Moment }
 // `retrying` means that the install failed, and a person has allowed another try.
 pub type Install = untried | running(Streak) | failed | retrying
 
+// How near the update a car was when it made a report, from the farthest to the nearest.
+pub type Stage = waiting | offered | failed | updated
+
 // For the comparison, a car is watched from a time when it's healthy until its first fault, once
 // while it waits and once on the update. So an old fault isn't counted, and nor is a repeated one.
 type Watch = not_yet | since(Moment) | over
@@ -34,9 +37,12 @@ pub type Car {
   // A car's offers are numbered from 1, so that a late answer to an old one can be told apart.
   pub readonly last_offer: Size = 0,
   pub readonly install: Install = :untried,
-  // These two are never reset, so a car can't live down a failure or a fault on the update.
+  // These three are never reset, so a car can't live down a failure or a fault on the update.
   pub readonly has_failed: Bool = false,
+  // The worst that it has reported on the update.
   pub readonly worst: Health = :healthy,
+  // The nearest to the update that it has had a critical fault. One at a nearer stage is news.
+  pub readonly critical_at: Stage = :waiting,
   // Whether the last report to arrive told of a fault.
   pub readonly is_unwell: Bool = false,
   watch: Watch = :not_yet,
@@ -64,7 +70,9 @@ pub fn Car.is_candidate(self, wave: Size) -> Bool {
   @wave == wave or (@wave is none and @install is :untried | :retrying)
 }
 
-spec fn Car.is_spoiled(self) -> Bool { @has_failed or @worst != :healthy }
+pub spec fn Car.is_spoiled(self) -> Bool {
+  @has_failed or @worst != :healthy or @critical_at != :waiting
+}
 
 // The car has stayed healthy through the observation period, and hasn't gone silent since.
 pub spec fn Car.is_success(self, plan: Plan, now: Moment) -> Bool {
@@ -80,7 +88,7 @@ pub fn Car.standing(self, plan: Plan, now: Moment) -> Standing {
   match @install {
     :untried => if @wave is none { :waiting } else { :offered }
     :failed | :retrying => :failed
-    :running(_) if @has_failed or @worst != :healthy => :faulty
+    :running(_) if @has_failed or @worst != :healthy or @critical_at != :waiting => :faulty
     :running(streak) if now - streak.until > plan.max_silence => :silent
     :running(streak) if streak.until - streak.since < plan.observation => :observing
     :running(_) => :healthy
@@ -153,22 +161,30 @@ pub fn Car.report_health(edit self, report: HealthReport, plan: Plan, now: Momen
     // The install's own result may be late or lost.
     @start_running(now)
     if report.health == :healthy { @extend_streak(taken_at, plan) }
-    if report.health == :fault and @worst == :healthy { @worst = :fault }
+    if Int(report.health) > Int(@worst) { @worst = report.health }
   } else if @install is :running(streak) and taken_at > streak.until {
     // It has gone back to its old software.
     @fail_install()
   }
 
   // An install that's under way or has failed can do harm too.
-  if report.health == :critical and (@wave is not none or @install is not :untried) {
-    @worst = :critical
-  }
+  stage = @stage_of(report)
+  if report.health == :critical and Int(stage) > Int(@critical_at) { @critical_at = stage }
 
   @is_unwell = report.health != :healthy
 
   // A car that has tried the update no longer shows what waiting is like.
   if not report.runs_update and @install is not :untried { return Exposure {} }
   @watch_until(taken_at, plan)
+}
+
+fn Car.stage_of(self, report: HealthReport) -> Stage {
+  match @install {
+    :untried => if @wave is none { :waiting } else { :offered }
+    :failed | :retrying => :failed
+    // One from the old software is a late one, from before the install.
+    :running(_) => if report.runs_update { :updated } else { :offered }
+  }
 }
 
 fn Car.watch_until(edit self, taken_at: Moment, plan: Plan) -> Exposure {

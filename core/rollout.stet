@@ -161,8 +161,8 @@ pub fn Rollout.report_install(edit self, at: Size, offer: Int, outcome: Outcome,
 
 pub fn Rollout.report_health(edit self, at: Size, report: HealthReport, now: Moment) {
   require at < @cars.size
-  claim if report.runs_update and report.health == :critical and old @cars[at].worst != :critical {
-    @halt == :critical_fault
+  claim if report.runs_update and report.health == :critical {
+    old @cars[at].critical_at == :updated or @halt == :critical_fault
   }
 
   before = copy @cars[at]
@@ -184,7 +184,7 @@ fn Rollout.weigh(edit self, before: Car, at: Size) {
   if car.has_failed and not before.has_failed { @evidence.count_failure() }
 
   // This replaces a halt that's in force, so that nobody resumes without having heard of it.
-  if car.worst == :critical and before.worst != :critical { @stop(:critical_fault) }
+  if car.critical_at != before.critical_at { @stop(:critical_fault) }
   @stop_if_in_trouble()
 }
 

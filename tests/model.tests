@@ -21,7 +21,8 @@ data ModelCar {
   is_barred: Bool = false,
   is_spoiled: Bool = false,
   has_failed: Bool = false,
-  was_critical: Bool = false,
+  // How near the update it was at each critical fault: 1 if offered, 2 if failed, 3 if running it.
+  criticals: List<Int> = [],
   is_unwell: Bool = false,
   // The hour of its install, and of each later healthy report.
   vouched: List<Int> = [],
@@ -98,10 +99,12 @@ fn ModelCar.report_health(
   if is_news and runs_update and health == :healthy { @vouched.push(min(dated, now)) }
   if runs_update and health != :healthy { @is_spoiled = true }
   @is_unwell = health != :healthy
-  if health != :critical or @was_critical or (@wave is none and not @has_tried) { return false }
-  @was_critical = true
+  if health != :critical or (@wave is none and not @has_tried) { return false }
+  stage = if runs_update { 3 } else if @has_tried and not @is_running { 2 } else { 1 }
+  is_first = @criticals.all(earlier => earlier < stage)
+  @criticals.push(stage)
   @is_spoiled = true
-  true
+  is_first
 }
 
 fn Model.widen(edit self, now: Int) -> Bool {

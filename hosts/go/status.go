@@ -10,7 +10,7 @@ type Census struct {
 	Waiting   int
 	Offered   int
 	Failed    int // The install failed, or the car went back to its old software.
-	Faulty    int // It runs the update, but has had a fault on it or failed to install it before.
+	Faulty    int // It runs the update, but has had a fault on it, a failed install or a critical fault that halted.
 	Silent    int
 	Observing int
 	Healthy   int

@@ -61,7 +61,8 @@ type Health string
 const (
 	Healthy Health = "healthy"
 	Fault   Health = "fault"
-	// One of these, on a car that holds an offer or has tried the update, halts its variant.
+	// A car's first while it holds an offer halts its variant. So does its first after a failed
+	// install, and its first on the update.
 	Critical Health = "critical"
 )
 
