@@ -4,6 +4,7 @@
 The spec is a brief, so these were decided here, each toward caution.
 
 - **What does it take to "stay healthy"?** An unbroken run of healthy reports on the update, as long as the observation period, whose latest report is still fresh. The plan says how long a gap may be.
+- **What if a car's clock is fast?** A report that arrives before its date is set back, and so are its repeats. But one that's held up until its date has passed looks just like one from a clock that's right, so it's believed, and the car can gain as much time as its clock is ahead. And a car whose clock has been ahead by very different amounts can count as silent until its highest date has passed. A server that knows when a report was really taken should give that time.
 - **Do offers expire?** No. A silent car may be installing, so its offer keeps its place until the server reports that the car dropped it.
 - **What if a wave fills with silent or faulty cars?** It waits. A person can raise its cap, but nobody can lower the number of healthy cars that it needs.
 - **Should silence halt a variant?** It doesn't, since parked cars are silent too. It only keeps a wave from widening, so after the last wave somebody has to watch the count of silent cars.
@@ -20,7 +21,8 @@ The spec is a brief, so these were decided here, each toward caution.
 7. Saving and loading a campaign loses no halt, offer or report.
 
 ## Other rules
-- Observation starts when the server hears of the install. A report that's dated in the future counts as taken when it arrived.
+- Observation starts when the server hears of the install.
+- A report that arrives before its date shows that the car's clock is fast. Every date from the lowest to the highest of the car's early ones is set back by the most that any has been early. So a report never counts as taken after it first arrived. Other dates are believed, so a car recovers once its clock is put right.
 - A report from a car that runs the update stands in for an install result that's late or lost. A later one from the old software means that the car rolled back, which is a failed install.
 - A car that gets the update without holding an offer, as in a workshop or after dropping one, takes no place and is no success. Its faults count.
 - An offer that's outstanding when its wave passes stays in that wave, and doesn't count toward the next.

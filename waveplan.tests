@@ -152,6 +152,67 @@ test "reports that are dated in the future don't shorten observation" {
   expect campaign.review(hour(48)).is_empty()
 }
 
+// Delivers a healthy report from the update, with the date that the car gave it.
+fn Campaign.deliver(edit self, car: Str, dated: Int, at: Int) {
+  report = HealthReport { taken_at: hour(dated), runs_update: true, health: :healthy }
+  @report_health(car, report, hour(at))
+}
+
+// Car "a0" installed at hour 0, and the wave needs no other.
+fn fleet_with_one_observed() -> Campaign {
+  waves: List<Wave> = [Wave { cap: 1, healthy_needed: 1 }]
+  var campaign = fleet(Plan { ..small_plan(), waves, max_silence: 36h })
+  campaign.install(["a0"])
+  campaign
+}
+
+test "a report that's dated in the future counts once, however often it's delivered" {
+  var campaign = fleet_with_one_observed()
+  dated = each(2, 25, 48, 49, 1_000_000)
+  for at in [1, 25, 49] {
+    campaign.deliver("a0", dated, at)
+    campaign = Campaign.load(campaign.save())
+  }
+
+  expect campaign.review(hour(49)).is_empty()
+  expect campaign.status("a", hour(49)).cars.silent == 1
+  expect campaign.status("a", hour(49)).updated.seconds == 3600
+}
+
+test "three hours of reports from a fast clock aren't enough, though they arrive over two days" {
+  var campaign = fleet_with_one_observed()
+  lead = each(20, 48, 1_000_000)
+  for (taken, at) in [(1, 1), (2, 25), (3, 49)] { campaign.deliver("a0", taken + lead, at) }
+  expect campaign.review(hour(49)).is_empty()
+}
+
+test "a car whose clock is steadily fast succeeds on time" {
+  var campaign = fleet_with_one_observed()
+  lead = each(1, 30, 1_000_000)
+  for at in [1, 24, 47, 48] {
+    campaign.deliver("a0", at + lead, at)
+    expect campaign.review(hour(at)).size == if at == 48 { 1 } else { 0 }
+  }
+}
+
+test "one wrong date doesn't keep a car from succeeding" {
+  var campaign = fleet_with_one_observed()
+  campaign.deliver("a0", each(-1_000_000, 20, 40, 1_000_000), 1)
+  for at in [24, 48] { campaign.deliver("a0", at, at) }
+  expect campaign.review(hour(48)).size == 1
+}
+
+test "a car whose clock has been fast can still report a rollback" {
+  var campaign = fleet_with_one_observed()
+  campaign.deliver("a0", 11, 1)
+  campaign.deliver("a0", 30, 20)
+
+  // Its clock has now been put right.
+  report = HealthReport { taken_at: hour(21), runs_update: false, health: :healthy }
+  campaign.report_health("a0", report, hour(21))
+  expect campaign.ask("a0", 21) == :defer(:install_failed)
+}
+
 test "a fault spoils a success, however late it's delivered" {
   var campaign = fleet()
   campaign.succeed(["a0", "a1"])

@@ -4,6 +4,7 @@ import bytes { Bytes }
 import ./evidence { Exposure }
 import ./plan { Plan }
 import ./problem { Problem }
+import ./skew { Skew }
 
 // `dropped` means that the car has given up the offer untried, and can no longer act on it.
 pub type Outcome = installed | failed | dropped
@@ -46,6 +47,7 @@ pub type Car {
   // Whether the last report to arrive told of a fault.
   pub readonly is_unwell: Bool = false,
   watch: Watch = :not_yet,
+  skew: Skew = Skew.new(),
 }
   // A fault or a failure is never forgotten.
   claim every pub method {
@@ -155,15 +157,16 @@ pub fn Car.report_health(edit self, report: HealthReport, plan: Plan, now: Momen
   }
 
   // A car whose clock runs fast can't vouch for time that hasn't passed.
-  taken_at = min(report.taken_at, now)
+  @skew.note(report.taken_at, now)
+  taken_at = @skew.time_of(report.taken_at)
 
   if report.runs_update {
     // The install's own result may be late or lost.
     @start_running(now)
     if report.health == :healthy { @extend_streak(taken_at, plan) }
     if Int(report.health) > Int(@worst) { @worst = report.health }
-  } else if @install is :running(streak) and taken_at > streak.until {
-    // It has gone back to its old software.
+  } else if @install is :running(streak) and min(report.taken_at, now) > streak.until {
+    // It has gone back to its old software. The date isn't set back here, which could hide that.
     @fail_install()
   }
 

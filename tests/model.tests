@@ -26,6 +26,8 @@ data ModelCar {
   is_unwell: Bool = false,
   // The hour of its install, and of each later healthy report.
   vouched: List<Int> = [],
+  // The date and the arrival of each report that arrived before its date.
+  early: List<(Int, Int)> = [],
 }
 
 data Model { waves: List<Wave>, cars: List<ModelCar>, wave: Int = 0, halt: Int? = none }
@@ -85,6 +87,13 @@ fn ModelCar.report_install(edit self, offer: Int, outcome: Outcome, now: Int) {
   if outcome == :dropped and is_latest and not @has_tried { @wave = none }
 }
 
+// The hour at which a report with this date counts as taken.
+fn ModelCar.believed(self, dated: Int) -> Int {
+  if @early.all(((date, _)) => dated < date) { return dated }
+  if @early.all(((date, _)) => dated > date) { return dated }
+  @early.map(((date, arrival)) => dated - (date - arrival)).min() else panic("one was early")
+}
+
 // Returns whether the report has to halt the variant for a critical fault.
 fn ModelCar.report_health(
   edit self,
@@ -94,9 +103,14 @@ fn ModelCar.report_health(
   now: Int,
 ) -> Bool {
   if runs_update { @install(now) }
-  is_news = @is_running and min(dated, now) > @vouched[@vouched.size - 1]
-  if is_news and not runs_update { @break_down() }
-  if is_news and runs_update and health == :healthy { @vouched.push(min(dated, now)) }
+  if dated > now { @early.push((dated, now)) }
+  taken = @believed(dated)
+  if @is_running {
+    last = @vouched[@vouched.size - 1]
+    if not runs_update and min(dated, now) > last { @break_down() }
+    if runs_update and health == :healthy and taken > last { @vouched.push(taken) }
+  }
+
   if runs_update and health != :healthy { @is_spoiled = true }
   @is_unwell = health != :healthy
   if health != :critical or (@wave is none and not @has_tried) { return false }
