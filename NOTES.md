@@ -23,12 +23,12 @@ The spec is a brief, so these were decided here, each toward caution.
 ## Other rules
 - Observation starts when the server hears of the install.
 - A report that arrives before its date shows that the car's clock is fast. Every date from the lowest to the highest of the car's early ones is set back by the most that any has been early. So a report never counts as taken after it first arrived. Other dates are believed, so a car recovers once its clock is put right.
-- A report from a car that runs the update stands in for an install result that's late or lost. A later one from the old software means that the car rolled back, which is a failed install.
+- A report from a car that runs the update stands in for an install result that's late or lost. One from the old software means that the car rolled back, which is a failed install, if it's dated after the car's current run of healthy reports began. That date isn't set back for a fast clock, beyond its arrival.
 - A car that gets the update without holding an offer, as in a workshop or after dropping one, takes no place and is no success. Its faults count.
 - An offer that's outstanding when its wave passes stays in that wave, and doesn't count toward the next.
 - Withdrawing consent, or a halt, stops an outstanding offer from being repeated, but doesn't free its place.
 - A car whose install failed keeps its place, gets no offer until a person allows a retry, and is never a success.
-- Until the general release, a car whose last report told of a fault gets no new offer.
+- Until the general release, a car whose last report to arrive told of a fault gets no new offer.
 - Within a segment, places go to the consenting cars that ask first. A wave can pass before every segment has filled its share.
 - The time for which places are reserved runs from the first request for one, and starts again after a resume or a raised cap.
 - A car adds at most one fault to the comparison while it waits, and one on the update. A fault that it already had isn't counted until it has reported healthy. A report adds at most `MaxSilence` of watched time.

@@ -232,6 +232,15 @@ test "going back to the old software is a failure, but a late report from before
   }
 }
 
+test "a rollback counts even if its report is overtaken by a later one" {
+  var campaign = fleet()
+  campaign.succeed(["a0", "a1"])
+  report = HealthReport { taken_at: hour(each(1, 30, 48)), runs_update: false, health: :healthy }
+  campaign.report_health("a1", report, hour(49))
+  expect campaign.review(hour(49)).is_empty()
+  expect campaign.status("a", hour(49)).installs_failed == 1
+}
+
 test "a health report stands in for an install result that was lost" {
   var campaign = fleet()
   campaign.succeed(["a0"])
@@ -370,6 +379,32 @@ test "in the release, a fault from before the update isn't blamed on it" {
   expect campaign.hear("a3", 50, :fault) is none
   campaign.hear("a1", 51)
   expect campaign.hear("a1", 52, :fault)?.cause == :excess_faults
+}
+
+test "an old fault excuses nothing once the car is known to have recovered, however late" {
+  var campaign = fleet()
+  expect campaign.ask("a0") == :offer(1)
+  campaign.hear("a0", 1, :fault)
+  campaign.report_install("a0", 1, :installed, hour(3))
+  recovery = HealthReport { taken_at: hour(2), runs_update: false, health: :healthy }
+  campaign.report_health("a0", recovery, hour(4))
+  campaign.hear("a0", 5, :fault)
+  expect campaign.status("a", hour(5)).updated.faults == 1
+}
+
+test "the time between a rollback and the next install isn't time on the update" {
+  var campaign = fleet()
+  expect campaign.ask("a0") == :offer(1)
+  campaign.hear("a0", 0, :fault)
+  campaign.install(["a0"])
+  campaign.hear("a0", 1, :fault)
+  campaign.hear("a0", 2)
+  rollback = HealthReport { taken_at: hour(3), runs_update: false, health: :healthy }
+  campaign.report_health("a0", rollback, hour(3))
+  campaign.allow_retry("a0", "Ines", hour(20))
+  campaign.install(["a0"], 20)
+  campaign.hear("a0", 21)
+  expect campaign.status("a", hour(21)).updated == Exposure { seconds: 3600 }
 }
 
 test "faults count on the cars of an earlier wave" {

@@ -127,9 +127,10 @@ pub fn Car.report_install(edit self, offer: Int, outcome: Outcome, now: Moment) 
 fn Car.start_running(edit self, now: Moment) {
   if @install is :running(_) { return }
   @install = :running(Streak { since: now, until: now })
-  if @worst == :healthy {
-    @watch = if @is_unwell { :not_yet } else { :since(now) }
-  }
+
+  // It has already added its one fault on the update.
+  if @watch is :over and @worst != :healthy { return }
+  @watch = if @is_unwell { :not_yet } else { :since(now) }
 }
 
 fn Car.fail_install(edit self) {
@@ -163,9 +164,12 @@ pub fn Car.report_health(edit self, report: HealthReport, plan: Plan, now: Momen
   if report.runs_update {
     // The install's own result may be late or lost.
     @start_running(now)
+
+    // The report that it had got over an old fault may have arrived after the install.
+    if @watch is :not_yet and not @is_unwell { @watch = :since(taken_at) }
     if report.health == :healthy { @extend_streak(taken_at, plan) }
     if Int(report.health) > Int(@worst) { @worst = report.health }
-  } else if @install is :running(streak) and min(report.taken_at, now) > streak.until {
+  } else if @install is :running(streak) and min(report.taken_at, now) > streak.since {
     // It has gone back to its old software. The date isn't set back here, which could hide that.
     @fail_install()
   }

@@ -50,17 +50,21 @@ fn ModelCar.break_down(edit self) {
   }
 }
 
-fn ModelCar.is_success(self, now: Int) -> Bool {
-  if not @is_running or @is_spoiled { return false }
-  last = @vouched[@vouched.size - 1]
-  if now - last > max_silence { return false }
-  var first = last
+// The first hour of its latest unbroken run of healthy reports.
+fn ModelCar.run_start(self) -> Int {
+  var first = @vouched[@vouched.size - 1]
   for earlier in @vouched.reversed() {
     if first - earlier > max_silence { break }
     first = earlier
   }
 
-  last - first >= observation
+  first
+}
+
+fn ModelCar.is_success(self, now: Int) -> Bool {
+  if not @is_running or @is_spoiled { return false }
+  last = @vouched[@vouched.size - 1]
+  now - last <= max_silence and last - @run_start() >= observation
 }
 
 fn Model.check_in(edit self, at: Int) -> Answer {
@@ -107,7 +111,7 @@ fn ModelCar.report_health(
   taken = @believed(dated)
   if @is_running {
     last = @vouched[@vouched.size - 1]
-    if not runs_update and min(dated, now) > last { @break_down() }
+    if not runs_update and min(dated, now) > @run_start() { @break_down() }
     if runs_update and health == :healthy and taken > last { @vouched.push(taken) }
   }
 
