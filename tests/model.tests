@@ -1,18 +1,19 @@
-// Plays random campaigns against a plain model, which is written from NOTES.md and sees only the
-// library's answers. Times are whole hours.
+// A plain model of one variant, which is written from NOTES.md and shares no logic with the
+// library. It keeps histories where the library keeps totals. Times are whole hours.
 
-import random
-import /core/car { Health, HealthReport, Outcome }
-import /core/plan { Allowance, Plan, Wave }
-import /core/rollout { Answer }
-import /waveplan { Campaign, Halt }
+import /core/car { Health, Outcome, Standing }
+import /core/evidence { Exposure }
+import /core/plan { Allowance, Wave }
+import /core/rollout { Answer, Cause }
+import /core/status { Census, Status }
 
-const observation = 4
-const max_silence = 3
-const cars_each = 7
-const variants: List<Text> = ["a", "b"]
+pub const observation = 4
+pub const max_silence = 3
 
-data ModelCar {
+// A car's part in one side of the comparison.
+pub data Spell { watched_until: Int? = none, has_added_fault: Bool = false }
+
+pub data ModelCar {
   has_consent: Bool = true,
   offers: Int = 0,
   wave: Int? = none,
@@ -28,12 +29,33 @@ data ModelCar {
   vouched: List<Int> = [],
   // The date and the arrival of each report that arrived before its date.
   early: List<(Int, Int)> = [],
+  waiting: Spell = Spell {},
+  updated: Spell = Spell {},
 }
 
-data Model { waves: List<Wave>, cars: List<ModelCar>, wave: Int = 0, halt: Int? = none }
+// What one report added to the comparison.
+pub data Entry { is_updated: Bool, is_fault: Bool, hours: Int }
+
+pub data Model {
+  waves: List<Wave>,
+  faults: Allowance,
+  failed_installs: Allowance,
+  cars: List<ModelCar>,
+  wave: Int = 0,
+  // The cause of every halt so far.
+  halts: List<Cause> = [],
+  is_halted: Bool = false,
+  entries: List<Entry> = [],
+  // What there was when each count last started again.
+  old_entries: Int = 0,
+  old_tries: Int = 0,
+  old_failures: Int = 0,
+}
 
 fn ModelCar.install(edit self, now: Int) {
-  if not @is_running { @vouched = [now] }
+  if @is_running { return }
+  @vouched = [now]
+  @updated.watched_until = if @is_unwell { none } else { now }
   @has_tried = true
   @is_running = true
   @is_barred = false
@@ -61,34 +83,16 @@ fn ModelCar.run_start(self) -> Int {
   first
 }
 
-fn ModelCar.is_success(self, now: Int) -> Bool {
-  if not @is_running or @is_spoiled { return false }
-  last = @vouched[@vouched.size - 1]
-  now - last <= max_silence and last - @run_start() >= observation
-}
-
-fn Model.check_in(edit self, at: Int) -> Answer {
-  car = @cars[at]
-  if car.is_running { return :defer(:already_updated) }
-  if car.is_barred { return :defer(:install_failed) }
-  if @halt is not none { return :defer(:halted) }
-  if not car.has_consent { return :defer(:no_consent) }
-  if car.wave is not none { return :offer(car.offers) }
-  if @wave < @waves.size {
-    if car.is_unwell { return :defer(:has_fault) }
-    if @cars.count(each => each.wave == @wave) == @waves[@wave].cap { return :defer(:wave_full) }
+fn ModelCar.standing(self, now: Int) -> Standing {
+  if not @has_tried {
+    return if @wave is none { :waiting } else { :offered }
   }
 
-  @cars[at].wave = @wave
-  @cars[at].offers += 1
-  :offer(@cars[at].offers)
-}
-
-fn ModelCar.report_install(edit self, offer: Int, outcome: Outcome, now: Int) {
-  is_latest = offer == @offers
-  if outcome == :installed { @install(now) }
-  if outcome == :failed and (is_latest or not @has_failed) { @break_down() }
-  if outcome == :dropped and is_latest and not @has_tried { @wave = none }
+  if not @is_running { return :failed }
+  if @is_spoiled { return :faulty }
+  last = @vouched[@vouched.size - 1]
+  if now - last > max_silence { return :silent }
+  if last - @run_start() >= observation { :healthy } else { :observing }
 }
 
 // The hour at which a report with this date counts as taken.
@@ -98,26 +102,9 @@ fn ModelCar.believed(self, dated: Int) -> Int {
   @early.map(((date, arrival)) => dated - (date - arrival)).min() else panic("one was early")
 }
 
-// Returns whether the report has to halt the variant for a critical fault.
-fn ModelCar.report_health(
-  edit self,
-  dated: Int,
-  runs_update: Bool,
-  health: Health,
-  now: Int,
-) -> Bool {
-  if runs_update { @install(now) }
-  if dated > now { @early.push((dated, now)) }
-  taken = @believed(dated)
-  if @is_running {
-    last = @vouched[@vouched.size - 1]
-    if not runs_update and min(dated, now) > @run_start() { @break_down() }
-    if runs_update and health == :healthy and taken > last { @vouched.push(taken) }
-  }
-
-  if runs_update and health != :healthy { @is_spoiled = true }
-  @is_unwell = health != :healthy
-  if health != :critical or (@wave is none and not @has_tried) { return false }
+// Returns whether this critical fault has to halt the variant.
+fn ModelCar.note_critical(edit self, runs_update: Bool) -> Bool {
+  if @wave is none and not @has_tried { return false }
   stage = if runs_update { 3 } else if @has_tried and not @is_running { 2 } else { 1 }
   is_first = @criticals.all(earlier => earlier < stage)
   @criticals.push(stage)
@@ -125,119 +112,164 @@ fn ModelCar.report_health(
   is_first
 }
 
-fn Model.widen(edit self, now: Int) -> Bool {
-  if @halt is not none or @wave == @waves.size { return false }
-  successes = @cars.count(car => car.wave == @wave and car.is_success(now))
-  if successes < @waves[@wave].healthy_needed { return false }
+fn Spell.hear(edit self, taken: Int, is_fault: Bool, is_updated: Bool) -> Entry? {
+  if @has_added_fault or (is_fault and @watched_until is none) { return none }
+  from = @watched_until else taken
+  @watched_until = max(from, taken)
+  @has_added_fault = is_fault
+  Entry { is_updated, is_fault, hours: (taken - from).clamp(0, max_silence) }
+}
+
+fn added_up(entries: [Entry], is_updated: Bool) -> Exposure {
+  side = entries.filter(entry => entry.is_updated == is_updated)
+  Exposure {
+    faults: u32(side.count(entry => entry.is_fault)),
+    seconds: 3600 * side.sum(entry => entry.hours),
+  }
+}
+
+fn Model.updated(self) -> Exposure { added_up(@entries[@old_entries..], true) }
+
+fn Model.baseline(self) -> Exposure {
+  recent = added_up(@entries[@old_entries..], false)
+  if recent.seconds < @updated().seconds { added_up(@entries, false) } else { recent }
+}
+
+fn Model.tries(self) -> Int { @cars.count(car => car.has_tried) - @old_tries }
+
+fn Model.failures(self) -> Int { @cars.count(car => car.has_failed) - @old_failures }
+
+fn Model.restart_installs(edit self) {
+  @old_tries += @tries()
+  @old_failures += @failures()
+}
+
+pub fn Model.stop(edit self, cause: Cause) {
+  @halts.push(cause)
+  @is_halted = true
+}
+
+fn Model.judge(edit self) {
+  if @is_halted { return }
+  updated = @updated()
+  baseline = @baseline()
+  var excused = 0
+  if baseline.seconds > 0 {
+    excused = Int(@faults.percent) * baseline.faults * updated.seconds / (100 * baseline.seconds)
+  }
+
+  if updated.faults > excused + @faults.spare {
+    @stop(:excess_faults)
+  } else if @failures() > @tries() * @failed_installs.percent / 100 + @failed_installs.spare {
+    @stop(:failed_installs)
+  }
+}
+
+fn Model.taken(self) -> Int { @cars.count(car => car.wave == @wave) }
+
+pub fn Model.check_in(edit self, at: Int) -> Answer {
+  car = @cars[at]
+  if car.is_running { return :defer(:already_updated) }
+  if car.is_barred { return :defer(:install_failed) }
+  if @is_halted { return :defer(:halted) }
+  if not car.has_consent { return :defer(:no_consent) }
+  if car.wave is not none { return :offer(car.offers) }
+  if @wave < @waves.size {
+    if car.is_unwell { return :defer(:has_fault) }
+    if @taken() == @waves[@wave].cap { return :defer(:wave_full) }
+  }
+
+  @cars[at].wave = @wave
+  @cars[at].offers += 1
+  :offer(@cars[at].offers)
+}
+
+pub fn Model.report_install(edit self, at: Int, offer: Int, outcome: Outcome, now: Int) {
+  edit car = @cars[at]
+  is_latest = offer == car.offers
+  if outcome == :installed { car.install(now) }
+  if outcome == :failed and (is_latest or not car.has_failed) { car.break_down() }
+  if outcome == :dropped and is_latest and not car.has_tried { car.wave = none }
+  @judge()
+}
+
+pub data Report { dated: Int, runs_update: Bool, health: Health }
+
+pub fn Model.report_health(edit self, at: Int, report: Report, now: Int) {
+  edit car = @cars[at]
+  if report.dated > now { car.early.push((report.dated, now)) }
+  taken = car.believed(report.dated)
+  is_fault = report.health != :healthy
+  var entry: Entry? = none
+  if report.runs_update {
+    car.install(now)
+    if not is_fault and car.vouched.all(earlier => earlier < taken) { car.vouched.push(taken) }
+    if is_fault { car.is_spoiled = true }
+    if not car.is_unwell {
+      car.updated.watched_until = car.updated.watched_until else taken
+    }
+
+    entry = car.updated.hear(taken, is_fault, true)
+  } else if not car.has_tried {
+    entry = car.waiting.hear(taken, is_fault, false)
+  } else if car.is_running and min(report.dated, now) > car.run_start() {
+    car.break_down()
+  }
+
+  car.is_unwell = is_fault
+  if report.health == :critical and car.note_critical(report.runs_update) { @stop(:critical_fault) }
+  if entry is some(added) { @entries.push(added) }
+  @judge()
+}
+
+pub fn Model.resume(edit self) {
+  if @halts.last() == :excess_faults { @old_entries = @entries.size }
+  if @halts.last() == :failed_installs { @restart_installs() }
+  @is_halted = false
+  @judge()
+}
+
+pub fn Model.raise_cap(edit self, cap: Int) { @waves[@wave].cap = cap }
+
+pub fn Model.allow_retry(edit self, at: Int) {
+  @cars[at].is_barred = false
+  if @cars[at].wave is not none { @cars[at].offers += 1 }
+}
+
+fn Model.successes(self, now: Int) -> Int {
+  @cars.count(car => car.wave == @wave and car.standing(now) == :healthy)
+}
+
+pub fn Model.widen(edit self, now: Int) -> Bool {
+  if @is_halted or @wave == @waves.size { return false }
+  if @successes(now) < @waves[@wave].healthy_needed { return false }
   @wave += 1
+  @old_entries = @entries.size
+  @restart_installs()
   true
 }
 
-fn hour(number: Int) -> Moment { Moment.epoch() + 1h * number }
-
-// Makes one call about one variant. Most are ordinary, so that waves pass, and the rest are odd.
-fn step(edit campaign: Campaign, edit model: Model, variant: Str, now: Int, edit rng: random.Rng) {
-  at = rng.below(cars_each)
-  name = "{variant}{at}"
-  is_odd = rng.below(12) == 0
-  var halt: Halt? = none
-  match rng.below(20) {
-    0..=3 => expect campaign.check_in(name, hour(now)) == model.check_in(at)
-    4 => {
-      campaign.set_consent(name, not is_odd)
-      model.cars[at].has_consent = not is_odd
-    }
-    5..=7 if model.cars[at].offers > 0 => {
-      offer = 1 + rng.below(model.cars[at].offers)
-      outcome: Outcome = if is_odd {
-        :failed
-      } else if rng.below(3) == 0 {
-        :dropped
-      } else {
-        :installed
-      }
-
-      halt = campaign.report_install(name, offer, outcome, hour(now))
-      model.cars[at].report_install(offer, outcome, now)
-    }
-    8 if model.halt is some(number) => {
-      expect campaign.resume(variant, number - 1, "Ines", hour(now)) fails :stale_order
-      halt = campaign.resume(variant, number, "Ines", hour(now))
-      model.halt = none
-    }
-    9 if is_odd => halt = campaign.halt(variant, "Omar", hour(now))
-    10 if is_odd and model.wave < model.waves.size => {
-      model.waves[model.wave].cap += 1
-      campaign.raise_cap(variant, model.wave, model.waves[model.wave].cap, "Ines", hour(now))
-    }
-    11 if model.cars[at].is_barred => {
-      campaign.allow_retry(name, "Ines", hour(now))
-      model.cars[at].is_barred = false
-      if model.cars[at].wave is not none { model.cars[at].offers += 1 }
-    }
-    else => {
-      dated = if is_odd { now + rng.below(41) - 20 } else { now }
-      runs_update = model.cars[at].is_running != (rng.below(60) == 0)
-      health: Health = match rng.below(80) {
-        0 => :critical
-        1..=2 => :fault
-        else => :healthy
-      }
-
-      report = HealthReport { taken_at: hour(dated), runs_update, health }
-      halt = campaign.report_health(name, report, hour(now))
-      is_critical = model.cars[at].report_health(dated, runs_update, health, now)
-      expect (halt?.cause == :critical_fault) == is_critical
-    }
+pub fn Model.status(self, now: Int) -> Status {
+  standings = @cars.map(car => car.standing(now))
+  Status {
+    wave: @wave,
+    limits: @waves.get(@wave),
+    places_taken: @taken(),
+    successes: @successes(now),
+    halt: if @is_halted { @halts.last() } else { none },
+    last_halt: @halts.size,
+    cars: Census {
+      waiting: standings.count(each => each == :waiting),
+      offered: standings.count(each => each == :offered),
+      failed: standings.count(each => each == :failed),
+      faulty: standings.count(each => each == :faulty),
+      silent: standings.count(each => each == :silent),
+      observing: standings.count(each => each == :observing),
+      healthy: standings.count(each => each == :healthy),
+    },
+    updated: @updated(),
+    baseline: @baseline(),
+    installs_tried: @tries(),
+    installs_failed: @failures(),
   }
-
-  // The model takes the library's word for when there are too many faults or failures.
-  if halt is some(news) {
-    expect news.variant == variant
-    model.halt = news.number
-  }
-}
-
-// Returns how many variants reached the release.
-fn play(seed: u64) -> Int {
-  allowance = Allowance { percent: 50, spare: 1 }
-  plan = Plan {
-    waves: [Wave { cap: 2, healthy_needed: 1 }, Wave { cap: 3, healthy_needed: 2 }],
-    observation: 1h * observation,
-    max_silence: 1h * max_silence,
-    reserve: 1h,
-    faults: allowance,
-    failed_installs: allowance,
-  }
-
-  var campaign = Campaign.new(), models = List<Model>(), rng = random.new(seed)
-  for variant in variants {
-    campaign.add_variant(variant, plan)
-    models.push(Model { waves: plan.waves, cars: List.filled(cars_each, ModelCar {}) })
-    for at in 0..cars_each {
-      campaign.enroll("{variant}{at}", variant, "")
-      campaign.set_consent("{variant}{at}", true)
-    }
-  }
-
-  for now in 0..40 {
-    var widened = List<(Text, Int)>()
-    for at, variant in variants {
-      other = campaign.status(variants[1 - at], hour(now))
-      for _ in 0..10 { step(edit campaign, edit models[at], variant, now, edit rng) }
-      expect campaign.status(variants[1 - at], hour(now)) == other
-      if models[at].widen(now) { widened.push((variant, models[at].wave)) }
-    }
-
-    expect campaign.review(hour(now)).map(each => (each.variant, each.wave)) == widened
-    if now % 8 == 0 { campaign = Campaign.load(campaign.save()) }
-  }
-
-  models.count(model => model.wave == 2)
-}
-
-test "the library agrees with the model, in campaigns that often reach the release" {
-  var released = 0
-  for seed in 0..300 { released += play(u64(seed)) }
-  expect 100 < released < 600
 }

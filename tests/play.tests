@@ -1,0 +1,182 @@
+// Plays random campaigns on the library and on the model. Neither is told what the other said.
+
+import random
+import ./model { Model, ModelCar, Report, max_silence, observation }
+import /core/car { Health, HealthReport, Outcome }
+import /core/plan { Allowance, Plan, Wave }
+import /core/rollout { Cause }
+import /waveplan { Campaign, Halt }
+
+const cars_each = 7
+const variants: List<Text> = ["a", "b"]
+
+fn hour(number: Int) -> Moment { Moment.epoch() + 1h * number }
+
+// `trouble` is how many times likelier a fault or a rollback is than in a calm campaign. `sent` has
+// every health report so far, with its car's position, so that they can be delivered again.
+data Fleet { variant: Text, model: Model, trouble: Int, sent: List<(Int, Report)> = [] }
+
+fn Fleet.new_report(self, at: Int, is_odd: Bool, now: Int, edit rng: random.Rng) -> Report {
+  dated = if is_odd { now + rng.below(41) - 20 } else { now }
+  runs_update = @model.cars[at].is_running != (rng.below(60) < @trouble)
+  health: Health = match rng.below(80) / @trouble {
+    0 => :critical
+    1..=2 => :fault
+    else => :healthy
+  }
+
+  Report { dated, runs_update, health }
+}
+
+fn Fleet.deliver(edit self, edit campaign: Campaign, at: Int, report: Report, now: Int) -> Halt? {
+  @model.report_health(at, report, now)
+  sent = HealthReport {
+    taken_at: hour(report.dated),
+    runs_update: report.runs_update,
+    health: report.health,
+  }
+
+  campaign.report_health("{@variant}{at}", sent, hour(now))
+}
+
+// Makes one call about one variant. Most are ordinary, so that waves pass, and the rest are odd.
+fn Fleet.step(edit self, edit campaign: Campaign, now: Int, edit rng: random.Rng) {
+  at = rng.below(cars_each)
+  name = "{@variant}{at}"
+  is_odd = rng.below(12) == 0
+  known = @model.halts.size
+  var halt: Halt? = none
+  match rng.below(20) {
+    0..=3 => expect campaign.check_in(name, hour(now)) == @model.check_in(at)
+    4 => {
+      campaign.set_consent(name, not is_odd)
+      @model.cars[at].has_consent = not is_odd
+    }
+    5..=7 if @model.cars[at].offers > 0 => {
+      offer = 1 + rng.below(@model.cars[at].offers)
+      outcome: Outcome = if is_odd {
+        :failed
+      } else if rng.below(3) == 0 {
+        :dropped
+      } else {
+        :installed
+      }
+
+      halt = campaign.report_install(name, offer, outcome, hour(now))
+      @model.report_install(at, offer, outcome, now)
+    }
+    8 if @model.is_halted => {
+      expect campaign.resume(@variant, known - 1, "Ines", hour(now)) fails :stale_order
+      halt = campaign.resume(@variant, known, "Ines", hour(now))
+      @model.resume()
+    }
+    9 if is_odd => {
+      halt = campaign.halt(@variant, "Omar", hour(now))
+      @model.stop(:ordered)
+    }
+    10 if is_odd and @model.wave < @model.waves.size => {
+      cap = @model.waves[@model.wave].cap + 1
+      campaign.raise_cap(@variant, @model.wave, cap, "Ines", hour(now))
+      @model.raise_cap(cap)
+    }
+    11 if @model.cars[at].is_barred => {
+      campaign.allow_retry(name, "Ines", hour(now))
+      @model.allow_retry(at)
+    }
+    12 if is_odd and not @sent.is_empty() => {
+      (sender, report) = @sent[rng.below(@sent.size)]
+      halt = @deliver(edit campaign, sender, report, now)
+    }
+    else => {
+      report = @new_report(at, is_odd, now, edit rng)
+      @sent.push((at, report))
+      halt = @deliver(edit campaign, at, report, now)
+    }
+  }
+
+  expect halt
+    == if @model.halts.size == known {
+      none
+    } else {
+      Halt { variant: @variant, number: known + 1, cause: @model.halts[known] }
+    }
+}
+
+fn any_allowance(edit rng: random.Rng) -> Allowance {
+  Allowance { percent: u16(25 * rng.below(9)), spare: u32(rng.below(3)) }
+}
+
+fn Fleet.new(edit campaign: Campaign, variant: Str, trouble: Int, edit rng: random.Rng) -> Fleet {
+  plan = Plan {
+    waves: [Wave { cap: 2, healthy_needed: 1 }, Wave { cap: 3, healthy_needed: 2 }],
+    observation: 1h * observation,
+    max_silence: 1h * max_silence,
+    reserve: 1h,
+    faults: any_allowance(edit rng),
+    failed_installs: any_allowance(edit rng),
+  }
+
+  campaign.add_variant(variant, plan)
+  for at in 0..cars_each {
+    campaign.enroll("{variant}{at}", variant, "")
+    campaign.set_consent("{variant}{at}", true)
+  }
+
+  model = Model {
+    waves: plan.waves,
+    faults: plan.faults,
+    failed_installs: plan.failed_installs,
+    cars: List.filled(cars_each, ModelCar {}),
+  }
+
+  Fleet { variant, model, trouble }
+}
+
+// Returns how each variant ended.
+fn play(seed: u64, trouble: Int) -> List<Model> {
+  var campaign = Campaign.new(), fleets = List<Fleet>(), rng = random.new(seed)
+  for variant in variants {
+    fleets.push(Fleet.new(edit campaign, variant, trouble, edit rng))
+  }
+
+  for now in 0..40 {
+    var widened = List<(Text, Int)>()
+    for at, edit fleet in fleets {
+      other = campaign.status(variants[1 - at], hour(now))
+      for _ in 0..10 { fleet.step(edit campaign, now, edit rng) }
+      expect campaign.status(variants[1 - at], hour(now)) == other
+      expect campaign.status(fleet.variant, hour(now)) == fleet.model.status(now)
+      if fleet.model.widen(now) { widened.push((fleet.variant, fleet.model.wave)) }
+    }
+
+    expect campaign.review(hour(now)).map(each => (each.variant, each.wave)) == widened
+    if now % 8 == 0 { campaign = Campaign.load(campaign.save()) }
+  }
+
+  fleets.map(fleet => fleet.model)
+}
+
+test "the library agrees with the model, in campaigns that often reach the release" {
+  set_time_limit(120s)
+  var released = 0
+  for seed in 0..300 {
+    released += play(u64(seed), 1).count(model => model.wave == 2)
+  }
+
+  expect 100 < released < 600
+}
+
+test "the library agrees with the model, in campaigns that often halt for each cause" {
+  set_time_limit(120s)
+  var halts = List<Cause>()
+  for seed in 0..200 {
+    for model in play(u64(seed), 4) { halts.extend(model.halts) }
+  }
+
+  for cause in Cause.all { expect halts.count(each => each == cause) >= 100 }
+}
+
+// `stet test --for` tries new campaigns here.
+test "the library agrees with the model, in any campaign" (seed: u64, trouble: u8) {
+  _ = play(seed, 1 + trouble % 8)
+}
