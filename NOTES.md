@@ -29,8 +29,9 @@ The spec is a brief, so these were decided here, each toward caution.
 - Withdrawing consent, or a halt, stops an outstanding offer from being repeated, but doesn't free its place.
 - A car whose install failed keeps its place, gets no offer until a person allows a retry, and is never a success.
 - Until the general release, a car whose last report to arrive told of a fault gets no new offer.
+- A segment's size is its cars that hold a place in the wave or could still get one, whether or not they consent. What rounding takes from its share goes to the next segment, in the order that they were first enrolled.
 - Within a segment, places go to the consenting cars that ask first. A wave can pass before every segment has filled its share.
-- The time for which places are reserved runs from the first request for one, and starts again after a resume or a raised cap.
+- The time for which places are reserved runs from the first request for one, and starts again with each wave, and after a resume or a raised cap.
 - A car adds at most one fault to the comparison while it waits, and one on the update. A fault that it already had isn't counted until it has reported healthy. A report adds at most `MaxSilence` of watched time.
 - Counts of faults and failed installs start again with each wave. The baseline is the waiting cars in the same wave, or in the whole campaign while those have been watched for less time than the updated cars. With no baseline, only the spare faults are allowed.
 - A car's first critical fault while it holds an offer halts its variant, even if the fault is an old one. So does its first after a failed install, and its first on the update. Once a person has resumed, only one at a later of those three stages halts it again. Such a car may still be offered the update, but is never a success.

@@ -14,7 +14,8 @@ pub const max_silence = 3
 pub data Spell { watched_until: Int? = none, has_added_fault: Bool = false }
 
 pub data ModelCar {
-  has_consent: Bool = true,
+  segment: Text,
+  has_consent: Bool = false,
   offers: Int = 0,
   wave: Int? = none,
   has_tried: Bool = false,
@@ -40,8 +41,11 @@ pub data Model {
   waves: List<Wave>,
   faults: Allowance,
   failed_installs: Allowance,
-  cars: List<ModelCar>,
+  reserve: Int,
+  cars: List<ModelCar> = [],
   wave: Int = 0,
+  // The hour of each request for a new place, since the time for reserving them started again.
+  requests: List<Int> = [],
   // The cause of every halt so far.
   halts: List<Cause> = [],
   is_halted: Bool = false,
@@ -167,7 +171,27 @@ fn Model.judge(edit self) {
 
 fn Model.taken(self) -> Int { @cars.count(car => car.wave == @wave) }
 
-pub fn Model.check_in(edit self, at: Int) -> Answer {
+// How many of the wave's places are kept for a segment.
+fn Model.share(self, segment: Str) -> Int {
+  eligible = @cars.filter(
+    car => car.wave == @wave or (car.wave is none and not car.is_running and not car.is_barred)
+  )
+  names = Set.of(@cars.map(car => car.segment)).keys()
+  sizes = names.map(name => eligible.count(car => car.segment == name))
+  at = names.find_where(name => name == segment) else panic("a car is in it")
+  cap = @waves[@wave].cap
+  if cap >= eligible.size { return sizes[at] }
+
+  // The cars that compete for the other places stand in a line, with the places spread along it.
+  sure = sizes.map(size => if size > 0 and cap >= sizes.count(each => each > 0) { 1 } else { 0 })
+  places = cap - sure.sum()
+  line = eligible.size - sure.sum()
+  start = sizes[..at].sum() - sure[..at].sum()
+  end = start + sizes[at] - sure[at]
+  sure[at] + places * end / line - places * start / line
+}
+
+pub fn Model.check_in(edit self, at: Int, now: Int) -> Answer {
   car = @cars[at]
   if car.is_running { return :defer(:already_updated) }
   if car.is_barred { return :defer(:install_failed) }
@@ -177,6 +201,11 @@ pub fn Model.check_in(edit self, at: Int) -> Answer {
   if @wave < @waves.size {
     if car.is_unwell { return :defer(:has_fault) }
     if @taken() == @waves[@wave].cap { return :defer(:wave_full) }
+    @requests.push(now)
+    held = @cars.count(each => each.wave == @wave and each.segment == car.segment)
+    if now < @requests[0] + @reserve and held >= @share(car.segment) {
+      return :defer(:places_reserved)
+    }
   }
 
   @cars[at].wave = @wave
@@ -226,10 +255,14 @@ pub fn Model.resume(edit self) {
   if @halts.last() == :excess_faults { @old_entries = @entries.size }
   if @halts.last() == :failed_installs { @restart_installs() }
   @is_halted = false
+  @requests.clear()
   @judge()
 }
 
-pub fn Model.raise_cap(edit self, cap: Int) { @waves[@wave].cap = cap }
+pub fn Model.raise_cap(edit self, cap: Int) {
+  @waves[@wave].cap = cap
+  @requests.clear()
+}
 
 pub fn Model.allow_retry(edit self, at: Int) {
   @cars[at].is_barred = false
@@ -244,6 +277,7 @@ pub fn Model.widen(edit self, now: Int) -> Bool {
   if @is_halted or @wave == @waves.size { return false }
   if @successes(now) < @waves[@wave].healthy_needed { return false }
   @wave += 1
+  @requests.clear()
   @old_entries = @entries.size
   @restart_installs()
   true

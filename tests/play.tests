@@ -7,7 +7,9 @@ import /core/plan { Allowance, Plan, Wave }
 import /core/rollout { Cause }
 import /waveplan { Campaign, Halt }
 
-const cars_each = 7
+const first_cars = 7
+const most_cars = 9
+const segments: List<Text> = ["city", "city", "city", "farm", "farm", "arctic"]
 const variants: List<Text> = ["a", "b"]
 
 fn hour(number: Int) -> Moment { Moment.epoch() + 1h * number }
@@ -15,6 +17,17 @@ fn hour(number: Int) -> Moment { Moment.epoch() + 1h * number }
 // `trouble` is how many times likelier a fault or a rollback is than in a calm campaign. `sent` has
 // every health report so far, with its car's position, so that they can be delivered again.
 data Fleet { variant: Text, model: Model, trouble: Int, sent: List<(Int, Report)> = [] }
+
+fn Fleet.enroll(edit self, edit campaign: Campaign, edit rng: random.Rng) {
+  segment = segments[rng.below(segments.size)]
+  campaign.enroll("{@variant}{@model.cars.size}", @variant, segment)
+  @model.cars.push(ModelCar { segment })
+}
+
+fn Fleet.set_consent(edit self, edit campaign: Campaign, at: Int, has_consent: Bool) {
+  campaign.set_consent("{@variant}{at}", has_consent)
+  @model.cars[at].has_consent = has_consent
+}
 
 fn Fleet.new_report(self, at: Int, is_odd: Bool, now: Int, edit rng: random.Rng) -> Report {
   dated = if is_odd { now + rng.below(41) - 20 } else { now }
@@ -41,17 +54,14 @@ fn Fleet.deliver(edit self, edit campaign: Campaign, at: Int, report: Report, no
 
 // Makes one call about one variant. Most are ordinary, so that waves pass, and the rest are odd.
 fn Fleet.step(edit self, edit campaign: Campaign, now: Int, edit rng: random.Rng) {
-  at = rng.below(cars_each)
+  at = rng.below(@model.cars.size)
   name = "{@variant}{at}"
   is_odd = rng.below(12) == 0
   known = @model.halts.size
   var halt: Halt? = none
   match rng.below(20) {
-    0..=3 => expect campaign.check_in(name, hour(now)) == @model.check_in(at)
-    4 => {
-      campaign.set_consent(name, not is_odd)
-      @model.cars[at].has_consent = not is_odd
-    }
+    0..=3 => expect campaign.check_in(name, hour(now)) == @model.check_in(at, now)
+    4 => @set_consent(edit campaign, at, not is_odd)
     5..=7 if @model.cars[at].offers > 0 => {
       offer = 1 + rng.below(@model.cars[at].offers)
       outcome: Outcome = if is_odd {
@@ -87,6 +97,7 @@ fn Fleet.step(edit self, edit campaign: Campaign, now: Int, edit rng: random.Rng
       (sender, report) = @sent[rng.below(@sent.size)]
       halt = @deliver(edit campaign, sender, report, now)
     }
+    13 if is_odd and @model.cars.size < most_cars => @enroll(edit campaign, edit rng)
     else => {
       report = @new_report(at, is_odd, now, edit rng)
       @sent.push((at, report))
@@ -107,29 +118,32 @@ fn any_allowance(edit rng: random.Rng) -> Allowance {
 }
 
 fn Fleet.new(edit campaign: Campaign, variant: Str, trouble: Int, edit rng: random.Rng) -> Fleet {
-  plan = Plan {
-    waves: [Wave { cap: 2, healthy_needed: 1 }, Wave { cap: 3, healthy_needed: 2 }],
-    observation: 1h * observation,
-    max_silence: 1h * max_silence,
-    reserve: 1h,
+  model = Model {
+    waves: [
+      Wave { cap: 2 + rng.below(3), healthy_needed: 1 },
+      Wave { cap: 3 + rng.below(3), healthy_needed: 2 },
+    ],
     faults: any_allowance(edit rng),
     failed_installs: any_allowance(edit rng),
+    reserve: 1 + rng.below(6),
   }
 
-  campaign.add_variant(variant, plan)
-  for at in 0..cars_each {
-    campaign.enroll("{variant}{at}", variant, "")
-    campaign.set_consent("{variant}{at}", true)
+  campaign.add_variant(variant, Plan {
+    waves: model.waves,
+    observation: 1h * observation,
+    max_silence: 1h * max_silence,
+    reserve: 1h * model.reserve,
+    faults: model.faults,
+    failed_installs: model.failed_installs,
+  })
+
+  var fleet = Fleet { variant, model, trouble }
+  for at in 0..first_cars {
+    fleet.enroll(edit campaign, edit rng)
+    fleet.set_consent(edit campaign, at, true)
   }
 
-  model = Model {
-    waves: plan.waves,
-    faults: plan.faults,
-    failed_installs: plan.failed_installs,
-    cars: List.filled(cars_each, ModelCar {}),
-  }
-
-  Fleet { variant, model, trouble }
+  fleet
 }
 
 // Returns how each variant ended.
@@ -139,7 +153,7 @@ fn play(seed: u64, trouble: Int) -> List<Model> {
     fleets.push(Fleet.new(edit campaign, variant, trouble, edit rng))
   }
 
-  for now in 0..40 {
+  for now in 0..60 {
     var widened = List<(Text, Int)>()
     for at, edit fleet in fleets {
       other = campaign.status(variants[1 - at], hour(now))
