@@ -142,9 +142,12 @@ export fn Campaign.report_health(
     @variants.value_at(home.variant).cars[home.at].worst != :healthy
   }
 
-  claim if @homes.get(car) is some(home) and report.runs_update and report.health == :critical {
-    (old @variants).value_at(home.variant).cars[home.at].critical_at == :updated
-      or @variants.value_at(home.variant).halt is not none
+  claim if @homes.get(car) is some(home) and report.health == :critical {
+    if (old @variants).value_at(home.variant).cars[home.at].is_first_critical(report.runs_update) {
+      @variants.value_at(home.variant).halt == :critical_fault
+        and succeeds
+        and result?.cause == :critical_fault
+    }
   }
 
   claim spares_other_variants(old self, self, car)

@@ -58,11 +58,19 @@ pub type Car {
   claim every pub method except [report_health] {
     if @install is :running(streak) { @install == old @install or streak.since == streak.until }
   }
+  // A report that has vouched for the car is never forgotten, whatever happens in between.
+  claim every pub method {
+    every date: Moment {
+      if (old self).is_used_up(date) { @is_used_up(date) }
+    }
+  }
+  claim every pub method except [report_health] { @critical_at == old @critical_at }
 
 pub Car is Bytes
 
 pub fn Car.new(segment: Size) -> Car {
   claim not result.has_consent and result.install is :untried
+  claim result.critical_at == :waiting and not result.is_spoiled()
 
   Car { segment }
 }
@@ -74,6 +82,19 @@ pub fn Car.is_candidate(self, wave: Size) -> Bool {
 
 pub spec fn Car.is_spoiled(self) -> Bool {
   @has_failed or @worst != :healthy or @critical_at != :waiting
+}
+
+// A healthy report with this date can bring the car no nearer to success.
+pub spec fn Car.is_used_up(self, date: Moment) -> Bool {
+  @is_spoiled() or (@install is :running(streak) and @skew.time_of(date) <= streak.until)
+}
+
+// A critical fault would be its first on the update, its first since an install failed, or its
+// first while it holds an offer.
+pub spec fn Car.is_first_critical(self, runs_update: Bool) -> Bool {
+  if runs_update { return @critical_at != :updated }
+  if @install is :failed | :retrying { return @critical_at is :waiting | :offered }
+  @critical_at == :waiting and (@wave is not none or @install is :running(_))
 }
 
 // The car has stayed healthy through the observation period, and hasn't gone silent since.
@@ -156,6 +177,19 @@ pub fn Car.report_health(edit self, report: HealthReport, plan: Plan, now: Momen
       and streak.since == earlier.since
       and streak.until.micros() - earlier.until.micros() <= plan.max_silence.micros()
   }
+
+  // A report vouches only once.
+  claim if report.runs_update { @is_used_up(report.taken_at) }
+  claim if (old self).is_used_up(report.taken_at) { @is_spoiled() or @install == old @install }
+
+  // Word from the old software, dated within its streak or later, ends a car's chances.
+  claim if not report.runs_update and old @install is :running(streak) {
+    if streak.since < report.taken_at <= now { @has_failed }
+  }
+
+  // Only a critical fault on the update is recorded as one.
+  claim (@critical_at == :updated)
+    == (old @critical_at == :updated or (report.runs_update and report.health == :critical))
 
   // A car whose clock runs fast can't vouch for time that hasn't passed.
   @skew.note(report.taken_at, now)

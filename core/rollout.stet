@@ -161,8 +161,8 @@ pub fn Rollout.report_install(edit self, at: Size, offer: Int, outcome: Outcome,
 
 pub fn Rollout.report_health(edit self, at: Size, report: HealthReport, now: Moment) {
   require at < @cars.size
-  claim if report.runs_update and report.health == :critical {
-    old @cars[at].critical_at == :updated or @halt == :critical_fault
+  claim if report.health == :critical and (old @cars[at]).is_first_critical(report.runs_update) {
+    @halt == :critical_fault and @last_halt == old @last_halt + 1
   }
 
   before = copy @cars[at]

@@ -24,6 +24,12 @@ pub fn Skew.time_of(self, date: Moment) -> Moment {
 
 // Takes note of a report that arrives now.
 pub fn Skew.note(edit self, date: Moment, now: Moment) {
+  claim @time_of(date) <= now and @time_of(date) <= date
+  claim if date <= now { self == old self }
+
+  // No date ever counts for more than it did, so a report gains nothing by arriving again.
+  claim every other: Moment { @time_of(other) <= (old self).time_of(other) }
+
   if date <= now { return }
   is_first = @lead <= 0s
   @lowest = if is_first { date } else { min(@lowest, date) }
