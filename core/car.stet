@@ -49,6 +49,8 @@ pub type Car {
   watch: Watch = :not_yet,
   skew: Skew = Skew.new(),
 }
+  // A car on the update is watched until it has had a fault there.
+  claim if @install is :running(_) and @watch is :over { @worst != :healthy }
   // A fault or a failure is never forgotten.
   claim every pub method {
     if (old self).is_spoiled() { @is_spoiled() }
@@ -64,7 +66,16 @@ pub type Car {
       if (old self).is_used_up(date) { @is_used_up(date) }
     }
   }
-  claim every pub method except [report_health] { @critical_at == old @critical_at }
+  claim every pub method except [report_health] {
+    @critical_at == old @critical_at and @worst == old @worst and @is_unwell == old @is_unwell
+  }
+  // So each car is counted once as having tried the update, and once as having failed.
+  claim every pub method {
+    (old @install is :untried or @install is not :untried) and (not old @has_failed or @has_failed)
+  }
+  claim every pub method {
+    if (old self).has_added_fault() { @has_added_fault() }
+  }
 
 pub Car is Bytes
 
@@ -82,6 +93,11 @@ pub fn Car.is_candidate(self, wave: Size) -> Bool {
 
 pub spec fn Car.is_spoiled(self) -> Bool {
   @has_failed or @worst != :healthy or @critical_at != :waiting
+}
+
+// It has added its one fault on the update to the comparison.
+spec fn Car.has_added_fault(self) -> Bool {
+  @watch is :over and @worst != :healthy and @install is not :untried
 }
 
 // A healthy report with this date can bring the car no nearer to success.
@@ -159,6 +175,15 @@ fn Car.fail_install(edit self) {
   @has_failed = true
 }
 
+// Returns the car as it would be after this report, and what that would add. It's only for claims.
+pub fn Car.after_health(self, report: HealthReport, plan: Plan, now: Moment) -> (Car, Exposure) {
+  require plan.max_silence > 0s
+
+  var car = self
+  added = car.report_health(report, plan, now)
+  (car, added)
+}
+
 // Returns what the report adds to the comparison.
 pub fn Car.report_health(edit self, report: HealthReport, plan: Plan, now: Moment) -> Exposure {
   require plan.max_silence > 0s
@@ -191,6 +216,14 @@ pub fn Car.report_health(edit self, report: HealthReport, plan: Plan, now: Momen
   claim (@critical_at == :updated)
     == (old @critical_at == :updated or (report.runs_update and report.health == :critical))
 
+  // A report adds at most one fault, only if it tells of one, and no time that was spent silent.
+  claim result.faults <= if report.health == :healthy { 0 } else { 1 }
+  claim result.seconds <= plan.max_silence.seconds()
+
+  // A car adds only one fault on the update.
+  claim if report.runs_update and result.faults == 1 { @has_added_fault() }
+  claim if (old self).has_added_fault() { result == Exposure {} }
+
   // A car whose clock runs fast can't vouch for time that hasn't passed.
   @skew.note(report.taken_at, now)
   taken_at = @skew.time_of(report.taken_at)
@@ -216,7 +249,7 @@ pub fn Car.report_health(edit self, report: HealthReport, plan: Plan, now: Momen
 
   // A car that has tried the update no longer shows what waiting is like.
   if not report.runs_update and @install is not :untried { return Exposure {} }
-  @watch_until(taken_at, plan)
+  @watch.hear(taken_at, @is_unwell, plan)
 }
 
 fn Car.stage_of(self, report: HealthReport) -> Stage {
@@ -228,17 +261,17 @@ fn Car.stage_of(self, report: HealthReport) -> Stage {
   }
 }
 
-fn Car.watch_until(edit self, taken_at: Moment, plan: Plan) -> Exposure {
+fn Watch.hear(edit self, taken_at: Moment, is_unwell: Bool, plan: Plan) -> Exposure {
   require plan.max_silence > 0s
 
-  if @watch is :not_yet and not @is_unwell { @watch = :since(taken_at) }
-  :since(since) = @watch else return Exposure {}
+  if self is :not_yet and not is_unwell { self = :since(taken_at) }
+  :since(since) = self else return Exposure {}
   until = max(since, taken_at)
-  @watch = if @is_unwell { :over } else { :since(until) }
+  self = if is_unwell { :over } else { :since(until) }
 
   // Time that a car spent silent doesn't count in its group's favor.
   seconds = min(until.seconds() - since.seconds(), plan.max_silence.seconds())
-  Exposure { faults: if @is_unwell { 1 } else { 0 }, seconds }
+  Exposure { faults: if is_unwell { 1 } else { 0 }, seconds }
 }
 
 fn Car.extend_streak(edit self, healthy_at: Moment, plan: Plan) {

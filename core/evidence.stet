@@ -1,6 +1,6 @@
 // Totals of faults and failed installs, and the tests of whether there are too many.
 
-import ./plan { Plan }
+import ./plan { Allowance, Plan }
 
 pub type Seconds = Int where it >= 0
 
@@ -12,6 +12,11 @@ fn Exposure.add(edit self, more: Exposure) {
   @faults = add_cars(@faults, more.faults)
   @seconds =
     @seconds.checked_add(more.seconds) else panic("cars are watched for under 2^63 s in all")
+}
+
+// This total is the earlier one with exactly this much more.
+pub spec fn Exposure.is_sum(self, earlier: Exposure, more: Exposure) -> Bool {
+  @faults == earlier.faults + more.faults and @seconds == earlier.seconds + more.seconds
 }
 
 // Each count here has a car at most once.
@@ -27,6 +32,23 @@ pub data Evidence {
   ever_waiting: Exposure = Exposure {},
   installs_tried: u32 = 0,
   installs_failed: u32 = 0,
+}
+
+pub spec fn Evidence.has_same_faults(self, other: Evidence) -> Bool {
+  @updated == other.updated and @waiting == other.waiting and @ever_waiting == other.ever_waiting
+}
+
+pub spec fn Evidence.has_same_installs(self, other: Evidence) -> Bool {
+  @installs_tried == other.installs_tried and @installs_failed == other.installs_failed
+}
+
+// The counts of faults have started again, and the whole campaign's baseline is kept.
+pub spec fn Evidence.has_fresh_faults(self, earlier: Evidence) -> Bool {
+  @updated == Exposure {} and @waiting == Exposure {} and @ever_waiting == earlier.ever_waiting
+}
+
+pub spec fn Evidence.has_fresh_installs(self) -> Bool {
+  @installs_tried == 0 and @installs_failed == 0
 }
 
 pub fn Evidence.add(edit self, exposure: Exposure, runs_update: Bool) {
@@ -55,10 +77,20 @@ pub fn Evidence.restart_installs(edit self) {
 // Waiting cars from the same days are the fairest comparison, as both groups had the same weather.
 // Where there are too few of those, the whole campaign's stand in.
 pub fn Evidence.baseline(self) -> Exposure {
+  claim result == if @waiting.seconds < @updated.seconds { @ever_waiting } else { @waiting }
+
   if @waiting.seconds >= @updated.seconds { @waiting } else { @ever_waiting }
 }
 
+// The spare faults, and a share of those that the updated cars would have had at the baseline's
+// rate, rounded down.
+spec fn faults_allowed(allowance: Allowance, updated: Exposure, baseline: Exposure) -> Int {
+  if baseline.seconds == 0 { return allowance.spare }
+  allowance.spare + allowance.percent * baseline.faults * updated.seconds / (100 * baseline.seconds)
+}
+
 pub fn Evidence.has_excess_faults(self, plan: Plan) -> Bool {
+  claim result == (@updated.faults > faults_allowed(plan.faults, @updated, @baseline()))
   claim if @updated.faults <= plan.faults.spare { not result }
 
   // If no waiting car has had a fault, nothing excuses more than the spare ones.
@@ -83,6 +115,10 @@ pub fn Evidence.has_excess_faults(self, plan: Plan) -> Bool {
 }
 
 pub fn Evidence.has_excess_failures(self, plan: Plan) -> Bool {
+  spec allowed = plan.failed_installs.spare + plan.failed_installs.percent * @installs_tried / 100
+
+  claim result == (@installs_failed > allowed)
+
   beyond_spare = Int(@installs_failed) - plan.failed_installs.spare
   beyond_spare * 100 > Int(@installs_tried) * plan.failed_installs.percent
 }

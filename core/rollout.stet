@@ -2,7 +2,7 @@
 
 import bytes { Bytes }
 import ./car { Car, HealthReport, Outcome }
-import ./evidence { Evidence }
+import ./evidence { Evidence, Exposure }
 import ./plan { Plan }
 import ./problem { Problem }
 import ./segments { Segments }
@@ -58,6 +58,24 @@ pub type Rollout {
   claim every pub method except [report_install] {
     every at, was in old @cars { was.wave is none or @cars[at].wave == was.wave }
   }
+  // Only reports add to the totals, and only a new wave or a resume takes from them.
+  claim every pub method except [report_health, widen, resume] {
+    @evidence.has_same_faults(old @evidence)
+  }
+  claim every pub method except [report_install, report_health, widen, resume] {
+    @evidence.has_same_installs(old @evidence)
+  }
+
+// The counts of installs have grown by exactly what has changed about this car.
+spec fn Rollout.has_counted_install(self, was: Rollout, at: Size) -> Bool {
+  before = was.cars.get(at) else return false
+  car = @cars.get(at) else return false
+  is_first_try = before.install is :untried and car.install is not :untried
+  is_first_failure = car.has_failed and not before.has_failed
+  @evidence.installs_tried == was.evidence.installs_tried + (if is_first_try { 1 } else { 0 })
+    and @evidence.installs_failed
+      == was.evidence.installs_failed + (if is_first_failure { 1 } else { 0 })
+}
 
 // A variant that has too many faults or failed installs isn't left running.
 pub spec fn Rollout.halts_for_trouble(self) -> Bool {
@@ -148,6 +166,9 @@ pub fn Rollout.report_install(edit self, at: Size, offer: Int, outcome: Outcome,
         and was.install is :untried)
   }
 
+  claim @has_counted_install(old self, at)
+  claim if succeeds and outcome == :failed { @cars[at].has_failed }
+
   if not 1 <= offer <= @cars[at].last_offer { fail :unknown_offer }
   before = copy @cars[at]
   @cars[at].report_install(offer, outcome, now)
@@ -163,6 +184,36 @@ pub fn Rollout.report_health(edit self, at: Size, report: HealthReport, now: Mom
   require at < @cars.size
   claim if report.health == :critical and (old @cars[at]).is_first_critical(report.runs_update) {
     @halt == :critical_fault and @last_halt == old @last_halt + 1
+  }
+
+  // What the report adds goes to its own side of the comparison, whichever wave the car is in.
+  spec added = (old @cars[at]).after_health(report, old @plan, now).1
+
+  claim @evidence.updated.is_sum(
+    old @evidence.updated,
+    if report.runs_update { added } else { Exposure {} },
+  )
+  claim @evidence.waiting.is_sum(
+    old @evidence.waiting,
+    if report.runs_update { Exposure {} } else { added },
+  )
+  claim @evidence.ever_waiting.is_sum(
+    old @evidence.ever_waiting,
+    if report.runs_update { Exposure {} } else { added },
+  )
+  claim @has_counted_install(old self, at)
+
+  // The first fault on the update of a car that was well is never missed.
+  claim if report.runs_update and report.health != :healthy {
+    old @cars[at].is_unwell
+      or old @cars[at].worst != :healthy
+      or @evidence.updated.faults == old @evidence.updated.faults + 1
+  }
+
+  // Harm that the update did is never taken for what's normal, where it would excuse more.
+  claim if report.runs_update or old @cars[at].install is not :untried {
+    @evidence.waiting == old @evidence.waiting
+      and @evidence.ever_waiting == old @evidence.ever_waiting
   }
 
   before = copy @cars[at]
@@ -207,6 +258,15 @@ pub fn Rollout.widen(edit self, now: Moment) -> Bool {
   claim result == (old self).has_passed(now)
   claim @wave == old @wave + if result { 1 } else { 0 }
 
+  claim result or identical(self, old self)
+
+  // A good record in one wave can't hide trouble in the next.
+  claim if result {
+    @evidence.has_fresh_faults(old @evidence)
+      and @evidence.has_fresh_installs()
+      and @segments.kept_since is none
+  }
+
   wave = @plan.waves.get(@wave) else return false
   if @halt is not none or @successes(now) < wave.healthy_needed { return false }
   @wave += 1
@@ -226,6 +286,20 @@ pub fn Rollout.stop(edit self, cause: Cause) {
 pub fn Rollout.resume(edit self, halt: Int) fails Problem {
   claim succeeds == (old @halt is not none and halt == old @last_halt)
   claim if fails { identical(self, old self) }
+  claim if succeeds and old @halt == :excess_faults {
+    @evidence.has_fresh_faults(old @evidence)
+  } else {
+    @evidence.has_same_faults(old @evidence)
+  }
+
+  claim if succeeds and old @halt == :failed_installs {
+    @evidence.has_fresh_installs()
+  } else {
+    @evidence.has_same_installs(old @evidence)
+  }
+
+  // The time for which it was halted doesn't use up a rare segment's chance of a place.
+  claim if succeeds { @segments.kept_since is none }
 
   if @halt is none { fail :not_halted }
   if halt != @last_halt { fail :stale_order }
@@ -239,6 +313,7 @@ pub fn Rollout.resume(edit self, halt: Int) fails Problem {
 // The order names the wave and its new cap, so repeating it adds no more places.
 pub fn Rollout.raise_cap(edit self, wave: Int, cap: Int) fails Problem {
   claim if succeeds { @wave < @plan.waves.size and @plan.waves[@wave].cap == cap }
+  claim if succeeds { @segments.kept_since is none }
 
   // Nobody can lower what it takes to pass.
   claim @plan == Plan { ..old @plan, waves: @plan.waves }

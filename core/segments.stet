@@ -8,7 +8,7 @@ data Segment { cars: u32 = 0, taken: Int = 0 }
 pub type Segments {
   by_name: Map<Text, Segment> = Map(),
   // When a car first asked for one of the places that are now being kept.
-  kept_since: Moment? = none,
+  pub readonly kept_since: Moment? = none,
 }
 
 pub Segments is Bytes
@@ -48,6 +48,8 @@ pub fn Segments.keep_afresh(edit self) { @kept_since = none }
 // cars which never turn up can't stall the wave.
 pub fn Segments.admits(edit self, segment: Size, cap: Int, reserve: Duration, now: Moment) -> Bool {
   require cap >= 0
+  claim @kept_since == ((old @kept_since) else now)
+  claim if now - ((old @kept_since) else now) >= reserve { result }
 
   since = @kept_since else now
   @kept_since = since
