@@ -5,7 +5,7 @@ must only panic explicitly
 
 import bytes { Bytes }
 import crc
-import ./core/car { HealthReport, Outcome }
+import ./core/car { Car, HealthReport, Outcome }
 import ./core/plan { Plan }
 import ./core/problem { Problem }
 import ./core/rollout { Answer, Cause, Rollout }
@@ -38,6 +38,24 @@ pub type Campaign {
   claim every pub method {
     if (old self).halts_for_trouble() { @halts_for_trouble() }
   }
+  // A name always means the same car, and only its owner's choice and its own reports change those.
+  claim every pub method {
+    every car, home in old @homes { @homes.get(car) == home }
+  }
+  claim every pub method except [enroll] { identical(@homes, old @homes) }
+  claim every pub method except [set_consent] {
+    every car, _ in old @homes { @car(car)?.has_consent == (old self).car(car)?.has_consent }
+  }
+  claim every pub method except [report_install, report_health] {
+    every car, _ in old @homes {
+      @car(car) is some(now) and (old self).car(car) is some(was) and now.has_same_record(was)
+    }
+  }
+
+spec fn Campaign.car(self, car: Str) -> Car? {
+  home = try @homes.get(car)
+  @variants.value_at(home.variant).cars[home.at]
+}
 
 spec fn Campaign.is_halted(self, variant: Str) -> Bool {
   @variants.get(variant) is some(rollout) and rollout.halt is not none
@@ -53,6 +71,14 @@ spec fn spares_other_variants(was: Campaign, now: Campaign, car: Str) -> Bool {
     was.homes.get(car)?.variant == position
       or identical(now.variants.value_at(position), was.variants.value_at(position))
   }
+}
+
+// So is every car but this one.
+spec fn spares_others(was: Campaign, now: Campaign, car: Str) -> Bool {
+  home = was.homes.get(car) else return identical(now, was)
+  spares_other_variants(was, now, car)
+    and now.variants.value_at(home.variant)
+      .spares_other_cars(was.variants.value_at(home.variant), home.at)
 }
 
 Campaign is Bytes
@@ -72,6 +98,13 @@ fn Campaign.position(self, variant: Str) -> Size fails Problem {
 // Adds a car, whose owner hasn't consented yet. Repeating the call does nothing. Its segment is
 // any label that early waves should be representative of, such as a climate and a kind of use.
 export fn Campaign.enroll(edit self, car: Str, variant: Str, segment: Str) fails Problem {
+  // A new car shares its record with no other, and starts with no consent and no reports.
+  claim if not (old @homes).has(car) and @homes.get(car) is some(home) {
+    every _, other in old @homes { other != home }
+  }
+
+  claim if not (old @homes).has(car) and @car(car) is some(new) { new == Car.new(new.segment) }
+
   if car.is_empty() { fail :empty_name }
   position = @position(variant)
   if @homes.get(car) is some(home) {
@@ -94,6 +127,8 @@ export fn Campaign.set_consent(edit self, car: Str, has_consent: Bool) fails Pro
     @variants.value_at(home.variant).cars[home.at].has_consent == has_consent
   }
 
+  claim spares_others(old self, self, car)
+
   home = @home(car)
   @variants.value_at(home.variant).set_consent(home.at, has_consent)
 }
@@ -107,7 +142,7 @@ export fn Campaign.check_in(edit self, car: Str, now: Moment) -> Answer fails Pr
   }
 
   claim succeeds == @homes.has(car)
-  claim spares_other_variants(old self, self, car)
+  claim spares_others(old self, self, car)
 
   home = @home(car)
   @variants.value_at(home.variant).check_in(home.at, now)
@@ -122,7 +157,17 @@ export fn Campaign.report_install(
   outcome: Outcome,
   now: Moment,
 ) -> ignorable Halt? fails Problem {
-  claim spares_other_variants(old self, self, car)
+  claim spares_others(old self, self, car)
+  claim if (old self).car(car) is some(was) and 1 <= offer <= was.last_offer {
+    succeeds and @car(car) == was.after_install(offer, outcome, now)
+  } else {
+    fails and identical(self, old self)
+  }
+
+  claim if @homes.get(car) is some(home) {
+    @variants.value_at(home.variant)
+      .has_counted_install((old @variants).value_at(home.variant), home.at)
+  }
 
   home = @home(car)
   known = @variants.value_at(home.variant).last_halt
@@ -150,7 +195,16 @@ export fn Campaign.report_health(
     }
   }
 
-  claim spares_other_variants(old self, self, car)
+  claim if @homes.get(car) is some(home) {
+    was = (old @variants).value_at(home.variant)
+    rollout = @variants.value_at(home.variant)
+    after = was.cars[home.at].after_health(report, was.plan, now)
+    rollout.cars[home.at] == after.0
+      and rollout.has_counted_health(was, after.1, report.runs_update)
+      and rollout.has_counted_install(was, home.at)
+  }
+
+  claim spares_others(old self, self, car)
 
   home = @home(car)
   known = @variants.value_at(home.variant).last_halt

@@ -113,6 +113,12 @@ pub spec fn Car.is_first_critical(self, runs_update: Bool) -> Bool {
   @critical_at == :waiting and (@wave is not none or @install is :running(_))
 }
 
+// Nothing has changed of what the car has reported, apart from an order to retry.
+pub spec fn Car.has_same_record(self, was: Car) -> Bool {
+  install = if was.install is :failed and @install is :retrying { @install } else { was.install }
+  self == Car { ..was, has_consent: @has_consent, wave: @wave, last_offer: @last_offer, install }
+}
+
 // The car has stayed healthy through the observation period, and hasn't gone silent since.
 pub spec fn Car.is_success(self, plan: Plan, now: Moment) -> Bool {
   @install is :running(streak)
@@ -158,6 +164,13 @@ pub fn Car.report_install(edit self, offer: Int, outcome: Outcome, now: Moment) 
     // A late answer to an older offer mustn't free the place of one that's still outstanding.
     :dropped => if offer == @last_offer and @install is :untried { @wave = none }
   }
+}
+
+// Returns the car as it would be after this result. It's only for claims.
+pub fn Car.after_install(self, offer: Int, outcome: Outcome, now: Moment) -> Car {
+  var car = self
+  car.report_install(offer, outcome, now)
+  car
 }
 
 // Observation starts when the server hears of the install, which can only be later than the truth.

@@ -58,6 +58,13 @@ pub type Rollout {
   claim every pub method except [report_install] {
     every at, was in old @cars { was.wave is none or @cars[at].wave == was.wave }
   }
+  claim every pub method except [enroll] { @cars.size == old @cars.size }
+  claim every pub method except [report_install, report_health] {
+    every at, was in old @cars { @cars[at].has_same_record(was) }
+  }
+  claim every pub method except [set_consent] {
+    every at, was in old @cars { @cars[at].has_consent == was.has_consent }
+  }
   // Only reports add to the totals, and only a new wave or a resume takes from them.
   claim every pub method except [report_health, widen, resume] {
     @evidence.has_same_faults(old @evidence)
@@ -66,8 +73,28 @@ pub type Rollout {
     @evidence.has_same_installs(old @evidence)
   }
 
+// Every car but this one is exactly as it was.
+pub spec fn Rollout.spares_other_cars(self, was: Rollout, at: Size) -> Bool {
+  @cars.size == was.cars.size
+    and every other, car in was.cars { other == at or @cars[other] == car }
+}
+
+// What a report added has gone to its own side of the comparison, and nothing else has.
+pub spec fn Rollout.has_counted_health(
+  self,
+  was: Rollout,
+  added: Exposure,
+  runs_update: Bool,
+) -> Bool {
+  updated = if runs_update { added } else { Exposure {} }
+  waiting = if runs_update { Exposure {} } else { added }
+  @evidence.updated.is_sum(was.evidence.updated, updated)
+    and @evidence.waiting.is_sum(was.evidence.waiting, waiting)
+    and @evidence.ever_waiting.is_sum(was.evidence.ever_waiting, waiting)
+}
+
 // The counts of installs have grown by exactly what has changed about this car.
-spec fn Rollout.has_counted_install(self, was: Rollout, at: Size) -> Bool {
+pub spec fn Rollout.has_counted_install(self, was: Rollout, at: Size) -> Bool {
   before = was.cars.get(at) else return false
   car = @cars.get(at) else return false
   is_first_try = before.install is :untried and car.install is not :untried
@@ -105,12 +132,15 @@ pub fn Rollout.new(plan: Plan) -> Rollout fails Problem {
 
 // Returns the car's position, by which the other methods know it.
 pub fn Rollout.enroll(edit self, segment: Str) -> Size {
+  claim result == old @cars.size and @cars == old @cars + [Car.new(@cars[result].segment)]
+
   @cars.push(Car.new(@segments.enroll(segment)))
   @cars.size - 1
 }
 
 pub fn Rollout.set_consent(edit self, at: Size, has_consent: Bool) {
   require at < @cars.size
+  claim @spares_other_cars(old self, at)
 
   @cars[at].set_consent(has_consent)
 }
@@ -186,21 +216,11 @@ pub fn Rollout.report_health(edit self, at: Size, report: HealthReport, now: Mom
     @halt == :critical_fault and @last_halt == old @last_halt + 1
   }
 
-  // What the report adds goes to its own side of the comparison, whichever wave the car is in.
-  spec added = (old @cars[at]).after_health(report, old @plan, now).1
+  // The report counts, whichever wave its car is in.
+  spec after = (old @cars[at]).after_health(report, old @plan, now)
 
-  claim @evidence.updated.is_sum(
-    old @evidence.updated,
-    if report.runs_update { added } else { Exposure {} },
-  )
-  claim @evidence.waiting.is_sum(
-    old @evidence.waiting,
-    if report.runs_update { Exposure {} } else { added },
-  )
-  claim @evidence.ever_waiting.is_sum(
-    old @evidence.ever_waiting,
-    if report.runs_update { Exposure {} } else { added },
-  )
+  claim @cars[at] == after.0 and @spares_other_cars(old self, at)
+  claim @has_counted_health(old self, after.1, report.runs_update)
   claim @has_counted_install(old self, at)
 
   // The first fault on the update of a car that was well is never missed.
