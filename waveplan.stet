@@ -38,6 +38,9 @@ pub type Campaign {
   claim every pub method {
     if (old self).halts_for_trouble() { @halts_for_trouble() }
   }
+  claim every pub method except [raise_cap] {
+    every variant, was in old @variants { @variants.get(variant)?.plan == was.plan }
+  }
   // A name always means the same car, and only its owner's choice and its own reports change those.
   claim every pub method {
     every car, home in old @homes { @homes.get(car) == home }
@@ -81,11 +84,38 @@ spec fn spares_others(was: Campaign, now: Campaign, car: Str) -> Bool {
       .spares_other_cars(was.variants.value_at(home.variant), home.at)
 }
 
+// Every variant but this one is exactly as it was.
+spec fn changes_only(was: Campaign, now: Campaign, variant: Str) -> Bool {
+  every other, rollout in was.variants {
+    other == variant or identical(now.variants.get(other), rollout)
+  }
+}
+
+// The server is told of a new halt, with the number that an order to resume needs, and of no other.
+spec fn tells_of_halt(was: Campaign, now: Campaign, position: Size, told: Halt?) -> Bool {
+  rollout = now.variants.value_at(position)
+  halt = told else return rollout.last_halt == was.variants.value_at(position).last_halt
+  rollout.last_halt != was.variants.value_at(position).last_halt
+    and halt.variant == now.variants.key_at(position)
+    and halt.number == rollout.last_halt
+    and halt.cause == rollout.halt
+}
+
 Campaign is Bytes
 
-export fn Campaign.new() -> Campaign { Campaign {} }
+export fn Campaign.new() -> Campaign {
+  claim result.halts_for_trouble()
+
+  Campaign {}
+}
 
 export fn Campaign.add_variant(edit self, variant: Str, plan: Plan) fails Problem {
+  claim if succeeds {
+    @variants.get(variant)?.plan == plan and @variants.get(variant)?.wave == 0
+  }
+
+  claim every other, was in old @variants { identical(@variants.get(other), was) }
+
   if variant.is_empty() { fail :empty_name }
   if @variants.has(variant) { fail :variant_exists }
   @variants[variant] = Rollout.new(plan)
@@ -141,6 +171,11 @@ export fn Campaign.check_in(edit self, car: Str, now: Moment) -> Answer fails Pr
       and @variants.value_at(home.variant).cars[home.at].wave is not none
   }
 
+  claim if @homes.get(car) is some(home)
+      and (old @variants).value_at(home.variant).owes_offer(home.at, now) {
+    succeeds and result is :offer(_)
+  }
+
   claim succeeds == @homes.has(car)
   claim spares_others(old self, self, car)
 
@@ -167,6 +202,10 @@ export fn Campaign.report_install(
   claim if @homes.get(car) is some(home) {
     @variants.value_at(home.variant)
       .has_counted_install((old @variants).value_at(home.variant), home.at)
+  }
+
+  claim if succeeds and @homes.get(car) is some(home) {
+    tells_of_halt(old self, self, home.variant, result)
   }
 
   home = @home(car)
@@ -205,6 +244,9 @@ export fn Campaign.report_health(
   }
 
   claim spares_others(old self, self, car)
+  claim if succeeds and @homes.get(car) is some(home) {
+    tells_of_halt(old self, self, home.variant, result)
+  }
 
   home = @home(car)
   known = @variants.value_at(home.variant).last_halt
@@ -245,6 +287,7 @@ export fn Campaign.status(self, variant: Str, now: Moment) -> Status fails Probl
 // Halts a variant on a person's order. This replaces any halt that's in force.
 export fn Campaign.halt(edit self, variant: Str, person: Str, now: Moment) -> Halt fails Problem {
   claim if @variants.has(variant) and not person.is_blank() { succeeds and @is_halted(variant) }
+  claim changes_only(old self, self, variant)
 
   if person.is_blank() { fail :empty_name }
   position = @position(variant)
@@ -263,6 +306,15 @@ export fn Campaign.resume(
   now: Moment,
 ) -> ignorable Halt? fails Problem {
   claim if succeeds { not person.is_blank() and @orders.last()?.person == person }
+  claim succeeds
+    == (not person.is_blank()
+      and (old self).is_halted(variant)
+      and (old @variants).get(variant)?.last_halt == halt)
+
+  claim if succeeds and @variants.position(variant) is some(position) {
+    tells_of_halt(old self, self, position, result)
+  }
+
   claim every other, was in old @variants {
     (succeeds and other == variant) or identical(@variants.get(other), was)
   }
@@ -278,6 +330,8 @@ export fn Campaign.resume(
 // Makes room in the current wave, when silent or faulty cars have left too few to pass it.
 export fn Campaign.raise_cap(edit self, variant: Str, wave: Int, cap: Int, person: Str, now: Moment)
     fails Problem {
+  claim changes_only(old self, self, variant)
+
   if person.is_blank() { fail :empty_name }
   position = @position(variant)
   @variants.value_at(position).raise_cap(wave, cap)
@@ -286,6 +340,8 @@ export fn Campaign.raise_cap(edit self, variant: Str, wave: Int, cap: Int, perso
 
 // Lets a car whose install failed be offered the update again. It still can't count as a success.
 export fn Campaign.allow_retry(edit self, car: Str, person: Str, now: Moment) fails Problem {
+  claim spares_others(old self, self, car)
+
   if person.is_blank() { fail :empty_name }
   home = @home(car)
   @variants.value_at(home.variant).allow_retry(home.at)

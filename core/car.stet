@@ -229,6 +229,8 @@ pub fn Car.report_health(edit self, report: HealthReport, plan: Plan, now: Momen
   claim (@critical_at == :updated)
     == (old @critical_at == :updated or (report.runs_update and report.health == :critical))
 
+  claim report.health == :critical or @critical_at == old @critical_at
+
   // A report adds at most one fault, only if it tells of one, and no time that was spent silent.
   claim result.faults <= if report.health == :healthy { 0 } else { 1 }
   claim result.seconds <= plan.max_silence.seconds()

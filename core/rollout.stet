@@ -58,6 +58,16 @@ pub type Rollout {
   claim every pub method except [report_install] {
     every at, was in old @cars { was.wave is none or @cars[at].wave == was.wave }
   }
+  // It halts only on an order, or for a cause that's real.
+  claim every pub method except [report_install, report_health, resume, stop] {
+    if (old self).halts_for_trouble() { @halt == old @halt and @last_halt == old @last_halt }
+  }
+  claim every pub method except [stop] {
+    if @last_halt != old @last_halt { @has_grounds_to_halt(old self) }
+  }
+  claim every pub method except [resume, stop] {
+    if @last_halt == old @last_halt { @halt == old @halt }
+  }
   claim every pub method except [enroll] { @cars.size == old @cars.size }
   claim every pub method except [report_install, report_health] {
     every at, was in old @cars { @cars[at].has_same_record(was) }
@@ -102,6 +112,31 @@ pub spec fn Rollout.has_counted_install(self, was: Rollout, at: Size) -> Bool {
   @evidence.installs_tried == was.evidence.installs_tried + (if is_first_try { 1 } else { 0 })
     and @evidence.installs_failed
       == was.evidence.installs_failed + (if is_first_failure { 1 } else { 0 })
+}
+
+spec fn Rollout.has_grounds_to_halt(self, was: Rollout) -> Bool {
+  cause = @halt else return false
+  match cause {
+    :ordered => false
+    :critical_fault => any at, car in was.cars { @cars.get(at)?.critical_at != car.critical_at }
+    :excess_faults => @evidence.has_excess_faults(@plan)
+    :failed_installs => @evidence.has_excess_failures(@plan)
+  }
+}
+
+// Nothing stands between this car and an offer, not even a place that's kept for another segment.
+pub spec fn Rollout.owes_offer(self, at: Size, now: Moment) -> Bool {
+  car = @cars.get(at) else return false
+  if @halt is not none or not car.has_consent or car.install is :running(_) | :failed {
+    return false
+  }
+
+  wave = @plan.waves.get(@wave) else return true
+  car.wave is not none
+    or (not car.is_unwell
+      and @taken < wave.cap
+      and @segments.kept_since is some(since)
+      and now - since >= @plan.reserve)
 }
 
 // A variant that has too many faults or failed installs isn't left running.
@@ -167,6 +202,8 @@ pub fn Rollout.check_in(edit self, at: Size, now: Moment) -> Answer {
   claim if result is :offer(_) {
     (old @cars[at]).has_consent and old @halt is none and @cars[at].wave is not none
   }
+
+  claim if (old self).owes_offer(at, now) { result is :offer(_) }
 
   if @deferral(@cars[at]) is some(reason) { return :defer(reason) }
   if @cars[at].wave is none {
