@@ -651,3 +651,24 @@ test "a snapshot from the first version keeps its halt, offer and reports" {
   expect campaign.status("a", hour(96)).cars == Census { waiting: 1, silent: 1, faulty: 1 }
   expect campaign.hear("a1", 97, :critical)?.cause == :critical_fault
 }
+
+test "a snapshot with a good checksum but no campaign in it doesn't load" {
+  whole = fleet().save()
+  var snapshot = copy whole[..each(0, whole.size - 5)]
+  snapshot.put_le32(crc.crc32(0, snapshot))
+  expect Campaign.load(snapshot) fails :bad_snapshot
+}
+
+test "an order that's refused changes nothing, and isn't logged" {
+  var campaign = fleet()
+  campaign.install(["a0"])
+  _ = campaign.halt("a", "Omar", hour(0))
+  before = campaign.save()
+  expect campaign.halt("b", " ", hour(1)) fails :empty_name
+  expect campaign.halt("c", "Ines", hour(1)) fails :unknown_variant
+  expect campaign.resume("a", 2, "Ines", hour(1)) fails :stale_order
+  expect campaign.resume("b", 0, "Ines", hour(1)) fails :not_halted
+  expect campaign.raise_cap("a", 0, 3, "Ines", hour(1)) fails :cap_too_low
+  expect campaign.allow_retry("a0", "Ines", hour(1)) fails :not_failed
+  expect campaign.save() == before
+}

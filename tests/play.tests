@@ -10,7 +10,9 @@ import /waveplan { Campaign, Halt }
 const first_cars = 7
 const most_cars = 9
 const segments: List<Text> = ["city", "city", "city", "farm", "farm", "arctic"]
-const variants: List<Text> = ["a", "b"]
+
+// These are out of order, so that a snapshot which sorted them would mix their cars up.
+const variants: List<Text> = ["b", "a"]
 
 fn hour(number: Int) -> Moment { Moment.epoch() + 1h * number }
 

@@ -139,6 +139,57 @@ func TestAVariantWidensAfterObservation(t *testing.T) {
 	same(t, must(c.CheckIn("b2", hour(0))).Reason, InstallFailed)
 }
 
+func TestAReportFromTheFutureCountsOnce(t *testing.T) {
+	plan := smallPlan()
+	plan.Waves[0].HealthyNeeded, plan.MaxSilence = 1, 36*time.Hour
+	c := fleet(t, plan, 1)
+
+	// The first car speaks once. The second speaks three times, by a clock that's just as fast.
+	for _, car := range []string{"a0", "b0"} {
+		must(c.ReportInstall(car, must(c.CheckIn(car, hour(0))).Offer, Installed, hour(0)))
+	}
+	for _, at := range []int{1, 25, 49} {
+		must(c.ReportHealth("a0", updated(100_001, Healthy), hour(at)))
+		must(c.ReportHealth("b0", updated(100_000+at, Healthy), hour(at)))
+	}
+	same(t, must(c.Review(hour(49))), []Decision{{Kind: Widen, Variant: "b", Wave: 1}})
+}
+
+// Every goroutine makes every call, as if each message had been delivered 8 times.
+func TestRepeatsAtOnceHaltResumeAndWidenOnce(t *testing.T) {
+	c := fleet(t, smallPlan(), 5)
+	cars := []string{"a0", "a1", "a2", "b0", "b1", "b2"}
+	for _, car := range cars {
+		must(c.CheckIn(car, hour(0)))
+	}
+
+	var halts, resumes, widenings atomic.Int64
+	var group sync.WaitGroup
+	for range 8 {
+		group.Go(func() {
+			for _, car := range cars {
+				must(c.ReportInstall(car, 1, Installed, hour(0)))
+			}
+			if must(c.ReportHealth("a0", updated(1, Critical), hour(1))).Kind == Halt {
+				halts.Add(1)
+			}
+			for _, car := range cars {
+				must(c.ReportHealth(car, updated(24, Healthy), hour(24)))
+				must(c.ReportHealth(car, updated(48, Healthy), hour(48)))
+			}
+			if _, err := c.Resume("a", 1, "Ines", hour(48)); !errors.Is(err, ErrNotHalted) {
+				check(err)
+				resumes.Add(1)
+			}
+			must(Load(must(c.Save()))).Close()
+			widenings.Add(int64(len(must(c.Review(hour(48))))))
+		})
+	}
+	group.Wait()
+	same(t, []int64{halts.Load(), resumes.Load(), widenings.Load()}, []int64{1, 1, 2})
+	same(t, must(c.Status("a", hour(48))).Cars, Census{Waiting: 2, Faulty: 1, Healthy: 2})
+}
+
 func TestHaltsAndOrders(t *testing.T) {
 	c := fleet(t, smallPlan(), 5)
 	refused(t, errorOf(c.Resume("a", 1, "Ines", hour(0))), ErrNotHalted)
