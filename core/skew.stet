@@ -2,16 +2,15 @@
 
 import bytes { Bytes }
 
+// The lowest and the highest date of an early report, and the most by which one has been early.
+// Other dates are believed, so that a car recovers once its clock is put right.
+data Early { lowest: Moment, highest: Moment, lead: Duration }
+
 // A report that arrives before its date shows that the car's clock is fast. That's remembered, or
-// the same report would vouch for more time whenever it was delivered again.
-pub type Skew {
-  // The most by which a report has been early.
-  lead: Duration = 0s,
-  // The lowest and the highest date of an early report. Those outside are believed, so that a car
-  // recovers once its clock is put right.
-  lowest: Moment = Moment.epoch(),
-  highest: Moment = Moment.epoch(),
-}
+// the same report would vouch for more time whenever it was delivered again. It's in a box because
+// a review reads every car, and is quicker when they're small.
+pub type Skew { early: Box<Early>? = none }
+  claim if @early is some(early) { early.lead > 0s }
 
 pub Skew is Bytes
 
@@ -19,7 +18,8 @@ pub fn Skew.new() -> Skew { Skew {} }
 
 // When a report with this date counts as taken.
 pub fn Skew.time_of(self, date: Moment) -> Moment {
-  if @lead > 0s and @lowest <= date <= @highest { date - @lead } else { date }
+  early = @early else return date
+  if early.lowest <= date <= early.highest { date - early.lead } else { date }
 }
 
 // Takes note of a report that arrives now.
@@ -31,8 +31,11 @@ pub fn Skew.note(edit self, date: Moment, now: Moment) {
   claim every other: Moment { @time_of(other) <= (old self).time_of(other) }
 
   if date <= now { return }
-  is_first = @lead <= 0s
-  @lowest = if is_first { date } else { min(@lowest, date) }
-  @highest = if is_first { date } else { max(@highest, date) }
-  @lead = max(@lead, date - now)
+  if edit @early is some(early) {
+    early.lowest = min(early.lowest, date)
+    early.highest = max(early.highest, date)
+    early.lead = max(early.lead, date - now)
+  } else {
+    @early = Box.of(Early { lowest: date, highest: date, lead: date - now })
+  }
 }
