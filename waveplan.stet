@@ -38,10 +38,16 @@ pub type Campaign {
   claim every pub method {
     if (old self).halts_for_trouble() { @halts_for_trouble() }
   }
+  claim every pub method except [halt] {
+    every variant, was in old @variants {
+      @variants.get(variant) is some(rollout)
+        and (rollout.last_halt == was.last_halt or rollout.has_grounds_to_halt(was))
+    }
+  }
   claim every pub method except [raise_cap] {
     every variant, was in old @variants { @variants.get(variant)?.plan == was.plan }
   }
-  // A name always means the same car, and only its owner's choice and its own reports change those.
+  // A name always means the same car, whose consent and record only change by the calls for those.
   claim every pub method {
     every car, home in old @homes { @homes.get(car) == home }
   }

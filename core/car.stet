@@ -10,6 +10,7 @@ import ./skew { Skew }
 pub type Outcome = installed | failed | dropped
 
 // A report covers the time since the car's last one, so `healthy` means no fault since then.
+// These are in order, from the best to the worst.
 pub type Health = healthy | fault | critical
 
 pub data HealthReport { taken_at: Moment, runs_update: Bool, health: Health }
@@ -156,6 +157,7 @@ pub fn Car.allow_retry(edit self) fails Problem {
 
 pub fn Car.report_install(edit self, offer: Int, outcome: Outcome, now: Moment) {
   claim if outcome == :failed { @is_spoiled() }
+  claim if @install is :running(streak) and @install != old @install { streak.since == now }
 
   match outcome {
     :installed => @start_running(now)
@@ -214,6 +216,16 @@ pub fn Car.report_health(edit self, report: HealthReport, plan: Plan, now: Momen
       and old @install is :running(earlier)
       and streak.since == earlier.since
       and streak.until.micros() - earlier.until.micros() <= plan.max_silence.micros()
+  }
+
+  // A new streak isn't backdated. It starts when the server hears of the install, or after a
+  // silence, with the report that ends it.
+  claim if @install is :running(streak) and @install != old @install {
+    if old @install is :running(_) {
+      streak.until == @skew.time_of(report.taken_at)
+    } else {
+      streak.since == now
+    }
   }
 
   // A report vouches only once.

@@ -114,7 +114,7 @@ pub spec fn Rollout.has_counted_install(self, was: Rollout, at: Size) -> Bool {
       == was.evidence.installs_failed + (if is_first_failure { 1 } else { 0 })
 }
 
-spec fn Rollout.has_grounds_to_halt(self, was: Rollout) -> Bool {
+pub spec fn Rollout.has_grounds_to_halt(self, was: Rollout) -> Bool {
   cause = @halt else return false
   match cause {
     :ordered => false
