@@ -6,6 +6,7 @@ The spec is a brief, so these were decided here, each toward caution.
 - **What does it take to "stay healthy"?** An unbroken run of healthy reports on the update, as long as the observation period, whose latest report is still fresh. The plan says how long a gap may be.
 - **What if a car's clock is fast?** A report that arrives before its date is set back, and so are its repeats. But one that's held up until its date has passed looks just like one from a clock that's right, so it's believed, and the car can gain as much time as its clock is ahead. And a car whose clock has been ahead by very different amounts can count as silent until its highest date has passed. A server that knows when a report was really taken should give that time.
 - **Do offers expire?** No. A silent car may be installing, so its offer keeps its place until the server reports that the car dropped it.
+- **Should a car's second critical fault on the update halt again?** It doesn't, so that one broken car can't undo every resume. That goes even for a car that had recovered in between.
 - **What if a wave fills with silent or faulty cars?** It waits. A person can raise its cap, but nobody can lower the number of healthy cars that it needs.
 - **Should silence halt a variant?** It doesn't, since parked cars are silent too. It only keeps a wave from widening, so after the last wave somebody has to watch the count of silent cars.
 - **Who is a person?** The library wants a name on each order, and records it. The server has to check who is asking.
@@ -23,7 +24,7 @@ The spec is a brief, so these were decided here, each toward caution.
 ## Other rules
 - Observation starts when the server hears of the install.
 - A report that arrives before its date shows that the car's clock is fast. Every date from the lowest to the highest of the car's early ones is set back by the most that any has been early. So a report never counts as taken after it first arrived. Other dates are believed, so a car recovers once its clock is put right.
-- A report from a car that runs the update stands in for an install result that's late or lost. One from the old software means that the car rolled back, which is a failed install, if it's dated after the car's current run of healthy reports began. That date isn't set back for a fast clock, beyond its arrival.
+- A report from a car that runs the update stands in for an install result that's late or lost. One from the old software means that the car rolled back, which is a failed install, if it's dated after the car's current run of healthy reports began. Here a date in the future counts as the time of arrival, and isn't set back further, so a fast clock can make a late report look like a rollback.
 - A car that gets the update without holding an offer, as in a workshop or after dropping one, takes no place and is no success. Its faults count.
 - An offer that's outstanding when its wave passes stays in that wave, and doesn't count toward the next.
 - Withdrawing consent, or a halt, stops an outstanding offer from being repeated, but doesn't free its place.
@@ -34,5 +35,5 @@ The spec is a brief, so these were decided here, each toward caution.
 - The time for which places are reserved runs from the first request for one, and starts again with each wave, and after a resume or a raised cap.
 - A car adds at most one fault to the comparison while it waits, and one on the update. A fault that it already had isn't counted until it has reported healthy. A report adds at most `MaxSilence` of watched time.
 - Counts of faults and failed installs start again with each wave. The baseline is the waiting cars in the same wave, or in the whole campaign while those have been watched for less time than the updated cars. With no baseline, only the spare faults are allowed.
-- A car's first critical fault while it holds an offer halts its variant, even if the fault is an old one. So does its first after a failed install, and its first on the update. Once a person has resumed, only one at a later of those three stages halts it again. Such a car may still be offered the update, but is never a success.
+- A car's first critical fault while it holds an offer halts its variant, even if the fault is an old one. So does its first after a failed install, and its first on the update. After one of those three, only a later one in that list halts it again. Such a car may still be offered the update, but is never a success.
 - A critical fault or an order to halt replaces the halt that's in force, under a new number. Resuming clears only the count that caused the latest halt, so other trouble halts the variant again at once.

@@ -79,19 +79,48 @@ func main() {
 
 **Halts.** A variant halts on a critical fault, on too many failed installs, or when its updated cars have too many faults beside its waiting ones. `Faults: {300, 4}` allows three times the faults that they'd have had at the waiting cars' rate, and four more. A tighter allowance halts sooner, and more often by chance. The demo's halted the harmed variant in all of 400 runs, and a sound one about one time in a hundred.
 
-**Restarts.** `Save` and `Load` keep the whole campaign, but a crash loses whatever came after the last snapshot. So log each call durably before you act on its decision, in the order that they're made, and repeat them after `Load`.
+**Restarts.** `Save` and `Load` keep the whole campaign, but a crash loses whatever came after the last snapshot. So log each call durably before you act on its decision, in the order that they're made, and repeat them after `Load`. An older build of the library may refuse a newer one's snapshot.
 
-**Size.** Goroutines may share a campaign, and take turns. With a million cars, a check-in or a report took about 1 µs, `Review` 30 ms, and `Save` 0.1 s for 58 MB.
+**Size.** Goroutines may share a campaign, and take turns. With a million cars, a check-in or a report took about 1 µs, `Review` 12 ms, and `Save` 0.2 s for 79 MB, when all had the update.
 
 NOTES.md has the open questions and the finer rules.
 
 ## What's proved
-- A car counts as a success only after healthy reports on the update have covered the observation period, with no silence in them or since. A car that has reported a fault on the update, or a failed install, never does.
-- A variant advances by one wave exactly when it's reviewed, isn't halted, and has its required number of successes in the current wave.
-- Every car that's offered the update holds a place, no wave has more places taken than its cap, and a place is only freed when its car drops its latest offer untried.
-- No offer is made without consent, or by a halted variant. Only a named person's order to resume, which quotes the latest halt, lifts one.
-- A check-in or a report changes no variant but the car's own.
-- A variant is never left running while its totals of faults or failed installs are over the allowance, and a car's first critical fault on the update halts it. Adding up those totals, choosing the baseline and the exact allowance are only tested.
-- A snapshot loads, with every variant, car and order as it was saved. That variants and segments keep their positions, by which cars are linked to them, is only tested.
+These hold for every plan and every order of calls, as long as each call returns.
 
-Also only tested: that each call's values reach the right car unchanged, that a car which may have an offer gets one, the sharing of places among segments, the status, the decisions that report a halt or a widening, the refusal of damaged snapshots, and all of the Go code. Counters are checked for overflow at run time, and so is each car's link to its segment. If such a check fails, or memory runs out, the call returns `ErrLost`.
+**Successes**
+- A car counts as a success only after healthy reports on the update have covered the observation period, with no silence in them or since. A car that has reported a fault on the update, or a failed install, never does.
+- A report vouches for no time past its date or its first arrival, and for no more when it's delivered again. So a car that spoke once is no success, if `Observation` is longer than `MaxSilence`.
+- A variant advances by one wave exactly when it's reviewed, isn't halted, and has its required number of successes in the current wave.
+
+The proofs go by the dates and the times that they're given. They can't tell that a report which arrives after its date came from a fast clock (see NOTES.md). That an honest car does succeed is proved for one that covers the period in two reports, and only tested for longer runs and wrong clocks.
+
+**Offers**
+- Every car that's offered the update holds a place, no wave has more places taken than its cap, and a place is only freed when its car drops its latest offer untried.
+- No offer is made without consent, or by a halted variant. A car starts without consent, and only `SetConsent` for that car changes it.
+- A consenting car that's well and hasn't tried the update gets an offer, if its variant isn't halted and the wave has room, once `Reserve` has run out. In the general release it always does, unless the variant is halted.
+
+The sharing of places among segments, until `Reserve` runs out, is only tested.
+
+**Halts**
+- A car's first critical fault on the update halts its variant, whatever the car reported before.
+- A variant is never left running while its totals of faults or failed installs are over the allowance. The allowance's arithmetic and the choice of baseline are proved too.
+- The first fault on the update of a car that was well is counted, whichever wave the car is in, and no car adds two. Each car is counted once as having tried the update, and once as having failed. A car that has tried it adds nothing to the baseline.
+- Each wave starts those totals again, and a resume clears only the one that caused the halt.
+- A variant halts only on an order, a critical fault or a total that's over its allowance. A report or a resume that halts it returns that halt.
+- Only a named person's order to resume, which quotes the latest halt, lifts one.
+- A check-in, a report or an order changes no other variant, and a report changes no other car's record.
+
+How much watched time a report adds is only tested, apart from its limit of `MaxSilence`. So are which of the waiting cars' faults count, which faults count on a car that was already unwell, which critical faults on the old software halt, and which reports mean a rollback.
+
+**Snapshots**
+- A snapshot loads, with every variant, car and order as it was saved.
+
+That variants and segments keep their positions, by which cars are linked to them, is only tested. So is refusing a damaged snapshot, and loading one from the first version.
+
+## What's tested, and what's checked at run time
+tests/play.tests plays random campaigns against a plain model, with several segments, wrong clocks, late and repeated reports, orders and restarts. The model works out every offer, deferral, halt, widening and status for itself, and the library has to match. It's written from NOTES.md, so it shares any mistake in those rules.
+
+Also only tested: the status, the list that `Review` returns, the log of orders, the refusal of bad plans and names, and all of the Go code, including calls from several goroutines at once.
+
+Counters are checked for overflow at run time, and so is each car's link to its segment. If such a check fails, or memory runs out, the call returns `ErrLost`.
