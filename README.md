@@ -100,12 +100,12 @@ The proofs go by the dates and the times that they're given. They can't tell tha
 - No offer is made without consent, or by a halted variant. A car starts without consent, and only `SetConsent` for that car changes it.
 - A consenting car that's well and hasn't tried the update gets an offer, if its variant isn't halted and the wave has room, once `Reserve` has run out. In the general release it always does, unless the variant is halted.
 
-The sharing of places among segments, until `Reserve` runs out, is only tested.
+When `Reserve` runs out, and how places are shared among segments until then, are only tested.
 
 **Halts**
 - A car's first critical fault on the update halts its variant, whatever the car reported before.
 - A variant is never left running while its totals of faults or failed installs are over the allowance. The allowance's arithmetic and the choice of baseline are proved too.
-- The first fault on the update of a car that was well is counted, whichever wave the car is in, and no car adds two. Each car is counted once as having tried the update, and once as having failed. A car that has tried it adds nothing to the baseline.
+- The first fault on the update of a car that was well is counted, whichever wave the car is in, and no car adds two. A car is counted once when it first tries the update, and once if that ever fails. A car that has tried it adds nothing to the baseline.
 - Each wave starts those totals again, and a resume clears only the one that caused the halt.
 - A variant halts only on an order, a critical fault or a total that's over its allowance. A report or a resume that halts it returns that halt.
 - Only a named person's order to resume, which quotes the latest halt, lifts one.

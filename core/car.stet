@@ -82,7 +82,7 @@ pub Car is Bytes
 
 pub fn Car.new(segment: Size) -> Car {
   claim not result.has_consent and result.install is :untried
-  claim result.critical_at == :waiting and not result.is_spoiled()
+  claim result.critical_at == :waiting and not result.is_spoiled() and not result.is_unwell
 
   Car { segment }
 }
@@ -157,6 +157,8 @@ pub fn Car.allow_retry(edit self) fails Problem {
 
 pub fn Car.report_install(edit self, offer: Int, outcome: Outcome, now: Moment) {
   claim if outcome == :failed { @is_spoiled() }
+  claim if outcome == :failed and not old @has_failed { @install is :failed }
+  claim if outcome == :installed { @install is :running(_) }
   claim if @install is :running(streak) and @install != old @install { streak.since == now }
 
   match outcome {
@@ -242,6 +244,11 @@ pub fn Car.report_health(edit self, report: HealthReport, plan: Plan, now: Momen
     == (old @critical_at == :updated or (report.runs_update and report.health == :critical))
 
   claim report.health == :critical or @critical_at == old @critical_at
+
+  // The other claims go by these fields, so they have to say what the car did.
+  claim if report.runs_update { @install is :running(_) }
+  claim @is_unwell == (report.health != :healthy)
+  claim (report.runs_update and report.health != :healthy) or @worst == old @worst
 
   // A report adds at most one fault, only if it tells of one, and no time that was spent silent.
   claim result.faults <= if report.health == :healthy { 0 } else { 1 }
