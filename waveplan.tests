@@ -332,6 +332,19 @@ test "an order to resume can't lift a halt that its giver hasn't seen" {
   ]
 }
 
+test "an order to halt doesn't hide a critical fault from whoever resumes" {
+  var campaign = fleet()
+  campaign.install(["a0"])
+  expect campaign.hear("a0", 1, :critical)?.number == 1
+  expect campaign.halt("a", "Omar", hour(1))
+    == Halt { variant: "a", number: 2, cause: :critical_fault }
+
+  expect campaign.status("a", hour(2)).halt == :critical_fault
+  expect campaign.resume("a", 1, "Ines", hour(2)) fails :stale_order
+  expect campaign.resume("a", 2, "Omar", hour(2)) is none
+  expect campaign.halt("a", "Omar", hour(3)).cause == :ordered
+}
+
 test "the same faults halt a variant only if its waiting cars don't have them too" {
   var campaign = fleet()
   for number in 3..9 {
