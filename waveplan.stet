@@ -294,6 +294,9 @@ export fn Campaign.status(self, variant: Str, now: Moment) -> Status fails Probl
 export fn Campaign.halt(edit self, variant: Str, person: Str, now: Moment) -> Halt fails Problem {
   claim if @variants.has(variant) and not person.is_blank() { succeeds and @is_halted(variant) }
   claim changes_only(old self, self, variant)
+  claim if succeeds and @variants.position(variant) is some(position) {
+    tells_of_halt(old self, self, position, result)
+  }
 
   if person.is_blank() { fail :empty_name }
   position = @position(variant)

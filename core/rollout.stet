@@ -50,6 +50,10 @@ pub type Rollout {
   claim every pub method except [resume] {
     if old @halt is not none { @halt is not none }
   }
+  // No count keeps a critical fault, so the halt has to show it until a person lifts that.
+  claim every pub method except [resume] {
+    if old @halt == :critical_fault { @halt == :critical_fault }
+  }
   claim every pub method {
     if (old self).halts_for_trouble() { @halts_for_trouble() }
   }
