@@ -290,7 +290,8 @@ export fn Campaign.status(self, variant: Str, now: Moment) -> Status fails Probl
   status_of(@variants.value_at(@position(variant)), now)
 }
 
-// Halts a variant on a person's order. This replaces any halt that's in force.
+// Halts a variant on a person's order. This replaces any halt that's in force, but if that was for
+// a critical fault, so is the new one.
 export fn Campaign.halt(edit self, variant: Str, person: Str, now: Moment) -> Halt fails Problem {
   claim if @variants.has(variant) and not person.is_blank() { succeeds and @is_halted(variant) }
   claim changes_only(old self, self, variant)
@@ -300,9 +301,9 @@ export fn Campaign.halt(edit self, variant: Str, person: Str, now: Moment) -> Ha
 
   if person.is_blank() { fail :empty_name }
   position = @position(variant)
-  @variants.value_at(position).stop(:ordered)
+  cause = @variants.value_at(position).stop(:ordered)
   @orders.push(Order { person, variant, action: :halt, given_at: now })
-  Halt { variant, number: @variants.value_at(position).last_halt, cause: :ordered }
+  Halt { variant, number: @variants.value_at(position).last_halt, cause }
 }
 
 // Lifts the halt with this number, so an order that's late or repeated can't lift a newer one.

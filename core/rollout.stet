@@ -338,9 +338,12 @@ pub fn Rollout.widen(edit self, now: Moment) -> Bool {
   true
 }
 
-pub fn Rollout.stop(edit self, cause: Cause) {
-  @halt = cause
+// Returns the new halt's cause.
+pub fn Rollout.stop(edit self, cause: Cause) -> ignorable Cause {
+  shown: Cause = if @halt == :critical_fault { :critical_fault } else { cause }
+  @halt = shown
   @last_halt += 1
+  shown
 }
 
 // The order excuses only what caused this halt. If there's other trouble, it halts again.

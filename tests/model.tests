@@ -149,7 +149,8 @@ fn Model.restart_installs(edit self) {
 }
 
 pub fn Model.stop(edit self, cause: Cause) {
-  @halts.push(cause)
+  is_still_critical = @is_halted and @halts.last() == :critical_fault
+  @halts.push(if is_still_critical { :critical_fault } else { cause })
   @is_halted = true
 }
 

@@ -29,7 +29,8 @@ type Order struct {
 	Car     string // RetryAction
 }
 
-// Halt stops a variant on a person's order. This replaces any halt that's in force.
+// Halt stops a variant on a person's order. This replaces any halt that's in force, but if that was
+// for a critical fault, so is the new one.
 func (c *Campaign) Halt(variant, person string, now time.Time) (Decision, error) {
 	at, err := moment(now)
 	if err != nil {
