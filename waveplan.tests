@@ -378,6 +378,32 @@ test "waiting cars that were always faulty, or keep faulting, excuse little" {
   expect campaign.hear("a1", 24, :fault)?.cause == :excess_faults
 }
 
+test "faults that begin during the install don't pass for normal, or excuse those on the update" {
+  var campaign = fleet()
+  for number in 0..4 { campaign.hear("a{number}", 0) }
+  for car in ["a0", "a1"] {
+    expect campaign.ask(car) == :offer(1)
+    campaign.hear(car, 1, :fault)
+    campaign.report_install(car, 1, :installed, hour(2))
+  }
+
+  campaign.hear("a3", 24)
+  expect campaign.hear("a0", 24, :fault) is none
+  expect campaign.hear("a1", 24, :fault)?.cause == :excess_faults
+  expect campaign.status("a", hour(24)).baseline == Exposure { seconds: 24 * 3600 }
+}
+
+test "a fault on the update counts even if word of the rollback that it caused arrives first" {
+  var campaign = fleet()
+  campaign.install(["a0"])
+  for (dated, runs_update) in [(2, false), (1, true)] {
+    report = HealthReport { taken_at: hour(dated), runs_update, health: :fault }
+    campaign.report_health("a0", report, hour(3))
+  }
+
+  expect campaign.status("a", hour(3)).updated.faults == 1
+}
+
 test "in the release, a fault from before the update isn't blamed on it" {
   var campaign = fleet(Plan { ..small_plan(), waves: [Wave { cap: 1, healthy_needed: 1 }] })
   campaign.succeed(["a0"])
