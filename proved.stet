@@ -1,7 +1,7 @@
 // Claims about several calls in a row. Each tells a story that would hurt an owner if it ended
 // another way, and proves its ending for every plan, date and time. Nothing calls these.
 
-import ./core/car { Car, HealthReport }
+import ./core/car { Car, HealthReport, Outcome }
 import ./core/plan { Plan }
 
 // A car that spoke once is no success, if the plan asks for more than one report can cover. That
@@ -36,6 +36,41 @@ pub fn reports_on_time(plan: Plan, installed_at: Moment, first: Moment, second: 
   _ = car.report_health(healthy_at(first), plan, first)
   _ = car.report_health(healthy_at(second), plan, second)
   car.standing(plan, second) == :healthy
+}
+
+// Anything that the server can hear from a car, and when.
+pub type Message = result(Int, Outcome, Moment) | report(HealthReport, Moment)
+
+// Returns how many faults the message adds to the updated cars' side of the comparison.
+fn deliver(edit car: Car, message: Message, plan: Plan) -> u32 {
+  require plan.max_silence > 0s
+
+  match message {
+    :result(offer, outcome, now) => {
+      car.report_install(offer, outcome, now)
+      0
+    }
+    :report(report, now) => {
+      added = car.report_health(report, plan, now)
+      if report.runs_update { added.faults } else { 0 }
+    }
+  }
+}
+
+// If a car is well when it gets its offer, and keeps it, then a fault on the update is counted,
+// whatever else is heard from the car, and in whatever order.
+pub fn breaks_after_offer(plan: Plan, take car: Car, messages: [Message]) -> Bool {
+  require plan.max_silence > 0s
+  require car.wave is not none and not car.is_unwell and car.worst == :healthy
+  require messages.all(message => message is not :result(_, :dropped, _))
+  claim result
+
+  var is_counted = false
+  for message in messages {
+    if deliver(edit car, message, plan) > 0 { is_counted = true }
+  }
+
+  car.worst == :healthy or is_counted
 }
 
 fn healthy_at(taken_at: Moment) -> HealthReport {

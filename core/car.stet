@@ -92,6 +92,9 @@ pub fn Car.is_candidate(self, wave: Size) -> Bool {
   @wave == wave or (@wave is none and @install is :untried | :retrying)
 }
 
+// The update can't have touched it.
+pub spec fn Car.is_waiting(self) -> Bool { @install is :untried and @wave is none }
+
 pub spec fn Car.is_spoiled(self) -> Bool {
   @has_failed or @worst != :healthy or @critical_at != :waiting
 }

@@ -272,7 +272,7 @@ pub fn Rollout.report_health(edit self, at: Size, report: HealthReport, now: Mom
   }
 
   // Harm that the update did is never taken for what's normal, where it would excuse more.
-  claim if report.runs_update or old @cars[at].install is not :untried {
+  claim if report.runs_update or not (old @cars[at]).is_waiting() {
     @evidence.waiting == old @evidence.waiting
       and @evidence.ever_waiting == old @evidence.ever_waiting
   }
