@@ -67,6 +67,9 @@ pub fn breaks_after_offer(plan: Plan, take car: Car, messages: [Message]) -> Boo
 
   var is_counted = false
   for message in messages {
+    invariant car.wave is not none and not car.has_old_fault()
+    invariant car.worst == :healthy or is_counted
+
     if deliver(edit car, message, plan) > 0 { is_counted = true }
   }
 

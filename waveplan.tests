@@ -404,10 +404,16 @@ test "a fault on the update counts even if word of the rollback that it caused a
   expect campaign.status("a", hour(3)).updated.faults == 1
 }
 
-test "in the release, a fault from before the update isn't blamed on it" {
+// Car "a0" has taken its variant to the general release, at hour 48.
+fn released_fleet() -> Campaign {
   var campaign = fleet(Plan { ..small_plan(), waves: [Wave { cap: 1, healthy_needed: 1 }] })
   campaign.succeed(["a0"])
   expect campaign.review(hour(48)).size == 1
+  campaign
+}
+
+test "in the release, a fault from before the update isn't blamed on it" {
+  var campaign = released_fleet()
   for car in ["a1", "a2"] {
     campaign.hear(car, 48, :fault)
     campaign.install([car], 49)
@@ -421,29 +427,27 @@ test "in the release, a fault from before the update isn't blamed on it" {
 }
 
 test "an old fault excuses nothing once the car is known to have recovered, however late" {
-  var campaign = fleet()
-  expect campaign.ask("a0") == :offer(1)
-  campaign.hear("a0", 1, :fault)
-  campaign.report_install("a0", 1, :installed, hour(3))
-  recovery = HealthReport { taken_at: hour(2), runs_update: false, health: :healthy }
-  campaign.report_health("a0", recovery, hour(4))
-  campaign.hear("a0", 5, :fault)
-  expect campaign.status("a", hour(5)).updated.faults == 1
+  var campaign = released_fleet()
+  campaign.hear("a1", 51, :fault)
+  campaign.install(["a1"], 53)
+  recovery = HealthReport { taken_at: hour(52), runs_update: false, health: :healthy }
+  campaign.report_health("a1", recovery, hour(54))
+  campaign.hear("a1", 55, :fault)
+  expect campaign.status("a", hour(55)).updated.faults == 1
 }
 
 test "the time between a rollback and the next install isn't time on the update" {
-  var campaign = fleet()
-  expect campaign.ask("a0") == :offer(1)
-  campaign.hear("a0", 0, :fault)
-  campaign.install(["a0"])
-  campaign.hear("a0", 1, :fault)
-  campaign.hear("a0", 2)
-  rollback = HealthReport { taken_at: hour(3), runs_update: false, health: :healthy }
-  campaign.report_health("a0", rollback, hour(3))
-  campaign.allow_retry("a0", "Ines", hour(20))
-  campaign.install(["a0"], 20)
-  campaign.hear("a0", 21)
-  expect campaign.status("a", hour(21)).updated == Exposure { seconds: 3600 }
+  var campaign = released_fleet()
+  campaign.hear("a1", 50, :fault)
+  campaign.install(["a1"], 50)
+  campaign.hear("a1", 51, :fault)
+  campaign.hear("a1", 52)
+  rollback = HealthReport { taken_at: hour(53), runs_update: false, health: :healthy }
+  campaign.report_health("a1", rollback, hour(53))
+  campaign.allow_retry("a1", "Ines", hour(70))
+  campaign.install(["a1"], 70)
+  campaign.hear("a1", 71)
+  expect campaign.status("a", hour(71)).updated == Exposure { seconds: 3600 }
 }
 
 test "faults count on the cars of an earlier wave" {

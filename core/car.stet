@@ -47,6 +47,8 @@ pub type Car {
   pub readonly critical_at: Stage = :waiting,
   // Whether the last report to arrive told of a fault.
   pub readonly is_unwell: Bool = false,
+  // It's unwell, but isn't known to have been so before the update could touch it.
+  is_fault_suspect: Bool = false,
   watch: Watch = :not_yet,
   skew: Skew = Skew.new(),
 }
@@ -68,7 +70,10 @@ pub type Car {
     }
   }
   claim every pub method except [report_health] {
-    @critical_at == old @critical_at and @worst == old @worst and @is_unwell == old @is_unwell
+    @critical_at == old @critical_at
+      and @worst == old @worst
+      and @is_unwell == old @is_unwell
+      and @has_old_fault() == (old self).has_old_fault()
   }
   // So each car is counted once as having tried the update, and once as having failed.
   claim every pub method {
@@ -94,6 +99,9 @@ pub fn Car.is_candidate(self, wave: Size) -> Bool {
 
 // The update can't have touched it.
 pub spec fn Car.is_waiting(self) -> Bool { @install is :untried and @wave is none }
+
+// It has been unwell ever since it was waiting, so its faults aren't blamed on the update.
+pub fn Car.has_old_fault(self) -> Bool { @is_unwell and not @is_fault_suspect }
 
 pub spec fn Car.is_spoiled(self) -> Bool {
   @has_failed or @worst != :healthy or @critical_at != :waiting
@@ -183,11 +191,14 @@ pub fn Car.after_install(self, offer: Int, outcome: Outcome, now: Moment) -> Car
 // Observation starts when the server hears of the install, which can only be later than the truth.
 fn Car.start_running(edit self, now: Moment) {
   if @install is :running(_) { return }
+  @watch_on_update(now)
   @install = :running(Streak { since: now, until: now })
+}
 
+fn Car.watch_on_update(edit self, now: Moment) {
   // It has already added its one fault on the update.
   if @watch is :over and @worst != :healthy { return }
-  @watch = if @is_unwell { :not_yet } else { :since(now) }
+  @watch = if @has_old_fault() { :not_yet } else { :since(now) }
 }
 
 fn Car.fail_install(edit self) {
@@ -252,6 +263,10 @@ pub fn Car.report_health(edit self, report: HealthReport, plan: Plan, now: Momen
   claim if report.runs_update { @install is :running(_) }
   claim @is_unwell == (report.health != :healthy)
   claim (report.runs_update and report.health != :healthy) or @worst == old @worst
+  claim if @has_old_fault() {
+    report.health != :healthy
+      and ((old self).has_old_fault() or ((old self).is_waiting() and not report.runs_update))
+  }
 
   // A report adds at most one fault, only if it tells of one, and no time that was spent silent.
   claim result.faults <= if report.health == :healthy { 0 } else { 1 }
@@ -270,7 +285,7 @@ pub fn Car.report_health(edit self, report: HealthReport, plan: Plan, now: Momen
     @start_running(now)
 
     // The report that it had got over an old fault may have arrived after the install.
-    if @watch is :not_yet and not @is_unwell { @watch = :since(taken_at) }
+    if @watch is :not_yet and not @has_old_fault() { @watch = :since(taken_at) }
     if report.health == :healthy { @extend_streak(taken_at, plan) }
     if Int(report.health) > Int(@worst) { @worst = report.health }
   } else if @install is :running(streak) and min(report.taken_at, now) > streak.since {
@@ -282,10 +297,12 @@ pub fn Car.report_health(edit self, report: HealthReport, plan: Plan, now: Momen
   stage = @stage_of(report)
   if report.health == :critical and Int(stage) > Int(@critical_at) { @critical_at = stage }
 
-  @is_unwell = report.health != :healthy
+  is_fault = report.health != :healthy
+  @is_fault_suspect = is_fault and not @has_old_fault() and stage != :waiting
+  @is_unwell = is_fault
 
-  // A car that has tried the update no longer shows what waiting is like.
-  if not report.runs_update and @install is not :untried { return Exposure {} }
+  // A car that may be installing, or has tried to, no longer shows what waiting is like.
+  if stage is :offered | :failed { return Exposure {} }
   @watch.hear(taken_at, @is_unwell, plan)
 }
 

@@ -264,9 +264,9 @@ pub fn Rollout.report_health(edit self, at: Size, report: HealthReport, now: Mom
   claim @has_counted_health(old self, after.1, report.runs_update)
   claim @has_counted_install(old self, at)
 
-  // The first fault on the update of a car that was well is never missed.
+  // A car's first fault on the update is never missed, unless it had one already.
   claim if report.runs_update and report.health != :healthy {
-    old @cars[at].is_unwell
+    (old @cars[at]).has_old_fault()
       or old @cars[at].worst != :healthy
       or @evidence.updated.faults == old @evidence.updated.faults + 1
   }

@@ -26,6 +26,8 @@ pub data ModelCar {
   // How near the update it was at each critical fault: 1 if offered, 2 if failed, 3 if running it.
   criticals: List<Int> = [],
   is_unwell: Bool = false,
+  // It reported a fault while it was waiting, and nothing healthy since.
+  has_old_fault: Bool = false,
   // The hour of its install, and of each later healthy report.
   vouched: List<Int> = [],
   // The date and the arrival of each report that arrived before its date.
@@ -59,7 +61,7 @@ pub data Model {
 fn ModelCar.install(edit self, now: Int) {
   if @is_running { return }
   @vouched = [now]
-  @updated.watched_until = if @is_unwell { none } else { now }
+  @updated.watched_until = if @has_old_fault { none } else { now }
   @has_tried = true
   @is_running = true
   @is_barred = false
@@ -235,18 +237,20 @@ pub fn Model.report_health(edit self, at: Int, report: Report, now: Int) {
     car.install(now)
     if not is_fault and car.vouched.all(earlier => earlier < taken) { car.vouched.push(taken) }
     if is_fault { car.is_spoiled = true }
-    if not car.is_unwell {
+    if not car.has_old_fault {
       car.updated.watched_until = car.updated.watched_until else taken
     }
 
     entry = car.updated.hear(taken, is_fault, true)
-  } else if not car.has_tried {
+  } else if not car.has_tried and car.wave is none {
+    if is_fault { car.has_old_fault = true }
     entry = car.waiting.hear(taken, is_fault, false)
   } else if car.is_running and min(report.dated, now) > car.run_start() {
     car.break_down()
   }
 
   car.is_unwell = is_fault
+  if not is_fault { car.has_old_fault = false }
   if report.health == :critical and car.note_critical(report.runs_update) { @stop(:critical_fault) }
   if entry is some(added) { @entries.push(added) }
   @judge()
