@@ -436,6 +436,39 @@ test "an old fault excuses nothing once the car is known to have recovered, howe
   expect campaign.status("a", hour(55)).updated.faults == 1
 }
 
+// Delivers a report from the old software, with the date that the car gave it.
+fn Campaign.deliver_old(edit self, car: Str, dated: Int, at: Int, health: Health = :healthy) {
+  @report_health(car, HealthReport { taken_at: hour(dated), runs_update: false, health }, hour(at))
+}
+
+test "a healthy report from before a car's fault doesn't get it an offer" {
+  var campaign = fleet()
+  campaign.hear("a0", 0)
+  campaign.hear("a0", 2, each(:fault, :critical))
+  campaign.deliver_old("a0", each(0, 1, 2), 3)
+  expect campaign.ask("a0", 3) == :defer(:has_fault)
+  campaign.hear("a0", 4)
+  expect campaign.ask("a0", 4) == :offer(1)
+}
+
+test "a fault keeps a car from getting an offer, even if it reset the car's clock" {
+  var campaign = fleet()
+  campaign.hear("a0", 0)
+  campaign.deliver_old("a0", -500_000, 1, :fault)
+  expect campaign.ask("a0", 1) == :defer(:has_fault)
+}
+
+test "a repeat of a fault that a car has got over doesn't join the baseline, or excuse a new one" {
+  var campaign = released_fleet()
+  campaign.hear("a1", 50, :fault)
+  campaign.hear("a1", 51)
+  campaign.deliver_old("a1", 50, 52, :fault)
+  campaign.install(["a1"], 52)
+  campaign.hear("a1", 53, :fault)
+  status = campaign.status("a", hour(53))
+  expect (status.updated.faults, status.baseline.faults) == (1, 0)
+}
+
 test "the time between a rollback and the next install isn't time on the update" {
   var campaign = released_fleet()
   campaign.hear("a1", 50, :fault)
