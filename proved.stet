@@ -2,6 +2,7 @@
 // another way, and proves its ending for every plan, date and time. Nothing calls these.
 
 import ./core/car { Car, HealthReport, Outcome }
+import ./core/evidence { Exposure }
 import ./core/plan { Plan }
 
 // A car that spoke once is no success, if the plan asks for more than one report can cover. That
@@ -74,6 +75,28 @@ pub fn breaks_after_offer(plan: Plan, take car: Car, messages: [Message]) -> Boo
   }
 
   car.worst == :healthy or is_counted
+}
+
+// A report that's delivered again does the update no favor, whatever was heard in between. It adds
+// nothing to the baseline, makes no car well, and gives none an excuse for its faults.
+pub fn repeats_a_report(
+  plan: Plan,
+  take car: Car,
+  report: HealthReport,
+  first: Moment,
+  between: [Message],
+  again: Moment,
+) -> Bool {
+  require plan.max_silence > 0s
+  claim result
+
+  _ = car.report_health(report, plan, first)
+  for message in between { _ = deliver(edit car, message, plan) }
+  before = copy car
+  added = car.report_health(report, plan, again)
+  (report.runs_update or added == Exposure {})
+    and (car.is_unwell or not before.is_unwell)
+    and (before.has_old_fault() or not car.has_old_fault())
 }
 
 fn healthy_at(taken_at: Moment) -> HealthReport {
