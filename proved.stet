@@ -91,7 +91,12 @@ pub fn repeats_a_report(
   claim result
 
   _ = car.report_health(report, plan, first)
-  for message in between { _ = deliver(edit car, message, plan) }
+  for message in between {
+    invariant not car.is_news(report.taken_at)
+
+    _ = deliver(edit car, message, plan)
+  }
+
   before = copy car
   added = car.report_health(report, plan, again)
   (report.runs_update or added == Exposure {})

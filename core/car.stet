@@ -45,7 +45,9 @@ pub type Car {
   pub readonly worst: Health = :healthy,
   // The nearest to the update that it has had a critical fault. One at a nearer stage is news.
   pub readonly critical_at: Stage = :waiting,
-  // Whether the last report to arrive told of a fault.
+  // When its newest report was taken.
+  newest: Moment? = none,
+  // It has told of a fault, and no newest report since then has been healthy.
   pub readonly is_unwell: Bool = false,
   // It's unwell, but isn't known to have been so before the update could touch it.
   is_fault_suspect: Bool = false,
@@ -68,6 +70,9 @@ pub type Car {
     every date: Moment {
       if (old self).is_used_up(date) { @is_used_up(date) }
     }
+  }
+  claim every pub method {
+    every date: Moment { (old self).is_news(date) or not @is_news(date) }
   }
   claim every pub method except [report_health] {
     @critical_at == old @critical_at
@@ -95,6 +100,12 @@ pub fn Car.new(segment: Size) -> Car {
 // Whether it has a place in this wave, or could still get one.
 pub fn Car.is_candidate(self, wave: Size) -> Bool {
   @wave == wave or (@wave is none and @install is :untried | :retrying)
+}
+
+// A report with this date is newer than any so far, so it says how the car is now.
+pub fn Car.is_news(self, date: Moment) -> Bool {
+  newest = @newest else return true
+  @skew.time_of(date) > newest
 }
 
 // The update can't have touched it.
@@ -259,9 +270,15 @@ pub fn Car.report_health(edit self, report: HealthReport, plan: Plan, now: Momen
 
   claim report.health == :critical or @critical_at == old @critical_at
 
+  claim not @is_news(report.taken_at)
+
   // The other claims go by these fields, so they have to say what the car did.
   claim if report.runs_update { @install is :running(_) }
-  claim @is_unwell == (report.health != :healthy)
+  claim if report.health != :healthy { @is_unwell }
+  claim if report.health == :healthy and report.taken_at <= now {
+    @is_unwell == (old @is_unwell and not (old self).is_news(report.taken_at))
+  }
+
   claim (report.runs_update and report.health != :healthy) or @worst == old @worst
   claim if @has_old_fault() {
     report.health != :healthy
@@ -279,6 +296,8 @@ pub fn Car.report_health(edit self, report: HealthReport, plan: Plan, now: Momen
   // A car whose clock runs fast can't vouch for time that hasn't passed.
   @skew.note(report.taken_at, now)
   taken_at = @skew.time_of(report.taken_at)
+  is_news = @is_news(report.taken_at)
+  if is_news { @newest = taken_at }
 
   if report.runs_update {
     // The install's own result may be late or lost.
@@ -297,13 +316,17 @@ pub fn Car.report_health(edit self, report: HealthReport, plan: Plan, now: Momen
   stage = @stage_of(report)
   if report.health == :critical and Int(stage) > Int(@critical_at) { @critical_at = stage }
 
-  is_fault = report.health != :healthy
-  @is_fault_suspect = is_fault and not @has_old_fault() and stage != :waiting
-  @is_unwell = is_fault
-
   // A car that may be installing, or has tried to, no longer shows what waiting is like.
-  if stage is :offered | :failed { return Exposure {} }
-  @watch.hear(taken_at, @is_unwell, plan)
+  shows_waiting = is_news and stage == :waiting
+
+  // A report that seems old may be from a clock that was reset, so its fault is still believed.
+  is_fault = report.health != :healthy
+  is_old_fault = is_fault and (shows_waiting or @has_old_fault())
+  @is_unwell = is_fault or (@is_unwell and not is_news)
+  @is_fault_suspect = @is_unwell and not is_old_fault
+
+  if not report.runs_update and not shows_waiting { return Exposure {} }
+  @watch.hear(taken_at, is_fault, plan)
 }
 
 fn Car.stage_of(self, report: HealthReport) -> Stage {
@@ -315,17 +338,17 @@ fn Car.stage_of(self, report: HealthReport) -> Stage {
   }
 }
 
-fn Watch.hear(edit self, taken_at: Moment, is_unwell: Bool, plan: Plan) -> Exposure {
+fn Watch.hear(edit self, taken_at: Moment, is_fault: Bool, plan: Plan) -> Exposure {
   require plan.max_silence > 0s
 
-  if self is :not_yet and not is_unwell { self = :since(taken_at) }
+  if self is :not_yet and not is_fault { self = :since(taken_at) }
   :since(since) = self else return Exposure {}
   until = max(since, taken_at)
-  self = if is_unwell { :over } else { :since(until) }
+  self = if is_fault { :over } else { :since(until) }
 
   // Time that a car spent silent doesn't count in its group's favor.
   seconds = min(until.seconds() - since.seconds(), plan.max_silence.seconds())
-  Exposure { faults: if is_unwell { 1 } else { 0 }, seconds }
+  Exposure { faults: if is_fault { 1 } else { 0 }, seconds }
 }
 
 fn Car.extend_streak(edit self, healthy_at: Moment, plan: Plan) {

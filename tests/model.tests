@@ -28,6 +28,8 @@ pub data ModelCar {
   is_unwell: Bool = false,
   // It reported a fault while it was waiting, and nothing healthy since.
   has_old_fault: Bool = false,
+  // The hour at which each report counts as taken.
+  heard: List<Int> = [],
   // The hour of its install, and of each later healthy report.
   vouched: List<Int> = [],
   // The date and the arrival of each report that arrived before its date.
@@ -231,6 +233,8 @@ pub fn Model.report_health(edit self, at: Int, report: Report, now: Int) {
   edit car = @cars[at]
   if report.dated > now { car.early.push((report.dated, now)) }
   taken = car.believed(report.dated)
+  is_newest = car.heard.all(earlier => earlier < taken)
+  car.heard.push(taken)
   is_fault = report.health != :healthy
   var entry: Entry? = none
   if report.runs_update {
@@ -242,14 +246,14 @@ pub fn Model.report_health(edit self, at: Int, report: Report, now: Int) {
     }
 
     entry = car.updated.hear(taken, is_fault, true)
-  } else if not car.has_tried and car.wave is none {
+  } else if not car.has_tried and car.wave is none and is_newest {
     if is_fault { car.has_old_fault = true }
     entry = car.waiting.hear(taken, is_fault, false)
   } else if car.is_running and min(report.dated, now) > car.run_start() {
     car.break_down()
   }
 
-  car.is_unwell = is_fault
+  if is_fault or is_newest { car.is_unwell = is_fault }
   if not is_fault { car.has_old_fault = false }
   if report.health == :critical and car.note_critical(report.runs_update) { @stop(:critical_fault) }
   if entry is some(added) { @entries.push(added) }
