@@ -364,6 +364,22 @@ test "the same faults halt a variant only if its waiting cars don't have them to
   expect campaign.ask("b9") == :defer(:wave_full)
 }
 
+test "waiting cars that report seldom excuse no more than those that report daily" {
+  var campaign = fleet()
+  days_apart = each(1, 7)
+  for day in 0..=7 {
+    if day % days_apart != 0 { continue }
+    for number in 3..9 {
+      campaign.hear("a{number}", 24 * day, if day == 7 and number < 6 { :fault } else { :healthy })
+    }
+  }
+
+  expect campaign.status("a", hour(168)).baseline == Exposure { faults: 3, seconds: 6 * 168 * 3600 }
+  campaign.install(["a0", "a1"], 168)
+  expect campaign.hear("a0", 192, :fault) is none
+  expect campaign.hear("a1", 192, :fault)?.cause == :excess_faults
+}
+
 test "waiting cars that were always faulty, or keep faulting, excuse little" {
   var campaign = fleet()
   for at in 0..=24 {
