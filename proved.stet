@@ -1,7 +1,7 @@
 // Claims about several calls in a row. Each tells a story that would hurt an owner if it ended
 // another way, and proves its ending for every plan, date and time. Nothing calls these.
 
-import ./core/car { Car, HealthReport, Outcome }
+import ./core/car { Car, Health, HealthReport, Outcome }
 import ./core/evidence { Exposure }
 import ./core/plan { Plan }
 
@@ -102,6 +102,27 @@ pub fn repeats_a_report(
   (report.runs_update or added == Exposure {})
     and (car.is_unwell or not before.is_unwell)
     and (before.has_old_fault() or not car.has_old_fault())
+}
+
+// A waiting car that reports on time adds its fault to the baseline with all the time that it took
+// to have one, however often or seldom it reports. Less would make faults look normal.
+pub fn waits_until_a_fault(plan: Plan, first: Moment, healthy: [Moment], last: Moment) -> Bool {
+  require plan.max_silence > 0s
+  require first < last and healthy.all(time => time < last)
+  claim result
+
+  var car = Car.new(0), seconds = 0
+  _ = car.report_health(waiting_at(first, :healthy), plan, first)
+  for time in healthy {
+    seconds += car.report_health(waiting_at(time, :healthy), plan, time).seconds
+  }
+
+  added = car.report_health(waiting_at(last, :fault), plan, last)
+  added.faults == 1 and seconds + added.seconds == last.seconds() - first.seconds()
+}
+
+fn waiting_at(taken_at: Moment, health: Health) -> HealthReport {
+  HealthReport { taken_at, runs_update: false, health }
 }
 
 fn healthy_at(taken_at: Moment) -> HealthReport {
