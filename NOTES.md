@@ -33,7 +33,8 @@ The spec is a brief, so these were decided here, each toward caution.
 - A segment's size is its cars that hold a place in the wave or could still get one, whether or not they consent. What rounding takes from its share goes to the next segment, in the order that they were first enrolled.
 - Within a segment, places go to the consenting cars that ask first. A wave can pass before every segment has filled its share.
 - The time for which places are reserved runs from the first request for one, and starts again with each wave, and after a resume or a raised cap.
-- A car adds at most one fault to the comparison while it waits, and one on the update. A fault that it already had isn't counted until it has reported healthy. Only a fault that it reported while it held no offer is excused on the update in that way. A report adds at most `MaxSilence` of watched time.
+- A car adds at most one fault to the comparison while it waits, and one on the update. A fault that it already had isn't counted until it has reported healthy. Only a fault that it reported while it held no offer is excused on the update in that way.
+- A report on the update adds at most `MaxSilence` of watched time. A waiting car's adds all the time since its last, starting from a healthy one that arrived within `MaxSilence` of being taken.
 - A car that holds an offer may be installing, so its reports from the old software count on neither side of the comparison. Nor does a waiting car's report that's no newer than one before it, and its fault excuses nothing.
 - Counts of faults and failed installs start again with each wave. The baseline is the waiting cars in the same wave, or in the whole campaign while those have been watched for less time than the updated cars. With no baseline, only the spare faults are allowed.
 - A car's first critical fault while it holds an offer halts its variant, even if the fault is an old one. So does its first after a failed install, and its first on the update. After one of those three, only a later one in that list halts it again. Such a car may still be offered the update, but is never a success.

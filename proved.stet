@@ -113,8 +113,13 @@ pub fn waits_until_a_fault(plan: Plan, first: Moment, healthy: [Moment], last: M
 
   var car = Car.new(0), seconds = 0
   _ = car.report_health(waiting_at(first, :healthy), plan, first)
+  spec var latest = first
   for time in healthy {
+    invariant car.has_waited_until(latest) and latest < last
+    invariant seconds == latest.seconds() - first.seconds()
+
     seconds += car.report_health(waiting_at(time, :healthy), plan, time).seconds
+    spec latest = max(latest, time)
   }
 
   added = car.report_health(waiting_at(last, :fault), plan, last)

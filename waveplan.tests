@@ -380,6 +380,18 @@ test "waiting cars that report seldom excuse no more than those that report dail
   expect campaign.hear("a1", 192, :fault)?.cause == :excess_faults
 }
 
+test "neither silence on the update nor a clock that was reset adds watched time" {
+  var campaign = fleet()
+  campaign.install(["a0"])
+  campaign.deliver_old("a1", each(-25, -500_000), 0)
+  for at in [48, 49] {
+    for car in ["a0", "a1"] { campaign.hear(car, at) }
+  }
+
+  status = campaign.status("a", hour(49))
+  expect (status.updated.seconds, status.baseline.seconds) == (25 * 3600, 3600)
+}
+
 test "waiting cars that were always faulty, or keep faulting, excuse little" {
   var campaign = fleet()
   for at in 0..=24 {
@@ -683,7 +695,6 @@ test "the status accounts for every car" {
   for car in ["a4", "a5"] { expect campaign.ask(car) == :offer(1) }
   campaign.report_install("a5", 1, :failed, hour(48))
 
-  // Of these 48 hours, the car was silent for 24.
   campaign.hear("a9", 0)
   campaign.hear("a9", 48)
 
@@ -704,7 +715,7 @@ test "the status accounts for every car" {
       healthy: 1,
     },
     updated: Exposure { faults: 1, seconds: 49 * 3600 },
-    baseline: Exposure { faults: 0, seconds: 24 * 3600 },
+    baseline: Exposure { faults: 0, seconds: 48 * 3600 },
     installs_tried: 5,
     installs_failed: 1,
   }

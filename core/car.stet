@@ -111,6 +111,11 @@ pub fn Car.is_news(self, date: Moment) -> Bool {
 // The update can't have touched it.
 pub spec fn Car.is_waiting(self) -> Bool { @install is :untried and @wave is none }
 
+// It's waiting, with a clock that has never been fast, and is in the baseline up to this time.
+pub spec fn Car.has_waited_until(self, time: Moment) -> Bool {
+  @is_waiting() and @skew == Skew.new() and @newest == time and @watch == :since(time)
+}
+
 // It has been unwell ever since it was waiting, so its faults aren't blamed on the update.
 pub fn Car.has_old_fault(self) -> Bool { @is_unwell and not @is_fault_suspect }
 
@@ -285,9 +290,9 @@ pub fn Car.report_health(edit self, report: HealthReport, plan: Plan, now: Momen
       and ((old self).has_old_fault() or ((old self).is_waiting() and not report.runs_update))
   }
 
-  // A report adds at most one fault, only if it tells of one, and no time that was spent silent.
+  // A report adds at most one fault, only if it tells of one, and no silent time on the update.
   claim result.faults <= if report.health == :healthy { 0 } else { 1 }
-  claim result.seconds <= plan.max_silence.seconds()
+  claim if report.runs_update { result.seconds <= plan.max_silence.seconds() }
 
   // A car adds only one fault on the update.
   claim if report.runs_update and result.faults == 1 { @has_added_fault() }
@@ -325,8 +330,19 @@ pub fn Car.report_health(edit self, report: HealthReport, plan: Plan, now: Momen
   @is_unwell = is_fault or (@is_unwell and not is_news)
   @is_fault_suspect = @is_unwell and not is_old_fault
 
-  if not report.runs_update and not shows_waiting { return Exposure {} }
-  @watch.hear(taken_at, is_fault, plan)
+  if report.runs_update {
+    // Time that a car spent silent doesn't count in the update's favor.
+    added = @watch.hear(taken_at, is_fault)
+    return Exposure { ..added, seconds: min(added.seconds, plan.max_silence.seconds()) }
+  }
+
+  // A clock that was reset would start decades of time in which nobody watched the car.
+  is_too_old_to_start = @watch is :not_yet and now - taken_at > plan.max_silence
+  if shows_waiting and not is_too_old_to_start {
+    @watch.hear(taken_at, is_fault)
+  } else {
+    Exposure {}
+  }
 }
 
 fn Car.stage_of(self, report: HealthReport) -> Stage {
@@ -338,17 +354,12 @@ fn Car.stage_of(self, report: HealthReport) -> Stage {
   }
 }
 
-fn Watch.hear(edit self, taken_at: Moment, is_fault: Bool, plan: Plan) -> Exposure {
-  require plan.max_silence > 0s
-
+fn Watch.hear(edit self, taken_at: Moment, is_fault: Bool) -> Exposure {
   if self is :not_yet and not is_fault { self = :since(taken_at) }
   :since(since) = self else return Exposure {}
   until = max(since, taken_at)
   self = if is_fault { :over } else { :since(until) }
-
-  // Time that a car spent silent doesn't count in its group's favor.
-  seconds = min(until.seconds() - since.seconds(), plan.max_silence.seconds())
-  Exposure { faults: if is_fault { 1 } else { 0 }, seconds }
+  Exposure { faults: if is_fault { 1 } else { 0 }, seconds: until.seconds() - since.seconds() }
 }
 
 fn Car.extend_streak(edit self, healthy_at: Moment, plan: Plan) {

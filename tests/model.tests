@@ -125,7 +125,8 @@ fn Spell.hear(edit self, taken: Int, is_fault: Bool, is_updated: Bool) -> Entry?
   from = @watched_until else taken
   @watched_until = max(from, taken)
   @has_added_fault = is_fault
-  Entry { is_updated, is_fault, hours: (taken - from).clamp(0, max_silence) }
+  hours = max(taken - from, 0)
+  Entry { is_updated, is_fault, hours: if is_updated { min(hours, max_silence) } else { hours } }
 }
 
 fn added_up(entries: [Entry], is_updated: Bool) -> Exposure {
@@ -248,7 +249,9 @@ pub fn Model.report_health(edit self, at: Int, report: Report, now: Int) {
     entry = car.updated.hear(taken, is_fault, true)
   } else if not car.has_tried and car.wave is none and is_newest {
     if is_fault { car.has_old_fault = true }
-    entry = car.waiting.hear(taken, is_fault, false)
+    if car.waiting.watched_until is not none or taken >= now - max_silence {
+      entry = car.waiting.hear(taken, is_fault, false)
+    }
   } else if car.is_running and min(report.dated, now) > car.run_start() {
     car.break_down()
   }
