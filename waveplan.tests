@@ -241,6 +241,26 @@ test "a rollback counts even if its report is overtaken by a later one" {
   expect campaign.status("a", hour(49)).installs_failed == 1
 }
 
+test "a rollback counts even if its report is overtaken by one that ends a silence" {
+  var campaign = fleet_with_one_observed()
+  campaign.deliver("a0", 40, 40)
+  campaign.deliver_old("a0", 20, 41)
+  for at in [64, 88] { campaign.deliver("a0", at, at) }
+  expect campaign.review(hour(88)).is_empty()
+  expect campaign.status("a", hour(88)).installs_failed == 1
+}
+
+test "a rollback counts even if the car was out of reach from before its install" {
+  var campaign = fleet()
+  expect campaign.ask("a0") == :offer(1)
+  if each(true, false) { campaign.report_install("a0", 1, :installed, hour(20)) }
+  campaign.deliver("a0", 5, 20)
+  campaign.deliver_old("a0", 10, 20)
+  for (dated, at) in [(15, 20), (44, 44), (68, 68)] { campaign.deliver("a0", dated, at) }
+  status = campaign.status("a", hour(68))
+  expect (status.successes, status.installs_failed) == (0, 1)
+}
+
 test "a health report stands in for an install result that was lost" {
   var campaign = fleet()
   campaign.succeed(["a0"])
