@@ -104,6 +104,31 @@ pub fn repeats_a_report(
     and (before.has_old_fault() or not car.has_old_fault())
 }
 
+// A report from the old software is a failed install if it's dated after the install's result
+// arrived, or after the car's first report, from the update. Nothing in between changes that.
+pub fn rolls_back(
+  plan: Plan,
+  result_at: Moment?,
+  first: HealthReport,
+  first_arrival: Moment,
+  between: [Message],
+  rollback: HealthReport,
+  now: Moment,
+) -> Bool {
+  require plan.max_silence > 0s
+  require first.runs_update and not rollback.runs_update and rollback.taken_at <= now
+  require rollback.taken_at > min(first.taken_at, result_at else first.taken_at)
+  claim result
+
+  var car = Car.new(0)
+  car.offer(0)
+  if result_at is some(time) { car.report_install(1, :installed, time) }
+  _ = car.report_health(first, plan, first_arrival)
+  for message in between { _ = deliver(edit car, message, plan) }
+  _ = car.report_health(rollback, plan, now)
+  car.has_failed
+}
+
 // A waiting car that reports on time adds its fault to the baseline with all the time that it took
 // to have one, however often or seldom it reports. Less would make faults look normal.
 pub fn waits_until_a_fault(plan: Plan, first: Moment, healthy: [Moment], last: Moment) -> Bool {
