@@ -24,7 +24,7 @@ The spec is a brief, so these were decided here, each toward caution.
 ## Other rules
 - Observation starts when the server hears of the install.
 - A report that arrives before its date shows that the car's clock is fast. Every date from the lowest to the highest of the car's early ones is set back by the most that any has been early. So a report never counts as taken after it first arrived. Other dates are believed, so a car recovers once its clock is put right.
-- A report from a car that runs the update stands in for an install result that's late or lost. One from the old software means that the car rolled back, which is a failed install, if it's dated after the car's current run of healthy reports began. Here a date in the future counts as the time of arrival, and isn't set back further, so a fast clock can make a late report look like a rollback.
+- A report from a car that runs the update stands in for an install result that's late or lost. One from the old software means that the car rolled back, which is a failed install, if it's dated after the server heard of the install, or after a report from the update that was the car's newest when it arrived. Here a date in the future counts as the time of arrival, and isn't set back further, so a fast clock can make a late report look like a rollback.
 - A car that gets the update without holding an offer, as in a workshop or after dropping one, takes no place and is no success. Its faults count.
 - An offer that's outstanding when its wave passes stays in that wave, and doesn't count toward the next.
 - Withdrawing consent, or a halt, stops an outstanding offer from being repeated, but doesn't free its place.

@@ -124,7 +124,15 @@ pub fn rolls_back(
   car.offer(0)
   if result_at is some(time) { car.report_install(1, :installed, time) }
   _ = car.report_health(first, plan, first_arrival)
-  for message in between { _ = deliver(edit car, message, plan) }
+  for message in between {
+    invariant car.has_failed
+      or (car.install is :running(_)
+        and car.installed_by is some(time)
+        and time < rollback.taken_at)
+
+    _ = deliver(edit car, message, plan)
+  }
+
   _ = car.report_health(rollback, plan, now)
   car.has_failed
 }

@@ -261,6 +261,15 @@ test "a rollback counts even if the car was out of reach from before its install
   expect (status.successes, status.installs_failed) == (0, 1)
 }
 
+test "a clock that's reset on the update doesn't make an old report into a rollback" {
+  var campaign = fleet()
+  campaign.hear("a0", 0)
+  campaign.install(["a0"], 1)
+  campaign.deliver("a0", -500_000, 2)
+  campaign.deliver_old("a0", 0, 3)
+  expect campaign.ask("a0", 3) == :defer(:already_updated)
+}
+
 test "a health report stands in for an install result that was lost" {
   var campaign = fleet()
   campaign.succeed(["a0"])

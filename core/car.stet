@@ -39,6 +39,8 @@ pub type Car {
   // A car's offers are numbered from 1, so that a late answer to an old one can be told apart.
   pub readonly last_offer: Size = 0,
   pub readonly install: Install = :untried,
+  // The earliest that its latest install is known to have been done. Old snapshots don't have it.
+  pub readonly installed_by: Moment? = none,
   // These three are never reset, so a car can't live down a failure or a fault on the update.
   pub readonly has_failed: Bool = false,
   // The worst that it has reported on the update.
@@ -114,6 +116,12 @@ pub spec fn Car.is_waiting(self) -> Bool { @install is :untried and @wave is non
 // It's waiting, with a clock that has never been fast, and is in the baseline up to this time.
 pub spec fn Car.has_waited_until(self, time: Moment) -> Bool {
   @is_waiting() and @skew == Skew.new() and @newest == time and @watch == :since(time)
+}
+
+// It runs the update, and is known to have had it before this time.
+fn Car.was_updated_before(self, time: Moment) -> Bool {
+  :running(streak) = @install else return false
+  streak.since < time or (@installed_by is some(installed) and installed < time)
 }
 
 // It has been unwell ever since it was waiting, so its faults aren't blamed on the update.
@@ -209,12 +217,18 @@ fn Car.start_running(edit self, now: Moment) {
   if @install is :running(_) { return }
   @watch_on_update(now)
   @install = :running(Streak { since: now, until: now })
+  @installed_by = now
 }
 
 fn Car.watch_on_update(edit self, now: Moment) {
   // It has already added its one fault on the update.
   if @watch is :over and @worst != :healthy { return }
   @watch = if @has_old_fault() { :not_yet } else { :since(now) }
+}
+
+fn Car.note_installed_by(edit self, time: Moment) {
+  :running(streak) = @install else return
+  @installed_by = min(time, @installed_by else streak.since)
 }
 
 fn Car.fail_install(edit self) {
@@ -308,11 +322,14 @@ pub fn Car.report_health(edit self, report: HealthReport, plan: Plan, now: Momen
     // The install's own result may be late or lost.
     @start_running(now)
 
+    // An older date may be from a clock that was reset, and would make old reports into rollbacks.
+    if is_news { @note_installed_by(report.taken_at) }
+
     // The report that it had got over an old fault may have arrived after the install.
     if @watch is :not_yet and not @has_old_fault() { @watch = :since(taken_at) }
     if report.health == :healthy { @extend_streak(taken_at, plan) }
     if Int(report.health) > Int(@worst) { @worst = report.health }
-  } else if @install is :running(streak) and min(report.taken_at, now) > streak.since {
+  } else if @was_updated_before(min(report.taken_at, now)) {
     // It has gone back to its old software. The date isn't set back here, which could hide that.
     @fail_install()
   }

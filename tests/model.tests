@@ -32,6 +32,8 @@ pub data ModelCar {
   heard: List<Int> = [],
   // The hour of its install, and of each later healthy report.
   vouched: List<Int> = [],
+  // The hour of its install, and the date of each report from it that was then the car's newest.
+  seen_updated: List<Int> = [],
   // The date and the arrival of each report that arrived before its date.
   early: List<(Int, Int)> = [],
   waiting: Spell = Spell {},
@@ -63,6 +65,7 @@ pub data Model {
 fn ModelCar.install(edit self, now: Int) {
   if @is_running { return }
   @vouched = [now]
+  @seen_updated = [now]
   @updated.watched_until = if @has_old_fault { none } else { now }
   @has_tried = true
   @is_running = true
@@ -241,6 +244,7 @@ pub fn Model.report_health(edit self, at: Int, report: Report, now: Int) {
   if report.runs_update {
     car.install(now)
     if not is_fault and car.vouched.all(earlier => earlier < taken) { car.vouched.push(taken) }
+    if is_newest { car.seen_updated.push(report.dated) }
     if is_fault { car.is_spoiled = true }
     if not car.has_old_fault {
       car.updated.watched_until = car.updated.watched_until else taken
@@ -252,7 +256,7 @@ pub fn Model.report_health(edit self, at: Int, report: Report, now: Int) {
     if car.waiting.watched_until is not none or taken >= now - max_silence {
       entry = car.waiting.hear(taken, is_fault, false)
     }
-  } else if car.is_running and min(report.dated, now) > car.run_start() {
+  } else if car.is_running and car.seen_updated.any(seen => seen < min(report.dated, now)) {
     car.break_down()
   }
 
