@@ -715,6 +715,32 @@ test "a failed install is tried again only on an order, in its own place, and is
   expect campaign.review(hour(48)).is_empty()
 }
 
+test "late word of an install that was rolled back doesn't undo an order to retry" {
+  var campaign = fleet()
+  campaign.install(["a0"])
+  campaign.deliver("a0", 1, 1)
+  campaign.deliver_old("a0", 3, 3)
+  campaign.allow_retry("a0", "Ines", hour(4))
+  if each(true, false) {
+    campaign.report_install("a0", 1, :installed, hour(5))
+  } else {
+    campaign.deliver("a0", each(1, 2), 5)
+  }
+
+  campaign.deliver_old("a0", 6, 6)
+  expect campaign.ask("a0", 6) == :offer(2)
+}
+
+test "a repeated failure doesn't undo the retry of a car that holds no place" {
+  var campaign = fleet()
+  expect campaign.ask("a0") == :offer(1)
+  campaign.report_install("a0", 1, :dropped, hour(0))
+  campaign.report_install("a0", 1, :failed, hour(1))
+  campaign.allow_retry("a0", "Ines", hour(2))
+  campaign.report_install("a0", 1, :failed, hour(3))
+  expect campaign.ask("a0", 3) == :offer(2)
+}
+
 test "the status accounts for every car" {
   var campaign = fleet(Plan { ..small_plan(), waves: [Wave { cap: 9, healthy_needed: 5 }] })
   campaign.succeed(["a0"])
