@@ -137,6 +137,31 @@ pub fn rolls_back(
   car.has_failed
 }
 
+// An order to retry stands if any message from before it is delivered again.
+pub fn repeats_after_a_retry(
+  plan: Plan,
+  take car: Car,
+  message: Message,
+  between: [Message],
+  again: Moment,
+) -> Bool {
+  require plan.max_silence > 0s
+  require car.has_failed or car.install is not :failed
+  require message is not :result(offer, _, _) or 1 <= offer <= car.last_offer
+  claim result
+
+  _ = deliver(edit car, message, plan)
+  for other in between { _ = deliver(edit car, other, plan) }
+  car.allow_retry() catch _ { return car.install is not :failed }
+  repeat: Message = match message {
+    :result(offer, outcome, _) => :result(offer, outcome, again)
+    :report(report, _) => :report(report, again)
+  }
+
+  _ = deliver(edit car, repeat, plan)
+  car.install is :retrying
+}
+
 // A waiting car that reports on time adds its fault to the baseline with all the time that it took
 // to have one, however often or seldom it reports. Less would make faults look normal.
 pub fn waits_until_a_fault(plan: Plan, first: Moment, healthy: [Moment], last: Moment) -> Bool {
