@@ -28,7 +28,7 @@ The spec is a brief, so these were decided here, each toward caution.
 - A car that gets the update without holding an offer, as in a workshop or after dropping one, takes no place and is no success. Its faults count.
 - An offer that's outstanding when its wave passes stays in that wave, and doesn't count toward the next.
 - Withdrawing consent, or a halt, stops an outstanding offer from being repeated, but doesn't free its place.
-- A car whose install failed keeps its place, gets no offer until a person allows a retry, and is never a success.
+- A car whose install failed keeps its place, gets no offer until a person allows a retry, and is never a success. It only counts as updated again on the result of the offer that it holds, or on a report from the update that's its newest. So until a retry is allowed, a repeat of `Installed` makes a car that rolled back look updated up to its next report.
 - Until the general release, a car that has reported a fault gets no new offer until it sends a healthy report that's newer than all of its others.
 - A segment's size is its cars that hold a place in the wave or could still get one, whether or not they consent. What rounding takes from its share goes to the next segment, in the order that they were first enrolled.
 - Within a segment, places go to the consenting cars that ask first. A wave can pass before every segment has filled its share.

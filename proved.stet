@@ -151,7 +151,14 @@ pub fn repeats_after_a_retry(
   claim result
 
   _ = deliver(edit car, message, plan)
-  for other in between { _ = deliver(edit car, other, plan) }
+  spec offers = car.last_offer
+  for other in between {
+    invariant car.last_offer == offers and (car.has_failed or car.install is not :failed)
+    invariant if message is :report(report, _) { not car.is_news(report.taken_at) }
+
+    _ = deliver(edit car, other, plan)
+  }
+
   car.allow_retry() catch _ { return car.install is not :failed }
   repeat: Message = match message {
     :result(offer, outcome, _) => :result(offer, outcome, again)

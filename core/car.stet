@@ -183,6 +183,8 @@ pub fn Car.offer(edit self, wave: Size) {
   @last_offer += 1
 }
 
+fn Car.holds(self, offer: Int) -> Bool { @wave is not none and offer == @last_offer }
+
 // The car keeps its place, so the new offer exposes no further car to the update.
 pub fn Car.allow_retry(edit self) fails Problem {
   if @install is not :failed { fail :not_failed }
@@ -193,15 +195,19 @@ pub fn Car.allow_retry(edit self) fails Problem {
 pub fn Car.report_install(edit self, offer: Int, outcome: Outcome, now: Moment) {
   claim if outcome == :failed { @is_spoiled() }
   claim if outcome == :failed and not old @has_failed { @install is :failed }
-  claim if outcome == :installed { @install is :running(_) }
+  claim if outcome == :installed and (not old @has_failed or @holds(offer)) {
+    @install is :running(_)
+  }
+
   claim if @install is :running(streak) and @install != old @install { streak.since == now }
 
+  // Word of an offer from before a retry mustn't cancel that.
+  if @has_failed and not @holds(offer) { return }
   match outcome {
     :installed => @start_running(now)
-    // A repeat of an old failure mustn't cancel a retry.
-    :failed => if offer == @last_offer or not @has_failed { @fail_install() }
+    :failed => @fail_install()
     // A late answer to an older offer mustn't free the place of one that's still outstanding.
-    :dropped => if offer == @last_offer and @install is :untried { @wave = none }
+    :dropped => if @holds(offer) and @install is :untried { @wave = none }
   }
 }
 
@@ -292,7 +298,10 @@ pub fn Car.report_health(edit self, report: HealthReport, plan: Plan, now: Momen
   claim not @is_news(report.taken_at)
 
   // The other claims go by these fields, so they have to say what the car did.
-  claim if report.runs_update { @install is :running(_) }
+  claim if report.runs_update and @install is not :running(_) {
+    @install is :failed | :retrying and @newest == old @newest
+  }
+
   claim if report.health != :healthy { @is_unwell }
   claim if report.health == :healthy and report.taken_at <= now {
     @is_unwell == (old @is_unwell and not (old self).is_news(report.taken_at))
@@ -319,8 +328,13 @@ pub fn Car.report_health(edit self, report: HealthReport, plan: Plan, now: Momen
   if is_news { @newest = taken_at }
 
   if report.runs_update {
-    // The install's own result may be late or lost.
-    @start_running(now)
+    if @has_failed and not is_news and @install is :failed | :retrying {
+      // It's from an install that has been undone since, but its fault counts.
+      @watch_on_update(now)
+    } else {
+      // The install's own result may be late or lost.
+      @start_running(now)
+    }
 
     // An older date may be from a clock that was reset, and would make old reports into rollbacks.
     if is_news { @note_installed_by(report.taken_at) }
@@ -363,11 +377,12 @@ pub fn Car.report_health(edit self, report: HealthReport, plan: Plan, now: Momen
 }
 
 fn Car.stage_of(self, report: HealthReport) -> Stage {
+  if report.runs_update { return :updated }
   match @install {
     :untried => if @wave is none { :waiting } else { :offered }
     :failed | :retrying => :failed
-    // One from the old software is a late one, from before the install.
-    :running(_) => if report.runs_update { :updated } else { :offered }
+    // It's a late one, from before the install.
+    :running(_) => :offered
   }
 }
 

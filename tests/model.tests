@@ -224,8 +224,8 @@ pub fn Model.check_in(edit self, at: Int, now: Int) -> Answer {
 
 pub fn Model.report_install(edit self, at: Int, offer: Int, outcome: Outcome, now: Int) {
   edit car = @cars[at]
-  is_latest = offer == car.offers
-  if outcome == :installed { car.install(now) }
+  is_latest = offer == car.offers and car.wave is not none
+  if outcome == :installed and (is_latest or not car.has_failed) { car.install(now) }
   if outcome == :failed and (is_latest or not car.has_failed) { car.break_down() }
   if outcome == :dropped and is_latest and not car.has_tried { car.wave = none }
   @judge()
@@ -242,7 +242,11 @@ pub fn Model.report_health(edit self, at: Int, report: Report, now: Int) {
   is_fault = report.health != :healthy
   var entry: Entry? = none
   if report.runs_update {
-    car.install(now)
+    if is_newest or not car.has_tried { car.install(now) }
+    if not car.is_running {
+      car.updated.watched_until = if car.has_old_fault { none } else { now }
+    }
+
     if not is_fault and car.vouched.all(earlier => earlier < taken) { car.vouched.push(taken) }
     if is_newest { car.seen_updated.push(report.dated) }
     if is_fault { car.is_spoiled = true }
