@@ -45,11 +45,11 @@ pub type Car {
   pub readonly has_failed: Bool = false,
   // The worst that it has reported on the update.
   pub readonly worst: Health = :healthy,
-  // The nearest to the update that it has had a critical fault. One at a nearer stage is news.
+  // The nearest to the update that it has had a critical fault. One at a nearer stage halts.
   pub readonly critical_at: Stage = :waiting,
   // When its newest report was taken.
   newest: Moment? = none,
-  // It has told of a fault, and no newest report since then has been healthy.
+  // It has told of a fault, and hasn't sent news that it's healthy since.
   pub readonly is_unwell: Bool = false,
   // It's unwell, but isn't known to have been so before the update could touch it.
   is_fault_suspect: Bool = false,
@@ -73,6 +73,7 @@ pub type Car {
       if (old self).is_used_up(date) { @is_used_up(date) }
     }
   }
+  // A report that has been heard is never news again.
   claim every pub method {
     every date: Moment { (old self).is_news(date) or not @is_news(date) }
   }
@@ -232,11 +233,6 @@ fn Car.watch_on_update(edit self, now: Moment) {
   @watch = if @has_old_fault() { :not_yet } else { :since(now) }
 }
 
-fn Car.note_installed_by(edit self, time: Moment) {
-  :running(streak) = @install else return
-  @installed_by = min(time, @installed_by else streak.since)
-}
-
 fn Car.fail_install(edit self) {
   @install = :failed
   @has_failed = true
@@ -280,7 +276,8 @@ pub fn Car.report_health(edit self, report: HealthReport, plan: Plan, now: Momen
     }
   }
 
-  // A report vouches only once.
+  // A report is news only once, and vouches only once.
+  claim not @is_news(report.taken_at)
   claim if report.runs_update { @is_used_up(report.taken_at) }
   claim if (old self).is_used_up(report.taken_at) { @is_spoiled() or @install == old @install }
 
@@ -294,8 +291,6 @@ pub fn Car.report_health(edit self, report: HealthReport, plan: Plan, now: Momen
     == (old @critical_at == :updated or (report.runs_update and report.health == :critical))
 
   claim report.health == :critical or @critical_at == old @critical_at
-
-  claim not @is_news(report.taken_at)
 
   // The other claims go by these fields, so they have to say what the car did.
   claim if report.runs_update and @install is not :running(_) {
@@ -328,21 +323,7 @@ pub fn Car.report_health(edit self, report: HealthReport, plan: Plan, now: Momen
   if is_news { @newest = taken_at }
 
   if report.runs_update {
-    if @has_failed and not is_news and @install is :failed | :retrying {
-      // It's from an install that has been undone since, but its fault counts.
-      @watch_on_update(now)
-    } else {
-      // The install's own result may be late or lost.
-      @start_running(now)
-    }
-
-    // An older date may be from a clock that was reset, and would make old reports into rollbacks.
-    if is_news { @note_installed_by(report.taken_at) }
-
-    // The report that it had got over an old fault may have arrived after the install.
-    if @watch is :not_yet and not @has_old_fault() { @watch = :since(taken_at) }
-    if report.health == :healthy { @extend_streak(taken_at, plan) }
-    if Int(report.health) > Int(@worst) { @worst = report.health }
+    @hear_of_update(report, is_news, plan, now)
   } else if @was_updated_before(min(report.taken_at, now)) {
     // It has gone back to its old software. The date isn't set back here, which could hide that.
     @fail_install()
@@ -367,13 +348,32 @@ pub fn Car.report_health(edit self, report: HealthReport, plan: Plan, now: Momen
     return Exposure { ..added, seconds: min(added.seconds, plan.max_silence.seconds()) }
   }
 
+  if not shows_waiting { return Exposure {} }
+
   // A clock that was reset would start decades of time in which nobody watched the car.
-  is_too_old_to_start = @watch is :not_yet and now - taken_at > plan.max_silence
-  if shows_waiting and not is_too_old_to_start {
-    @watch.hear(taken_at, is_fault)
+  if @watch is :not_yet and now - taken_at > plan.max_silence { return Exposure {} }
+  @watch.hear(taken_at, is_fault)
+}
+
+fn Car.hear_of_update(edit self, report: HealthReport, is_news: Bool, plan: Plan, now: Moment) {
+  if @has_failed and not is_news and @install is :failed | :retrying {
+    // It's from an install that has been undone since, but its fault counts.
+    @watch_on_update(now)
   } else {
-    Exposure {}
+    // The install's own result may be late or lost.
+    @start_running(now)
   }
+
+  // An older date may be from a clock that was reset, and would make old reports into rollbacks.
+  if is_news and @install is :running(streak) {
+    @installed_by = min(report.taken_at, @installed_by else streak.since)
+  }
+
+  // The report that it had got over an old fault may have arrived after the install.
+  taken_at = @skew.time_of(report.taken_at)
+  if @watch is :not_yet and not @has_old_fault() { @watch = :since(taken_at) }
+  if report.health == :healthy { @extend_streak(taken_at, plan) }
+  if Int(report.health) > Int(@worst) { @worst = report.health }
 }
 
 fn Car.stage_of(self, report: HealthReport) -> Stage {

@@ -74,7 +74,7 @@ var healths = map[Health]C.waveplan_Health{
 
 // A HealthReport comes from any car, whether it has the update or is still waiting.
 type HealthReport struct {
-	TakenAt    time.Time // By the car's clock.
+	TakenAt    time.Time // By the car's clock. It tells a new report from a late or repeated one.
 	RunsUpdate bool      // Whether it was running the update then.
 	Health     Health
 }
