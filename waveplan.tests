@@ -810,6 +810,22 @@ test "a snapshot from the first version keeps its halt, offer and reports" {
   expect campaign.hear("a1", 97, :critical)?.cause == :critical_fault
 }
 
+// The second version saved this at hour 48, in the general release. Car "a0" had succeeded, "a1"
+// had just installed with a fault from before, and "a2" was waiting.
+const second_layout: [u8] = embed "tests/second_layout.snapshot"
+
+test "a snapshot from the second version keeps its old faults, installs and baseline" {
+  var campaign = Campaign.load(second_layout)
+  campaign.deliver_old("a0", -1, 49)
+  campaign.hear("a1", 49, :fault)
+  campaign.hear("a2", 49)
+  status = campaign.status("a", hour(49))
+  expect status.cars == Census { waiting: 1, faulty: 1, healthy: 1 }
+  expect (status.updated, status.baseline) == (Exposure {}, Exposure { seconds: 3600 })
+  campaign.deliver_old("a0", 30, 50)
+  expect campaign.ask("a0", 50) == :defer(:install_failed)
+}
+
 test "a snapshot with a good checksum but no campaign in it doesn't load" {
   whole = fleet().save()
   var snapshot = copy whole[..each(0, whole.size - 5)]
