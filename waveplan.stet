@@ -141,6 +141,11 @@ export fn Campaign.enroll(edit self, car: Str, variant: Str, segment: Str) fails
 
   claim if not (old @homes).has(car) and @car(car) is some(new) { new == Car.new(new.segment) }
 
+  // Its results go to the variant that was named.
+  claim if succeeds {
+    @homes.get(car) is some(home) and @variants.key_at(home.variant) == variant
+  }
+
   if car.is_empty() { fail :empty_name }
   position = @position(variant)
   if @homes.get(car) is some(home) {
@@ -175,6 +180,11 @@ export fn Campaign.check_in(edit self, car: Str, now: Moment) -> Answer fails Pr
     @variants.value_at(home.variant).halt is none
       and @variants.value_at(home.variant).cars[home.at].has_consent
       and @variants.value_at(home.variant).cars[home.at].wave is not none
+  }
+
+  // The number is the one that its result has to quote, and a failed install needs a person first.
+  claim if succeeds and result is :offer(number) and @car(car) is some(offered) {
+    number == offered.last_offer and offered.install is :untried | :retrying
   }
 
   claim if @homes.get(car) is some(home)

@@ -379,6 +379,9 @@ pub fn Rollout.raise_cap(edit self, wave: Int, cap: Int) fails Problem {
   claim if succeeds { @wave < @plan.waves.size and @plan.waves[@wave].cap == cap }
   claim if succeeds { @segments.kept_since is none }
 
+  // No other wave gets more room.
+  claim every number, was in old @plan.waves { number == wave or @plan.waves.get(number) == was }
+
   // Nobody can lower what it takes to pass.
   claim @plan == Plan { ..old @plan, waves: @plan.waves }
   claim @plan.waves.map(each => each.healthy_needed)
