@@ -105,9 +105,10 @@ pub fn repeats_a_report(
 }
 
 // A report from the old software is a failed install if it's dated after the install's result
-// arrived, or after the car's first report, from the update. Nothing in between changes that.
+// arrived, or after a new report from the update. Nothing in between changes that.
 pub fn rolls_back(
   plan: Plan,
+  take car: Car,
   result_at: Moment?,
   first: HealthReport,
   first_arrival: Moment,
@@ -117,12 +118,14 @@ pub fn rolls_back(
 ) -> Bool {
   require plan.max_silence > 0s
   require first.runs_update and not rollback.runs_update and rollback.taken_at <= now
-  require rollback.taken_at > min(first.taken_at, result_at else first.taken_at)
+  require car.install is :untried
+  require (result_at is some(time) and time < rollback.taken_at)
+    or (car.is_news(first.taken_at)
+      and first.taken_at <= first_arrival
+      and first.taken_at < rollback.taken_at)
   claim result
 
-  var car = Car.new(0)
-  car.offer(0)
-  if result_at is some(time) { car.report_install(1, :installed, time) }
+  if result_at is some(time) { car.report_install(car.last_offer, :installed, time) }
   _ = car.report_health(first, plan, first_arrival)
   for message in between {
     invariant car.has_failed
