@@ -4,11 +4,18 @@
 The spec is a brief, so these were decided here, each toward caution.
 
 - **What does it take to "stay healthy"?** An unbroken run of healthy reports on the update, as long as the observation period, whose latest report is still fresh. The plan says how long a gap may be.
-- **What if a car's clock is fast?** A report that arrives before its date is set back, and so are its repeats. But one that's held up until its date has passed looks just like one from a clock that's right, so it's believed, and the car can gain as much time as its clock is ahead. And a car whose clock has been ahead by very different amounts can count as silent until its highest date has passed. A server that knows when a report was really taken should give that time.
+- **What if a car's clock is fast?** A report that arrives before its date is set back, and so are its repeats. But one that's held up until its date has passed looks just like one from a clock that's right, so it's believed, and the car can gain as much time as its clock is ahead. And a car whose clock has been ahead by very different amounts, such as a few seconds and once by years, can count as silent until its highest date has passed. A server that knows when a report was really taken should give that time.
+- **Is a report from the old software late, or a rollback?** Its date decides. So a fast clock can make a late or repeated one into a failed install, and halt a sound variant. A clock that's slow or was reset can hide a rollback, and the car stays a success until it counts as silent. Reports that are sent newest first can hide a brief one. If cars numbered their reports, none of that could happen.
+- **How little baseline is too little?** Any is used. If the only waiting car has a fault after an hour, 100 faults in a day on 100 updated cars don't halt the variant, though those cars are no successes. A plan could ask for a least amount, but a rare variant would then halt more often by chance.
+- **Does each segment have to succeed?** No. A wave can pass although its only arctic car had a fault, or never came. A plan could ask for healthy cars in each segment, and would then stall more often.
+- **Should the general release forget a good record?** Its counts only start again on a resume, so late trouble is slow to show. In one trial, faults that became ten times likelier after three months took five weeks to halt it. Counting only recent faults would be quicker.
 - **Do offers expire?** No. A silent car may be installing, so its offer keeps its place until the server reports that the car dropped it.
+- **Should an earlier wave's outstanding offers count toward the next cap?** They don't, and stay in their own wave. So a wave of 50 can have 140 offers out, if 90 are left from the last. Counting them would let silent cars use up every later wave.
 - **Should a car's second critical fault on the update halt again?** It doesn't, so that one broken car can't undo every resume. That goes even for a car that had recovered in between.
+- **How much does a resume excuse?** Every fault in the count that caused the halt, including those that came during it. And if a critical fault has replaced somebody's order to halt, lifting the one lifts both. Each could need an order of its own. Until then, read `Status` and `Orders` first.
+- **Should the general release go to a car that has a fault?** It does, even a critical one, since the update may be the cure.
 - **What if a wave fills with silent or faulty cars?** It waits. A person can raise its cap, but nobody can lower the number of healthy cars that it needs.
-- **Should silence halt a variant?** It doesn't, since parked cars are silent too. It only keeps a wave from widening, so after the last wave somebody has to watch the count of silent cars.
+- **Should silence halt a variant?** It doesn't, since parked cars are silent too. A wave that needs 10 healthy cars passes with 90 others silent, even if the update is what silenced them. So set `HealthyNeeded` near the cap, and after the last wave have somebody watch the count of silent cars.
 - **Who is a person?** The library wants a name on each order, and records it. The server has to check who is asking.
 - **Can a car change variant, as after a repair?** Not within a campaign. Enrolling it again under another variant is refused.
 
@@ -22,20 +29,21 @@ The spec is a brief, so these were decided here, each toward caution.
 7. Saving and loading a campaign loses no halt, offer or report.
 
 ## Other rules
+- The server's time is believed, even if it goes back. A review at an earlier time counts a car that has gone silent since.
 - Observation starts when the server hears of the install.
 - A report that arrives before its date shows that the car's clock is fast. Every date from the lowest to the highest of the car's early ones is set back by the most that any has been early. So a report never counts as taken after it first arrived. Other dates are believed, so a car recovers once its clock is put right.
-- A report from a car that runs the update stands in for an install result that's late or lost. One from the old software means that the car rolled back, which is a failed install, if it's dated after the server heard of the install, or after a report from the update that was the car's newest when it arrived. Here a date in the future counts as the time of arrival, and isn't set back further, so a fast clock can make a late report look like a rollback.
+- A report from a car that runs the update stands in for an install result that's late or lost. One from the old software means that the car rolled back, which is a failed install, if it's dated after the server heard of the install, or after a report from the update that was the car's newest when it arrived. Here a date in the future counts as the time of arrival, and isn't set back further.
 - A car that gets the update without holding an offer, as in a workshop or after dropping one, takes no place and is no success. Its faults count.
-- An offer that's outstanding when its wave passes stays in that wave, and doesn't count toward the next.
 - Withdrawing consent, or a halt, stops an outstanding offer from being repeated, but doesn't free its place.
 - A car whose install failed keeps its place, gets no offer until a person allows a retry, and is never a success. It only counts as updated again on the result of the offer that it holds, or on a report from the update that's its newest. So until a retry is allowed, a repeat of `Installed` makes a car that rolled back look updated up to its next report.
 - Until the general release, a car that has reported a fault gets no new offer until it sends a healthy report that's newer than all of its others.
 - A segment's size is its cars that hold a place in the wave or could still get one, whether or not they consent. What rounding takes from its share goes to the next segment, in the order that they were first enrolled.
-- Within a segment, places go to the consenting cars that ask first. A wave can pass before every segment has filled its share.
+- Within a segment, places go to the consenting cars that ask first.
 - The time for which places are reserved runs from the first request for one, and starts again with each wave, and after a resume or a raised cap.
 - A car adds at most one fault to the comparison while it waits, and one on the update. A fault that it already had isn't counted until it has reported healthy. Only a fault that it reported while it held no offer is excused on the update in that way.
 - A report on the update adds at most `MaxSilence` of watched time. A waiting car's adds all the time since its last, starting from a healthy one that arrived within `MaxSilence` of being taken.
-- A car that holds an offer may be installing, so its reports from the old software count on neither side of the comparison. Nor does a waiting car's report that's no newer than one before it, and its fault excuses nothing.
+- A car that holds an offer may be installing, so its reports from the old software count on neither side of the comparison.
+- A waiting car's report adds to the baseline, or excuses a later fault, only if it's that car's newest.
 - Counts of faults and failed installs start again with each wave. The baseline is the waiting cars in the same wave, or in the whole campaign while those have been watched for less time than the updated cars. With no baseline, only the spare faults are allowed.
 - A car's first critical fault while it holds an offer halts its variant, even if the fault is an old one. So does its first after a failed install, and its first on the update. After one of those three, only a later one in that list halts it again. Such a car may still be offered the update, but is never a success.
 - A critical fault or an order to halt replaces the halt that's in force, under a new number. A halt for a critical fault keeps that cause until it's lifted. Resuming clears only the count that caused the latest halt, so other trouble halts the variant again at once.

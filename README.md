@@ -77,11 +77,11 @@ func main() {
 
 **Waves.** Each segment, such as a climate, gets one of a wave's places if there are enough, and the rest are shared by size. After `Reserve`, any car may have a place that's left. After the last wave comes the general release, which has no cap but can still halt.
 
-**Halts.** A variant halts on a critical fault, on too many failed installs, or when its updated cars have too many faults beside its waiting ones. `Faults: {300, 4}` allows three times the faults that they'd have had at the waiting cars' rate, and four more. A tighter allowance halts sooner, and more often by chance. The demo's halted the harmed variant in all of 400 runs, and a sound one about one time in a hundred.
+**Halts.** A variant halts on a critical fault, on too many failed installs, or when its updated cars have too many faults beside its waiting ones. `Faults: {300, 4}` allows three times the faults that they'd have had at the waiting cars' rate, and four more. A tighter allowance halts sooner, and more often by chance. The demo's halted the harmed variant in all of 400 runs, and a sound one about one time in sixty.
 
-**Restarts.** `Save` and `Load` keep the whole campaign, but a crash loses whatever came after the last snapshot. So log each call durably before you act on its decision, in the order that they're made, and repeat them after `Load`. An older build of the library may refuse a newer one's snapshot.
+**Restarts.** `Save` and `Load` keep the whole campaign, but a crash loses whatever came after the last snapshot. So log each call durably before you act on its decision, in the order that they're made, and repeat them after `Load`. An older build of the library may refuse a newer one's snapshot, and may decide differently, so take a snapshot just before you upgrade.
 
-**Size.** Goroutines may share a campaign, and take turns. With a million cars, a check-in or a report took about 1 µs, `Review` 12 ms, and `Save` 0.2 s for 79 MB, when all had the update.
+**Size.** Goroutines may share a campaign, and take turns. With a million cars, a check-in or a report took about 1 µs, `Review` 16 ms, and `Save` 0.2 s for 96 MB, when all had the update. While places are reserved, a check-in takes about 10 µs more for each thousand segments.
 
 NOTES.md has the open questions and the finer rules.
 
@@ -90,8 +90,9 @@ These hold for every plan and every order of calls, as long as each call returns
 
 **Successes**
 - A car counts as a success only after healthy reports on the update have covered the observation period, with no silence in them or since. A car that has reported a fault on the update, or a failed install, never does.
+- A report from the old software that's dated after the install's result arrived is a failed install, whatever arrived in between.
 - A report vouches for no time past its date or its first arrival, and for no more when it's delivered again. So a car that spoke once is no success, if `Observation` is longer than `MaxSilence`.
-- A variant advances by one wave exactly when it's reviewed, isn't halted, and has its required number of successes in the current wave.
+- A variant advances by one wave exactly when it's reviewed, isn't halted, and has its required number of successes in the current wave. A car belongs to the variant that it was enrolled under.
 
 The proofs go by the dates and the times that they're given. They can't tell that a report which arrives after its date came from a fast clock (see NOTES.md). That an honest car does succeed is proved for one that covers the period in two reports, and only tested for longer runs and wrong clocks.
 
@@ -99,24 +100,27 @@ The proofs go by the dates and the times that they're given. They can't tell tha
 - Every car that's offered the update holds a place, no wave has more places taken than its cap, and a place is only freed when its car drops its latest offer untried.
 - No offer is made without consent, or by a halted variant. A car starts without consent, and only `SetConsent` for that car changes it.
 - A consenting car that's well and hasn't tried the update gets an offer, if its variant isn't halted and the wave has room, once `Reserve` has run out. In the general release it always does, unless the variant is halted.
+- A repeated report never makes a faulty car count as well.
+- A car whose install has failed gets no offer until it's allowed a retry, and a repeat of an earlier message doesn't undo that order.
 
 When `Reserve` runs out, and how places are shared among segments until then, are only tested.
 
 **Halts**
 - A car's first critical fault on the update halts its variant, whatever the car reported before.
 - A variant is never left running while its totals of faults or failed installs are over the allowance. The allowance's arithmetic and the choice of baseline are proved too.
-- The first fault on the update of a car that was well is counted, whichever wave the car is in, and no car adds two. A car is counted once when it first tries the update, and once if that ever fails. A car that has tried it adds nothing to the baseline.
+- If a car was well when it got its offer, and doesn't drop it, its first fault on the update is counted, whichever wave it's in. No car adds two. A car is counted once when it first tries the update, and once if that ever fails.
+- Nothing is added to the baseline by a car that holds an offer or has tried the update, or by a repeated report. A waiting car that starts healthy and dates its reports truly adds its fault with all the time that led up to it, if each report arrives as it's taken.
 - Each wave starts those totals again, and a resume clears only the one that caused the halt.
-- A variant halts only on an order, a critical fault or a total that's over its allowance. A report or a resume that halts it returns that halt.
-- Only a named person's order to resume, which quotes the latest halt, lifts one.
+- A variant halts only on an order, a critical fault or a total that's over its allowance. The call that halts it returns that halt.
+- Only a named person's order to resume, which quotes the latest halt, lifts one. Until then, a halt for a critical fault keeps that cause.
 - A check-in, a report or an order changes no other variant, and a report changes no other car's record.
 
-How much watched time a report adds is only tested, apart from its limit of `MaxSilence`. So are which of the waiting cars' faults count, which faults count on a car that was already unwell, which critical faults on the old software halt, and which reports mean a rollback.
+How much watched time a report on the update adds is only tested, apart from its limit of `MaxSilence`. So are what late reports and wrong clocks add to the baseline, which faults count on a car that was already unwell, which critical faults on the old software halt, and that a late report isn't taken for a rollback.
 
 **Snapshots**
 - A snapshot loads, with every variant, car and order as it was saved.
 
-That variants and segments keep their positions, by which cars are linked to them, is only tested. So is refusing a damaged snapshot, and loading one from the first version.
+That variants and segments keep their positions, by which cars are linked to them, is only tested. So is refusing a damaged snapshot, and loading one from an earlier version.
 
 ## What's tested, and what's checked at run time
 tests/play.tests plays random campaigns against a plain model, with several segments, wrong clocks, late and repeated reports, orders and restarts. The model works out every offer, deferral, halt, widening and status for itself, and the library has to match. It's written from NOTES.md, so it shares any mistake in those rules.

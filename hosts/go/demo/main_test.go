@@ -19,7 +19,7 @@ func playFleet(t *testing.T, cars int, seed uint64) {
 	}
 }
 
-// Chance halts a sound variant about one time in a hundred, so the seeds are fixed.
+// Chance halts a sound variant about one time in sixty, so the seeds are fixed.
 func TestOnlyTheHarmedVariantHalts(t *testing.T) {
 	for seed := range uint64(10) {
 		playFleet(t, 20_000, seed)
