@@ -90,7 +90,7 @@ These hold for every plan and every order of calls, as long as each call returns
 
 **Successes**
 - A car counts as a success only after healthy reports on the update have covered the observation period, with no silence in them or since. A car that has reported a fault on the update, or a failed install, never does.
-- A report from the old software that's dated after the install's result arrived is a failed install, whatever arrived in between.
+- A report from the old software is a failed install if it's dated between the arrival of the install's result and its own, whatever else has arrived.
 - A report vouches for no time past its date or its first arrival, and for no more when it's delivered again. So a car that spoke once is no success, if `Observation` is longer than `MaxSilence`.
 - A variant advances by one wave exactly when it's reviewed, isn't halted, and has its required number of successes in the current wave. A car belongs to the variant that it was enrolled under.
 
@@ -100,7 +100,7 @@ The proofs go by the dates and the times that they're given. They can't tell tha
 - Every car that's offered the update holds a place, no wave has more places taken than its cap, and a place is only freed when its car drops its latest offer untried.
 - No offer is made without consent, or by a halted variant. A car starts without consent, and only `SetConsent` for that car changes it.
 - A consenting car that's well and hasn't tried the update gets an offer, if its variant isn't halted and the wave has room, once `Reserve` has run out. In the general release it always does, unless the variant is halted.
-- A repeated report never makes a faulty car count as well.
+- A repeated report never clears a car's fault.
 - A car whose install has failed gets no offer until it's allowed a retry, and a repeat of an earlier message doesn't undo that order.
 
 When `Reserve` runs out, and how places are shared among segments until then, are only tested.
