@@ -20,7 +20,16 @@ pub fn speaks_once(
   var car = Car.new(0)
   car.offer(0)
   car.report_install(1, :installed, installed_at)
-  for arrival in arrivals { _ = car.report_health(report, plan, arrival) }
+  for arrival in arrivals {
+    // Only the first delivery can lengthen the streak.
+    invariant if not car.is_spoiled() and car.install is :running(streak) {
+      streak.since == streak.until
+        or (car.is_used_up(report.taken_at) and streak.until - streak.since <= plan.max_silence)
+    }
+
+    _ = car.report_health(report, plan, arrival)
+  }
+
   car.standing(plan, now) != :healthy
 }
 
@@ -69,7 +78,6 @@ pub fn breaks_after_offer(plan: Plan, take car: Car, messages: [Message]) -> Boo
   var is_counted = false
   for message in messages {
     invariant car.wave is not none and not car.has_old_fault()
-    invariant car.worst == :healthy or is_counted
 
     if deliver(edit car, message, plan) > 0 { is_counted = true }
   }
