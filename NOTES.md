@@ -4,20 +4,9 @@
 The spec is a brief, so these were decided here, each toward caution.
 
 - **What does it take to "stay healthy"?** An unbroken run of healthy reports on the update, as long as the observation period, whose latest report is still fresh. The plan says how long a gap may be.
-- **What if a car's clock is fast?** A report that arrives before its date is set back, and so are its repeats. But one that's held up until its date has passed looks just like one from a clock that's right, so it's believed, and the car can gain as much time as its clock is ahead. And a car whose clock has been ahead by very different amounts, such as a few seconds and once by years, can count as silent until its highest date has passed. A server that knows when a report was really taken should give that time.
-- **Is a report from the old software late, or a rollback?** Its date decides. So a fast clock can make a late or repeated one into a failed install, and halt a sound variant. A clock that's slow or was reset can hide a rollback, and the car stays a success until it counts as silent. Reports that are sent newest first can hide a brief one. If cars numbered their reports, none of that could happen.
 - **How little baseline is too little?** Any is used. If the only waiting car has a fault after an hour, 100 faults in a day on 100 updated cars don't halt the variant, though those cars are no successes. A plan could ask for a least amount, but a rare variant would then halt more often by chance.
-- **Does each segment have to succeed?** No. A wave can pass although its only arctic car had a fault, or never came. A plan could ask for healthy cars in each segment, and would then stall more often.
-- **Should the general release forget a good record?** Its counts only start again on a resume, so late trouble is slow to show. In one trial, faults that became ten times likelier after three months took five weeks to halt it. Counting only recent faults would be quicker.
-- **Do offers expire?** No. A silent car may be installing, so its offer keeps its place until the server reports that the car dropped it.
-- **Should an earlier wave's outstanding offers count toward the next cap?** They don't, and stay in their own wave. So a wave of 50 can have 140 offers out, if 90 are left from the last. Counting them would let silent cars use up every later wave.
-- **Should a car's second critical fault on the update halt again?** It doesn't, so that one broken car can't undo every resume. That goes even for a car that had recovered in between.
-- **How much does a resume excuse?** Every fault in the count that caused the halt, including those that came during it. And if a critical fault has replaced somebody's order to halt, lifting the one lifts both. Each could need an order of its own. Until then, read `Status` and `Orders` first.
 - **Should the general release go to a car that has a fault?** It does, even a critical one, since the update may be the cure.
 - **What if a wave fills with silent or faulty cars?** It waits. A person can raise its cap, but nobody can lower the number of healthy cars that it needs.
-- **Should silence halt a variant?** It doesn't, since parked cars are silent too. A wave that needs 10 healthy cars passes with 90 others silent, even if the update is what silenced them. So set `HealthyNeeded` near the cap, and after the last wave have somebody watch the count of silent cars.
-- **Who is a person?** The library wants a name on each order, and records it. The server has to check who is asking.
-- **Can a car change variant, as after a repair?** Not within a campaign. Enrolling it again under another variant is refused.
 
 ## Rules that must always hold
 1. A silent car never counts as a success, and nor does one that has had a fault on the update.
@@ -47,3 +36,16 @@ The spec is a brief, so these were decided here, each toward caution.
 - Counts of faults and failed installs start again with each wave. The baseline is the waiting cars in the same wave, or in the whole campaign while those have been watched for less time than the updated cars. With no baseline, only the spare faults are allowed.
 - A car's first critical fault while it holds an offer halts its variant, even if the fault is an old one. So does its first after a failed install, and its first on the update. After one of those three, only a later one in that list halts it again. Such a car may still be offered the update, but is never a success.
 - A critical fault or an order to halt replaces the halt that's in force, under a new number. A halt for a critical fault keeps that cause until it's lifted. Resuming clears only the count that caused the latest halt, so other trouble halts the variant again at once.
+
+The owner has decided these:
+- Silence doesn't halt a variant, since parked cars are silent too. A wave that needs 10 healthy cars passes with 90 others silent, even if the update is what silenced them.
+- A segment needs no success of its own. A wave can pass although its only arctic car had a fault, or never came.
+- The general release's counts only start again on a resume, so late trouble is slow to show.
+- Offers don't expire. One keeps its place until the server reports that the car dropped it.
+- An earlier wave's outstanding offers stay in their own wave, and don't count toward the next cap.
+- A resume excuses every fault in the count that caused the halt, including those that came during it. If a critical fault has replaced somebody's order to halt, lifting the one lifts both.
+- A car's second critical fault on the update doesn't halt again, even if the car had recovered in between.
+- A report that's held up until its date has passed is believed, so a car can gain as much time as its clock is ahead. A car whose clock has been ahead by very different amounts can count as silent until its highest date has passed.
+- A report's date decides whether one from the old software is late or a rollback. So a fast clock can fake a rollback, and one that's slow or was reset can hide one. Reports that are sent newest first can hide a brief one.
+- A person is any name on an order, which is recorded. The server has to check who is asking.
+- A car can't change variant within a campaign. Enrolling it again under another is refused.

@@ -83,6 +83,12 @@ func main() {
 
 **Size.** Goroutines may share a campaign, and take turns. With a million cars, a check-in or a report took about 1 µs, `Review` 16 ms, and `Save` 0.2 s for 96 MB, when all had the update. While places are reserved, a check-in takes about 10 µs more for each thousand segments.
 
+## Limits
+- Wrong car clocks can gain time, or fake or hide a rollback. A server that knows when a report was really taken should give that time.
+- The server's clock is believed, even if it goes back.
+- Silence halts nothing. So set `HealthyNeeded` near the cap, and after the last wave have somebody watch the count of silent cars.
+- A resume also lifts any halt that its own replaced, and may excuse faults that came since. So read `Status` and `Orders` first.
+
 NOTES.md has the open questions and the finer rules.
 
 ## What's proved
