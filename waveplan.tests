@@ -18,11 +18,11 @@ fn small_plan() -> Plan {
 fn hour(number: Int) -> Moment { Moment.from_seconds(1_800_000_000) + 1h * number }
 
 // Has the variants "a" and "b", with consenting cars "a0" to "a19" and "b0" to "b19".
-fn fleet(plan: Plan = small_plan()) -> Campaign {
+fn fleet(plan: Plan = small_plan(), size: Int = 20) -> Campaign {
   var campaign = Campaign.new()
   for variant in ["a", "b"] {
     campaign.add_variant(variant, plan)
-    for number in 0..20 {
+    for number in 0..size {
       campaign.enroll("{variant}{number}", variant, "city")
       campaign.set_consent("{variant}{number}", true)
     }
@@ -391,6 +391,44 @@ test "the same faults halt a variant only if its waiting cars don't have them to
   expect campaign.hear("a1", 24, :fault) == Halt { variant: "a", number: 1, cause: :excess_faults }
   expect campaign.ask("a9") == :defer(:halted)
   expect campaign.ask("b9") == :defer(:wave_full)
+}
+
+// Has one wave, the demo's allowances, and cars up to "a139".
+fn large_fleet(cap: Int, healthy_needed: Int) -> Campaign {
+  plan = Plan {
+    waves: [Wave { cap, healthy_needed }],
+    observation: 48h,
+    max_silence: 36h,
+    reserve: 24h,
+    faults: Allowance { percent: 300, spare: 4 },
+    failed_installs: Allowance { percent: 2, spare: 2 },
+  }
+
+  fleet(plan, 140)
+}
+
+test "one unlucky waiting car doesn't excuse any number of faults" {
+  var campaign = large_fleet(100, 75)
+  campaign.hear("a100", 0)
+  campaign.hear("a100", 1, :fault)
+  for number in 0..100 { campaign.install(["a{number}"], 1) }
+  for number in 0..100 {
+    halt = campaign.hear("a{number}", 25, :fault)
+    expect halt?.cause == if number == 4 { :excess_faults } else { none }
+  }
+
+  expect campaign.status("a", hour(25)).baseline == Exposure { faults: 1, seconds: 3600 }
+}
+
+test "a baseline of exactly 20 observation periods counts as it is" {
+  var campaign = large_fleet(100, 75)
+  for number in 100..140 { campaign.hear("a{number}", 0) }
+  campaign.hear("a100", 24, :fault)
+  for number in 101..140 { campaign.hear("a{number}", 24) }
+  for number in 0..100 { campaign.install(["a{number}"], 24) }
+  for number in 0..88 { campaign.hear("a{number}", 48) }
+  for number in 88..99 { expect campaign.hear("a{number}", 48, :fault) is none }
+  expect campaign.hear("a99", 48, :fault)?.cause == :excess_faults
 }
 
 test "waiting cars that report seldom excuse no more than those that report daily" {

@@ -26,6 +26,15 @@ test "with nothing to compare with, only the spare faults are allowed" {
   expect evidence.has_excess_faults(allowing(150, 2)) == (faults == 3)
 }
 
+test "a short baseline counts as 20 observation periods, even if those aren't whole seconds" {
+  // One fault in 1.5 s would be 10 in the updated cars' 15 s.
+  plan = Plan { ..allowing(100, 0), observation: 75ms }
+  waiting = Exposure { faults: 1, seconds: each(0, 1) }
+  faults = each<u32>(10, 11)
+  evidence = Evidence { updated: Exposure { faults, seconds: 15 }, waiting, ever_waiting: waiting }
+  expect evidence.has_excess_faults(plan) == (faults == 11)
+}
+
 test "an earlier bad spell only excuses faults while there are too few waiting cars" {
   seconds = each(99, 100)
   evidence = Evidence {
