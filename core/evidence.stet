@@ -98,6 +98,13 @@ pub fn Evidence.has_excess_faults(self, plan: Plan) -> Bool {
     result == (@updated.faults > plan.faults.spare)
   }
 
+  // However soon a waiting car's fault came, what it excuses has a limit: for each 20 observation
+  // periods on the update, the plan's percentage of one fault.
+  claim if not result {
+    (@updated.faults - plan.faults.spare) * 100 * 20 * plan.observation.micros()
+      <= plan.faults.percent * @baseline().faults * @updated.seconds * 1_000_000
+  }
+
   // Updated cars that fare no worse than the waiting ones aren't blamed.
   claim if plan.faults.percent >= 100 and @baseline().seconds > 0 {
     if @updated.faults * @baseline().seconds <= @baseline().faults * @updated.seconds { not result }

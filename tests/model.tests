@@ -166,11 +166,8 @@ fn Model.judge(edit self) {
   if @is_halted { return }
   updated = @updated()
   baseline = @baseline()
-  var excused = 0
-  if baseline.seconds > 0 {
-    excused = Int(@faults.percent) * baseline.faults * updated.seconds / (100 * baseline.seconds)
-  }
-
+  seconds = max(baseline.seconds, 20 * observation * 3600)
+  excused = Int(@faults.percent) * baseline.faults * updated.seconds / (100 * seconds)
   if updated.faults > excused + @faults.spare {
     @stop(:excess_faults)
   } else if @failures() > @tries() * @failed_installs.percent / 100 + @failed_installs.spare {
