@@ -4,7 +4,6 @@
 The spec is a brief, so these were decided here, each toward caution.
 
 - **What does it take to "stay healthy"?** An unbroken run of healthy reports on the update, as long as the observation period, whose latest report is still fresh. The plan says how long a gap may be.
-- **How little baseline is too little?** Any is used. If the only waiting car has a fault after an hour, 100 faults in a day on 100 updated cars don't halt the variant, though those cars are no successes. A plan could ask for a least amount, but a rare variant would then halt more often by chance.
 - **Should the general release go to a car that has a fault?** It does, even a critical one, since the update may be the cure.
 - **What if a wave fills with silent or faulty cars?** It waits. A person can raise its cap, but nobody can lower the number of healthy cars that it needs.
 
@@ -14,7 +13,7 @@ The spec is a brief, so these were decided here, each toward caution.
 3. A wave never has more cars than its cap, and offers that are still outstanding count.
 4. A halted variant makes no offers and doesn't widen, and it resumes only on a person's order.
 5. No car is offered the update without its owner's consent.
-6. A variant in trouble halts at once, and no other variant is affected.
+6. A variant in trouble halts at once, and no other variant is affected. One waiting car's early fault can't stretch its allowance without limit.
 7. Saving and loading a campaign loses no halt, offer or report.
 
 ## Other rules
@@ -33,7 +32,8 @@ The spec is a brief, so these were decided here, each toward caution.
 - A report on the update adds at most `MaxSilence` of watched time. A waiting car's adds all the time since its last, starting from a healthy one that arrived within `MaxSilence` of being taken.
 - A car that holds an offer may be installing, so its reports from the old software count on neither side of the comparison.
 - A waiting car's report adds to the baseline, or excuses a later fault, only if it's that car's newest.
-- Counts of faults and failed installs start again with each wave. The baseline is the waiting cars in the same wave, or in the whole campaign while those have been watched for less time than the updated cars. With no baseline, only the spare faults are allowed.
+- Counts of faults and failed installs start again with each wave. The baseline is the waiting cars in the same wave, or in the whole campaign while those have been watched for less time than the updated cars. With no fault in the baseline, only the spare faults are allowed.
+- When the allowed faults are worked out, a baseline of less than 20 times `Observation` counts as exactly that long, with the same faults. Its true time still decides which baseline is chosen, and is what `Status` gives.
 - A car's first critical fault while it holds an offer halts its variant, even if the fault is an old one. So does its first after a failed install, and its first on the update. After one of those three, only a later one in that list halts it again. Such a car may still be offered the update, but is never a success.
 - A critical fault or an order to halt replaces the halt that's in force, under a new number. A halt for a critical fault keeps that cause until it's lifted. Resuming clears only the count that caused the latest halt, so other trouble halts the variant again at once.
 

@@ -77,13 +77,14 @@ func main() {
 
 **Waves.** Each segment, such as a climate, gets one of a wave's places if there are enough, and the rest are shared by size. After `Reserve`, any car may have a place that's left. After the last wave comes the general release, which has no cap but can still halt.
 
-**Halts.** A variant halts on a critical fault, on too many failed installs, or when its updated cars have too many faults beside its waiting ones. `Faults: {300, 4}` allows three times the faults that they'd have had at the waiting cars' rate, and four more. A tighter allowance halts sooner, and more often by chance. The demo's halted the harmed variant in all of 400 runs, and a sound one about one time in sixty.
+**Halts.** A variant halts on a critical fault, on too many failed installs, or when its updated cars have too many faults beside its waiting ones. `Faults: {300, 4}` allows three times the faults that they'd have had at the waiting cars' rate, and four more. Waiting cars that have been watched for less than 20 times `Observation` in all count as watched for that long. A tighter allowance halts sooner, and more often by chance. The demo's halted the harmed variant in all of 400 runs, and a sound one about one time in sixty.
 
 **Restarts.** `Save` and `Load` keep the whole campaign, but a crash loses whatever came after the last snapshot. So log each call durably before you act on its decision, in the order that they're made, and repeat them after `Load`. An older build of the library may refuse a newer one's snapshot, and may decide differently, so take a snapshot just before you upgrade.
 
 **Size.** Goroutines may share a campaign, and take turns. With a million cars, a check-in or a report took about 1 µs, `Review` 16 ms, and `Save` 0.2 s for 96 MB, when all had the update. While places are reserved, a check-in takes about 10 µs more for each thousand segments.
 
 ## Limits
+- The comparison is rough where few cars wait. Their faults excuse less than their true rate would, so a rare variant is likelier to halt by chance.
 - Wrong car clocks can gain time, or fake or hide a rollback. A server that knows when a report was really taken should give that time.
 - The server's clock is believed, even if it goes back.
 - Silence halts nothing. So set `HealthyNeeded` near the cap, and after the last wave have somebody watch the count of silent cars.
@@ -113,7 +114,7 @@ When `Reserve` runs out, and how places are shared among segments until then, ar
 
 **Halts**
 - A car's first critical fault on the update halts its variant, whatever the car reported before.
-- A variant is never left running while its totals of faults or failed installs are over the allowance. The allowance's arithmetic and the choice of baseline are proved too.
+- A variant is never left running while its totals of faults or failed installs are over the allowance. The allowance's arithmetic and the choice of baseline are proved too. However soon a waiting car's fault came, it excuses at most `Percent` of one fault for each 20 observation periods on the update.
 - If a car was well when it got its offer, and doesn't drop it, its first fault on the update is counted, whichever wave it's in. No car adds two. A car is counted once when it first tries the update, and once if that ever fails.
 - Nothing is added to the baseline by a car that holds an offer or has tried the update, or by a repeated report. A waiting car that starts healthy and dates its reports truly adds its fault with all the time that led up to it, if each report arrives as it's taken.
 - Each wave starts those totals again, and a resume clears only the one that caused the halt.

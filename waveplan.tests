@@ -375,7 +375,7 @@ test "an order to halt doesn't hide a critical fault from whoever resumes" {
 }
 
 test "the same faults halt a variant only if its waiting cars don't have them too" {
-  var campaign = fleet()
+  var campaign = fleet(Plan { ..small_plan(), observation: 6h })
   for number in 3..9 {
     campaign.hear("a{number}", 0)
     campaign.hear("b{number}", 0)

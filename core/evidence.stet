@@ -1,6 +1,6 @@
 // Totals of faults and failed installs, and the tests of whether there are too many.
 
-import ./plan { Allowance, Plan }
+import ./plan { Plan }
 
 pub type Seconds = Int where it >= 0
 
@@ -83,14 +83,16 @@ pub fn Evidence.baseline(self) -> Exposure {
 }
 
 // The spare faults, and a share of those that the updated cars would have had at the baseline's
-// rate, rounded down.
-spec fn faults_allowed(allowance: Allowance, updated: Exposure, baseline: Exposure) -> Int {
-  if baseline.seconds == 0 { return allowance.spare }
-  allowance.spare + allowance.percent * baseline.faults * updated.seconds / (100 * baseline.seconds)
+// rate, rounded down. The baseline counts as at least 20 observation periods long.
+spec fn faults_allowed(plan: Plan, updated: Exposure, baseline: Exposure) -> Int {
+  micros = max(baseline.seconds * 1_000_000, 20 * plan.observation.micros())
+  plan.faults.spare
+    + plan.faults.percent * baseline.faults * updated.seconds * 1_000_000 / (100 * micros)
 }
 
 pub fn Evidence.has_excess_faults(self, plan: Plan) -> Bool {
-  claim result == (@updated.faults > faults_allowed(plan.faults, @updated, @baseline()))
+  require plan.observation > 0s
+  claim result == (@updated.faults > faults_allowed(plan, @updated, @baseline()))
   claim if @updated.faults <= plan.faults.spare { not result }
 
   // If no waiting car has had a fault, nothing excuses more than the spare ones.
@@ -105,20 +107,23 @@ pub fn Evidence.has_excess_faults(self, plan: Plan) -> Bool {
       <= plan.faults.percent * @baseline().faults * @updated.seconds * 1_000_000
   }
 
-  // Updated cars that fare no worse than the waiting ones aren't blamed.
-  claim if plan.faults.percent >= 100 and @baseline().seconds > 0 {
+  // Updated cars that fare no worse than the waiting ones aren't blamed, given enough of those.
+  claim if plan.faults.percent >= 100
+      and @baseline().seconds * 1_000_000 >= 20 * plan.observation.micros() {
     if @updated.faults * @baseline().seconds <= @baseline().faults * @updated.seconds { not result }
   }
 
   baseline = @baseline()
 
-  // With no waiting cars to compare with, no fault is put down to chance.
-  if baseline.seconds == 0 { return @updated.faults > plan.faults.spare }
+  // A baseline counts as at least 20 observation periods, or one early fault could excuse any
+  // number. Times here are in ticks of 20 µs, so that's a tick for each microsecond of a period.
+  ticks_per_second = 50_000
+  ticks = max(i128(baseline.seconds) * ticks_per_second, i128(plan.observation.micros()))
 
-  // At the waiting cars' rate, the updated ones would have had this many, over baseline.seconds.
-  expected = i128(baseline.faults) * @updated.seconds
+  // At the waiting cars' rate, the updated ones would have had this many, over `ticks`.
+  expected = i128(baseline.faults) * @updated.seconds * ticks_per_second
   beyond_spare = i128(@updated.faults) - plan.faults.spare
-  beyond_spare * 100 * baseline.seconds > expected * plan.faults.percent
+  beyond_spare * 100 * ticks > expected * plan.faults.percent
 }
 
 pub fn Evidence.has_excess_failures(self, plan: Plan) -> Bool {

@@ -4,7 +4,7 @@ fn allowing(percent: u16, spare: u32) -> Plan {
   allowance = Allowance { percent, spare }
   Plan {
     waves: [],
-    observation: 1h,
+    observation: 1s,
     max_silence: 1h,
     reserve: 1h,
     faults: allowance,
