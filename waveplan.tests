@@ -864,6 +864,20 @@ test "a snapshot from the second version keeps its old faults, installs and base
   expect campaign.ask("a0", 50) == :defer(:install_failed)
 }
 
+// The third version saved this at hour 49. Variant "a" was in the general release, where "a1" had
+// just had a critical fault while it waited, "a2" had rolled back, and "a3" had had a fault. In
+// variant "b", one waiting car's fault after an hour had excused the faults of both updated cars.
+const third_layout: [u8] = embed "tests/third_layout.snapshot"
+
+test "a variant that an earlier version left running over its allowance is halted when it loads" {
+  var campaign = Campaign.load(third_layout)
+  expect campaign.ask("b3", 49) == :defer(:halted)
+  expect campaign.status("b", hour(49)).halt == :excess_faults
+  expect campaign.status("a", hour(49)).halt is none
+  expect campaign.resume("b", 1, "Ines", hour(50)) is none
+  expect campaign.ask("b3", 50) == :offer(1)
+}
+
 test "a snapshot with a good checksum but no campaign in it doesn't load" {
   whole = fleet().save()
   var snapshot = copy whole[..each(0, whole.size - 5)]
