@@ -382,6 +382,8 @@ export fn Campaign.save(self) -> List<u8> {
 }
 
 export fn Campaign.load(snapshot: [u8]) -> Campaign fails Problem {
+  claim if succeeds { result.halts_for_trouble() }
+
   if snapshot.size < 4 { fail :bad_snapshot }
   body = snapshot[..snapshot.size - 4]
   if snapshot.le32(body.size) != crc.crc32(0, body) { fail :bad_snapshot }
