@@ -79,7 +79,7 @@ func main() {
 
 **Halts.** A variant halts on a critical fault, on too many failed installs, or when its updated cars have too many faults beside its waiting ones. `Faults: {300, 4}` allows three times the faults that they'd have had at the waiting cars' rate, and four more. Waiting cars that have been watched for less than 20 times `Observation` in all count as watched for that long. A tighter allowance halts sooner, and more often by chance. The demo's halted the harmed variant in all of 400 runs, and a sound one about one time in sixty.
 
-**Restarts.** `Save` and `Load` keep the whole campaign, but a crash loses whatever came after the last snapshot. So log each call durably before you act on its decision, in the order that they're made, and repeat them after `Load`. An older build of the library may refuse a newer one's snapshot, and may decide differently, so take a snapshot just before you upgrade.
+**Restarts.** `Save` and `Load` keep the whole campaign, but a crash loses whatever came after the last snapshot. So log each call durably before you act on its decision, in the order that they're made, and repeat them after `Load`. An older build of the library may refuse a newer one's snapshot, and may decide differently, so take a snapshot just before you upgrade. `Load` halts a variant that an older build left running over today's allowance, so read each variant's `Status` afterward.
 
 **Size.** Goroutines may share a campaign, and take turns. With a million cars, a check-in or a report took about 1 µs, `Review` 16 ms, and `Save` 0.2 s for 96 MB, when all had the update. While places are reserved, a check-in takes about 10 µs more for each thousand segments.
 
@@ -118,14 +118,15 @@ When `Reserve` runs out, and how places are shared among segments until then, ar
 - If a car was well when it got its offer, and doesn't drop it, its first fault on the update is counted, whichever wave it's in. No car adds two. A car is counted once when it first tries the update, and once if that ever fails.
 - Nothing is added to the baseline by a car that holds an offer or has tried the update, or by a repeated report. A waiting car that starts healthy and dates its reports truly adds its fault with all the time that led up to it, if each report arrives as it's taken.
 - Each wave starts those totals again, and a resume clears only the one that caused the halt.
-- A variant halts only on an order, a critical fault or a total that's over its allowance. The call that halts it returns that halt.
+- A variant halts only on an order, a critical fault or a total that's over its allowance. The call that halts it returns that halt, unless it's `Load`.
 - Only a named person's order to resume, which quotes the latest halt, lifts one. Until then, a halt for a critical fault keeps that cause.
 - A check-in, a report or an order changes no other variant, and a report changes no other car's record.
 
 How much watched time a report on the update adds is only tested, apart from its limit of `MaxSilence`. So are what late reports and wrong clocks add to the baseline, which faults count on a car that was already unwell, which critical faults on the old software halt, and that a late report isn't taken for a rollback.
 
 **Snapshots**
-- A snapshot loads, with every variant, car and order as it was saved.
+- A snapshot from this version loads, with every variant, car and order as it was saved.
+- No snapshot loads with a variant running over its allowance.
 
 That variants and segments keep their positions, by which cars are linked to them, is only tested. So is refusing a damaged snapshot, and loading one from an earlier version.
 

@@ -374,18 +374,35 @@ export fn Campaign.order_log(self) -> [Order] { @orders }
 
 // Returns the whole campaign, followed by a checksum, since one flipped bit could lift a halt.
 export fn Campaign.save(self) -> List<u8> {
-  claim Campaign.load(result) returns loaded and loaded == self
+  claim decode_snapshot(result) returns saved and saved == self
 
   var snapshot = bytes.encode(self)
   snapshot.put_le32(crc.crc32(0, snapshot))
   snapshot
 }
 
-export fn Campaign.load(snapshot: [u8]) -> Campaign fails Problem {
-  claim if succeeds { result.halts_for_trouble() }
-
+fn decode_snapshot(snapshot: [u8]) -> Campaign fails Problem {
   if snapshot.size < 4 { fail :bad_snapshot }
   body = snapshot[..snapshot.size - 4]
   if snapshot.le32(body.size) != crc.crc32(0, body) { fail :bad_snapshot }
   bytes.try_decode<Campaign>(body) else fail :bad_snapshot
+}
+
+// An earlier version allowed more faults, so a variant that it left running may halt here.
+export fn Campaign.load(snapshot: [u8]) -> Campaign fails Problem {
+  claim if succeeds { result.halts_for_trouble() }
+  claim if decode_snapshot(snapshot) returns saved {
+    succeeds and (result == saved or not saved.halts_for_trouble())
+  }
+
+  var campaign = decode_snapshot(snapshot)
+  campaign.stop_troubled_variants()
+  campaign
+}
+
+fn Campaign.stop_troubled_variants(edit self) {
+  claim @halts_for_trouble()
+  claim if (old self).halts_for_trouble() { self == old self }
+
+  for _, edit rollout in @variants { rollout.stop_if_in_trouble() }
 }

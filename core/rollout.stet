@@ -300,7 +300,7 @@ fn Rollout.weigh(edit self, before: Car, at: Size) {
   @stop_if_in_trouble()
 }
 
-fn Rollout.stop_if_in_trouble(edit self) {
+pub fn Rollout.stop_if_in_trouble(edit self) {
   if @halt is not none { return }
   if @evidence.has_excess_faults(@plan) {
     @stop(:excess_faults)

@@ -24,6 +24,9 @@ func (c *Campaign) Save() ([]byte, error) {
 
 // Load returns the campaign as it was saved. The library has no clock and no randomness, so making
 // the calls that came after the snapshot again, in order, gives the same decisions.
+//
+// A variant that an earlier version left running is halted if it's over today's allowance. No
+// Decision tells of that, so read each variant's Status after an upgrade.
 func Load(snapshot []byte) (*Campaign, error) {
 	c := allocate()
 	input := C.waveplan_Bytes{data: (*C.uint8_t)(unsafe.SliceData(snapshot)), size: C.size_t(len(snapshot))}
