@@ -431,6 +431,84 @@ test "a baseline of exactly 20 observation periods counts as it is" {
   expect campaign.hear("a99", 48, :fault)?.cause == :excess_faults
 }
 
+// Cars "a1" to "a100" report in turn, and those from "a61" have a fault on every odd day.
+fn Campaign.hear_day_of_chronic_faults(edit self, day: Int) {
+  for number in 1..=100 {
+    health: Health = if number > 60 and day % 2 == 1 { :fault } else { :healthy }
+    expect @hear("a{number}", 24 * day, health) is none
+  }
+}
+
+test "cars that have faults often whatever they run don't halt a sound update" {
+  var campaign = large_fleet(50, 20)
+  day = 24 * 3600
+  for number in 0..=20 { campaign.hear_day_of_chronic_faults(number) }
+  expect campaign.status("a", hour(480)).baseline == Exposure { faults: 200, seconds: 1400 * day }
+  for number in 1..100 by 2 { campaign.install(["a{number}"], 480) }
+  campaign.hear_day_of_chronic_faults(21)
+  status = campaign.status("a", hour(504))
+  expect status.updated == Exposure { faults: 20, seconds: 50 * day }
+  expect status.baseline == Exposure { faults: 220, seconds: 1450 * day }
+}
+
+test "a waiting car is watched again once it's healthy an observation period after its fault" {
+  var campaign = large_fleet(50, 20)
+  reports: List<(Int, Health)> = [
+    (0, :healthy),
+    (1, :fault),
+    (47, :healthy),
+    (48, :fault),
+    (49, :healthy),
+    (51, :fault),
+  ]
+  for (at, health) in reports[..4] { campaign.hear("a0", at, health) }
+  expect campaign.status("a", hour(48)).baseline == Exposure { faults: 1, seconds: 3600 }
+  campaign = Campaign.load(campaign.save())
+  for (at, health) in reports[4..] { campaign.hear("a0", at, health) }
+  expect campaign.status("a", hour(51)).baseline == Exposure { faults: 2, seconds: 3 * 3600 }
+  for (dated, health) in reports { campaign.deliver_old("a0", dated, 52, health) }
+  expect campaign.status("a", hour(52)).baseline == Exposure { faults: 2, seconds: 3 * 3600 }
+}
+
+test "a new watch doesn't start from a report that's stale, overtaken or sent with an offer" {
+  var campaign = fleet()
+  campaign.hear("a0", 0)
+  campaign.hear("a0", 1, :fault)
+  match each(0..3) {
+    0 => campaign.deliver_old("a0", 50, 75)
+    1 => {
+      campaign.hear("a0", 60, :fault)
+      campaign.deliver_old("a0", 50, 61)
+    }
+    else => {
+      campaign.hear("a0", 2)
+      expect campaign.ask("a0", 2) == :offer(1)
+      campaign.hear("a0", 50)
+      campaign.report_install("a0", 1, :dropped, hour(51))
+    }
+  }
+
+  for (at, health) in [(76, Health.fault), (77, Health.healthy), (79, Health.fault)] {
+    campaign.hear("a0", at, health)
+  }
+
+  expect campaign.status("a", hour(79)).baseline == Exposure { faults: 2, seconds: 3 * 3600 }
+}
+
+test "a car adds one fault on the update, however soon after one while it waited" {
+  var campaign = fleet()
+  campaign.hear("a0", 0)
+  campaign.hear("a0", 1, :fault)
+  campaign.hear("a0", 2)
+  campaign.install(["a0"], 2)
+  for at in [3, 60, 120] {
+    campaign.hear("a0", at, :fault)
+    campaign.hear("a0", at + 50)
+  }
+
+  expect campaign.status("a", hour(170)).updated == Exposure { faults: 1, seconds: 3600 }
+}
+
 test "waiting cars that report seldom excuse no more than those that report daily" {
   var campaign = fleet()
   days_apart = each(1, 7)
@@ -876,6 +954,16 @@ test "a variant that an earlier version left running over its allowance is halte
   expect campaign.status("a", hour(49)).halt is none
   expect campaign.resume("b", 1, "Ines", hour(50)) is none
   expect campaign.ask("b3", 50) == :offer(1)
+}
+
+test "a waiting car's fault in a snapshot from the third version is long past" {
+  var campaign = Campaign.load(third_layout)
+  campaign.deliver_old("a3", 48, 50)
+  campaign.deliver_old("a3", 49, 50, :fault)
+  expect campaign.status("a", hour(50)).baseline == Exposure { faults: 2, seconds: 2 * 3600 }
+  campaign.hear("a3", 50)
+  campaign.hear("a3", 53, :fault)
+  expect campaign.status("a", hour(53)).baseline == Exposure { faults: 3, seconds: 5 * 3600 }
 }
 
 test "a snapshot with a good checksum but no campaign in it doesn't load" {
