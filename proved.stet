@@ -202,6 +202,38 @@ pub fn waits_until_a_fault(plan: Plan, first: Moment, healthy: [Moment], last: M
   added.faults == 1 and seconds + added.seconds == last.seconds() - first.seconds()
 }
 
+// A waiting car doesn't leave the baseline for good with a fault, or the faultiest cars would count
+// only against the update. It adds nothing until it's healthy an observation period or more later,
+// and is then watched as it was before.
+pub fn waits_after_a_fault(
+  plan: Plan,
+  take car: Car,
+  since: Moment,
+  fault: HealthReport,
+  between: [(HealthReport, Moment)],
+  recovered: Moment,
+) -> ProofOnly<Bool> {
+  require plan.max_silence > 0s and plan.observation > 0s
+  proved require car.has_waited_until(since)
+  require not fault.runs_update and fault.health != :healthy and since < fault.taken_at
+  require recovered - fault.taken_at >= plan.observation
+  require between.all(
+    ((report, arrival)) => not report.runs_update
+      and report.taken_at <= arrival
+      and report.taken_at < recovered
+      and (report.health != :healthy or report.taken_at - fault.taken_at < plan.observation)
+  )
+  claim result
+
+  first = car.report_health(fault, plan, fault.taken_at)
+  for (report, arrival) in between {
+    if car.report_health(report, plan, arrival) != Exposure {} { return proof_only(false) }
+  }
+
+  last = car.report_health(waiting_at(recovered, :healthy), plan, recovered)
+  proof_only(first.faults == 1 and last == Exposure {} and car.has_waited_until(recovered))
+}
+
 fn waiting_at(taken_at: Moment, health: Health) -> HealthReport {
   HealthReport { taken_at, runs_update: false, health }
 }

@@ -10,8 +10,8 @@ import /core/status { Census, Status }
 pub const observation = 4
 pub const max_silence = 3
 
-// A car's part in one side of the comparison.
-pub data Spell { watched_until: Int? = none, has_added_fault: Bool = false }
+// A stretch for which a car is watched, on one side of the comparison.
+pub data Spell { watched_until: Int? = none, fault_at: Int? = none }
 
 pub data ModelCar {
   segment: Text,
@@ -124,10 +124,10 @@ fn ModelCar.note_critical(edit self, runs_update: Bool) -> Bool {
 }
 
 fn Spell.hear(edit self, taken: Int, is_fault: Bool, is_updated: Bool) -> Entry? {
-  if @has_added_fault or (is_fault and @watched_until is none) { return none }
+  if @fault_at is not none or (is_fault and @watched_until is none) { return none }
   from = @watched_until else taken
   @watched_until = max(from, taken)
-  @has_added_fault = is_fault
+  if is_fault { @fault_at = taken }
   hours = max(taken - from, 0)
   Entry { is_updated, is_fault, hours: if is_updated { min(hours, max_silence) } else { hours } }
 }
@@ -254,6 +254,7 @@ pub fn Model.report_health(edit self, at: Int, report: Report, now: Int) {
     entry = car.updated.hear(taken, is_fault, true)
   } else if not car.has_tried and car.wave is none and is_newest {
     if is_fault { car.has_old_fault = true }
+    if car.waiting.fault_at is some(hour) and taken >= hour + observation { car.waiting = Spell {} }
     if car.waiting.watched_until is not none or taken >= now - max_silence {
       entry = car.waiting.hear(taken, is_fault, false)
     }
