@@ -15,6 +15,7 @@ The spec is a brief, so these were decided here, each toward caution.
 5. No car is offered the update without its owner's consent.
 6. A variant in trouble halts at once, and no other variant is affected. One waiting car's early fault can't stretch its allowance without limit.
 7. Saving and loading a campaign loses no halt, offer or report.
+8. A repeated or late health report adds nothing to the baseline. A late one is one that isn't the car's newest.
 
 ## Other rules
 - The server's time is believed, even if it goes back. A review at an earlier time counts a car that has gone silent since.
@@ -28,7 +29,8 @@ The spec is a brief, so these were decided here, each toward caution.
 - A segment's size is its cars that hold a place in the wave or could still get one, whether or not they consent. What rounding takes from its share goes to the next segment, in the order that they were first enrolled.
 - Within a segment, places go to the consenting cars that ask first.
 - The time for which places are reserved runs from the first request for one, and starts again with each wave, and after a resume or a raised cap.
-- A car adds at most one fault to the comparison while it waits, and one on the update. A fault that it already had isn't counted until it has reported healthy. Only a fault that it reported while it held no offer is excused on the update in that way.
+- A waiting car that has added a fault to the baseline is watched again from its first healthy report that's taken `Observation` or more after that fault, on the same terms as at first. Its reports in between add neither faults nor time. In a snapshot that doesn't say when the fault was, it's long past.
+- A car adds at most one fault to the comparison on the update. A fault that it already had isn't counted until it has reported healthy. Only a fault that it reported while it held no offer is excused on the update in that way.
 - A report on the update adds at most `MaxSilence` of watched time. A waiting car's adds all the time since its last, starting from a healthy one that arrived within `MaxSilence` of being taken.
 - A car that holds an offer may be installing, so its reports from the old software count on neither side of the comparison.
 - A waiting car's report adds to the baseline, or excuses a later fault, only if it's that car's newest.

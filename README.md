@@ -85,6 +85,7 @@ func main() {
 
 ## Limits
 - The comparison is rough where few cars wait. Their faults excuse less than their true rate would, so a rare variant is likelier to halt by chance.
+- A few chronically faulty cars raise a rare variant's allowance, since a waiting car can add a fault in each observation period.
 - Wrong car clocks can gain time, or fake or hide a rollback. A server that knows when a report was really taken should give that time.
 - The server's clock is believed, even if it goes back.
 - Silence halts nothing. So set `HealthyNeeded` near the cap, and after the last wave have somebody watch the count of silent cars.
@@ -116,7 +117,7 @@ When `Reserve` runs out, and how places are shared among segments until then, ar
 - A car's first critical fault on the update halts its variant, whatever the car reported before.
 - A variant is never left running while its totals of faults or failed installs are over the allowance. The allowance's arithmetic and the choice of baseline are proved too. However soon a waiting car's fault came, it excuses at most `Percent` of one fault for each 20 observation periods on the update.
 - If a car was well when it got its offer, and doesn't drop it, its first fault on the update is counted, whichever wave it's in. No car adds two. A car is counted once when it first tries the update, and once if that ever fails.
-- Nothing is added to the baseline by a car that holds an offer or has tried the update, or by a repeated report. A waiting car that starts healthy and dates its reports truly adds its fault with all the time that led up to it, if each report arrives as it's taken.
+- Nothing is added to the baseline by a car that holds an offer or has tried the update, or by a repeated report. A waiting car that starts healthy and dates its reports truly adds its fault with all the time that led up to it, if each report arrives as it's taken. It then adds nothing until it's healthy an observation period or more after that fault, and is watched again from there.
 - Each wave starts those totals again, and a resume clears only the one that caused the halt.
 - A variant halts only on an order, a critical fault or a total that's over its allowance. The call that halts it returns that halt, unless it's `Load`.
 - Only a named person's order to resume, which quotes the latest halt, lifts one. Until then, a halt for a critical fault keeps that cause.

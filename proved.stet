@@ -227,6 +227,8 @@ pub fn waits_after_a_fault(
 
   first = car.report_health(fault, plan, fault.taken_at)
   for (report, arrival) in between {
+    invariant car.has_paused_since(fault.taken_at) and car.is_news(recovered)
+
     if car.report_health(report, plan, arrival) != Exposure {} { return proof_only(false) }
   }
 

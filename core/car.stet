@@ -24,9 +24,10 @@ pub type Install = untried | running(Streak) | failed | retrying
 // How near the update a car was when it made a report, from the farthest to the nearest.
 pub type Stage = waiting | offered | failed | updated
 
-// For the comparison, a car is watched from a time when it's healthy until its first fault, once
-// while it waits and once on the update. So an old fault isn't counted, and nor is a repeated one.
-type Watch = not_yet | since(Moment) | over
+// For the comparison, a car is watched from a time when it's healthy until its next fault. So an
+// old fault isn't counted, and nor is a repeated one. On the update the watch is then over. While
+// the car waits it's only paused, from the time of that fault.
+type Watch = not_yet | since(Moment) | over | paused(Moment)
 
 // Only a car that's `healthy` counts as a success.
 pub type Standing = waiting | offered | failed | faulty | silent | observing | healthy
@@ -58,6 +59,7 @@ pub type Car {
 }
   // A car on the update is watched until it has had a fault there.
   claim if @install is :running(_) and @watch is :over { @worst != :healthy }
+  claim if @install is :running(_) { @watch is not :paused(_) }
   // A fault or a failure is never forgotten.
   claim every pub method {
     if (old self).is_spoiled() { @is_spoiled() }
@@ -117,6 +119,12 @@ pub spec fn Car.is_waiting(self) -> Bool { @install is :untried and @wave is non
 // It's waiting, with a clock that has never been fast, and is in the baseline up to this time.
 pub spec fn Car.has_waited_until(self, time: Moment) -> Bool {
   @is_waiting() and @skew == Skew.new() and @newest == time and @watch == :since(time)
+}
+
+// It's waiting, with a clock that has never been fast, and has been out of the baseline since its
+// fault at this time.
+pub spec fn Car.has_paused_since(self, time: Moment) -> Bool {
+  @is_waiting() and @skew == Skew.new() and @watch == :paused(time)
 }
 
 // It runs the update, and is known to have had it before this time.
@@ -349,10 +357,7 @@ pub fn Car.report_health(edit self, report: HealthReport, plan: Plan, now: Momen
   }
 
   if not shows_waiting { return Exposure {} }
-
-  // A clock that was reset would start decades of time in which nobody watched the car.
-  if @watch is :not_yet and now - taken_at > plan.max_silence { return Exposure {} }
-  @watch.hear(taken_at, is_fault)
+  @watch.hear_while_waiting(taken_at, is_fault, plan, now)
 }
 
 fn Car.hear_of_update(edit self, report: HealthReport, is_news: Bool, plan: Plan, now: Moment) {
@@ -392,6 +397,26 @@ fn Watch.hear(edit self, taken_at: Moment, is_fault: Bool) -> Exposure {
   until = max(since, taken_at)
   self = if is_fault { :over } else { :since(until) }
   Exposure { faults: if is_fault { 1 } else { 0 }, seconds: until.seconds() - since.seconds() }
+}
+
+fn Watch.hear_while_waiting(
+  edit self,
+  taken_at: Moment,
+  is_fault: Bool,
+  plan: Plan,
+  now: Moment,
+) -> Exposure {
+  // An old snapshot has `over` with no time, so its fault is taken as long past.
+  if self is :paused(fault_at) and taken_at - fault_at < plan.observation { return Exposure {} }
+  if self is not :since(_) {
+    // A clock that was reset would start decades of time in which nobody watched the car.
+    if is_fault or now - taken_at > plan.max_silence { return Exposure {} }
+    self = :since(taken_at)
+  }
+
+  added = @hear(taken_at, is_fault)
+  if is_fault { self = :paused(taken_at) }
+  added
 }
 
 fn Car.extend_streak(edit self, healthy_at: Moment, plan: Plan) {

@@ -9,7 +9,7 @@ pub type Seconds = Int where it >= 0
 pub data Exposure { faults: u32 = 0, seconds: Seconds = 0 }
 
 fn Exposure.add(edit self, more: Exposure) {
-  @faults = add_cars(@faults, more.faults)
+  @faults = add_count(@faults, more.faults)
   @seconds =
     @seconds.checked_add(more.seconds) else panic("cars are watched for under 2^63 s in all")
 }
@@ -19,9 +19,8 @@ pub spec fn Exposure.is_sum(self, earlier: Exposure, more: Exposure) -> Bool {
   @faults == earlier.faults + more.faults and @seconds == earlier.seconds + more.seconds
 }
 
-// Each count here has a car at most once.
-fn add_cars(count: u32, more: u32) -> u32 {
-  count.checked_add(more) else panic("a variant has fewer than 2^32 cars")
+fn add_count(count: u32, more: u32) -> u32 {
+  count.checked_add(more) else panic("a variant has fewer than 2^32 cars, and fewer faults")
 }
 
 // All but `ever_waiting` start again with each wave, so that a long good record can't hide new
@@ -60,9 +59,9 @@ pub fn Evidence.add(edit self, exposure: Exposure, runs_update: Bool) {
   }
 }
 
-pub fn Evidence.count_try(edit self) { @installs_tried = add_cars(@installs_tried, 1) }
+pub fn Evidence.count_try(edit self) { @installs_tried = add_count(@installs_tried, 1) }
 
-pub fn Evidence.count_failure(edit self) { @installs_failed = add_cars(@installs_failed, 1) }
+pub fn Evidence.count_failure(edit self) { @installs_failed = add_count(@installs_failed, 1) }
 
 pub fn Evidence.restart_faults(edit self) {
   @updated = Exposure {}
