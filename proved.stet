@@ -4,6 +4,7 @@
 import ./core/car { Car, Health, HealthReport, Outcome }
 import ./core/evidence { Exposure }
 import ./core/plan { Plan }
+import ./core/rollout { Rollout }
 
 // A car that spoke once is no success, if the plan asks for more than one report can cover. That
 // holds whatever the report's date, and however often and whenever it's delivered.
@@ -178,6 +179,46 @@ pub fn repeats_after_a_retry(
 
   _ = deliver(edit car, repeat, plan)
   car.install is :retrying
+}
+
+// Anything that can bear on whether one car gets an offer.
+pub type Event = heard(Message) | check_in(Moment) | retry | resume | review(Moment)
+
+// A car gets no new offer between reporting a critical fault and sending a newer healthy report,
+// in any wave or the release, and whatever a person orders. An offer is new unless a check-in has
+// given it to the car already, and the car hasn't dropped it.
+pub fn asks_with_a_critical_fault(take rollout: Rollout, at: Size, events: [Event]) -> Bool {
+  require at < rollout.cars.size and rollout.cars[at].wave is none
+  claim result
+
+  var is_critical = false, held: Int? = none
+  for event in events {
+    invariant at < rollout.cars.size
+
+    match event {
+      :heard(:report(report, now)) => {
+        if report.health == :critical { is_critical = true }
+        if report.health == :healthy and rollout.cars[at].is_news(report.taken_at) {
+          is_critical = false
+        }
+
+        rollout.report_health(at, report, now)
+      }
+      :heard(:result(offer, outcome, now)) => {
+        if outcome == :dropped and held == offer { held = none }
+        rollout.report_install(at, offer, outcome, now) catch _ {}
+      }
+      :check_in(now) => if rollout.check_in(at, now) is :offer(offer) {
+        if is_critical and held != offer { return false }
+        held = offer
+      }
+      :retry => rollout.allow_retry(at) catch _ {}
+      :resume => rollout.resume(rollout.last_halt) catch _ {}
+      :review(now) => _ = rollout.widen(now)
+    }
+  }
+
+  true
 }
 
 // A waiting car that reports on time adds its fault to the baseline with all the time that it took

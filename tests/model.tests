@@ -17,6 +17,8 @@ pub data ModelCar {
   segment: Text,
   has_consent: Bool = false,
   offers: Int = 0,
+  // The offer that a check-in last gave it, unless it has dropped that.
+  given: Int? = none,
   wave: Int? = none,
   has_tried: Bool = false,
   is_running: Bool = false,
@@ -25,7 +27,8 @@ pub data ModelCar {
   has_failed: Bool = false,
   // How near the update it was at each critical fault: 1 if offered, 2 if failed, 3 if running it.
   criticals: List<Int> = [],
-  is_unwell: Bool = false,
+  // What it has reported since the last healthy report that was its newest.
+  complaints: List<Health> = [],
   // It reported a fault while it was waiting, and nothing healthy since.
   has_old_fault: Bool = false,
   // The hour at which each report counts as taken.
@@ -203,9 +206,15 @@ pub fn Model.check_in(edit self, at: Int, now: Int) -> Answer {
   if car.is_barred { return :defer(:install_failed) }
   if @is_halted { return :defer(:halted) }
   if not car.has_consent { return :defer(:no_consent) }
-  if car.wave is not none { return :offer(car.offers) }
+  is_new = car.wave is none or car.given != car.offers
+  if is_new and car.complaints.has(:critical) { return :defer(:has_fault) }
+  if car.wave is not none {
+    @cars[at].given = car.offers
+    return :offer(car.offers)
+  }
+
   if @wave < @waves.size {
-    if car.is_unwell { return :defer(:has_fault) }
+    if not car.complaints.is_empty() { return :defer(:has_fault) }
     if @taken() == @waves[@wave].cap { return :defer(:wave_full) }
     @requests.push(now)
     held = @cars.count(each => each.wave == @wave and each.segment == car.segment)
@@ -216,6 +225,7 @@ pub fn Model.check_in(edit self, at: Int, now: Int) -> Answer {
 
   @cars[at].wave = @wave
   @cars[at].offers += 1
+  @cars[at].given = @cars[at].offers
   :offer(@cars[at].offers)
 }
 
@@ -224,6 +234,7 @@ pub fn Model.report_install(edit self, at: Int, offer: Int, outcome: Outcome, no
   is_latest = offer == car.offers and car.wave is not none
   if outcome == :installed and (is_latest or not car.has_failed) { car.install(now) }
   if outcome == :failed and (is_latest or not car.has_failed) { car.break_down() }
+  if outcome == :dropped and car.given == offer { car.given = none }
   if outcome == :dropped and is_latest and not car.has_tried { car.wave = none }
   @judge()
 }
@@ -262,7 +273,8 @@ pub fn Model.report_health(edit self, at: Int, report: Report, now: Int) {
     car.break_down()
   }
 
-  if is_fault or is_newest { car.is_unwell = is_fault }
+  if is_fault { car.complaints.push(report.health) }
+  if is_newest and not is_fault { car.complaints.clear() }
   if not is_fault { car.has_old_fault = false }
   if report.health == :critical and car.note_critical(report.runs_update) { @stop(:critical_fault) }
   if entry is some(added) { @entries.push(added) }
