@@ -4,7 +4,7 @@
 The spec is a brief, so these were decided here, each toward caution.
 
 - **What does it take to "stay healthy"?** An unbroken run of healthy reports on the update, as long as the observation period, whose latest report is still fresh. The plan says how long a gap may be.
-- **Should the general release go to a car that has a fault?** It does, even a critical one, since the update may be the cure.
+- **Is a retry's offer a new one?** Yes, until a check-in has given it to the car, and again once the car drops it. So it waits for a critical fault, in any wave, though the car kept its place and the order is accepted. It doesn't wait for an ordinary fault if the car has a place.
 - **What if a wave fills with silent or faulty cars?** It waits. A person can raise its cap, but nobody can lower the number of healthy cars that it needs.
 
 ## Rules that must always hold
@@ -16,6 +16,7 @@ The spec is a brief, so these were decided here, each toward caution.
 6. A variant in trouble halts at once, and no other variant is affected. One waiting car's early fault can't stretch its allowance without limit.
 7. Saving and loading a campaign loses no halt, offer or report.
 8. A repeated or late health report adds nothing to the baseline. A late one is one that isn't the car's newest.
+9. No car gets a new offer between reporting a critical fault and sending a newer healthy report.
 
 ## Other rules
 - The server's time is believed, even if it goes back. A review at an earlier time counts a car that has gone silent since.
@@ -25,7 +26,8 @@ The spec is a brief, so these were decided here, each toward caution.
 - A car that gets the update without holding an offer, as in a workshop or after dropping one, takes no place and is no success. Its faults count.
 - Withdrawing consent, or a halt, stops an outstanding offer from being repeated, but doesn't free its place.
 - A car whose install failed keeps its place, gets no offer until a person allows a retry, and is never a success. It only counts as updated again on the result of the offer that it holds, or on a report from the update that's its newest. So until a retry is allowed, a repeat of `Installed` makes a car that rolled back look updated up to its next report.
-- Until the general release, a car that has reported a fault gets no new offer until it sends a healthy report that's newer than all of its others.
+- Until the general release, a car that has reported a fault gets no new offer until it sends a healthy report that's newer than all of its others. In the general release that goes only for a critical fault, and an ordinary one in between doesn't end the wait. A fault's report starts the wait even if it's late or repeated, and an offer that the car already holds is still repeated.
+- In a snapshot that doesn't say whether a car's present fault is critical, it's ordinary.
 - A segment's size is its cars that hold a place in the wave or could still get one, whether or not they consent. What rounding takes from its share goes to the next segment, in the order that they were first enrolled.
 - Within a segment, places go to the consenting cars that ask first.
 - The time for which places are reserved runs from the first request for one, and starts again with each wave, and after a resume or a raised cap.
@@ -36,7 +38,7 @@ The spec is a brief, so these were decided here, each toward caution.
 - A waiting car's report adds to the baseline, or excuses a later fault, only if it's that car's newest.
 - Counts of faults and failed installs start again with each wave. The baseline is the waiting cars in the same wave, or in the whole campaign while those have been watched for less time than the updated cars. With no fault in the baseline, only the spare faults are allowed.
 - When the allowed faults are worked out, a baseline of less than 20 times `Observation` counts as exactly that long, with the same faults. Its true time still decides which baseline is chosen, and is what `Status` gives.
-- A car's first critical fault while it holds an offer halts its variant, even if the fault is an old one. So does its first after a failed install, and its first on the update. After one of those three, only a later one in that list halts it again. Such a car may still be offered the update, but is never a success.
+- A car's first critical fault while it holds an offer halts its variant, even if the fault is an old one. So does its first after a failed install, and its first on the update. After one of those three, only a later one in that list halts it again. Such a car may be offered the update again once it's healthy, but is never a success.
 - A critical fault or an order to halt replaces the halt that's in force, under a new number. A halt for a critical fault keeps that cause until it's lifted. Resuming clears only the count that caused the latest halt, so other trouble halts the variant again at once.
 
 The owner has decided these:

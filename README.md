@@ -75,7 +75,7 @@ func main() {
 | A person looks | `Status`, `Orders` | |
 | A person gives an order | `Halt`, `Resume`, `RaiseCap`, `AllowRetry` | |
 
-**Waves.** Each segment, such as a climate, gets one of a wave's places if there are enough, and the rest are shared by size. After `Reserve`, any car may have a place that's left. After the last wave comes the general release, which has no cap but can still halt.
+**Waves.** Each segment, such as a climate, gets one of a wave's places if there are enough, and the rest are shared by size. After `Reserve`, any car may have a place that's left. After the last wave comes the general release, which has no cap but can still halt. A car with a fault waits until it's healthy, or in the general release only if the fault was critical.
 
 **Halts.** A variant halts on a critical fault, on too many failed installs, or when its updated cars have too many faults beside its waiting ones. `Faults: {300, 4}` allows three times the faults that they'd have had at the waiting cars' rate, and four more. Waiting cars that have been watched for less than 20 times `Observation` in all count as watched for that long. A tighter allowance halts sooner, and more often by chance. The demo's halted the harmed variant in all of 400 runs, and a sound one about one time in sixty.
 
@@ -107,7 +107,8 @@ The proofs go by the dates and the times that they're given. They can't tell tha
 **Offers**
 - Every car that's offered the update holds a place, no wave has more places taken than its cap, and a place is only freed when its car drops its latest offer untried.
 - No offer is made without consent, or by a halted variant. A car starts without consent, and only `SetConsent` for that car changes it.
-- A consenting car that's well and hasn't tried the update gets an offer, if its variant isn't halted and the wave has room, once `Reserve` has run out. In the general release it always does, unless the variant is halted.
+- A consenting car that's well and hasn't tried the update gets an offer, if its variant isn't halted and the wave has room, once `Reserve` has run out. In the general release it does even with ordinary faults, unless the variant is halted.
+- No car gets a new offer, even for a retry, between reporting a critical fault and sending a newer healthy report.
 - A repeated report never clears a car's fault.
 - A car whose install has failed gets no offer until it's allowed a retry, and a repeat of an earlier message doesn't undo that order.
 

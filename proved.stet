@@ -194,6 +194,8 @@ pub fn asks_with_a_critical_fault(take rollout: Rollout, at: Size, events: [Even
   var is_critical = false, held: Int? = none
   for event in events {
     invariant at < rollout.cars.size
+    invariant if is_critical { rollout.cars[at].is_critical and rollout.cars[at].is_unwell }
+    invariant if rollout.cars[at].has_open_offer() { held == rollout.cars[at].last_offer }
 
     match event {
       :heard(:report(report, now)) => {
@@ -205,8 +207,8 @@ pub fn asks_with_a_critical_fault(take rollout: Rollout, at: Size, events: [Even
         rollout.report_health(at, report, now)
       }
       :heard(:result(offer, outcome, now)) => {
+        rollout.report_install(at, offer, outcome, now) catch _ { continue }
         if outcome == :dropped and held == offer { held = none }
-        rollout.report_install(at, offer, outcome, now) catch _ {}
       }
       :check_in(now) => if rollout.check_in(at, now) is :offer(offer) {
         if is_critical and held != offer { return false }

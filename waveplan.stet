@@ -187,6 +187,10 @@ export fn Campaign.check_in(edit self, car: Str, now: Moment) -> Answer fails Pr
     number == offered.last_offer and offered.install is :untried | :retrying
   }
 
+  claim if succeeds and result is :offer(_) and (old self).car(car) is some(was) {
+    not was.is_critical or was.has_open_offer()
+  }
+
   claim if @homes.get(car) is some(home)
       and (old @variants).value_at(home.variant).owes_offer(home.at, now) {
     succeeds and result is :offer(_)

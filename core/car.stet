@@ -39,6 +39,8 @@ pub type Car {
   pub readonly wave: Size? = none,
   // A car's offers are numbered from 1, so that a late answer to an old one can be told apart.
   pub readonly last_offer: Size = 0,
+  // It has been given the offer for a retry, and hasn't dropped it. The order only numbers that.
+  has_retry_offer: Bool = false,
   pub readonly install: Install = :untried,
   // The earliest that its latest install is known to have been done. Old snapshots don't have it.
   pub readonly installed_by: Moment? = none,
@@ -52,6 +54,8 @@ pub type Car {
   newest: Moment? = none,
   // It has told of a fault, and hasn't sent news that it's healthy since.
   pub readonly is_unwell: Bool = false,
+  // One of those faults was critical. Old snapshots don't have it.
+  pub readonly is_critical: Bool = false,
   // It's unwell, but isn't known to have been so before the update could touch it.
   is_fault_suspect: Bool = false,
   watch: Watch = :not_yet,
@@ -65,6 +69,11 @@ pub type Car {
     if (old self).is_spoiled() { @is_spoiled() }
   }
   claim every pub method except [set_consent] { @has_consent == old @has_consent }
+  claim every pub method except [offer] {
+    if @has_open_offer() {
+      (old self).has_open_offer() and @last_offer == old @last_offer
+    }
+  }
   // Time alone earns nothing. Only a health report lengthens a streak.
   claim every pub method except [report_health] {
     if @install is :running(streak) { @install == old @install or streak.since == streak.until }
@@ -83,6 +92,7 @@ pub type Car {
     @critical_at == old @critical_at
       and @worst == old @worst
       and @is_unwell == old @is_unwell
+      and @is_critical == old @is_critical
       and @has_old_fault() == (old self).has_old_fault()
   }
   // So each car is counted once as having tried the update, and once as having failed.
@@ -161,7 +171,14 @@ pub spec fn Car.is_first_critical(self, runs_update: Bool) -> Bool {
 // Nothing has changed of what the car has reported, apart from an order to retry.
 pub spec fn Car.has_same_record(self, was: Car) -> Bool {
   install = if was.install is :failed and @install is :retrying { @install } else { was.install }
-  self == Car { ..was, has_consent: @has_consent, wave: @wave, last_offer: @last_offer, install }
+  self == Car {
+    ..was,
+    has_consent: @has_consent,
+    wave: @wave,
+    last_offer: @last_offer,
+    has_retry_offer: @has_retry_offer,
+    install,
+  }
 }
 
 // The car has stayed healthy through the observation period, and hasn't gone silent since.
@@ -187,7 +204,15 @@ pub fn Car.standing(self, plan: Plan, now: Moment) -> Standing {
 
 pub fn Car.set_consent(edit self, has_consent: Bool) { @has_consent = has_consent }
 
+// It has been given an offer that it can still act on, so giving it that again is no new offer.
+pub fn Car.has_open_offer(self) -> Bool {
+  @wave is not none and (@install is :untried or (@install is :retrying and @has_retry_offer))
+}
+
+// Gives it its offer, with a place in this wave if it has none.
 pub fn Car.offer(edit self, wave: Size) {
+  @has_retry_offer = @install is :retrying
+  if @wave is not none { return }
   @wave = wave
   @last_offer += 1
 }
@@ -198,6 +223,7 @@ fn Car.holds(self, offer: Int) -> Bool { @wave is not none and offer == @last_of
 pub fn Car.allow_retry(edit self) fails Problem {
   if @install is not :failed { fail :not_failed }
   @install = :retrying
+  @has_retry_offer = false
   if @wave is not none { @last_offer += 1 }
 }
 
@@ -216,7 +242,10 @@ pub fn Car.report_install(edit self, offer: Int, outcome: Outcome, now: Moment) 
     :installed => @start_running(now)
     :failed => @fail_install()
     // A late answer to an older offer mustn't free the place of one that's still outstanding.
-    :dropped => if @holds(offer) and @install is :untried { @wave = none }
+    :dropped => if @holds(offer) {
+      @has_retry_offer = false
+      if @install is :untried { @wave = none }
+    }
   }
 }
 
@@ -310,6 +339,13 @@ pub fn Car.report_health(edit self, report: HealthReport, plan: Plan, now: Momen
     @is_unwell == (old @is_unwell and not (old self).is_news(report.taken_at))
   }
 
+  // Only news that it's healthy ends a critical fault, and no other fault passes for one.
+  claim if report.health != :healthy {
+    @is_critical == (old @is_critical or report.health == :critical)
+  }
+
+  claim if report.health == :healthy { @is_critical == (old @is_critical and @is_unwell) }
+
   claim (report.runs_update and report.health != :healthy) or @worst == old @worst
   claim if @has_old_fault() {
     report.health != :healthy
@@ -349,6 +385,7 @@ pub fn Car.report_health(edit self, report: HealthReport, plan: Plan, now: Momen
   is_old_fault = is_fault and (shows_waiting or @has_old_fault())
   @is_unwell = is_fault or (@is_unwell and not is_news)
   @is_fault_suspect = @is_unwell and not is_old_fault
+  @is_critical = report.health == :critical or (@is_critical and @is_unwell)
 
   if report.runs_update {
     // Time that a car spent silent doesn't count in the update's favor.

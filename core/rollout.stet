@@ -62,6 +62,14 @@ pub type Rollout {
   claim every pub method except [report_install] {
     every at, was in old @cars { was.wave is none or @cars[at].wave == was.wave }
   }
+  // Only a check-in gives a car an offer.
+  claim every pub method except [check_in] {
+    every at, was in old @cars {
+      if @cars[at].has_open_offer() {
+        was.has_open_offer() and @cars[at].last_offer == was.last_offer
+      }
+    }
+  }
   // It halts only on an order, or for a cause that's real.
   claim every pub method except [report_install, report_health, resume, stop] {
     if (old self).halts_for_trouble() { @halt == old @halt and @last_halt == old @last_halt }
@@ -135,6 +143,7 @@ pub spec fn Rollout.owes_offer(self, at: Size, now: Moment) -> Bool {
     return false
   }
 
+  if car.is_critical and not car.has_open_offer() { return false }
   wave = @plan.waves.get(@wave) else return true
   car.wave is not none
     or (not car.is_unwell
@@ -190,6 +199,7 @@ fn Rollout.deferral(self, car: Car) -> Deferral? {
   if car.install is :failed { return :install_failed }
   if @halt is not none { return :halted }
   if not car.has_consent { return :no_consent }
+  if car.is_critical and not car.has_open_offer() { return :has_fault }
 
   // An offer that's repeated takes no second place.
   if car.wave is not none { return none }
@@ -218,11 +228,11 @@ pub fn Rollout.check_in(edit self, at: Size, now: Moment) -> Answer {
       }
     }
 
-    @cars[at].offer(@wave)
     @segments.take_place(segment)
     @taken += 1
   }
 
+  @cars[at].offer(@wave)
   :offer(@cars[at].last_offer)
 }
 
