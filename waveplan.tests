@@ -916,6 +916,56 @@ test "late word of an install that was rolled back doesn't undo an order to retr
   expect campaign.ask("a0", 6) == :offer(2)
 }
 
+test "a repeated install result doesn't hide a rollback" {
+  var campaign = large_fleet(2, 1)
+  campaign.install(["a0"])
+  if each(false, true) { campaign.report_install("a0", 1, :failed, hour(4)) }
+  campaign.deliver_old("a0", 5, 5)
+  if each(false, true) { campaign = Campaign.load(campaign.save()) }
+  before = campaign.save()
+  campaign.report_install("a0", 1, :installed, hour(6))
+  expect campaign.ask("a0", 7) == :defer(:install_failed)
+  expect campaign.save() == before
+  campaign.allow_retry("a0", "Ines", hour(7))
+  expect campaign.ask("a0", 8) == :offer(2)
+  campaign.report_install("a0", 2, :installed, hour(8))
+  expect campaign.ask("a0", 8) == :defer(:already_updated)
+}
+
+test "after a rollback, a car's newest report can still show that it's updated" {
+  var campaign = fleet()
+  campaign.install(["a0"])
+  campaign.deliver_old("a0", 5, 5)
+  campaign.deliver("a0", 6, 6)
+  expect campaign.ask("a0", 6) == :defer(:already_updated)
+  campaign.report_install("a0", 1, :failed, hour(7))
+  campaign.report_install("a0", 1, :installed, hour(8))
+  expect campaign.ask("a0", 8) == :defer(:install_failed)
+}
+
+test "an install that fails and then succeeds, with no rollback, leaves the car updated" {
+  var campaign = large_fleet(2, 1)
+  expect campaign.ask("a0") == :offer(1)
+  campaign.report_install("a0", 1, :failed, hour(1))
+  if each(false, true) { campaign.deliver_old("a0", 2, 2) }
+  campaign.report_install("a0", 1, :installed, hour(3))
+  expect campaign.ask("a0", 3) == :defer(:already_updated)
+  status = campaign.status("a", hour(3))
+  expect (status.cars.faulty, status.installs_tried, status.installs_failed) == (1, 1, 1)
+}
+
+test "the old software's reports during a retry are no new rollback" {
+  var campaign = fleet()
+  campaign.install(["a0"])
+  campaign.deliver_old("a0", 5, 5)
+  campaign.allow_retry("a0", "Ines", hour(6))
+  expect campaign.ask("a0", 6) == :offer(2)
+  if each(false, true) { campaign.report_install("a0", 2, :failed, hour(7)) }
+  campaign.deliver_old("a0", each(5, 8), 8)
+  campaign.report_install("a0", 2, :installed, hour(9))
+  expect campaign.ask("a0", 9) == :defer(:already_updated)
+}
+
 test "a repeated failure doesn't undo the retry of a car that holds no place" {
   var campaign = fleet()
   expect campaign.ask("a0") == :offer(1)
@@ -1038,6 +1088,13 @@ test "a waiting car's fault in a snapshot from the third version is long past" {
 test "a waiting car's critical fault in a snapshot from the third version is an ordinary one" {
   var campaign = Campaign.load(third_layout)
   expect campaign.ask("a1", 50) == :offer(1)
+}
+
+test "a failed install in a snapshot from the third version is no rollback" {
+  var campaign = Campaign.load(third_layout)
+  expect campaign.ask("a2", 50) == :defer(:install_failed)
+  campaign.report_install("a2", 1, :installed, hour(50))
+  expect campaign.ask("a2", 50) == :defer(:already_updated)
 }
 
 test "a snapshot with a good checksum but no campaign in it doesn't load" {
