@@ -149,6 +149,35 @@ pub fn rolls_back(
   car.has_failed
 }
 
+// A car that has rolled back can be given a retry, whatever is heard from it short of a new report
+// from the update. That holds even if it called its install a failure first.
+pub fn stays_rolled_back(
+  plan: Plan,
+  take car: Car,
+  failed_at: Moment?,
+  rollback: HealthReport,
+  now: Moment,
+  later: [Message],
+) -> Bool {
+  require plan.max_silence > 0s
+  require car.install is :running(_) and not rollback.runs_update
+  require car.installed_by is some(time) and time < rollback.taken_at <= now
+  claim result
+
+  if failed_at is some(time) { car.report_install(car.last_offer, :failed, time) }
+  _ = car.report_health(rollback, plan, now)
+  for message in later {
+    if message is :report(report, _) and report.runs_update and car.is_news(report.taken_at) {
+      return true
+    }
+
+    _ = deliver(edit car, message, plan)
+  }
+
+  car.allow_retry() catch _ { return false }
+  true
+}
+
 // An order to retry stands if any message from before it is delivered again.
 pub fn repeats_after_a_retry(
   plan: Plan,

@@ -37,6 +37,9 @@ pub data ModelCar {
   vouched: List<Int> = [],
   // The hour of its install, and the date of each report from it that was then the car's newest.
   seen_updated: List<Int> = [],
+  // The number of its latest offer, when it was last installed and at each rollback.
+  installed_under: Int = 0,
+  rollbacks: List<Int> = [],
   // The date and the arrival of each report that arrived before its date.
   early: List<(Int, Int)> = [],
   waiting: Spell = Spell {},
@@ -69,6 +72,7 @@ fn ModelCar.install(edit self, now: Int) {
   if @is_running { return }
   @vouched = [now]
   @seen_updated = [now]
+  @installed_under = @offers
   @updated.watched_until = if @has_old_fault { none } else { now }
   @has_tried = true
   @is_running = true
@@ -232,7 +236,11 @@ pub fn Model.check_in(edit self, at: Int, now: Int) -> Answer {
 pub fn Model.report_install(edit self, at: Int, offer: Int, outcome: Outcome, now: Int) {
   edit car = @cars[at]
   is_latest = offer == car.offers and car.wave is not none
-  if outcome == :installed and (is_latest or not car.has_failed) { car.install(now) }
+  is_undone = car.rollbacks.any(latest => offer <= latest)
+  if outcome == :installed and not is_undone and (is_latest or not car.has_failed) {
+    car.install(now)
+  }
+
   if outcome == :failed and (is_latest or not car.has_failed) { car.break_down() }
   if outcome == :dropped and car.given == offer { car.given = none }
   if outcome == :dropped and is_latest and not car.has_tried { car.wave = none }
@@ -269,8 +277,9 @@ pub fn Model.report_health(edit self, at: Int, report: Report, now: Int) {
     if car.waiting.watched_until is not none or taken >= now - max_silence {
       entry = car.waiting.hear(taken, is_fault, false)
     }
-  } else if car.is_running and car.seen_updated.any(seen => seen < min(report.dated, now)) {
-    car.break_down()
+  } else if car.seen_updated.any(seen => seen < min(report.dated, now)) {
+    car.rollbacks.push(car.installed_under)
+    if car.is_running { car.break_down() }
   }
 
   if is_fault { car.complaints.push(report.health) }
