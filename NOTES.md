@@ -25,7 +25,7 @@ The spec is a brief, so these were decided here, each toward caution.
 - A report from a car that runs the update stands in for an install result that's late or lost. One from the old software means that the car rolled back, which is a failed install, if it's dated after the server heard of the install, or after a report from the update that was the car's newest when it arrived. Here a date in the future counts as the time of arrival, and isn't set back further.
 - A car that gets the update without holding an offer, as in a workshop or after dropping one, takes no place and is no success. Its faults count.
 - Withdrawing consent, or a halt, stops an outstanding offer from being repeated, but doesn't free its place.
-- A car whose install failed keeps its place, gets no offer until a person allows a retry, and is never a success. It only counts as updated again on the result of the offer that it holds, or on a report from the update that's its newest. So until a retry is allowed, a repeat of `Installed` makes a car that rolled back look updated up to its next report.
+- A car whose install failed keeps its place, gets no offer until a person allows a retry, and is never a success. It only counts as updated again on the result of the offer that it holds, or on a report from the update that's its newest. After a rollback, `Installed` for an offer that was made before it changes nothing. It's a rollback even if the car reported `Failed` in between, so long as no retry has been allowed. In a snapshot that doesn't say, a failed install is no rollback.
 - Until the general release, a car that has reported a fault gets no new offer until it sends a healthy report that's newer than all of its others. In the general release that goes only for a critical fault, and an ordinary one in between doesn't end the wait. A fault's report starts the wait even if it's late or repeated, and an offer that the car already holds is still repeated.
 - In a snapshot that doesn't say whether a car's present fault is critical, it's ordinary.
 - A segment's size is its cars that hold a place in the wave or could still get one, whether or not they consent. What rounding takes from its share goes to the next segment, in the order that they were first enrolled.

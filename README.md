@@ -111,6 +111,7 @@ The proofs go by the dates and the times that they're given. They can't tell tha
 - No car gets a new offer, even for a retry, between reporting a critical fault and sending a newer healthy report.
 - A repeated report never clears a car's fault.
 - A car whose install has failed gets no offer until it's allowed a retry, and a repeat of an earlier message doesn't undo that order.
+- Once a rollback has been noticed, the car stays failed and can be allowed a retry, whatever is heard from it short of a newest report from the update.
 
 When `Reserve` runs out, and how places are shared among segments until then, are only tested.
 

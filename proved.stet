@@ -167,6 +167,8 @@ pub fn stays_rolled_back(
   if failed_at is some(time) { car.report_install(car.last_offer, :failed, time) }
   _ = car.report_health(rollback, plan, now)
   for message in later {
+    invariant car.install is :failed and car.has_failed and car.has_rolled_back
+
     if message is :report(report, _) and report.runs_update and car.is_news(report.taken_at) {
       return true
     }

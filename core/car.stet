@@ -42,8 +42,10 @@ pub type Car {
   // It has been given the offer for a retry, and hasn't dropped it. The order only numbers that.
   has_retry_offer: Bool = false,
   pub readonly install: Install = :untried,
-  // The earliest that its latest install is known to have been done. Old snapshots don't have it.
+  // The earliest that its latest install is known to have been done, and whether it has gone back
+  // to its old software. An order to retry clears both, and old snapshots don't have them.
   pub readonly installed_by: Moment? = none,
+  pub readonly has_rolled_back: Bool = false,
   // These three are never reset, so a car can't live down a failure or a fault on the update.
   pub readonly has_failed: Bool = false,
   // The worst that it has reported on the update.
@@ -64,6 +66,7 @@ pub type Car {
   // A car on the update is watched until it has had a fault there.
   claim if @install is :running(_) and @watch is :over { @worst != :healthy }
   claim if @install is :running(_) { @watch is not :paused(_) }
+  claim if @has_rolled_back { @has_failed }
   // A fault or a failure is never forgotten.
   claim every pub method {
     if (old self).is_spoiled() { @is_spoiled() }
@@ -137,10 +140,10 @@ pub spec fn Car.has_paused_since(self, time: Moment) -> Bool {
   @is_waiting() and @skew == Skew.new() and @watch == :paused(time)
 }
 
-// It runs the update, and is known to have had it before this time.
+// It's known to have had the update before this time, and has had no order to retry since.
 fn Car.was_updated_before(self, time: Moment) -> Bool {
-  :running(streak) = @install else return false
-  streak.since < time or (@installed_by is some(installed) and installed < time)
+  if @install is :running(streak) and streak.since < time { return true }
+  @install is :running(_) | :failed and @installed_by is some(installed) and installed < time
 }
 
 // It has been unwell ever since it was waiting, so its faults aren't blamed on the update.
@@ -170,14 +173,18 @@ pub spec fn Car.is_first_critical(self, runs_update: Bool) -> Bool {
 
 // Nothing has changed of what the car has reported, apart from an order to retry.
 pub spec fn Car.has_same_record(self, was: Car) -> Bool {
-  install = if was.install is :failed and @install is :retrying { @install } else { was.install }
+  record = if was.install is :failed and @install is :retrying {
+    Car { ..was, install: :retrying, installed_by: none, has_rolled_back: false }
+  } else {
+    was
+  }
+
   self == Car {
-    ..was,
+    ..record,
     has_consent: @has_consent,
     wave: @wave,
     last_offer: @last_offer,
     has_retry_offer: @has_retry_offer,
-    install,
   }
 }
 
@@ -223,6 +230,8 @@ fn Car.holds(self, offer: Int) -> Bool { @wave is not none and offer == @last_of
 pub fn Car.allow_retry(edit self) fails Problem {
   if @install is not :failed { fail :not_failed }
   @install = :retrying
+  @installed_by = none
+  @has_rolled_back = false
   @has_retry_offer = false
   if @wave is not none { @last_offer += 1 }
 }
@@ -230,16 +239,22 @@ pub fn Car.allow_retry(edit self) fails Problem {
 pub fn Car.report_install(edit self, offer: Int, outcome: Outcome, now: Moment) {
   claim if outcome == :failed { @is_spoiled() }
   claim if outcome == :failed and not old @has_failed { @install is :failed }
-  claim if outcome == :installed and (not old @has_failed or @holds(offer)) {
+  claim if outcome == :installed and old @has_rolled_back { self == old self }
+  claim if outcome == :installed
+      and not old @has_rolled_back
+      and (not old @has_failed or @holds(offer)) {
     @install is :running(_)
   }
+
+  claim @has_rolled_back == old @has_rolled_back
 
   claim if @install is :running(streak) and @install != old @install { streak.since == now }
 
   // Word of an offer from before a retry mustn't cancel that.
   if @has_failed and not @holds(offer) { return }
   match outcome {
-    :installed => @start_running(now)
+    // After a rollback it can only be word of the install that was undone.
+    :installed => if not @has_rolled_back { @start_running(now) }
     :failed => @fail_install()
     // A late answer to an older offer mustn't free the place of one that's still outstanding.
     :dropped => if @holds(offer) {
@@ -323,6 +338,10 @@ pub fn Car.report_health(edit self, report: HealthReport, plan: Plan, now: Momen
     if streak.since < report.taken_at <= now { @has_failed }
   }
 
+  claim if @has_rolled_back != old @has_rolled_back {
+    not report.runs_update and @install is :failed
+  }
+
   // Only a critical fault on the update is recorded as one.
   claim (@critical_at == :updated)
     == (old @critical_at == :updated or (report.runs_update and report.health == :critical))
@@ -371,6 +390,7 @@ pub fn Car.report_health(edit self, report: HealthReport, plan: Plan, now: Momen
   } else if @was_updated_before(min(report.taken_at, now)) {
     // It has gone back to its old software. The date isn't set back here, which could hide that.
     @fail_install()
+    @has_rolled_back = true
   }
 
   // An install that's under way or has failed can do harm too.
