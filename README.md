@@ -111,7 +111,7 @@ The proofs go by the dates and the times that they're given. They can't tell tha
 - No car gets a new offer, even for a retry, between reporting a critical fault and sending a newer healthy report.
 - A repeated report never clears a car's fault.
 - A car whose install has failed gets no offer until it's allowed a retry, and a repeat of an earlier message doesn't undo that order.
-- Once a rollback has been noticed, the car stays failed and can be allowed a retry, whatever is heard from it short of a newest report from the update.
+- A car that reports the old software, dated between its install and that report's arrival, stays failed and can be allowed a retry, whatever is heard from it short of a newest report from the update.
 
 When `Reserve` runs out, and how places are shared among segments until then, are only tested.
 
@@ -119,13 +119,13 @@ When `Reserve` runs out, and how places are shared among segments until then, ar
 - A car's first critical fault on the update halts its variant, whatever the car reported before.
 - A variant is never left running while its totals of faults or failed installs are over the allowance. The allowance's arithmetic and the choice of baseline are proved too. However soon a waiting car's fault came, it excuses at most `Percent` of one fault for each 20 observation periods on the update.
 - If a car was well when it got its offer, and doesn't drop it, its first fault on the update is counted, whichever wave it's in. No car adds two. A car is counted once when it first tries the update, and once if that ever fails.
-- Nothing is added to the baseline by a car that holds an offer or has tried the update, or by a repeated report. A waiting car that starts healthy and dates its reports truly adds its fault with all the time that led up to it, if each report arrives as it's taken. It then adds nothing until it's healthy an observation period or more after that fault, and is watched again from there.
+- Nothing is added to the baseline by a car that holds an offer or has tried the update, or by a report that's repeated or isn't the car's newest. A waiting car that starts healthy and dates its reports truly adds its fault with all the time that led up to it, if each report arrives as it's taken. It then adds nothing until it's healthy an observation period or more after that fault, and is watched again from there.
 - Each wave starts those totals again, and a resume clears only the one that caused the halt.
 - A variant halts only on an order, a critical fault or a total that's over its allowance. The call that halts it returns that halt, unless it's `Load`.
 - Only a named person's order to resume, which quotes the latest halt, lifts one. Until then, a halt for a critical fault keeps that cause.
 - A check-in, a report or an order changes no other variant, and a report changes no other car's record.
 
-How much watched time a report on the update adds is only tested, apart from its limit of `MaxSilence`. So are what late reports and wrong clocks add to the baseline, which faults count on a car that was already unwell, which critical faults on the old software halt, and that a late report isn't taken for a rollback.
+How much watched time a report on the update adds is only tested, apart from its limit of `MaxSilence`. So are what wrong clocks and a newest report that's delayed add to the baseline, which faults count on a car that was already unwell, which critical faults on the old software halt, and that a late report isn't taken for a rollback.
 
 **Snapshots**
 - A snapshot from this version loads, with every variant, car and order as it was saved.

@@ -109,7 +109,7 @@ pub type Car {
 pub Car is Bytes
 
 pub fn Car.new(segment: Size) -> Car {
-  claim not result.has_consent and result.install is :untried
+  claim not result.has_consent and result.install is :untried and not result.is_critical
   claim result.critical_at == :waiting and not result.is_spoiled() and not result.is_unwell
 
   Car { segment }
@@ -374,6 +374,11 @@ pub fn Car.report_health(edit self, report: HealthReport, plan: Plan, now: Momen
   // A report adds at most one fault, only if it tells of one, and no silent time on the update.
   claim result.faults <= if report.health == :healthy { 0 } else { 1 }
   claim if report.runs_update { result.seconds <= plan.max_silence.seconds() }
+
+  // One that's late or repeated adds nothing to the baseline.
+  claim if not report.runs_update and not (old self).is_news(report.taken_at) {
+    result == Exposure {}
+  }
 
   // A car adds only one fault on the update.
   claim if report.runs_update and result.faults == 1 { @has_added_fault() }
