@@ -5,6 +5,8 @@ The spec is a brief, so these were decided here, each toward caution.
 
 - **What does it take to "stay healthy"?** An unbroken run of healthy reports on the update, as long as the observation period, whose latest report is still fresh. The plan says how long a gap may be.
 - **Is a retry's offer a new one?** Yes, until a check-in has given it to the car, and again once the car drops it. So it waits for a critical fault, in any wave, though the car kept its place and the order is accepted. It doesn't wait for an ordinary fault if the car has a place.
+- **What if an earlier version left a variant running over today's allowance?** Loading its snapshot halts it, by rule 6. `Load` returns no decision, so the server has to read `Status` to learn of that.
+- **Can rule 8 hold for every snapshot?** Not quite. The first two layouts don't record a car's newest report, and a waiting car's fault in them is taken as long past. So if that fault and a healthy report from before it are delivered again within `MaxSilence` of being taken, the fault counts a second time.
 - **What if a wave fills with silent or faulty cars?** It waits. A person can raise its cap, but nobody can lower the number of healthy cars that it needs.
 
 ## Rules that must always hold

@@ -81,7 +81,7 @@ func main() {
 
 **Restarts.** `Save` and `Load` keep the whole campaign, but a crash loses whatever came after the last snapshot. So log each call durably before you act on its decision, in the order that they're made, and repeat them after `Load`. An older build of the library may refuse a newer one's snapshot, and may decide differently, so take a snapshot just before you upgrade. `Load` halts a variant that an older build left running over today's allowance, so read each variant's `Status` afterward.
 
-**Size.** Goroutines may share a campaign, and take turns. With a million cars, a check-in or a report took about 1 µs, `Review` 16 ms, and `Save` 0.2 s for 96 MB, when all had the update. While places are reserved, a check-in takes about 10 µs more for each thousand segments.
+**Size.** Goroutines may share a campaign, and take turns. With a million cars, a check-in or a report took about 1 µs, `Review` 16 ms, and `Save` 0.2 s for 99 MB, when all had the update. While places are reserved, a check-in takes about 10 µs more for each thousand segments.
 
 ## Limits
 - The comparison is rough where few cars wait. Their faults excuse less than their true rate would, so a rare variant is likelier to halt by chance.

@@ -39,7 +39,7 @@ pub type Car {
   pub readonly wave: Size? = none,
   // A car's offers are numbered from 1, so that a late answer to an old one can be told apart.
   pub readonly last_offer: Size = 0,
-  // It has been given the offer for a retry, and hasn't dropped it. The order only numbers that.
+  // A check-in has given it the offer that an order to retry numbered, and it hasn't dropped that.
   has_retry_offer: Bool = false,
   pub readonly install: Install = :untried,
   // The earliest that its latest install is known to have been done, and whether it has gone back
@@ -461,6 +461,7 @@ fn Watch.hear(edit self, taken_at: Moment, is_fault: Bool) -> Exposure {
   Exposure { faults: if is_fault { 1 } else { 0 }, seconds: until.seconds() - since.seconds() }
 }
 
+// An old snapshot has `over` in place of `paused`, so its fault is taken as long past.
 fn Watch.hear_while_waiting(
   edit self,
   taken_at: Moment,
@@ -468,7 +469,6 @@ fn Watch.hear_while_waiting(
   plan: Plan,
   now: Moment,
 ) -> Exposure {
-  // An old snapshot has `over` with no time, so its fault is taken as long past.
   if self is :paused(fault_at) and taken_at - fault_at < plan.observation { return Exposure {} }
   if self is not :since(_) {
     // A clock that was reset would start decades of time in which nobody watched the car.

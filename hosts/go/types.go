@@ -62,7 +62,7 @@ const (
 	Healthy Health = "healthy"
 	Fault   Health = "fault"
 	// A car's first while it holds an offer halts its variant. So does its first after a failed
-	// install, and its first on the update.
+	// install, and its first on the update. The car gets no new offer until it's healthy.
 	Critical Health = "critical"
 )
 
