@@ -224,7 +224,6 @@ pub fn asks_with_a_critical_fault(take rollout: Rollout, at: Size, events: [Even
 
   var is_critical = false, held: Int? = none
   for event in events {
-    invariant at < rollout.cars.size
     invariant if is_critical { rollout.cars[at].is_critical and rollout.cars[at].is_unwell }
     invariant if rollout.cars[at].has_open_offer() { held == rollout.cars[at].last_offer }
 
