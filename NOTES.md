@@ -4,9 +4,9 @@
 The spec is a brief, so these were decided here, each toward caution.
 
 - **What does it take to "stay healthy"?** An unbroken run of healthy reports on the update, as long as the observation period, whose latest report is still fresh. The plan says how long a gap may be.
-- **Is a retry's offer a new one?** Yes, until a check-in has given it to the car, and again once the car drops it. So it waits for a critical fault, in any wave, though the car kept its place and the order is accepted. It doesn't wait for an ordinary fault if the car has a place.
-- **What if an earlier version left a variant running over today's allowance?** Loading its snapshot halts it, by rule 6. `Load` returns no decision, so the server has to read `Status` to learn of that.
-- **Can rule 8 hold for every snapshot?** Not quite. The first two layouts don't record a car's newest report, and a waiting car's fault in them is taken as long past. So if that fault and a healthy report from before it are delivered again within `MaxSilence` of being taken, the fault counts a second time.
+- **Has a car in an earlier snapshot given its latest offer's result?** Those don't say. It's taken to have, unless it hasn't tried the update, or is waiting to retry in its own place. Otherwise a repeat could end its being missing, against rule 11. So if its result really was still on its way, that doesn't count as hearing from it.
+- **When was a car last heard, if the server's clock goes back?** At the time of the latest call that heard it, even if an earlier call gave a later time. So one wrong time doesn't keep a car from ever going missing, provided that it's heard again.
+- **Can rule 11 hold for every snapshot?** Not quite. The first two layouts don't record a car's newest report, so after loading one, a report from before it can pass for new, once.
 - **What if a wave fills with silent or faulty cars?** It waits. A person can raise its cap, but nobody can lower the number of healthy cars that it needs.
 
 ## Rules that must always hold
@@ -15,10 +15,12 @@ The spec is a brief, so these were decided here, each toward caution.
 3. A wave never has more cars than its cap, and offers that are still outstanding count.
 4. A halted variant makes no offers and doesn't widen, and it resumes only on a person's order.
 5. No car is offered the update without its owner's consent.
-6. A variant in trouble halts at once, and no other variant is affected. One waiting car's early fault can't stretch its allowance without limit.
+6. A variant in trouble halts at once, or for missing cars at its next review, and no other variant is affected. One waiting car's early fault can't stretch its allowance without limit.
 7. Saving and loading a campaign loses no halt, offer or report.
-8. A repeated or late health report adds nothing to the baseline. A late one is one that isn't the car's newest.
+8. A repeated or late health report adds nothing to the baseline. A late one is one that isn't the car's newest. The owner has accepted one exception, below.
 9. No car gets a new offer between reporting a critical fault and sending a newer healthy report.
+10. No review widens a variant, or leaves it running, with more missing cars than it's allowed.
+11. Only hearing from a missing car ends its being missing. No repeated report or result, dropped offer, order or restart does.
 
 ## Other rules
 - The server's time is believed, even if it goes back. A review at an earlier time counts a car that has gone silent since.
@@ -27,7 +29,7 @@ The spec is a brief, so these were decided here, each toward caution.
 - A report from a car that runs the update stands in for an install result that's late or lost. One from the old software means that the car rolled back, which is a failed install, if it's dated after the server heard of the install, or after a report from the update that was the car's newest when it arrived. Here a date in the future counts as the time of arrival, and isn't set back further.
 - A car that gets the update without holding an offer, as in a workshop or after dropping one, takes no place and is no success. Its faults count.
 - Withdrawing consent, or a halt, stops an outstanding offer from being repeated, but doesn't free its place.
-- A car whose install failed keeps its place, gets no offer until a person allows a retry, and is never a success. It only counts as updated again on the result of the offer that it holds, or on a report from the update that's its newest. After a rollback, `Installed` for an offer that was made before it changes nothing. It's a rollback even if the car reported `Failed` in between, so long as no retry has been allowed. In a snapshot that doesn't say, a failed install is no rollback.
+- A car whose install failed keeps its place, gets no offer until a person allows a retry, and is never a success. It only counts as updated again on the result of the offer that it holds, or on a report from the update that's its newest. After a rollback, `Installed` for an offer that was made before it changes nothing, though it can count as hearing from the car. It's a rollback even if the car reported `Failed` in between, so long as no retry has been allowed. In a snapshot that doesn't say, a failed install is no rollback.
 - Until the general release, a car that has reported a fault gets no new offer until it sends a healthy report that's newer than all of its others. In the general release that goes only for a critical fault, and an ordinary one in between doesn't end the wait. A fault's report starts the wait even if it's late or repeated, and an offer that the car already holds is still repeated.
 - In a snapshot that doesn't say whether a car's present fault is critical, it's ordinary.
 - A segment's size is its cars that hold a place in the wave or could still get one, whether or not they consent. What rounding takes from its share goes to the next segment, in the order that they were first enrolled.
@@ -42,9 +44,18 @@ The spec is a brief, so these were decided here, each toward caution.
 - When the allowed faults are worked out, a baseline of less than 20 times `Observation` counts as exactly that long, with the same faults. Its true time still decides which baseline is chosen, and is what `Status` gives.
 - A car's first critical fault while it holds an offer halts its variant, even if the fault is an old one. So does its first after a failed install, and its first on the update. After one of those three, only a later one in that list halts it again. Such a car may be offered the update again once it's healthy, but is never a success.
 - A critical fault or an order to halt replaces the halt that's in force, under a new number. A halt for a critical fault keeps that cause until it's lifted. Resuming clears only the count that caused the latest halt, so other trouble halts the variant again at once.
+- A car is heard, at the server's time, when it checks in (even to be deferred), sends a health report that's its newest, or gives the first result, installed or failed, of its latest offer (even one that was dropped). A retry's offer is the latest from when the order numbers it.
+- A car is missing when it was last heard more than `MaxSilence` ago. One that has never been heard isn't, and in an earlier version's snapshot none has been.
+- A car is exposed if it holds an offer or has ever tried the update, in any wave, and after its offer is dropped, until it's next heard. The others are waiting. Neither side counts a car that has never been heard, or is left out.
+- When a wave or the general release opens, or a halt for missing cars is lifted, both sides start again: all waiting cars, and the exposed ones that are then missing, are left out until each is next heard. That resume clears no other count.
+- The missing exposed cars that are allowed are `Spare` + `Percent` × exposed cars × the normal share, rounded down only at the end. The normal share is that of waiting cars that are missing, or `UsualShare` if that's higher. Fewer than 20 waiting cars count as 20.
+- A resume from any other halt, even one that replaced a halt for missing cars, leaves both sides alone. It halts again at once if too many are missing, unless faults or failed installs do so first.
 
 The owner has decided these:
-- Silence doesn't halt a variant, since parked cars are silent too. A wave that needs 10 healthy cars passes with 90 others silent, even if the update is what silenced them.
+- A plan without an allowance for missing cars never halts for them, and an earlier version's snapshot loads without one.
+- A retry's offer is a new one until a check-in has given it to the car, and again once the car drops it. So it waits for a critical fault, in any wave, though the car kept its place and the order is accepted. It doesn't wait for an ordinary fault if the car has a place.
+- Loading a snapshot halts a variant that an earlier version left running over today's allowance of faults. `Load` returns no decision, so the server has to read `Status` to learn of that.
+- The first two layouts of snapshots don't record a car's newest report, and a waiting car's fault in them is taken as long past. So if that fault and a healthy report from before it are delivered again within `MaxSilence` of being taken, the fault counts a second time.
 - A segment needs no success of its own. A wave can pass although its only arctic car had a fault, or never came.
 - The general release's counts only start again on a resume, so late trouble is slow to show.
 - Offers don't expire. One keeps its place until the server reports that the car dropped it.
