@@ -6,6 +6,7 @@ must only panic explicitly
 import bytes { Bytes }
 import crc
 import ./core/car { Car, HealthReport, Outcome }
+import ./core/entry { Entry, entry_of }
 import ./core/plan { Plan }
 import ./core/problem { Problem }
 import ./core/rollout { Answer, Cause, Rollout }
@@ -302,6 +303,11 @@ export fn Campaign.review(edit self, now: Moment) -> List<Widening> {
 
 export fn Campaign.status(self, variant: Str, now: Moment) -> Status fails Problem {
   status_of(@variants.value_at(@position(variant)), now)
+}
+
+export fn Campaign.entry(self, car: Str, now: Moment) -> Entry fails Problem {
+  home = @home(car)
+  entry_of(car, @variants.key_at(home.variant), @variants.value_at(home.variant), home.at, now)
 }
 
 // Halts a variant on a person's order. This replaces any halt that's in force, but if that was for

@@ -924,8 +924,8 @@ test "a repeated install result doesn't hide a rollback" {
   if each(false, true) { campaign = Campaign.load(campaign.save()) }
   before = campaign.save()
   campaign.report_install("a0", 1, :installed, hour(6))
-  expect campaign.ask("a0", 7) == :defer(:install_failed)
   expect campaign.save() == before
+  expect campaign.ask("a0", 7) == :defer(:install_failed)
   campaign.allow_retry("a0", "Ines", hour(7))
   expect campaign.ask("a0", 8) == :offer(2)
   campaign.report_install("a0", 2, :installed, hour(8))
@@ -1009,6 +1009,56 @@ test "the status accounts for every car" {
     installs_tried: 5,
     installs_failed: 1,
   }
+}
+
+fn Campaign.heard_at(self, car: Str) -> Moment? { @entry(car, hour(0)).heard_at }
+
+test "a car is missing once it has gone unheard for longer than the longest silence" {
+  var campaign = fleet()
+  campaign.set_consent("a0", each(true, false))
+  expect not campaign.entry("a0", hour(1000)).is_missing
+  _ = campaign.ask("a0", 1)
+  expect not campaign.entry("a0", hour(25)).is_missing
+  expect campaign.entry("a0", hour(25) + 1us).is_missing
+  expect campaign.entry("c0", hour(0)) fails :unknown_car
+}
+
+test "a car is heard by the server's clock, whatever its own says, and even if that goes back" {
+  var campaign = fleet()
+  dated = each(-500_000, 10, 1_000_000)
+  for at in [20, 60] { campaign.deliver_old("a0", dated, at) }
+  expect campaign.heard_at("a0") == hour(20)
+  _ = campaign.ask("a0", 5)
+  expect campaign.heard_at("a0") == hour(5)
+}
+
+test "only the first result of a car's latest offer counts as hearing from it" {
+  var campaign = fleet()
+  expect campaign.ask("a0") == :offer(1)
+  campaign.report_install("a0", 1, :dropped, hour(1))
+  expect campaign.heard_at("a0") == hour(0)
+  expect campaign.ask("a0", 2) == :offer(2)
+  campaign.report_install("a0", 1, :installed, hour(3))
+  expect campaign.heard_at("a0") == hour(2)
+  campaign.report_install("a0", 2, each(:installed, :failed), hour(4))
+  campaign = Campaign.load(campaign.save())
+  for outcome in Outcome.all { campaign.report_install("a0", 2, outcome, hour(5)) }
+  campaign.allow_retry("a0", "Ines", hour(6))
+  campaign.report_install("a0", 2, :failed, hour(7))
+  expect campaign.heard_at("a0") == hour(4)
+  campaign.report_install("a0", 3, :installed, hour(8))
+  expect campaign.heard_at("a0") == hour(8)
+}
+
+test "a first result is heard even after a drop, a report from the update or a rollback" {
+  var campaign = fleet()
+  expect campaign.ask("a0") == :offer(1)
+  before = each(0..3)
+  if before == 0 { campaign.report_install("a0", 1, :dropped, hour(1)) }
+  if before > 0 { campaign.deliver("a0", 1, 1) }
+  if before > 1 { campaign.deliver_old("a0", 2, 2) }
+  for at in [3, 4] { campaign.report_install("a0", 1, :installed, hour(at)) }
+  expect campaign.heard_at("a0") == hour(3)
 }
 
 test "a saved campaign loads as it was, and a damaged one doesn't load" {
@@ -1095,6 +1145,29 @@ test "a failed install in a snapshot from the third version is no rollback" {
   expect campaign.ask("a2", 50) == :defer(:install_failed)
   campaign.report_install("a2", 1, :installed, hour(50))
   expect campaign.ask("a2", 50) == :defer(:already_updated)
+}
+
+// The fourth version saved this at hour 1. Each car's name says how it stood, and "placeless" had
+// failed after dropping its offer, and been allowed a retry.
+const fourth_layout: [u8] = embed "tests/fourth_layout.snapshot"
+
+test "no car in a snapshot from the fourth version has been heard, even if it repeats itself" {
+  var campaign = Campaign.load(fourth_layout)
+  campaign.deliver_old("waiting", 1, 2)
+  campaign.report_install("installed", 1, :installed, hour(2))
+  for car in ["failed", "retrying", "placeless"] {
+    campaign.report_install(car, 1, :failed, hour(2))
+  }
+
+  for car, _ in campaign.homes { expect campaign.heard_at(car) is none }
+}
+
+test "a result that was still to come in a snapshot from the fourth version is heard" {
+  var campaign = Campaign.load(fourth_layout)
+  (car, offer) = each(("offered", 1), ("retrying", 2))
+  if each(false, true) { campaign.deliver(car, 2, 2) }
+  for at in [3, 4] { campaign.report_install(car, offer, :installed, hour(at)) }
+  expect campaign.heard_at(car) == hour(3)
 }
 
 test "a snapshot with a good checksum but no campaign in it doesn't load" {

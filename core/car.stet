@@ -32,6 +32,9 @@ type Watch = not_yet | since(Moment) | over | paused(Moment)
 // Only a car that's `healthy` counts as a success.
 pub type Standing = waiting | offered | failed | faulty | silent | observing | healthy
 
+// When the server last heard from a car, by its own clock.
+pub data Contact { heard_at: Moment }
+
 pub type Car {
   pub readonly segment: Size,
   pub readonly has_consent: Bool = false,
@@ -41,6 +44,8 @@ pub type Car {
   pub readonly last_offer: Size = 0,
   // A check-in has given it the offer that an order to retry numbered, and it hasn't dropped that.
   has_retry_offer: Bool = false,
+  // Whether its latest offer has had a result, installed or failed. Old snapshots don't say.
+  has_result: Bool? = none,
   pub readonly install: Install = :untried,
   // The earliest that its latest install is known to have been done, and whether it has gone back
   // to its old software. An order to retry clears both, and old snapshots don't have them.
@@ -62,6 +67,7 @@ pub type Car {
   is_fault_suspect: Bool = false,
   watch: Watch = :not_yet,
   skew: Skew = Skew.new(),
+  pub readonly contact: Contact? = none,
 }
   // A car on the update is watched until it has had a fault there.
   claim if @install is :running(_) and @watch is :over { @worst != :healthy }
@@ -126,6 +132,24 @@ pub fn Car.is_news(self, date: Moment) -> Bool {
   @skew.time_of(date) > newest
 }
 
+// Where a snapshot doesn't say, a result that may have come is taken to have, or its repeat could
+// pass for a sign of life.
+fn Car.awaits_result(self) -> Bool {
+  if @has_result is some(has_result) { return not has_result }
+  @install is :untried or (@install is :retrying and @wave is not none)
+}
+
+// This would be the first result of its latest offer.
+pub fn Car.is_first_result(self, offer: Int, outcome: Outcome) -> Bool {
+  outcome != :dropped and offer == @last_offer and @awaits_result()
+}
+
+pub fn Car.heard_at(self) -> Moment? { @contact?.heard_at }
+
+pub fn Car.is_missing(self, plan: Plan, now: Moment) -> Bool {
+  @heard_at() is some(heard_at) and now - heard_at > plan.max_silence
+}
+
 // The update can't have touched it.
 pub spec fn Car.is_waiting(self) -> Bool { @install is :untried and @wave is none }
 
@@ -185,6 +209,8 @@ pub spec fn Car.has_same_record(self, was: Car) -> Bool {
     wave: @wave,
     last_offer: @last_offer,
     has_retry_offer: @has_retry_offer,
+    has_result: @has_result,
+    contact: @contact,
   }
 }
 
@@ -211,6 +237,8 @@ pub fn Car.standing(self, plan: Plan, now: Moment) -> Standing {
 
 pub fn Car.set_consent(edit self, has_consent: Bool) { @has_consent = has_consent }
 
+pub fn Car.hear(edit self, now: Moment) { @contact = Contact { heard_at: now } }
+
 // It has been given an offer that it can still act on, so giving it that again is no new offer.
 pub fn Car.has_open_offer(self) -> Bool {
   @wave is not none and (@install is :untried or (@install is :retrying and @has_retry_offer))
@@ -221,7 +249,12 @@ pub fn Car.offer(edit self, wave: Size) {
   @has_retry_offer = @install is :retrying
   if @wave is not none { return }
   @wave = wave
+  @number_offer()
+}
+
+fn Car.number_offer(edit self) {
   @last_offer += 1
+  @has_result = false
 }
 
 fn Car.holds(self, offer: Int) -> Bool { @wave is not none and offer == @last_offer }
@@ -233,13 +266,16 @@ pub fn Car.allow_retry(edit self) fails Problem {
   @installed_by = none
   @has_rolled_back = false
   @has_retry_offer = false
-  if @wave is not none { @last_offer += 1 }
+  if @wave is not none { @number_offer() }
 }
 
 pub fn Car.report_install(edit self, offer: Int, outcome: Outcome, now: Moment) {
   claim if outcome == :failed { @is_spoiled() }
   claim if outcome == :failed and not old @has_failed { @install is :failed }
-  claim if outcome == :installed and old @has_rolled_back { self == old self }
+  claim if outcome == :installed and old @has_rolled_back {
+    self == Car { ..old self, has_result: @has_result, contact: @contact }
+  }
+
   claim if outcome == :installed
       and not old @has_rolled_back
       and (not old @has_failed or @holds(offer)) {
@@ -249,6 +285,10 @@ pub fn Car.report_install(edit self, offer: Int, outcome: Outcome, now: Moment) 
   claim @has_rolled_back == old @has_rolled_back
 
   claim if @install is :running(streak) and @install != old @install { streak.since == now }
+
+  is_first = @is_first_result(offer, outcome)
+  if is_first { @hear(now) }
+  @has_result = is_first or not @awaits_result()
 
   // Word of an offer from before a retry mustn't cancel that.
   if @has_failed and not @holds(offer) { return }
@@ -388,7 +428,13 @@ pub fn Car.report_health(edit self, report: HealthReport, plan: Plan, now: Momen
   @skew.note(report.taken_at, now)
   taken_at = @skew.time_of(report.taken_at)
   is_news = @is_news(report.taken_at)
-  if is_news { @newest = taken_at }
+  if is_news {
+    @newest = taken_at
+    @hear(now)
+  }
+
+  // This settles what an old snapshot didn't say, before the report can stand in for the result.
+  @has_result = not @awaits_result()
 
   if report.runs_update {
     @hear_of_update(report, is_news, plan, now)

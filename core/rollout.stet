@@ -219,6 +219,7 @@ pub fn Rollout.check_in(edit self, at: Size, now: Moment) -> Answer {
 
   claim if (old self).owes_offer(at, now) { result is :offer(_) }
 
+  @cars[at].hear(now)
   if @deferral(@cars[at]) is some(reason) { return :defer(reason) }
   if @cars[at].wave is none {
     segment = @cars[at].segment

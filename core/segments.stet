@@ -17,6 +17,11 @@ pub fn Segments.new() -> Segments { Segments {} }
 
 pub fn Segments.find(self, name: Str) -> Size? { @by_name.position(name) }
 
+pub fn Segments.name(self, segment: Size) -> Str {
+  if segment >= @by_name.size { panic("a car's segment comes from enroll") }
+  @by_name.key_at(segment)
+}
+
 // Counts a new car, and returns its segment's position.
 pub fn Segments.enroll(edit self, name: Str) -> Size {
   segment = @by_name.position_or_insert(name, Segment {})

@@ -2,6 +2,7 @@
 // library. It keeps histories where the library keeps totals. Times are whole hours.
 
 import /core/car { Health, Outcome, Standing }
+import /core/entry as listed
 import /core/evidence { Exposure }
 import /core/plan { Allowance, Wave }
 import /core/rollout { Answer, Cause }
@@ -9,6 +10,8 @@ import /core/status { Census, Status }
 
 pub const observation = 4
 pub const max_silence = 3
+
+pub fn hour(number: Int) -> Moment { Moment.epoch() + 1h * number }
 
 // A stretch for which a car is watched, on one side of the comparison.
 pub data Spell { watched_until: Int? = none, fault_at: Int? = none }
@@ -42,6 +45,10 @@ pub data ModelCar {
   rollbacks: List<Int> = [],
   // The date and the arrival of each report that arrived before its date.
   early: List<(Int, Int)> = [],
+  // The offer that each result, installed or failed, was for.
+  results: List<Int> = [],
+  // The server's hour, each time that it heard from the car.
+  contacts: List<Int> = [],
   waiting: Spell = Spell {},
   updated: Spell = Spell {},
 }
@@ -111,6 +118,10 @@ fn ModelCar.standing(self, now: Int) -> Standing {
   last = @vouched[@vouched.size - 1]
   if now - last > max_silence { return :silent }
   if last - @run_start() >= observation { :healthy } else { :observing }
+}
+
+fn ModelCar.is_missing(self, now: Int) -> Bool {
+  @contacts.last() is some(last) and last + max_silence < now
 }
 
 // The hour at which a report with this date counts as taken.
@@ -205,6 +216,7 @@ fn Model.share(self, segment: Str) -> Int {
 }
 
 pub fn Model.check_in(edit self, at: Int, now: Int) -> Answer {
+  @cars[at].contacts.push(now)
   car = @cars[at]
   if car.is_running { return :defer(:already_updated) }
   if car.is_barred { return :defer(:install_failed) }
@@ -235,6 +247,11 @@ pub fn Model.check_in(edit self, at: Int, now: Int) -> Answer {
 
 pub fn Model.report_install(edit self, at: Int, offer: Int, outcome: Outcome, now: Int) {
   edit car = @cars[at]
+  if outcome != :dropped {
+    if offer == car.offers and not car.results.has(offer) { car.contacts.push(now) }
+    car.results.push(offer)
+  }
+
   is_latest = offer == car.offers and car.wave is not none
   is_undone = car.rollbacks.any(latest => offer <= latest)
   if outcome == :installed and not is_undone and (is_latest or not car.has_failed) {
@@ -255,6 +272,7 @@ pub fn Model.report_health(edit self, at: Int, report: Report, now: Int) {
   taken = car.believed(report.dated)
   is_newest = car.heard.all(earlier => earlier < taken)
   car.heard.push(taken)
+  if is_newest { car.contacts.push(now) }
   is_fault = report.health != :healthy
   var entry: Entry? = none
   if report.runs_update {
@@ -273,7 +291,7 @@ pub fn Model.report_health(edit self, at: Int, report: Report, now: Int) {
     entry = car.updated.hear(taken, is_fault, true)
   } else if not car.has_tried and car.wave is none and is_newest {
     if is_fault { car.has_old_fault = true }
-    if car.waiting.fault_at is some(hour) and taken >= hour + observation { car.waiting = Spell {} }
+    if car.waiting.fault_at is some(then) and taken >= then + observation { car.waiting = Spell {} }
     if car.waiting.watched_until is not none or taken >= now - max_silence {
       entry = car.waiting.hear(taken, is_fault, false)
     }
@@ -344,5 +362,20 @@ pub fn Model.status(self, now: Int) -> Status {
     baseline: @baseline(),
     installs_tried: @tries(),
     installs_failed: @failures(),
+  }
+}
+
+// A car's name is its variant's, followed by its position.
+pub fn Model.entry(self, variant: Str, at: Int, now: Int) -> listed.Entry {
+  car = @cars[at]
+  listed.Entry {
+    car: "{variant}{at}",
+    variant,
+    segment: car.segment,
+    standing: car.standing(now),
+    wave: car.wave,
+    last_offer: if car.offers > 0 { car.offers } else { none },
+    heard_at: car.contacts.last().map(last => hour(last)),
+    is_missing: car.is_missing(now),
   }
 }

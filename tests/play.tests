@@ -1,7 +1,7 @@
 // Plays random campaigns on the library and on the model. Neither is told what the other said.
 
 import random
-import ./model { Model, ModelCar, Report, max_silence, observation }
+import ./model { Model, ModelCar, Report, hour, max_silence, observation }
 import /core/car { Health, HealthReport, Outcome }
 import /core/plan { Allowance, Plan, Wave }
 import /core/rollout { Cause }
@@ -13,8 +13,6 @@ const segments: List<Text> = ["city", "city", "city", "farm", "farm", "arctic"]
 
 // These are out of order, so that a snapshot which sorted them would mix their cars up.
 const variants: List<Text> = ["b", "a"]
-
-fn hour(number: Int) -> Moment { Moment.epoch() + 1h * number }
 
 // `trouble` is how many times likelier a fault or a rollback is than in a calm campaign. `sent` has
 // every health report so far, with its car's position, so that they can be delivered again.
@@ -107,6 +105,7 @@ fn Fleet.step(edit self, edit campaign: Campaign, now: Int, edit rng: random.Rng
     }
   }
 
+  expect campaign.entry(name, hour(now)) == @model.entry(@variant, at, now)
   expect halt
     == if @model.halts.size == known {
       none

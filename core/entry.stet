@@ -1,0 +1,32 @@
+// What a person needs to know about one car, to call back its offer or phone its owner.
+
+import ./car { Standing }
+import ./rollout { Rollout }
+
+pub data Entry {
+  car: Text,
+  variant: Text,
+  segment: Text,
+  standing: Standing,
+  // The wave in which it holds a place.
+  wave: Int?,
+  last_offer: Int?,
+  heard_at: Moment?,
+  is_missing: Bool,
+}
+
+pub fn entry_of(name: Str, variant: Str, rollout: Rollout, at: Size, now: Moment) -> Entry {
+  require at < rollout.cars.size
+
+  car = rollout.cars[at]
+  Entry {
+    car: name,
+    variant,
+    segment: rollout.segments.name(car.segment),
+    standing: car.standing(rollout.plan, now),
+    wave: car.wave,
+    last_offer: if car.last_offer == 0 { none } else { car.last_offer },
+    heard_at: car.heard_at(),
+    is_missing: car.is_missing(rollout.plan, now),
+  }
+}
