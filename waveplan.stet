@@ -6,7 +6,7 @@ must only panic explicitly
 import bytes { Bytes }
 import crc
 import ./core/car { Car, HealthReport, Outcome }
-import ./core/entry { Entry, entry_of }
+import ./core/entry { Entry, Selection, entry_of }
 import ./core/plan { Plan }
 import ./core/problem { Problem }
 import ./core/rollout { Answer, Cause, Rollout }
@@ -308,6 +308,21 @@ export fn Campaign.status(self, variant: Str, now: Moment) -> Status fails Probl
 export fn Campaign.entry(self, car: Str, now: Moment) -> Entry fails Problem {
   home = @home(car)
   entry_of(car, @variants.key_at(home.variant), @variants.value_at(home.variant), home.at, now)
+}
+
+// Lists a variant's cars, in the order that they were enrolled. It looks at every car's name.
+export fn Campaign.entries(self, variant: Str, selection: Selection, now: Moment) -> List<Entry>
+    fails Problem {
+  position = @position(variant)
+  rollout = @variants.value_at(position)
+  var entries = List<Entry>()
+  for car, home in @homes {
+    if home.variant == position and selection.has(rollout.cars[home.at], rollout.plan, now) {
+      entries.push(entry_of(car, variant, rollout, home.at, now))
+    }
+  }
+
+  entries
 }
 
 // Halts a variant on a person's order. This replaces any halt that's in force, but if that was for

@@ -393,9 +393,9 @@ test "the same faults halt a variant only if its waiting cars don't have them to
   expect campaign.ask("b9") == :defer(:wave_full)
 }
 
-// Has one wave, the demo's allowances, and cars up to "a139".
-fn large_fleet(cap: Int, healthy_needed: Int) -> Campaign {
-  plan = Plan {
+// Has one wave, and the demo's allowances of faults and failed installs.
+fn large_plan(cap: Int, healthy_needed: Int) -> Plan {
+  Plan {
     waves: [Wave { cap, healthy_needed }],
     observation: 48h,
     max_silence: 36h,
@@ -403,8 +403,11 @@ fn large_fleet(cap: Int, healthy_needed: Int) -> Campaign {
     faults: Allowance { percent: 300, spare: 4 },
     failed_installs: Allowance { percent: 2, spare: 2 },
   }
+}
 
-  fleet(plan, 140)
+// Has cars up to "a139".
+fn large_fleet(cap: Int, healthy_needed: Int) -> Campaign {
+  fleet(large_plan(cap, healthy_needed), 140)
 }
 
 test "one unlucky waiting car doesn't excuse any number of faults" {
@@ -1059,6 +1062,45 @@ test "a first result is heard even after a drop, a report from the update or a r
   if before > 1 { campaign.deliver_old("a0", 2, 2) }
   for at in [3, 4] { campaign.report_install("a0", 1, :installed, hour(at)) }
   expect campaign.heard_at("a0") == hour(3)
+}
+
+test "the lists name a variant's cars in the order that they were enrolled" {
+  var campaign = Campaign.new()
+  for variant in ["van", "bus"] { campaign.add_variant(variant, large_plan(100, 75)) }
+  for (car, variant) in [("C", "van"), ("D", "bus"), ("A", "van"), ("B", "van")] {
+    campaign.enroll(car, variant, "city")
+    campaign.set_consent(car, true)
+  }
+
+  expect campaign.ask("A") == :offer(1)
+  campaign.report_install("A", 1, :installed, hour(10))
+  expect campaign.heard_at("A") == hour(10)
+  campaign.deliver("A", 18, 20)
+  expect campaign.ask("B", 30) == :offer(1)
+  if each(false, true) { campaign = Campaign.load(campaign.save()) }
+  campaign.report_install("A", 1, :installed, hour(50))
+  for dated in [18, 15] { campaign.deliver("A", dated, 50) }
+  expect not campaign.entry("A", hour(56)).is_missing
+
+  c = Entry {
+    car: "C",
+    variant: "van",
+    segment: "city",
+    standing: :waiting,
+    wave: none,
+    last_offer: none,
+    heard_at: none,
+    is_missing: false,
+  }
+
+  b = Entry { ..c, car: "B", standing: :offered, wave: 0, last_offer: 1, heard_at: hour(30) }
+  a = Entry { ..b, car: "A", standing: :silent, heard_at: hour(20), is_missing: true }
+  expect campaign.entries("van", :all_cars, hour(57)) == [c, a, b]
+  expect campaign.entries("van", :missing, hour(57)) == [a]
+  expect campaign.entries("van", :standing(:offered), hour(57)) == [b]
+  expect campaign.entries("car", :all_cars, hour(57)) fails :unknown_variant
+  expect campaign.ask("A", 58) == :defer(:already_updated)
+  expect campaign.entry("A", hour(58)) == Entry { ..a, heard_at: hour(58), is_missing: false }
 }
 
 test "a saved campaign loads as it was, and a damaged one doesn't load" {

@@ -1,6 +1,7 @@
 // What a person needs to know about one car, to call back its offer or phone its owner.
 
-import ./car { Standing }
+import ./car { Car, Standing }
+import ./plan { Plan }
 import ./rollout { Rollout }
 
 pub data Entry {
@@ -13,6 +14,17 @@ pub data Entry {
   last_offer: Int?,
   heard_at: Moment?,
   is_missing: Bool,
+}
+
+// Which of a variant's cars to list.
+pub type Selection = all_cars | standing(Standing) | missing
+
+pub fn Selection.has(self, car: Car, plan: Plan, now: Moment) -> Bool {
+  match self {
+    :all_cars => true
+    :standing(standing) => car.standing(plan, now) == standing
+    :missing => car.is_missing(plan, now)
+  }
 }
 
 pub fn entry_of(name: Str, variant: Str, rollout: Rollout, at: Size, now: Moment) -> Entry {

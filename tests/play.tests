@@ -2,7 +2,7 @@
 
 import random
 import ./model { Model, ModelCar, Report, hour, max_silence, observation }
-import /core/car { Health, HealthReport, Outcome }
+import /core/car { Health, HealthReport, Outcome, Standing }
 import /core/plan { Allowance, Plan, Wave }
 import /core/rollout { Cause }
 import /waveplan { Campaign, Halt }
@@ -114,6 +114,15 @@ fn Fleet.step(edit self, edit campaign: Campaign, now: Int, edit rng: random.Rng
     }
 }
 
+fn Fleet.check_lists(self, campaign: Campaign, now: Int) {
+  cars = List.filled_by(@model.cars.size, at => @model.entry(@variant, at, now))
+  standing = Standing.all[now % Standing.all.size]
+  expect campaign.entries(@variant, :all_cars, hour(now)) == cars
+  expect campaign.entries(@variant, :missing, hour(now)) == cars.filter(car => car.is_missing)
+  expect campaign.entries(@variant, :standing(standing), hour(now))
+    == cars.filter(car => car.standing == standing)
+}
+
 fn any_allowance(edit rng: random.Rng) -> Allowance {
   Allowance { percent: u16(25 * rng.below(9)), spare: u32(rng.below(3)) }
 }
@@ -161,6 +170,7 @@ fn play(seed: u64, trouble: Int) -> List<Model> {
       for _ in 0..10 { fleet.step(edit campaign, now, edit rng) }
       expect campaign.status(variants[1 - at], hour(now)) == other
       expect campaign.status(fleet.variant, hour(now)) == fleet.model.status(now)
+      fleet.check_lists(campaign, now)
       if fleet.model.widen(now) { widened.push((fleet.variant, fleet.model.wave)) }
     }
 
