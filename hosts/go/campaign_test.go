@@ -286,6 +286,49 @@ func TestStatus(t *testing.T) {
 		Updated: Exposure{2, 5 * 48 * 3600}, Baseline: Exposure{1, 3600},
 		InstallsTried: 15, InstallsFailed: 1,
 	})
+	for i, standing := range []Standing{"failed", "faulty", "silent", "observing", "healthy", "offered", "waiting"} {
+		entries := must(c.CarsWithStanding("a", standing, hour(48)))
+		same(t, len(entries), i+1)
+		same(t, entries[i].Standing, standing)
+	}
+}
+
+func TestListsOfCars(t *testing.T) {
+	plan := smallPlan()
+	plan.MaxSilence = 36 * time.Hour
+	c := fleet(t, plan, 0)
+	for _, car := range []string{"C", "A", "B"} {
+		check(c.Enroll(car, "b", "farm"))
+		check(c.SetConsent(car, true))
+	}
+	must(c.CheckIn("A", hour(0)))
+	must(c.ReportInstall("A", 1, Installed, hour(10)))
+	same(t, must(c.Car("A", hour(10))).HeardAt, hour(10))
+	must(c.ReportHealth("A", updated(18, Healthy), hour(20)))
+	must(c.CheckIn("B", hour(30)))
+	must(c.ReportInstall("A", 1, Installed, hour(50)))
+	must(c.ReportHealth("A", updated(18, Healthy), hour(50)))
+	must(c.ReportHealth("A", updated(15, Healthy), hour(50)))
+	same(t, must(c.Car("A", hour(56))).IsMissing, false)
+
+	want := []Entry{
+		{Car: "C", Variant: "b", Segment: "farm", Standing: WaitingStanding},
+		{Car: "A", Variant: "b", Segment: "farm", Standing: SilentStanding,
+			HasPlace: true, Offer: 1, WasHeard: true, HeardAt: hour(20), IsMissing: true},
+		{Car: "B", Variant: "b", Segment: "farm", Standing: OfferedStanding,
+			HasPlace: true, Offer: 1, WasHeard: true, HeardAt: hour(30)},
+	}
+	same(t, must(c.Cars("b", hour(57))), want)
+	same(t, must(c.MissingCars("b", hour(57))), want[1:2])
+	same(t, must(c.CarsWithStanding("b", OfferedStanding, hour(57))), want[2:])
+	same(t, must(c.Car("A", hour(57))), want[1])
+	same(t, must(c.Cars("a", hour(57))), nil)
+
+	refused(t, errorOf(c.Car("D", hour(57))), ErrUnknownCar)
+	refused(t, errorOf(c.Cars("c", hour(57))), ErrUnknownVariant)
+	refused(t, errorOf(c.MissingCars("\xff", hour(57))), ErrBadText)
+	refused(t, errorOf(c.CarsWithStanding("b", "", hour(57))), ErrUnknownStanding)
+	refused(t, errorOf(c.CarsWithStanding("b", "missing", hour(57))), ErrUnknownStanding)
 }
 
 func TestARestartKeepsHaltsAndOffers(t *testing.T) {

@@ -11,24 +11,25 @@ var ErrLost = errors.New("waveplan: the campaign was lost")
 
 // A call that fails with one of these has changed nothing.
 var (
-	ErrClosed         = errors.New("waveplan: the campaign is closed")
-	ErrBadText        = errors.New("waveplan: a text isn't valid UTF-8")
-	ErrBadTime        = errors.New("waveplan: a time is more than 18,000 years from 1970")
-	ErrBadReport      = errors.New("waveplan: no such outcome or health")
-	ErrEmptyName      = errors.New("waveplan: a name is empty")
-	ErrNoWaves        = errors.New("waveplan: a plan needs at least one wave")
-	ErrBadWave        = errors.New("waveplan: a wave has to need from 1 healthy car up to its cap")
-	ErrBadDuration    = errors.New("waveplan: a plan's durations have to be at least a microsecond")
-	ErrUnknownVariant = errors.New("waveplan: no such variant")
-	ErrVariantExists  = errors.New("waveplan: the variant was already added")
-	ErrUnknownCar     = errors.New("waveplan: no such car")
-	ErrCarExists      = errors.New("waveplan: the car is enrolled under another variant or segment")
-	ErrUnknownOffer   = errors.New("waveplan: the car was made no such offer")
-	ErrNotHalted      = errors.New("waveplan: the variant isn't halted")
-	ErrStaleOrder     = errors.New("waveplan: the order is about another halt or wave than the current one")
-	ErrCapTooLow      = errors.New("waveplan: the new cap isn't above the current one")
-	ErrNotFailed      = errors.New("waveplan: the car has no failed install to retry")
-	ErrBadSnapshot    = errors.New("waveplan: the snapshot is damaged, or isn't one that this version can read")
+	ErrClosed          = errors.New("waveplan: the campaign is closed")
+	ErrBadText         = errors.New("waveplan: a text isn't valid UTF-8")
+	ErrBadTime         = errors.New("waveplan: a time is more than 18,000 years from 1970")
+	ErrBadReport       = errors.New("waveplan: no such outcome or health")
+	ErrUnknownStanding = errors.New("waveplan: no such standing")
+	ErrEmptyName       = errors.New("waveplan: a name is empty")
+	ErrNoWaves         = errors.New("waveplan: a plan needs at least one wave")
+	ErrBadWave         = errors.New("waveplan: a wave has to need from 1 healthy car up to its cap")
+	ErrBadDuration     = errors.New("waveplan: a plan's durations have to be at least a microsecond")
+	ErrUnknownVariant  = errors.New("waveplan: no such variant")
+	ErrVariantExists   = errors.New("waveplan: the variant was already added")
+	ErrUnknownCar      = errors.New("waveplan: no such car")
+	ErrCarExists       = errors.New("waveplan: the car is enrolled under another variant or segment")
+	ErrUnknownOffer    = errors.New("waveplan: the car was made no such offer")
+	ErrNotHalted       = errors.New("waveplan: the variant isn't halted")
+	ErrStaleOrder      = errors.New("waveplan: the order is about another halt or wave than the current one")
+	ErrCapTooLow       = errors.New("waveplan: the new cap isn't above the current one")
+	ErrNotFailed       = errors.New("waveplan: the car has no failed install to retry")
+	ErrBadSnapshot     = errors.New("waveplan: the snapshot is damaged, or isn't one that this version can read")
 )
 
 var problems = [...]error{

@@ -8,3 +8,4 @@
 #undef waveplan_OrderSlice
 #undef waveplan_Bytes
 #undef waveplan_U8List
+#undef waveplan_EntryList
