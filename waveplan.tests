@@ -2,6 +2,7 @@ import ./core/car { Health }
 import ./core/evidence { Exposure }
 import ./core/plan { Allowance, Wave }
 import ./core/rollout { Deferral }
+import ./core/sides { Side, Sides }
 import ./core/status { Census }
 
 fn small_plan() -> Plan {
@@ -1011,6 +1012,7 @@ test "the status accounts for every car" {
     baseline: Exposure { faults: 0, seconds: 48 * 3600 },
     installs_tried: 5,
     installs_failed: 1,
+    sides: Sides { exposed: Side { cars: 6, missing: 2 }, waiting: Side { cars: 1 } },
   }
 }
 
@@ -1101,6 +1103,43 @@ test "the lists name a variant's cars in the order that they were enrolled" {
   expect campaign.entries("car", :all_cars, hour(57)) fails :unknown_variant
   expect campaign.ask("A", 58) == :defer(:already_updated)
   expect campaign.entry("A", hour(58)) == Entry { ..a, heard_at: hour(58), is_missing: false }
+}
+
+// Returns how many of variant "a"'s exposed cars are missing and of how many, and then the same of
+// its waiting cars.
+fn Campaign.sides(self, at: Int) -> (Int, Int, Int, Int) {
+  Sides { exposed, waiting } = @status("a", hour(at)).sides
+  (exposed.missing, exposed.cars, waiting.missing, waiting.cars)
+}
+
+test "a car whose offer is dropped stays exposed until it's next heard" {
+  var campaign = fleet()
+  campaign.hear("a0", 0)
+  expect campaign.sides(0) == (0, 0, 0, 1)
+  expect campaign.ask("a0") == :offer(1)
+  campaign.report_install("a0", 1, :dropped, hour(30))
+  campaign.deliver_old("a0", 0, 30)
+  expect campaign.sides(30) == (1, 1, 0, 0)
+  campaign.hear("a0", 31)
+  campaign.report_install("a0", 1, :dropped, hour(32))
+  expect campaign.sides(60) == (0, 0, 1, 1)
+}
+
+test "a new wave leaves out the waiting cars and the missing ones, until each is next heard" {
+  var campaign = fleet()
+  campaign.succeed(["a0", "a1"])
+  campaign.install(["a2"])
+  campaign.hear("a3", 0)
+  campaign.hear("a4", 48)
+  expect campaign.sides(48) == (1, 3, 1, 2)
+  expect campaign.review(hour(48)).size == 1
+  campaign = Campaign.load(campaign.save())
+  campaign.report_install("a2", 1, :installed, hour(49))
+  campaign.deliver_old("a4", 48, 49)
+  expect campaign.sides(49) == (0, 2, 0, 0)
+  expect campaign.entries("a", :missing, hour(49)).map(entry => entry.car) == ["a2", "a3"]
+  for car in ["a2", "a3"] { campaign.hear(car, 50) }
+  expect campaign.sides(73) == (2, 3, 0, 1)
 }
 
 test "a saved campaign loads as it was, and a damaged one doesn't load" {

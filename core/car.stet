@@ -32,8 +32,8 @@ type Watch = not_yet | since(Moment) | over | paused(Moment)
 // Only a car that's `healthy` counts as a success.
 pub type Standing = waiting | offered | failed | faulty | silent | observing | healthy
 
-// When the server last heard from a car, by its own clock.
-pub data Contact { heard_at: Moment }
+// When the server last heard from a car, by its own clock, and what has become of the car since.
+pub data Contact { heard_at: Moment, has_dropped: Bool = false, is_left_out: Bool = false }
 
 pub type Car {
   pub readonly segment: Size,
@@ -150,6 +150,14 @@ pub fn Car.is_missing(self, plan: Plan, now: Moment) -> Bool {
   @heard_at() is some(heard_at) and now - heard_at > plan.max_silence
 }
 
+// It's on one side or the other in the comparison of missing cars.
+pub fn Car.is_compared(self) -> Bool { @contact is some(contact) and not contact.is_left_out }
+
+// The server may drop the offer of a car that the install killed, so that doesn't make it waiting.
+pub fn Car.is_exposed(self) -> Bool {
+  @wave is not none or @install is not :untried or @contact?.has_dropped == true
+}
+
 // The update can't have touched it.
 pub spec fn Car.is_waiting(self) -> Bool { @install is :untried and @wave is none }
 
@@ -239,6 +247,12 @@ pub fn Car.set_consent(edit self, has_consent: Bool) { @has_consent = has_consen
 
 pub fn Car.hear(edit self, now: Moment) { @contact = Contact { heard_at: now } }
 
+// Only the exposed cars that aren't missing stay in the comparison when it starts again.
+pub fn Car.restart_comparison(edit self, plan: Plan, now: Moment) {
+  if @is_exposed() and not @is_missing(plan, now) { return }
+  if edit @contact is some(contact) { contact.is_left_out = true }
+}
+
 // It has been given an offer that it can still act on, so giving it that again is no new offer.
 pub fn Car.has_open_offer(self) -> Bool {
   @wave is not none and (@install is :untried or (@install is :retrying and @has_retry_offer))
@@ -300,6 +314,7 @@ pub fn Car.report_install(edit self, offer: Int, outcome: Outcome, now: Moment) 
     :dropped => if @holds(offer) {
       @has_retry_offer = false
       if @install is :untried { @wave = none }
+      if edit @contact is some(contact) { contact.has_dropped = true }
     }
   }
 }

@@ -346,7 +346,12 @@ pub fn Rollout.widen(edit self, now: Moment) -> Bool {
   @segments.start_wave(@cars.filter(car => car.is_candidate(@wave)).map(car => car.segment))
   @evidence.restart_faults()
   @evidence.restart_installs()
+  @restart_sides(now)
   true
+}
+
+fn Rollout.restart_sides(edit self, now: Moment) {
+  for edit car in @cars { car.restart_comparison(@plan, now) }
 }
 
 // Returns the new halt's cause.

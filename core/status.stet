@@ -3,6 +3,7 @@
 import ./evidence { Exposure }
 import ./plan { Wave }
 import ./rollout { Cause, Rollout }
+import ./sides { Sides, sides_of }
 
 // Each of the variant's cars is counted once, by its standing.
 pub data Census {
@@ -29,6 +30,8 @@ pub data Status {
   baseline: Exposure,
   installs_tried: Int,
   installs_failed: Int,
+  // The two sides of the comparison of missing cars.
+  sides: Sides,
 }
 
 pub fn status_of(rollout: Rollout, now: Moment) -> Status {
@@ -57,5 +60,6 @@ pub fn status_of(rollout: Rollout, now: Moment) -> Status {
     baseline: rollout.evidence.baseline(),
     installs_tried: rollout.evidence.installs_tried,
     installs_failed: rollout.evidence.installs_failed,
+    sides: sides_of(rollout.cars, rollout.plan, now),
   }
 }

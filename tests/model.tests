@@ -6,6 +6,7 @@ import /core/entry as listed
 import /core/evidence { Exposure }
 import /core/plan { Allowance, Wave }
 import /core/rollout { Answer, Cause }
+import /core/sides { Side, Sides }
 import /core/status { Census, Status }
 
 pub const observation = 4
@@ -49,6 +50,9 @@ pub data ModelCar {
   results: List<Int> = [],
   // The server's hour, each time that it heard from the car.
   contacts: List<Int> = [],
+  // How often it had been heard at each dropped offer, and each time that it was left out.
+  drops: List<Int> = [],
+  leavings: List<Int> = [],
   waiting: Spell = Spell {},
   updated: Spell = Spell {},
 }
@@ -124,6 +128,10 @@ fn ModelCar.is_missing(self, now: Int) -> Bool {
   @contacts.last() is some(last) and last + max_silence < now
 }
 
+fn ModelCar.is_exposed(self) -> Bool {
+  @has_tried or @wave is not none or @drops.has(@contacts.size)
+}
+
 // The hour at which a report with this date counts as taken.
 fn ModelCar.believed(self, dated: Int) -> Int {
   if @early.all(((date, _)) => dated < date) { return dated }
@@ -172,6 +180,19 @@ fn Model.failures(self) -> Int { @cars.count(car => car.has_failed) - @old_failu
 fn Model.restart_installs(edit self) {
   @old_tries += @tries()
   @old_failures += @failures()
+}
+
+fn Model.side(self, is_exposed: Bool, now: Int) -> Side {
+  cars = @cars
+    .filter(car => not car.contacts.is_empty() and not car.leavings.has(car.contacts.size))
+    .filter(car => car.is_exposed() == is_exposed)
+  Side { cars: cars.size, missing: cars.count(car => car.is_missing(now)) }
+}
+
+fn Model.start_again(edit self, now: Int) {
+  for edit car in @cars {
+    if not car.is_exposed() or car.is_missing(now) { car.leavings.push(car.contacts.size) }
+  }
 }
 
 pub fn Model.stop(edit self, cause: Cause) {
@@ -260,6 +281,7 @@ pub fn Model.report_install(edit self, at: Int, offer: Int, outcome: Outcome, no
 
   if outcome == :failed and (is_latest or not car.has_failed) { car.break_down() }
   if outcome == :dropped and car.given == offer { car.given = none }
+  if outcome == :dropped and is_latest { car.drops.push(car.contacts.size) }
   if outcome == :dropped and is_latest and not car.has_tried { car.wave = none }
   @judge()
 }
@@ -337,6 +359,7 @@ pub fn Model.widen(edit self, now: Int) -> Bool {
   @requests.clear()
   @old_entries = @entries.size
   @restart_installs()
+  @start_again(now)
   true
 }
 
@@ -362,6 +385,7 @@ pub fn Model.status(self, now: Int) -> Status {
     baseline: @baseline(),
     installs_tried: @tries(),
     installs_failed: @failures(),
+    sides: Sides { exposed: @side(true, now), waiting: @side(false, now) },
   }
 }
 

@@ -15,8 +15,22 @@ const segments: List<Text> = ["city", "city", "city", "farm", "farm", "arctic"]
 const variants: List<Text> = ["b", "a"]
 
 // `trouble` is how many times likelier a fault or a rollback is than in a calm campaign. `sent` has
-// every health report so far, with its car's position, so that they can be delivered again.
-data Fleet { variant: Text, model: Model, trouble: Int, sent: List<(Int, Report)> = [] }
+// every health report so far, with its car's position, so that they can be delivered again. A car
+// whose position is in `parked` makes no check-in and no new report.
+data Fleet {
+  variant: Text,
+  model: Model,
+  trouble: Int,
+  sent: List<(Int, Report)> = [],
+  parked: Set<Int> = Set(),
+}
+
+fn Fleet.park_or_wake(edit self, edit rng: random.Rng) {
+  for at in 0..@model.cars.size {
+    if rng.below(8) == 0 { _ = @parked.swap_remove(at) }
+    if rng.below(12) == 0 { @parked.add(at) }
+  }
+}
 
 fn Fleet.enroll(edit self, edit campaign: Campaign, edit rng: random.Rng) {
   segment = segments[rng.below(segments.size)]
@@ -60,7 +74,8 @@ fn Fleet.step(edit self, edit campaign: Campaign, now: Int, edit rng: random.Rng
   known = @model.halts.size
   var halt: Halt? = none
   match rng.below(20) {
-    0..=3 => expect campaign.check_in(name, hour(now)) == @model.check_in(at, now)
+    0..=3 if not @parked.has(at) =>
+      expect campaign.check_in(name, hour(now)) == @model.check_in(at, now)
     4 => @set_consent(edit campaign, at, not is_odd)
     5..=7 if @model.cars[at].offers > 0 => {
       offer = 1 + rng.below(@model.cars[at].offers)
@@ -93,11 +108,12 @@ fn Fleet.step(edit self, edit campaign: Campaign, now: Int, edit rng: random.Rng
       campaign.allow_retry(name, "Ines", hour(now))
       @model.allow_retry(at)
     }
-    12 if is_odd and not @sent.is_empty() => {
+    12 if (is_odd or @parked.has(at)) and not @sent.is_empty() => {
       (sender, report) = @sent[rng.below(@sent.size)]
       halt = @deliver(edit campaign, sender, report, now)
     }
     13 if is_odd and @model.cars.size < most_cars => @enroll(edit campaign, edit rng)
+    _ if @parked.has(at) => {}
     else => {
       report = @new_report(at, is_odd, now, edit rng)
       @sent.push((at, report))
@@ -157,7 +173,7 @@ fn Fleet.new(edit campaign: Campaign, variant: Str, trouble: Int, edit rng: rand
 }
 
 // Returns how each variant ended.
-fn play(seed: u64, trouble: Int) -> List<Model> {
+fn play(seed: u64, trouble: Int, has_parking: Bool = false) -> List<Model> {
   var campaign = Campaign.new(), fleets = List<Fleet>(), rng = random.new(seed)
   for variant in variants {
     fleets.push(Fleet.new(edit campaign, variant, trouble, edit rng))
@@ -167,6 +183,7 @@ fn play(seed: u64, trouble: Int) -> List<Model> {
     var widened = List<(Text, Int)>()
     for at, edit fleet in fleets {
       other = campaign.status(variants[1 - at], hour(now))
+      if has_parking { fleet.park_or_wake(edit rng) }
       for _ in 0..10 { fleet.step(edit campaign, now, edit rng) }
       expect campaign.status(variants[1 - at], hour(now)) == other
       expect campaign.status(fleet.variant, hour(now)) == fleet.model.status(now)
@@ -201,7 +218,23 @@ test "the library agrees with the model, in campaigns that often halt for each c
   for cause in Cause.all { expect halts.count(each => each == cause) >= 100 }
 }
 
+test "the library agrees with the model, in campaigns whose cars often go missing" {
+  set_time_limit(120s)
+  var left_out = 0
+  for seed in 0..200 {
+    for model in play(u64(seed), 1 + seed % 3, true) {
+      left_out += model.cars.count(car => car.has_tried and not car.leavings.is_empty())
+    }
+  }
+
+  expect left_out >= 100
+}
+
 // `stet test --for` tries new campaigns here.
-test "the library agrees with the model, in any campaign" (seed: u64, trouble: u8) {
-  _ = play(seed, 1 + trouble % 8)
+test "the library agrees with the model, in any campaign" (
+  seed: u64,
+  trouble: u8,
+  has_parking: Bool,
+) {
+  _ = play(seed, 1 + trouble % 8, has_parking)
 }

@@ -285,7 +285,9 @@ func TestStatus(t *testing.T) {
 		Cars:    Census{Failed: 1, Faulty: 2, Silent: 3, Observing: 4, Healthy: 5, Offered: 6, Waiting: 7},
 		Updated: Exposure{2, 5 * 48 * 3600}, Baseline: Exposure{1, 3600},
 		InstallsTried: 15, InstallsFailed: 1,
+		Exposed: Side{Cars: 21, Missing: 10}, Waiting: Side{Cars: 1},
 	})
+	same(t, must(c.Status("a", hour(73))).Waiting, Side{Cars: 1, Missing: 1})
 	for i, standing := range []Standing{"failed", "faulty", "silent", "observing", "healthy", "offered", "waiting"} {
 		entries := must(c.CarsWithStanding("a", standing, hour(48)))
 		same(t, len(entries), i+1)

@@ -22,6 +22,13 @@ type Exposure struct {
 	Seconds int64
 }
 
+// A Side counts the cars on one side of the comparison of missing cars. A car that has never been
+// heard, or is left out, is on neither.
+type Side struct {
+	Cars    int
+	Missing int
+}
+
 // A Status has what a person needs to know about a variant before giving an order.
 type Status struct {
 	Wave        int
@@ -36,6 +43,7 @@ type Status struct {
 	Cars                          Census
 	Updated, Baseline             Exposure // The two sides of the comparison of faults.
 	InstallsTried, InstallsFailed int
+	Exposed, Waiting              Side // The two sides of the comparison of missing cars.
 }
 
 // Status looks at every car of the variant.
@@ -76,6 +84,8 @@ func goStatus(native *C.waveplan_Status) Status {
 		Baseline:       Exposure{int(native.baseline.faults), int64(native.baseline.seconds)},
 		InstallsTried:  int(native.installs_tried),
 		InstallsFailed: int(native.installs_failed),
+		Exposed:        Side{int(native.sides.exposed.cars), int(native.sides.exposed.missing)},
+		Waiting:        Side{int(native.sides.waiting.cars), int(native.sides.waiting.missing)},
 	}
 	if native.limits.is_some {
 		s.Limits = Wave{int(native.limits.value.cap), int(native.limits.value.healthy_needed)}
