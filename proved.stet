@@ -213,7 +213,7 @@ pub fn repeats_after_a_retry(
 }
 
 // Anything that can bear on whether one car gets an offer.
-pub type Event = heard(Message) | check_in(Moment) | retry | resume | review(Moment)
+pub type Event = heard(Message) | check_in(Moment) | retry | resume(Moment) | review(Moment)
 
 // A car gets no new offer between reporting a critical fault and sending a newer healthy report,
 // in any wave or the release, and whatever a person orders. An offer is new unless a check-in has
@@ -245,7 +245,7 @@ pub fn asks_with_a_critical_fault(take rollout: Rollout, at: Size, events: [Even
         held = offer
       }
       :retry => rollout.allow_retry(at) catch _ {}
-      :resume => rollout.resume(rollout.last_halt) catch _ {}
+      :resume(now) => rollout.resume(rollout.last_halt, now) catch _ {}
       :review(now) => _ = rollout.widen(now)
     }
   }

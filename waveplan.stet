@@ -287,18 +287,25 @@ fn Campaign.halt_after(self, position: Size, known: Size) -> Halt? {
 // `wave` is the one that has opened, counting from 0. One past the plan's last is the release.
 pub data Widening { variant: Text, wave: Int }
 
-// Widens each variant whose wave has passed. It looks at every car, so call it on a timer.
-export fn Campaign.review(edit self, now: Moment) -> List<Widening> {
+pub type Verdict = widen(Widening) | halt(Halt)
+
+// Halts each variant that has too many missing cars, and widens each other one whose wave has
+// passed, in the order that they were added. It looks at every car, so call it on a timer.
+export fn Campaign.review(edit self, now: Moment) -> List<Verdict> {
   claim every variant, was in old @variants {
     @variants.get(variant)?.wave == was.wave + if was.has_passed(now) { 1 } else { 0 }
   }
 
-  var widenings = List<Widening>()
+  var verdicts = List<Verdict>()
   for variant, edit rollout in @variants {
-    if rollout.widen(now) { widenings.push(Widening { variant, wave: rollout.wave }) }
+    if rollout.stop_if_cars_are_missing(now) {
+      verdicts.push(:halt(Halt { variant, number: rollout.last_halt, cause: :missing_cars }))
+    } else if rollout.widen(now) {
+      verdicts.push(:widen(Widening { variant, wave: rollout.wave }))
+    }
   }
 
-  widenings
+  verdicts
 }
 
 export fn Campaign.status(self, variant: Str, now: Moment) -> Status fails Problem {
@@ -367,7 +374,7 @@ export fn Campaign.resume(
   if person.is_blank() { fail :empty_name }
   position = @position(variant)
   known = @variants.value_at(position).last_halt
-  @variants.value_at(position).resume(halt)
+  @variants.value_at(position).resume(halt, now)
   @orders.push(Order { person, variant, action: :resume(halt), given_at: now })
   @halt_after(position, known)
 }

@@ -1,6 +1,6 @@
 import ./core/car { Health }
 import ./core/evidence { Exposure }
-import ./core/plan { Allowance, Wave }
+import ./core/plan { Allowance, MissingAllowance, Wave }
 import ./core/rollout { Deferral }
 import ./core/sides { Side, Sides }
 import ./core/status { Census }
@@ -57,6 +57,8 @@ fn Campaign.succeed(edit self, cars: [Str], from: Int = 0) {
   }
 }
 
+fn widened(variant: Str, wave: Int) -> Verdict { :widen(Widening { variant, wave }) }
+
 test "a plan that could pass untested, or never pass, is refused" {
   var campaign = Campaign.new()
   expect campaign.add_variant("a", Plan { ..small_plan(), waves: [] }) fails :no_waves
@@ -103,14 +105,14 @@ test "a variant widens on its own cars, wave by wave, up to the release" {
   campaign.succeed(["a0", "b0"])
   expect campaign.review(hour(48)).is_empty()
   campaign.succeed(["a1", "a2"])
-  expect campaign.review(hour(48)) == [Widening { variant: "a", wave: 1 }]
+  expect campaign.review(hour(48)) == [widened("a", 1)]
 
   // The first wave's cars don't count toward the second.
   campaign.succeed(["a3", "a4", "a5"])
   expect campaign.review(hour(48)).is_empty()
   campaign.succeed(["a6", "a7"])
   expect campaign.ask("a8") == :defer(:wave_full)
-  expect campaign.review(hour(48)) == [Widening { variant: "a", wave: 2 }]
+  expect campaign.review(hour(48)) == [widened("a", 2)]
 
   for number in 8..20 { expect campaign.ask("a{number}") == :offer(1) }
   expect campaign.ask("a0") == :defer(:already_updated)
@@ -306,12 +308,12 @@ test "a critical fault halts just its own variant, until a person resumes it" {
 
   campaign.hear("a2", 49)
   expect campaign.ask(each("a2", "a4")) == :defer(:halted)
-  expect campaign.review(hour(49)) == [Widening { variant: "b", wave: 1 }]
+  expect campaign.review(hour(49)) == [widened("b", 1)]
 
   expect campaign.resume("a", 1, each("", " "), hour(50)) fails :empty_name
   campaign.resume("a", 1, "Ines", hour(50))
   expect campaign.hear("a2", 50, :critical) is none
-  expect campaign.review(hour(50)) == [Widening { variant: "a", wave: 1 }]
+  expect campaign.review(hour(50)) == [widened("a", 1)]
 }
 
 // Car "a0" has had a critical fault on its old software, which a person has excused, and now holds
@@ -1142,6 +1144,154 @@ test "a new wave leaves out the waiting cars and the missing ones, until each is
   expect campaign.sides(73) == (2, 3, 0, 1)
 }
 
+fn watchful_plan(usual_share: u16 = 5) -> Plan {
+  Plan { ..large_plan(100, 75), missing: MissingAllowance { percent: 150, spare: 4, usual_share } }
+}
+
+test "a usual share over 100 is refused" {
+  var campaign = Campaign.new()
+  expect campaign.add_variant("a", watchful_plan(each(101, 65_535))) fails :bad_share
+  campaign.add_variant("a", watchful_plan(each(0, 100)))
+}
+
+// Cars 0 to 99 get offers at hour 0, and the first `lost` of them are never heard again. Those from
+// 100 wait, and the first `parked` of them report only at hour 0.
+data Trial { variant: Text = "a", lost: Int, waiting: Int = 100, parked: Int = 0 }
+
+fn Campaign.start(edit self, trial: Trial, plan: Plan = watchful_plan()) {
+  @add_variant(trial.variant, plan)
+  for number in 0..100 + trial.waiting {
+    car = "{trial.variant}{number}"
+    @enroll(car, trial.variant, "city")
+    @set_consent(car, true)
+    if number >= 100 {
+      @hear(car, 0)
+    } else if number >= trial.lost {
+      @install([car])
+    } else {
+      expect @ask(car) == :offer(1)
+    }
+  }
+
+  @hear_day(trial, 24)
+}
+
+fn Campaign.hear_day(edit self, trial: Trial, at: Int) {
+  for number in trial.lost..100 + trial.waiting {
+    if not 100 <= number < 100 + trial.parked { @hear("{trial.variant}{number}", at) }
+  }
+}
+
+// The trial has run up to the review at hour 48.
+fn after_two_days(trial: Trial, plan: Plan = watchful_plan()) -> Campaign {
+  var campaign = Campaign.new()
+  campaign.start(trial, plan)
+  expect campaign.review(hour(36)).is_empty()
+  campaign.hear_day(trial, 48)
+  campaign
+}
+
+fn missing_halt(number: Int) -> Halt { Halt { variant: "a", number, cause: :missing_cars } }
+
+test "too many missing cars halt a variant, and a resume leaves them out but still lists them" {
+  var campaign = after_two_days(Trial { lost: 12 })
+  expect campaign.sides(48) == (12, 100, 0, 100)
+  expect campaign.review(hour(48)) == [:halt(missing_halt(1))]
+  expect campaign.review(hour(48)).is_empty()
+  before = campaign.status("a", hour(49))
+  expect campaign.resume("a", 1, "Ines", hour(49)) is none
+  expect campaign.sides(49) == (0, 88, 0, 0)
+  after = campaign.status("a", hour(49))
+  expect after == Status { ..before, halt: none, sides: after.sides }
+  expect campaign.entries("a", :missing, hour(49)).map(entry => entry.car)
+    == List.filled_by(12, number => "a{number}")
+
+  expect campaign.review(hour(49)) == [widened("a", 1)]
+}
+
+test "a loss within the allowance, or under a plan with none, halts nothing" {
+  (lost, plan) = each((11, watchful_plan()), (12, large_plan(100, 75)))
+  var campaign = after_two_days(Trial { lost }, plan)
+  expect campaign.review(hour(48)) == [widened("a", 1)]
+}
+
+test "an outage among the waiting cars excuses more, and cars never heard don't dilute it" {
+  lost = each(64, 65)
+  var campaign = after_two_days(Trial { lost, parked: 40 })
+  for number in 200..500 { campaign.enroll("a{number}", "a", "city") }
+  expect campaign.review(hour(48)) == if lost == 64 { [] } else { [:halt(missing_halt(1))] }
+}
+
+test "fewer than 20 waiting cars count as 20" {
+  lost = each(19, 20)
+  var campaign = after_two_days(Trial { lost, waiting: 2, parked: 2 })
+  expect campaign.review(hour(48))
+    == [if lost == 19 { widened("a", 1) } else { :halt(missing_halt(1)) }]
+}
+
+test "dropping the offers of missing cars doesn't hide them" {
+  var campaign = Campaign.new()
+  campaign.start(Trial { lost: 12 })
+  for number in 0..12 { campaign.report_install("a{number}", 1, :dropped, hour(40)) }
+  campaign.hear_day(Trial { lost: 12 }, 48)
+  if each(false, true) {
+    campaign.hear("a0", 48)
+    expect campaign.sides(48) == (11, 99, 0, 101)
+    expect campaign.review(hour(48)) == [widened("a", 1)]
+  } else {
+    expect campaign.review(hour(48)) == [:halt(missing_halt(1))]
+  }
+}
+
+test "lifting another halt doesn't excuse missing cars" {
+  var campaign = Campaign.new()
+  campaign.start(Trial { lost: 12 })
+  _ = campaign.halt("a", "Omar", hour(30))
+  campaign.hear_day(Trial { lost: 12 }, 48)
+  expect campaign.review(hour(48)).is_empty()
+  expect campaign.resume("a", 1, "Ines", hour(49)) == missing_halt(2)
+}
+
+test "on a resume, faults and failed installs come before missing cars, and each needs its own" {
+  var campaign = after_two_days(Trial { lost: 12 })
+  expect campaign.review(hour(48)) == [:halt(missing_halt(1))]
+  _ = campaign.halt("a", "Omar", hour(48))
+  for number in 20..25 { campaign.hear("a{number}", 49, :fault) }
+  for number in 30..35 { campaign.report_install("a{number}", 1, :failed, hour(49)) }
+  expect campaign.resume("a", 2, "Ines", hour(49))?.cause == :excess_faults
+  expect campaign.resume("a", 3, "Ines", hour(49))?.cause == :failed_installs
+  expect campaign.resume("a", 4, "Ines", hour(49)) == missing_halt(5)
+  for number in 40..45 { campaign.hear("a{number}", 50, :fault) }
+  expect campaign.resume("a", 5, "Ines", hour(50))?.cause == :excess_faults
+}
+
+test "missing cars halt the general release too" {
+  var campaign = after_two_days(Trial { lost: 11 })
+  expect campaign.review(hour(48)) == [widened("a", 1)]
+  expect campaign.sides(48) == (0, 89, 0, 0)
+  campaign.hear_day(Trial { lost: 22 }, 72)
+  expect campaign.review(hour(84)).is_empty()
+  expect campaign.sides(85) == (11, 89, 0, 100)
+  expect campaign.review(hour(85)) == [:halt(missing_halt(1))]
+  expect campaign.ask("a100", 85) == :defer(:halted)
+}
+
+test "a review returns halts among widenings, in the order that the variants were added" {
+  var trials: List<Trial> = [Trial { lost: 12 }, Trial { variant: "b", lost: 0 }]
+  var verdicts: List<Verdict> = [:halt(missing_halt(1)), widened("b", 1)]
+  if each(false, true) {
+    trials.reverse()
+    verdicts.reverse()
+  }
+
+  var campaign = Campaign.new()
+  for trial in trials { campaign.start(trial) }
+  for trial in trials { campaign.hear_day(trial, 48) }
+  campaign = Campaign.load(campaign.save())
+  expect campaign.review(hour(48)) == verdicts
+  expect Campaign.load(campaign.save()) == campaign
+}
+
 test "a saved campaign loads as it was, and a damaged one doesn't load" {
   var campaign = fleet_with_arctic_car()
   campaign.succeed(["a0"])
@@ -1241,6 +1391,14 @@ test "no car in a snapshot from the fourth version has been heard, even if it re
   }
 
   for car, _ in campaign.homes { expect campaign.heard_at(car) is none }
+}
+
+test "a snapshot from the fourth version counts missing cars, but has no allowance for them" {
+  var campaign = Campaign.load(fourth_layout)
+  expect campaign.sides(100) == (0, 0, 0, 0)
+  for car, _ in copy campaign.homes { _ = campaign.ask(car, 2) }
+  expect campaign.sides(100) == (6, 6, 0, 0)
+  expect campaign.review(hour(100)).is_empty()
 }
 
 test "a result that was still to come in a snapshot from the fourth version is heard" {

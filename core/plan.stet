@@ -9,6 +9,10 @@ pub data Wave { cap: Int, healthy_needed: Int }
 // it.
 pub data Allowance { percent: u16, spare: u32 }
 
+// Allows `percent` of the exposed cars that would normally be missing, and `spare` more. What's
+// normal is the share of waiting cars that are missing, but at least `usual_share` percent.
+pub data MissingAllowance { percent: u16, spare: u32, usual_share: u16 }
+
 pub data Plan {
   // After the last of these comes the general release, which has no cap.
   waves: List<Wave>,
@@ -22,6 +26,8 @@ pub data Plan {
   faults: Allowance,
   // Of the installs that were tried.
   failed_installs: Allowance,
+  // Without this, missing cars halt nothing.
+  missing: MissingAllowance? = none,
 }
 
 pub fn Plan.problem(self) -> Problem? {
@@ -30,5 +36,6 @@ pub fn Plan.problem(self) -> Problem? {
   // A wave that needed no cars would pass untested, and one that needed too many never could.
   if not @waves.all(wave => 1 <= wave.healthy_needed <= wave.cap) { return :bad_wave }
   if @observation <= 0s or @max_silence <= 0s or @reserve <= 0s { return :bad_duration }
+  if @missing is some(allowance) and allowance.usual_share > 100 { return :bad_share }
   none
 }

@@ -4,6 +4,7 @@ pub type Problem =
   | no_waves
   | bad_wave
   | bad_duration
+  | bad_share
   | unknown_variant
   | variant_exists
   | unknown_car

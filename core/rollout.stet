@@ -6,6 +6,7 @@ import ./evidence { Evidence, Exposure }
 import ./plan { Plan }
 import ./problem { Problem }
 import ./segments { Segments }
+import ./sides { sides_of }
 
 pub type Deferral =
   | already_updated
@@ -19,7 +20,7 @@ pub type Deferral =
 // An offer has a number, which the car's result has to quote.
 pub type Answer = offer(Int) | defer(Deferral)
 
-pub type Cause = ordered | critical_fault | excess_faults | failed_installs
+pub type Cause = ordered | critical_fault | excess_faults | failed_installs | missing_cars
 
 pub type Rollout {
   pub readonly plan: Plan,
@@ -129,7 +130,7 @@ pub spec fn Rollout.has_counted_install(self, was: Rollout, at: Size) -> Bool {
 pub spec fn Rollout.has_grounds_to_halt(self, was: Rollout) -> Bool {
   cause = @halt else return false
   match cause {
-    :ordered => false
+    :ordered | :missing_cars => false
     :critical_fault => any at, car in was.cars { @cars.get(at)?.critical_at != car.critical_at }
     :excess_faults => @evidence.has_excess_faults(@plan)
     :failed_installs => @evidence.has_excess_failures(@plan)
@@ -320,6 +321,14 @@ pub fn Rollout.stop_if_in_trouble(edit self) {
   }
 }
 
+// Returns whether it halted. Cars go missing with no call to tell of it, so this needs the time.
+pub fn Rollout.stop_if_cars_are_missing(edit self, now: Moment) -> ignorable Bool {
+  allowance = @plan.missing else return false
+  if @halt is not none or not sides_of(@cars, @plan, now).exceeds(allowance) { return false }
+  @stop(:missing_cars)
+  true
+}
+
 // Returns how many of the current wave's cars count as successes.
 pub fn Rollout.successes(self, now: Moment) -> Int {
   @cars.count(car => car.wave == @wave and car.standing(@plan, now) == :healthy)
@@ -363,7 +372,7 @@ pub fn Rollout.stop(edit self, cause: Cause) -> ignorable Cause {
 }
 
 // The order excuses only what caused this halt. If there's other trouble, it halts again.
-pub fn Rollout.resume(edit self, halt: Int) fails Problem {
+pub fn Rollout.resume(edit self, halt: Int, now: Moment) fails Problem {
   claim succeeds == (old @halt is not none and halt == old @last_halt)
   claim if fails { identical(self, old self) }
   claim if succeeds and old @halt == :excess_faults {
@@ -385,9 +394,11 @@ pub fn Rollout.resume(edit self, halt: Int) fails Problem {
   if halt != @last_halt { fail :stale_order }
   if @halt == :excess_faults { @evidence.restart_faults() }
   if @halt == :failed_installs { @evidence.restart_installs() }
+  if @halt == :missing_cars { @restart_sides(now) }
   @halt = none
   @segments.keep_afresh()
   @stop_if_in_trouble()
+  @stop_if_cars_are_missing(now)
 }
 
 // The order names the wave and its new cap, so repeating it adds no more places.

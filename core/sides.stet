@@ -1,7 +1,7 @@
 // Counts the missing cars among those that the update may have touched, and among the others.
 
 import ./car { Car }
-import ./plan { Plan }
+import ./plan { MissingAllowance, Plan }
 
 pub data Side { cars: Size = 0, missing: Size = 0 }
 
@@ -23,4 +23,16 @@ pub fn sides_of(cars: [Car], plan: Plan, now: Moment) -> Sides {
   }
 
   Sides { exposed, waiting }
+}
+
+pub fn Sides.exceeds(self, allowance: MissingAllowance) -> Bool {
+  beyond_spare = i128(@exposed.missing) - allowance.spare
+  scaled = i128(@exposed.cars) * allowance.percent
+
+  // Or a few parked cars could excuse any loss.
+  waiting = max(@waiting.cars, 20)
+
+  // It's over the higher of the two shares if it's over both.
+  beyond_spare * 100 * 100 > scaled * allowance.usual_share
+    and beyond_spare * 100 * waiting > scaled * @waiting.missing
 }

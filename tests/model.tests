@@ -4,7 +4,7 @@
 import /core/car { Health, Outcome, Standing }
 import /core/entry as listed
 import /core/evidence { Exposure }
-import /core/plan { Allowance, Wave }
+import /core/plan { Allowance, MissingAllowance, Wave }
 import /core/rollout { Answer, Cause }
 import /core/sides { Side, Sides }
 import /core/status { Census, Status }
@@ -64,6 +64,7 @@ pub data Model {
   waves: List<Wave>,
   faults: Allowance,
   failed_installs: Allowance,
+  missing: MissingAllowance?,
   reserve: Int,
   cars: List<ModelCar> = [],
   wave: Int = 0,
@@ -214,6 +215,25 @@ fn Model.judge(edit self) {
   }
 }
 
+// Returns whether it halted.
+pub fn Model.judge_missing(edit self, now: Int) -> Bool {
+  allowance = @missing else return false
+  exposed = @side(true, now)
+  waiting = @side(false, now)
+
+  // The normal share is `part` in `whole`.
+  var part = Int(waiting.missing), whole = max(waiting.cars, 20)
+  if allowance.usual_share * whole > part * 100 {
+    part = allowance.usual_share
+    whole = 100
+  }
+
+  allowed = allowance.spare + allowance.percent * exposed.cars * part / (100 * whole)
+  if @is_halted or exposed.missing <= allowed { return false }
+  @stop(:missing_cars)
+  true
+}
+
 fn Model.taken(self) -> Int { @cars.count(car => car.wave == @wave) }
 
 // How many of the wave's places are kept for a segment.
@@ -330,12 +350,14 @@ pub fn Model.report_health(edit self, at: Int, report: Report, now: Int) {
   @judge()
 }
 
-pub fn Model.resume(edit self) {
+pub fn Model.resume(edit self, now: Int) {
+  if @halts.last() == :missing_cars { @start_again(now) }
   if @halts.last() == :excess_faults { @old_entries = @entries.size }
   if @halts.last() == :failed_installs { @restart_installs() }
   @is_halted = false
   @requests.clear()
   @judge()
+  _ = @judge_missing(now)
 }
 
 pub fn Model.raise_cap(edit self, cap: Int) {

@@ -3,9 +3,9 @@
 import random
 import ./model { Model, ModelCar, Report, hour, max_silence, observation }
 import /core/car { Health, HealthReport, Outcome, Standing }
-import /core/plan { Allowance, Plan, Wave }
+import /core/plan { Allowance, MissingAllowance, Plan, Wave }
 import /core/rollout { Cause }
-import /waveplan { Campaign, Halt }
+import /waveplan { Campaign, Halt, Verdict, Widening }
 
 const first_cars = 7
 const most_cars = 9
@@ -93,7 +93,7 @@ fn Fleet.step(edit self, edit campaign: Campaign, now: Int, edit rng: random.Rng
     8 if @model.is_halted => {
       expect campaign.resume(@variant, known - 1, "Ines", hour(now)) fails :stale_order
       halt = campaign.resume(@variant, known, "Ines", hour(now))
-      @model.resume()
+      @model.resume(now)
     }
     9 if is_odd => {
       halt = campaign.halt(@variant, "Omar", hour(now))
@@ -143,7 +143,27 @@ fn any_allowance(edit rng: random.Rng) -> Allowance {
   Allowance { percent: u16(25 * rng.below(9)), spare: u32(rng.below(3)) }
 }
 
-fn Fleet.new(edit campaign: Campaign, variant: Str, trouble: Int, edit rng: random.Rng) -> Fleet {
+fn any_missing_allowance(edit rng: random.Rng) -> MissingAllowance? {
+  if rng.below(5) == 0 { return none }
+  usual_share = u16(rng.below(4) * rng.below(8))
+  MissingAllowance { percent: u16(50 * rng.below(9)), spare: u32(rng.below(2)), usual_share }
+}
+
+fn Fleet.review(edit self, now: Int) -> Verdict? {
+  if @model.judge_missing(now) {
+    return :halt(Halt { variant: @variant, number: @model.halts.size, cause: :missing_cars })
+  }
+
+  if @model.widen(now) { :widen(Widening { variant: @variant, wave: @model.wave }) } else { none }
+}
+
+fn Fleet.new(
+  edit campaign: Campaign,
+  variant: Str,
+  trouble: Int,
+  has_parking: Bool,
+  edit rng: random.Rng,
+) -> Fleet {
   model = Model {
     waves: [
       Wave { cap: 2 + rng.below(3), healthy_needed: 1 },
@@ -151,6 +171,7 @@ fn Fleet.new(edit campaign: Campaign, variant: Str, trouble: Int, edit rng: rand
     ],
     faults: any_allowance(edit rng),
     failed_installs: any_allowance(edit rng),
+    missing: if has_parking { any_missing_allowance(edit rng) } else { none },
     reserve: 1 + rng.below(6),
   }
 
@@ -161,6 +182,7 @@ fn Fleet.new(edit campaign: Campaign, variant: Str, trouble: Int, edit rng: rand
     reserve: 1h * model.reserve,
     faults: model.faults,
     failed_installs: model.failed_installs,
+    missing: model.missing,
   })
 
   var fleet = Fleet { variant, model, trouble }
@@ -176,11 +198,11 @@ fn Fleet.new(edit campaign: Campaign, variant: Str, trouble: Int, edit rng: rand
 fn play(seed: u64, trouble: Int, has_parking: Bool = false) -> List<Model> {
   var campaign = Campaign.new(), fleets = List<Fleet>(), rng = random.new(seed)
   for variant in variants {
-    fleets.push(Fleet.new(edit campaign, variant, trouble, edit rng))
+    fleets.push(Fleet.new(edit campaign, variant, trouble, has_parking, edit rng))
   }
 
   for now in 0..60 {
-    var widened = List<(Text, Int)>()
+    var verdicts = List<Verdict>()
     for at, edit fleet in fleets {
       other = campaign.status(variants[1 - at], hour(now))
       if has_parking { fleet.park_or_wake(edit rng) }
@@ -188,10 +210,10 @@ fn play(seed: u64, trouble: Int, has_parking: Bool = false) -> List<Model> {
       expect campaign.status(variants[1 - at], hour(now)) == other
       expect campaign.status(fleet.variant, hour(now)) == fleet.model.status(now)
       fleet.check_lists(campaign, now)
-      if fleet.model.widen(now) { widened.push((fleet.variant, fleet.model.wave)) }
+      if fleet.review(now) is some(verdict) { verdicts.push(verdict) }
     }
 
-    expect campaign.review(hour(now)).map(each => (each.variant, each.wave)) == widened
+    expect campaign.review(hour(now)) == verdicts
     if now % 8 == 0 { campaign = Campaign.load(campaign.save()) }
   }
 
@@ -215,19 +237,23 @@ test "the library agrees with the model, in campaigns that often halt for each c
     for model in play(u64(seed), 4) { halts.extend(model.halts) }
   }
 
-  for cause in Cause.all { expect halts.count(each => each == cause) >= 100 }
+  // The next test has the halts for missing cars.
+  for cause in Cause.all {
+    if cause != :missing_cars { expect halts.count(each => each == cause) >= 100 }
+  }
 }
 
 test "the library agrees with the model, in campaigns whose cars often go missing" {
   set_time_limit(120s)
-  var left_out = 0
+  var left_out = 0, halts = 0
   for seed in 0..200 {
     for model in play(u64(seed), 1 + seed % 3, true) {
       left_out += model.cars.count(car => car.has_tried and not car.leavings.is_empty())
+      halts += model.halts.count(cause => cause == :missing_cars)
     }
   }
 
-  expect left_out >= 100
+  expect left_out >= 100 and halts >= 100
 }
 
 // `stet test --for` tries new campaigns here.

@@ -37,6 +37,7 @@ func (c *Campaign) AddVariant(variant string, plan Plan) error {
 		reserve:         C.waveplan_Duration(plan.Reserve.Microseconds()),
 		faults:          plan.Faults.native(),
 		failed_installs: plan.FailedInstalls.native(),
+		missing:         plan.Missing.native(),
 	}
 	return c.change(func(result *C.waveplan_NothingOrProblem) status {
 		return C.waveplan_try_Campaign_add_variant(c.heap, c.handle, str(variant), &native, result)
@@ -119,7 +120,8 @@ func (c *Campaign) ReportHealth(car string, report HealthReport, now time.Time) 
 	}, car)
 }
 
-// Review returns a Widen for each variant whose wave has passed. It looks at every car, so call it on a timer.
+// Review returns a Halt for each variant that it stops for missing cars, and a Widen for each other one
+// whose wave has passed, in the order that they were added. It looks at every car, so call it on a timer.
 func (c *Campaign) Review(now time.Time) ([]Decision, error) {
 	at, err := moment(now)
 	if err != nil {
@@ -127,14 +129,22 @@ func (c *Campaign) Review(now time.Time) ([]Decision, error) {
 	}
 	var decisions []Decision
 	err = c.call(func() status {
-		var list C.waveplan_WideningList
+		var list C.waveplan_VerdictList
 		if s := C.waveplan_try_Campaign_review(c.heap, c.handle, at, &list); s != C.waveplan_RETURNED {
 			return s
 		}
-		for _, widening := range unsafe.Slice(list.data, list.size) {
-			decisions = append(decisions, Decision{Kind: Widen, Variant: goText(widening.variant), Wave: int(widening.wave)})
+		for _, verdict := range unsafe.Slice(list.data, list.size) {
+			decisions = append(decisions, goVerdict(&verdict))
 		}
-		return C.waveplan_try_drop_WideningList(c.heap, &list)
+		return C.waveplan_try_drop_VerdictList(c.heap, &list)
 	})
 	return decisions, err
+}
+
+func goVerdict(verdict *C.waveplan_Verdict) Decision {
+	if verdict.kind == C.waveplan_Verdict_halt {
+		return haltDecision(member[C.waveplan_Halt](verdict.anon0[:]))
+	}
+	widening := member[C.waveplan_Widening](verdict.anon0[:])
+	return Decision{Kind: Widen, Variant: goText(widening.variant), Wave: int(widening.wave)}
 }

@@ -333,6 +333,59 @@ func TestListsOfCars(t *testing.T) {
 	refused(t, errorOf(c.CarsWithStanding("b", "missing", hour(57))), ErrUnknownStanding)
 }
 
+// lossyFleet has reached hour 48. In each variant 100 cars got offers, and 100 are waiting. Since
+// hour 0, 12 of the first 100 have been lost in "a", and 11 in "b".
+func lossyFleet(t *testing.T, missing *MissingAllowance) *Campaign {
+	plan := smallPlan()
+	plan.Waves, plan.MaxSilence, plan.Missing = []Wave{{Cap: 100, HealthyNeeded: 75}}, 36*time.Hour, missing
+	c := fleet(t, plan, 200)
+	for variant, lost := range map[string]int{"a": 12, "b": 11} {
+		for i := range 200 {
+			car := fmt.Sprint(variant, i)
+			if i < 100 {
+				must(c.CheckIn(car, hour(0)))
+			}
+			for at := 0; at <= 48 && i >= lost; at += 24 {
+				must(c.ReportHealth(car, HealthReport{TakenAt: hour(at), RunsUpdate: i < 100, Health: Healthy}, hour(at)))
+			}
+		}
+	}
+	return c
+}
+
+func TestMissingCarsHalt(t *testing.T) {
+	c := lossyFleet(t, &MissingAllowance{Percent: 150, Spare: 4, UsualShare: 5})
+	same(t, must(c.Review(hour(48))), []Decision{
+		{Kind: Halt, Variant: "a", Halt: 1, Reason: "missing cars"},
+		{Kind: Widen, Variant: "b", Wave: 1},
+	})
+	same(t, must(c.Status("a", hour(48))).Reason, MissingCars)
+	same(t, must(c.Resume("a", 1, "Ines", hour(49))), Decision{})
+	same(t, len(must(c.MissingCars("a", hour(49)))), 12)
+	same(t, must(c.Review(hour(49))), []Decision{{Kind: Widen, Variant: "a", Wave: 1}})
+
+	same(t, must(lossyFleet(t, nil).Review(hour(48)))[0].Kind, Widen)
+	plan := smallPlan()
+	plan.Missing = &MissingAllowance{UsualShare: 101}
+	refused(t, c.AddVariant("c", plan), ErrBadShare)
+}
+
+func TestReviewsAtOnceHaltOnceAndListTheSameCars(t *testing.T) {
+	c := lossyFleet(t, &MissingAllowance{Percent: 150, Spare: 4, UsualShare: 5})
+	var decisions, listed atomic.Int64
+	var group sync.WaitGroup
+	for range 8 {
+		group.Go(func() {
+			must(c.ReportInstall("a0", 1, Dropped, hour(48)))
+			decisions.Add(int64(len(must(c.Review(hour(48))))))
+			listed.Add(int64(len(must(c.MissingCars("a", hour(48))))))
+		})
+	}
+	group.Wait()
+	same(t, []int64{decisions.Load(), listed.Load()}, []int64{2, 8 * 12})
+	same(t, must(c.Status("a", hour(48))).Halt, 1)
+}
+
 func TestARestartKeepsHaltsAndOffers(t *testing.T) {
 	before := fleet(t, smallPlan(), 5)
 	for _, car := range []string{"a0", "a1", "a2"} {

@@ -20,6 +20,7 @@ var (
 	ErrNoWaves         = errors.New("waveplan: a plan needs at least one wave")
 	ErrBadWave         = errors.New("waveplan: a wave has to need from 1 healthy car up to its cap")
 	ErrBadDuration     = errors.New("waveplan: a plan's durations have to be at least a microsecond")
+	ErrBadShare        = errors.New("waveplan: the usual share of missing cars is over 100")
 	ErrUnknownVariant  = errors.New("waveplan: no such variant")
 	ErrVariantExists   = errors.New("waveplan: the variant was already added")
 	ErrUnknownCar      = errors.New("waveplan: no such car")
@@ -37,6 +38,7 @@ var problems = [...]error{
 	C.waveplan_Problem_no_waves:        ErrNoWaves,
 	C.waveplan_Problem_bad_wave:        ErrBadWave,
 	C.waveplan_Problem_bad_duration:    ErrBadDuration,
+	C.waveplan_Problem_bad_share:       ErrBadShare,
 	C.waveplan_Problem_unknown_variant: ErrUnknownVariant,
 	C.waveplan_Problem_variant_exists:  ErrVariantExists,
 	C.waveplan_Problem_unknown_car:     ErrUnknownCar,

@@ -4,7 +4,7 @@
 #undef waveplan_Str
 #undef waveplan_Text
 #undef waveplan_WaveList
-#undef waveplan_WideningList
+#undef waveplan_VerdictList
 #undef waveplan_OrderSlice
 #undef waveplan_Bytes
 #undef waveplan_U8List

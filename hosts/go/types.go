@@ -22,13 +22,31 @@ func (a Allowance) native() C.waveplan_Allowance {
 	return C.waveplan_Allowance{percent: C.uint16_t(a.Percent), spare: C.uint32_t(a.Spare)}
 }
 
+// A MissingAllowance allows Percent of the exposed cars that would normally be missing, and Spare
+// more. What's normal is the share of waiting cars that are missing, or UsualShare if that's higher.
+type MissingAllowance struct {
+	Percent    uint16
+	Spare      uint32
+	UsualShare uint16 // The percentage of cars that are usually missing, up to 100.
+}
+
+func (a *MissingAllowance) native() C.waveplan_MissingAllowanceOrNone {
+	if a == nil {
+		return C.waveplan_MissingAllowanceOrNone{}
+	}
+	return C.waveplan_MissingAllowanceOrNone{is_some: true, value: C.waveplan_MissingAllowance{
+		percent: C.uint16_t(a.Percent), spare: C.uint32_t(a.Spare), usual_share: C.uint16_t(a.UsualShare),
+	}}
+}
+
 // A Plan holds the rules for one hardware variant.
 type Plan struct {
 	// After the last of these comes the general release, which has no cap.
 	Waves []Wave
 	// How long a car has to stay healthy on the update.
 	Observation time.Duration
-	// A car that goes longer than this without a health report is silent.
+	// A car that goes longer than this without a health report is silent. One that goes longer
+	// without being heard at all is missing.
 	MaxSilence time.Duration
 	// How long a wave keeps places for segments whose cars haven't turned up.
 	Reserve time.Duration
@@ -36,6 +54,8 @@ type Plan struct {
 	Faults Allowance
 	// Of the installs that were tried.
 	FailedInstalls Allowance
+	// If this is nil, missing cars halt nothing.
+	Missing *MissingAllowance
 }
 
 // An Outcome says what became of an offer.
@@ -106,6 +126,7 @@ const (
 	CriticalFault  Reason = "critical fault"
 	ExcessFaults   Reason = "excess faults"
 	FailedInstalls Reason = "failed installs"
+	MissingCars    Reason = "missing cars"
 )
 
 var deferrals = [...]Reason{
@@ -123,6 +144,7 @@ var causes = [...]Reason{
 	C.waveplan_Cause_critical_fault:  CriticalFault,
 	C.waveplan_Cause_excess_faults:   ExcessFaults,
 	C.waveplan_Cause_failed_installs: FailedInstalls,
+	C.waveplan_Cause_missing_cars:    MissingCars,
 }
 
 // A Decision is the library's answer. Fields that don't apply to its Kind are zero.
