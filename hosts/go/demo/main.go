@@ -1,5 +1,5 @@
 // The demo plays a campaign server, and a fleet for it to update. The update is sound on three
-// hardware variants, and causes faults on a rare fourth.
+// hardware variants, and causes faults on a rare fourth. With -kills, it also leaves some cars dead.
 package main
 
 import (
@@ -9,6 +9,7 @@ import (
 	"log"
 	"math/rand/v2"
 	"os"
+	"slices"
 	"time"
 
 	"waveplan"
@@ -35,6 +36,7 @@ func planFor(cars int) waveplan.Plan {
 		Reserve:        day,
 		Faults:         waveplan.Allowance{Percent: 300, Spare: 4},
 		FailedInstalls: waveplan.Allowance{Percent: 2, Spare: 2},
+		Missing:        &waveplan.MissingAllowance{Percent: 150, Spare: 4, UsualShare: 5},
 	}
 }
 
@@ -48,6 +50,7 @@ type car struct {
 type server struct {
 	campaign *waveplan.Campaign
 	fleet    []car
+	kills    float64 // The chance that a car is never heard again once it has installed.
 	random   *rand.Rand
 	out      io.Writer
 }
@@ -103,6 +106,7 @@ func (s *server) connect(c *car, now time.Time) {
 		}
 		s.announce(must(s.campaign.ReportInstall(c.vin, c.offer, outcome, now)), now)
 		c.offer, c.isUpdated = 0, outcome == waveplan.Installed
+		c.isSilent = c.isUpdated && s.kills > 0 && s.chance(s.kills)
 	default: // The offer no longer stands, so the car gives it up.
 		s.announce(must(s.campaign.ReportInstall(c.vin, c.offer, waveplan.Dropped, now)), now)
 		c.offer = 0
@@ -114,10 +118,24 @@ func (s *server) announce(decision waveplan.Decision, now time.Time) {
 	switch {
 	case decision.Kind == waveplan.Halt:
 		fmt.Fprintf(s.out, "%s  halt   %s: %s\n", date, decision.Variant, decision.Reason)
+		if decision.Reason == waveplan.MissingCars {
+			s.nameMissingCars(decision.Variant, now)
+		}
 	case decision.Kind == waveplan.Widen && must(s.campaign.Status(decision.Variant, now)).IsReleased:
 		fmt.Fprintf(s.out, "%s  widen  %s to every car\n", date, decision.Variant)
 	case decision.Kind == waveplan.Widen:
 		fmt.Fprintf(s.out, "%s  widen  %s to wave %d\n", date, decision.Variant, decision.Wave)
+	}
+}
+
+// nameMissingCars prints the first few whose owners somebody should phone.
+func (s *server) nameMissingCars(variant string, now time.Time) {
+	missing := slices.DeleteFunc(must(s.campaign.MissingCars(variant, now)), func(entry waveplan.Entry) bool {
+		return entry.Offer == 0
+	})
+	fmt.Fprintf(s.out, "        %d missing cars have had an offer, such as\n", len(missing))
+	for _, entry := range missing[:min(3, len(missing))] {
+		fmt.Fprintf(s.out, "        %s, last heard %s\n", entry.Car, entry.HeardAt.Format("Jan 02"))
 	}
 }
 
@@ -154,9 +172,12 @@ func (s *server) run() []waveplan.Status {
 func main() {
 	cars := flag.Int("cars", 20_000, "the size of the fleet")
 	seed := flag.Uint64("seed", 1, "decides what happens to each car")
+	kills := flag.Float64("kills", 0, "the chance that the update kills a car, such as 0.1")
 	flag.Parse()
 
-	statuses := newServer(*cars, *seed, os.Stdout).run()
+	s := newServer(*cars, *seed, os.Stdout)
+	s.kills = *kills
+	statuses := s.run()
 	const row = "%-14v %8v %8v %7v %7v %7v %10v %8v  %v\n"
 	fmt.Printf("\n"+row, "variant", "waiting", "offered", "failed", "faulty", "silent", "observing", "healthy", "state")
 	for i, status := range statuses {

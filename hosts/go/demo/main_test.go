@@ -27,3 +27,15 @@ func TestOnlyTheHarmedVariantHalts(t *testing.T) {
 }
 
 func TestALargeFleet(t *testing.T) { playFleet(t, 250_000, 1) }
+
+func TestAnUpdateThatKillsOneCarInTenHalts(t *testing.T) {
+	for seed := range uint64(10) {
+		s := newServer(20_000, seed, io.Discard)
+		s.kills = 0.1
+		for i, status := range s.run() {
+			if v := variants[i]; v.harm == 0 && status.Reason != waveplan.MissingCars {
+				t.Errorf("seed %d: %s lost cars, but ended as %+v", seed, v.name, status)
+			}
+		}
+	}
+}
