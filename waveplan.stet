@@ -39,7 +39,8 @@ pub type Campaign {
   claim every pub method {
     if (old self).halts_for_trouble() { @halts_for_trouble() }
   }
-  claim every pub method except [halt] {
+  // The two that can halt one for missing cars have their own claims, since that needs the time.
+  claim every pub method except [halt, review, resume] {
     every variant, was in old @variants {
       @variants.get(variant) is some(rollout)
         and (rollout.last_halt == was.last_halt or rollout.has_grounds_to_halt(was))
@@ -293,7 +294,34 @@ pub type Verdict = widen(Widening) | halt(Halt)
 // passed, in the order that they were added. It looks at every car, so call it on a timer.
 export fn Campaign.review(edit self, now: Moment) -> List<Verdict> {
   claim every variant, was in old @variants {
-    @variants.get(variant)?.wave == was.wave + if was.has_passed(now) { 1 } else { 0 }
+    @variants.get(variant)?.wave
+      == was.wave + if was.has_passed(now) and not was.has_too_many_missing(now) { 1 } else { 0 }
+  }
+
+  claim every variant, was in old @variants {
+    @variants.get(variant) is some(rollout)
+      and if was.halt is none and was.has_too_many_missing(now) {
+        rollout.halt == :missing_cars and rollout.last_halt == was.last_halt + 1
+      } else {
+        rollout.halt == was.halt and rollout.last_halt == was.last_halt
+      }
+  }
+
+  // No variant is left running with more missing cars than it's allowed.
+  claim every _, rollout in @variants {
+    rollout.halt is not none or not rollout.has_too_many_missing(now)
+  }
+
+  // The server is told of each halt.
+  claim every variant, was in old @variants {
+    if was.halt is none and was.has_too_many_missing(now) {
+      result.any(
+        verdict => verdict is :halt(halt)
+          and halt.variant == variant
+          and halt.number == was.last_halt + 1
+          and halt.cause == :missing_cars
+      )
+    }
   }
 
   var verdicts = List<Verdict>()
@@ -369,6 +397,13 @@ export fn Campaign.resume(
 
   claim every other, was in old @variants {
     (succeeds and other == variant) or identical(@variants.get(other), was)
+  }
+
+  claim if (old @variants).get(variant) is some(was) and @variants.get(variant) is some(rollout) {
+    (rollout.last_halt == was.last_halt
+        or rollout.has_grounds_to_halt(was)
+        or rollout.is_halted_for_missing(now))
+      and (rollout.halt is not none or fails or not rollout.has_too_many_missing(now))
   }
 
   if person.is_blank() { fail :empty_name }

@@ -253,6 +253,13 @@ pub fn Car.restart_comparison(edit self, plan: Plan, now: Moment) {
   if edit @contact is some(contact) { contact.is_left_out = true }
 }
 
+// Returns the car as it would be after that. It's only for claims.
+pub fn Car.after_restart(self, plan: Plan, now: Moment) -> Car {
+  var car = self
+  car.restart_comparison(plan, now)
+  car
+}
+
 // It has been given an offer that it can still act on, so giving it that again is no new offer.
 pub fn Car.has_open_offer(self) -> Bool {
   @wave is not none and (@install is :untried or (@install is :retrying and @has_retry_offer))

@@ -6,7 +6,7 @@ import ./evidence { Evidence, Exposure }
 import ./plan { Plan }
 import ./problem { Problem }
 import ./segments { Segments }
-import ./sides { sides_of }
+import ./sides { count_missing, count_side, missing_allowed, sides_of }
 
 pub type Deferral =
   | already_updated
@@ -72,10 +72,17 @@ pub type Rollout {
     }
   }
   // It halts only on an order, or for a cause that's real.
-  claim every pub method except [report_install, report_health, resume, stop] {
+  claim every pub method except [
+    report_install,
+    report_health,
+    resume,
+    stop,
+    stop_if_cars_are_missing,
+  ] {
     if (old self).halts_for_trouble() { @halt == old @halt and @last_halt == old @last_halt }
   }
-  claim every pub method except [stop] {
+  // The two that can halt it for missing cars have their own claims, since that needs the time.
+  claim every pub method except [stop, stop_if_cars_are_missing, resume] {
     if @last_halt != old @last_halt { @has_grounds_to_halt(old self) }
   }
   claim every pub method except [resume, stop] {
@@ -157,6 +164,30 @@ pub spec fn Rollout.owes_offer(self, at: Size, now: Moment) -> Bool {
 pub spec fn Rollout.halts_for_trouble(self) -> Bool {
   @halt is not none
     or not (@evidence.has_excess_faults(@plan) or @evidence.has_excess_failures(@plan))
+}
+
+pub spec fn Rollout.has_too_many_missing(self, now: Moment) -> Bool {
+  allowance = @plan.missing else return false
+  exposed = count_side(@cars, true)
+  waiting = count_side(@cars, false)
+  count_missing(@cars, true, @plan, now)
+    > missing_allowed(allowance, exposed, waiting, count_missing(@cars, false, @plan, now))
+}
+
+// Too many cars are missing, and there's no other trouble.
+pub spec fn Rollout.is_halted_for_missing(self, now: Moment) -> Bool {
+  @halt == :missing_cars
+    and @has_too_many_missing(now)
+    and not (@evidence.has_excess_faults(@plan) or @evidence.has_excess_failures(@plan))
+}
+
+// The waiting cars and the missing ones have been left out, and no other car has.
+pub spec fn Rollout.has_restarted_sides(self, was: Rollout, now: Moment) -> Bool {
+  @cars.size == was.cars.size and every at, car in was.cars {
+    @cars[at].is_exposed() == car.is_exposed()
+      and @cars[at].is_compared()
+        == (car.is_compared() and car.is_exposed() and not car.is_missing(was.plan, now))
+  }
 }
 
 // The variant may advance: it's in a wave, it isn't halted, and enough of that wave's cars
@@ -323,6 +354,13 @@ pub fn Rollout.stop_if_in_trouble(edit self) {
 
 // Returns whether it halted. Cars go missing with no call to tell of it, so this needs the time.
 pub fn Rollout.stop_if_cars_are_missing(edit self, now: Moment) -> ignorable Bool {
+  claim result == (old @halt is none and (old self).has_too_many_missing(now))
+  claim if result {
+    @halt == :missing_cars and @last_halt == old @last_halt + 1 and @cars == old @cars
+  } else {
+    identical(self, old self)
+  }
+
   allowance = @plan.missing else return false
   if @halt is not none or not sides_of(@cars, @plan, now).exceeds(allowance) { return false }
   @stop(:missing_cars)
@@ -340,6 +378,10 @@ pub fn Rollout.widen(edit self, now: Moment) -> Bool {
   claim @wave == old @wave + if result { 1 } else { 0 }
 
   claim result or identical(self, old self)
+
+  claim if result {
+    @has_restarted_sides(old self, now) and not @has_too_many_missing(now)
+  }
 
   // A good record in one wave can't hide trouble in the next.
   claim if result {
@@ -360,6 +402,11 @@ pub fn Rollout.widen(edit self, now: Moment) -> Bool {
 }
 
 fn Rollout.restart_sides(edit self, now: Moment) {
+  claim self == Rollout { ..old self, cars: @cars }
+  claim @cars == (old @cars).map(car => car.after_restart(@plan, now))
+  claim @has_restarted_sides(old self, now)
+  claim count_missing(@cars, true, @plan, now) == 0
+
   for edit car in @cars { car.restart_comparison(@plan, now) }
 }
 
@@ -385,6 +432,18 @@ pub fn Rollout.resume(edit self, halt: Int, now: Moment) fails Problem {
     @evidence.has_fresh_installs()
   } else {
     @evidence.has_same_installs(old @evidence)
+  }
+
+  claim if succeeds and old @halt == :missing_cars {
+    @has_restarted_sides(old self, now)
+  } else {
+    @cars == old @cars
+  }
+
+  // It halts again only for a cause that's real, and for missing cars only if there's no other.
+  claim if succeeds and @halt is none { not @has_too_many_missing(now) }
+  claim if @last_halt != old @last_halt {
+    @has_grounds_to_halt(old self) or @is_halted_for_missing(now)
   }
 
   // The time for which it was halted doesn't use up a rare segment's chance of a place.
