@@ -253,6 +253,65 @@ pub fn asks_with_a_critical_fault(take rollout: Rollout, at: Size, events: [Even
   true
 }
 
+// A car that's dead stays missing, and stays exposed. It makes no check-in, but its last message
+// may be delivered again at any time, between dropped offers, orders and reviews.
+pub fn dies_after_a_message(
+  take rollout: Rollout,
+  at: Size,
+  last: Message,
+  events: [Event],
+  now: Moment,
+) -> Bool {
+  require at < rollout.cars.size
+  require last is not :result(offer, _, _) or 1 <= offer <= rollout.cars[at].last_offer
+  claim result
+
+  befall(edit rollout, at, :heard(last))
+  if not rollout.cars[at].is_missing(rollout.plan, now) { return true }
+  was_exposed = rollout.cars[at].is_exposed()
+  for event in events {
+    invariant at < rollout.cars.size and rollout.cars[at].is_missing(rollout.plan, now)
+    invariant rollout.cars[at].is_exposed() or not was_exposed
+    invariant if last is :report(report, _) { not rollout.cars[at].is_news(report.taken_at) }
+    invariant if last is :result(offer, outcome, _) {
+      1 <= offer <= rollout.cars[at].last_offer
+        and not rollout.cars[at].is_first_result(offer, outcome)
+    }
+
+    if not is_sign_of_life(event, last) { befall(edit rollout, at, event) }
+  }
+
+  rollout.cars[at].is_missing(rollout.plan, now)
+    and (rollout.cars[at].is_exposed() or not was_exposed)
+}
+
+// Only a living car could cause this event, if that was its last message.
+fn is_sign_of_life(event: Event, last: Message) -> Bool {
+  match event {
+    :heard(:report(report, _)) => not (last is :report(sent, _) and sent == report)
+    :heard(:result(_, :dropped, _)) => false
+    :heard(:result(offer, outcome, _)) =>
+      not (last is :result(number, sent, _) and number == offer and sent == outcome)
+    :check_in(_) => true
+    :retry | :resume(_) | :review(_) => false
+  }
+}
+
+fn befall(edit rollout: Rollout, at: Size, event: Event) {
+  require at < rollout.cars.size
+
+  match event {
+    :heard(:report(report, now)) => rollout.report_health(at, report, now)
+    :heard(:result(offer, outcome, now)) => rollout.report_install(
+      at, offer, outcome, now,
+    ) catch _ {}
+    :check_in(now) => _ = rollout.check_in(at, now)
+    :retry => rollout.allow_retry(at) catch _ {}
+    :resume(now) => rollout.resume(rollout.last_halt, now) catch _ {}
+    :review(now) => if not rollout.stop_if_cars_are_missing(now) { _ = rollout.widen(now) }
+  }
+}
+
 // A waiting car that reports on time adds its fault to the baseline with all the time that it took
 // to have one, however often or seldom it reports. Less would make faults look normal.
 pub fn waits_until_a_fault(plan: Plan, first: Moment, healthy: [Moment], last: Moment) -> Bool {

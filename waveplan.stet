@@ -62,6 +62,10 @@ pub type Campaign {
       @car(car) is some(now) and (old self).car(car) is some(was) and now.has_same_record(was)
     }
   }
+  // No order or review ends a car's being missing.
+  claim every pub method except [check_in, report_install, report_health] {
+    every car, _ in old @homes { @car(car)?.heard_at() == (old self).car(car)?.heard_at() }
+  }
 
 spec fn Campaign.car(self, car: Str) -> Car? {
   home = try @homes.get(car)
@@ -183,6 +187,8 @@ export fn Campaign.check_in(edit self, car: Str, now: Moment) -> Answer fails Pr
       and @variants.value_at(home.variant).cars[home.at].has_consent
       and @variants.value_at(home.variant).cars[home.at].wave is not none
   }
+
+  claim if @car(car) is some(heard) { heard.is_just_heard(now) }
 
   // The number is the one that its result has to quote, and a failed install needs a person first.
   claim if succeeds and result is :offer(number) and @car(car) is some(offered) {

@@ -111,12 +111,22 @@ pub type Car {
   claim every pub method {
     if (old self).has_added_fault() { @has_added_fault() }
   }
+  claim every pub method except [hear, report_install, report_health] {
+    @heard_at() == (old self).heard_at() and (@is_exposed() or not (old self).is_exposed())
+  }
+  // A result that has been given is never the first again.
+  claim every pub method {
+    every offer in 1..=old @last_offer {
+      (old self).is_first_result(offer, :installed) or not @is_first_result(offer, :installed)
+    }
+  }
 
 pub Car is Bytes
 
 pub fn Car.new(segment: Size) -> Car {
   claim not result.has_consent and result.install is :untried and not result.is_critical
   claim result.critical_at == :waiting and not result.is_spoiled() and not result.is_unwell
+  claim result.heard_at() is none and not result.is_exposed()
 
   Car { segment }
 }
@@ -145,6 +155,18 @@ pub fn Car.is_first_result(self, offer: Int, outcome: Outcome) -> Bool {
 }
 
 pub fn Car.heard_at(self) -> Moment? { @contact?.heard_at }
+
+// It has just been heard, and is back in the comparison on the side that its record shows.
+pub spec fn Car.is_just_heard(self, now: Moment) -> Bool {
+  @heard_at() == now and @is_compared() and @is_exposed() == not @is_waiting()
+}
+
+// It hasn't been heard since it was like this, nor left out or let back in, nor made waiting.
+pub spec fn Car.is_unheard_since(self, was: Car) -> Bool {
+  @heard_at() == was.heard_at()
+    and @is_compared() == was.is_compared()
+    and (@is_exposed() or not was.is_exposed() or was.heard_at() is none)
+}
 
 pub fn Car.is_missing(self, plan: Plan, now: Moment) -> Bool {
   @heard_at() is some(heard_at) and now - heard_at > plan.max_silence
@@ -307,6 +329,14 @@ pub fn Car.report_install(edit self, offer: Int, outcome: Outcome, now: Moment) 
 
   claim if @install is :running(streak) and @install != old @install { streak.since == now }
 
+  claim if (old self).is_first_result(offer, outcome) {
+    @is_just_heard(now)
+  } else {
+    @is_unheard_since(old self)
+  }
+
+  claim not @is_first_result(offer, outcome)
+
   is_first = @is_first_result(offer, outcome)
   if is_first { @hear(now) }
   @has_result = is_first or not @awaits_result()
@@ -389,6 +419,10 @@ pub fn Car.report_health(edit self, report: HealthReport, plan: Plan, now: Momen
       streak.since == now
     }
   }
+
+  // Only news counts as hearing from it.
+  claim if not (old self).is_news(report.taken_at) { @is_unheard_since(old self) }
+  claim if (old self).is_news(report.taken_at) and report.taken_at <= now { @is_just_heard(now) }
 
   // A report is news only once, and vouches only once.
   claim not @is_news(report.taken_at)

@@ -95,6 +95,13 @@ pub type Rollout {
   claim every pub method except [set_consent] {
     every at, was in old @cars { @cars[at].has_consent == was.has_consent }
   }
+  // Only a car itself can be heard, and only starting again leaves one out.
+  claim every pub method except [check_in, report_install, report_health] {
+    every at, was in old @cars { @cars[at].heard_at() == was.heard_at() }
+  }
+  claim every pub method except [check_in, report_install, report_health, widen, resume] {
+    every at, was in old @cars { @cars[at].is_unheard_since(was) }
+  }
   // Only reports add to the totals, and only a new wave or a resume takes from them.
   claim every pub method except [report_health, widen, resume] {
     @evidence.has_same_faults(old @evidence)
