@@ -6,7 +6,7 @@ The spec is a brief, so these were decided here, each toward caution.
 - **What does it take to "stay healthy"?** An unbroken run of healthy reports on the update, as long as the observation period, whose latest report is still fresh. The plan says how long a gap may be.
 - **Has a car in an earlier snapshot given its latest offer's result?** Those don't say. It's taken to have, unless it hasn't tried the update, or is waiting to retry in its own place. Otherwise a repeat could end its being missing, against rule 11. So if its result really was still on its way, that doesn't count as hearing from it.
 - **When was a car last heard, if the server's clock goes back?** At the time of the latest call that heard it, even if an earlier call gave a later time. So one wrong time doesn't keep a car from ever going missing, provided that it's heard again.
-- **Can rule 11 hold for every snapshot?** Not quite. The first two layouts don't record a car's newest report, so after loading one, a report from before it can pass for new, once.
+- **Can rule 11 hold for every snapshot?** Not quite. The first two layouts don't record a car's newest report, so after loading one, a report from before it can pass for new, once. That only shows in the lists and counts, since those plans have no allowance for missing cars.
 - **What if a wave fills with silent or faulty cars?** It waits. A person can raise its cap, but nobody can lower the number of healthy cars that it needs.
 
 ## Rules that must always hold
@@ -44,7 +44,7 @@ The spec is a brief, so these were decided here, each toward caution.
 - When the allowed faults are worked out, a baseline of less than 20 times `Observation` counts as exactly that long, with the same faults. Its true time still decides which baseline is chosen, and is what `Status` gives.
 - A car's first critical fault while it holds an offer halts its variant, even if the fault is an old one. So does its first after a failed install, and its first on the update. After one of those three, only a later one in that list halts it again. Such a car may be offered the update again once it's healthy, but is never a success.
 - A critical fault or an order to halt replaces the halt that's in force, under a new number. A halt for a critical fault keeps that cause until it's lifted. Resuming clears only the count that caused the latest halt, so other trouble halts the variant again at once.
-- A car is heard, at the server's time, when it checks in (even to be deferred), sends a health report that's its newest, or gives the first result, installed or failed, of its latest offer (even one that was dropped). A retry's offer is the latest from when the order numbers it.
+- A car is heard, at the server's time, when it checks in (even to be deferred), sends a health report that's its newest, or gives the first result, installed or failed, of its latest offer (even one that was dropped). A retry's offer is the latest from when the order numbers it. Which report is newest goes by the dates once a fast clock's are set back, as above.
 - A car is missing when it was last heard more than `MaxSilence` ago. One that has never been heard isn't, and in an earlier version's snapshot none has been.
 - A car is exposed if it holds an offer or has ever tried the update, in any wave, and after its offer is dropped, until it's next heard. The others are waiting. Neither side counts a car that has never been heard, or is left out.
 - When a wave or the general release opens, or a halt for missing cars is lifted, both sides start again: all waiting cars, and the exposed ones that are then missing, are left out until each is next heard. That resume clears no other count.

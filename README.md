@@ -8,7 +8,7 @@ You need Stet, Go and a C compiler.
     cd hosts/go
     go run ./demo
 
-The demo plays a server with 20,000 cars, where the update harms one rare variant. It takes `-cars` and `-seed`. For a build to ship, write `release` in place of `build`.
+The demo plays a server with 20,000 cars, where the update harms one rare variant. It takes `-cars` and `-seed`, and with `-kills 0.1` the update also leaves one car in ten dead. For a build to ship, write `release` in place of `build`.
 
 ## Use it
 The Go module is hosts/go. Point your go.mod at it, with `require waveplan v0.0.0` and `replace waveplan => PATH/hosts/go`.
@@ -45,6 +45,7 @@ func main() {
 		Reserve:        24 * time.Hour,
 		Faults:         waveplan.Allowance{Percent: 300, Spare: 4},
 		FailedInstalls: waveplan.Allowance{Percent: 2, Spare: 2},
+		Missing:        &waveplan.MissingAllowance{Percent: 150, Spare: 4, UsualShare: 5},
 	}))
 	check(campaign.Enroll("VIN1", "van", "arctic"))
 	check(campaign.SetConsent("VIN1", true))
@@ -71,24 +72,30 @@ func main() {
 | A car connects | `CheckIn` | `Offer`, or `Defer` with a reason |
 | A car installs, fails to, or drops its offer | `ReportInstall` | maybe `Halt` |
 | Any car reports, updated or still waiting | `ReportHealth` | maybe `Halt` |
-| A timer fires | `Review` | `Widen` for each variant that has passed |
-| A person looks | `Status`, `Orders` | |
+| A timer fires | `Review` | `Halt` for each variant with too many missing cars, and `Widen` for each other that has passed |
+| A person looks | `Status`, `Orders`, `Cars`, `CarsWithStanding`, `MissingCars`, `Car` | |
 | A person gives an order | `Halt`, `Resume`, `RaiseCap`, `AllowRetry` | |
 
 **Waves.** Each segment, such as a climate, gets one of a wave's places if there are enough, and the rest are shared by size. After `Reserve`, any car may have a place that's left. After the last wave comes the general release, which has no cap but can still halt. A car with a fault waits until it's healthy, or in the general release only if the fault was critical.
 
 **Halts.** A variant halts on a critical fault, on too many failed installs, or when its updated cars have too many faults beside its waiting ones. `Faults: {300, 4}` allows three times the faults that they'd have had at the waiting cars' rate, and four more. Waiting cars that have been watched for less than 20 times `Observation` in all count as watched for that long. A tighter allowance halts sooner, and more often by chance. The demo's halted the harmed variant in all of 400 runs, and a sound one about one time in sixty.
 
-**Restarts.** `Save` and `Load` keep the whole campaign, but a crash loses whatever came after the last snapshot. So log each call durably before you act on its decision, in the order that they're made, and repeat them after `Load`. An older build of the library may refuse a newer one's snapshot, and may decide differently, so take a snapshot just before you upgrade. `Load` halts a variant that an older build left running over today's allowance, so read each variant's `Status` afterward.
+**Missing cars.** A car is heard when it checks in, sends its newest health report, or gives the first result of its latest offer. It's missing once that was more than `MaxSilence` ago. `Review` compares the exposed cars, which hold an offer or have tried the update, with the waiting ones. `Missing: {150, 4, 5}` allows one and a half times the exposed cars that would be missing at the waiting cars' share, or at 5% if that's higher, and four more. Any more halts the variant, even in the general release. Each new wave, the general release and a resume from this halt leave out the waiting cars and the missing ones, until each is next heard. In the demo this halted no sound variant in 400 runs. When the update killed one car in ten, it halted 297 of the 300 variants that had no other harm, 34 of them only in the general release.
 
-**Size.** Goroutines may share a campaign, and take turns. With a million cars, a check-in or a report took about 1 µs, `Review` 16 ms, and `Save` 0.2 s for 99 MB, when all had the update. While places are reserved, a check-in takes about 10 µs more for each thousand segments.
+**Who they are.** `Cars` lists a variant's cars in the order that they were enrolled, `CarsWithStanding` and `MissingCars` list some of them, and `Car` gives one by name. An entry's `HasPlace` tells no place from wave 0, and `WasHeard` tells whether it has a time. `Status` has each side's count. All of those work without the allowance.
+
+**Restarts.** `Save` and `Load` keep the whole campaign, but a crash loses whatever came after the last snapshot. So log each call durably before you act on its decision, in the order that they're made, and repeat them after `Load`. An older build of the library may refuse a newer one's snapshot, and may decide differently, so take a snapshot just before you upgrade. `Load` halts a variant that an older build left running over today's allowance, so read each variant's `Status` afterward. A snapshot from before missing cars were counted loads with no allowance for them, and with no car heard yet.
+
+**Size.** Goroutines may share a campaign, and take turns. With a million cars, a check-in or a report took about 1 µs, `Review` 19 ms (or 38 ms with an allowance for missing cars), `Status` 60 ms, a list of every car 0.4 s, and `Save` 0.2 s for 116 MB, when all had the update. While places are reserved, a check-in takes about 10 µs more for each thousand segments.
 
 ## Limits
 - The comparison is rough where few cars wait. Their faults excuse less than their true rate would, so a rare variant is likelier to halt by chance.
 - A few chronically faulty cars raise a rare variant's allowance, since a waiting car can add a fault in each observation period.
 - Wrong car clocks can gain time, or fake or hide a rollback. A server that knows when a report was really taken should give that time.
 - The server's clock is believed, even if it goes back.
-- Silence halts nothing. So set `HealthyNeeded` near the cap, and after the last wave have somebody watch the count of silent cars.
+- A loss within the allowance for missing cars goes unnoticed. The example's lets 11 of 100 exposed cars die, and more while many waiting cars are missing. A plan without one never halts for them. So set `HealthyNeeded` near the cap, and have somebody look at `MissingCars`.
+- An outage can halt a variant where few cars wait, since fewer than 20 count as 20, and so excuse less than their true share would. Late in the general release few do, and none does just after the sides start again.
+- A car that dies is only missing after `MaxSilence`. If a wave opens before that, it counts against the new one.
 - A resume also lifts any halt that its own replaced, and may excuse faults that came since. So read `Status` and `Orders` first.
 
 NOTES.md has the open questions and the finer rules.
@@ -100,7 +107,7 @@ These hold for every plan and every order of calls, as long as each call returns
 - A car counts as a success only after healthy reports on the update have covered the observation period, with no silence in them or since. A car that has reported a fault on the update, or a failed install, never does.
 - A report from the old software is a failed install if it's dated between the arrival of the install's result and its own, whatever else has arrived.
 - A report vouches for no time past its date or its first arrival, and for no more when it's delivered again. So a car that spoke once is no success, if `Observation` is longer than `MaxSilence`.
-- A variant advances by one wave exactly when it's reviewed, isn't halted, and has its required number of successes in the current wave. A car belongs to the variant that it was enrolled under.
+- A variant advances by one wave exactly when it's reviewed, isn't halted, has no more missing cars than it's allowed, and has its required number of successes in the current wave. A car belongs to the variant that it was enrolled under.
 
 The proofs go by the dates and the times that they're given. They can't tell that a report which arrives after its date came from a fast clock (see NOTES.md). That an honest car does succeed is proved for one that covers the period in two reports, and only tested for longer runs and wrong clocks.
 
@@ -121,11 +128,19 @@ When `Reserve` runs out, and how places are shared among segments until then, ar
 - If a car was well when it got its offer, and doesn't drop it, its first fault on the update is counted, whichever wave it's in. No car adds two. A car is counted once when it first tries the update, and once if that ever fails.
 - Nothing is added to the baseline by a car that holds an offer or has tried the update, or by a report that's repeated or isn't the car's newest. A waiting car that starts healthy and dates its reports truly adds its fault with all the time that led up to it, if each report arrives as it's taken. It then adds nothing until it's healthy an observation period or more after that fault, and is watched again from there.
 - Each wave starts those totals again, and a resume clears only the one that caused the halt.
-- A variant halts only on an order, a critical fault or a total that's over its allowance. The call that halts it returns that halt, unless it's `Load`.
+- A variant halts only on an order, a critical fault, or a total or a count of missing cars that's over its allowance. The call that halts it returns that halt, unless it's `Load`.
 - Only a named person's order to resume, which quotes the latest halt, lifts one. Until then, a halt for a critical fault keeps that cause.
 - A check-in, a report or an order changes no other variant, and a report changes no other car's record.
 
 How much watched time a report on the update adds is only tested, apart from its limit of `MaxSilence`. So are what wrong clocks and a newest report that's delayed add to the baseline, which faults count on a car that was already unwell, which critical faults on the old software halt, and that a late report isn't taken for a rollback.
+
+**Missing cars**
+- No review widens a variant, or leaves it running, with more missing cars than it's allowed, and no resume leaves it running so. A review halts exactly the running variants that have too many, and returns those halts. The counting and the allowance's arithmetic are proved too.
+- However few cars wait, each one that's missing excuses at most `Percent` of one exposed car in 20. If 20 or more wait, and `Percent` is at least 100, an outage that's no worse for the exposed cars halts nothing.
+- A check-in always counts as hearing from a car. No order or review does, and nor does a dropped offer, a repeated result, or a report that's repeated or isn't the car's newest. So a dead car stays missing, and if it was exposed it stays so, however often its last message is delivered again.
+- A new wave, the general release or a resume from this halt leaves out exactly the waiting cars and the missing ones. A resume from another halt changes no car.
+
+That a car is missing from just after `MaxSilence`, and which side it's on, are the definitions that these proofs go by, and are only tested. So is that each offer's first result is heard, and a new report from a fast clock.
 
 **Snapshots**
 - A snapshot from this version loads, with every variant, car and order as it was saved.
@@ -134,8 +149,8 @@ How much watched time a report on the update adds is only tested, apart from its
 That variants and segments keep their positions, by which cars are linked to them, is only tested. So is refusing a damaged snapshot, and loading one from an earlier version.
 
 ## What's tested, and what's checked at run time
-tests/play.tests plays random campaigns against a plain model, with several segments, wrong clocks, late and repeated reports, orders and restarts. The model works out every offer, deferral, halt, widening and status for itself, and the library has to match. It's written from NOTES.md, so it shares any mistake in those rules.
+tests/play.tests plays random campaigns against a plain model, with several segments, wrong clocks, parked cars, late and repeated reports, orders and restarts. The model works out every offer, deferral, halt, widening, status and list of cars for itself, and the library has to match. It's written from NOTES.md, so it shares any mistake in those rules.
 
-Also only tested: the status, the list that `Review` returns, the log of orders, the refusal of bad plans and names, and all of the Go code, including calls from several goroutines at once.
+Also only tested: the status, the lists of cars, the order of what `Review` returns and its widenings, the log of orders, the refusal of bad plans and names, and all of the Go code, including calls from several goroutines at once.
 
 Counters are checked for overflow at run time, and so is each car's link to its segment. If such a check fails, or memory runs out, the call returns `ErrLost`.

@@ -32,7 +32,7 @@ type Watch = not_yet | since(Moment) | over | paused(Moment)
 // Only a car that's `healthy` counts as a success.
 pub type Standing = waiting | offered | failed | faulty | silent | observing | healthy
 
-// When the server last heard from a car, by its own clock, and what has become of the car since.
+// When a car was last heard, by the server's clock, and what has become of it since.
 pub data Contact { heard_at: Moment, has_dropped: Bool = false, is_left_out: Bool = false }
 
 pub type Car {
