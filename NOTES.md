@@ -3,10 +3,10 @@
 ## Open questions
 The spec is a brief, so these were decided here, each toward caution.
 
+- **How does the planner know that a car never started the install?** Time alone doesn't show it. A car may have started at the last minute, and then died or been out of reach, and giving its place away would break rule 3. So the place is only taken back on the car's newest report, if that's from the old software and was taken after the life ended. Until then the car keeps its place and stays exposed, though its offer isn't repeated. A check-in doesn't say which software a car runs, so it isn't enough.
+- **Can a car report the old software while it's still installing?** The ticket's cases need such a report to be believed. If that car then finishes, it has the update without a place, and its wave has reached one more car than it counts. So a car should hold back its reports from the start of an install until it has sent the result.
+- **What is an offer life of zero?** In Go it's the field left unset, so the plan has none. In Stet that's `none`, and zero is refused like a plan's other durations.
 - **What does it take to "stay healthy"?** An unbroken run of healthy reports on the update, as long as the observation period, whose latest report is still fresh. The plan says how long a gap may be.
-- **Has a car in an earlier snapshot given its latest offer's result?** Those don't say. It's taken to have, unless it hasn't tried the update, or is waiting to retry in its own place. Otherwise a repeat could end its being missing, against rule 11. So if its result really was still on its way, that doesn't count as hearing from it.
-- **When was a car last heard, if the server's clock goes back?** At the time of the latest call that heard it, even if an earlier call gave a later time. So one wrong time doesn't keep a car from ever going missing, provided that it's heard again.
-- **Can rule 11 hold for every snapshot?** Not quite. The first two layouts don't record a car's newest report, so after loading one, a report from before it can pass for new, once. That only shows in the lists and counts, since those plans have no allowance for missing cars.
 - **What if a wave fills with silent or faulty cars?** It waits. A person can raise its cap, but nobody can lower the number of healthy cars that it needs.
 
 ## Rules that must always hold
@@ -20,15 +20,21 @@ The spec is a brief, so these were decided here, each toward caution.
 8. A repeated or late health report adds nothing to the baseline. A late one is one that isn't the car's newest. The owner has accepted one exception, below.
 9. No car gets a new offer between reporting a critical fault and sending a newer healthy report.
 10. No review widens a variant, or leaves it running, with more missing cars than it's allowed.
-11. Only hearing from a missing car ends its being missing. No repeated report or result, dropped offer, order or restart does.
+11. Only hearing from a missing car ends its being missing. No repeated report or result, dropped offer, order or restart does. The owner has accepted one exception, below.
+12. No offer lapses before its life has passed, or under a plan that gives none.
+13. An offer that has lapsed is never given again.
 
 ## Other rules
 - The server's time is believed, even if it goes back. A review at an earlier time counts a car that has gone silent since.
 - Observation starts when the server hears of the install.
 - A report that arrives before its date shows that the car's clock is fast. Every date from the lowest to the highest of the car's early ones is set back by the most that any has been early. So a report never counts as taken after it first arrived. Other dates are believed, so a car recovers once its clock is put right.
 - A report from a car that runs the update stands in for an install result that's late or lost. One from the old software means that the car rolled back, which is a failed install, if it's dated after the server heard of the install, or after a report from the update that was the car's newest when it arrived. Here a date in the future counts as the time of arrival, and isn't set back further.
-- A car that gets the update without holding an offer, as in a workshop or after dropping one, takes no place and is no success. Its faults count.
+- A car that gets the update without holding an offer, as in a workshop or after one was dropped or lapsed, takes no place and is no success. Its faults count.
 - Withdrawing consent, or a halt, stops an outstanding offer from being repeated, but doesn't free its place.
+- An offer's life runs from the check-in that first gives it, even during a halt, and its last instant is still part of it. An offer that's made in the general release or for a retry has none. One from a wave keeps its life when the release opens.
+- Once a check-in, a drop or the report that frees its place has come after an untried offer's life, that offer is over, even if the server's clock then goes back. Its car is deferred with "offer lapsed" until more than another life has passed since the first ended, or the general release opens. Only "halted" and "no consent" come before that reason. An offer that's dropped within its life brings no such wait.
+- If a car still has its place after that wait, its new offer uses that place, or if that's in an earlier wave, needs one in this wave instead. Either way it's a new offer, which waits for a fault like any other.
+- The report that frees a lapsed offer's place covers time in which the car held the offer. So a critical fault in it halts the variant, and it adds nothing to the baseline. The car is watched again as at first, without the time for which it held the offer.
 - A car whose install failed keeps its place, gets no offer until a person allows a retry, and is never a success. It only counts as updated again on the result of the offer that it holds, or on a report from the update that's its newest. After a rollback, `Installed` for an offer that was made before it changes nothing, though it can count as hearing from the car. It's a rollback even if the car reported `Failed` in between, so long as no retry has been allowed. In a snapshot that doesn't say, a failed install is no rollback.
 - Until the general release, a car that has reported a fault gets no new offer until it sends a healthy report that's newer than all of its others. In the general release that goes only for a critical fault, and an ordinary one in between doesn't end the wait. A fault's report starts the wait even if it's late or repeated, and an offer that the car already holds is still repeated.
 - In a snapshot that doesn't say whether a car's present fault is critical, it's ordinary.
@@ -53,12 +59,16 @@ The spec is a brief, so these were decided here, each toward caution.
 
 The owner has decided these:
 - A plan without an allowance for missing cars never halts for them, and an earlier version's snapshot loads without one.
+- In a snapshot that doesn't say, a car has given its latest offer's result, unless it hasn't tried the update, or is waiting to retry in its own place. So if its result really was still on its way, that doesn't count as hearing from it.
+- If the server's clock goes back, a car was last heard at the time of the latest call that heard it, even if an earlier call gave a later time.
+- Rule 11 has an exception. The first two layouts don't record a car's newest report, so after loading one, a report from before it can pass for new, once. That only shows in the lists and counts, since those plans have no allowance for missing cars.
 - A retry's offer is a new one until a check-in has given it to the car, and again once the car drops it. So it waits for a critical fault, in any wave, though the car kept its place and the order is accepted. It doesn't wait for an ordinary fault if the car has a place.
 - Loading a snapshot halts a variant that an earlier version left running over today's allowance of faults. `Load` returns no decision, so the server has to read `Status` to learn of that.
 - The first two layouts of snapshots don't record a car's newest report, and a waiting car's fault in them is taken as long past. So if that fault and a healthy report from before it are delivered again within `MaxSilence` of being taken, the fault counts a second time.
 - A segment needs no success of its own. A wave can pass although its only arctic car had a fault, or never came.
 - The general release's counts only start again on a resume, so late trouble is slow to show.
-- Offers don't expire. One keeps its place until the server reports that the car dropped it.
+- Under a plan without an offer life, an offer keeps its place until the server reports that the car dropped it. An earlier version's snapshot loads without one.
+- A running variant's plan can't gain an allowance for missing cars or an offer life.
 - An earlier wave's outstanding offers stay in their own wave, and don't count toward the next cap.
 - A resume excuses every fault in the count that caused the halt, including those that came during it. If a critical fault has replaced somebody's order to halt, lifting the one lifts both.
 - A car's second critical fault on the update doesn't halt again, even if the car had recovered in between.
