@@ -19,7 +19,7 @@ pub fn speaks_once(
   claim result
 
   var car = Car.new(0)
-  car.offer(0)
+  car.offer(0, none)
   car.report_install(1, :installed, installed_at)
   for arrival in arrivals {
     // Only the first delivery can lengthen the streak.
@@ -42,7 +42,7 @@ pub fn reports_on_time(plan: Plan, installed_at: Moment, first: Moment, second: 
   claim result
 
   var car = Car.new(0)
-  car.offer(0)
+  car.offer(0, none)
   car.report_install(1, :installed, installed_at)
   _ = car.report_health(healthy_at(first), plan, first)
   _ = car.report_health(healthy_at(second), plan, second)
@@ -241,8 +241,8 @@ pub fn asks_with_a_critical_fault(take rollout: Rollout, at: Size, events: [Even
         if outcome == :dropped and held == offer { held = none }
       }
       :check_in(now) => if rollout.check_in(at, now) is :offer(offer) {
-        if is_critical and held != offer { return false }
-        held = offer
+        if is_critical and held != offer.number { return false }
+        held = offer.number
       }
       :retry => rollout.allow_retry(at) catch _ {}
       :resume(now) => rollout.resume(rollout.last_halt, now) catch _ {}

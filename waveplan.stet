@@ -191,8 +191,8 @@ export fn Campaign.check_in(edit self, car: Str, now: Moment) -> Answer fails Pr
   claim if @car(car) is some(heard) { heard.is_just_heard(now) }
 
   // The number is the one that its result has to quote, and a failed install needs a person first.
-  claim if succeeds and result is :offer(number) and @car(car) is some(offered) {
-    number == offered.last_offer and offered.install is :untried | :retrying
+  claim if succeeds and result is :offer(offer) and @car(car) is some(offered) {
+    offer.number == offered.last_offer and offered.install is :untried | :retrying
   }
 
   claim if succeeds and result is :offer(_) and (old self).car(car) is some(was) {

@@ -1,7 +1,7 @@
 import ./core/car { Health }
 import ./core/evidence { Exposure }
 import ./core/plan { Allowance, MissingAllowance, Wave }
-import ./core/rollout { Deferral }
+import ./core/rollout { Deferral, Offer }
 import ./core/sides { Side, Sides }
 import ./core/status { Census }
 
@@ -37,7 +37,7 @@ fn Campaign.ask(edit self, car: Str, at: Int = 0) -> Answer { @check_in(car, hou
 fn Campaign.install(edit self, cars: [Str], at: Int = 0) {
   for car in cars {
     :offer(offer) = @ask(car, at) else panic("{car} got no offer")
-    @report_install(car, offer, :installed, hour(at))
+    @report_install(car, offer.number, :installed, hour(at))
   }
 }
 
@@ -55,6 +55,10 @@ fn Campaign.succeed(edit self, cars: [Str], from: Int = 0) {
     @hear(car, from + 24)
     @hear(car, from + 48)
   }
+}
+
+fn offered(number: Int, until: Int? = none) -> Answer {
+  :offer(Offer { number, ends_at: until.map(end => hour(end)) })
 }
 
 fn widened(variant: Str, wave: Int) -> Verdict { :widen(Widening { variant, wave }) }
@@ -87,17 +91,17 @@ test "only a car whose owner consents is offered the update" {
   campaign.enroll("new", "a", "city")
   expect campaign.ask("new") == :defer(:no_consent)
   campaign.set_consent("new", true)
-  expect campaign.ask("new") == :offer(1)
+  expect campaign.ask("new") == offered(1)
   campaign.set_consent("new", false)
   expect campaign.ask("new") == :defer(:no_consent)
 }
 
 test "outstanding offers fill their own variant's wave, once each" {
   var campaign = fleet()
-  for car in ["a0", "a0", "a1", "a2", "a2"] { expect campaign.ask(car) == :offer(1) }
+  for car in ["a0", "a0", "a1", "a2", "a2"] { expect campaign.ask(car) == offered(1) }
   campaign.set_consent("a0", false)
   expect campaign.ask("a3") == :defer(:wave_full)
-  expect campaign.ask("b0") == :offer(1)
+  expect campaign.ask("b0") == offered(1)
 }
 
 test "a variant widens on its own cars, wave by wave, up to the release" {
@@ -114,7 +118,7 @@ test "a variant widens on its own cars, wave by wave, up to the release" {
   expect campaign.ask("a8") == :defer(:wave_full)
   expect campaign.review(hour(48)) == [widened("a", 2)]
 
-  for number in 8..20 { expect campaign.ask("a{number}") == :offer(1) }
+  for number in 8..20 { expect campaign.ask("a{number}") == offered(1) }
   expect campaign.ask("a0") == :defer(:already_updated)
   expect campaign.review(hour(48)).is_empty()
 }
@@ -255,7 +259,7 @@ test "a rollback counts even if its report is overtaken by one that ends a silen
 
 test "a rollback counts even if the car was out of reach from before its install" {
   var campaign = fleet()
-  expect campaign.ask("a0") == :offer(1)
+  expect campaign.ask("a0") == offered(1)
   if each(true, false) { campaign.report_install("a0", 1, :installed, hour(20)) }
   campaign.deliver("a0", 5, 20)
   campaign.deliver_old("a0", 10, 20)
@@ -276,7 +280,7 @@ test "a clock that's reset on the update doesn't make an old report into a rollb
 test "a health report stands in for an install result that was lost" {
   var campaign = fleet()
   campaign.succeed(["a0"])
-  expect campaign.ask("a1") == :offer(1)
+  expect campaign.ask("a1") == offered(1)
   for at in [0, 24, 48] {
     report = HealthReport { taken_at: hour(at), runs_update: true, health: :healthy }
     campaign.report_health("a1", report, hour(at))
@@ -287,10 +291,10 @@ test "a health report stands in for an install result that was lost" {
 
 test "only dropping the latest offer, untried, frees its place" {
   var campaign = fleet()
-  for car in ["a0", "a1", "a2"] { expect campaign.ask(car) == :offer(1) }
+  for car in ["a0", "a1", "a2"] { expect campaign.ask(car) == offered(1) }
   expect campaign.report_install("a0", each(0, 2), :dropped, hour(0)) fails :unknown_offer
   campaign.report_install("a0", 1, :dropped, hour(0))
-  expect campaign.ask("a0") == :offer(2)
+  expect campaign.ask("a0") == offered(2)
 
   campaign.report_install("a1", 1, :failed, hour(0))
   campaign.report_install("a2", 1, :installed, hour(0))
@@ -301,7 +305,7 @@ test "only dropping the latest offer, untried, frees its place" {
 test "a critical fault halts just its own variant, until a person resumes it" {
   var campaign = fleet()
   campaign.succeed(["a0", "a1", "b0", "b1"])
-  expect campaign.ask("a2") == :offer(1)
+  expect campaign.ask("a2") == offered(1)
   expect campaign.hear("a3", 48, :critical) is none
   expect campaign.hear("a2", 48, :critical)
     == Halt { variant: "a", number: 1, cause: :critical_fault }
@@ -321,12 +325,12 @@ test "a critical fault halts just its own variant, until a person resumes it" {
 fn fleet_after_old_critical_fault() -> Campaign {
   var campaign = fleet(Plan { ..small_plan(), faults: Allowance { percent: 300, spare: 4 } })
   campaign.hear("a0", 0)
-  expect campaign.ask("a0") == :offer(1)
+  expect campaign.ask("a0") == offered(1)
   expect campaign.hear("a0", 1, :critical)?.number == 1
   campaign.report_install("a0", 1, :dropped, hour(1))
   campaign.resume("a", 1, "Ines", hour(2))
   campaign.hear("a0", 3)
-  expect campaign.ask("a0", 3) == :offer(2)
+  expect campaign.ask("a0", 3) == offered(2)
   campaign
 }
 
@@ -488,7 +492,7 @@ test "a new watch doesn't start from a report that's stale, overtaken or sent wi
     }
     else => {
       campaign.hear("a0", 2)
-      expect campaign.ask("a0", 2) == :offer(1)
+      expect campaign.ask("a0", 2) == offered(1)
       campaign.hear("a0", 50)
       campaign.report_install("a0", 1, :dropped, hour(51))
     }
@@ -561,7 +565,7 @@ test "faults that begin during the install don't pass for normal, or excuse thos
   var campaign = fleet()
   for number in 0..4 { campaign.hear("a{number}", 0) }
   for car in ["a0", "a1"] {
-    expect campaign.ask(car) == :offer(1)
+    expect campaign.ask(car) == offered(1)
     campaign.hear(car, 1, :fault)
     campaign.report_install(car, 1, :installed, hour(2))
   }
@@ -612,13 +616,13 @@ test "the release waits for a car with a critical fault to recover, but not for 
   campaign.hear("a1", 49, :critical)
   campaign.hear("a2", 49, :fault)
   expect campaign.ask("a1", 50) == :defer(:has_fault)
-  expect campaign.ask("a2", 50) == :offer(1)
+  expect campaign.ask("a2", 50) == offered(1)
   expect campaign.hear("a1", 51, :critical) is none
   campaign.hear("a1", 52, :fault)
   campaign = Campaign.load(campaign.save())
   expect campaign.ask("a1", 53) == :defer(:has_fault)
   campaign.hear("a1", 54)
-  expect campaign.ask("a1", 55) == :offer(1)
+  expect campaign.ask("a1", 55) == offered(1)
 }
 
 test "only a car's newest report ends the wait for a critical fault, whenever that was dated" {
@@ -629,7 +633,7 @@ test "only a car's newest report ends the wait for a critical fault, whenever th
   expect campaign.ask("a1", 52) == :defer(:has_fault)
   campaign.hear("a1", 53)
   campaign.hear("a1", 54, :fault)
-  expect campaign.ask("a1", 54) == :offer(1)
+  expect campaign.ask("a1", 54) == offered(1)
 }
 
 test "a halt and a lack of consent come before a critical fault as reasons to defer" {
@@ -643,25 +647,25 @@ test "a halt and a lack of consent come before a critical fault as reasons to de
 
 test "an offer is repeated despite a critical fault, until the car drops it" {
   var campaign = released_fleet()
-  expect campaign.ask("a1", 49) == :offer(1)
+  expect campaign.ask("a1", 49) == offered(1)
   offer = each(1, 2)
   if offer == 2 {
     campaign.report_install("a1", 1, :failed, hour(49))
     campaign.allow_retry("a1", "Ines", hour(49))
-    expect campaign.ask("a1", 49) == :offer(2)
+    expect campaign.ask("a1", 49) == offered(2)
   }
 
   expect campaign.hear("a1", 50, :critical)?.number == 1
   campaign.resume("a", 1, "Ines", hour(51))
   campaign = Campaign.load(campaign.save())
-  expect campaign.ask("a1", 51) == :offer(offer)
+  expect campaign.ask("a1", 51) == offered(offer)
   campaign.report_install("a1", offer, :dropped, hour(52))
   expect campaign.ask("a1", 52) == :defer(:has_fault)
 }
 
 test "a retry's offer is a new one, which waits for a critical fault in any wave" {
   var campaign = if each(true, false) { fleet() } else { released_fleet() }
-  expect campaign.ask("a1", 49) == :offer(1)
+  expect campaign.ask("a1", 49) == offered(1)
   campaign.report_install("a1", 1, :failed, hour(49))
   is_ordered_first = each(true, false)
   if is_ordered_first { campaign.allow_retry("a1", "Ines", hour(49)) }
@@ -671,7 +675,7 @@ test "a retry's offer is a new one, which waits for a critical fault in any wave
   expect campaign.ask("a1", 52) == :defer(:has_fault)
   campaign.hear("a1", 53)
   campaign.hear("a1", 54, :fault)
-  expect campaign.ask("a1", 54) == :offer(2)
+  expect campaign.ask("a1", 54) == offered(2)
 }
 
 test "an old fault excuses nothing once the car is known to have recovered, however late" {
@@ -696,7 +700,7 @@ test "a healthy report from before a car's fault doesn't get it an offer" {
   campaign.deliver_old("a0", each(0, 1, 2), 3)
   expect campaign.ask("a0", 3) == :defer(:has_fault)
   campaign.hear("a0", 4)
-  expect campaign.ask("a0", 4) == :offer(1)
+  expect campaign.ask("a0", 4) == offered(1)
 }
 
 test "a fault keeps a car from getting an offer, even if it reset the car's clock" {
@@ -754,14 +758,14 @@ test "an earlier wave's good installs don't excuse this one's failures" {
     fleet(Plan { ..small_plan(), failed_installs: Allowance { percent: 50, spare: 0 } })
   campaign.succeed(["a0", "a1"])
   expect campaign.review(hour(48)).size == 1
-  expect campaign.ask("a2", 48) == :offer(1)
+  expect campaign.ask("a2", 48) == offered(1)
   expect campaign.report_install("a2", 1, :failed, hour(48))?.cause == :failed_installs
 }
 
 test "a car that has tried the update adds nothing to the baseline" {
   var campaign = fleet()
   campaign.hear("a0", 0)
-  expect campaign.ask("a0") == :offer(1)
+  expect campaign.ask("a0") == offered(1)
   campaign.report_install("a0", 1, each(:installed, :failed), hour(1))
   report = HealthReport { taken_at: hour(24), runs_update: false, health: each(:healthy, :fault) }
   campaign.report_health("a0", report, hour(24))
@@ -770,7 +774,7 @@ test "a car that has tried the update adds nothing to the baseline" {
 
 test "failed installs halt a variant, counting each car once" {
   var campaign = fleet()
-  for car in ["a0", "a1"] { expect campaign.ask(car) == :offer(1) }
+  for car in ["a0", "a1"] { expect campaign.ask(car) == offered(1) }
   for _ in 0..3 {
     expect campaign.report_install("a0", 1, :failed, hour(0)) is none
   }
@@ -788,7 +792,7 @@ test "lifting one halt doesn't excuse trouble that came up during it" {
   expect campaign.resume("a", 1, "Ines", hour(2))?.cause == :excess_faults
   expect campaign.ask("a2") == :defer(:halted)
   expect campaign.resume("a", 2, "Ines", hour(3)) is none
-  expect campaign.ask("a2") == :offer(1)
+  expect campaign.ask("a2") == offered(1)
 }
 
 // Variant "a" also has one car in a rare segment.
@@ -803,7 +807,7 @@ test "a wave keeps a place for a rare segment, but not once its cars are used up
   var campaign = fleet_with_arctic_car()
   campaign.succeed(["a0", "a1"])
   expect campaign.ask("a2", 11) == :defer(:places_reserved)
-  expect campaign.ask("arctic", 11) == :offer(1)
+  expect campaign.ask("arctic", 11) == offered(1)
   expect campaign.review(hour(48)).size == 1
   campaign.install(["a2", "a3", "a4", "a5", "a6"], 48)
 }
@@ -812,7 +816,7 @@ test "a place that's kept goes to anyone after a while" {
   var campaign = fleet_with_arctic_car()
   campaign.install(["a0", "a1"], 100)
   expect campaign.ask("a2", 111) == :defer(:places_reserved)
-  expect campaign.ask("a2", 112) == :offer(1)
+  expect campaign.ask("a2", 112) == offered(1)
   expect campaign.ask("arctic", 112) == :defer(:wave_full)
 }
 
@@ -828,14 +832,14 @@ test "places are kept afresh after a resume or a raised cap" {
 
   expect campaign.ask("a3", 105) == :defer(:places_reserved)
   expect campaign.ask("a3", 116) == :defer(:places_reserved)
-  expect campaign.ask("a3", 117) == :offer(1)
+  expect campaign.ask("a3", 117) == offered(1)
 }
 
 test "a dropped offer's place goes back to its segment" {
   var campaign = fleet_with_arctic_car()
-  for car in ["a0", "a1"] { expect campaign.ask(car) == :offer(1) }
+  for car in ["a0", "a1"] { expect campaign.ask(car) == offered(1) }
   campaign.report_install("a0", 1, :dropped, hour(0))
-  expect campaign.ask("a2") == :offer(1)
+  expect campaign.ask("a2") == offered(1)
   expect campaign.ask("a3") == :defer(:places_reserved)
 }
 
@@ -846,11 +850,11 @@ test "a car that drops an earlier wave's offer can have a place in this one" {
   })
 
   campaign.succeed(["a0", "a1"])
-  expect campaign.ask("a2") == :offer(1)
+  expect campaign.ask("a2") == offered(1)
   expect campaign.review(hour(48)).size == 1
-  for number in 3..20 { expect campaign.ask("a{number}", 48) == :offer(1) }
+  for number in 3..20 { expect campaign.ask("a{number}", 48) == offered(1) }
   campaign.report_install("a2", 1, :dropped, hour(48))
-  expect campaign.ask("a2", 48) == :offer(2)
+  expect campaign.ask("a2", 48) == offered(2)
 }
 
 test "no place is kept for a car that got the update some other way" {
@@ -867,9 +871,9 @@ test "a car that failed outside any wave needs a place for its retry, and can ge
     campaign.report_health("a0", report, hour(at))
   }
 
-  for number in 1..20 { expect campaign.ask("a{number}", 1) == :offer(1) }
+  for number in 1..20 { expect campaign.ask("a{number}", 1) == offered(1) }
   campaign.allow_retry("a0", "Ines", hour(1))
-  expect campaign.ask("a0", 1) == :offer(1)
+  expect campaign.ask("a0", 1) == offered(1)
   expect campaign.status("a", hour(1)).places_taken == 20
 }
 
@@ -891,7 +895,7 @@ test "a person can make room in a wave that's stuck, but the wave still has to p
 test "a failed install is tried again only on an order, in its own place, and is no success" {
   var campaign = fleet()
   campaign.succeed(["a0"])
-  for car in ["a1", "a2"] { expect campaign.ask(car) == :offer(1) }
+  for car in ["a1", "a2"] { expect campaign.ask(car) == offered(1) }
   expect campaign.allow_retry("a1", "Ines", hour(0)) fails :not_failed
   campaign.report_install("a1", 1, :failed, hour(0))
   expect campaign.ask("a1") == :defer(:install_failed)
@@ -901,7 +905,7 @@ test "a failed install is tried again only on an order, in its own place, and is
   campaign.report_install("a1", 1, :failed, hour(0))
   campaign.report_install("a1", 2, :dropped, hour(0))
   expect campaign.ask("a3") == :defer(:wave_full)
-  expect campaign.ask("a1") == :offer(2)
+  expect campaign.ask("a1") == offered(2)
   campaign.succeed(["a1"])
   expect campaign.review(hour(48)).is_empty()
 }
@@ -919,7 +923,7 @@ test "late word of an install that was rolled back doesn't undo an order to retr
   }
 
   campaign.deliver_old("a0", 6, 6)
-  expect campaign.ask("a0", 6) == :offer(2)
+  expect campaign.ask("a0", 6) == offered(2)
 }
 
 test "a repeated install result doesn't hide a rollback" {
@@ -933,7 +937,7 @@ test "a repeated install result doesn't hide a rollback" {
   expect campaign.save() == before
   expect campaign.ask("a0", 7) == :defer(:install_failed)
   campaign.allow_retry("a0", "Ines", hour(7))
-  expect campaign.ask("a0", 8) == :offer(2)
+  expect campaign.ask("a0", 8) == offered(2)
   campaign.report_install("a0", 2, :installed, hour(8))
   expect campaign.ask("a0", 8) == :defer(:already_updated)
 }
@@ -951,7 +955,7 @@ test "after a rollback, a car's newest report can still show that it's updated" 
 
 test "an install that fails and then succeeds, with no rollback, leaves the car updated" {
   var campaign = large_fleet(2, 1)
-  expect campaign.ask("a0") == :offer(1)
+  expect campaign.ask("a0") == offered(1)
   campaign.report_install("a0", 1, :failed, hour(1))
   if each(false, true) { campaign.deliver_old("a0", 2, 2) }
   campaign.report_install("a0", 1, :installed, hour(3))
@@ -965,7 +969,7 @@ test "the old software's reports during a retry are no new rollback" {
   campaign.install(["a0"])
   campaign.deliver_old("a0", 5, 5)
   campaign.allow_retry("a0", "Ines", hour(6))
-  expect campaign.ask("a0", 6) == :offer(2)
+  expect campaign.ask("a0", 6) == offered(2)
   if each(false, true) { campaign.report_install("a0", 2, :failed, hour(7)) }
   campaign.deliver_old("a0", each(5, 8), 8)
   campaign.report_install("a0", 2, :installed, hour(9))
@@ -974,12 +978,12 @@ test "the old software's reports during a retry are no new rollback" {
 
 test "a repeated failure doesn't undo the retry of a car that holds no place" {
   var campaign = fleet()
-  expect campaign.ask("a0") == :offer(1)
+  expect campaign.ask("a0") == offered(1)
   campaign.report_install("a0", 1, :dropped, hour(0))
   campaign.report_install("a0", 1, :failed, hour(1))
   campaign.allow_retry("a0", "Ines", hour(2))
   campaign.report_install("a0", 1, :failed, hour(3))
-  expect campaign.ask("a0", 3) == :offer(2)
+  expect campaign.ask("a0", 3) == offered(2)
 }
 
 test "the status accounts for every car" {
@@ -988,7 +992,7 @@ test "the status accounts for every car" {
   campaign.install(["a1"])
   campaign.install(["a2", "a3"], 47)
   campaign.hear("a3", 48, :fault)
-  for car in ["a4", "a5"] { expect campaign.ask(car) == :offer(1) }
+  for car in ["a4", "a5"] { expect campaign.ask(car) == offered(1) }
   campaign.report_install("a5", 1, :failed, hour(48))
 
   campaign.hear("a9", 0)
@@ -1041,10 +1045,10 @@ test "a car is heard by the server's clock, whatever its own says, and even if t
 
 test "only the first result of a car's latest offer counts as hearing from it" {
   var campaign = fleet()
-  expect campaign.ask("a0") == :offer(1)
+  expect campaign.ask("a0") == offered(1)
   campaign.report_install("a0", 1, :dropped, hour(1))
   expect campaign.heard_at("a0") == hour(0)
-  expect campaign.ask("a0", 2) == :offer(2)
+  expect campaign.ask("a0", 2) == offered(2)
   campaign.report_install("a0", 1, :installed, hour(3))
   expect campaign.heard_at("a0") == hour(2)
   campaign.report_install("a0", 2, each(:installed, :failed), hour(4))
@@ -1059,7 +1063,7 @@ test "only the first result of a car's latest offer counts as hearing from it" {
 
 test "a first result is heard even after a drop, a report from the update or a rollback" {
   var campaign = fleet()
-  expect campaign.ask("a0") == :offer(1)
+  expect campaign.ask("a0") == offered(1)
   before = each(0..3)
   if before == 0 { campaign.report_install("a0", 1, :dropped, hour(1)) }
   if before > 0 { campaign.deliver("a0", 1, 1) }
@@ -1076,11 +1080,11 @@ test "the lists name a variant's cars in the order that they were enrolled" {
     campaign.set_consent(car, true)
   }
 
-  expect campaign.ask("A") == :offer(1)
+  expect campaign.ask("A") == offered(1)
   campaign.report_install("A", 1, :installed, hour(10))
   expect campaign.heard_at("A") == hour(10)
   campaign.deliver("A", 18, 20)
-  expect campaign.ask("B", 30) == :offer(1)
+  expect campaign.ask("B", 30) == offered(1)
   if each(false, true) { campaign = Campaign.load(campaign.save()) }
   campaign.report_install("A", 1, :installed, hour(50))
   for dated in [18, 15] { campaign.deliver("A", dated, 50) }
@@ -1118,7 +1122,7 @@ test "a car whose offer is dropped stays exposed until it's next heard" {
   var campaign = fleet()
   campaign.hear("a0", 0)
   expect campaign.sides(0) == (0, 0, 0, 1)
-  expect campaign.ask("a0") == :offer(1)
+  expect campaign.ask("a0") == offered(1)
   campaign.report_install("a0", 1, :dropped, hour(30))
   campaign.deliver_old("a0", 0, 30)
   expect campaign.sides(30) == (1, 1, 0, 0)
@@ -1169,7 +1173,7 @@ fn Campaign.start(edit self, trial: Trial, plan: Plan = watchful_plan()) {
     } else if number >= trial.lost {
       @install([car])
     } else {
-      expect @ask(car) == :offer(1)
+      expect @ask(car) == offered(1)
     }
   }
 
@@ -1292,10 +1296,91 @@ test "a review returns halts among widenings, in the order that the variants wer
   expect Campaign.load(campaign.save()) == campaign
 }
 
+fn lapsing_plan(offer_life: Duration? = 72h) -> Plan {
+  Plan {
+    waves: [Wave { cap: 2, healthy_needed: 2 }],
+    observation: 48h,
+    max_silence: 36h,
+    reserve: 24h,
+    faults: Allowance { percent: 300, spare: 4 },
+    failed_installs: Allowance { percent: 2, spare: 2 },
+    offer_life,
+  }
+}
+
+// At hour 0, "A" and "B" have got offers, and "A" has installed. "C" is waiting.
+fn three_cars(plan: Plan = lapsing_plan()) -> Campaign {
+  var campaign = Campaign.new()
+  campaign.add_variant("a", plan)
+  for car in ["A", "B", "C"] {
+    campaign.enroll(car, "a", "city")
+    campaign.set_consent(car, true)
+  }
+
+  for car in ["A", "B"] {
+    expect campaign.ask(car) == offered(1, until: plan.offer_life.map(life => life / 1h))
+  }
+
+  campaign.report_install("A", 1, :installed, hour(0))
+  campaign
+}
+
+// The cars report healthy at each multiple of 24 hours in this range.
+fn Campaign.hear_daily(edit self, first: Int, last: Int, cars: [Str] = ["A", "B", "C"]) {
+  for at in first..=last by 24 {
+    for car in cars { @hear(car, at) }
+  }
+}
+
+test "an offer life has to be positive" {
+  var campaign = Campaign.new()
+  expect campaign.add_variant("a", lapsing_plan(each(-1h, 0s))) fails :bad_duration
+  campaign.add_variant("a", lapsing_plan(1us))
+}
+
+test "repeating an offer doesn't extend its life, but one after a drop has its own" {
+  var campaign = three_cars()
+  expect campaign.ask("B", 50) == offered(1, until: 72)
+  campaign.report_install("B", 1, :dropped, hour(72))
+  expect campaign.ask("B", 73) == offered(2, until: 145)
+}
+
+test "an offer for a retry never lapses" {
+  var campaign = three_cars()
+  campaign.report_install("B", 1, :failed, hour(10))
+  campaign.allow_retry("B", "Ines", hour(20))
+  campaign.hear_daily(24, 24)
+  expect campaign.ask("B", 24) == offered(2)
+  campaign.hear_daily(48, 192)
+  expect campaign.ask("B", 200) == offered(2)
+  expect campaign.review(hour(200)).is_empty()
+  expect campaign.ask("C", 200) == :defer(:wave_full)
+}
+
+test "no offer lapses under a plan with no offer life" {
+  var campaign = three_cars(lapsing_plan(none))
+  campaign.hear_daily(24, 96)
+  expect campaign.ask("B", 96) == offered(1)
+  expect campaign.review(hour(96)).is_empty()
+  expect campaign.ask("C", 96) == :defer(:wave_full)
+}
+
+test "a car that installs as its offer's life ends keeps its place, and can succeed" {
+  var campaign = three_cars()
+  campaign.hear_daily(24, 72)
+  campaign.report_install("B", 1, :installed, hour(72))
+  campaign.hear_daily(96, 96)
+  expect campaign.review(hour(96)).is_empty()
+  expect campaign.ask("C", 96) == :defer(:wave_full)
+  campaign.hear_daily(120, 120)
+  expect campaign.review(hour(120)) == [widened("a", 1)]
+  expect campaign.ask("C", 120) == offered(1)
+}
+
 test "a saved campaign loads as it was, and a damaged one doesn't load" {
   var campaign = fleet_with_arctic_car()
   campaign.succeed(["a0"])
-  expect campaign.ask("a1") == :offer(1)
+  expect campaign.ask("a1") == offered(1)
   campaign.hear("a0", 49, :critical)
   _ = campaign.halt("b", "Omar", hour(50))
   snapshot = campaign.save()
@@ -1353,7 +1438,7 @@ test "a variant that an earlier version left running over its allowance is halte
   expect campaign.status("b", hour(49)).halt == :excess_faults
   expect campaign.status("a", hour(49)).halt is none
   expect campaign.resume("b", 1, "Ines", hour(50)) is none
-  expect campaign.ask("b3", 50) == :offer(1)
+  expect campaign.ask("b3", 50) == offered(1)
 }
 
 test "a waiting car's fault in a snapshot from the third version is long past" {
@@ -1368,7 +1453,7 @@ test "a waiting car's fault in a snapshot from the third version is long past" {
 
 test "a waiting car's critical fault in a snapshot from the third version is an ordinary one" {
   var campaign = Campaign.load(third_layout)
-  expect campaign.ask("a1", 50) == :offer(1)
+  expect campaign.ask("a1", 50) == offered(1)
 }
 
 test "a failed install in a snapshot from the third version is no rollback" {
@@ -1407,6 +1492,17 @@ test "a result that was still to come in a snapshot from the fourth version is h
   if each(false, true) { campaign.deliver(car, 2, 2) }
   for at in [3, 4] { campaign.report_install(car, offer, :installed, hour(at)) }
   expect campaign.heard_at(car) == hour(3)
+}
+
+// The fifth version saved this at hour 0. Car "a0" held one of two places, and the others waited.
+const fifth_layout: [u8] = embed "tests/fifth_layout.snapshot"
+
+test "a snapshot from the fifth version has no offer life" {
+  var campaign = Campaign.load(fifth_layout)
+  expect campaign.heard_at("a0") == hour(0)
+  campaign.hear("a0", 1000)
+  for car in ["a0", "a1"] { expect campaign.ask(car, 1000) == offered(1) }
+  expect campaign.ask("a2", 1000) == :defer(:wave_full)
 }
 
 test "a snapshot with a good checksum but no campaign in it doesn't load" {

@@ -29,6 +29,9 @@ pub type Stage = waiting | offered | failed | updated
 // the car waits it's only paused, from the time of that fault.
 type Watch = not_yet | since(Moment) | over | paused(Moment)
 
+// The last time at which a car may start the install of its latest offer.
+pub type Life = endless | until(Moment)
+
 // Only a car that's `healthy` counts as a success.
 pub type Standing = waiting | offered | failed | faulty | silent | observing | healthy
 
@@ -68,6 +71,7 @@ pub type Car {
   watch: Watch = :not_yet,
   skew: Skew = Skew.new(),
   pub readonly contact: Contact? = none,
+  pub readonly life: Life = :endless,
 }
   // A car on the update is watched until it has had a fault there.
   claim if @install is :running(_) and @watch is :over { @worst != :healthy }
@@ -241,6 +245,7 @@ pub spec fn Car.has_same_record(self, was: Car) -> Bool {
     has_retry_offer: @has_retry_offer,
     has_result: @has_result,
     contact: @contact,
+    life: @life,
   }
 }
 
@@ -287,17 +292,24 @@ pub fn Car.has_open_offer(self) -> Bool {
   @wave is not none and (@install is :untried or (@install is :retrying and @has_retry_offer))
 }
 
-// Gives it its offer, with a place in this wave if it has none.
-pub fn Car.offer(edit self, wave: Size) {
+// Gives it its offer, with a place in this wave if it has none. Only a new offer gets `ends_at`,
+// and not if it's for a retry.
+pub fn Car.offer(edit self, wave: Size, ends_at: Moment?) {
   @has_retry_offer = @install is :retrying
   if @wave is not none { return }
   @wave = wave
   @number_offer()
+  if @install is :untried and ends_at is some(end) { @life = :until(end) }
 }
 
 fn Car.number_offer(edit self) {
   @last_offer += 1
   @has_result = false
+  @life = :endless
+}
+
+pub fn Car.offer_ends_at(self) -> Moment? {
+  if @life is :until(end) { end } else { none }
 }
 
 fn Car.holds(self, offer: Int) -> Bool { @wave is not none and offer == @last_offer }

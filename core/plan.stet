@@ -28,6 +28,8 @@ pub data Plan {
   failed_installs: Allowance,
   // Without this, missing cars halt nothing.
   missing: MissingAllowance? = none,
+  // How long a car has to start its install. Without this, offers never lapse.
+  offer_life: Duration? = none,
 }
 
 pub fn Plan.problem(self) -> Problem? {
@@ -36,6 +38,7 @@ pub fn Plan.problem(self) -> Problem? {
   // A wave that needed no cars would pass untested, and one that needed too many never could.
   if not @waves.all(wave => 1 <= wave.healthy_needed <= wave.cap) { return :bad_wave }
   if @observation <= 0s or @max_silence <= 0s or @reserve <= 0s { return :bad_duration }
+  if @offer_life is some(life) and life <= 0s { return :bad_duration }
   if @missing is some(allowance) and allowance.usual_share > 100 { return :bad_share }
   none
 }

@@ -17,8 +17,10 @@ pub type Deferral =
   | wave_full
   | places_reserved
 
-// An offer has a number, which the car's result has to quote.
-pub type Answer = offer(Int) | defer(Deferral)
+// The car's result has to quote the number. An offer with no end to its life never lapses.
+pub data Offer { number: Int, ends_at: Moment? }
+
+pub type Answer = offer(Offer) | defer(Deferral)
 
 pub type Cause = ordered | critical_fault | excess_faults | failed_installs | missing_cars
 
@@ -272,8 +274,9 @@ pub fn Rollout.check_in(edit self, at: Size, now: Moment) -> Answer {
     @taken += 1
   }
 
-  @cars[at].offer(@wave)
-  :offer(@cars[at].last_offer)
+  life = if @wave < @plan.waves.size { @plan.offer_life } else { none }
+  @cars[at].offer(@wave, life.map(length => now + length))
+  :offer(Offer { number: @cars[at].last_offer, ends_at: @cars[at].offer_ends_at() })
 }
 
 pub fn Rollout.report_install(edit self, at: Size, offer: Int, outcome: Outcome, now: Moment)

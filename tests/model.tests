@@ -5,7 +5,7 @@ import /core/car { Health, Outcome, Standing }
 import /core/entry as listed
 import /core/evidence { Exposure }
 import /core/plan { Allowance, MissingAllowance, Wave }
-import /core/rollout { Answer, Cause }
+import /core/rollout { Answer, Cause, Offer }
 import /core/sides { Side, Sides }
 import /core/status { Census, Status }
 
@@ -23,6 +23,8 @@ pub data ModelCar {
   offers: Int = 0,
   // The offer that a check-in last gave it, unless it has dropped that.
   given: Int? = none,
+  // The hour at which each offer that can lapse ends, by its number.
+  ends: Map<Int, Int> = Map(),
   wave: Int? = none,
   has_tried: Bool = false,
   is_running: Bool = false,
@@ -66,6 +68,7 @@ pub data Model {
   failed_installs: Allowance,
   missing: MissingAllowance?,
   reserve: Int,
+  offer_life: Int?,
   cars: List<ModelCar> = [],
   wave: Int = 0,
   // The hour of each request for a new place, since the time for reserving them started again.
@@ -100,6 +103,10 @@ fn ModelCar.break_down(edit self) {
     is_spoiled: true,
     has_failed: true,
   }
+}
+
+fn ModelCar.latest_offer(self) -> Answer {
+  :offer(Offer { number: @offers, ends_at: @ends.get(@offers).map(end => hour(end)) })
 }
 
 // The first hour of its latest unbroken run of healthy reports.
@@ -267,7 +274,7 @@ pub fn Model.check_in(edit self, at: Int, now: Int) -> Answer {
   if is_new and car.complaints.has(:critical) { return :defer(:has_fault) }
   if car.wave is not none {
     @cars[at].given = car.offers
-    return :offer(car.offers)
+    return car.latest_offer()
   }
 
   if @wave < @waves.size {
@@ -283,7 +290,11 @@ pub fn Model.check_in(edit self, at: Int, now: Int) -> Answer {
   @cars[at].wave = @wave
   @cars[at].offers += 1
   @cars[at].given = @cars[at].offers
-  :offer(@cars[at].offers)
+  if @offer_life is some(life) and @wave < @waves.size and not car.has_tried {
+    @cars[at].ends[car.offers + 1] = now + life
+  }
+
+  @cars[at].latest_offer()
 }
 
 pub fn Model.report_install(edit self, at: Int, offer: Int, outcome: Outcome, now: Int) {

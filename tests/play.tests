@@ -162,6 +162,7 @@ fn Fleet.new(
   variant: Str,
   trouble: Int,
   has_parking: Bool,
+  offer_life: Int?,
   edit rng: random.Rng,
 ) -> Fleet {
   model = Model {
@@ -173,6 +174,7 @@ fn Fleet.new(
     failed_installs: any_allowance(edit rng),
     missing: if has_parking { any_missing_allowance(edit rng) } else { none },
     reserve: 1 + rng.below(6),
+    offer_life,
   }
 
   campaign.add_variant(variant, Plan {
@@ -183,6 +185,7 @@ fn Fleet.new(
     faults: model.faults,
     failed_installs: model.failed_installs,
     missing: model.missing,
+    offer_life: offer_life.map(hours => 1h * hours),
   })
 
   var fleet = Fleet { variant, model, trouble }
@@ -195,10 +198,15 @@ fn Fleet.new(
 }
 
 // Returns how each variant ended.
-fn play(seed: u64, trouble: Int, has_parking: Bool = false) -> List<Model> {
+fn play(
+  seed: u64,
+  trouble: Int,
+  has_parking: Bool = false,
+  offer_life: Int? = none,
+) -> List<Model> {
   var campaign = Campaign.new(), fleets = List<Fleet>(), rng = random.new(seed)
   for variant in variants {
-    fleets.push(Fleet.new(edit campaign, variant, trouble, has_parking, edit rng))
+    fleets.push(Fleet.new(edit campaign, variant, trouble, has_parking, offer_life, edit rng))
   }
 
   for now in 0..60 {
@@ -261,6 +269,7 @@ test "the library agrees with the model, in any campaign" (
   seed: u64,
   trouble: u8,
   has_parking: Bool,
+  offer_life: u8?,
 ) {
-  _ = play(seed, 1 + trouble % 8, has_parking)
+  _ = play(seed, 1 + trouble % 8, has_parking, offer_life.map(hours => 1 + Int(hours) % 8))
 }

@@ -38,6 +38,9 @@ func (c *Campaign) AddVariant(variant string, plan Plan) error {
 		faults:          plan.Faults.native(),
 		failed_installs: plan.FailedInstalls.native(),
 		missing:         plan.Missing.native(),
+		offer_life: C.waveplan_DurationOrNone{
+			is_some: plan.OfferLife != 0, value: C.waveplan_Duration(plan.OfferLife.Microseconds()),
+		},
 	}
 	return c.change(func(result *C.waveplan_NothingOrProblem) status {
 		return C.waveplan_try_Campaign_add_variant(c.heap, c.handle, str(variant), &native, result)
@@ -79,9 +82,17 @@ func (c *Campaign) CheckIn(car string, now time.Time) (Decision, error) {
 
 	answer := member[C.waveplan_Answer](result.anon0[:])
 	if answer.kind == C.waveplan_Answer_offer {
-		return Decision{Kind: Offer, Offer: int(*member[C.int64_t](answer.anon0[:]))}, nil
+		return offerDecision(member[C.waveplan_Offer](answer.anon0[:])), nil
 	}
 	return Decision{Kind: Defer, Reason: deferrals[answer.anon0[0]]}, nil
+}
+
+func offerDecision(offer *C.waveplan_Offer) Decision {
+	decision := Decision{Kind: Offer, Offer: int(offer.number)}
+	if offer.ends_at.is_some {
+		decision.CanLapse, decision.EndsAt = true, time.UnixMicro(int64(offer.ends_at.value)).UTC()
+	}
+	return decision
 }
 
 // ReportInstall records what became of an offer, and returns Halt or None.

@@ -404,3 +404,20 @@ func TestARestartKeepsHaltsAndOffers(t *testing.T) {
 	same(t, must(c.CheckIn("a3", hour(1))).Reason, WaveFull)
 	same(t, must(c.CheckIn("b0", hour(1))).Reason, Halted)
 }
+
+func lapsingPlan(life time.Duration) Plan {
+	plan := smallPlan()
+	plan.Waves, plan.MaxSilence, plan.OfferLife = []Wave{{Cap: 2, HealthyNeeded: 2}}, 36*time.Hour, life
+	return plan
+}
+
+func TestAnOfferSaysWhenItsLifeEnds(t *testing.T) {
+	c := fleet(t, lapsingPlan(72*time.Hour), 1)
+	for _, at := range []int{0, 72} {
+		same(t, must(c.CheckIn("a0", hour(at))), Decision{Kind: Offer, Offer: 1, CanLapse: true, EndsAt: hour(72)})
+	}
+	same(t, must(fleet(t, lapsingPlan(0), 1).CheckIn("a0", hour(0))), Decision{Kind: Offer, Offer: 1})
+	for _, life := range []time.Duration{-time.Hour, -time.Nanosecond, time.Nanosecond} {
+		refused(t, c.AddVariant("c", lapsingPlan(life)), ErrBadDuration)
+	}
+}

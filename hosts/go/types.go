@@ -56,6 +56,8 @@ type Plan struct {
 	FailedInstalls Allowance
 	// If this is nil, missing cars halt nothing.
 	Missing *MissingAllowance
+	// How long a car has to start its install. If this is zero, offers never lapse.
+	OfferLife time.Duration
 }
 
 // An Outcome says what became of an offer.
@@ -155,4 +157,7 @@ type Decision struct {
 	Variant string // Widen and Halt
 	Wave    int    // Widen: an index into Plan.Waves, or their number for the general release
 	Halt    int    // Halt: its number, which an order to resume has to quote
+
+	CanLapse bool      // Offer: whether its life ends. If not, it never lapses.
+	EndsAt   time.Time // Offer that can lapse: the last time at which the car may start the install
 }
