@@ -180,7 +180,8 @@ export fn Campaign.set_consent(edit self, car: Str, has_consent: Bool) fails Pro
   @variants.value_at(home.variant).set_consent(home.at, has_consent)
 }
 
-// Decides whether to offer a car the update. One with an outstanding offer gets the same one again.
+// Decides whether to offer a car the update. One with an outstanding offer gets the same one again,
+// until its life has ended.
 export fn Campaign.check_in(edit self, car: Str, now: Moment) -> Answer fails Problem {
   claim if succeeds and result is :offer(_) and @homes.get(car) is some(home) {
     @variants.value_at(home.variant).halt is none

@@ -1377,6 +1377,69 @@ test "a car that installs as its offer's life ends keeps its place, and can succ
   expect campaign.ask("C", 120) == offered(1)
 }
 
+test "an offer isn't repeated once its life has ended, even if the clock then goes back" {
+  var campaign = three_cars()
+  expect campaign.check_in("B", hour(72) + 1us) == :defer(:offer_lapsed)
+  campaign = Campaign.load(campaign.save())
+  expect campaign.ask("B", 50) == :defer(:offer_lapsed)
+}
+
+test "only a halt and a lack of consent come before a lapsed offer as reasons to defer" {
+  var campaign = three_cars()
+  campaign.set_consent("B", false)
+  expect campaign.ask("B", 73) == :defer(:no_consent)
+  campaign.set_consent("B", true)
+  expect campaign.hear("B", 74, :critical)?.cause == :critical_fault
+  expect campaign.ask("B", 74) == :defer(:halted)
+  campaign.resume("a", 1, "Ines", hour(75))
+  expect campaign.ask("B", 144) == :defer(:offer_lapsed)
+  expect campaign.ask("B", 145) == :defer(:has_fault)
+}
+
+test "dropping an offer after its life has ended doesn't spare a car the wait" {
+  var campaign = three_cars()
+  campaign.report_install("B", 1, :dropped, hour(73))
+  expect campaign.ask("B", 144) == :defer(:offer_lapsed)
+  expect campaign.ask("B", 145) == offered(2, until: 217)
+}
+
+test "a car that only checks in keeps its place, and gets its new offer there once it's well" {
+  var campaign = three_cars()
+  campaign.hear("B", 72, :fault)
+  expect campaign.ask("B", 144) == :defer(:offer_lapsed)
+  expect campaign.ask("B", 145) == :defer(:has_fault)
+  expect campaign.ask("C", 145) == :defer(:wave_full)
+
+  campaign = three_cars()
+  expect campaign.ask("B", 145) == offered(2, until: 217)
+  expect campaign.status("a", hour(145)).places_taken == 2
+}
+
+// The first wave has passed on "A" alone at hour 48, while "B" holds its offer.
+fn three_cars_after_a_wave(later: [Wave]) -> Campaign {
+  waves = [Wave { cap: 2, healthy_needed: 1 }] + later
+  var campaign = three_cars(Plan { ..lapsing_plan(), waves })
+  campaign.hear_daily(24, 48)
+  expect campaign.review(hour(48)) == [widened("a", 1)]
+  campaign
+}
+
+test "a new offer needs a place in this wave, though the last one's was in an earlier wave" {
+  var campaign = three_cars_after_a_wave([Wave { cap: 1, healthy_needed: 1 }])
+  expect campaign.ask("C", 48) == offered(1, until: 120)
+  expect campaign.ask("B", 145) == :defer(:wave_full)
+  campaign.report_install("C", 1, :dropped, hour(145))
+  expect campaign.ask("B", 145) == offered(2, until: 217)
+  expect campaign.entry("B", hour(145)).wave == 1
+  expect campaign.status("a", hour(145)).places_taken == 1
+}
+
+test "a wave's offer keeps its life in the release, and is followed at once by one without" {
+  var campaign = three_cars_after_a_wave([])
+  expect campaign.ask("B", 72) == offered(1, until: 72)
+  expect campaign.ask("B", 73) == offered(2)
+}
+
 test "a saved campaign loads as it was, and a damaged one doesn't load" {
   var campaign = fleet_with_arctic_car()
   campaign.succeed(["a0"])

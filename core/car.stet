@@ -29,8 +29,9 @@ pub type Stage = waiting | offered | failed | updated
 // the car waits it's only paused, from the time of that fault.
 type Watch = not_yet | since(Moment) | over | paused(Moment)
 
-// The last time at which a car may start the install of its latest offer.
-pub type Life = endless | until(Moment)
+// The last time at which a car may start the install of its latest offer. `ended` means that the
+// server's clock has been seen past that, with no word of an install.
+pub type Life = endless | until(Moment) | ended(Moment)
 
 // Only a car that's `healthy` counts as a success.
 pub type Standing = waiting | offered | failed | faulty | silent | observing | healthy
@@ -289,14 +290,30 @@ pub fn Car.after_restart(self, plan: Plan, now: Moment) -> Car {
 
 // It has been given an offer that it can still act on, so giving it that again is no new offer.
 pub fn Car.has_open_offer(self) -> Bool {
-  @wave is not none and (@install is :untried or (@install is :retrying and @has_retry_offer))
+  @wave is not none
+    and not @has_ended_offer()
+    and (@install is :untried or (@install is :retrying and @has_retry_offer))
 }
 
-// Gives it its offer, with a place in this wave if it has none. Only a new offer gets `ends_at`,
-// and not if it's for a retry.
+// Its latest offer's life is over, and it isn't known to have started the install.
+pub fn Car.has_ended_offer(self) -> Bool { @install is :untried and @life is :ended(_) }
+
+// This is remembered, or a clock that went back would bring the offer to life again.
+pub fn Car.end_offer_if_due(edit self, now: Moment) {
+  if @install is :untried and @life is :until(end) and now > end { @life = :ended(end) }
+}
+
+// It has to wait for one more life after an offer that it didn't use.
+pub fn Car.is_sitting_out(self, plan: Plan, now: Moment) -> Bool {
+  life = plan.offer_life else return false
+  @install is :untried and @life is :ended(end) and now - end <= life
+}
+
+// Gives it its offer. A new one takes a place in this wave, and ends at `ends_at` unless it's for a
+// retry.
 pub fn Car.offer(edit self, wave: Size, ends_at: Moment?) {
   @has_retry_offer = @install is :retrying
-  if @wave is not none { return }
+  if @wave is not none and not @has_ended_offer() { return }
   @wave = wave
   @number_offer()
   if @install is :untried and ends_at is some(end) { @life = :until(end) }
@@ -362,10 +379,18 @@ pub fn Car.report_install(edit self, offer: Int, outcome: Outcome, now: Moment) 
     // A late answer to an older offer mustn't free the place of one that's still outstanding.
     :dropped => if @holds(offer) {
       @has_retry_offer = false
-      if @install is :untried { @wave = none }
+      if @install is :untried { @give_up_place(now) }
       if edit @contact is some(contact) { contact.has_dropped = true }
     }
   }
+}
+
+fn Car.give_up_place(edit self, now: Moment) {
+  @wave = none
+  @end_offer_if_due(now)
+
+  // An offer that's given up in time can't lapse later.
+  if @life is :until(_) { @life = :endless }
 }
 
 // Returns the car as it would be after this result. It's only for claims.

@@ -16,6 +16,7 @@ pub type Deferral =
   | has_fault
   | wave_full
   | places_reserved
+  | offer_lapsed
 
 // The car's result has to quote the number. An offer with no end to its life never lapses.
 pub data Offer { number: Int, ends_at: Moment? }
@@ -235,21 +236,27 @@ pub fn Rollout.set_consent(edit self, at: Size, has_consent: Bool) {
 }
 
 // Returns why a car can't have the update now, if it can't.
-fn Rollout.deferral(self, car: Car) -> Deferral? {
+fn Rollout.deferral(self, car: Car, now: Moment) -> Deferral? {
   if car.install is :running(_) { return :already_updated }
   if car.install is :failed { return :install_failed }
   if @halt is not none { return :halted }
   if not car.has_consent { return :no_consent }
+  if @wave < @plan.waves.size and car.is_sitting_out(@plan, now) { return :offer_lapsed }
   if car.is_critical and not car.has_open_offer() { return :has_fault }
 
   // An offer that's repeated takes no second place.
-  if car.wave is not none { return none }
+  if car.wave is not none and not car.has_ended_offer() { return none }
   wave = @plan.waves.get(@wave) else return none
 
   // It could never count as healthy, so it would waste a place.
   if car.is_unwell { return :has_fault }
-  if @taken >= wave.cap { return :wave_full }
+  if @needs_place(car) and @taken >= wave.cap { return :wave_full }
   none
+}
+
+// A new offer has to count toward this wave's cap, even if the car has a place in an earlier one.
+fn Rollout.needs_place(self, car: Car) -> Bool {
+  car.wave is none or (car.has_ended_offer() and car.wave != @wave)
 }
 
 pub fn Rollout.check_in(edit self, at: Size, now: Moment) -> Answer {
@@ -261,8 +268,9 @@ pub fn Rollout.check_in(edit self, at: Size, now: Moment) -> Answer {
   claim if (old self).owes_offer(at, now) { result is :offer(_) }
 
   @cars[at].hear(now)
-  if @deferral(@cars[at]) is some(reason) { return :defer(reason) }
-  if @cars[at].wave is none {
+  @cars[at].end_offer_if_due(now)
+  if @deferral(@cars[at], now) is some(reason) { return :defer(reason) }
+  if @needs_place(@cars[at]) {
     segment = @cars[at].segment
     if @plan.waves.get(@wave) is some(wave) {
       if not @segments.admits(segment, wave.cap, @plan.reserve, now) {
@@ -270,6 +278,7 @@ pub fn Rollout.check_in(edit self, at: Size, now: Moment) -> Answer {
       }
     }
 
+    if not @cars[at].is_candidate(@wave) { @segments.recount(segment, 1) }
     @segments.take_place(segment)
     @taken += 1
   }

@@ -25,6 +25,8 @@ pub data ModelCar {
   given: Int? = none,
   // The hour at which each offer that can lapse ends, by its number.
   ends: Map<Int, Int> = Map(),
+  // The offers that were seen to have outlived that hour, unused.
+  outlived: List<Int> = [],
   wave: Int? = none,
   has_tried: Bool = false,
   is_running: Bool = false,
@@ -107,6 +109,11 @@ fn ModelCar.break_down(edit self) {
 
 fn ModelCar.latest_offer(self) -> Answer {
   :offer(Offer { number: @offers, ends_at: @ends.get(@offers).map(end => hour(end)) })
+}
+
+fn ModelCar.look_at_clock(edit self, now: Int) {
+  if @has_tried or @wave is none { return }
+  if @ends.get(@offers) is some(end) and end < now { @outlived.push(@offers) }
 }
 
 // The first hour of its latest unbroken run of healthy reports.
@@ -265,20 +272,26 @@ fn Model.share(self, segment: Str) -> Int {
 
 pub fn Model.check_in(edit self, at: Int, now: Int) -> Answer {
   @cars[at].contacts.push(now)
+  @cars[at].look_at_clock(now)
   car = @cars[at]
   if car.is_running { return :defer(:already_updated) }
   if car.is_barred { return :defer(:install_failed) }
   if @is_halted { return :defer(:halted) }
   if not car.has_consent { return :defer(:no_consent) }
-  is_new = car.wave is none or car.given != car.offers
+  is_over = not car.has_tried and car.outlived.has(car.offers)
+  if is_over and @wave < @waves.size and car.ends.get(car.offers) is some(end) {
+    if now <= end + (@offer_life else panic("it gave the end")) { return :defer(:offer_lapsed) }
+  }
+
+  is_new = car.wave is none or car.given != car.offers or is_over
   if is_new and car.complaints.has(:critical) { return :defer(:has_fault) }
-  if car.wave is not none {
+  if car.wave is not none and not is_over {
     @cars[at].given = car.offers
     return car.latest_offer()
   }
 
-  if @wave < @waves.size {
-    if not car.complaints.is_empty() { return :defer(:has_fault) }
+  if @wave < @waves.size and not car.complaints.is_empty() { return :defer(:has_fault) }
+  if @wave < @waves.size and car.wave != @wave {
     if @taken() == @waves[@wave].cap { return :defer(:wave_full) }
     @requests.push(now)
     held = @cars.count(each => each.wave == @wave and each.segment == car.segment)
@@ -312,6 +325,7 @@ pub fn Model.report_install(edit self, at: Int, offer: Int, outcome: Outcome, no
 
   if outcome == :failed and (is_latest or not car.has_failed) { car.break_down() }
   if outcome == :dropped and car.given == offer { car.given = none }
+  if outcome == :dropped and is_latest { car.look_at_clock(now) }
   if outcome == :dropped and is_latest { car.drops.push(car.contacts.size) }
   if outcome == :dropped and is_latest and not car.has_tried { car.wave = none }
   @judge()

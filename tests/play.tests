@@ -264,6 +264,18 @@ test "the library agrees with the model, in campaigns whose cars often go missin
   expect left_out >= 100 and halts >= 100
 }
 
+test "the library agrees with the model, in campaigns whose offers often lapse" {
+  set_time_limit(120s)
+  var outlived = 0
+  for seed in 0..200 {
+    for model in play(u64(seed), 1 + seed % 3, seed % 2 == 0, 1 + seed % 5) {
+      outlived += model.cars.count(car => not car.outlived.is_empty())
+    }
+  }
+
+  expect outlived >= 200
+}
+
 // `stet test --for` tries new campaigns here.
 test "the library agrees with the model, in any campaign" (
   seed: u64,

@@ -63,7 +63,8 @@ func (c *Campaign) SetConsent(car string, hasConsent bool) error {
 	}, car)
 }
 
-// CheckIn returns Offer or Defer. A car with an outstanding offer gets the same one again.
+// CheckIn returns Offer or Defer. A car with an outstanding offer gets the same one again,
+// until its life has ended.
 func (c *Campaign) CheckIn(car string, now time.Time) (Decision, error) {
 	at, err := moment(now)
 	if err != nil {

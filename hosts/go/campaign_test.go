@@ -416,6 +416,7 @@ func TestAnOfferSaysWhenItsLifeEnds(t *testing.T) {
 	for _, at := range []int{0, 72} {
 		same(t, must(c.CheckIn("a0", hour(at))), Decision{Kind: Offer, Offer: 1, CanLapse: true, EndsAt: hour(72)})
 	}
+	same(t, must(c.CheckIn("a0", hour(73))), Decision{Kind: Defer, Reason: "offer lapsed"})
 	same(t, must(fleet(t, lapsingPlan(0), 1).CheckIn("a0", hour(0))), Decision{Kind: Offer, Offer: 1})
 	for _, life := range []time.Duration{-time.Hour, -time.Nanosecond, time.Nanosecond} {
 		refused(t, c.AddVariant("c", lapsingPlan(life)), ErrBadDuration)

@@ -123,6 +123,7 @@ const (
 	HasFault       Reason = "has a fault"
 	WaveFull       Reason = "wave full"
 	PlacesReserved Reason = "places reserved" // Those that are left are kept for other segments.
+	OfferLapsed    Reason = "offer lapsed"    // It didn't use its offer in time, and waits for one more life.
 
 	Ordered        Reason = "ordered"
 	CriticalFault  Reason = "critical fault"
@@ -139,6 +140,7 @@ var deferrals = [...]Reason{
 	C.waveplan_Deferral_has_fault:       HasFault,
 	C.waveplan_Deferral_wave_full:       WaveFull,
 	C.waveplan_Deferral_places_reserved: PlacesReserved,
+	C.waveplan_Deferral_offer_lapsed:    OfferLapsed,
 }
 
 var causes = [...]Reason{
