@@ -61,6 +61,9 @@ fn offered(number: Int, until: Int? = none) -> Answer {
   :offer(Offer { number, ends_at: until.map(end => hour(end)) })
 }
 
+// What a car gets if it asks at hour 0.
+fn first_offer(plan: Plan) -> Answer { offered(1, until: plan.offer_life.map(life => life / 1h)) }
+
 fn widened(variant: Str, wave: Int) -> Verdict { :widen(Widening { variant, wave }) }
 
 test "a plan that could pass untested, or never pass, is refused" {
@@ -1173,7 +1176,7 @@ fn Campaign.start(edit self, trial: Trial, plan: Plan = watchful_plan()) {
     } else if number >= trial.lost {
       @install([car])
     } else {
-      expect @ask(car) == offered(1)
+      expect @ask(car) == first_offer(plan)
     }
   }
 
@@ -1317,9 +1320,7 @@ fn three_cars(plan: Plan = lapsing_plan()) -> Campaign {
     campaign.set_consent(car, true)
   }
 
-  for car in ["A", "B"] {
-    expect campaign.ask(car) == offered(1, until: plan.offer_life.map(life => life / 1h))
-  }
+  for car in ["A", "B"] { expect campaign.ask(car) == first_offer(plan) }
 
   campaign.report_install("A", 1, :installed, hour(0))
   campaign
@@ -1438,6 +1439,116 @@ test "a wave's offer keeps its life in the release, and is followed at once by o
   var campaign = three_cars_after_a_wave([])
   expect campaign.ask("B", 72) == offered(1, until: 72)
   expect campaign.ask("B", 73) == offered(2)
+}
+
+// "B" has ignored its offer up to hour 96, and the server may have restarted at hour 50.
+fn three_cars_after_a_lapse(restarts: Bool) -> Campaign {
+  var campaign = three_cars()
+  for at in [24, 48, 72] {
+    campaign.hear_daily(at, at)
+    expect campaign.ask("B", at) == offered(1, until: 72)
+    if restarts and at == 48 { campaign = Campaign.load(campaign.save()) }
+  }
+
+  expect campaign.ask("C", 72) == :defer(:wave_full)
+  campaign.hear_daily(96, 96)
+  expect campaign.ask("B", 96) == :defer(:offer_lapsed)
+  expect campaign.review(hour(96)).is_empty()
+  campaign
+}
+
+test "an offer that lapses leaves its car waiting, with no place and no failed install" {
+  campaign = three_cars_after_a_lapse(each(false, true))
+  entry = campaign.entry("B", hour(96))
+  expect entry.standing == :waiting and entry.wave is none and entry.last_offer == 1
+  status = campaign.status("a", hour(96))
+  expect (status.places_taken, status.installs_tried, status.installs_failed) == (1, 1, 0)
+  expect campaign.sides(96) == (0, 1, 0, 2)
+}
+
+test "a lapsed offer's place goes to another car, and the release ends the first one's wait" {
+  var campaign = three_cars_after_a_lapse(false)
+  expect campaign.ask("C", 96) == offered(1, until: 168)
+  campaign.report_install("C", 1, :installed, hour(96))
+  campaign.hear_daily(120, 144)
+  expect campaign.review(hour(144)) == [widened("a", 1)]
+  expect campaign.ask("B", 144) == offered(2)
+  campaign.hear_daily(168, 288)
+  expect campaign.ask("B", 300) == offered(2)
+}
+
+test "a car whose offer lapsed may have a new one after one more life" {
+  restarts = each(false, true)
+  var campaign = three_cars_after_a_lapse(restarts)
+  if restarts { campaign = Campaign.load(campaign.save()) }
+  campaign.hear_daily(120, 144)
+  expect campaign.ask("B", 144) == :defer(:offer_lapsed)
+  expect campaign.ask("B", 145) == offered(2, until: 217)
+}
+
+test "an offer's life runs on during a halt" {
+  var campaign = three_cars()
+  campaign.hear_daily(24, 48)
+  _ = campaign.halt("a", "Omar", hour(50))
+  campaign.hear_daily(72, 96)
+  expect campaign.ask("B", 96) == :defer(:halted)
+  campaign.resume("a", 1, "Ines", hour(97))
+  expect campaign.ask("B", 97) == :defer(:offer_lapsed)
+  expect campaign.review(hour(97)).is_empty()
+  expect campaign.ask("C", 97) == offered(1, until: 169)
+}
+
+test "a car that may have installed in time keeps its place, and can still succeed" {
+  var campaign = three_cars()
+  campaign.hear_daily(24, 96, ["A", "C"])
+
+  // Neither a late report nor a check-in shows that it didn't start at the last minute.
+  campaign.deliver_old("B", 72, 96)
+  expect campaign.ask("B", 96) == :defer(:offer_lapsed)
+  expect campaign.review(hour(96)).is_empty()
+  expect campaign.ask("C", 96) == :defer(:wave_full)
+  if each(false, true) {
+    campaign.report_install("B", 1, :installed, hour(96))
+  } else {
+    campaign.deliver("B", 96, 96)
+  }
+
+  campaign.hear_daily(120, 144)
+  expect campaign.review(hour(144)) == [widened("a", 1)]
+}
+
+test "an update that kills cars before they report gets no more of them, and still halts" {
+  var campaign = Campaign.new()
+  trial = Trial { lost: 12 }
+  campaign.start(trial, Plan { ..watchful_plan(), offer_life: 12h })
+  campaign.hear_day(trial, 48)
+  expect campaign.ask("a100", 48) == :defer(:wave_full)
+  expect campaign.review(hour(48)) == [:halt(missing_halt(1))]
+}
+
+test "a report from a fast clock doesn't lapse an offer early, or when it's repeated" {
+  var campaign = three_cars()
+  for at in [10, 100] { campaign.deliver_old("B", 90, at) }
+  expect campaign.ask("C", 100) == :defer(:wave_full)
+  campaign.deliver_old("B", 181, 101)
+  expect campaign.ask("C", 101) == offered(1, until: 173)
+}
+
+test "a car that installs after its offer lapsed takes no place, and its retry doesn't lapse" {
+  var campaign = three_cars_after_a_lapse(false)
+  campaign.report_install("B", 1, :failed, hour(97))
+  status = campaign.status("a", hour(97))
+  expect (status.places_taken, status.installs_tried, status.installs_failed) == (1, 2, 1)
+  campaign.allow_retry("B", "Ines", hour(98))
+  expect campaign.ask("B", 98) == offered(2)
+}
+
+test "the time for which a car held a lapsed offer doesn't join the baseline" {
+  var campaign = three_cars(Plan { ..lapsing_plan(), waves: [Wave { cap: 3, healthy_needed: 2 }] })
+  campaign.hear("C", 0)
+  expect campaign.ask("C", 0) == offered(1, until: 72)
+  campaign.hear_daily(24, 144, ["C"])
+  expect campaign.status("a", hour(144)).baseline == Exposure { seconds: 24 * 3600 }
 }
 
 test "a saved campaign loads as it was, and a damaged one doesn't load" {

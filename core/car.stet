@@ -557,8 +557,21 @@ pub fn Car.report_health(edit self, report: HealthReport, plan: Plan, now: Momen
     return Exposure { ..added, seconds: min(added.seconds, plan.max_silence.seconds()) }
   }
 
+  if is_news { @lapse_if_unused(taken_at) }
   if not shows_waiting { return Exposure {} }
   @watch.hear_while_waiting(taken_at, is_fault, plan, now)
+}
+
+// It still ran its old software at this time. Nothing less frees the place, since a car that's
+// silent may have started the install in time, and been killed by it.
+fn Car.lapse_if_unused(edit self, seen_at: Moment) {
+  if @wave is none or @install is not :untried { return }
+  if @life is :until(end) | :ended(end) and seen_at > end {
+    @give_up_place(seen_at)
+
+    // Its faults didn't join the baseline while it held the offer, so that time mustn't either.
+    if @watch is :since(_) { @watch = :not_yet }
+  }
 }
 
 fn Car.hear_of_update(edit self, report: HealthReport, is_news: Bool, plan: Plan, now: Moment) {

@@ -341,6 +341,11 @@ pub fn Rollout.report_health(edit self, at: Size, report: HealthReport, now: Mom
 
   before = copy @cars[at]
   exposure = @cars[at].report_health(report, @plan, now)
+  if before.wave == @wave and @cars[at].wave is none {
+    @segments.free_place(before.segment)
+    @taken -= 1
+  }
+
   @evidence.add(exposure, report.runs_update)
   @weigh(before, at)
 }

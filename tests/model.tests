@@ -27,6 +27,8 @@ pub data ModelCar {
   ends: Map<Int, Int> = Map(),
   // The offers that were seen to have outlived that hour, unused.
   outlived: List<Int> = [],
+  // Those whose places were taken back.
+  lapsed: List<Int> = [],
   wave: Int? = none,
   has_tried: Bool = false,
   is_running: Bool = false,
@@ -370,7 +372,16 @@ pub fn Model.report_health(edit self, at: Int, report: Report, now: Int) {
   if is_fault { car.complaints.push(report.health) }
   if is_newest and not is_fault { car.complaints.clear() }
   if not is_fault { car.has_old_fault = false }
-  if report.health == :critical and car.note_critical(report.runs_update) { @stop(:critical_fault) }
+  must_halt = report.health == :critical and car.note_critical(report.runs_update)
+  is_holding = car.wave is not none and not car.has_tried
+  if is_holding and is_newest and car.ends.get(car.offers) is some(end) and end < taken {
+    car.look_at_clock(now)
+    car.lapsed.push(car.offers)
+    car.wave = none
+    if car.waiting.fault_at is none { car.waiting = Spell {} }
+  }
+
+  if must_halt { @stop(:critical_fault) }
   if entry is some(added) { @entries.push(added) }
   @judge()
 }

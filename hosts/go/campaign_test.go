@@ -422,3 +422,31 @@ func TestAnOfferSaysWhenItsLifeEnds(t *testing.T) {
 		refused(t, c.AddVariant("c", lapsingPlan(life)), ErrBadDuration)
 	}
 }
+
+func TestCarsRacingForLapsedPlacesFillTheCapExactly(t *testing.T) {
+	plan := lapsingPlan(72 * time.Hour)
+	plan.Waves[0].Cap = 100
+	c := fleet(t, plan, 300)
+	for i := range 100 {
+		must(c.CheckIn(fmt.Sprint("a", i), hour(0)))
+	}
+
+	// The first 40 show that they never installed, 8 times each. The other 60 with offers are silent.
+	var group sync.WaitGroup
+	for range 8 {
+		group.Go(func() {
+			for i := range 40 {
+				car := fmt.Sprint("a", i)
+				must(c.ReportHealth(car, HealthReport{TakenAt: hour(96), Health: Healthy}, hour(96)))
+				if decision := must(c.CheckIn(car, hour(96))); decision.Reason != OfferLapsed {
+					t.Errorf("%s got %+v", car, decision)
+				}
+				must(c.CheckIn(fmt.Sprint("a", 100+i), hour(96)))
+				must(c.CheckIn(fmt.Sprint("a", 200+i), hour(96)))
+			}
+		})
+	}
+	group.Wait()
+	same(t, must(c.Status("a", hour(96))).Cars, Census{Offered: 100, Waiting: 200})
+	same(t, must(c.Car("a99", hour(96))).HasPlace, true)
+}
