@@ -1,5 +1,6 @@
 // The demo plays a campaign server, and a fleet for it to update. The update is sound on three
 // hardware variants, and causes faults on a rare fourth. With -kills, it also leaves some cars dead.
+// With -ignores, some owners consent but never start the install.
 package main
 
 import (
@@ -37,6 +38,7 @@ func planFor(cars int) waveplan.Plan {
 		Faults:         waveplan.Allowance{Percent: 300, Spare: 4},
 		FailedInstalls: waveplan.Allowance{Percent: 2, Spare: 2},
 		Missing:        &waveplan.MissingAllowance{Percent: 150, Spare: 4, UsualShare: 5},
+		OfferLife:      3 * day,
 	}
 }
 
@@ -45,6 +47,7 @@ type car struct {
 	variant             variant
 	offer               int // The one that it holds, or 0.
 	isUpdated, isSilent bool
+	isIgnored           bool // Its owner never starts an install.
 }
 
 type server struct {
@@ -67,6 +70,13 @@ func must[T any](value T, err error) T {
 }
 
 func (s *server) chance(p float64) bool { return s.random.Float64() < p }
+
+// ignoreOffers makes this share of owners never start an install.
+func (s *server) ignoreOffers(share float64) {
+	for i := range s.fleet {
+		s.fleet[i].isIgnored = share > 0 && s.chance(share)
+	}
+}
 
 func newServer(cars int, seed uint64, out io.Writer) *server {
 	s := &server{campaign: must(waveplan.New()), random: rand.New(rand.NewPCG(seed, 0)), out: out}
@@ -97,7 +107,10 @@ func (s *server) connect(c *car, now time.Time) {
 
 	decision := must(s.campaign.CheckIn(c.vin, now))
 	switch {
-	case c.offer == 0:
+	case c.isIgnored: // The planner takes its place back, with no word from the server.
+	case decision.Reason == waveplan.OfferLapsed:
+		c.offer = 0
+	case c.offer == 0, decision.Kind == waveplan.Offer && decision.Offer != c.offer:
 		c.offer = decision.Offer
 	case decision.Kind == waveplan.Offer:
 		outcome := waveplan.Installed
@@ -173,10 +186,12 @@ func main() {
 	cars := flag.Int("cars", 20_000, "the size of the fleet")
 	seed := flag.Uint64("seed", 1, "decides what happens to each car")
 	kills := flag.Float64("kills", 0, "the chance that the update kills a car, such as 0.1")
+	ignores := flag.Float64("ignores", 0, "the share of owners who never start the install, such as 0.25")
 	flag.Parse()
 
 	s := newServer(*cars, *seed, os.Stdout)
 	s.kills = *kills
+	s.ignoreOffers(*ignores)
 	statuses := s.run()
 	const row = "%-14v %8v %8v %7v %7v %7v %10v %8v  %v\n"
 	fmt.Printf("\n"+row, "variant", "waiting", "offered", "failed", "faulty", "silent", "observing", "healthy", "state")
