@@ -81,6 +81,9 @@ pub fn breaks_after_offer(plan: Plan, take car: Car, messages: [Message]) -> Boo
     invariant car.wave is not none and not car.has_old_fault()
 
     if deliver(edit car, message, plan) > 0 { is_counted = true }
+
+    // Its offer has lapsed, so from here on it may have a waiting car's faults.
+    if car.wave is none { return car.has_ended_offer() }
   }
 
   car.worst == :healthy or is_counted
@@ -297,8 +300,32 @@ fn is_sign_of_life(event: Event, last: Message) -> Bool {
   }
 }
 
+// The car's offer is as it was, or has been used or lost, or has given way to a retry's.
+spec fn has_no_new_life(was: Car, car: Car) -> Bool {
+  (car.wave == was.wave or car.wave is none)
+    and (car.install is not :untried or was.install is :untried)
+    and (car.has_failed or not was.has_failed)
+    and (car.install is not :failed or was.install is :failed or car.has_failed)
+    and if car.last_offer == was.last_offer {
+      car.wave is none
+        or (car.life == was.life and (car.install is not :retrying or was.install is :retrying))
+    } else {
+      car.last_offer > was.last_offer and was.install is :failed and car.install is :retrying
+    }
+}
+
+spec fn has_same_place(was: Car, car: Car) -> Bool {
+  car.wave == was.wave
+    and (car.life == was.life or (was.install is :failed and car.life is :endless))
+}
+
 fn befall(edit rollout: Rollout, at: Size, event: Event) {
   require at < rollout.cars.size
+  claim at < rollout.cars.size
+  claim event is :check_in(_) or has_no_new_life(old rollout.cars[at], rollout.cars[at])
+  claim event is :check_in(_) | :heard(:result(_, :dropped, _))
+    or has_same_place(old rollout.cars[at], rollout.cars[at])
+    or (event is :heard(:report(_, now)) and (old rollout.cars[at]).has_unused_offer_at(now))
 
   match event {
     :heard(:report(report, now)) => rollout.report_health(at, report, now)
@@ -310,6 +337,109 @@ fn befall(edit rollout: Rollout, at: Size, event: Event) {
     :resume(now) => rollout.resume(rollout.last_halt, now) catch _ {}
     :review(now) => if not rollout.stop_if_cars_are_missing(now) { _ = rollout.widen(now) }
   }
+}
+
+// A new offer says when its life ends, unless it's in the release, for a retry or under a plan with
+// no life. Until then, or for ever, the car keeps its place and is told of no lapse, if it doesn't
+// drop the offer. Each repeat says the same.
+pub fn keeps_an_offer(take rollout: Rollout, at: Size, given: Moment, events: [Event]) -> Bool {
+  require at < rollout.cars.size and rollout.cars[at].install is :untried | :retrying
+  require rollout.cars[at].wave is none or rollout.cars[at].has_ended_offer()
+  claim result
+
+  can_lapse = rollout.wave < rollout.plan.waves.size and rollout.cars[at].install is :untried
+  end = if can_lapse { rollout.plan.offer_life.map(life => given + life) } else { none }
+  :offer(first) = rollout.check_in(at, given) else return true
+  if first.ends_at != end { return false }
+  wave = rollout.wave
+  for event in events {
+    invariant at < rollout.cars.size and rollout.cars[at].wave == wave
+    invariant rollout.cars[at].life is not :ended(_)
+    invariant rollout.cars[at].install is not :failed or rollout.cars[at].has_failed
+    invariant (rollout.cars[at].has_failed and rollout.cars[at].install is not :untried)
+      or (rollout.cars[at].last_offer == first.number and rollout.cars[at].offer_ends_at() == end)
+
+    if event is :heard(:result(_, :dropped, _)) { return true }
+    if end is some(last) and event is :check_in(now) | :heard(:report(_, now)) and now > last {
+      return true
+    }
+
+    if event is :check_in(now) {
+      answer = rollout.check_in(at, now)
+      if answer == :defer(:offer_lapsed) { return false }
+      if answer is :offer(offer) and offer != first and not rollout.cars[at].has_failed {
+        return false
+      }
+    } else {
+      befall(edit rollout, at, event)
+    }
+  }
+
+  rollout.cars[at].wave == wave
+}
+
+// An offer is never given after the end that it stated. Nor is it given again once its car has
+// asked after that or lost its place, whatever happens in between, and even if the clock goes back.
+pub fn lets_an_offer_lapse(
+  take rollout: Rollout,
+  at: Size,
+  given: Moment,
+  events: [Event],
+) -> Bool {
+  require at < rollout.cars.size and rollout.cars[at].install is :untried
+  require if rollout.plan.offer_life is some(life) { life > 0s }
+  claim result
+
+  :offer(first) = rollout.check_in(at, given) else return true
+  end = first.ends_at else return true
+  var has_lapsed = false
+  for event in events {
+    invariant at < rollout.cars.size and rollout.cars[at].last_offer >= first.number
+    invariant if rollout.cars[at].last_offer == first.number and rollout.cars[at].wave is not none {
+      rollout.cars[at].install is not :retrying
+        and (rollout.cars[at].install is not :untried
+          or rollout.cars[at].life is :ended(_)
+          or (rollout.cars[at].life == :until(end) and not has_lapsed))
+    }
+
+    if rollout.cars[at].wave is none { has_lapsed = true }
+    if event is :check_in(now) {
+      if now > end { has_lapsed = true }
+      if rollout.check_in(at, now) is :offer(offer)
+          and offer.number <= first.number
+          and has_lapsed {
+        return false
+      }
+    } else {
+      befall(edit rollout, at, event)
+    }
+  }
+
+  given <= end
+}
+
+// A car with a true clock that ignores its offer does give its place back, with its first report
+// after the life has ended. It's waiting again, and no install has been tried or has failed.
+pub fn ignores_an_offer(
+  take rollout: Rollout,
+  at: Size,
+  end: Moment,
+  report: HealthReport,
+) -> ProofOnly<Bool> {
+  require at < rollout.cars.size and not report.runs_update and end < report.taken_at
+  require rollout.cars[at].wave == rollout.wave and rollout.cars[at].install is :untried
+  require rollout.cars[at].life is :until(last) | :ended(last) and last == end
+  require rollout.cars[at].is_news(report.taken_at)
+  proved require rollout.cars[at].has_true_clock()
+  claim result
+
+  spec before = rollout
+  rollout.report_health(at, report, report.taken_at)
+  proof_only(
+    rollout.cars[at].is_waiting()
+      and rollout.taken == before.taken - 1
+      and rollout.evidence.has_same_installs(before.evidence)
+  )
 }
 
 // A waiting car that reports on time adds its fault to the baseline with all the time that it took

@@ -193,7 +193,9 @@ export fn Campaign.check_in(edit self, car: Str, now: Moment) -> Answer fails Pr
 
   // The number is the one that its result has to quote, and a failed install needs a person first.
   claim if succeeds and result is :offer(offer) and @car(car) is some(offered) {
-    offer.number == offered.last_offer and offered.install is :untried | :retrying
+    offer.number == offered.last_offer
+      and offer.ends_at == offered.offer_ends_at()
+      and offered.install is :untried | :retrying
   }
 
   claim if succeeds and result is :offer(_) and (old self).car(car) is some(was) {

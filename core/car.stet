@@ -188,6 +188,9 @@ pub fn Car.is_exposed(self) -> Bool {
 // The update can't have touched it.
 pub spec fn Car.is_waiting(self) -> Bool { @install is :untried and @wave is none }
 
+// None of its reports has arrived before its date.
+pub spec fn Car.has_true_clock(self) -> Bool { @skew == Skew.new() }
+
 // It's waiting, with a clock that has never been fast, and is in the baseline up to this time.
 pub spec fn Car.has_waited_until(self, time: Moment) -> Bool {
   @is_waiting() and @skew == Skew.new() and @newest == time and @watch == :since(time)
@@ -250,6 +253,11 @@ pub spec fn Car.has_same_record(self, was: Car) -> Bool {
   }
 }
 
+// Its latest offer is the same one, with the same life, and has got no further.
+pub spec fn Car.has_same_offer(self, was: Car) -> Bool {
+  @last_offer == was.last_offer and @life == was.life and @install == was.install
+}
+
 // The car has stayed healthy through the observation period, and hasn't gone silent since.
 pub spec fn Car.is_success(self, plan: Plan, now: Moment) -> Bool {
   @install is :running(streak)
@@ -297,6 +305,15 @@ pub fn Car.has_open_offer(self) -> Bool {
 
 // Its latest offer's life is over, and it isn't known to have started the install.
 pub fn Car.has_ended_offer(self) -> Bool { @install is :untried and @life is :ended(_) }
+
+// Its latest offer's life ended before this time, and it isn't known to have started the install.
+pub spec fn Car.has_unused_offer_at(self, time: Moment) -> Bool {
+  @install is :untried and @life is :until(end) | :ended(end) and end < time
+}
+
+pub spec fn Car.has_outlived_offer(self, now: Moment) -> Bool {
+  @has_ended_offer() or @has_unused_offer_at(now)
+}
 
 // This is remembered, or a clock that went back would bring the offer to life again.
 pub fn Car.end_offer_if_due(edit self, now: Moment) {

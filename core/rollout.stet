@@ -61,10 +61,14 @@ pub type Rollout {
   claim every pub method {
     if (old self).halts_for_trouble() { @halts_for_trouble() }
   }
-  // No car is forgotten, and none loses its place except by what it reports of its offer.
+  // No car is forgotten, and time alone takes no place from one. The three calls that hear from a
+  // car have their own claims.
   claim every pub method { @cars.size >= old @cars.size }
-  claim every pub method except [report_install] {
+  claim every pub method except [check_in, report_install, report_health] {
     every at, was in old @cars { was.wave is none or @cars[at].wave == was.wave }
+  }
+  claim every pub method except [check_in, report_install, report_health, allow_retry] {
+    every at, was in old @cars { @cars[at].has_same_offer(was) }
   }
   // Only a check-in gives a car an offer.
   claim every pub method except [check_in] {
@@ -161,13 +165,22 @@ pub spec fn Rollout.owes_offer(self, at: Size, now: Moment) -> Bool {
     return false
   }
 
-  if car.is_critical and not car.has_open_offer() { return false }
+  is_over = car.has_outlived_offer(now)
+  if car.is_critical and (is_over or not car.has_open_offer()) { return false }
   wave = @plan.waves.get(@wave) else return true
-  car.wave is not none
-    or (not car.is_unwell
-      and @taken < wave.cap
-      and @segments.kept_since is some(since)
-      and now - since >= @plan.reserve)
+  if car.wave is not none and not is_over { return true }
+  if car.is_unwell or @bars_after_lapse(car, now) { return false }
+  car.wave == @wave
+    or (@taken < wave.cap and @segments.kept_since is some(since) and now - since >= @plan.reserve)
+}
+
+// The car's unused offer ended no more than a life ago, and the general release hasn't opened.
+pub spec fn Rollout.bars_after_lapse(self, car: Car, now: Moment) -> Bool {
+  car.has_outlived_offer(now)
+    and @wave < @plan.waves.size
+    and @plan.offer_life is some(life)
+    and car.life is :until(end) | :ended(end)
+    and now.micros() <= end.micros() + life.micros()
 }
 
 // A variant that has too many faults or failed installs isn't left running.
@@ -215,6 +228,8 @@ pub fn Rollout.new(plan: Plan) -> Rollout fails Problem {
   claim if succeeds {
     result.halts_for_trouble() and result.wave == 0 and result.plan == plan
   }
+
+  claim if plan.offer_life is some(life) and life <= 0s { fails }
 
   if plan.problem() is some(problem) { fail problem }
   Rollout { plan, segments: Segments.new() }
@@ -266,6 +281,17 @@ pub fn Rollout.check_in(edit self, at: Size, now: Moment) -> Answer {
   }
 
   claim if (old self).owes_offer(at, now) { result is :offer(_) }
+
+  spec was = old @cars[at]
+
+  claim (result == :defer(:offer_lapsed))
+    == (@halt is none and was.has_consent and (old self).bars_after_lapse(was, now))
+
+  // Asking never frees a place. It only moves one to this wave, for a new offer after one ended.
+  claim @spares_other_cars(old self, at)
+  claim was.wave is none
+    or @cars[at].wave == was.wave
+    or (was.has_outlived_offer(now) and result is :offer(_) and @cars[at].wave == @wave)
 
   @cars[at].hear(now)
   @cars[at].end_offer_if_due(now)
@@ -325,6 +351,13 @@ pub fn Rollout.report_health(edit self, at: Size, report: HealthReport, now: Mom
   claim @cars[at] == after.0 and @spares_other_cars(old self, at)
   claim @has_counted_health(old self, after.1, report.runs_update)
   claim @has_counted_install(old self, at)
+
+  // A car that may have started its install in time keeps its place.
+  claim @cars[at].wave == old @cars[at].wave
+    or (not report.runs_update
+      and (old @cars[at]).has_unused_offer_at(min(report.taken_at, now))
+      and @cars[at].is_waiting()
+      and @cars[at].is_just_heard(now))
 
   // A car's first fault on the update is never missed, unless it had one already.
   claim if report.runs_update and report.health != :healthy {
