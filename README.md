@@ -8,7 +8,7 @@ You need Stet, Go and a C compiler.
     cd hosts/go
     go run ./demo
 
-The demo plays a server with 20,000 cars, where the update harms one rare variant. It takes `-cars` and `-seed`, and with `-kills 0.1` the update also leaves one car in ten dead. For a build to ship, write `release` in place of `build`.
+The demo plays a server with 20,000 cars, where the update harms one rare variant. It takes `-cars` and `-seed`, and with `-kills 0.1` the update also leaves one car in ten dead. With `-ignores 0.25`, a quarter of owners never start the install. For a build to ship, write `release` in place of `build`.
 
 ## Use it
 The Go module is hosts/go. Point your go.mod at it, with `require waveplan v0.0.0` and `replace waveplan => PATH/hosts/go`.
@@ -46,6 +46,7 @@ func main() {
 		Faults:         waveplan.Allowance{Percent: 300, Spare: 4},
 		FailedInstalls: waveplan.Allowance{Percent: 2, Spare: 2},
 		Missing:        &waveplan.MissingAllowance{Percent: 150, Spare: 4, UsualShare: 5},
+		OfferLife:      72 * time.Hour,
 	}))
 	check(campaign.Enroll("VIN1", "van", "arctic"))
 	check(campaign.SetConsent("VIN1", true))
@@ -69,7 +70,7 @@ func main() {
 
 | When | Call | Decision |
 |-|-|-|
-| A car connects | `CheckIn` | `Offer`, or `Defer` with a reason |
+| A car connects | `CheckIn` | `Offer`, with the end of its life if it can lapse, or `Defer` with a reason |
 | A car installs, fails to, or drops its offer | `ReportInstall` | maybe `Halt` |
 | Any car reports, updated or still waiting | `ReportHealth` | maybe `Halt` |
 | A timer fires | `Review` | `Halt` for each variant with too many missing cars, and `Widen` for each other that has passed |
@@ -78,15 +79,17 @@ func main() {
 
 **Waves.** Each segment, such as a climate, gets one of a wave's places if there are enough, and the rest are shared by size. After `Reserve`, any car may have a place that's left. After the last wave comes the general release, which has no cap but can still halt. A car with a fault waits until it's healthy, or in the general release only if the fault was critical.
 
+**Offers that lapse.** With an `OfferLife`, a wave's offer has `CanLapse` set, and `EndsAt` is the last time at which the car may start the install. The life runs from the check-in that first gave the offer, even during a halt. After it the offer isn't repeated, and the car is deferred with `OfferLapsed` for one more life, or until the general release. Its place goes back to the wave with its first report from the old software that's taken after `EndsAt`. It's then waiting, and no install has failed. Until that report it keeps its place, since it may have started in time. An offer that's made in the general release or for a retry never lapses, and nor does any if `OfferLife` is zero. When a quarter of the demo's owners ignored their offers, none of 50 rollouts was stuck after 40 days, and without an offer life all 50 were.
+
 **Halts.** A variant halts on a critical fault, on too many failed installs, or when its updated cars have too many faults beside its waiting ones. `Faults: {300, 4}` allows three times the faults that they'd have had at the waiting cars' rate, and four more. Waiting cars that have been watched for less than 20 times `Observation` in all count as watched for that long. A tighter allowance halts sooner, and more often by chance. The demo's halted the harmed variant in all of 400 runs, and a sound one about one time in sixty.
 
-**Missing cars.** A car is heard when it checks in, sends its newest health report, or gives the first result of its latest offer. It's missing once that was more than `MaxSilence` ago. `Review` compares the exposed cars, which hold an offer or have tried the update, with the waiting ones. `Missing: {150, 4, 5}` allows one and a half times the exposed cars that would be missing at the waiting cars' share, or at 5% if that's higher, and four more. Any more halts the variant, even in the general release. Each new wave, the general release and a resume from this halt leave out the waiting cars and the missing ones, until each is next heard. In the demo this halted no sound variant in 400 runs. When the update killed one car in ten, it halted 297 of the 300 variants that had no other harm, 34 of them only in the general release.
+**Missing cars.** A car is heard when it checks in, sends its newest health report, or gives the first result of its latest offer. It's missing once that was more than `MaxSilence` ago. `Review` compares the exposed cars, which hold an offer or have tried the update, with the waiting ones. `Missing: {150, 4, 5}` allows one and a half times the exposed cars that would be missing at the waiting cars' share, or at 5% if that's higher, and four more. Any more halts the variant, even in the general release. Each new wave, the general release and a resume from this halt leave out the waiting cars and the missing ones, until each is next heard. In the demo this halted no sound variant in 400 runs. When the update killed one car in ten, it halted 296 of the 300 variants that had no other harm, 33 of them only in the general release.
 
 **Who they are.** `Cars` lists a variant's cars in the order that they were enrolled, `CarsWithStanding` and `MissingCars` list some of them, and `Car` gives one by name. An entry's `HasPlace` tells no place from wave 0, and `WasHeard` tells whether it has a time. `Status` has each side's count. All of those work without the allowance.
 
-**Restarts.** `Save` and `Load` keep the whole campaign, but a crash loses whatever came after the last snapshot. So log each call durably before you act on its decision, in the order that they're made, and repeat them after `Load`. An older build of the library may refuse a newer one's snapshot, and may decide differently, so take a snapshot just before you upgrade. `Load` halts a variant that an older build left running over today's allowance, so read each variant's `Status` afterward. A snapshot from before missing cars were counted loads with no allowance for them, and with no car heard yet.
+**Restarts.** `Save` and `Load` keep the whole campaign, but a crash loses whatever came after the last snapshot. So log each call durably before you act on its decision, in the order that they're made, and repeat them after `Load`. An older build of the library may refuse a newer one's snapshot, and may decide differently, so take a snapshot just before you upgrade. `Load` halts a variant that an older build left running over today's allowance, so read each variant's `Status` afterward. A snapshot from before missing cars were counted loads with no allowance for them, and with no car heard yet. One from before offers could lapse loads with no offer life.
 
-**Size.** Goroutines may share a campaign, and take turns. With a million cars, a check-in or a report took about 1 µs, `Review` 19 ms (or 38 ms with an allowance for missing cars), `Status` 60 ms, a list of every car 0.4 s, and `Save` 0.2 s for 116 MB, when all had the update. While places are reserved, a check-in takes about 10 µs more for each thousand segments.
+**Size.** Goroutines may share a campaign, and take turns. With a million cars, a check-in or a report took about 1 µs, `Review` 19 ms (or 38 ms with an allowance for missing cars), `Status` 60 ms, a list of every car 0.4 s, and `Save` 0.2 s for 119 MB (or 127 MB with an offer life), when all had the update. While places are reserved, a check-in takes about 10 µs more for each thousand segments.
 
 ## Limits
 - The comparison is rough where few cars wait. Their faults excuse less than their true rate would, so a rare variant is likelier to halt by chance.
@@ -96,6 +99,8 @@ func main() {
 - A loss within the allowance for missing cars goes unnoticed. The example's lets 11 of 100 exposed cars die, and more while many waiting cars are missing. A plan without one never halts for them. So set `HealthyNeeded` near the cap, and have somebody look at `MissingCars`.
 - An outage can halt a variant where few cars wait, since fewer than 20 count as 20, and so excuse less than their true share would. Late in the general release few do, and none does just after the sides start again.
 - A car that dies is only missing after `MaxSilence`. If a wave opens before that, it counts against the new one.
+- A car that sends no health report after its offer's life keeps its place, and so does one whose clock is far behind. `CarsWithStanding` lists those among the offered cars. Report `Dropped` for one that's known not to have started.
+- A report from the old software after `EndsAt` is believed. If the car was still installing, or its clock was fast, its place may go to another car, and the wave then reaches more cars than its cap. So have cars hold back their reports from the start of an install until they've sent its result.
 - A resume also lifts any halt that its own replaced, and may excuse faults that came since. So read `Status` and `Orders` first.
 
 NOTES.md has the open questions and the finer rules.
@@ -112,20 +117,24 @@ These hold for every plan and every order of calls, as long as each call returns
 The proofs go by the dates and the times that they're given. They can't tell that a report which arrives after its date came from a fast clock (see NOTES.md). That an honest car does succeed is proved for one that covers the period in two reports, and only tested for longer runs and wrong clocks.
 
 **Offers**
-- Every car that's offered the update holds a place, no wave has more places taken than its cap, and a place is only freed when its car drops its latest offer untried.
+- Every car that's offered the update holds a place, no wave has more places taken than its cap, and a place is only freed when its car drops its latest offer untried, or reports the old software with a date and an arrival that are both after that offer's life. A check-in can only move a car's place to the current wave, with a new offer, once its last one has ended.
 - No offer is made without consent, or by a halted variant. A car starts without consent, and only `SetConsent` for that car changes it.
-- A consenting car that's well and hasn't tried the update gets an offer, if its variant isn't halted and the wave has room, once `Reserve` has run out. In the general release it does even with ordinary faults, unless the variant is halted.
+- A consenting car that's well and hasn't tried the update gets an offer, if its variant isn't halted and the wave has room, once `Reserve` has run out. In the general release it does even with ordinary faults, unless the variant is halted. Before the release, that leaves out a car that's waiting for one more life after an unused offer.
+- A new offer ends one offer life after the check-in that gave it, unless it's made in the general release, for a retry or under a plan with no life. Each repeat says the same. Until that end has passed, or for ever if it has none, the car keeps its place and is told of no lapse, unless it drops the offer.
+- No offer is given after its end. Nor is it given again once its car has asked after that, or lost its place, even if the server's clock goes back.
+- A car is deferred with "offer lapsed" exactly when it consents, the variant is in a wave and isn't halted, and its unused offer ended no more than one life ago.
+- A car with a true clock that hasn't used its offer frees its place in the current wave with its newest report, if that's from the old software, is taken after the life and arrives at once. It's then waiting, and no install is counted as tried or failed.
 - No car gets a new offer, even for a retry, between reporting a critical fault and sending a newer healthy report.
 - A repeated report never clears a car's fault.
 - A car whose install has failed gets no offer until it's allowed a retry, and a repeat of an earlier message doesn't undo that order.
 - A car that reports the old software, dated between its install and that report's arrival, stays failed and can be allowed a retry, whatever is heard from it short of a newest report from the update.
 
-When `Reserve` runs out, and how places are shared among segments until then, are only tested.
+When `Reserve` runs out, and how places are shared among segments until then, are only tested. So are which reports free a place when they're delayed or a clock is fast, that a drop after an offer's life still brings the wait, and that a lapsed offer's time stays out of the baseline.
 
 **Halts**
 - A car's first critical fault on the update halts its variant, whatever the car reported before.
 - A variant is never left running while its totals of faults or failed installs are over the allowance. The allowance's arithmetic and the choice of baseline are proved too. However soon a waiting car's fault came, it excuses at most `Percent` of one fault for each 20 observation periods on the update.
-- If a car was well when it got its offer, and doesn't drop it, its first fault on the update is counted, whichever wave it's in. No car adds two. A car is counted once when it first tries the update, and once if that ever fails.
+- If a car was well when it got its offer, and doesn't drop it or let it lapse, its first fault on the update is counted, whichever wave it's in. No car adds two. A car is counted once when it first tries the update, and once if that ever fails.
 - Nothing is added to the baseline by a car that holds an offer or has tried the update, or by a report that's repeated or isn't the car's newest. A waiting car that starts healthy and dates its reports truly adds its fault with all the time that led up to it, if each report arrives as it's taken. It then adds nothing until it's healthy an observation period or more after that fault, and is watched again from there.
 - Each wave starts those totals again, and a resume clears only the one that caused the halt.
 - A variant halts only on an order, a critical fault, or a total or a count of missing cars that's over its allowance. The call that halts it returns that halt, unless it's `Load`.
@@ -149,7 +158,7 @@ That a car is missing from just after `MaxSilence`, and which side it's on, are 
 That variants and segments keep their positions, by which cars are linked to them, is only tested. So is refusing a damaged snapshot, and loading one from an earlier version.
 
 ## What's tested, and what's checked at run time
-tests/play.tests plays random campaigns against a plain model, with several segments, wrong clocks, parked cars, late and repeated reports, orders and restarts. The model works out every offer, deferral, halt, widening, status and list of cars for itself, and the library has to match. It's written from NOTES.md, so it shares any mistake in those rules.
+tests/play.tests plays random campaigns against a plain model, with several segments, wrong clocks, parked cars, offers that lapse, late and repeated reports, orders and restarts. The model works out every offer, deferral, halt, widening, status and list of cars for itself, and the library has to match. It's written from NOTES.md, so it shares any mistake in those rules.
 
 Also only tested: the status, the lists of cars, the order of what `Review` returns and its widenings, the log of orders, the refusal of bad plans and names, and all of the Go code, including calls from several goroutines at once.
 
