@@ -117,31 +117,43 @@ These hold for every plan and every order of calls, as long as each call returns
 The proofs go by the dates and the times that they're given. They can't tell that a report which arrives after its date came from a fast clock (see NOTES.md). That an honest car does succeed is proved for one that covers the period in two reports, and only tested for longer runs and wrong clocks.
 
 **Offers**
-- Every car that's offered the update holds a place, no wave has more places taken than its cap, and a place is only freed when its car drops its latest offer untried, or reports the old software with a date and an arrival that are both after that offer's life. A check-in can only move a car's place to the current wave, with a new offer, once its last one has ended.
+- Every car that's offered the update holds a place, and no wave has more places taken than its cap.
+- A place is only freed if its car isn't known to have tried the update. The car has to drop its latest offer, or send a report from the old software that's dated, and arrives, after the offer's life.
+- A check-in frees no place. If the car's offer has ended and it gets a new one, its place moves to the current wave.
 - No offer is made without consent, or by a halted variant. A car starts without consent, and only `SetConsent` for that car changes it.
-- A consenting car that's well and hasn't tried the update gets an offer, if its variant isn't halted and the wave has room, once `Reserve` has run out. In the general release it does even with ordinary faults, unless the variant is halted. Before the release, that leaves out a car that's waiting for one more life after an unused offer.
-- A new offer ends one offer life after the check-in that gave it, unless it's made in the general release, for a retry or under a plan with no life. Each repeat says the same. Until that end has passed, or for ever if it has none, the car keeps its place and is told of no lapse, unless it drops the offer.
-- No offer is given after its end. Nor is it given again once its car has asked after that, or lost its place, even if the server's clock goes back.
-- A car is deferred with "offer lapsed" exactly when it consents, the variant is in a wave and isn't halted, and its unused offer ended no more than one life ago.
-- A car with a true clock that hasn't used its offer frees its place in the current wave with its newest report, if that's from the old software, is taken after the life and arrives at once. It's then waiting, and no install is counted as tried or failed.
+- A running variant offers the update to a consenting car that's well and hasn't tried it, if the wave has room, `Reserve` has run out and the car isn't waiting after a lapse. In the general release it does even if the car has ordinary faults.
 - No car gets a new offer, even for a retry, between reporting a critical fault and sending a newer healthy report.
 - A repeated report never clears a car's fault.
-- A car whose install has failed gets no offer until it's allowed a retry, and a repeat of an earlier message doesn't undo that order.
-- A car that reports the old software, dated between its install and that report's arrival, stays failed and can be allowed a retry, whatever is heard from it short of a newest report from the update.
+- A car whose install is known to have failed only gets another offer as a retry. A repeat of an earlier message doesn't undo an order to retry.
+- A car that reports the old software, dated between its install and that report's arrival, stays failed and can be allowed a retry. Of its later messages, only a newest report from the update changes that.
 
-When `Reserve` runs out, and how places are shared among segments until then, are only tested. So are which reports free a place when they're delayed or a clock is fast, that a drop after an offer's life still brings the wait, and that a lapsed offer's time stays out of the baseline.
+The cap is proved for places, and not for the cars that try the update. If an install's result is late or lost, its offer can lapse as if it were unused, and the wave then reaches more cars than its cap (see REVIEWS.md).
+
+That a retry needs a person's order is only tested. So are when `Reserve` runs out, and how places are shared among segments until then.
+
+**Offers that lapse**
+- A new offer ends one offer life after the check-in that gave it, and each repeat says the same. It has no end if it's made in the general release, for a retry or under a plan with no life.
+- Until its offer's end has passed, a car keeps its place and is told of no lapse, unless it drops the offer.
+- No offer is given after its end. Once its car has checked in after that end, or lost its place, the offer is never given again, even if the server's clock goes back.
+- A car that's waiting after a lapse is deferred with "offer lapsed", unless it doesn't consent, the variant is halted or the general release has opened. No other car is.
+- An unused offer's place in the current wave is freed by a newest report from the old software that's taken after the life, if the car's clock is true and the report arrives at once. The car is then waiting, and no install is counted as tried or failed.
+
+The wait lasts one offer life from the offer's end. That's only tested for a car whose place has been freed, by a report or a late drop. So is which reports free a place when they're delayed or a clock is fast.
 
 **Halts**
 - A car's first critical fault on the update halts its variant, whatever the car reported before.
 - A variant is never left running while its totals of faults or failed installs are over the allowance. The allowance's arithmetic and the choice of baseline are proved too. However soon a waiting car's fault came, it excuses at most `Percent` of one fault for each 20 observation periods on the update.
 - If a car was well when it got its offer, and doesn't drop it or let it lapse, its first fault on the update is counted, whichever wave it's in. No car adds two. A car is counted once when it first tries the update, and once if that ever fails.
-- Nothing is added to the baseline by a car that holds an offer or has tried the update, or by a report that's repeated or isn't the car's newest. A waiting car that starts healthy and dates its reports truly adds its fault with all the time that led up to it, if each report arrives as it's taken. It then adds nothing until it's healthy an observation period or more after that fault, and is watched again from there.
-- Each wave starts those totals again, and a resume clears only the one that caused the halt.
+- A report adds nothing to the baseline if it's repeated or isn't the car's newest, or if its car holds an offer or is known to have tried the update.
+- A waiting car that starts healthy and dates its reports truly adds its fault with all the time that led up to it, if each report arrives as it's taken. It then adds nothing until it's healthy an observation period or more after that fault, and is watched again from there.
+- Each wave starts the totals of faults and failed installs again, and a resume clears only the one that caused the halt.
 - A variant halts only on an order, a critical fault, or a total or a count of missing cars that's over its allowance. The call that halts it returns that halt, unless it's `Load`.
 - Only a named person's order to resume, which quotes the latest halt, lifts one. Until then, a halt for a critical fault keeps that cause.
 - A check-in, a report or an order changes no other variant, and a report changes no other car's record.
 
 How much watched time a report on the update adds is only tested, apart from its limit of `MaxSilence`. So are what wrong clocks and a newest report that's delayed add to the baseline, which faults count on a car that was already unwell, which critical faults on the old software halt, and that a late report isn't taken for a rollback.
+
+That the time for which a car held a lapsed offer stays out of the baseline is only tested too. After a dropped offer that time does join it, without its faults, which can halt a sound variant. And a critical fault from a failed install may halt nothing, if its report arrives after the car's place was freed. REVIEWS.md has both cases.
 
 **Missing cars**
 - No review widens a variant, or leaves it running, with more missing cars than it's allowed, and no resume leaves it running so. A review halts exactly the running variants that have too many, and returns those halts. The counting and the allowance's arithmetic are proved too.
