@@ -43,3 +43,48 @@ I didn't try snapshots from earlier builds, or several goroutines, beyond what t
 Each of these slips, made in a scratch copy, left all 206 claims proved, though README.md called its rule proved. The tests catch both, and README.md now says that they're only tested.
 - A check-in allows a failed car's retry by itself, with no order.
 - The wait after a lapse runs from the report that frees the place, and not from the end of the offer's life.
+
+## 2027-01-07, at 37cb8be
+I looked where the last review didn't: snapshots from earlier builds, goroutines, memory, segments, retries, and reports that come in batches. All of it was from Go callers. I found four more bugs. The code hasn't changed since the three above were found.
+
+Unless a case says otherwise, it has the plan above with no offer life, and its cars consent, have true clocks and are in one segment.
+
+### Bugs, worst first
+**4. A car whose clock was once far ahead stays silent for ever, if it's then put right to within a second.**
+- Input: the ticket's plan. At hour 0, B sends a healthy report dated hour 48, and then A and B install. Both report healthy on the update every 24 hours, with a review after each. B's reports arrive as they're taken, dated one second ahead.
+- Right answer: B recovers, and the release opens within days. NOTES.md says that a car recovers once its clock is put right, and the owner accepted silence only "until its highest date has passed". Its rule for setting dates back does give the program's answer, so one of those has to change. The release opens on day 5 if B's later dates are exact, and on day 2 if all of its dates are a second ahead, or all 48 hours.
+- What it did: on day 365 B was still silent, though not missing, and the wave hadn't passed. Unlike the wild date above, this one had passed on day 2.
+
+**5. No place is kept for a segment whose car still has an earlier wave's place, though that offer has ended.**
+- Input: two waves, each of cap 2 that needs 1, and an offer life of 72 hours. B is the only arctic car, and A, C and D are in another segment. At hour 0, A and B get offers. A installs, and reports healthy daily. B sends no reports, and is told "offer lapsed" at hour 96. At hour 145 a review opens the second wave, and B, C and D check in, in that order.
+- Right answer: B and C get offers, and D is deferred, as they are if B sent a report at hour 96. B's wait is over, and NOTES.md says that a segment's size includes its cars that could still get a place. README.md gives each segment one.
+- What it did: B was deferred with "places reserved", with no place taken. C and D got both places, and at hour 170 B was told "wave full". With a second cap of 200 for those three cars, B was still deferred until the reserve ran out.
+
+**6. After an upgrade from either of the first two layouts, one car can add 57 years to the baseline, and halt a sound update.**
+- Input: a cap of 100 that needs 80. Under the build at 76b4c9b or ddbdff6, waiting car B, whose clock was reset, reports healthy at hour 0 with a date of 1970-01-01. The campaign is saved, and today's build loads it. At hour 24, B reports healthy with a true date.
+- Right answer: B adds a day or so at most. NOTES.md starts a waiting car's time from a report that arrived within `MaxSilence` of being taken. It adds nothing if the snapshot is from 0b6d2c5 or today's build, and under two days if the old build carries on.
+- What it did: B added 20,820 days.
+- The harm: 100 other cars report daily from day 1 to day 12, and from day 2 each has a fault every tenth day, staggered. On day 11 another 100 install, and on day 12 every tenth of those reports a fault, which is the usual rate. The variant halted for excess faults, with a baseline of 110 faults in 21,730 days. From today's snapshot it's 110 in 910, and nothing halts.
+
+**7. Listing each variant's missing cars takes minutes in a fleet with many variants.**
+- Input: enroll five million cars evenly among 10,000 variants, and call `MissingCars` once for each, as README.md advises somebody to.
+- Right answer: well under a second. It takes 0.04 s if the same cars are in one variant, and `Status` for all 10,000 takes 0.07 s.
+- What it did: it took 107 s to return the empty lists, and 10 s with 1,000 variants. The campaign is locked during each call, so check-ins wait.
+
+### For the owner to decide
+Each of these follows the written rules, but could hurt. The first two matter most.
+- **Reports that are sent newest first halt a sound update.** A late report's fault counts on the update. In the baseline it doesn't, though its time does. I gave 500 updated and 4,500 waiting cars the same 1% chance of a fault each day, for 28 days, and had each upload its daily reports every third day. Newest first, 50 of 50 runs halted, and oldest first none did. All 50 also halted when each car sent one report a week, since only the updated side's time is cut to `MaxSilence`. README.md's limits give neither. Should they, or should both sides count alike?
+- **Failed retries never halt a variant.** 50 installs failed, and a person resumed and allowed each a retry. All 50 failed again, with no halt, and `Status` had no install tried or failed. Should a retry count, once the counts have started again?
+- **Failed installs are compared with too few tries.** 5,000 cars installed and passed their wave. In the release, with no new install, every third rollback then halted the variant, as 3 failed of 0 tried. And with 5,000 offers out, three failures halt it if they come before the slower successes.
+- **A later wave can be left with too few cars ever to pass.** Four cars had two waves of cap 2 that need 2, and a person raised the first cap to 3. That was accepted, and the second wave was stuck with one car. No order gets out of that, and no decision tells of it.
+- **A repeat of a critical fault from before the offer halts the variant.** B reported one at hour 0, recovered at hour 10 and installed at hour 20. The first report came again at hour 93, when B was a success. The variant halted, and B became faulty.
+- **A held-up report from a fast clock can clear a newer critical fault.** B's clock was 5 hours ahead. Its critical report, dated hour 6, arrived at hour 1, and its earlier healthy one, dated hour 5, at hour 6. B then got an offer, which rule 9 is meant to prevent.
+- **The exception for the first two layouts shows in more than the lists and counts.** A waiting car reported healthy and then a fault, before the upgrade. After it, a repeat of the healthy report cleared the fault, and the car got an offer.
+
+### Tried, with nothing found
+- 20,000 random campaigns saved by each of five earlier builds (76b4c9b, ddbdff6, 0b6d2c5, b0501c0 and bdb2633), and by today's. Each loaded with the same orders and status, apart from the halts that `Load` is meant to make. Each then took 300 more random calls, with restarts, and none was lost.
+- 32 goroutines on campaigns of their own, and on one that another was saving, all with the same results as one alone. `Close` during calls, and Go's recovery from a nil pointer with the library loaded.
+- Memory, which stayed flat over 60,000 loads and closes and 600,000 rounds of calls, and 20,000 campaigns open at once.
+- The build by `stet release`, with README.md's example, the demo and the Go package's tests.
+
+I didn't check what's called proved, since this issue leaves that out.
