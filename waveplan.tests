@@ -1551,6 +1551,92 @@ test "the time for which a car held a lapsed offer doesn't join the baseline" {
   expect campaign.status("a", hour(144)).baseline == Exposure { seconds: 24 * 3600 }
 }
 
+// A campaign in which "A" reports healthy every 24 hours, before anything else in that hour. Each
+// test that uses one runs twice, the second time with a save and a load after every call.
+data Scene { campaign: Campaign, restarts: Bool, next_report: Int = 24 }
+
+fn Scene.new(take campaign: Campaign) -> Scene { Scene { campaign, restarts: each(false, true) } }
+
+fn Scene.restart(edit self) {
+  if @restarts { @campaign = Campaign.load(@campaign.save()) }
+}
+
+// Returns the campaign, ready for a call at this hour.
+fn Scene.at(edit self, now: Int) -> edit Campaign fails Problem {
+  @restart()
+  while @next_report <= now {
+    @campaign.hear("A", @next_report)
+    @next_report += 24
+    @restart()
+  }
+
+  @campaign
+}
+
+fn Scene.ask(edit self, car: Str, at: Int) -> Answer { @at(at).ask(car, at) }
+
+// "B" reports from its old software.
+fn Scene.report(edit self, taken: Int, at: Int, health: Health = :healthy) -> ignorable Halt? {
+  report = HealthReport { taken_at: hour(taken), runs_update: false, health }
+  @at(at).report_health("B", report, hour(at))
+}
+
+// The server hears what became of an offer to "B".
+fn Scene.result(edit self, outcome: Outcome, at: Int, offer: Int = 1) -> ignorable Halt? {
+  @at(at).report_install("B", offer, outcome, hour(at))
+}
+
+fn critical_halt(number: Int) -> Halt { Halt { variant: "a", number, cause: :critical_fault } }
+
+test "a critical fault from a failed install halts its variant once, in any order of arrival" {
+  var scene = Scene(three_cars()), halts = List<Halt>()
+  (healthy_at, critical_at) = each((96, 60), (80, 96))
+  for letter in each("hcf", "hfc", "chf", "cfh", "fhc", "fch").chars {
+    halt = match letter {
+      'h' => scene.report(healthy_at, 96)
+      'c' => scene.report(critical_at, 96, :critical)
+      else => scene.result(:failed, 96)
+    }
+
+    if halt is some(told) { halts.push(told) }
+  }
+
+  expect halts == [critical_halt(1)]
+  expect scene.ask("C", 97) == :defer(:halted)
+}
+
+test "a critical fault that arrives after a drop halts only if it was taken by then" {
+  var scene = Scene(three_cars())
+  scene.result(:dropped, 50)
+  if each(true, false) {
+    expect scene.report(50, 60, :critical) == critical_halt(1)
+  } else {
+    expect scene.report(51, 60, :critical) is none
+    expect scene.ask("C", 61) == offered(1, until: 133)
+  }
+}
+
+test "a critical fault after a drop halts when that offer's failure arrives, despite a recovery" {
+  var scene = Scene(three_cars())
+  scene.result(:dropped, 50)
+  scene.report(51, 51, :critical)
+  scene.report(52, 52)
+  expect scene.result(:failed, 53) == critical_halt(1)
+  scene.at(54).resume("a", 1, "Ines", hour(54))
+  expect scene.result(:failed, 55) is none
+  expect scene.report(56, 56, :critical) is none
+}
+
+test "a critical fault between two offers isn't blamed on an install once the second is made" {
+  var scene = Scene(three_cars())
+  scene.result(:dropped, 50)
+  scene.report(51, 51, :critical)
+  scene.report(52, 52)
+  expect scene.ask("B", 53) == offered(2, until: 125)
+  if each(false, true) { scene.result(:dropped, 54, offer: 2) }
+  expect scene.result(:failed, 55, offer: each(1, 2)) is none
+}
+
 test "a saved campaign loads as it was, and a damaged one doesn't load" {
   var campaign = fleet_with_arctic_car()
   campaign.succeed(["a0"])
