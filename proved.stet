@@ -442,6 +442,57 @@ pub fn ignores_an_offer(
   )
 }
 
+// A critical fault is on a car's record if it's dated no later than the drop or the report that
+// freed the car's place, whatever happens before it arrives. Putting it there halts the variant.
+pub fn reports_a_critical_fault_late(
+  take rollout: Rollout,
+  at: Size,
+  freeing: Message,
+  between: [Event],
+  critical: HealthReport,
+  now: Moment,
+) -> Bool {
+  require at < rollout.cars.size and rollout.cars[at].wave is not none
+  require critical.health == :critical
+  require match freeing {
+    :result(_, _, dropped_at) => critical.taken_at <= dropped_at
+    :report(report, arrival) => critical.taken_at <= report.taken_at <= arrival
+  }
+
+  proved require freeing is :result(_, _, _) or rollout.cars[at].has_true_clock()
+  claim result
+
+  befall(edit rollout, at, :heard(freeing))
+  if rollout.cars[at].wave is not none { return true }
+  for event in between {
+    invariant at < rollout.cars.size
+
+    befall(edit rollout, at, event)
+  }
+
+  rollout.report_health(at, critical, now)
+  rollout.cars[at].critical_at != :waiting
+}
+
+// So is one that comes with the failure of the offer that the car holds, whatever their order and
+// dates, and whatever else is heard from the car.
+pub fn fails_with_a_critical_fault(plan: Plan, take car: Car, messages: [Message]) -> Bool {
+  require plan.max_silence > 0s and car.wave is not none and not car.has_failed
+  claim result
+
+  offer = car.last_offer
+  var is_critical = false, has_failed = false
+  for message in messages {
+    invariant car.last_offer == offer
+
+    if message is :report(report, _) and report.health == :critical { is_critical = true }
+    if message is :result(number, :failed, _) and number == offer { has_failed = true }
+    _ = deliver(edit car, message, plan)
+  }
+
+  not (is_critical and has_failed) or car.critical_at != :waiting
+}
+
 // A waiting car that reports on time adds its fault to the baseline with all the time that it took
 // to have one, however often or seldom it reports. Less would make faults look normal.
 pub fn waits_until_a_fault(plan: Plan, first: Moment, healthy: [Moment], last: Moment) -> Bool {

@@ -58,6 +58,14 @@ pub type Rollout {
   claim every pub method except [resume] {
     if old @halt == :critical_fault { @halt == :critical_fault }
   }
+  // Whichever call puts a critical fault on a car's record halts the variant.
+  claim every pub method {
+    every at, was in old @cars {
+      if @cars[at].critical_at != was.critical_at {
+        @halt == :critical_fault and @last_halt == old @last_halt + 1
+      }
+    }
+  }
   claim every pub method {
     if (old self).halts_for_trouble() { @halts_for_trouble() }
   }

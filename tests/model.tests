@@ -29,6 +29,8 @@ pub data ModelCar {
   outlived: List<Int> = [],
   // Those whose places were taken back.
   lapsed: List<Int> = [],
+  // The hour of each drop or report that freed its place.
+  freeings: List<Int> = [],
   wave: Int? = none,
   has_tried: Bool = false,
   is_running: Bool = false,
@@ -37,6 +39,8 @@ pub data ModelCar {
   has_failed: Bool = false,
   // How near the update it was at each critical fault: 1 if offered, 2 if failed, 3 if running it.
   criticals: List<Int> = [],
+  // Its latest offer, at each critical fault that it had while it was waiting.
+  waiting_criticals: List<Int> = [],
   // What it has reported since the last healthy report that was its newest.
   complaints: List<Health> = [],
   // It reported a fault while it was waiting, and nothing healthy since.
@@ -156,9 +160,12 @@ fn ModelCar.believed(self, dated: Int) -> Int {
   @early.map(((date, arrival)) => dated - (date - arrival)).min() else panic("one was early")
 }
 
+fn ModelCar.was_waiting(self, taken: Int) -> Bool {
+  @wave is none and not @has_tried and @freeings.all(freed => freed < taken)
+}
+
 // Returns whether this critical fault has to halt the variant.
 fn ModelCar.note_critical(edit self, runs_update: Bool) -> Bool {
-  if @wave is none and not @has_tried { return false }
   stage = if runs_update { 3 } else if @has_tried and not @is_running { 2 } else { 1 }
   is_first = @criticals.all(earlier => earlier < stage)
   @criticals.push(stage)
@@ -329,7 +336,17 @@ pub fn Model.report_install(edit self, at: Int, offer: Int, outcome: Outcome, no
   if outcome == :dropped and car.given == offer { car.given = none }
   if outcome == :dropped and is_latest { car.look_at_clock(now) }
   if outcome == :dropped and is_latest { car.drops.push(car.contacts.size) }
-  if outcome == :dropped and is_latest and not car.has_tried { car.wave = none }
+  if outcome == :dropped and is_latest and not car.has_tried {
+    car.wave = none
+    car.freeings.push(now)
+  }
+
+  is_blamed = outcome == :failed and offer == car.offers and car.waiting_criticals.has(offer)
+  if is_blamed and car.criticals.all(earlier => earlier < 2) {
+    car.criticals.push(2)
+    @stop(:critical_fault)
+  }
+
   @judge()
 }
 
@@ -358,7 +375,7 @@ pub fn Model.report_health(edit self, at: Int, report: Report, now: Int) {
     }
 
     entry = car.updated.hear(taken, is_fault, true)
-  } else if not car.has_tried and car.wave is none and is_newest {
+  } else if car.was_waiting(taken) and is_newest {
     if is_fault { car.has_old_fault = true }
     if car.waiting.fault_at is some(then) and taken >= then + observation { car.waiting = Spell {} }
     if car.waiting.watched_until is not none or taken >= now - max_silence {
@@ -372,11 +389,14 @@ pub fn Model.report_health(edit self, at: Int, report: Report, now: Int) {
   if is_fault { car.complaints.push(report.health) }
   if is_newest and not is_fault { car.complaints.clear() }
   if not is_fault { car.has_old_fault = false }
-  must_halt = report.health == :critical and car.note_critical(report.runs_update)
+  is_critical = report.health == :critical
+  if is_critical and car.was_waiting(taken) { car.waiting_criticals.push(car.offers) }
+  must_halt = is_critical and not car.was_waiting(taken) and car.note_critical(report.runs_update)
   is_holding = car.wave is not none and not car.has_tried
   if is_holding and is_newest and car.ends.get(car.offers) is some(end) and end < taken {
     car.look_at_clock(now)
     car.lapsed.push(car.offers)
+    car.freeings.push(taken)
     car.wave = none
     if car.waiting.fault_at is none { car.waiting = Spell {} }
   }
