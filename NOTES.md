@@ -23,6 +23,7 @@ The spec is a brief, so these were decided here, each toward caution.
 11. Only hearing from a missing car ends its being missing. No repeated report or result, dropped offer, order or restart does. The owner has accepted one exception, below.
 12. No offer lapses before its life has passed, or under a plan that gives none.
 13. An offer that has lapsed is never given again.
+14. A car's first critical fault while it holds an offer halts its variant, however late the report arrives.
 
 ## Other rules
 - The server's time is believed, even if it goes back. A review at an earlier time counts a car that has gone silent since.
@@ -49,6 +50,9 @@ The spec is a brief, so these were decided here, each toward caution.
 - Counts of faults and failed installs start again with each wave. The baseline is the waiting cars in the same wave, or in the whole campaign while those have been watched for less time than the updated cars. With no fault in the baseline, only the spare faults are allowed.
 - When the allowed faults are worked out, a baseline of less than 20 times `Observation` counts as exactly that long, with the same faults. Its true time still decides which baseline is chosen, and is what `Status` gives.
 - A car's first critical fault while it holds an offer halts its variant, even if the fault is an old one. So does its first after a failed install, and its first on the update. After one of those three, only a later one in that list halts it again. Such a car may be offered the update again once it's healthy, but is never a success.
+- A report from the old software that's taken no later than the drop or the report that last freed the car's place counts as if the car still held the offer. A drop is taken when it arrives, and a fast clock's dates are set back first. So a critical fault in it halts, and no fault in it joins the baseline or is excused on the update.
+- A critical fault that's taken later counts as one after a failed install once the failure of that offer arrives, even if the car has recovered. It doesn't if the car has had another offer in between.
+- In a snapshot that doesn't say when a place was freed, a critical fault from that car halts nothing until it holds an offer or has tried the update.
 - A critical fault or an order to halt replaces the halt that's in force, under a new number. A halt for a critical fault keeps that cause until it's lifted. Resuming clears only the count that caused the latest halt, so other trouble halts the variant again at once.
 - A car is heard, at the server's time, when it checks in (even to be deferred), sends a health report that's its newest, or gives the first result, installed or failed, of its latest offer (even one that was dropped). A retry's offer is the latest from when the order numbers it. Which report is newest goes by the dates once a fast clock's are set back, as above.
 - A car is missing when it was last heard more than `MaxSilence` ago. One that has never been heard isn't, and in an earlier version's snapshot none has been.

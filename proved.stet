@@ -322,6 +322,10 @@ spec fn has_same_place(was: Car, car: Car) -> Bool {
 fn befall(edit rollout: Rollout, at: Size, event: Event) {
   require at < rollout.cars.size
   claim at < rollout.cars.size
+  claim every time: Moment {
+    rollout.cars[at].was_freed_since(time) or not (old rollout.cars[at]).was_freed_since(time)
+  }
+
   claim event is :check_in(_) or has_no_new_life(old rollout.cars[at], rollout.cars[at])
   claim event is :check_in(_) | :heard(:result(_, :dropped, _))
     or has_same_place(old rollout.cars[at], rollout.cars[at])
@@ -465,7 +469,7 @@ pub fn reports_a_critical_fault_late(
   befall(edit rollout, at, :heard(freeing))
   if rollout.cars[at].wave is not none { return true }
   for event in between {
-    invariant at < rollout.cars.size
+    invariant at < rollout.cars.size and rollout.cars[at].was_freed_since(critical.taken_at)
 
     befall(edit rollout, at, event)
   }
@@ -484,6 +488,11 @@ pub fn fails_with_a_critical_fault(plan: Plan, take car: Car, messages: [Message
   var is_critical = false, has_failed = false
   for message in messages {
     invariant car.last_offer == offer
+    invariant car.wave is not none or car.has_freed_place()
+    invariant if has_failed or car.has_failed { car.install is not :untried }
+    invariant if is_critical and car.critical_at == :waiting {
+      car.wave is none and car.has_unexplained_critical() and not has_failed
+    }
 
     if message is :report(report, _) and report.health == :critical { is_critical = true }
     if message is :result(number, :failed, _) and number == offer { has_failed = true }

@@ -258,7 +258,7 @@ export fn Campaign.report_health(
   }
 
   claim if @homes.get(car) is some(home) and report.health == :critical {
-    if (old @variants).value_at(home.variant).cars[home.at].is_first_critical(report.runs_update) {
+    if (old @variants).value_at(home.variant).cars[home.at].is_first_critical(report) {
       @variants.value_at(home.variant).halt == :critical_fault
         and succeeds
         and result?.cause == :critical_fault

@@ -39,6 +39,10 @@ pub type Standing = waiting | offered | failed | faulty | silent | observing | h
 // When a car was last heard, by the server's clock, and what has become of it since.
 pub data Contact { heard_at: Moment, has_dropped: Bool = false, is_left_out: Bool = false }
 
+// When a drop or a report last freed a car's place, and whether the car has had a critical fault
+// since, which a late failure of that offer would explain.
+data Freed { at: Moment, has_critical: Bool = false }
+
 pub type Car {
   pub readonly segment: Size,
   pub readonly has_consent: Bool = false,
@@ -73,6 +77,8 @@ pub type Car {
   skew: Skew = Skew.new(),
   pub readonly contact: Contact? = none,
   pub readonly life: Life = :endless,
+  // Old snapshots don't have it. It's in a box to keep cars small.
+  freed: Box<Freed>? = none,
 }
   // A car on the update is watched until it has had a fault there.
   claim if @install is :running(_) and @watch is :over { @worst != :healthy }
@@ -103,11 +109,17 @@ pub type Car {
     every date: Moment { (old self).is_news(date) or not @is_news(date) }
   }
   claim every pub method except [report_health] {
-    @critical_at == old @critical_at
-      and @worst == old @worst
+    @worst == old @worst
       and @is_unwell == old @is_unwell
       and @is_critical == old @is_critical
       and @has_old_fault() == (old self).has_old_fault()
+  }
+  claim every pub method except [report_install, report_health] { @critical_at == old @critical_at }
+  // When its place was freed is never forgotten.
+  claim every pub method {
+    every time: Moment {
+      @was_freed_since(time) or not (old self).was_freed_since(time)
+    }
   }
   // So each car is counted once as having tried the update, and once as having failed.
   claim every pub method {
@@ -188,18 +200,23 @@ pub fn Car.is_exposed(self) -> Bool {
 // The update can't have touched it.
 pub spec fn Car.is_waiting(self) -> Bool { @install is :untried and @wave is none }
 
+// Any place that it had was freed before this time.
+spec fn Car.is_waiting_at(self, time: Moment) -> Bool {
+  @is_waiting() and not @was_freed_since(time)
+}
+
 // None of its reports has arrived before its date.
 pub spec fn Car.has_true_clock(self) -> Bool { @skew == Skew.new() }
 
 // It's waiting, with a clock that has never been fast, and is in the baseline up to this time.
 pub spec fn Car.has_waited_until(self, time: Moment) -> Bool {
-  @is_waiting() and @skew == Skew.new() and @newest == time and @watch == :since(time)
+  @is_waiting_at(time) and @skew == Skew.new() and @newest == time and @watch == :since(time)
 }
 
 // It's waiting, with a clock that has never been fast, and has been out of the baseline since its
 // fault at this time.
 pub spec fn Car.has_paused_since(self, time: Moment) -> Bool {
-  @is_waiting() and @skew == Skew.new() and @watch == :paused(time)
+  @is_waiting_at(time) and @skew == Skew.new() and @watch == :paused(time)
 }
 
 // It's known to have had the update before this time, and has had no order to retry since.
@@ -207,6 +224,16 @@ fn Car.was_updated_before(self, time: Moment) -> Bool {
   if @install is :running(streak) and streak.since < time { return true }
   @install is :running(_) | :failed and @installed_by is some(installed) and installed < time
 }
+
+pub spec fn Car.has_freed_place(self) -> Bool { @freed is not none }
+
+// A drop or a report freed its place at this time, or later.
+pub fn Car.was_freed_since(self, time: Moment) -> Bool {
+  @freed is some(freed) and time <= freed.at
+}
+
+// It has had a critical fault since its latest offer's place was freed.
+pub fn Car.has_unexplained_critical(self) -> Bool { @freed?.has_critical == true }
 
 // It has been unwell ever since it was waiting, so its faults aren't blamed on the update.
 pub fn Car.has_old_fault(self) -> Bool { @is_unwell and not @is_fault_suspect }
@@ -225,12 +252,13 @@ pub spec fn Car.is_used_up(self, date: Moment) -> Bool {
   @is_spoiled() or (@install is :running(streak) and @skew.time_of(date) <= streak.until)
 }
 
-// A critical fault would be its first on the update, its first since an install failed, or its
-// first while it holds an offer.
-pub spec fn Car.is_first_critical(self, runs_update: Bool) -> Bool {
-  if runs_update { return @critical_at != :updated }
+// A critical fault in this report would be its first on the update, its first since an install
+// failed, or its first while it held an offer.
+pub spec fn Car.is_first_critical(self, report: HealthReport) -> Bool {
+  if report.runs_update { return @critical_at != :updated }
   if @install is :failed | :retrying { return @critical_at is :waiting | :offered }
-  @critical_at == :waiting and (@wave is not none or @install is :running(_))
+  @critical_at == :waiting
+    and (@wave is not none or @install is :running(_) or @was_freed_since(report.taken_at))
 }
 
 // Nothing has changed of what the car has reported, apart from an order to retry.
@@ -250,6 +278,7 @@ pub spec fn Car.has_same_record(self, was: Car) -> Bool {
     has_result: @has_result,
     contact: @contact,
     life: @life,
+    freed: @freed,
   }
 }
 
@@ -340,6 +369,7 @@ fn Car.number_offer(edit self) {
   @last_offer += 1
   @has_result = false
   @life = :endless
+  if edit @freed is some(freed) { freed.has_critical = false }
 }
 
 pub fn Car.offer_ends_at(self) -> Moment? {
@@ -373,6 +403,10 @@ pub fn Car.report_install(edit self, offer: Int, outcome: Outcome, now: Moment) 
 
   claim @has_rolled_back == old @has_rolled_back
 
+  // A failure only counts as critical if the car has reported such a fault.
+  claim @critical_at == old @critical_at
+    or (outcome == :failed and (old self).has_unexplained_critical() and @critical_at == :failed)
+
   claim if @install is :running(streak) and @install != old @install { streak.since == now }
 
   claim if (old self).is_first_result(offer, outcome) {
@@ -386,6 +420,9 @@ pub fn Car.report_install(edit self, offer: Int, outcome: Outcome, now: Moment) 
   is_first = @is_first_result(offer, outcome)
   if is_first { @hear(now) }
   @has_result = is_first or not @awaits_result()
+  if outcome == :failed and offer == @last_offer and @has_unexplained_critical() {
+    @note_critical(:failed)
+  }
 
   // Word of an offer from before a retry mustn't cancel that.
   if @has_failed and not @holds(offer) { return }
@@ -404,6 +441,7 @@ pub fn Car.report_install(edit self, offer: Int, outcome: Outcome, now: Moment) 
 
 fn Car.give_up_place(edit self, now: Moment) {
   @wave = none
+  @freed = Box.of(Freed { at: max(now, @freed?.at else now) })
   @end_offer_if_due(now)
 
   // An offer that's given up in time can't lapse later.
@@ -556,7 +594,7 @@ pub fn Car.report_health(edit self, report: HealthReport, plan: Plan, now: Momen
 
   // An install that's under way or has failed can do harm too.
   stage = @stage_of(report)
-  if report.health == :critical and Int(stage) > Int(@critical_at) { @critical_at = stage }
+  if report.health == :critical { @note_critical(stage) }
 
   // A car that may be installing, or has tried to, no longer shows what waiting is like.
   shows_waiting = is_news and stage == :waiting
@@ -615,11 +653,18 @@ fn Car.hear_of_update(edit self, report: HealthReport, is_news: Bool, plan: Plan
 fn Car.stage_of(self, report: HealthReport) -> Stage {
   if report.runs_update { return :updated }
   match @install {
-    :untried => if @wave is none { :waiting } else { :offered }
+    :untried if @wave is not none => :offered
+    // It may be a late one, from before the place was freed.
+    :untried => if @was_freed_since(@skew.time_of(report.taken_at)) { :offered } else { :waiting }
     :failed | :retrying => :failed
     // It's a late one, from before the install.
     :running(_) => :offered
   }
+}
+
+fn Car.note_critical(edit self, stage: Stage) {
+  if Int(stage) > Int(@critical_at) { @critical_at = stage }
+  if stage == :waiting and edit @freed is some(freed) { freed.has_critical = true }
 }
 
 fn Watch.hear(edit self, taken_at: Moment, is_fault: Bool) -> Exposure {

@@ -349,7 +349,7 @@ pub fn Rollout.report_install(edit self, at: Size, offer: Int, outcome: Outcome,
 
 pub fn Rollout.report_health(edit self, at: Size, report: HealthReport, now: Moment) {
   require at < @cars.size
-  claim if report.health == :critical and (old @cars[at]).is_first_critical(report.runs_update) {
+  claim if report.health == :critical and (old @cars[at]).is_first_critical(report) {
     @halt == :critical_fault and @last_halt == old @last_halt + 1
   }
 
