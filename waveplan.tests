@@ -1637,6 +1637,52 @@ test "a critical fault between two offers isn't blamed on an install once the se
   expect scene.result(:failed, 55, offer: each(1, 2)) is none
 }
 
+test "a car whose failure arrives just after its offer lapsed gets its place back, for a retry" {
+  var scene = Scene(three_cars())
+  scene.report(73, 73)
+  scene.result(:failed, 73)
+  expect scene.ask("C", 74) == :defer(:wave_full)
+  scene.at(75).allow_retry("B", "Ines", hour(75))
+  expect scene.ask("B", 75) == offered(2)
+}
+
+test "a car that turns out to have installed after a lapse gets its place back, and can succeed" {
+  var scene = Scene(three_cars())
+  if each(true, false) { scene.report(73, 73) } else { scene.result(:dropped, 73) }
+  if each(true, false) { scene.result(:installed, 73) } else { scene.at(73).deliver("B", 73, 73) }
+  expect scene.ask("C", 74) == :defer(:wave_full)
+  for at in [97, 121] { scene.at(at).hear("B", at) }
+  expect scene.at(121).review(hour(121)) == [widened("a", 1)]
+}
+
+test "a car whose lapsed place has gone to another has none when its failure arrives" {
+  var scene = Scene(three_cars())
+  scene.report(73, 73)
+  expect scene.ask("C", 74) == offered(1, until: 146)
+  scene.result(:failed, 75)
+  entry = scene.at(75).entry("B", hour(75))
+  expect entry.standing == :failed and entry.wave is none
+  status = scene.at(75).status("a", hour(75))
+  expect (status.places_taken, status.installs_tried, status.installs_failed) == (2, 2, 1)
+}
+
+test "a car gets no place back in a wave that has passed, or after a drop within the life" {
+  wave = Wave { cap: 2, healthy_needed: 1 }
+  var scene = Scene(three_cars(Plan { ..lapsing_plan(), waves: [wave, wave] }))
+  if each(true, false) {
+    scene.result(:dropped, 72)
+  } else if each(true, false) {
+    scene.report(73, 73)
+    expect scene.at(73).review(hour(73)) == [widened("a", 1)]
+  } else {
+    expect scene.at(73).review(hour(73)) == [widened("a", 1)]
+    scene.report(73, 73)
+  }
+
+  scene.result(each(:installed, :failed), 74)
+  expect scene.at(74).entry("B", hour(74)).wave is none
+}
+
 test "a saved campaign loads as it was, and a damaged one doesn't load" {
   var campaign = fleet_with_arctic_car()
   campaign.succeed(["a0"])

@@ -450,3 +450,30 @@ func TestCarsRacingForLapsedPlacesFillTheCapExactly(t *testing.T) {
 	same(t, must(c.Status("a", hour(96))).Cars, Census{Offered: 100, Waiting: 200})
 	same(t, must(c.Car("a99", hour(96))).HasPlace, true)
 }
+
+func TestLateResultsRacingWithCheckInsFillTheCapExactly(t *testing.T) {
+	plan := lapsingPlan(72 * time.Hour)
+	plan.Waves[0].Cap = 100
+	c := fleet(t, plan, 300)
+	for i := range 100 {
+		must(c.CheckIn(fmt.Sprint("a", i), hour(0)))
+	}
+	for i := range 100 {
+		report := HealthReport{TakenAt: hour(73), Health: Healthy}
+		must(c.ReportHealth(fmt.Sprint("a", i), report, hour(73)))
+	}
+
+	// All 100 had installed, and their results race with 40 new cars for the lapsed places.
+	var group sync.WaitGroup
+	for range 8 {
+		group.Go(func() {
+			for i := range 100 {
+				must(c.ReportInstall(fmt.Sprint("a", i), 1, Installed, hour(74)))
+				must(c.CheckIn(fmt.Sprint("a", 100+i%40), hour(74)))
+			}
+		})
+	}
+	group.Wait()
+	same(t, must(c.Status("a", hour(74))).PlacesTaken, 100)
+	same(t, must(c.CheckIn("a200", hour(74))).Reason, WaveFull)
+}
