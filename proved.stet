@@ -446,6 +446,38 @@ pub fn ignores_an_offer(
   )
 }
 
+// When a car turns out to have tried the update after its offer lapsed, it has its place again if
+// that wave is still the current one and isn't full, whatever any car did in between. Otherwise it
+// has none.
+pub fn tries_after_a_lapse(
+  take rollout: Rollout,
+  at: Size,
+  lapse: Message,
+  events: [(Size, Event)],
+) -> Bool {
+  require at < rollout.cars.size
+  claim result
+
+  wave = rollout.cars[at].wave else return true
+  befall(edit rollout, at, :heard(lapse))
+  if rollout.cars[at].wave is not none or not rollout.cars[at].has_ended_offer() { return true }
+  offer = rollout.cars[at].last_offer
+  for (car, event) in events {
+    invariant at < rollout.cars.size
+
+    has_room = rollout.wave == wave
+      and rollout.plan.waves.get(wave) is some(limits)
+      and rollout.taken < limits.cap
+    if car < rollout.cars.size { befall(edit rollout, car, event) }
+    if rollout.cars[at].last_offer != offer { return true }
+    if rollout.cars[at].install is not :untried {
+      return rollout.cars[at].wave == if has_room { wave } else { none }
+    }
+  }
+
+  true
+}
+
 // A critical fault is on a car's record if it's dated no later than the drop or the report that
 // freed the car's place, whatever happens before it arrives. Putting it there halts the variant.
 pub fn reports_a_critical_fault_late(

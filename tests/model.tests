@@ -27,8 +27,8 @@ pub data ModelCar {
   ends: Map<Int, Int> = Map(),
   // The offers that were seen to have outlived that hour, unused.
   outlived: List<Int> = [],
-  // Those whose places were taken back.
-  lapsed: List<Int> = [],
+  // Those whose places were taken back, each with the wave that it was in.
+  lapsed: Map<Int, Int> = Map(),
   // The hour of each drop or report that freed its place.
   freeings: List<Int> = [],
   wave: Int? = none,
@@ -120,6 +120,12 @@ fn ModelCar.latest_offer(self) -> Answer {
 fn ModelCar.look_at_clock(edit self, now: Int) {
   if @has_tried or @wave is none { return }
   if @ends.get(@offers) is some(end) and end < now { @outlived.push(@offers) }
+}
+
+fn ModelCar.lose_place(edit self, freed_at: Int) {
+  if @outlived.has(@offers) and @wave is some(wave) { @lapsed[@offers] = wave }
+  @freeings.push(freed_at)
+  @wave = none
 }
 
 // The first hour of its latest unbroken run of healthy reports.
@@ -319,8 +325,16 @@ pub fn Model.check_in(edit self, at: Int, now: Int) -> Answer {
   @cars[at].latest_offer()
 }
 
+// The car has just turned out to have tried the update.
+fn Model.give_place_back(edit self, at: Int) {
+  if @cars[at].lapsed.get(@cars[at].offers) == @wave and @taken() < @waves[@wave].cap {
+    @cars[at].wave = @wave
+  }
+}
+
 pub fn Model.report_install(edit self, at: Int, offer: Int, outcome: Outcome, now: Int) {
   edit car = @cars[at]
+  had_tried = car.has_tried
   if outcome != :dropped {
     if offer == car.offers and not car.results.has(offer) { car.contacts.push(now) }
     car.results.push(offer)
@@ -336,10 +350,7 @@ pub fn Model.report_install(edit self, at: Int, offer: Int, outcome: Outcome, no
   if outcome == :dropped and car.given == offer { car.given = none }
   if outcome == :dropped and is_latest { car.look_at_clock(now) }
   if outcome == :dropped and is_latest { car.drops.push(car.contacts.size) }
-  if outcome == :dropped and is_latest and not car.has_tried {
-    car.wave = none
-    car.freeings.push(now)
-  }
+  if outcome == :dropped and is_latest and not car.has_tried { car.lose_place(now) }
 
   is_blamed = outcome == :failed and offer == car.offers and car.waiting_criticals.has(offer)
   if is_blamed and car.criticals.all(earlier => earlier < 2) {
@@ -347,6 +358,7 @@ pub fn Model.report_install(edit self, at: Int, offer: Int, outcome: Outcome, no
     @stop(:critical_fault)
   }
 
+  if @cars[at].has_tried and not had_tried { @give_place_back(at) }
   @judge()
 }
 
@@ -354,6 +366,7 @@ pub data Report { dated: Int, runs_update: Bool, health: Health }
 
 pub fn Model.report_health(edit self, at: Int, report: Report, now: Int) {
   edit car = @cars[at]
+  had_tried = car.has_tried
   if report.dated > now { car.early.push((report.dated, now)) }
   taken = car.believed(report.dated)
   is_newest = car.heard.all(earlier => earlier < taken)
@@ -395,12 +408,11 @@ pub fn Model.report_health(edit self, at: Int, report: Report, now: Int) {
   is_holding = car.wave is not none and not car.has_tried
   if is_holding and is_newest and car.ends.get(car.offers) is some(end) and end < taken {
     car.look_at_clock(now)
-    car.lapsed.push(car.offers)
-    car.freeings.push(taken)
-    car.wave = none
+    car.lose_place(taken)
     if car.waiting.fault_at is none { car.waiting = Spell {} }
   }
 
+  if car.has_tried and not had_tried { @give_place_back(at) }
   if must_halt { @stop(:critical_fault) }
   if entry is some(added) { @entries.push(added) }
   @judge()

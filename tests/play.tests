@@ -266,15 +266,16 @@ test "the library agrees with the model, in campaigns whose cars often go missin
 
 test "the library agrees with the model, in campaigns whose offers often lapse" {
   set_time_limit(120s)
-  var outlived = 0, lapsed = 0
+  var outlived = 0, lapsed = 0, regained = 0
   for seed in 0..200 {
     for model in play(u64(seed), 1 + seed % 3, seed % 2 == 0, 1 + seed % 5) {
       outlived += model.cars.count(car => not car.outlived.is_empty())
       lapsed += model.cars.sum(car => car.lapsed.size)
+      regained += model.cars.count(car => car.lapsed.has(car.offers) and car.wave is not none)
     }
   }
 
-  expect outlived >= 200 and lapsed >= 200
+  expect outlived >= 200 and lapsed >= 200 and regained >= 50
 }
 
 // `stet test --for` tries new campaigns here.
