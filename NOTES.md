@@ -24,13 +24,15 @@ The spec is a brief, so these were decided here, each toward caution.
 12. No offer lapses before its life has passed, or under a plan that gives none.
 13. An offer that has lapsed is never given again.
 14. A car's first critical fault while it holds an offer halts its variant, however late the report arrives.
+15. A wave never gives away the place of a car that it knows to have tried the update.
 
 ## Other rules
 - The server's time is believed, even if it goes back. A review at an earlier time counts a car that has gone silent since.
 - Observation starts when the server hears of the install.
 - A report that arrives before its date shows that the car's clock is fast. Every date from the lowest to the highest of the car's early ones is set back by the most that any has been early. So a report never counts as taken after it first arrived. Other dates are believed, so a car recovers once its clock is put right.
 - A report from a car that runs the update stands in for an install result that's late or lost. One from the old software means that the car rolled back, which is a failed install, if it's dated after the server heard of the install, or after a report from the update that was the car's newest when it arrived. Here a date in the future counts as the time of arrival, and isn't set back further.
-- A car that gets the update without holding an offer, as in a workshop or after one was dropped or lapsed, takes no place and is no success. Its faults count.
+- When a result or a report first shows that a car has tried the update, and its latest offer has lapsed, it gets its place back if that wave is still the current one and has a place free, even a reserved one. A halt or a lack of consent doesn't stop that. An offer that was dropped after its life counts as lapsed. The car has no claim on a place that comes free later.
+- Any other car that gets the update without holding an offer, as in a workshop or after a drop within the life, takes no place and is no success. Its faults count.
 - Withdrawing consent, or a halt, stops an outstanding offer from being repeated, but doesn't free its place.
 - An offer's life runs from the check-in that first gives it, even during a halt, and its last instant is still part of it. An offer that's made in the general release or for a retry has none. One from a wave keeps its life when the release opens.
 - Once a check-in, a drop or the report that frees its place has come after an untried offer's life, that offer is over, even if the server's clock then goes back. Its car is deferred with "offer lapsed" until more than another life has passed since the first ended, or the general release opens. Only "halted" and "no consent" come before that reason. An offer that's dropped within its life brings no such wait.
@@ -52,7 +54,7 @@ The spec is a brief, so these were decided here, each toward caution.
 - A car's first critical fault while it holds an offer halts its variant, even if the fault is an old one. So does its first after a failed install, and its first on the update. After one of those three, only a later one in that list halts it again. Such a car may be offered the update again once it's healthy, but is never a success.
 - A report from the old software that's taken no later than the drop or the report that last freed the car's place counts as if the car still held the offer. A drop is taken when it arrives, and a fast clock's dates are set back first. So a critical fault in it halts, and no fault in it joins the baseline or is excused on the update.
 - A critical fault that's taken later counts as one after a failed install once the failure of that offer arrives, even if the car has recovered. It doesn't if the car has had another offer in between.
-- In a snapshot that doesn't say when a place was freed, a critical fault from that car halts nothing until it holds an offer or has tried the update.
+- In a snapshot that doesn't say when or in which wave a place was freed, that car doesn't get the place back, and its critical faults halt nothing until it holds an offer or has tried the update.
 - A critical fault or an order to halt replaces the halt that's in force, under a new number. A halt for a critical fault keeps that cause until it's lifted. Resuming clears only the count that caused the latest halt, so other trouble halts the variant again at once.
 - A car is heard, at the server's time, when it checks in (even to be deferred), sends a health report that's its newest, or gives the first result, installed or failed, of its latest offer (even one that was dropped). A retry's offer is the latest from when the order numbers it. Which report is newest goes by the dates once a fast clock's are set back, as above.
 - A car is missing when it was last heard more than `MaxSilence` ago. One that has never been heard isn't, and in an earlier version's snapshot none has been.

@@ -300,9 +300,14 @@ fn is_sign_of_life(event: Event, last: Message) -> Bool {
   }
 }
 
+// It has turned out to have tried the update, and has the place that it lost to a lapse.
+spec fn has_place_back(was: Car, car: Car) -> Bool {
+  was.lapsed_in() is some(wave) and car.wave == wave and car.install is :running(_) | :failed
+}
+
 // The car's offer is as it was, or has been used or lost, or has given way to a retry's.
 spec fn has_no_new_life(was: Car, car: Car) -> Bool {
-  (car.wave == was.wave or car.wave is none)
+  (car.wave == was.wave or car.wave is none or has_place_back(was, car))
     and (car.install is not :untried or was.install is :untried)
     and (car.has_failed or not was.has_failed)
     and (car.install is not :failed or was.install is :failed or car.has_failed)
@@ -315,15 +320,30 @@ spec fn has_no_new_life(was: Car, car: Car) -> Bool {
 }
 
 spec fn has_same_place(was: Car, car: Car) -> Bool {
-  car.wave == was.wave
+  (car.wave == was.wave or has_place_back(was, car))
     and (car.life == was.life or (was.install is :failed and car.life is :endless))
 }
 
 fn befall(edit rollout: Rollout, at: Size, event: Event) {
   require at < rollout.cars.size
-  claim at < rollout.cars.size
+  claim rollout.cars.size == old rollout.cars.size
   claim every time: Moment {
     rollout.cars[at].was_freed_since(time) or not (old rollout.cars[at]).was_freed_since(time)
+  }
+
+  claim if (old rollout.cars[at]).wave is some(wave) and rollout.cars[at].wave is none {
+    rollout.cars[at].lapsed_in() == wave or not rollout.cars[at].has_ended_offer()
+  }
+
+  claim every other, was in old rollout.cars {
+    if was.lapsed_in() is some(wave) and rollout.cars[other].last_offer == was.last_offer {
+      car = rollout.cars[other]
+      if car.install is :untried {
+        car.lapsed_in() == wave
+      } else {
+        car.wave == if (old rollout).owes_place(other, car) { wave } else { none }
+      }
+    }
   }
 
   claim event is :check_in(_) or has_no_new_life(old rollout.cars[at], rollout.cars[at])
@@ -463,7 +483,8 @@ pub fn tries_after_a_lapse(
   if rollout.cars[at].wave is not none or not rollout.cars[at].has_ended_offer() { return true }
   offer = rollout.cars[at].last_offer
   for (car, event) in events {
-    invariant at < rollout.cars.size
+    invariant at < rollout.cars.size and rollout.cars[at].lapsed_in() == wave
+    invariant rollout.cars[at].last_offer == offer
 
     has_room = rollout.wave == wave
       and rollout.plan.waves.get(wave) is some(limits)

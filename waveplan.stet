@@ -224,8 +224,15 @@ export fn Campaign.report_install(
   now: Moment,
 ) -> ignorable Halt? fails Problem {
   claim spares_others(old self, self, car)
-  claim if (old self).car(car) is some(was) and 1 <= offer <= was.last_offer {
-    succeeds and @car(car) == was.after_install(offer, outcome, now)
+  claim if @homes.get(car) is some(home)
+      and (old self).car(car) is some(was)
+      and 1 <= offer <= was.last_offer {
+    succeeds
+      and @variants.value_at(home.variant).has_recorded(
+        (old @variants).value_at(home.variant),
+        home.at,
+        was.after_install(offer, outcome, now),
+      )
   } else {
     fails and identical(self, old self)
   }
@@ -269,7 +276,7 @@ export fn Campaign.report_health(
     was = (old @variants).value_at(home.variant)
     rollout = @variants.value_at(home.variant)
     after = was.cars[home.at].after_health(report, was.plan, now)
-    rollout.cars[home.at] == after.0
+    rollout.has_recorded(was, home.at, after.0)
       and rollout.has_counted_health(was, after.1, report.runs_update)
       and rollout.has_counted_install(was, home.at)
   }

@@ -1534,9 +1534,11 @@ test "a report from a fast clock doesn't lapse an offer early, or when it's repe
   expect campaign.ask("C", 101) == offered(1, until: 173)
 }
 
-test "a car that installs after its offer lapsed takes no place, and its retry doesn't lapse" {
+test "a retry doesn't lapse, though its car lost its place to a lapse before it failed" {
   var campaign = three_cars_after_a_lapse(false)
+  expect campaign.ask("C", 96) == offered(1, until: 168)
   campaign.report_install("B", 1, :failed, hour(97))
+  campaign.report_install("C", 1, :dropped, hour(97))
   status = campaign.status("a", hour(97))
   expect (status.places_taken, status.installs_tried, status.installs_failed) == (1, 2, 1)
   campaign.allow_retry("B", "Ines", hour(98))
@@ -1681,6 +1683,17 @@ test "a car gets no place back in a wave that has passed, or after a drop within
 
   scene.result(each(:installed, :failed), 74)
   expect scene.at(74).entry("B", hour(74)).wave is none
+}
+
+test "a car that gets its place back may have one that's reserved for another segment" {
+  var campaign = three_cars()
+  campaign.enroll("D", "a", "arctic")
+  campaign.set_consent("D", true)
+  campaign.raise_cap("a", 0, 3, "Ines", hour(73))
+  campaign.deliver_old("B", 73, 73)
+  expect campaign.ask("C", 73) == offered(1, until: 145)
+  campaign.report_install("B", 1, :installed, hour(74))
+  expect campaign.ask("D", 74) == :defer(:wave_full)
 }
 
 test "a saved campaign loads as it was, and a damaged one doesn't load" {

@@ -39,9 +39,9 @@ pub type Standing = waiting | offered | failed | faulty | silent | observing | h
 // When a car was last heard, by the server's clock, and what has become of it since.
 pub data Contact { heard_at: Moment, has_dropped: Bool = false, is_left_out: Bool = false }
 
-// When a drop or a report last freed a car's place, and whether the car has had a critical fault
-// since, which a late failure of that offer would explain.
-data Freed { at: Moment, has_critical: Bool = false }
+// The last place that a drop or a report freed, and whether the car has had a critical fault since,
+// which a late failure of that offer would explain.
+data Freed { wave: Size, at: Moment, has_critical: Bool = false }
 
 pub type Car {
   pub readonly segment: Size,
@@ -284,7 +284,10 @@ pub spec fn Car.has_same_record(self, was: Car) -> Bool {
 
 // Its latest offer is the same one, with the same life, and has got no further.
 pub spec fn Car.has_same_offer(self, was: Car) -> Bool {
-  @last_offer == was.last_offer and @life == was.life and @install == was.install
+  @last_offer == was.last_offer
+    and @life == was.life
+    and @install == was.install
+    and @lapsed_in() == was.lapsed_in()
 }
 
 // The car has stayed healthy through the observation period, and hasn't gone silent since.
@@ -440,13 +443,26 @@ pub fn Car.report_install(edit self, offer: Int, outcome: Outcome, now: Moment) 
 }
 
 fn Car.give_up_place(edit self, now: Moment) {
-  @wave = none
-  @freed = Box.of(Freed { at: max(now, @freed?.at else now) })
+  wave = @wave.take() else return
+  @freed = Box.of(Freed { wave, at: max(now, @freed?.at else now) })
   @end_offer_if_due(now)
 
   // An offer that's given up in time can't lapse later.
   if @life is :until(_) { @life = :endless }
 }
+
+// The wave whose place it lost when its latest offer lapsed, unless it's known to have tried that.
+pub fn Car.lapsed_in(self) -> Size? {
+  if @wave is none and @has_ended_offer() { @freed?.wave } else { none }
+}
+
+pub fn Car.take_place_back(edit self, wave: Size) {
+  require @install is :running(_) | :failed
+
+  @wave = wave
+}
+
+pub spec fn Car.with_place(self, wave: Size) -> Car { Car { ..self, wave } }
 
 // Returns the car as it would be after this result. It's only for claims.
 pub fn Car.after_install(self, offer: Int, outcome: Outcome, now: Moment) -> Car {

@@ -131,6 +131,19 @@ pub spec fn Rollout.spares_other_cars(self, was: Rollout, at: Size) -> Bool {
     and every other, car in was.cars { other == at or @cars[other] == car }
 }
 
+// The car is as a message left it, apart from any place that it was then owed.
+pub spec fn Rollout.has_recorded(self, was: Rollout, at: Size, after: Car) -> Bool {
+  @cars.get(at) == if was.owes_place(at, after) { after.with_place(was.wave) } else { after }
+}
+
+// The car's offer lapsed in this wave, which has a place free, and it turns out to have tried that.
+pub spec fn Rollout.owes_place(self, at: Size, after: Car) -> Bool {
+  @cars.get(at)?.lapsed_in() == @wave
+    and after.install is not :untried
+    and @plan.waves.get(@wave) is some(wave)
+    and @taken < wave.cap
+}
+
 // What a report added has gone to its own side of the comparison, and nothing else has.
 pub spec fn Rollout.has_counted_health(
   self,
@@ -331,6 +344,11 @@ pub fn Rollout.report_install(edit self, at: Size, offer: Int, outcome: Outcome,
         and outcome == :dropped
         and offer == was.last_offer
         and was.install is :untried)
+      or (other == at and (old self).owes_place(at, @cars[at]))
+  }
+
+  claim if succeeds {
+    @has_recorded(old self, at, (old @cars[at]).after_install(offer, outcome, now))
   }
 
   claim @has_counted_install(old self, at)
@@ -356,12 +374,13 @@ pub fn Rollout.report_health(edit self, at: Size, report: HealthReport, now: Mom
   // The report counts, whichever wave its car is in.
   spec after = (old @cars[at]).after_health(report, old @plan, now)
 
-  claim @cars[at] == after.0 and @spares_other_cars(old self, at)
+  claim @has_recorded(old self, at, after.0) and @spares_other_cars(old self, at)
   claim @has_counted_health(old self, after.1, report.runs_update)
   claim @has_counted_install(old self, at)
 
   // A car that may have started its install in time keeps its place.
   claim @cars[at].wave == old @cars[at].wave
+    or (old self).owes_place(at, @cars[at])
     or (not report.runs_update
       and (old @cars[at]).has_unused_offer_at(min(report.taken_at, now))
       and @cars[at].is_waiting()
@@ -395,6 +414,7 @@ pub fn Rollout.report_health(edit self, at: Size, report: HealthReport, now: Mom
 fn Rollout.weigh(edit self, before: Car, at: Size) {
   require at < @cars.size
 
+  if before.lapsed_in() == @wave and @cars[at].wave is none { @give_place_back(at) }
   car = @cars[at]
   if car.is_candidate(@wave) != before.is_candidate(@wave) {
     @segments.recount(car.segment, if car.is_candidate(@wave) { 1 } else { -1 })
@@ -406,6 +426,17 @@ fn Rollout.weigh(edit self, before: Car, at: Size) {
   // This replaces a halt that's in force, so that nobody resumes without having heard of it.
   if car.critical_at != before.critical_at { @stop(:critical_fault) }
   @stop_if_in_trouble()
+}
+
+// A car that has tried the update is in the wave already, so it may have even a reserved place.
+fn Rollout.give_place_back(edit self, at: Size) {
+  require at < @cars.size and @cars[at].wave is none
+
+  wave = @plan.waves.get(@wave) else return
+  if @cars[at].install is not :running(_) | :failed or @taken >= wave.cap { return }
+  @cars[at].take_place_back(@wave)
+  @segments.take_place(@cars[at].segment)
+  @taken += 1
 }
 
 pub fn Rollout.stop_if_in_trouble(edit self) {
