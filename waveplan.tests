@@ -1311,8 +1311,9 @@ fn lapsing_plan(offer_life: Duration? = 72h) -> Plan {
   }
 }
 
-// At hour 0, "A" and "B" have got offers, and "A" has installed. "C" is waiting.
-fn three_cars(plan: Plan = lapsing_plan()) -> Campaign {
+// At hour 0, "A" and "B" have got offers, and "A" has installed. "C" is waiting. Before that, "B"
+// has sent a healthy report with the date `first_report`, if there is one.
+fn three_cars(plan: Plan = lapsing_plan(), first_report: Int? = none) -> Campaign {
   var campaign = Campaign.new()
   campaign.add_variant("a", plan)
   for car in ["A", "B", "C"] {
@@ -1320,6 +1321,7 @@ fn three_cars(plan: Plan = lapsing_plan()) -> Campaign {
     campaign.set_consent(car, true)
   }
 
+  if first_report is some(dated) { campaign.deliver_old("B", dated, 0) }
   for car in ["A", "B"] { expect campaign.ask(car) == first_offer(plan) }
 
   campaign.report_install("A", 1, :installed, hour(0))
@@ -1694,6 +1696,27 @@ test "a car that gets its place back may have one that's reserved for another se
   expect campaign.ask("C", 73) == offered(1, until: 145)
   campaign.report_install("B", 1, :installed, hour(74))
   expect campaign.ask("D", 74) == :defer(:wave_full)
+}
+
+fn Scene.baseline(edit self, at: Int) -> Exposure { @at(at).status("a", hour(at)).baseline }
+
+test "the time for which a car held a dropped offer doesn't join the baseline" {
+  var scene = Scene(three_cars(lapsing_plan(each(72h, none)), first_report: 0))
+  scene.report(24, 24, :fault)
+  scene.report(48, 48)
+  scene.result(:dropped, 48)
+  scene.report(72, 72)
+  expect scene.baseline(72) == Exposure {}
+  scene.report(96, 96)
+  expect scene.baseline(96) == Exposure { seconds: 24 * 3600 }
+}
+
+test "a report that was taken by the time of a drop doesn't start the car's watch again" {
+  var scene = Scene(three_cars(first_report: 0))
+  scene.result(:dropped, 48)
+  scene.report(each(47, 48), 49)
+  scene.report(72, 72)
+  expect scene.baseline(72) == Exposure {}
 }
 
 test "a saved campaign loads as it was, and a damaged one doesn't load" {
