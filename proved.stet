@@ -499,6 +499,14 @@ pub fn tries_after_a_lapse(
   true
 }
 
+// The message was sent at this time or later, and if it's a report, didn't arrive before its date.
+fn is_sent_since(message: Message, time: Moment) -> Bool {
+  match message {
+    :result(_, _, arrival) => time <= arrival
+    :report(report, arrival) => time <= report.taken_at <= arrival
+  }
+}
+
 // A critical fault is on a car's record if it's dated no later than the drop or the report that
 // freed the car's place, whatever happens before it arrives. Putting it there halts the variant.
 pub fn reports_a_critical_fault_late(
@@ -510,12 +518,7 @@ pub fn reports_a_critical_fault_late(
   now: Moment,
 ) -> Bool {
   require at < rollout.cars.size and rollout.cars[at].wave is not none
-  require critical.health == :critical
-  require match freeing {
-    :result(_, _, dropped_at) => critical.taken_at <= dropped_at
-    :report(report, arrival) => critical.taken_at <= report.taken_at <= arrival
-  }
-
+  require critical.health == :critical and is_sent_since(freeing, critical.taken_at)
   proved require freeing is :result(_, _, _) or rollout.cars[at].has_true_clock()
   claim result
 
@@ -553,6 +556,33 @@ pub fn fails_with_a_critical_fault(plan: Plan, take car: Car, messages: [Message
   }
 
   not (is_critical and has_failed) or car.critical_at != :waiting
+}
+
+// No report adds time to the baseline from before the drop or the report that freed its car's
+// place, whatever else is heard from the car.
+pub fn waits_after_an_offer(
+  plan: Plan,
+  take car: Car,
+  held_at: Moment,
+  freeing: Message,
+  later: [Message],
+) -> Bool {
+  require plan.max_silence > 0s and car.wave is not none and is_sent_since(freeing, held_at)
+  proved require freeing is :result(_, _, _) or car.has_true_clock()
+  claim result
+
+  _ = deliver(edit car, freeing, plan)
+  if car.wave is not none { return true }
+  for message in later {
+    if message is :report(report, now) and not report.runs_update {
+      added = car.report_health(report, plan, now)
+      if added.seconds > max(report.taken_at.seconds() - held_at.seconds(), 0) { return false }
+    } else {
+      _ = deliver(edit car, message, plan)
+    }
+  }
+
+  true
 }
 
 // A waiting car that reports on time adds its fault to the baseline with all the time that it took

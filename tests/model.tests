@@ -125,6 +125,7 @@ fn ModelCar.look_at_clock(edit self, now: Int) {
 fn ModelCar.lose_place(edit self, freed_at: Int) {
   if @outlived.has(@offers) and @wave is some(wave) { @lapsed[@offers] = wave }
   @freeings.push(freed_at)
+  if @waiting.fault_at is none { @waiting = Spell {} }
   @wave = none
 }
 
@@ -409,7 +410,6 @@ pub fn Model.report_health(edit self, at: Int, report: Report, now: Int) {
   if is_holding and is_newest and car.ends.get(car.offers) is some(end) and end < taken {
     car.look_at_clock(now)
     car.lose_place(taken)
-    if car.waiting.fault_at is none { car.waiting = Spell {} }
   }
 
   if car.has_tried and not had_tried { @give_place_back(at) }
