@@ -25,6 +25,7 @@ The spec is a brief, so these were decided here, each toward caution.
 13. An offer that has lapsed is never given again.
 14. A car's first critical fault while it holds an offer halts its variant, however late the report arrives.
 15. A wave never gives away the place of a car that it knows to have tried the update.
+16. Time for which a car held an offer never joins the baseline.
 
 ## Other rules
 - The server's time is believed, even if it goes back. A review at an earlier time counts a car that has gone silent since.
@@ -37,7 +38,8 @@ The spec is a brief, so these were decided here, each toward caution.
 - An offer's life runs from the check-in that first gives it, even during a halt, and its last instant is still part of it. An offer that's made in the general release or for a retry has none. One from a wave keeps its life when the release opens.
 - Once a check-in, a drop or the report that frees its place has come after an untried offer's life, that offer is over, even if the server's clock then goes back. Its car is deferred with "offer lapsed" until more than another life has passed since the first ended, or the general release opens. Only "halted" and "no consent" come before that reason. An offer that's dropped within its life brings no such wait.
 - If a car still has its place after that wait, its new offer uses that place, or if that's in an earlier wave, needs one in this wave instead. Either way it's a new offer, which waits for a fault like any other.
-- The report that frees a lapsed offer's place covers time in which the car held the offer. So a critical fault in it halts the variant, and it adds nothing to the baseline. The car is watched again as at first, without the time for which it held the offer.
+- The report that frees a lapsed offer's place covers time in which the car held the offer. So a critical fault in it halts the variant, and it adds nothing to the baseline.
+- After a lapse or a drop, a car is watched again as at first, from a healthy report that's taken after its place was freed. If it had added a fault to the baseline, it also waits out the time for that, as below.
 - A car whose install failed keeps its place, gets no offer until a person allows a retry, and is never a success. It only counts as updated again on the result of the offer that it holds, or on a report from the update that's its newest. After a rollback, `Installed` for an offer that was made before it changes nothing, though it can count as hearing from the car. It's a rollback even if the car reported `Failed` in between, so long as no retry has been allowed. In a snapshot that doesn't say, a failed install is no rollback.
 - Until the general release, a car that has reported a fault gets no new offer until it sends a healthy report that's newer than all of its others. In the general release that goes only for a critical fault, and an ordinary one in between doesn't end the wait. A fault's report starts the wait even if it's late or repeated, and an offer that the car already holds is still repeated.
 - In a snapshot that doesn't say whether a car's present fault is critical, it's ordinary.

@@ -574,6 +574,8 @@ pub fn waits_after_an_offer(
   _ = deliver(edit car, freeing, plan)
   if car.wave is not none { return true }
   for message in later {
+    invariant car.wave is none and car.was_freed_since(held_at) and car.is_watched_after(held_at)
+
     if message is :report(report, now) and not report.runs_update {
       added = car.report_health(report, plan, now)
       if added.seconds > max(report.taken_at.seconds() - held_at.seconds(), 0) { return false }

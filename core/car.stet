@@ -205,6 +205,11 @@ spec fn Car.is_waiting_at(self, time: Moment) -> Bool {
   @is_waiting() and not @was_freed_since(time)
 }
 
+// If it's being watched for the baseline, that began after this time.
+pub spec fn Car.is_watched_after(self, time: Moment) -> Bool {
+  not (@is_waiting() and @watch is :since(since) and since <= time)
+}
+
 // None of its reports has arrived before its date.
 pub spec fn Car.has_true_clock(self) -> Bool { @skew == Skew.new() }
 
@@ -449,6 +454,9 @@ fn Car.give_up_place(edit self, now: Moment) {
 
   // An offer that's given up in time can't lapse later.
   if @life is :until(_) { @life = :endless }
+
+  // Its faults didn't join the baseline while it held the offer, so that time mustn't either.
+  if @watch is :since(_) { @watch = :not_yet }
 }
 
 // The wave whose place it lost when its latest offer lapsed, unless it's known to have tried that.
@@ -637,12 +645,7 @@ pub fn Car.report_health(edit self, report: HealthReport, plan: Plan, now: Momen
 // silent may have started the install in time, and been killed by it.
 fn Car.lapse_if_unused(edit self, seen_at: Moment) {
   if @wave is none or @install is not :untried { return }
-  if @life is :until(end) | :ended(end) and seen_at > end {
-    @give_up_place(seen_at)
-
-    // Its faults didn't join the baseline while it held the offer, so that time mustn't either.
-    if @watch is :since(_) { @watch = :not_yet }
-  }
+  if @life is :until(end) | :ended(end) and seen_at > end { @give_up_place(seen_at) }
 }
 
 fn Car.hear_of_update(edit self, report: HealthReport, is_news: Bool, plan: Plan, now: Moment) {
