@@ -1656,7 +1656,7 @@ test "a car that turns out to have installed after a lapse gets its place back, 
   if each(true, false) { scene.result(:installed, 73) } else { scene.at(73).deliver("B", 73, 73) }
   expect scene.ask("C", 74) == :defer(:wave_full)
   for at in [97, 121] { scene.at(at).hear("B", at) }
-  expect scene.at(121).review(hour(121)) == [widened("a", 1)]
+  expect scene.review(121) == [widened("a", 1)]
 }
 
 test "a car whose lapsed place has gone to another has none when its failure arrives" {
@@ -1677,9 +1677,9 @@ test "a car gets no place back in a wave that has passed, or after a drop within
     scene.result(:dropped, 72)
   } else if each(true, false) {
     scene.report(73, 73)
-    expect scene.at(73).review(hour(73)) == [widened("a", 1)]
+    expect scene.review(73) == [widened("a", 1)]
   } else {
-    expect scene.at(73).review(hour(73)) == [widened("a", 1)]
+    expect scene.review(73) == [widened("a", 1)]
     scene.report(73, 73)
   }
 
@@ -1717,6 +1717,45 @@ test "a report that was taken by the time of a drop doesn't start the car's watc
   scene.report(each(47, 48), 49)
   scene.report(72, 72)
   expect scene.baseline(72) == Exposure {}
+}
+
+// "B" reports healthy on the update, with a date that's one second after the hour `taken`.
+fn Scene.report_early(edit self, taken: Int, at: Int) {
+  report = HealthReport { taken_at: hour(taken) + 1s, runs_update: true, health: :healthy }
+  @at(at).report_health("B", report, hour(at))
+}
+
+fn Scene.review(edit self, at: Int) -> List<Verdict> { @at(at).review(hour(at)) }
+
+// "B" has dated one report 50 hours ahead, and its next three a second ahead.
+fn after_one_wrong_date() -> Scene {
+  var scene = Scene(three_cars(first_report: 50))
+  scene.result(:installed, 0)
+  for at in [24, 48, 72] {
+    scene.report_early(at, at)
+    expect scene.review(at).is_empty()
+  }
+
+  scene
+}
+
+test "a car recovers from a wrong date once that has passed, though its clock is a second ahead" {
+  var scene = after_one_wrong_date()
+  scene.report_early(96, 96)
+  expect scene.review(96).is_empty()
+  scene.report_early(120, 120)
+  expect scene.review(120) == [widened("a", 1)]
+}
+
+test "a car's early reports gain nothing by arriving again after a wrong date has passed" {
+  var scene = after_one_wrong_date()
+  for at in [96, 120] {
+    for taken in [24, 48, 72] { scene.report_early(taken, at) }
+    expect scene.review(at).is_empty()
+  }
+
+  entry = scene.at(120).entry("B", hour(120))
+  expect entry.standing == :silent and entry.is_missing
 }
 
 test "a saved campaign loads as it was, and a damaged one doesn't load" {
