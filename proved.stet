@@ -68,6 +68,26 @@ fn deliver(edit car: Car, message: Message, plan: Plan) -> u32 {
   }
 }
 
+// Once all of a car's dates have passed, however wrong they were, a healthy report from the update
+// ends its silence if it arrives by its date, however early.
+pub fn outlives_wrong_dates(
+  plan: Plan,
+  earlier: [Message],
+  dated: Moment,
+  now: Moment,
+  later: Moment,
+) -> Bool {
+  require plan.max_silence > 0s and now <= dated and later - now <= plan.max_silence
+  require earlier.all(message => message is not :report(report, _) or report.taken_at < now)
+  claim result
+
+  var car = Car.new(0)
+  car.offer(0, none)
+  for message in earlier { _ = deliver(edit car, message, plan) }
+  _ = car.report_health(healthy_at(dated), plan, now)
+  car.standing(plan, later) != :silent
+}
+
 // If a car is well when it gets its offer, and keeps it, then a fault on the update is counted,
 // whatever else is heard from the car, and in whatever order.
 pub fn breaks_after_offer(plan: Plan, take car: Car, messages: [Message]) -> Bool {

@@ -56,6 +56,8 @@ pub data ModelCar {
   rollbacks: List<Int> = [],
   // The date and the arrival of each report that arrived before its date.
   early: List<(Int, Int)> = [],
+  // How many of those no longer count, since all their dates had passed when another came.
+  forgiven: Int = 0,
   // The offer that each result, installed or failed, was for.
   results: List<Int> = [],
   // The server's hour, each time that it heard from the car.
@@ -164,7 +166,8 @@ fn ModelCar.is_exposed(self) -> Bool {
 fn ModelCar.believed(self, dated: Int) -> Int {
   if @early.all(((date, _)) => dated < date) { return dated }
   if @early.all(((date, _)) => dated > date) { return dated }
-  @early.map(((date, arrival)) => dated - (date - arrival)).min() else panic("one was early")
+  leads = @early[@forgiven..].map(((date, arrival)) => date - arrival)
+  dated - (leads.max() else panic("one was early"))
 }
 
 fn ModelCar.was_waiting(self, taken: Int) -> Bool {
@@ -368,7 +371,11 @@ pub data Report { dated: Int, runs_update: Bool, health: Health }
 pub fn Model.report_health(edit self, at: Int, report: Report, now: Int) {
   edit car = @cars[at]
   had_tried = car.has_tried
-  if report.dated > now { car.early.push((report.dated, now)) }
+  if report.dated > now {
+    if car.early.all(((date, _)) => date <= now) { car.forgiven = car.early.size }
+    car.early.push((report.dated, now))
+  }
+
   taken = car.believed(report.dated)
   is_newest = car.heard.all(earlier => earlier < taken)
   car.heard.push(taken)
