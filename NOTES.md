@@ -6,6 +6,7 @@ The spec is a brief, so these were decided here, each toward caution.
 - **How does the planner know that a car never started the install?** Time alone doesn't show it. A car may have started at the last minute, and then died or been out of reach, and giving its place away would break rule 3. So the place is only taken back on the car's newest report, if that's from the old software and was taken after the life ended. Until then the car keeps its place and stays exposed, though its offer isn't repeated. A check-in doesn't say which software a car runs, so it isn't enough.
 - **Can a car report the old software while it's still installing?** The ticket's cases need such a report to be believed. If that car then finishes, it has the update without a place, and its wave has reached one more car than it counts. So a car should hold back its reports from the start of an install until it has sent the result.
 - **What is an offer life of zero?** In Go it's the field left unset, so the plan has none. In Stet that's `none`, and zero is refused like a plan's other durations.
+- **What if a car's clock stays further ahead than the gap between its reports?** Each report then raises its highest date before that has come. So if one date was ahead by `MaxSilence` more than the rest, the car stays silent until its clock is put right or it pauses for that long. Forgiving it sooner could let a repeated report gain time.
 - **What does it take to "stay healthy"?** An unbroken run of healthy reports on the update, as long as the observation period, whose latest report is still fresh. The plan says how long a gap may be.
 - **What if a wave fills with silent or faulty cars?** It waits. A person can raise its cap, but nobody can lower the number of healthy cars that it needs.
 
@@ -30,7 +31,7 @@ The spec is a brief, so these were decided here, each toward caution.
 ## Other rules
 - The server's time is believed, even if it goes back. A review at an earlier time counts a car that has gone silent since.
 - Observation starts when the server hears of the install.
-- A report that arrives before its date shows that the car's clock is fast. Every date from the lowest to the highest of the car's early ones is set back by the most that any has been early. So a report never counts as taken after it first arrived. Other dates are believed, so a car recovers once its clock is put right.
+- A report that arrives before its date shows that the car's clock is fast. Every date from the lowest to the highest of the car's early ones is set back by the most that any has been early. Other dates are believed. If an early report arrives once the highest date has come, only how early that one and later ones are counts from then on. So a car recovers once its clock is put right, or nearly so, and a repeated report is still older than its newest.
 - A report from a car that runs the update stands in for an install result that's late or lost. One from the old software means that the car rolled back, which is a failed install, if it's dated after the server heard of the install, or after a report from the update that was the car's newest when it arrived. Here a date in the future counts as the time of arrival, and isn't set back further.
 - When a result or a report first shows that a car has tried the update, and its latest offer has lapsed, it gets its place back if that wave is still the current one and has a place free, even a reserved one. A halt or a lack of consent doesn't stop that. An offer that was dropped after its life counts as lapsed. The car has no claim on a place that comes free later.
 - Any other car that gets the update without holding an offer, as in a workshop or after a drop within the life, takes no place and is no success. Its faults count.

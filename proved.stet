@@ -83,7 +83,12 @@ pub fn outlives_wrong_dates(
 
   var car = Car.new(0)
   car.offer(0, none)
-  for message in earlier { _ = deliver(edit car, message, plan) }
+  for message in earlier {
+    invariant car.has_past_dates(now)
+
+    _ = deliver(edit car, message, plan)
+  }
+
   _ = car.report_health(healthy_at(dated), plan, now)
   car.standing(plan, later) != :silent
 }

@@ -84,6 +84,7 @@ pub type Car {
   claim if @install is :running(_) and @watch is :over { @worst != :healthy }
   claim if @install is :running(_) { @watch is not :paused(_) }
   claim if @has_rolled_back { @has_failed }
+  claim if @install is :running(streak) { streak.since <= streak.until }
   // A fault or a failure is never forgotten.
   claim every pub method {
     if (old self).is_spoiled() { @is_spoiled() }
@@ -209,6 +210,8 @@ spec fn Car.is_waiting_at(self, time: Moment) -> Bool {
 pub spec fn Car.is_watched_after(self, time: Moment) -> Bool {
   not (@is_waiting() and @watch is :since(since) and since <= time)
 }
+
+pub spec fn Car.has_past_dates(self, now: Moment) -> Bool { @skew.is_past(now) }
 
 // None of its reports has arrived before its date.
 pub spec fn Car.has_true_clock(self) -> Bool { @skew == Skew.new() }
