@@ -1758,6 +1758,38 @@ test "a car's early reports gain nothing by arriving again after a wrong date ha
   expect entry.standing == :silent and entry.is_missing
 }
 
+// "B" is the only arctic car, and has let its offer end without reporting. The second wave has just
+// opened, at hour 145.
+fn second_wave() -> Scene {
+  var campaign = Campaign.new()
+  wave = Wave { cap: 2, healthy_needed: 1 }
+  campaign.add_variant("a", Plan { ..lapsing_plan(), waves: [wave, wave] })
+  for car in ["A", "B", "C", "D"] {
+    campaign.enroll(car, "a", if car == "B" { "arctic" } else { "mild" })
+    campaign.set_consent(car, true)
+  }
+
+  for car in ["A", "B"] { expect campaign.ask(car) == offered(1, until: 72) }
+  campaign.report_install("A", 1, :installed, hour(0))
+  var scene = Scene(campaign)
+  expect scene.ask("B", 96) == :defer(:offer_lapsed)
+  expect scene.review(145) == [widened("a", 1)]
+  scene
+}
+
+fn Scene.expect_a_place_for_the_arctic_car(edit self) {
+  is_first = each(true, false)
+  if is_first { expect @ask("B", 145) == offered(2, until: 217) }
+  expect @ask("C", 145) == offered(1, until: 217)
+  expect @ask("D", 145) == :defer(if is_first { :wave_full } else { :places_reserved })
+  expect @ask("B", 145) == offered(2, until: 217)
+}
+
+test "a place is kept for a rare segment whose car still has an earlier wave's unused offer" {
+  var scene = second_wave()
+  scene.expect_a_place_for_the_arctic_car()
+}
+
 test "a saved campaign loads as it was, and a damaged one doesn't load" {
   var campaign = fleet_with_arctic_car()
   campaign.succeed(["a0"])
@@ -1884,6 +1916,35 @@ test "a snapshot from the fifth version has no offer life" {
   campaign.hear("a0", 1000)
   for car in ["a0", "a1"] { expect campaign.ask(car, 1000) == offered(1) }
   expect campaign.ask("a2", 1000) == :defer(:wave_full)
+}
+
+// The sixth version saved this at hour 145. Variant "a" was as `second_wave` leaves it. In variant
+// "b", "dropped" had reported healthy at hour 0 and dropped its offer at hour 48, and "lapsed" had
+// lost its place at hour 96.
+const sixth_layout: [u8] = embed "tests/sixth_layout.snapshot"
+
+test "a snapshot from the sixth version keeps a place for a car with an earlier wave's offer" {
+  var scene = Scene { ..Scene(Campaign.load(sixth_layout)), next_report: 168 }
+  scene.expect_a_place_for_the_arctic_car()
+}
+
+test "no place is kept for a car in a snapshot from the sixth version once it has installed" {
+  var campaign = Campaign.load(sixth_layout)
+  campaign.report_install("B", 1, :installed, hour(145))
+  for car in ["C", "D"] { expect campaign.ask(car, 145) == offered(1, until: 217) }
+}
+
+test "a snapshot from the sixth version doesn't say when or in which wave a place was freed" {
+  var campaign = Campaign.load(sixth_layout)
+  campaign.deliver_old("dropped", 146, 146)
+  expect campaign.status("b", hour(146)).baseline == Exposure { seconds: 146 * 3600 }
+  for car in ["lapsed", "dropped"] {
+    campaign.deliver_old(car, each(40, 147), 147, :critical)
+    campaign.report_install(car, 1, :failed, hour(147))
+  }
+
+  status = campaign.status("b", hour(147))
+  expect status.halt is none and status.places_taken == 0
 }
 
 test "a snapshot with a good checksum but no campaign in it doesn't load" {
