@@ -272,7 +272,9 @@ fn Model.taken(self) -> Int { @cars.count(car => car.wave == @wave) }
 // How many of the wave's places are kept for a segment.
 fn Model.share(self, segment: Str) -> Int {
   eligible = @cars.filter(
-    car => car.wave == @wave or (car.wave is none and not car.is_running and not car.is_barred)
+    car => car.wave == @wave
+      or (car.wave is none and not car.is_running and not car.is_barred)
+      or (not car.has_tried and car.ends.has(car.offers))
   )
   names = Set.of(@cars.map(car => car.segment)).keys()
   sizes = names.map(name => eligible.count(car => car.segment == name))

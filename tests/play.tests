@@ -66,6 +66,17 @@ fn Fleet.deliver(edit self, edit campaign: Campaign, at: Int, report: Report, no
   campaign.report_health("{@variant}{at}", sent, hour(now))
 }
 
+// If there are places enough for every segment, no car is refused its segment's first. This doesn't
+// go by the model, which could share a mistake about sizes.
+fn Fleet.check_reserve(self, campaign: Campaign, refused: Str, now: Int) {
+  status = campaign.status(@variant, hour(now))
+  cars = campaign.entries(@variant, :all_cars, hour(now))
+  segment = campaign.entry(refused, hour(now)).segment
+  limits = status.limits else panic("the release reserves no places")
+  expect limits.cap < Set.of(cars.map(car => car.segment)).size
+    or cars.any(car => car.segment == segment and car.wave == status.wave)
+}
+
 // Makes one call about one variant. Most are ordinary, so that waves pass, and the rest are odd.
 fn Fleet.step(edit self, edit campaign: Campaign, now: Int, edit rng: random.Rng) {
   at = rng.below(@model.cars.size)
@@ -74,8 +85,11 @@ fn Fleet.step(edit self, edit campaign: Campaign, now: Int, edit rng: random.Rng
   known = @model.halts.size
   var halt: Halt? = none
   match rng.below(20) {
-    0..=3 if not @parked.has(at) =>
-      expect campaign.check_in(name, hour(now)) == @model.check_in(at, now)
+    0..=3 if not @parked.has(at) => {
+      answer = campaign.check_in(name, hour(now))
+      if answer == :defer(:places_reserved) { @check_reserve(campaign, name, now) }
+      expect answer == @model.check_in(at, now)
+    }
     4 => @set_consent(edit campaign, at, not is_odd)
     5..=7 if @model.cars[at].offers > 0 => {
       offer = 1 + rng.below(@model.cars[at].offers)
