@@ -44,7 +44,7 @@ The spec is a brief, so these were decided here, each toward caution.
 - A car whose install failed keeps its place, gets no offer until a person allows a retry, and is never a success. It only counts as updated again on the result of the offer that it holds, or on a report from the update that's its newest. After a rollback, `Installed` for an offer that was made before it changes nothing, though it can count as hearing from the car. It's a rollback even if the car reported `Failed` in between, so long as no retry has been allowed. In a snapshot that doesn't say, a failed install is no rollback.
 - Until the general release, a car that has reported a fault gets no new offer until it sends a healthy report that's newer than all of its others. In the general release that goes only for a critical fault, and an ordinary one in between doesn't end the wait. A fault's report starts the wait even if it's late or repeated, and an offer that the car already holds is still repeated.
 - In a snapshot that doesn't say whether a car's present fault is critical, it's ordinary.
-- A segment's size is its cars that hold a place in the wave or could still get one, whether or not they consent. What rounding takes from its share goes to the next segment, in the order that they were first enrolled.
+- A segment's size is its cars that hold a place in the wave or could still get one, whether or not they consent. That includes a car with an earlier wave's untried offer that has a life, ended or not. An earlier version's snapshot is sized so when it loads. What rounding takes from its share goes to the next segment, in the order that they were first enrolled.
 - Within a segment, places go to the consenting cars that ask first.
 - The time for which places are reserved runs from the first request for one, and starts again with each wave, and after a resume or a raised cap.
 - A waiting car that has added a fault to the baseline is watched again from its first healthy report that's taken `Observation` or more after that fault, on the same terms as at first. Its reports in between add neither faults nor time. In a snapshot that doesn't say when the fault was, it's long past.

@@ -37,7 +37,7 @@ pub type Campaign {
     every variant, was in old @variants { was.halt is none or @is_halted(variant) }
   }
   claim every pub method {
-    if (old self).halts_for_trouble() { @halts_for_trouble() }
+    if (old self).is_up_to_date() { @is_up_to_date() }
   }
   // The two that can halt one for missing cars have their own claims, since that needs the time.
   claim every pub method except [halt, review, resume] {
@@ -76,8 +76,8 @@ spec fn Campaign.is_halted(self, variant: Str) -> Bool {
   @variants.get(variant) is some(rollout) and rollout.halt is not none
 }
 
-spec fn Campaign.halts_for_trouble(self) -> Bool {
-  every _, rollout in @variants { rollout.halts_for_trouble() }
+spec fn Campaign.is_up_to_date(self) -> Bool {
+  every _, rollout in @variants { rollout.is_up_to_date() }
 }
 
 // Every variant but this car's is exactly as it was.
@@ -116,7 +116,7 @@ spec fn tells_of_halt(was: Campaign, now: Campaign, position: Size, told: Halt?)
 Campaign is Bytes
 
 export fn Campaign.new() -> Campaign {
-  claim result.halts_for_trouble()
+  claim result.is_up_to_date()
 
   Campaign {}
 }
@@ -471,21 +471,22 @@ fn decode_snapshot(snapshot: [u8]) -> Campaign fails Problem {
   bytes.try_decode<Campaign>(body) else fail :bad_snapshot
 }
 
-// An earlier version allowed more faults, so a variant that it left running may halt here.
+// An earlier version allowed more faults, so a variant that it left running may halt here. Its
+// segments are sized again too.
 export fn Campaign.load(snapshot: [u8]) -> Campaign fails Problem {
-  claim if succeeds { result.halts_for_trouble() }
+  claim if succeeds { result.is_up_to_date() }
   claim if decode_snapshot(snapshot) returns saved {
-    succeeds and (result == saved or not saved.halts_for_trouble())
+    succeeds and (result == saved or not saved.is_up_to_date())
   }
 
   var campaign = decode_snapshot(snapshot)
-  campaign.stop_troubled_variants()
+  campaign.catch_up()
   campaign
 }
 
-fn Campaign.stop_troubled_variants(edit self) {
-  claim @halts_for_trouble()
-  claim if (old self).halts_for_trouble() { self == old self }
+fn Campaign.catch_up(edit self) {
+  claim @is_up_to_date()
+  claim if (old self).is_up_to_date() { self == old self }
 
-  for _, edit rollout in @variants { rollout.stop_if_in_trouble() }
+  for _, edit rollout in @variants { rollout.catch_up() }
 }

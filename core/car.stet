@@ -149,9 +149,11 @@ pub fn Car.new(segment: Size) -> Car {
   Car { segment }
 }
 
-// Whether it has a place in this wave, or could still get one.
+// Whether it has a place in this wave, or could still get one, as after an earlier offer ends.
 pub fn Car.is_candidate(self, wave: Size) -> Bool {
-  @wave == wave or (@wave is none and @install is :untried | :retrying)
+  @wave == wave
+    or (@wave is none and @install is :untried | :retrying)
+    or (@install is :untried and @life is not :endless)
 }
 
 // A report with this date is newer than any so far, so it says how the car is now.

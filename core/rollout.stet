@@ -69,6 +69,9 @@ pub type Rollout {
   claim every pub method {
     if (old self).halts_for_trouble() { @halts_for_trouble() }
   }
+  claim every pub method {
+    if (old self).is_up_to_date() { @is_up_to_date() }
+  }
   // No car is forgotten, and time alone takes no place from one. The three calls that hear from a
   // car have their own claims.
   claim every pub method { @cars.size >= old @cars.size }
@@ -210,6 +213,11 @@ pub spec fn Rollout.halts_for_trouble(self) -> Bool {
     or not (@evidence.has_excess_faults(@plan) or @evidence.has_excess_failures(@plan))
 }
 
+// An earlier version's snapshot may not be.
+pub spec fn Rollout.is_up_to_date(self) -> Bool {
+  @halts_for_trouble() and not @segments.has_old_sizes
+}
+
 pub spec fn Rollout.has_too_many_missing(self, now: Moment) -> Bool {
   allowance = @plan.missing else return false
   exposed = count_side(@cars, true)
@@ -247,7 +255,7 @@ pub Rollout is Bytes
 
 pub fn Rollout.new(plan: Plan) -> Rollout fails Problem {
   claim if succeeds {
-    result.halts_for_trouble() and result.wave == 0 and result.plan == plan
+    result.is_up_to_date() and result.wave == 0 and result.plan == plan
   }
 
   claim if plan.offer_life is some(life) and life <= 0s { fails }
@@ -325,7 +333,6 @@ pub fn Rollout.check_in(edit self, at: Size, now: Moment) -> Answer {
       }
     }
 
-    if not @cars[at].is_candidate(@wave) { @segments.recount(segment, 1) }
     @segments.take_place(segment)
     @taken += 1
   }
@@ -439,7 +446,7 @@ fn Rollout.give_place_back(edit self, at: Size) {
   @taken += 1
 }
 
-pub fn Rollout.stop_if_in_trouble(edit self) {
+fn Rollout.stop_if_in_trouble(edit self) {
   if @halt is not none { return }
   if @evidence.has_excess_faults(@plan) {
     @stop(:excess_faults)
@@ -490,11 +497,25 @@ pub fn Rollout.widen(edit self, now: Moment) -> Bool {
   if @halt is not none or @successes(now) < wave.healthy_needed { return false }
   @wave += 1
   @taken = 0
-  @segments.start_wave(@cars.filter(car => car.is_candidate(@wave)).map(car => car.segment))
+  @segments.start_wave(@candidates())
   @evidence.restart_faults()
   @evidence.restart_installs()
   @restart_sides(now)
   true
+}
+
+// Returns the segment of each car that has a place in this wave, or could still get one.
+fn Rollout.candidates(self) -> List<Size> {
+  @cars.filter(car => car.is_candidate(@wave)).map(car => car.segment)
+}
+
+// Applies today's rules to what a snapshot held.
+pub fn Rollout.catch_up(edit self) {
+  claim @is_up_to_date()
+  claim if (old self).is_up_to_date() { identical(self, old self) }
+
+  if @segments.has_old_sizes { @segments.resize(@candidates()) }
+  @stop_if_in_trouble()
 }
 
 fn Rollout.restart_sides(edit self, now: Moment) {

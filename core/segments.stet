@@ -9,11 +9,13 @@ pub type Segments {
   by_name: Map<Text, Segment> = Map(),
   // When a car first asked for one of the places that are now being kept.
   pub readonly kept_since: Moment? = none,
+  // In an old snapshot, the sizes leave out the cars that have an earlier wave's offer.
+  pub readonly has_old_sizes: Bool = true,
 }
 
 pub Segments is Bytes
 
-pub fn Segments.new() -> Segments { Segments {} }
+pub fn Segments.new() -> Segments { Segments { has_old_sizes: false } }
 
 pub fn Segments.find(self, name: Str) -> Size? { @by_name.position(name) }
 
@@ -34,11 +36,17 @@ fn Segments.at(self, segment: Size) -> edit Segment {
   @by_name.value_at(segment)
 }
 
-// Starts a wave. `candidates` has the segment of each car that's still waiting.
+// Starts a wave. `candidates` has the segment of each car that could get a place.
 pub fn Segments.start_wave(edit self, candidates: [Size]) {
-  for _, edit segment in @by_name { segment = Segment {} }
-  for segment in candidates { @recount(segment, 1) }
+  for _, edit segment in @by_name { segment.taken = 0 }
+  @resize(candidates)
   @keep_afresh()
+}
+
+pub fn Segments.resize(edit self, candidates: [Size]) {
+  for _, edit segment in @by_name { segment.cars = 0 }
+  for segment in candidates { @recount(segment, 1) }
+  @has_old_sizes = false
 }
 
 pub fn Segments.recount(edit self, segment: Size, change: i8) {
