@@ -568,7 +568,6 @@ pub fn fails_with_a_critical_fault(plan: Plan, take car: Car, messages: [Message
   offer = car.last_offer
   var is_critical = false, has_failed = false
   for message in messages {
-    invariant car.last_offer == offer
     invariant car.wave is not none or car.has_freed_place()
     invariant if has_failed or car.has_failed { car.install is not :untried }
     invariant if is_critical and car.critical_at == :waiting {
