@@ -3,9 +3,6 @@
 ## Open questions
 The spec is a brief, so these were decided here, each toward caution.
 
-- **How does the planner know that a car never started the install?** Time alone doesn't show it. A car may have started at the last minute, and then died or been out of reach, and giving its place away would break rule 3. So the place is only taken back on the car's newest report, if that's from the old software and was taken after the life ended. Until then the car keeps its place and stays exposed, though its offer isn't repeated. A check-in doesn't say which software a car runs, so it isn't enough.
-- **Can a car report the old software while it's still installing?** The ticket's cases need such a report to be believed. If that car then finishes, it has the update without a place, and its wave has reached one more car than it counts. So a car should hold back its reports from the start of an install until it has sent the result.
-- **What is an offer life of zero?** In Go it's the field left unset, so the plan has none. In Stet that's `none`, and zero is refused like a plan's other durations.
 - **What if a car's clock stays further ahead than the gap between its reports?** Each report then raises its highest date before that has come. So if one date was ahead by `MaxSilence` more than the rest, the car stays silent until its clock is put right or it pauses for that long. Forgiving it sooner could let a repeated report gain time.
 - **What does it take to "stay healthy"?** An unbroken run of healthy reports on the update, as long as the observation period, whose latest report is still fresh. The plan says how long a gap may be.
 - **What if a wave fills with silent or faulty cars?** It waits. A person can raise its cap, but nobody can lower the number of healthy cars that it needs.
@@ -57,7 +54,6 @@ The spec is a brief, so these were decided here, each toward caution.
 - A car's first critical fault while it holds an offer halts its variant, even if the fault is an old one. So does its first after a failed install, and its first on the update. After one of those three, only a later one in that list halts it again. Such a car may be offered the update again once it's healthy, but is never a success.
 - A report from the old software that's taken no later than the drop or the report that last freed the car's place counts as if the car still held the offer. A drop is taken when it arrives, and a fast clock's dates are set back first. So a critical fault in it halts, and no fault in it joins the baseline or is excused on the update.
 - A critical fault that's taken later counts as one after a failed install once the failure of that offer arrives, even if the car has recovered. It doesn't if the car has had another offer in between.
-- In a snapshot that doesn't say when or in which wave a place was freed, that car doesn't get the place back, and its critical faults halt nothing until it holds an offer or has tried the update.
 - A critical fault or an order to halt replaces the halt that's in force, under a new number. A halt for a critical fault keeps that cause until it's lifted. Resuming clears only the count that caused the latest halt, so other trouble halts the variant again at once.
 - A car is heard, at the server's time, when it checks in (even to be deferred), sends a health report that's its newest, or gives the first result, installed or failed, of its latest offer (even one that was dropped). A retry's offer is the latest from when the order numbers it. Which report is newest goes by the dates once a fast clock's are set back, as above.
 - A car is missing when it was last heard more than `MaxSilence` ago. One that has never been heard isn't, and in an earlier version's snapshot none has been.
@@ -67,6 +63,10 @@ The spec is a brief, so these were decided here, each toward caution.
 - A resume from any other halt, even one that replaced a halt for missing cars, leaves both sides alone. It halts again at once if too many are missing, unless faults or failed installs do so first.
 
 The owner has decided these:
+- Time or a check-in frees no place, since a car may have started at the last minute, and then died or been out of reach. The place is only taken back on the car's newest report, if that's from the old software and was taken after the life ended. Until then the car keeps its place and stays exposed, though its offer isn't repeated.
+- Such a report is believed, though the car may still be installing. If its place goes to another car before the planner hears of that, the wave has reached one more car than it counts.
+- An offer life that's left unset in Go means that the plan has none. In Stet that's `none`, and zero is refused like a plan's other durations.
+- Rules 14 to 16 don't cover a place that an earlier version freed, since its snapshot doesn't say when or in which wave. That car doesn't get the place back, and its reports from the old software are a waiting car's, whenever they were taken. After a drop, the time for which it held the offer can join the baseline.
 - A plan without an allowance for missing cars never halts for them, and an earlier version's snapshot loads without one.
 - In a snapshot that doesn't say, a car has given its latest offer's result, unless it hasn't tried the update, or is waiting to retry in its own place. So if its result really was still on its way, that doesn't count as hearing from it.
 - If the server's clock goes back, a car was last heard at the time of the latest call that heard it, even if an earlier call gave a later time.

@@ -1,5 +1,7 @@
 # Reviews
 
+Bugs 1 to 5 have been fixed since. The owner has accepted the other findings, which README.md gives as limits.
+
 ## 2027-01-07, at f66f052
 I read the library and the Go package, and tried them from a Go caller. I found three bugs.
 

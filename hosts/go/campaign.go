@@ -113,6 +113,7 @@ func (c *Campaign) ReportInstall(car string, offer int, outcome Outcome, now tim
 }
 
 // ReportHealth records a report, which may be late, repeated or out of order. It returns Halt or None.
+// Pass on each car's reports oldest first, or its faults can be left out of the baseline.
 func (c *Campaign) ReportHealth(car string, report HealthReport, now time.Time) (Decision, error) {
 	at, err := moment(now)
 	if err != nil {

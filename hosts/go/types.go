@@ -83,8 +83,9 @@ type Health string
 const (
 	Healthy Health = "healthy"
 	Fault   Health = "fault"
-	// A car's first while it holds an offer halts its variant. So does its first after a failed
-	// install, and its first on the update. The car gets no new offer until it's healthy.
+	// A car's first while it holds an offer halts its variant, however late it arrives. So does its
+	// first after a failed install, and its first on the update. The car gets no new offer until
+	// it's healthy.
 	Critical Health = "critical"
 )
 
