@@ -1,12 +1,5 @@
 # Notes
 
-## Open questions
-The spec is a brief, so these were decided here, each toward caution.
-
-- **What if a car's clock stays further ahead than the gap between its reports?** Each report then raises its highest date before that has come. So if one date was ahead by `MaxSilence` more than the rest, the car stays silent until its clock is put right or it pauses for that long. Forgiving it sooner could let a repeated report gain time.
-- **What does it take to "stay healthy"?** An unbroken run of healthy reports on the update, as long as the observation period, whose latest report is still fresh. The plan says how long a gap may be.
-- **What if a wave fills with silent or faulty cars?** It waits. A person can raise its cap, but nobody can lower the number of healthy cars that it needs.
-
 ## Rules that must always hold
 1. A silent car never counts as a success, and nor does one that has had a fault on the update.
 2. A variant advances only after its own required number of cars stay healthy through the observation period.
@@ -27,8 +20,10 @@ The spec is a brief, so these were decided here, each toward caution.
 
 ## Other rules
 - The server's time is believed, even if it goes back. A review at an earlier time counts a car that has gone silent since.
-- Observation starts when the server hears of the install.
+- A car stays healthy by an unbroken run of healthy reports on the update, as long as the observation period, whose latest report is still fresh. Observation starts when the server hears of the install.
+- A wave that fills with silent or faulty cars waits. A person can raise its cap, but nobody can lower the number of healthy cars that it needs.
 - A report that arrives before its date shows that the car's clock is fast. Every date from the lowest to the highest of the car's early ones is set back by the most that any has been early. Other dates are believed. If an early report arrives once the highest date has come, only how early that one and later ones are counts from then on. So a car recovers once its clock is put right, or nearly so, and a repeated report is still older than its newest.
+- If a car's clock stays further ahead than the gap between its reports, each report raises its highest date before that has come. So if one date was ahead by `MaxSilence` more than the rest, the car stays silent until its clock is put right or it pauses for that long. Forgiving it sooner could let a repeated report gain time.
 - A report from a car that runs the update stands in for an install result that's late or lost. One from the old software means that the car rolled back, which is a failed install, if it's dated after the server heard of the install, or after a report from the update that was the car's newest when it arrived. Here a date in the future counts as the time of arrival, and isn't set back further.
 - When a result or a report first shows that a car has tried the update, and its latest offer has lapsed, it gets its place back if that wave is still the current one and has a place free, even a reserved one. A halt or a lack of consent doesn't stop that. An offer that was dropped after its life counts as lapsed. The car has no claim on a place that comes free later.
 - Any other car that gets the update without holding an offer, as in a workshop or after a drop within the life, takes no place and is no success. Its faults count.
