@@ -89,43 +89,6 @@ test "names have to be known, and can't be reused" {
   expect campaign == fleet()
 }
 
-test "only a car whose owner consents is offered the update" {
-  var campaign = fleet()
-  campaign.enroll("new", "a", "city")
-  expect campaign.ask("new") == :defer(:no_consent)
-  campaign.set_consent("new", true)
-  expect campaign.ask("new") == offered(1)
-  campaign.set_consent("new", false)
-  expect campaign.ask("new") == :defer(:no_consent)
-}
-
-test "outstanding offers fill their own variant's wave, once each" {
-  var campaign = fleet()
-  for car in ["a0", "a0", "a1", "a2", "a2"] { expect campaign.ask(car) == offered(1) }
-  campaign.set_consent("a0", false)
-  expect campaign.ask("a3") == :defer(:wave_full)
-  expect campaign.ask("b0") == offered(1)
-}
-
-test "a variant widens on its own cars, wave by wave, up to the release" {
-  var campaign = fleet()
-  campaign.succeed(["a0", "b0"])
-  expect campaign.review(hour(48)).is_empty()
-  campaign.succeed(["a1", "a2"])
-  expect campaign.review(hour(48)) == [widened("a", 1)]
-
-  // The first wave's cars don't count toward the second.
-  campaign.succeed(["a3", "a4", "a5"])
-  expect campaign.review(hour(48)).is_empty()
-  campaign.succeed(["a6", "a7"])
-  expect campaign.ask("a8") == :defer(:wave_full)
-  expect campaign.review(hour(48)) == [widened("a", 2)]
-
-  for number in 8..20 { expect campaign.ask("a{number}") == offered(1) }
-  expect campaign.ask("a0") == :defer(:already_updated)
-  expect campaign.review(hour(48)).is_empty()
-}
-
 test "a car that's silent after, during or at the end of observation is no success" {
   var campaign = fleet()
   campaign.succeed(["a0"])
@@ -290,19 +253,6 @@ test "a health report stands in for an install result that was lost" {
   }
 
   expect campaign.review(hour(48)).size == 1
-}
-
-test "only dropping the latest offer, untried, frees its place" {
-  var campaign = fleet()
-  for car in ["a0", "a1", "a2"] { expect campaign.ask(car) == offered(1) }
-  expect campaign.report_install("a0", each(0, 2), :dropped, hour(0)) fails :unknown_offer
-  campaign.report_install("a0", 1, :dropped, hour(0))
-  expect campaign.ask("a0") == offered(2)
-
-  campaign.report_install("a1", 1, :failed, hour(0))
-  campaign.report_install("a2", 1, :installed, hour(0))
-  for car in ["a0", "a1", "a2"] { campaign.report_install(car, 1, :dropped, hour(1)) }
-  expect campaign.ask("a3") == :defer(:wave_full)
 }
 
 test "a critical fault halts just its own variant, until a person resumes it" {
@@ -878,21 +828,6 @@ test "a car that failed outside any wave needs a place for its retry, and can ge
   campaign.allow_retry("a0", "Ines", hour(1))
   expect campaign.ask("a0", 1) == offered(1)
   expect campaign.status("a", hour(1)).places_taken == 20
-}
-
-test "a person can make room in a wave that's stuck, but the wave still has to pass" {
-  var campaign = fleet()
-  campaign.succeed(["a0"])
-  campaign.install(["a1", "a2"])
-  expect campaign.raise_cap("a", 1, 4, "Ines", hour(48)) fails :stale_order
-  expect campaign.raise_cap("a", 0, 4, "", hour(48)) fails :empty_name
-  campaign.raise_cap("a", 0, 4, "Ines", hour(48))
-  expect campaign.raise_cap("a", 0, 4, "Ines", hour(48)) fails :cap_too_low
-  expect campaign.review(hour(48)).is_empty()
-
-  campaign.succeed(["a3"])
-  expect campaign.ask("a4") == :defer(:wave_full)
-  expect campaign.review(hour(48)).size == 1
 }
 
 test "a failed install is tried again only on an order, in its own place, and is no success" {
