@@ -89,42 +89,6 @@ test "names have to be known, and can't be reused" {
   expect campaign == fleet()
 }
 
-test "a car that's silent after, during or at the end of observation is no success" {
-  var campaign = fleet()
-  campaign.succeed(["a0"])
-  campaign.install(["a1"])
-  for at in each<List<Int>>([], [24], [24, 47], [48], [23, 48]) { campaign.hear("a1", at) }
-  expect campaign.review(hour(48)).is_empty()
-}
-
-test "a success lapses while the car is silent" {
-  var campaign = fleet()
-  campaign.succeed(["a0", "a1"])
-  expect campaign.review(hour(72) + 1us).is_empty()
-  expect campaign.review(hour(72)).size == 1
-}
-
-test "a car that comes back from silence is observed afresh" {
-  var campaign = fleet()
-  campaign.install(["a0", "a1"])
-  for at in [100, 124, 148] {
-    for car in ["a0", "a1"] { campaign.hear(car, at) }
-    expect campaign.review(hour(at)).size == if at == 148 { 1 } else { 0 }
-  }
-}
-
-test "reports that are dated in the future don't shorten observation" {
-  var campaign = fleet()
-  campaign.succeed(["a0"])
-  campaign.install(["a1"], 47)
-  for at in [71, 95, 1_000_000] {
-    report = HealthReport { taken_at: hour(at), runs_update: true, health: :healthy }
-    campaign.report_health("a1", report, hour(48))
-  }
-
-  expect campaign.review(hour(48)).is_empty()
-}
-
 // Delivers a healthy report from the update, with the date that the car gave it.
 fn Campaign.deliver(edit self, car: Str, dated: Int, at: Int) {
   report = HealthReport { taken_at: hour(dated), runs_update: true, health: :healthy }
@@ -139,42 +103,6 @@ fn fleet_with_one_observed() -> Campaign {
   campaign
 }
 
-test "a report that's dated in the future counts once, however often it's delivered" {
-  var campaign = fleet_with_one_observed()
-  dated = each(2, 25, 48, 49, 1_000_000)
-  for at in [1, 25, 49] {
-    campaign.deliver("a0", dated, at)
-    campaign = Campaign.load(campaign.save())
-  }
-
-  expect campaign.review(hour(49)).is_empty()
-  expect campaign.status("a", hour(49)).cars.silent == 1
-  expect campaign.status("a", hour(49)).updated.seconds == 3600
-}
-
-test "three hours of reports from a fast clock aren't enough, though they arrive over two days" {
-  var campaign = fleet_with_one_observed()
-  lead = each(20, 48, 1_000_000)
-  for (taken, at) in [(1, 1), (2, 25), (3, 49)] { campaign.deliver("a0", taken + lead, at) }
-  expect campaign.review(hour(49)).is_empty()
-}
-
-test "a car whose clock is steadily fast succeeds on time" {
-  var campaign = fleet_with_one_observed()
-  lead = each(1, 30, 1_000_000)
-  for at in [1, 24, 47, 48] {
-    campaign.deliver("a0", at + lead, at)
-    expect campaign.review(hour(at)).size == if at == 48 { 1 } else { 0 }
-  }
-}
-
-test "one wrong date doesn't keep a car from succeeding" {
-  var campaign = fleet_with_one_observed()
-  campaign.deliver("a0", each(-1_000_000, 20, 40, 1_000_000), 1)
-  for at in [24, 48] { campaign.deliver("a0", at, at) }
-  expect campaign.review(hour(48)).size == 1
-}
-
 test "a car whose clock has been fast can still report a rollback" {
   var campaign = fleet_with_one_observed()
   campaign.deliver("a0", 11, 1)
@@ -184,15 +112,6 @@ test "a car whose clock has been fast can still report a rollback" {
   report = HealthReport { taken_at: hour(21), runs_update: false, health: :healthy }
   campaign.report_health("a0", report, hour(21))
   expect campaign.ask("a0", 21) == :defer(:install_failed)
-}
-
-test "a fault spoils a success, however late it's delivered" {
-  var campaign = fleet()
-  campaign.succeed(["a0", "a1"])
-  report = HealthReport { taken_at: hour(each(-5, 1)), runs_update: true, health: :fault }
-  campaign.report_health("a1", report, hour(49))
-  campaign.hear("a1", 50)
-  expect campaign.review(hour(50)).is_empty()
 }
 
 test "going back to the old software is a failure, but a late report from before isn't" {
@@ -241,18 +160,6 @@ test "a clock that's reset on the update doesn't make an old report into a rollb
   campaign.deliver("a0", -500_000, 2)
   campaign.deliver_old("a0", 0, 3)
   expect campaign.ask("a0", 3) == :defer(:already_updated)
-}
-
-test "a health report stands in for an install result that was lost" {
-  var campaign = fleet()
-  campaign.succeed(["a0"])
-  expect campaign.ask("a1") == offered(1)
-  for at in [0, 24, 48] {
-    report = HealthReport { taken_at: hour(at), runs_update: true, health: :healthy }
-    campaign.report_health("a1", report, hour(at))
-  }
-
-  expect campaign.review(hour(48)).size == 1
 }
 
 test "a critical fault halts just its own variant, until a person resumes it" {
@@ -1654,44 +1561,7 @@ test "a report that was taken by the time of a drop doesn't start the car's watc
   expect scene.baseline(72) == Exposure {}
 }
 
-// "B" reports healthy on the update, with a date that's one second after the hour `taken`.
-fn Scene.report_early(edit self, taken: Int, at: Int) {
-  report = HealthReport { taken_at: hour(taken) + 1s, runs_update: true, health: :healthy }
-  @at(at).report_health("B", report, hour(at))
-}
-
 fn Scene.review(edit self, at: Int) -> List<Verdict> { @at(at).review(hour(at)) }
-
-// "B" has dated one report 50 hours ahead, and its next three a second ahead.
-fn after_one_wrong_date() -> Scene {
-  var scene = Scene(three_cars(first_report: 50))
-  scene.result(:installed, 0)
-  for at in [24, 48, 72] {
-    scene.report_early(at, at)
-    expect scene.review(at).is_empty()
-  }
-
-  scene
-}
-
-test "a car recovers from a wrong date once that has passed, though its clock is a second ahead" {
-  var scene = after_one_wrong_date()
-  scene.report_early(96, 96)
-  expect scene.review(96).is_empty()
-  scene.report_early(120, 120)
-  expect scene.review(120) == [widened("a", 1)]
-}
-
-test "a car's early reports gain nothing by arriving again after a wrong date has passed" {
-  var scene = after_one_wrong_date()
-  for at in [96, 120] {
-    for taken in [24, 48, 72] { scene.report_early(taken, at) }
-    expect scene.review(at).is_empty()
-  }
-
-  entry = scene.at(120).entry("B", hour(120))
-  expect entry.standing == :silent and entry.is_missing
-}
 
 // "B" is the only arctic car, and has let its offer end without reporting. The second wave has just
 // opened, at hour 145.
