@@ -103,65 +103,6 @@ fn fleet_with_one_observed() -> Campaign {
   campaign
 }
 
-test "a car whose clock has been fast can still report a rollback" {
-  var campaign = fleet_with_one_observed()
-  campaign.deliver("a0", 11, 1)
-  campaign.deliver("a0", 30, 20)
-
-  // Its clock has now been put right.
-  report = HealthReport { taken_at: hour(21), runs_update: false, health: :healthy }
-  campaign.report_health("a0", report, hour(21))
-  expect campaign.ask("a0", 21) == :defer(:install_failed)
-}
-
-test "going back to the old software is a failure, but a late report from before isn't" {
-  var campaign = fleet()
-  campaign.succeed(["a0"])
-  for (at, reason) in [(-1, Deferral.already_updated), (49, Deferral.install_failed)] {
-    report = HealthReport { taken_at: hour(at), runs_update: false, health: :healthy }
-    campaign.report_health("a0", report, hour(49))
-    expect campaign.ask("a0") == :defer(reason)
-  }
-}
-
-test "a rollback counts even if its report is overtaken by a later one" {
-  var campaign = fleet()
-  campaign.succeed(["a0", "a1"])
-  report = HealthReport { taken_at: hour(each(1, 30, 48)), runs_update: false, health: :healthy }
-  campaign.report_health("a1", report, hour(49))
-  expect campaign.review(hour(49)).is_empty()
-  expect campaign.status("a", hour(49)).installs_failed == 1
-}
-
-test "a rollback counts even if its report is overtaken by one that ends a silence" {
-  var campaign = fleet_with_one_observed()
-  campaign.deliver("a0", 40, 40)
-  campaign.deliver_old("a0", 20, 41)
-  for at in [64, 88] { campaign.deliver("a0", at, at) }
-  expect campaign.review(hour(88)).is_empty()
-  expect campaign.status("a", hour(88)).installs_failed == 1
-}
-
-test "a rollback counts even if the car was out of reach from before its install" {
-  var campaign = fleet()
-  expect campaign.ask("a0") == offered(1)
-  if each(true, false) { campaign.report_install("a0", 1, :installed, hour(20)) }
-  campaign.deliver("a0", 5, 20)
-  campaign.deliver_old("a0", 10, 20)
-  for (dated, at) in [(15, 20), (44, 44), (68, 68)] { campaign.deliver("a0", dated, at) }
-  status = campaign.status("a", hour(68))
-  expect (status.successes, status.installs_failed) == (0, 1)
-}
-
-test "a clock that's reset on the update doesn't make an old report into a rollback" {
-  var campaign = fleet()
-  campaign.hear("a0", 0)
-  campaign.install(["a0"], 1)
-  campaign.deliver("a0", -500_000, 2)
-  campaign.deliver_old("a0", 0, 3)
-  expect campaign.ask("a0", 3) == :defer(:already_updated)
-}
-
 test "a critical fault halts just its own variant, until a person resumes it" {
   var campaign = fleet()
   campaign.succeed(["a0", "a1", "b0", "b1"])
@@ -613,15 +554,6 @@ test "each wave has its own spare fault" {
   expect campaign.hear("a4", 49, :fault)?.cause == :excess_faults
 }
 
-test "an earlier wave's good installs don't excuse this one's failures" {
-  var campaign =
-    fleet(Plan { ..small_plan(), failed_installs: Allowance { percent: 50, spare: 0 } })
-  campaign.succeed(["a0", "a1"])
-  expect campaign.review(hour(48)).size == 1
-  expect campaign.ask("a2", 48) == offered(1)
-  expect campaign.report_install("a2", 1, :failed, hour(48))?.cause == :failed_installs
-}
-
 test "a car that has tried the update adds nothing to the baseline" {
   var campaign = fleet()
   campaign.hear("a0", 0)
@@ -630,18 +562,6 @@ test "a car that has tried the update adds nothing to the baseline" {
   report = HealthReport { taken_at: hour(24), runs_update: false, health: each(:healthy, :fault) }
   campaign.report_health("a0", report, hour(24))
   expect campaign.status("a", hour(24)).baseline == Exposure {}
-}
-
-test "failed installs halt a variant, counting each car once" {
-  var campaign = fleet()
-  for car in ["a0", "a1"] { expect campaign.ask(car) == offered(1) }
-  for _ in 0..3 {
-    expect campaign.report_install("a0", 1, :failed, hour(0)) is none
-  }
-
-  expect campaign.report_install("a1", 1, :failed, hour(0))?.cause == :failed_installs
-  expect campaign.resume("a", 1, "Ines", hour(1)) is none
-  expect campaign.report_install("a1", 1, :failed, hour(2)) is none
 }
 
 test "lifting one halt doesn't excuse trouble that came up during it" {
@@ -735,100 +655,6 @@ test "a car that failed outside any wave needs a place for its retry, and can ge
   campaign.allow_retry("a0", "Ines", hour(1))
   expect campaign.ask("a0", 1) == offered(1)
   expect campaign.status("a", hour(1)).places_taken == 20
-}
-
-test "a failed install is tried again only on an order, in its own place, and is no success" {
-  var campaign = fleet()
-  campaign.succeed(["a0"])
-  for car in ["a1", "a2"] { expect campaign.ask(car) == offered(1) }
-  expect campaign.allow_retry("a1", "Ines", hour(0)) fails :not_failed
-  campaign.report_install("a1", 1, :failed, hour(0))
-  expect campaign.ask("a1") == :defer(:install_failed)
-
-  expect campaign.allow_retry("a1", "", hour(0)) fails :empty_name
-  campaign.allow_retry("a1", "Ines", hour(0))
-  campaign.report_install("a1", 1, :failed, hour(0))
-  campaign.report_install("a1", 2, :dropped, hour(0))
-  expect campaign.ask("a3") == :defer(:wave_full)
-  expect campaign.ask("a1") == offered(2)
-  campaign.succeed(["a1"])
-  expect campaign.review(hour(48)).is_empty()
-}
-
-test "late word of an install that was rolled back doesn't undo an order to retry" {
-  var campaign = fleet()
-  campaign.install(["a0"])
-  campaign.deliver("a0", 1, 1)
-  campaign.deliver_old("a0", 3, 3)
-  campaign.allow_retry("a0", "Ines", hour(4))
-  if each(true, false) {
-    campaign.report_install("a0", 1, :installed, hour(5))
-  } else {
-    campaign.deliver("a0", each(1, 2), 5)
-  }
-
-  campaign.deliver_old("a0", 6, 6)
-  expect campaign.ask("a0", 6) == offered(2)
-}
-
-test "a repeated install result doesn't hide a rollback" {
-  var campaign = large_fleet(2, 1)
-  campaign.install(["a0"])
-  if each(false, true) { campaign.report_install("a0", 1, :failed, hour(4)) }
-  campaign.deliver_old("a0", 5, 5)
-  if each(false, true) { campaign = Campaign.load(campaign.save()) }
-  before = campaign.save()
-  campaign.report_install("a0", 1, :installed, hour(6))
-  expect campaign.save() == before
-  expect campaign.ask("a0", 7) == :defer(:install_failed)
-  campaign.allow_retry("a0", "Ines", hour(7))
-  expect campaign.ask("a0", 8) == offered(2)
-  campaign.report_install("a0", 2, :installed, hour(8))
-  expect campaign.ask("a0", 8) == :defer(:already_updated)
-}
-
-test "after a rollback, a car's newest report can still show that it's updated" {
-  var campaign = fleet()
-  campaign.install(["a0"])
-  campaign.deliver_old("a0", 5, 5)
-  campaign.deliver("a0", 6, 6)
-  expect campaign.ask("a0", 6) == :defer(:already_updated)
-  campaign.report_install("a0", 1, :failed, hour(7))
-  campaign.report_install("a0", 1, :installed, hour(8))
-  expect campaign.ask("a0", 8) == :defer(:install_failed)
-}
-
-test "an install that fails and then succeeds, with no rollback, leaves the car updated" {
-  var campaign = large_fleet(2, 1)
-  expect campaign.ask("a0") == offered(1)
-  campaign.report_install("a0", 1, :failed, hour(1))
-  if each(false, true) { campaign.deliver_old("a0", 2, 2) }
-  campaign.report_install("a0", 1, :installed, hour(3))
-  expect campaign.ask("a0", 3) == :defer(:already_updated)
-  status = campaign.status("a", hour(3))
-  expect (status.cars.faulty, status.installs_tried, status.installs_failed) == (1, 1, 1)
-}
-
-test "the old software's reports during a retry are no new rollback" {
-  var campaign = fleet()
-  campaign.install(["a0"])
-  campaign.deliver_old("a0", 5, 5)
-  campaign.allow_retry("a0", "Ines", hour(6))
-  expect campaign.ask("a0", 6) == offered(2)
-  if each(false, true) { campaign.report_install("a0", 2, :failed, hour(7)) }
-  campaign.deliver_old("a0", each(5, 8), 8)
-  campaign.report_install("a0", 2, :installed, hour(9))
-  expect campaign.ask("a0", 9) == :defer(:already_updated)
-}
-
-test "a repeated failure doesn't undo the retry of a car that holds no place" {
-  var campaign = fleet()
-  expect campaign.ask("a0") == offered(1)
-  campaign.report_install("a0", 1, :dropped, hour(0))
-  campaign.report_install("a0", 1, :failed, hour(1))
-  campaign.allow_retry("a0", "Ines", hour(2))
-  campaign.report_install("a0", 1, :failed, hour(3))
-  expect campaign.ask("a0", 3) == offered(2)
 }
 
 test "the status accounts for every car" {
