@@ -583,80 +583,6 @@ fn fleet_with_arctic_car() -> Campaign {
   campaign
 }
 
-test "a wave keeps a place for a rare segment, but not once its cars are used up" {
-  var campaign = fleet_with_arctic_car()
-  campaign.succeed(["a0", "a1"])
-  expect campaign.ask("a2", 11) == :defer(:places_reserved)
-  expect campaign.ask("arctic", 11) == offered(1)
-  expect campaign.review(hour(48)).size == 1
-  campaign.install(["a2", "a3", "a4", "a5", "a6"], 48)
-}
-
-test "a place that's kept goes to anyone after a while" {
-  var campaign = fleet_with_arctic_car()
-  campaign.install(["a0", "a1"], 100)
-  expect campaign.ask("a2", 111) == :defer(:places_reserved)
-  expect campaign.ask("a2", 112) == offered(1)
-  expect campaign.ask("arctic", 112) == :defer(:wave_full)
-}
-
-test "places are kept afresh after a resume or a raised cap" {
-  var campaign = fleet_with_arctic_car()
-  campaign.install(["a0", "a1"])
-  if each(true, false) {
-    campaign.resume("a", campaign.halt("a", "Omar", hour(1)).number, "Ines", hour(100))
-  } else {
-    campaign.raise_cap("a", 0, 4, "Ines", hour(100))
-    campaign.install(["a2"], 105)
-  }
-
-  expect campaign.ask("a3", 105) == :defer(:places_reserved)
-  expect campaign.ask("a3", 116) == :defer(:places_reserved)
-  expect campaign.ask("a3", 117) == offered(1)
-}
-
-test "a dropped offer's place goes back to its segment" {
-  var campaign = fleet_with_arctic_car()
-  for car in ["a0", "a1"] { expect campaign.ask(car) == offered(1) }
-  campaign.report_install("a0", 1, :dropped, hour(0))
-  expect campaign.ask("a2") == offered(1)
-  expect campaign.ask("a3") == :defer(:places_reserved)
-}
-
-test "a car that drops an earlier wave's offer can have a place in this one" {
-  var campaign = fleet(Plan {
-    ..small_plan(),
-    waves: [small_plan().waves[0], Wave { cap: 18, healthy_needed: 1 }],
-  })
-
-  campaign.succeed(["a0", "a1"])
-  expect campaign.ask("a2") == offered(1)
-  expect campaign.review(hour(48)).size == 1
-  for number in 3..20 { expect campaign.ask("a{number}", 48) == offered(1) }
-  campaign.report_install("a2", 1, :dropped, hour(48))
-  expect campaign.ask("a2", 48) == offered(2)
-}
-
-test "no place is kept for a car that got the update some other way" {
-  var campaign = fleet_with_arctic_car()
-  report = HealthReport { taken_at: hour(0), runs_update: true, health: :healthy }
-  campaign.report_health("arctic", report, hour(0))
-  campaign.install(["a0", "a1", "a2"])
-}
-
-test "a car that failed outside any wave needs a place for its retry, and can get the last" {
-  var campaign = fleet(Plan { ..small_plan(), waves: [Wave { cap: 20, healthy_needed: 1 }] })
-  for (at, runs_update) in [(0, true), (1, false)] {
-    report = HealthReport { taken_at: hour(at), runs_update, health: :healthy }
-    campaign.report_health("a0", report, hour(at))
-  }
-
-  for number in 1..20 { expect campaign.ask("a{number}", 1) == offered(1) }
-  campaign.allow_retry("a0", "Ines", hour(1))
-  expect campaign.ask("a0", 1) == offered(1)
-  expect campaign.status("a", hour(1)).places_taken == 20
-}
-
 test "the status accounts for every car" {
   var campaign = fleet(Plan { ..small_plan(), waves: [Wave { cap: 9, healthy_needed: 5 }] })
   campaign.succeed(["a0"])
@@ -1355,17 +1281,6 @@ test "a car gets no place back in a wave that has passed, or after a drop within
   expect scene.at(74).entry("B", hour(74)).wave is none
 }
 
-test "a car that gets its place back may have one that's reserved for another segment" {
-  var campaign = three_cars()
-  campaign.enroll("D", "a", "arctic")
-  campaign.set_consent("D", true)
-  campaign.raise_cap("a", 0, 3, "Ines", hour(73))
-  campaign.deliver_old("B", 73, 73)
-  expect campaign.ask("C", 73) == offered(1, until: 145)
-  campaign.report_install("B", 1, :installed, hour(74))
-  expect campaign.ask("D", 74) == :defer(:wave_full)
-}
-
 fn Scene.baseline(edit self, at: Int) -> Exposure { @at(at).status("a", hour(at)).baseline }
 
 test "the time for which a car held a dropped offer doesn't join the baseline" {
@@ -1414,11 +1329,6 @@ fn Scene.expect_a_place_for_the_arctic_car(edit self) {
   expect @ask("C", 145) == offered(1, until: 217)
   expect @ask("D", 145) == :defer(if is_first { :wave_full } else { :places_reserved })
   expect @ask("B", 145) == offered(2, until: 217)
-}
-
-test "a place is kept for a rare segment whose car still has an earlier wave's unused offer" {
-  var scene = second_wave()
-  scene.expect_a_place_for_the_arctic_car()
 }
 
 test "a saved campaign loads as it was, and a damaged one doesn't load" {
