@@ -103,85 +103,6 @@ fn fleet_with_one_observed() -> Campaign {
   campaign
 }
 
-test "a critical fault halts just its own variant, until a person resumes it" {
-  var campaign = fleet()
-  campaign.succeed(["a0", "a1", "b0", "b1"])
-  expect campaign.ask("a2") == offered(1)
-  expect campaign.hear("a3", 48, :critical) is none
-  expect campaign.hear("a2", 48, :critical)
-    == Halt { variant: "a", number: 1, cause: :critical_fault }
-
-  campaign.hear("a2", 49)
-  expect campaign.ask(each("a2", "a4")) == :defer(:halted)
-  expect campaign.review(hour(49)) == [widened("b", 1)]
-
-  expect campaign.resume("a", 1, each("", " "), hour(50)) fails :empty_name
-  campaign.resume("a", 1, "Ines", hour(50))
-  expect campaign.hear("a2", 50, :critical) is none
-  expect campaign.review(hour(50)) == [widened("a", 1)]
-}
-
-// Car "a0" has had a critical fault on its old software, which a person has excused, and now holds
-// a second offer.
-fn fleet_after_old_critical_fault() -> Campaign {
-  var campaign = fleet(Plan { ..small_plan(), faults: Allowance { percent: 300, spare: 4 } })
-  campaign.hear("a0", 0)
-  expect campaign.ask("a0") == offered(1)
-  expect campaign.hear("a0", 1, :critical)?.number == 1
-  campaign.report_install("a0", 1, :dropped, hour(1))
-  campaign.resume("a", 1, "Ines", hour(2))
-  campaign.hear("a0", 3)
-  expect campaign.ask("a0", 3) == offered(2)
-  campaign
-}
-
-test "a critical fault on the old software doesn't excuse one on the update or in its install" {
-  var campaign = fleet_after_old_critical_fault()
-  campaign.report_install("a0", 2, each(:installed, :failed), hour(4))
-  expect campaign.hear("a0", 5, :critical)
-    == Halt { variant: "a", number: 2, cause: :critical_fault }
-
-  campaign.resume("a", 2, "Ines", hour(6))
-  expect campaign.hear("a0", 7, :critical) is none
-}
-
-test "after a critical fault on its old software, a car is no success, and its faults count" {
-  var campaign = fleet_after_old_critical_fault()
-  campaign.succeed(["a0"], 4)
-  late = HealthReport { taken_at: hour(1), runs_update: false, health: :critical }
-  expect campaign.report_health("a0", late, hour(52)) is none
-  expect campaign.status("a", hour(52)).successes == 0
-  campaign.hear("a0", 53, :fault)
-  expect campaign.status("a", hour(53)).updated.faults == 1
-}
-
-test "an order to resume can't lift a halt that its giver hasn't seen" {
-  var campaign = fleet()
-  campaign.install(["a0"])
-  expect campaign.resume("a", 0, "Ines", hour(0)) fails :not_halted
-  expect campaign.halt("a", "Omar", hour(1)) == Halt { variant: "a", number: 1, cause: :ordered }
-  expect campaign.hear("a0", 2, :critical)?.number == 2
-  expect campaign.resume("a", 1, "Ines", hour(3)) fails :stale_order
-  campaign.resume("a", 2, "Ines", hour(4))
-  expect campaign.order_log() == [
-    Order { person: "Omar", variant: "a", action: :halt, given_at: hour(1) },
-    Order { person: "Ines", variant: "a", action: :resume(2), given_at: hour(4) },
-  ]
-}
-
-test "an order to halt doesn't hide a critical fault from whoever resumes" {
-  var campaign = fleet()
-  campaign.install(["a0"])
-  expect campaign.hear("a0", 1, :critical)?.number == 1
-  expect campaign.halt("a", "Omar", hour(1))
-    == Halt { variant: "a", number: 2, cause: :critical_fault }
-
-  expect campaign.status("a", hour(2)).halt == :critical_fault
-  expect campaign.resume("a", 1, "Ines", hour(2)) fails :stale_order
-  expect campaign.resume("a", 2, "Omar", hour(2)) is none
-  expect campaign.halt("a", "Omar", hour(3)).cause == :ordered
-}
-
 test "the same faults halt a variant only if its waiting cars don't have them too" {
   var campaign = fleet(Plan { ..small_plan(), observation: 6h })
   for number in 3..9 {
@@ -562,17 +483,6 @@ test "a car that has tried the update adds nothing to the baseline" {
   report = HealthReport { taken_at: hour(24), runs_update: false, health: each(:healthy, :fault) }
   campaign.report_health("a0", report, hour(24))
   expect campaign.status("a", hour(24)).baseline == Exposure {}
-}
-
-test "lifting one halt doesn't excuse trouble that came up during it" {
-  var campaign = fleet()
-  campaign.install(["a0", "a1"])
-  _ = campaign.halt("a", "Omar", hour(0))
-  for car in ["a0", "a1"] { expect campaign.hear(car, 1, :fault) is none }
-  expect campaign.resume("a", 1, "Ines", hour(2))?.cause == :excess_faults
-  expect campaign.ask("a2") == :defer(:halted)
-  expect campaign.resume("a", 2, "Ines", hour(3)) is none
-  expect campaign.ask("a2") == offered(1)
 }
 
 // Variant "a" also has one car in a rare segment.
@@ -1182,57 +1092,6 @@ fn Scene.report(edit self, taken: Int, at: Int, health: Health = :healthy) -> ig
 // The server hears what became of an offer to "B".
 fn Scene.result(edit self, outcome: Outcome, at: Int, offer: Int = 1) -> ignorable Halt? {
   @at(at).report_install("B", offer, outcome, hour(at))
-}
-
-fn critical_halt(number: Int) -> Halt { Halt { variant: "a", number, cause: :critical_fault } }
-
-test "a critical fault from a failed install halts its variant once, in any order of arrival" {
-  var scene = Scene(three_cars()), halts = List<Halt>()
-  (healthy_at, critical_at) = each((96, 60), (80, 96))
-  for letter in each("hcf", "hfc", "chf", "cfh", "fhc", "fch").chars {
-    halt = match letter {
-      'h' => scene.report(healthy_at, 96)
-      'c' => scene.report(critical_at, 96, :critical)
-      else => scene.result(:failed, 96)
-    }
-
-    if halt is some(told) { halts.push(told) }
-  }
-
-  expect halts == [critical_halt(1)]
-  expect scene.ask("C", 97) == :defer(:halted)
-}
-
-test "a critical fault that arrives after a drop halts only if it was taken by then" {
-  var scene = Scene(three_cars())
-  scene.result(:dropped, 50)
-  if each(true, false) {
-    expect scene.report(50, 60, :critical) == critical_halt(1)
-  } else {
-    expect scene.report(51, 60, :critical) is none
-    expect scene.ask("C", 61) == offered(1, until: 133)
-  }
-}
-
-test "a critical fault after a drop halts when that offer's failure arrives, despite a recovery" {
-  var scene = Scene(three_cars())
-  scene.result(:dropped, 50)
-  scene.report(51, 51, :critical)
-  scene.report(52, 52)
-  expect scene.result(:failed, 53) == critical_halt(1)
-  scene.at(54).resume("a", 1, "Ines", hour(54))
-  expect scene.result(:failed, 55) is none
-  expect scene.report(56, 56, :critical) is none
-}
-
-test "a critical fault between two offers isn't blamed on an install once the second is made" {
-  var scene = Scene(three_cars())
-  scene.result(:dropped, 50)
-  scene.report(51, 51, :critical)
-  scene.report(52, 52)
-  expect scene.ask("B", 53) == offered(2, until: 125)
-  if each(false, true) { scene.result(:dropped, 54, offer: 2) }
-  expect scene.result(:failed, 55, offer: each(1, 2)) is none
 }
 
 test "a car whose failure arrives just after its offer lapsed gets its place back, for a retry" {

@@ -157,3 +157,5 @@ pub fn first_offer(plan: Plan) -> Answer {
 }
 
 pub fn widened(variant: Str, wave: Int) -> Verdict { :widen(Widening { variant, wave }) }
+
+pub fn critical_halt(number: Int) -> Halt { Halt { variant: "a", number, cause: :critical_fault } }
