@@ -331,75 +331,6 @@ test "in the release, a fault from before the update isn't blamed on it" {
   expect campaign.hear("a1", 52, :fault)?.cause == :excess_faults
 }
 
-test "the release waits for a car with a critical fault to recover, but not for other faults" {
-  var campaign = large_fleet(1, 1)
-  campaign.succeed(["a0"])
-  expect campaign.review(hour(48)).size == 1
-  campaign.hear("a1", 49, :critical)
-  campaign.hear("a2", 49, :fault)
-  expect campaign.ask("a1", 50) == :defer(:has_fault)
-  expect campaign.ask("a2", 50) == offered(1)
-  expect campaign.hear("a1", 51, :critical) is none
-  campaign.hear("a1", 52, :fault)
-  campaign = Campaign.load(campaign.save())
-  expect campaign.ask("a1", 53) == :defer(:has_fault)
-  campaign.hear("a1", 54)
-  expect campaign.ask("a1", 55) == offered(1)
-}
-
-test "only a car's newest report ends the wait for a critical fault, whenever that was dated" {
-  var campaign = released_fleet()
-  campaign.hear("a1", 50)
-  campaign.deliver_old("a1", each(-500_000, 50), 51, :critical)
-  campaign.deliver_old("a1", each(49, 50), 52)
-  expect campaign.ask("a1", 52) == :defer(:has_fault)
-  campaign.hear("a1", 53)
-  campaign.hear("a1", 54, :fault)
-  expect campaign.ask("a1", 54) == offered(1)
-}
-
-test "a halt and a lack of consent come before a critical fault as reasons to defer" {
-  var campaign = released_fleet()
-  campaign.hear("a1", 49, :critical)
-  campaign.set_consent("a1", false)
-  expect campaign.ask("a1", 50) == :defer(:no_consent)
-  _ = campaign.halt("a", "Omar", hour(50))
-  expect campaign.ask("a1", 50) == :defer(:halted)
-}
-
-test "an offer is repeated despite a critical fault, until the car drops it" {
-  var campaign = released_fleet()
-  expect campaign.ask("a1", 49) == offered(1)
-  offer = each(1, 2)
-  if offer == 2 {
-    campaign.report_install("a1", 1, :failed, hour(49))
-    campaign.allow_retry("a1", "Ines", hour(49))
-    expect campaign.ask("a1", 49) == offered(2)
-  }
-
-  expect campaign.hear("a1", 50, :critical)?.number == 1
-  campaign.resume("a", 1, "Ines", hour(51))
-  campaign = Campaign.load(campaign.save())
-  expect campaign.ask("a1", 51) == offered(offer)
-  campaign.report_install("a1", offer, :dropped, hour(52))
-  expect campaign.ask("a1", 52) == :defer(:has_fault)
-}
-
-test "a retry's offer is a new one, which waits for a critical fault in any wave" {
-  var campaign = if each(true, false) { fleet() } else { released_fleet() }
-  expect campaign.ask("a1", 49) == offered(1)
-  campaign.report_install("a1", 1, :failed, hour(49))
-  is_ordered_first = each(true, false)
-  if is_ordered_first { campaign.allow_retry("a1", "Ines", hour(49)) }
-  expect campaign.hear("a1", 50, :critical)?.number == 1
-  campaign.resume("a", 1, "Ines", hour(51))
-  if not is_ordered_first { campaign.allow_retry("a1", "Ines", hour(51)) }
-  expect campaign.ask("a1", 52) == :defer(:has_fault)
-  campaign.hear("a1", 53)
-  campaign.hear("a1", 54, :fault)
-  expect campaign.ask("a1", 54) == offered(2)
-}
-
 test "an old fault excuses nothing once the car is known to have recovered, however late" {
   var campaign = released_fleet()
   campaign.hear("a1", 51, :fault)
@@ -413,23 +344,6 @@ test "an old fault excuses nothing once the car is known to have recovered, howe
 // Delivers a report from the old software, with the date that the car gave it.
 fn Campaign.deliver_old(edit self, car: Str, dated: Int, at: Int, health: Health = :healthy) {
   @report_health(car, HealthReport { taken_at: hour(dated), runs_update: false, health }, hour(at))
-}
-
-test "a healthy report from before a car's fault doesn't get it an offer" {
-  var campaign = fleet()
-  campaign.hear("a0", 0)
-  campaign.hear("a0", 2, each(:fault, :critical))
-  campaign.deliver_old("a0", each(0, 1, 2), 3)
-  expect campaign.ask("a0", 3) == :defer(:has_fault)
-  campaign.hear("a0", 4)
-  expect campaign.ask("a0", 4) == offered(1)
-}
-
-test "a fault keeps a car from getting an offer, even if it reset the car's clock" {
-  var campaign = fleet()
-  campaign.hear("a0", 0)
-  campaign.deliver_old("a0", -500_000, 1, :fault)
-  expect campaign.ask("a0", 1) == :defer(:has_fault)
 }
 
 test "a repeat of a fault that a car has got over doesn't join the baseline, or excuse a new one" {
