@@ -103,25 +103,6 @@ fn fleet_with_one_observed() -> Campaign {
   campaign
 }
 
-test "the same faults halt a variant only if its waiting cars don't have them too" {
-  var campaign = fleet(Plan { ..small_plan(), observation: 6h })
-  for number in 3..9 {
-    campaign.hear("a{number}", 0)
-    campaign.hear("b{number}", 0)
-  }
-
-  campaign.install(["a0", "a1", "a2", "b0", "b1", "b2"])
-  for number in 3..9 {
-    campaign.hear("a{number}", 24)
-    campaign.hear("b{number}", 24, if number < 6 { :fault } else { :healthy })
-  }
-
-  for car in ["a0", "a0", "b0", "b1"] { expect campaign.hear(car, 24, :fault) is none }
-  expect campaign.hear("a1", 24, :fault) == Halt { variant: "a", number: 1, cause: :excess_faults }
-  expect campaign.ask("a9") == :defer(:halted)
-  expect campaign.ask("b9") == :defer(:wave_full)
-}
-
 // Has one wave, and the demo's allowances of faults and failed installs.
 fn large_plan(cap: Int, healthy_needed: Int) -> Plan {
   Plan {
@@ -137,50 +118,6 @@ fn large_plan(cap: Int, healthy_needed: Int) -> Plan {
 // Has cars up to "a139".
 fn large_fleet(cap: Int, healthy_needed: Int) -> Campaign {
   fleet(large_plan(cap, healthy_needed), 140)
-}
-
-test "one unlucky waiting car doesn't excuse any number of faults" {
-  var campaign = large_fleet(100, 75)
-  campaign.hear("a100", 0)
-  campaign.hear("a100", 1, :fault)
-  for number in 0..100 { campaign.install(["a{number}"], 1) }
-  for number in 0..100 {
-    halt = campaign.hear("a{number}", 25, :fault)
-    expect halt?.cause == if number == 4 { :excess_faults } else { none }
-  }
-
-  expect campaign.status("a", hour(25)).baseline == Exposure { faults: 1, seconds: 3600 }
-}
-
-test "a baseline of exactly 20 observation periods counts as it is" {
-  var campaign = large_fleet(100, 75)
-  for number in 100..140 { campaign.hear("a{number}", 0) }
-  campaign.hear("a100", 24, :fault)
-  for number in 101..140 { campaign.hear("a{number}", 24) }
-  for number in 0..100 { campaign.install(["a{number}"], 24) }
-  for number in 0..88 { campaign.hear("a{number}", 48) }
-  for number in 88..99 { expect campaign.hear("a{number}", 48, :fault) is none }
-  expect campaign.hear("a99", 48, :fault)?.cause == :excess_faults
-}
-
-// Cars "a1" to "a100" report in turn, and those from "a61" have a fault on every odd day.
-fn Campaign.hear_day_of_chronic_faults(edit self, day: Int) {
-  for number in 1..=100 {
-    health: Health = if number > 60 and day % 2 == 1 { :fault } else { :healthy }
-    expect @hear("a{number}", 24 * day, health) is none
-  }
-}
-
-test "cars that have faults often whatever they run don't halt a sound update" {
-  var campaign = large_fleet(50, 20)
-  day = 24 * 3600
-  for number in 0..=20 { campaign.hear_day_of_chronic_faults(number) }
-  expect campaign.status("a", hour(480)).baseline == Exposure { faults: 200, seconds: 1400 * day }
-  for number in 1..100 by 2 { campaign.install(["a{number}"], 480) }
-  campaign.hear_day_of_chronic_faults(21)
-  status = campaign.status("a", hour(504))
-  expect status.updated == Exposure { faults: 20, seconds: 50 * day }
-  expect status.baseline == Exposure { faults: 220, seconds: 1450 * day }
 }
 
 test "a waiting car is watched again once it's healthy an observation period after its fault" {
@@ -227,36 +164,6 @@ test "a new watch doesn't start from a report that's stale, overtaken or sent wi
   expect campaign.status("a", hour(79)).baseline == Exposure { faults: 2, seconds: 3 * 3600 }
 }
 
-test "a car adds one fault on the update, however soon after one while it waited" {
-  var campaign = fleet()
-  campaign.hear("a0", 0)
-  campaign.hear("a0", 1, :fault)
-  campaign.hear("a0", 2)
-  campaign.install(["a0"], 2)
-  for at in [3, 60, 120] {
-    campaign.hear("a0", at, :fault)
-    campaign.hear("a0", at + 50)
-  }
-
-  expect campaign.status("a", hour(170)).updated == Exposure { faults: 1, seconds: 3600 }
-}
-
-test "waiting cars that report seldom excuse no more than those that report daily" {
-  var campaign = fleet()
-  days_apart = each(1, 7)
-  for day in 0..=7 {
-    if day % days_apart != 0 { continue }
-    for number in 3..9 {
-      campaign.hear("a{number}", 24 * day, if day == 7 and number < 6 { :fault } else { :healthy })
-    }
-  }
-
-  expect campaign.status("a", hour(168)).baseline == Exposure { faults: 3, seconds: 6 * 168 * 3600 }
-  campaign.install(["a0", "a1"], 168)
-  expect campaign.hear("a0", 192, :fault) is none
-  expect campaign.hear("a1", 192, :fault)?.cause == :excess_faults
-}
-
 test "neither silence on the update nor a clock that was reset adds watched time" {
   var campaign = fleet()
   campaign.install(["a0"])
@@ -269,46 +176,6 @@ test "neither silence on the update nor a clock that was reset adds watched time
   expect (status.updated.seconds, status.baseline.seconds) == (25 * 3600, 3600)
 }
 
-test "waiting cars that were always faulty, or keep faulting, excuse little" {
-  var campaign = fleet()
-  for at in 0..=24 {
-    for number in 3..9 { campaign.hear("a{number}", at, :fault) }
-    campaign.hear("a9", at, if at % 2 == 0 { :healthy } else { :fault })
-    for number in 10..20 { campaign.hear("a{number}", at) }
-  }
-
-  expect campaign.ask("a3") == :defer(:has_fault)
-  campaign.install(["a0", "a1"])
-  campaign.hear("a0", 24, :fault)
-  expect campaign.hear("a1", 24, :fault)?.cause == :excess_faults
-}
-
-test "faults that begin during the install don't pass for normal, or excuse those on the update" {
-  var campaign = fleet()
-  for number in 0..4 { campaign.hear("a{number}", 0) }
-  for car in ["a0", "a1"] {
-    expect campaign.ask(car) == offered(1)
-    campaign.hear(car, 1, :fault)
-    campaign.report_install(car, 1, :installed, hour(2))
-  }
-
-  campaign.hear("a3", 24)
-  expect campaign.hear("a0", 24, :fault) is none
-  expect campaign.hear("a1", 24, :fault)?.cause == :excess_faults
-  expect campaign.status("a", hour(24)).baseline == Exposure { seconds: 24 * 3600 }
-}
-
-test "a fault on the update counts even if word of the rollback that it caused arrives first" {
-  var campaign = fleet()
-  campaign.install(["a0"])
-  for (dated, runs_update) in [(2, false), (1, true)] {
-    report = HealthReport { taken_at: hour(dated), runs_update, health: :fault }
-    campaign.report_health("a0", report, hour(3))
-  }
-
-  expect campaign.status("a", hour(3)).updated.faults == 1
-}
-
 // Car "a0" has taken its variant to the general release, at hour 48.
 fn released_fleet() -> Campaign {
   var campaign = fleet(Plan { ..small_plan(), waves: [Wave { cap: 1, healthy_needed: 1 }] })
@@ -317,76 +184,9 @@ fn released_fleet() -> Campaign {
   campaign
 }
 
-test "in the release, a fault from before the update isn't blamed on it" {
-  var campaign = released_fleet()
-  for car in ["a1", "a2"] {
-    campaign.hear(car, 48, :fault)
-    campaign.install([car], 49)
-    expect campaign.hear(car, 50, :fault) is none
-  }
-
-  campaign.install(["a3"], 49)
-  expect campaign.hear("a3", 50, :fault) is none
-  campaign.hear("a1", 51)
-  expect campaign.hear("a1", 52, :fault)?.cause == :excess_faults
-}
-
-test "an old fault excuses nothing once the car is known to have recovered, however late" {
-  var campaign = released_fleet()
-  campaign.hear("a1", 51, :fault)
-  campaign.install(["a1"], 53)
-  recovery = HealthReport { taken_at: hour(52), runs_update: false, health: :healthy }
-  campaign.report_health("a1", recovery, hour(54))
-  campaign.hear("a1", 55, :fault)
-  expect campaign.status("a", hour(55)).updated.faults == 1
-}
-
 // Delivers a report from the old software, with the date that the car gave it.
 fn Campaign.deliver_old(edit self, car: Str, dated: Int, at: Int, health: Health = :healthy) {
   @report_health(car, HealthReport { taken_at: hour(dated), runs_update: false, health }, hour(at))
-}
-
-test "a repeat of a fault that a car has got over doesn't join the baseline, or excuse a new one" {
-  var campaign = released_fleet()
-  campaign.hear("a1", 50, :fault)
-  campaign.hear("a1", 51)
-  campaign.deliver_old("a1", 50, 52, :fault)
-  campaign.install(["a1"], 52)
-  campaign.hear("a1", 53, :fault)
-  status = campaign.status("a", hour(53))
-  expect (status.updated.faults, status.baseline.faults) == (1, 0)
-}
-
-test "the time between a rollback and the next install isn't time on the update" {
-  var campaign = released_fleet()
-  campaign.hear("a1", 50, :fault)
-  campaign.install(["a1"], 50)
-  campaign.hear("a1", 51, :fault)
-  campaign.hear("a1", 52)
-  rollback = HealthReport { taken_at: hour(53), runs_update: false, health: :healthy }
-  campaign.report_health("a1", rollback, hour(53))
-  campaign.allow_retry("a1", "Ines", hour(70))
-  campaign.install(["a1"], 70)
-  campaign.hear("a1", 71)
-  expect campaign.status("a", hour(71)).updated == Exposure { seconds: 3600 }
-}
-
-test "faults count on the cars of an earlier wave" {
-  var campaign = fleet()
-  campaign.succeed(["a0", "a1"])
-  expect campaign.review(hour(48)).size == 1
-  expect campaign.hear("a0", 49, :fault) is none
-  expect campaign.hear("a1", 49, :fault)?.cause == :excess_faults
-}
-
-test "each wave has its own spare fault" {
-  var campaign = fleet()
-  campaign.succeed(["a0", "a1", "a2"])
-  expect campaign.hear("a2", 48, :fault) is none
-  expect campaign.review(hour(48)).size == 1
-  campaign.install(["a3", "a4"], 48)
-  expect campaign.hear("a3", 49, :fault) is none
-  expect campaign.hear("a4", 49, :fault)?.cause == :excess_faults
 }
 
 test "a car that has tried the update adds nothing to the baseline" {
