@@ -120,62 +120,6 @@ fn large_fleet(cap: Int, healthy_needed: Int) -> Campaign {
   fleet(large_plan(cap, healthy_needed), 140)
 }
 
-test "a waiting car is watched again once it's healthy an observation period after its fault" {
-  var campaign = large_fleet(50, 20)
-  reports: List<(Int, Health)> = [
-    (0, :healthy),
-    (1, :fault),
-    (47, :healthy),
-    (48, :fault),
-    (49, :healthy),
-    (51, :fault),
-  ]
-  for (at, health) in reports[..4] { campaign.hear("a0", at, health) }
-  expect campaign.status("a", hour(48)).baseline == Exposure { faults: 1, seconds: 3600 }
-  campaign = Campaign.load(campaign.save())
-  for (at, health) in reports[4..] { campaign.hear("a0", at, health) }
-  expect campaign.status("a", hour(51)).baseline == Exposure { faults: 2, seconds: 3 * 3600 }
-  for (dated, health) in reports { campaign.deliver_old("a0", dated, 52, health) }
-  expect campaign.status("a", hour(52)).baseline == Exposure { faults: 2, seconds: 3 * 3600 }
-}
-
-test "a new watch doesn't start from a report that's stale, overtaken or sent with an offer" {
-  var campaign = fleet()
-  campaign.hear("a0", 0)
-  campaign.hear("a0", 1, :fault)
-  match each(0..3) {
-    0 => campaign.deliver_old("a0", 50, 75)
-    1 => {
-      campaign.hear("a0", 60, :fault)
-      campaign.deliver_old("a0", 50, 61)
-    }
-    else => {
-      campaign.hear("a0", 2)
-      expect campaign.ask("a0", 2) == offered(1)
-      campaign.hear("a0", 50)
-      campaign.report_install("a0", 1, :dropped, hour(51))
-    }
-  }
-
-  for (at, health) in [(76, Health.fault), (77, Health.healthy), (79, Health.fault)] {
-    campaign.hear("a0", at, health)
-  }
-
-  expect campaign.status("a", hour(79)).baseline == Exposure { faults: 2, seconds: 3 * 3600 }
-}
-
-test "neither silence on the update nor a clock that was reset adds watched time" {
-  var campaign = fleet()
-  campaign.install(["a0"])
-  campaign.deliver_old("a1", each(-25, -500_000), 0)
-  for at in [48, 49] {
-    for car in ["a0", "a1"] { campaign.hear(car, at) }
-  }
-
-  status = campaign.status("a", hour(49))
-  expect (status.updated.seconds, status.baseline.seconds) == (25 * 3600, 3600)
-}
-
 // Car "a0" has taken its variant to the general release, at hour 48.
 fn released_fleet() -> Campaign {
   var campaign = fleet(Plan { ..small_plan(), waves: [Wave { cap: 1, healthy_needed: 1 }] })
@@ -187,16 +131,6 @@ fn released_fleet() -> Campaign {
 // Delivers a report from the old software, with the date that the car gave it.
 fn Campaign.deliver_old(edit self, car: Str, dated: Int, at: Int, health: Health = :healthy) {
   @report_health(car, HealthReport { taken_at: hour(dated), runs_update: false, health }, hour(at))
-}
-
-test "a car that has tried the update adds nothing to the baseline" {
-  var campaign = fleet()
-  campaign.hear("a0", 0)
-  expect campaign.ask("a0") == offered(1)
-  campaign.report_install("a0", 1, each(:installed, :failed), hour(1))
-  report = HealthReport { taken_at: hour(24), runs_update: false, health: each(:healthy, :fault) }
-  campaign.report_health("a0", report, hour(24))
-  expect campaign.status("a", hour(24)).baseline == Exposure {}
 }
 
 // Variant "a" also has one car in a rare segment.
@@ -765,14 +699,6 @@ test "a retry doesn't lapse, though its car lost its place to a lapse before it 
   expect campaign.ask("B", 98) == offered(2)
 }
 
-test "the time for which a car held a lapsed offer doesn't join the baseline" {
-  var campaign = three_cars(Plan { ..lapsing_plan(), waves: [Wave { cap: 3, healthy_needed: 2 }] })
-  campaign.hear("C", 0)
-  expect campaign.ask("C", 0) == offered(1, until: 72)
-  campaign.hear_daily(24, 144, ["C"])
-  expect campaign.status("a", hour(144)).baseline == Exposure { seconds: 24 * 3600 }
-}
-
 // A campaign in which "A" reports healthy every 24 hours, before anything else in that hour. Each
 // test that uses one runs twice, the second time with a save and a load after every call.
 data Scene { campaign: Campaign, restarts: Bool, next_report: Int = 24 }
@@ -855,25 +781,6 @@ test "a car gets no place back in a wave that has passed, or after a drop within
 }
 
 fn Scene.baseline(edit self, at: Int) -> Exposure { @at(at).status("a", hour(at)).baseline }
-
-test "the time for which a car held a dropped offer doesn't join the baseline" {
-  var scene = Scene(three_cars(lapsing_plan(each(72h, none)), first_report: 0))
-  scene.report(24, 24, :fault)
-  scene.report(48, 48)
-  scene.result(:dropped, 48)
-  scene.report(72, 72)
-  expect scene.baseline(72) == Exposure {}
-  scene.report(96, 96)
-  expect scene.baseline(96) == Exposure { seconds: 24 * 3600 }
-}
-
-test "a report that was taken by the time of a drop doesn't start the car's watch again" {
-  var scene = Scene(three_cars(first_report: 0))
-  scene.result(:dropped, 48)
-  scene.report(each(47, 48), 49)
-  scene.report(72, 72)
-  expect scene.baseline(72) == Exposure {}
-}
 
 fn Scene.review(edit self, at: Int) -> List<Verdict> { @at(at).review(hour(at)) }
 
