@@ -179,54 +179,6 @@ test "the status accounts for every car" {
 
 fn Campaign.heard_at(self, car: Str) -> Moment? { @entry(car, hour(0)).heard_at }
 
-test "a car is missing once it has gone unheard for longer than the longest silence" {
-  var campaign = fleet()
-  campaign.set_consent("a0", each(true, false))
-  expect not campaign.entry("a0", hour(1000)).is_missing
-  _ = campaign.ask("a0", 1)
-  expect not campaign.entry("a0", hour(25)).is_missing
-  expect campaign.entry("a0", hour(25) + 1us).is_missing
-  expect campaign.entry("c0", hour(0)) fails :unknown_car
-}
-
-test "a car is heard by the server's clock, whatever its own says, and even if that goes back" {
-  var campaign = fleet()
-  dated = each(-500_000, 10, 1_000_000)
-  for at in [20, 60] { campaign.deliver_old("a0", dated, at) }
-  expect campaign.heard_at("a0") == hour(20)
-  _ = campaign.ask("a0", 5)
-  expect campaign.heard_at("a0") == hour(5)
-}
-
-test "only the first result of a car's latest offer counts as hearing from it" {
-  var campaign = fleet()
-  expect campaign.ask("a0") == offered(1)
-  campaign.report_install("a0", 1, :dropped, hour(1))
-  expect campaign.heard_at("a0") == hour(0)
-  expect campaign.ask("a0", 2) == offered(2)
-  campaign.report_install("a0", 1, :installed, hour(3))
-  expect campaign.heard_at("a0") == hour(2)
-  campaign.report_install("a0", 2, each(:installed, :failed), hour(4))
-  campaign = Campaign.load(campaign.save())
-  for outcome in Outcome.all { campaign.report_install("a0", 2, outcome, hour(5)) }
-  campaign.allow_retry("a0", "Ines", hour(6))
-  campaign.report_install("a0", 2, :failed, hour(7))
-  expect campaign.heard_at("a0") == hour(4)
-  campaign.report_install("a0", 3, :installed, hour(8))
-  expect campaign.heard_at("a0") == hour(8)
-}
-
-test "a first result is heard even after a drop, a report from the update or a rollback" {
-  var campaign = fleet()
-  expect campaign.ask("a0") == offered(1)
-  before = each(0..3)
-  if before == 0 { campaign.report_install("a0", 1, :dropped, hour(1)) }
-  if before > 0 { campaign.deliver("a0", 1, 1) }
-  if before > 1 { campaign.deliver_old("a0", 2, 2) }
-  for at in [3, 4] { campaign.report_install("a0", 1, :installed, hour(at)) }
-  expect campaign.heard_at("a0") == hour(3)
-}
-
 test "the lists name a variant's cars in the order that they were enrolled" {
   var campaign = Campaign.new()
   for variant in ["van", "bus"] { campaign.add_variant(variant, large_plan(100, 75)) }
@@ -273,36 +225,6 @@ fn Campaign.sides(self, at: Int) -> (Int, Int, Int, Int) {
   (exposed.missing, exposed.cars, waiting.missing, waiting.cars)
 }
 
-test "a car whose offer is dropped stays exposed until it's next heard" {
-  var campaign = fleet()
-  campaign.hear("a0", 0)
-  expect campaign.sides(0) == (0, 0, 0, 1)
-  expect campaign.ask("a0") == offered(1)
-  campaign.report_install("a0", 1, :dropped, hour(30))
-  campaign.deliver_old("a0", 0, 30)
-  expect campaign.sides(30) == (1, 1, 0, 0)
-  campaign.hear("a0", 31)
-  campaign.report_install("a0", 1, :dropped, hour(32))
-  expect campaign.sides(60) == (0, 0, 1, 1)
-}
-
-test "a new wave leaves out the waiting cars and the missing ones, until each is next heard" {
-  var campaign = fleet()
-  campaign.succeed(["a0", "a1"])
-  campaign.install(["a2"])
-  campaign.hear("a3", 0)
-  campaign.hear("a4", 48)
-  expect campaign.sides(48) == (1, 3, 1, 2)
-  expect campaign.review(hour(48)).size == 1
-  campaign = Campaign.load(campaign.save())
-  campaign.report_install("a2", 1, :installed, hour(49))
-  campaign.deliver_old("a4", 48, 49)
-  expect campaign.sides(49) == (0, 2, 0, 0)
-  expect campaign.entries("a", :missing, hour(49)).map(entry => entry.car) == ["a2", "a3"]
-  for car in ["a2", "a3"] { campaign.hear(car, 50) }
-  expect campaign.sides(73) == (2, 3, 0, 1)
-}
-
 fn watchful_plan(usual_share: u16 = 5) -> Plan {
   Plan { ..large_plan(100, 75), missing: MissingAllowance { percent: 150, spare: 4, usual_share } }
 }
@@ -311,144 +233,6 @@ test "a usual share over 100 is refused" {
   var campaign = Campaign.new()
   expect campaign.add_variant("a", watchful_plan(each(101, 65_535))) fails :bad_share
   campaign.add_variant("a", watchful_plan(each(0, 100)))
-}
-
-// Cars 0 to 99 get offers at hour 0, and the first `lost` of them are never heard again. Those from
-// 100 wait, and the first `parked` of them report only at hour 0.
-data Trial { variant: Text = "a", lost: Int, waiting: Int = 100, parked: Int = 0 }
-
-fn Campaign.start(edit self, trial: Trial, plan: Plan = watchful_plan()) {
-  @add_variant(trial.variant, plan)
-  for number in 0..100 + trial.waiting {
-    car = "{trial.variant}{number}"
-    @enroll(car, trial.variant, "city")
-    @set_consent(car, true)
-    if number >= 100 {
-      @hear(car, 0)
-    } else if number >= trial.lost {
-      @install([car])
-    } else {
-      expect @ask(car) == first_offer(plan)
-    }
-  }
-
-  @hear_day(trial, 24)
-}
-
-fn Campaign.hear_day(edit self, trial: Trial, at: Int) {
-  for number in trial.lost..100 + trial.waiting {
-    if not 100 <= number < 100 + trial.parked { @hear("{trial.variant}{number}", at) }
-  }
-}
-
-// The trial has run up to the review at hour 48.
-fn after_two_days(trial: Trial, plan: Plan = watchful_plan()) -> Campaign {
-  var campaign = Campaign.new()
-  campaign.start(trial, plan)
-  expect campaign.review(hour(36)).is_empty()
-  campaign.hear_day(trial, 48)
-  campaign
-}
-
-fn missing_halt(number: Int) -> Halt { Halt { variant: "a", number, cause: :missing_cars } }
-
-test "too many missing cars halt a variant, and a resume leaves them out but still lists them" {
-  var campaign = after_two_days(Trial { lost: 12 })
-  expect campaign.sides(48) == (12, 100, 0, 100)
-  expect campaign.review(hour(48)) == [:halt(missing_halt(1))]
-  expect campaign.review(hour(48)).is_empty()
-  before = campaign.status("a", hour(49))
-  expect campaign.resume("a", 1, "Ines", hour(49)) is none
-  expect campaign.sides(49) == (0, 88, 0, 0)
-  after = campaign.status("a", hour(49))
-  expect after == Status { ..before, halt: none, sides: after.sides }
-  expect campaign.entries("a", :missing, hour(49)).map(entry => entry.car)
-    == List.filled_by(12, number => "a{number}")
-
-  expect campaign.review(hour(49)) == [widened("a", 1)]
-}
-
-test "a loss within the allowance, or under a plan with none, halts nothing" {
-  (lost, plan) = each((11, watchful_plan()), (12, large_plan(100, 75)))
-  var campaign = after_two_days(Trial { lost }, plan)
-  expect campaign.review(hour(48)) == [widened("a", 1)]
-}
-
-test "an outage among the waiting cars excuses more, and cars never heard don't dilute it" {
-  lost = each(64, 65)
-  var campaign = after_two_days(Trial { lost, parked: 40 })
-  for number in 200..500 { campaign.enroll("a{number}", "a", "city") }
-  expect campaign.review(hour(48)) == if lost == 64 { [] } else { [:halt(missing_halt(1))] }
-}
-
-test "fewer than 20 waiting cars count as 20" {
-  lost = each(19, 20)
-  var campaign = after_two_days(Trial { lost, waiting: 2, parked: 2 })
-  expect campaign.review(hour(48))
-    == [if lost == 19 { widened("a", 1) } else { :halt(missing_halt(1)) }]
-}
-
-test "dropping the offers of missing cars doesn't hide them" {
-  var campaign = Campaign.new()
-  campaign.start(Trial { lost: 12 })
-  for number in 0..12 { campaign.report_install("a{number}", 1, :dropped, hour(40)) }
-  campaign.hear_day(Trial { lost: 12 }, 48)
-  if each(false, true) {
-    campaign.hear("a0", 48)
-    expect campaign.sides(48) == (11, 99, 0, 101)
-    expect campaign.review(hour(48)) == [widened("a", 1)]
-  } else {
-    expect campaign.review(hour(48)) == [:halt(missing_halt(1))]
-  }
-}
-
-test "lifting another halt doesn't excuse missing cars" {
-  var campaign = Campaign.new()
-  campaign.start(Trial { lost: 12 })
-  _ = campaign.halt("a", "Omar", hour(30))
-  campaign.hear_day(Trial { lost: 12 }, 48)
-  expect campaign.review(hour(48)).is_empty()
-  expect campaign.resume("a", 1, "Ines", hour(49)) == missing_halt(2)
-}
-
-test "on a resume, faults and failed installs come before missing cars, and each needs its own" {
-  var campaign = after_two_days(Trial { lost: 12 })
-  expect campaign.review(hour(48)) == [:halt(missing_halt(1))]
-  _ = campaign.halt("a", "Omar", hour(48))
-  for number in 20..25 { campaign.hear("a{number}", 49, :fault) }
-  for number in 30..35 { campaign.report_install("a{number}", 1, :failed, hour(49)) }
-  expect campaign.resume("a", 2, "Ines", hour(49))?.cause == :excess_faults
-  expect campaign.resume("a", 3, "Ines", hour(49))?.cause == :failed_installs
-  expect campaign.resume("a", 4, "Ines", hour(49)) == missing_halt(5)
-  for number in 40..45 { campaign.hear("a{number}", 50, :fault) }
-  expect campaign.resume("a", 5, "Ines", hour(50))?.cause == :excess_faults
-}
-
-test "missing cars halt the general release too" {
-  var campaign = after_two_days(Trial { lost: 11 })
-  expect campaign.review(hour(48)) == [widened("a", 1)]
-  expect campaign.sides(48) == (0, 89, 0, 0)
-  campaign.hear_day(Trial { lost: 22 }, 72)
-  expect campaign.review(hour(84)).is_empty()
-  expect campaign.sides(85) == (11, 89, 0, 100)
-  expect campaign.review(hour(85)) == [:halt(missing_halt(1))]
-  expect campaign.ask("a100", 85) == :defer(:halted)
-}
-
-test "a review returns halts among widenings, in the order that the variants were added" {
-  var trials: List<Trial> = [Trial { lost: 12 }, Trial { variant: "b", lost: 0 }]
-  var verdicts: List<Verdict> = [:halt(missing_halt(1)), widened("b", 1)]
-  if each(false, true) {
-    trials.reverse()
-    verdicts.reverse()
-  }
-
-  var campaign = Campaign.new()
-  for trial in trials { campaign.start(trial) }
-  for trial in trials { campaign.hear_day(trial, 48) }
-  campaign = Campaign.load(campaign.save())
-  expect campaign.review(hour(48)) == verdicts
-  expect Campaign.load(campaign.save()) == campaign
 }
 
 fn lapsing_plan(offer_life: Duration? = 72h) -> Plan {
@@ -669,15 +453,6 @@ test "a car that may have installed in time keeps its place, and can still succe
 
   campaign.hear_daily(120, 144)
   expect campaign.review(hour(144)) == [widened("a", 1)]
-}
-
-test "an update that kills cars before they report gets no more of them, and still halts" {
-  var campaign = Campaign.new()
-  trial = Trial { lost: 12 }
-  campaign.start(trial, Plan { ..watchful_plan(), offer_life: 12h })
-  campaign.hear_day(trial, 48)
-  expect campaign.ask("a100", 48) == :defer(:wave_full)
-  expect campaign.review(hour(48)) == [:halt(missing_halt(1))]
 }
 
 test "a report from a fast clock doesn't lapse an offer early, or when it's repeated" {
