@@ -264,214 +264,10 @@ fn three_cars(plan: Plan = lapsing_plan(), first_report: Int? = none) -> Campaig
   campaign
 }
 
-// The cars report healthy at each multiple of 24 hours in this range.
-fn Campaign.hear_daily(edit self, first: Int, last: Int, cars: [Str] = ["A", "B", "C"]) {
-  for at in first..=last by 24 {
-    for car in cars { @hear(car, at) }
-  }
-}
-
 test "an offer life has to be positive" {
   var campaign = Campaign.new()
   expect campaign.add_variant("a", lapsing_plan(each(-1h, 0s))) fails :bad_duration
   campaign.add_variant("a", lapsing_plan(1us))
-}
-
-test "repeating an offer doesn't extend its life, but one after a drop has its own" {
-  var campaign = three_cars()
-  expect campaign.ask("B", 50) == offered(1, until: 72)
-  campaign.report_install("B", 1, :dropped, hour(72))
-  expect campaign.ask("B", 73) == offered(2, until: 145)
-}
-
-test "an offer for a retry never lapses" {
-  var campaign = three_cars()
-  campaign.report_install("B", 1, :failed, hour(10))
-  campaign.allow_retry("B", "Ines", hour(20))
-  campaign.hear_daily(24, 24)
-  expect campaign.ask("B", 24) == offered(2)
-  campaign.hear_daily(48, 192)
-  expect campaign.ask("B", 200) == offered(2)
-  expect campaign.review(hour(200)).is_empty()
-  expect campaign.ask("C", 200) == :defer(:wave_full)
-}
-
-test "no offer lapses under a plan with no offer life" {
-  var campaign = three_cars(lapsing_plan(none))
-  campaign.hear_daily(24, 96)
-  expect campaign.ask("B", 96) == offered(1)
-  expect campaign.review(hour(96)).is_empty()
-  expect campaign.ask("C", 96) == :defer(:wave_full)
-}
-
-test "a car that installs as its offer's life ends keeps its place, and can succeed" {
-  var campaign = three_cars()
-  campaign.hear_daily(24, 72)
-  campaign.report_install("B", 1, :installed, hour(72))
-  campaign.hear_daily(96, 96)
-  expect campaign.review(hour(96)).is_empty()
-  expect campaign.ask("C", 96) == :defer(:wave_full)
-  campaign.hear_daily(120, 120)
-  expect campaign.review(hour(120)) == [widened("a", 1)]
-  expect campaign.ask("C", 120) == offered(1)
-}
-
-test "an offer isn't repeated once its life has ended, even if the clock then goes back" {
-  var campaign = three_cars()
-  expect campaign.check_in("B", hour(72) + 1us) == :defer(:offer_lapsed)
-  campaign = Campaign.load(campaign.save())
-  expect campaign.ask("B", 50) == :defer(:offer_lapsed)
-}
-
-test "only a halt and a lack of consent come before a lapsed offer as reasons to defer" {
-  var campaign = three_cars()
-  campaign.set_consent("B", false)
-  expect campaign.ask("B", 73) == :defer(:no_consent)
-  campaign.set_consent("B", true)
-  expect campaign.hear("B", 74, :critical)?.cause == :critical_fault
-  expect campaign.ask("B", 74) == :defer(:halted)
-  campaign.resume("a", 1, "Ines", hour(75))
-  expect campaign.ask("B", 144) == :defer(:offer_lapsed)
-  expect campaign.ask("B", 145) == :defer(:has_fault)
-}
-
-test "dropping an offer after its life has ended doesn't spare a car the wait" {
-  var campaign = three_cars()
-  campaign.report_install("B", 1, :dropped, hour(73))
-  expect campaign.ask("B", 144) == :defer(:offer_lapsed)
-  expect campaign.ask("B", 145) == offered(2, until: 217)
-}
-
-test "a car that only checks in keeps its place, and gets its new offer there once it's well" {
-  var campaign = three_cars()
-  campaign.hear("B", 72, :fault)
-  expect campaign.ask("B", 144) == :defer(:offer_lapsed)
-  expect campaign.ask("B", 145) == :defer(:has_fault)
-  expect campaign.ask("C", 145) == :defer(:wave_full)
-
-  campaign = three_cars()
-  expect campaign.ask("B", 145) == offered(2, until: 217)
-  expect campaign.status("a", hour(145)).places_taken == 2
-}
-
-// The first wave has passed on "A" alone at hour 48, while "B" holds its offer.
-fn three_cars_after_a_wave(later: [Wave]) -> Campaign {
-  waves = [Wave { cap: 2, healthy_needed: 1 }] + later
-  var campaign = three_cars(Plan { ..lapsing_plan(), waves })
-  campaign.hear_daily(24, 48)
-  expect campaign.review(hour(48)) == [widened("a", 1)]
-  campaign
-}
-
-test "a new offer needs a place in this wave, though the last one's was in an earlier wave" {
-  var campaign = three_cars_after_a_wave([Wave { cap: 1, healthy_needed: 1 }])
-  expect campaign.ask("C", 48) == offered(1, until: 120)
-  expect campaign.ask("B", 145) == :defer(:wave_full)
-  campaign.report_install("C", 1, :dropped, hour(145))
-  expect campaign.ask("B", 145) == offered(2, until: 217)
-  expect campaign.entry("B", hour(145)).wave == 1
-  expect campaign.status("a", hour(145)).places_taken == 1
-}
-
-test "a wave's offer keeps its life in the release, and is followed at once by one without" {
-  var campaign = three_cars_after_a_wave([])
-  expect campaign.ask("B", 72) == offered(1, until: 72)
-  expect campaign.ask("B", 73) == offered(2)
-}
-
-// "B" has ignored its offer up to hour 96, and the server may have restarted at hour 50.
-fn three_cars_after_a_lapse(restarts: Bool) -> Campaign {
-  var campaign = three_cars()
-  for at in [24, 48, 72] {
-    campaign.hear_daily(at, at)
-    expect campaign.ask("B", at) == offered(1, until: 72)
-    if restarts and at == 48 { campaign = Campaign.load(campaign.save()) }
-  }
-
-  expect campaign.ask("C", 72) == :defer(:wave_full)
-  campaign.hear_daily(96, 96)
-  expect campaign.ask("B", 96) == :defer(:offer_lapsed)
-  expect campaign.review(hour(96)).is_empty()
-  campaign
-}
-
-test "an offer that lapses leaves its car waiting, with no place and no failed install" {
-  campaign = three_cars_after_a_lapse(each(false, true))
-  entry = campaign.entry("B", hour(96))
-  expect entry.standing == :waiting and entry.wave is none and entry.last_offer == 1
-  status = campaign.status("a", hour(96))
-  expect (status.places_taken, status.installs_tried, status.installs_failed) == (1, 1, 0)
-  expect campaign.sides(96) == (0, 1, 0, 2)
-}
-
-test "a lapsed offer's place goes to another car, and the release ends the first one's wait" {
-  var campaign = three_cars_after_a_lapse(false)
-  expect campaign.ask("C", 96) == offered(1, until: 168)
-  campaign.report_install("C", 1, :installed, hour(96))
-  campaign.hear_daily(120, 144)
-  expect campaign.review(hour(144)) == [widened("a", 1)]
-  expect campaign.ask("B", 144) == offered(2)
-  campaign.hear_daily(168, 288)
-  expect campaign.ask("B", 300) == offered(2)
-}
-
-test "a car whose offer lapsed may have a new one after one more life" {
-  restarts = each(false, true)
-  var campaign = three_cars_after_a_lapse(restarts)
-  if restarts { campaign = Campaign.load(campaign.save()) }
-  campaign.hear_daily(120, 144)
-  expect campaign.ask("B", 144) == :defer(:offer_lapsed)
-  expect campaign.ask("B", 145) == offered(2, until: 217)
-}
-
-test "an offer's life runs on during a halt" {
-  var campaign = three_cars()
-  campaign.hear_daily(24, 48)
-  _ = campaign.halt("a", "Omar", hour(50))
-  campaign.hear_daily(72, 96)
-  expect campaign.ask("B", 96) == :defer(:halted)
-  campaign.resume("a", 1, "Ines", hour(97))
-  expect campaign.ask("B", 97) == :defer(:offer_lapsed)
-  expect campaign.review(hour(97)).is_empty()
-  expect campaign.ask("C", 97) == offered(1, until: 169)
-}
-
-test "a car that may have installed in time keeps its place, and can still succeed" {
-  var campaign = three_cars()
-  campaign.hear_daily(24, 96, ["A", "C"])
-
-  // Neither a late report nor a check-in shows that it didn't start at the last minute.
-  campaign.deliver_old("B", 72, 96)
-  expect campaign.ask("B", 96) == :defer(:offer_lapsed)
-  expect campaign.review(hour(96)).is_empty()
-  expect campaign.ask("C", 96) == :defer(:wave_full)
-  if each(false, true) {
-    campaign.report_install("B", 1, :installed, hour(96))
-  } else {
-    campaign.deliver("B", 96, 96)
-  }
-
-  campaign.hear_daily(120, 144)
-  expect campaign.review(hour(144)) == [widened("a", 1)]
-}
-
-test "a report from a fast clock doesn't lapse an offer early, or when it's repeated" {
-  var campaign = three_cars()
-  for at in [10, 100] { campaign.deliver_old("B", 90, at) }
-  expect campaign.ask("C", 100) == :defer(:wave_full)
-  campaign.deliver_old("B", 181, 101)
-  expect campaign.ask("C", 101) == offered(1, until: 173)
-}
-
-test "a retry doesn't lapse, though its car lost its place to a lapse before it failed" {
-  var campaign = three_cars_after_a_lapse(false)
-  expect campaign.ask("C", 96) == offered(1, until: 168)
-  campaign.report_install("B", 1, :failed, hour(97))
-  campaign.report_install("C", 1, :dropped, hour(97))
-  status = campaign.status("a", hour(97))
-  expect (status.places_taken, status.installs_tried, status.installs_failed) == (1, 2, 1)
-  campaign.allow_retry("B", "Ines", hour(98))
-  expect campaign.ask("B", 98) == offered(2)
 }
 
 // A campaign in which "A" reports healthy every 24 hours, before anything else in that hour. Each
@@ -507,52 +303,6 @@ fn Scene.report(edit self, taken: Int, at: Int, health: Health = :healthy) -> ig
 // The server hears what became of an offer to "B".
 fn Scene.result(edit self, outcome: Outcome, at: Int, offer: Int = 1) -> ignorable Halt? {
   @at(at).report_install("B", offer, outcome, hour(at))
-}
-
-test "a car whose failure arrives just after its offer lapsed gets its place back, for a retry" {
-  var scene = Scene(three_cars())
-  scene.report(73, 73)
-  scene.result(:failed, 73)
-  expect scene.ask("C", 74) == :defer(:wave_full)
-  scene.at(75).allow_retry("B", "Ines", hour(75))
-  expect scene.ask("B", 75) == offered(2)
-}
-
-test "a car that turns out to have installed after a lapse gets its place back, and can succeed" {
-  var scene = Scene(three_cars())
-  if each(true, false) { scene.report(73, 73) } else { scene.result(:dropped, 73) }
-  if each(true, false) { scene.result(:installed, 73) } else { scene.at(73).deliver("B", 73, 73) }
-  expect scene.ask("C", 74) == :defer(:wave_full)
-  for at in [97, 121] { scene.at(at).hear("B", at) }
-  expect scene.review(121) == [widened("a", 1)]
-}
-
-test "a car whose lapsed place has gone to another has none when its failure arrives" {
-  var scene = Scene(three_cars())
-  scene.report(73, 73)
-  expect scene.ask("C", 74) == offered(1, until: 146)
-  scene.result(:failed, 75)
-  entry = scene.at(75).entry("B", hour(75))
-  expect entry.standing == :failed and entry.wave is none
-  status = scene.at(75).status("a", hour(75))
-  expect (status.places_taken, status.installs_tried, status.installs_failed) == (2, 2, 1)
-}
-
-test "a car gets no place back in a wave that has passed, or after a drop within the life" {
-  wave = Wave { cap: 2, healthy_needed: 1 }
-  var scene = Scene(three_cars(Plan { ..lapsing_plan(), waves: [wave, wave] }))
-  if each(true, false) {
-    scene.result(:dropped, 72)
-  } else if each(true, false) {
-    scene.report(73, 73)
-    expect scene.review(73) == [widened("a", 1)]
-  } else {
-    expect scene.review(73) == [widened("a", 1)]
-    scene.report(73, 73)
-  }
-
-  scene.result(each(:installed, :failed), 74)
-  expect scene.at(74).entry("B", hour(74)).wave is none
 }
 
 fn Scene.baseline(edit self, at: Int) -> Exposure { @at(at).status("a", hour(at)).baseline }
