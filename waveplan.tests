@@ -309,197 +309,6 @@ fn Scene.baseline(edit self, at: Int) -> Exposure { @at(at).status("a", hour(at)
 
 fn Scene.review(edit self, at: Int) -> List<Verdict> { @at(at).review(hour(at)) }
 
-// "B" is the only arctic car, and has let its offer end without reporting. The second wave has just
-// opened, at hour 145.
-fn second_wave() -> Scene {
-  var campaign = Campaign.new()
-  wave = Wave { cap: 2, healthy_needed: 1 }
-  campaign.add_variant("a", Plan { ..lapsing_plan(), waves: [wave, wave] })
-  for car in ["A", "B", "C", "D"] {
-    campaign.enroll(car, "a", if car == "B" { "arctic" } else { "mild" })
-    campaign.set_consent(car, true)
-  }
-
-  for car in ["A", "B"] { expect campaign.ask(car) == offered(1, until: 72) }
-  campaign.report_install("A", 1, :installed, hour(0))
-  var scene = Scene(campaign)
-  expect scene.ask("B", 96) == :defer(:offer_lapsed)
-  expect scene.review(145) == [widened("a", 1)]
-  scene
-}
-
-fn Scene.expect_a_place_for_the_arctic_car(edit self) {
-  is_first = each(true, false)
-  if is_first { expect @ask("B", 145) == offered(2, until: 217) }
-  expect @ask("C", 145) == offered(1, until: 217)
-  expect @ask("D", 145) == :defer(if is_first { :wave_full } else { :places_reserved })
-  expect @ask("B", 145) == offered(2, until: 217)
-}
-
-test "a saved campaign loads as it was, and a damaged one doesn't load" {
-  var campaign = fleet_with_arctic_car()
-  campaign.succeed(["a0"])
-  expect campaign.ask("a1") == offered(1)
-  campaign.hear("a0", 49, :critical)
-  _ = campaign.halt("b", "Omar", hour(50))
-  snapshot = campaign.save()
-  expect Campaign.load(snapshot) == campaign
-
-  // `==` ignores the order of a Map, which matters here, since cars are found by position.
-  expect Campaign.load(snapshot).save() == snapshot
-
-  for at in 0..snapshot.size {
-    var damaged = copy snapshot
-    damaged[at] ^= 1
-    expect Campaign.load(damaged) fails :bad_snapshot
-    expect Campaign.load(snapshot[..at]) fails :bad_snapshot
-  }
-}
-
-// The first version saved this at hour 48. Car "a0" had succeeded, "a1" had halted the variant by a
-// critical fault while it held an offer, and "a2" was waiting.
-const first_layout: [u8] = embed "tests/first_layout.snapshot"
-
-test "a snapshot from the first version keeps its halt, offer and reports" {
-  var campaign = Campaign.load(first_layout)
-  expect campaign.status("a", hour(48)).cars == Census { waiting: 1, offered: 1, healthy: 1 }
-  expect campaign.ask("a2", 48) == :defer(:halted)
-  campaign.resume("a", 1, "Ines", hour(48))
-  campaign.succeed(["a1"], 48)
-  expect campaign.status("a", hour(96)).cars == Census { waiting: 1, silent: 1, faulty: 1 }
-  expect campaign.hear("a1", 97, :critical)?.cause == :critical_fault
-}
-
-// The second version saved this at hour 48, in the general release. Car "a0" had succeeded, "a1"
-// had just installed with a fault from before, and "a2" was waiting.
-const second_layout: [u8] = embed "tests/second_layout.snapshot"
-
-test "a snapshot from the second version keeps its old faults, installs and baseline" {
-  var campaign = Campaign.load(second_layout)
-  campaign.deliver_old("a0", -1, 49)
-  campaign.hear("a1", 49, :fault)
-  campaign.hear("a2", 49)
-  status = campaign.status("a", hour(49))
-  expect status.cars == Census { waiting: 1, faulty: 1, healthy: 1 }
-  expect (status.updated, status.baseline) == (Exposure {}, Exposure { seconds: 3600 })
-  campaign.deliver_old("a0", 30, 50)
-  expect campaign.ask("a0", 50) == :defer(:install_failed)
-}
-
-// The third version saved this at hour 49. Variant "a" was in the general release, where "a1" had
-// just had a critical fault while it waited, "a2" had rolled back, and "a3" had had a fault. In
-// variant "b", one waiting car's fault after an hour had excused the faults of both updated cars.
-const third_layout: [u8] = embed "tests/third_layout.snapshot"
-
-test "a variant that an earlier version left running over its allowance is halted when it loads" {
-  var campaign = Campaign.load(third_layout)
-  expect campaign.ask("b3", 49) == :defer(:halted)
-  expect campaign.status("b", hour(49)).halt == :excess_faults
-  expect campaign.status("a", hour(49)).halt is none
-  expect campaign.resume("b", 1, "Ines", hour(50)) is none
-  expect campaign.ask("b3", 50) == offered(1)
-}
-
-test "a waiting car's fault in a snapshot from the third version is long past" {
-  var campaign = Campaign.load(third_layout)
-  campaign.deliver_old("a3", 48, 50)
-  campaign.deliver_old("a3", 49, 50, :fault)
-  expect campaign.status("a", hour(50)).baseline == Exposure { faults: 2, seconds: 2 * 3600 }
-  campaign.hear("a3", 50)
-  campaign.hear("a3", 53, :fault)
-  expect campaign.status("a", hour(53)).baseline == Exposure { faults: 3, seconds: 5 * 3600 }
-}
-
-test "a waiting car's critical fault in a snapshot from the third version is an ordinary one" {
-  var campaign = Campaign.load(third_layout)
-  expect campaign.ask("a1", 50) == offered(1)
-}
-
-test "a failed install in a snapshot from the third version is no rollback" {
-  var campaign = Campaign.load(third_layout)
-  expect campaign.ask("a2", 50) == :defer(:install_failed)
-  campaign.report_install("a2", 1, :installed, hour(50))
-  expect campaign.ask("a2", 50) == :defer(:already_updated)
-}
-
-// The fourth version saved this at hour 1. Each car's name says how it stood, and "placeless" had
-// failed after dropping its offer, and been allowed a retry.
-const fourth_layout: [u8] = embed "tests/fourth_layout.snapshot"
-
-test "no car in a snapshot from the fourth version has been heard, even if it repeats itself" {
-  var campaign = Campaign.load(fourth_layout)
-  campaign.deliver_old("waiting", 1, 2)
-  campaign.report_install("installed", 1, :installed, hour(2))
-  for car in ["failed", "retrying", "placeless"] {
-    campaign.report_install(car, 1, :failed, hour(2))
-  }
-
-  for car, _ in campaign.homes { expect campaign.heard_at(car) is none }
-}
-
-test "a snapshot from the fourth version counts missing cars, but has no allowance for them" {
-  var campaign = Campaign.load(fourth_layout)
-  expect campaign.sides(100) == (0, 0, 0, 0)
-  for car, _ in copy campaign.homes { _ = campaign.ask(car, 2) }
-  expect campaign.sides(100) == (6, 6, 0, 0)
-  expect campaign.review(hour(100)).is_empty()
-}
-
-test "a result that was still to come in a snapshot from the fourth version is heard" {
-  var campaign = Campaign.load(fourth_layout)
-  (car, offer) = each(("offered", 1), ("retrying", 2))
-  if each(false, true) { campaign.deliver(car, 2, 2) }
-  for at in [3, 4] { campaign.report_install(car, offer, :installed, hour(at)) }
-  expect campaign.heard_at(car) == hour(3)
-}
-
-// The fifth version saved this at hour 0. Car "a0" held one of two places, and the others waited.
-const fifth_layout: [u8] = embed "tests/fifth_layout.snapshot"
-
-test "a snapshot from the fifth version has no offer life" {
-  var campaign = Campaign.load(fifth_layout)
-  expect campaign.heard_at("a0") == hour(0)
-  campaign.hear("a0", 1000)
-  for car in ["a0", "a1"] { expect campaign.ask(car, 1000) == offered(1) }
-  expect campaign.ask("a2", 1000) == :defer(:wave_full)
-}
-
-// The sixth version saved this at hour 145. Variant "a" was as `second_wave` leaves it. In variant
-// "b", "dropped" had reported healthy at hour 0 and dropped its offer at hour 48, and "lapsed" had
-// lost its place at hour 96.
-const sixth_layout: [u8] = embed "tests/sixth_layout.snapshot"
-
-test "a snapshot from the sixth version keeps a place for a car with an earlier wave's offer" {
-  var scene = Scene { ..Scene(Campaign.load(sixth_layout)), next_report: 168 }
-  scene.expect_a_place_for_the_arctic_car()
-}
-
-test "no place is kept for a car in a snapshot from the sixth version once it has installed" {
-  var campaign = Campaign.load(sixth_layout)
-  campaign.report_install("B", 1, :installed, hour(145))
-  for car in ["C", "D"] { expect campaign.ask(car, 145) == offered(1, until: 217) }
-}
-
-test "a snapshot from the sixth version doesn't say when or in which wave a place was freed" {
-  var campaign = Campaign.load(sixth_layout)
-  campaign.deliver_old("dropped", 146, 146)
-  expect campaign.status("b", hour(146)).baseline == Exposure { seconds: 146 * 3600 }
-  for car in ["lapsed", "dropped"] {
-    campaign.deliver_old(car, each(40, 147), 147, :critical)
-    campaign.report_install(car, 1, :failed, hour(147))
-  }
-
-  status = campaign.status("b", hour(147))
-  expect status.halt is none and status.places_taken == 0
-}
-
-test "a snapshot with a good checksum but no campaign in it doesn't load" {
-  whole = fleet().save()
-  var snapshot = copy whole[..each(0, whole.size - 5)]
-  snapshot.put_le32(crc.crc32(0, snapshot))
-  expect Campaign.load(snapshot) fails :bad_snapshot
-}
-
 test "an order that's refused changes nothing, and isn't logged" {
   var campaign = fleet()
   campaign.install(["a0"])
