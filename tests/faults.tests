@@ -1,6 +1,6 @@
 // Which faults on the update are counted, and how many of them halt a variant.
 
-import ./fleets { fleet, large_fleet, released_fleet, small_plan }
+import ./fleets { fleet, large_fleet, released_fleet, small_plan, three_cars }
 import ./scene { Scene, Software, hour, offered }
 import /core/car { Health }
 import /core/evidence { Exposure }
@@ -156,6 +156,17 @@ test "in the release, a fault from before the update isn't blamed on it" {
   expect scene.report_health("a3", 50, :fault) is none
   scene.report_health("a1", 51)
   expect scene.report_health("a1", 52, :fault)?.cause == :excess_faults
+}
+
+test "a fault that was taken by the time of a drop doesn't excuse one on the update" {
+  var scene = three_cars()
+  scene.report_install("B", 1, :dropped, 50)
+  (taken, counted) = each((50, 1), (51, 0))
+  scene.report_health("B", 52, :fault, dated: hour(taken))
+  scene.report_health("B", 60, :fault, from: :update)
+  status = scene.status("a", 60)
+  expect status.updated.faults == counted and status.baseline == Exposure {}
+  expect scene.entry("B", 60).standing == :faulty
 }
 
 test "an old fault excuses nothing once the car is known to have recovered, however late" {

@@ -1,8 +1,8 @@
 // The plans and the starting points that the tests of several rules share.
 
-import ./scene { Scene, first_offer, hour, offered, widened }
+import ./scene { Scene, critical_halt, first_offer, hour, offered, widened }
 import /core/plan { Allowance, MissingAllowance, Plan, Wave }
-import /waveplan { Campaign }
+import /waveplan { Campaign, Halt }
 
 pub fn small_plan() -> Plan {
   Plan {
@@ -114,4 +114,39 @@ pub fn expect_a_place_for_the_arctic_car(edit scene: Scene) {
   expect scene.check_in("C", 145) == offered(1, until: 217)
   expect scene.check_in("D", 145) == :defer(if is_first { :wave_full } else { :places_reserved })
   expect scene.check_in("B", 145) == offered(2, until: 217)
+}
+
+// At hour 73, "B" has lost its place to a lapse, a person has halted the variant, and "B"'s owner
+// has withdrawn consent.
+pub fn three_cars_halted_after_a_lapse() -> Scene {
+  var scene = three_cars()
+  scene.report_health("B", 73)
+  _ = scene.halt("a", "Omar", 73)
+  scene.set_consent("B", false)
+  scene
+}
+
+// From there, "B" turns out to have installed.
+pub fn expect_a_place_back_despite_the_halt(edit scene: Scene) {
+  expect scene.report_install("B", 1, :installed, 74) is none
+  entry = scene.entry("B", 74)
+  expect entry.standing == :observing and entry.wave == 0
+  status = scene.status("a", 74)
+  expect (status.places_taken, status.installs_tried) == (2, 2)
+  expect status.halt == :ordered and status.last_halt == 1
+}
+
+// "B"'s clock was 10 hours fast at hour 24, and it has dropped its offer at hour 50.
+pub fn three_cars_after_a_fast_clock_and_a_drop() -> Scene {
+  var scene = three_cars()
+  scene.report_health("B", 24, dated: hour(34))
+  scene.report_install("B", 1, :dropped, 50)
+  scene
+}
+
+// From there, "B" reports a critical fault, by a clock that's still as fast.
+pub fn expect_a_halt_only_for_a_fault_taken_by_the_drop(edit scene: Scene) {
+  (at, halt) = each<(Int, Halt?)>((50, critical_halt(1)), (51, none))
+  expect scene.report_health("B", at, :critical, dated: hour(at + 10)) == halt
+  expect scene.status("a", at).halt == halt?.cause
 }

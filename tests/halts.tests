@@ -1,6 +1,9 @@
 // Halts for a critical fault or on an order, and what it takes to lift one.
 
-import ./fleets { fleet, small_plan, three_cars }
+import ./fleets {
+  expect_a_halt_only_for_a_fault_taken_by_the_drop, three_cars_after_a_fast_clock_and_a_drop, fleet,
+  small_plan, three_cars,
+}
 import ./scene { Scene, critical_halt, hour, offered, widened }
 import /core/plan { Allowance, Plan }
 import /waveplan { Halt, Order }
@@ -83,6 +86,11 @@ test "a critical fault that arrives after a drop halts only if it was taken by t
     expect scene.report_health("B", 60, :critical, from: :old_software, dated: hour(51)) is none
     expect scene.check_in("C", 61) == offered(1, until: 133)
   }
+}
+
+test "a fast clock's date is set back before a critical fault is compared with a drop" {
+  var scene = three_cars_after_a_fast_clock_and_a_drop()
+  expect_a_halt_only_for_a_fault_taken_by_the_drop(edit scene)
 }
 
 test "a critical fault after a drop halts when that offer's failure arrives, despite a recovery" {

@@ -1,6 +1,6 @@
 // Failed installs, rollbacks, and the orders to retry that follow them.
 
-import ./fleets { fleet, fleet_with_one_observed, large_fleet, small_plan }
+import ./fleets { fleet, fleet_with_one_observed, large_fleet, small_plan, three_cars }
 import ./scene { hour, offered }
 import /core/plan { Allowance, Plan }
 import /core/rollout { Deferral }
@@ -135,6 +135,19 @@ test "a failed install is tried again only on an order, in its own place, and is
   expect scene.check_in("a1") == offered(2)
   scene.succeed(["a1"])
   expect scene.review(48).is_empty()
+}
+
+test "a retry that fails isn't counted again, and the next one needs another order" {
+  var scene = three_cars()
+  scene.report_install("B", 1, :failed, 1)
+  scene.allow_retry("B", "Ines", 2)
+  expect scene.check_in("B", 2) == offered(2)
+  scene.report_install("B", 2, :failed, 3)
+  expect scene.check_in("B", 4) == :defer(:install_failed)
+  status = scene.status("a", 4)
+  expect (status.installs_tried, status.installs_failed) == (2, 1)
+  scene.allow_retry("B", "Ines", 5)
+  expect scene.check_in("B", 5) == offered(3)
 }
 
 test "late word of an install that was rolled back doesn't undo an order to retry" {

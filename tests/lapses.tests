@@ -1,6 +1,8 @@
 // When an offer's life ends, what frees its place, and when its car gets that place back.
 
-import ./fleets { lapsing_plan, three_cars }
+import ./fleets {
+  expect_a_place_back_despite_the_halt, lapsing_plan, three_cars, three_cars_halted_after_a_lapse,
+}
 import ./scene { Scene, hour, offered, widened }
 import /core/plan { Plan, Wave }
 
@@ -222,6 +224,11 @@ test "a car that turns out to have installed after a lapse gets its place back, 
   expect scene.check_in("C", 74) == :defer(:wave_full)
   for at in [97, 121] { scene.report_health("B", at) }
   expect scene.review(121) == [widened("a", 1)]
+}
+
+test "neither a halt nor a lack of consent keeps a car from getting its place back" {
+  var scene = three_cars_halted_after_a_lapse()
+  expect_a_place_back_despite_the_halt(edit scene)
 }
 
 test "a car whose lapsed place has gone to another has none when its failure arrives" {

@@ -126,3 +126,18 @@ test "a car's early reports gain nothing by arriving again after a wrong date ha
   entry = scene.entry("B", 120)
   expect entry.standing == :silent and entry.is_missing
 }
+
+test "a clock that stays further ahead than a car's reports are apart never outlives a wild date" {
+  first_report = each(100, 30)
+  var scene = three_cars(first_report: first_report)
+  scene.report_install("B", 1, :installed, 0)
+  for at in 24..=480 by 24 {
+    scene.report_health("B", at, from: :update, dated: hour(at + 30))
+    opens_release = first_report == 30 and at == 48
+    expect scene.review(at) == if opens_release { [widened("a", 1)] } else { [] }
+  }
+
+  entry = scene.entry("B", 480)
+  expect entry.standing == if first_report == 100 { :silent } else { :healthy }
+  expect not entry.is_missing
+}

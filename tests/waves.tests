@@ -1,6 +1,6 @@
 // Who gets a place in a wave, and when the next wave opens.
 
-import ./fleets { fleet }
+import ./fleets { fleet, three_cars }
 import ./scene { offered, widened }
 
 test "only a car whose owner consents is offered the update" {
@@ -66,4 +66,13 @@ test "a person can make room in a wave that's stuck, but the wave still has to p
   scene.succeed(["a3"])
   expect scene.check_in("a4") == :defer(:wave_full)
   expect scene.review(48).size == 1
+}
+
+test "no cap can be raised in the general release" {
+  var scene = three_cars()
+  scene.report_install("B", 1, :installed, 0)
+  for at in [24, 48] { scene.report_health("B", at) }
+  expect scene.review(48) == [widened("a", 1)]
+  expect scene.raise_cap("a", each(0, 1), 3, "Ines", 49) fails :stale_order
+  expect scene.campaign.order_log().is_empty()
 }
