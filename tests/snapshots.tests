@@ -1,9 +1,13 @@
 // Saving and loading, and going on from a snapshot that an earlier version saved.
 
 import crc
-import ./fleets { expect_a_place_for_the_arctic_car, fleet, fleet_with_arctic_car }
+import ./fleets {
+  expect_a_halt_only_for_a_fault_taken_by_the_drop, expect_a_place_back_despite_the_halt,
+  expect_a_place_for_the_arctic_car, fleet, fleet_with_arctic_car, large_plan,
+}
 import ./scene { Scene, hour, offered }
 import /core/evidence { Exposure }
+import /core/plan { Plan }
 import /core/status { Census }
 import /waveplan { Campaign }
 
@@ -171,4 +175,43 @@ test "a snapshot from the sixth version doesn't say when or in which wave a plac
 
   status = scene.status("b", 147)
   expect status.halt is none and status.places_taken == 0
+}
+
+// The seventh version saved this at the end of the next test's story. It's also today's layout.
+const seventh_layout: [u8] = embed "snapshots/seventh_layout.snapshot"
+
+// Saving and loading could agree with each other, and still mix up two of a car's fields.
+test "each field of a car in a snapshot from the seventh version means what it did" {
+  var scene = fleet(Plan { ..large_plan(9, 9), offer_life: 72h }, 11)
+  for number in 0..10 { scene.report_health("a{number}", 0) }
+  scene.install(["a0", "a1", "a2"], 1)
+  for car in ["a3", "a4", "a5", "a6", "a7"] { _ = scene.check_in(car, 1) }
+  scene.report_health("a0", 24, dated: hour(30))
+  scene.report_health("a1", 24, :fault)
+  scene.report_health("a2", 24, from: :old_software)
+  scene.report_install("a3", 1, :failed, 24)
+  scene.allow_retry("a3", "Ines", 25)
+  _ = scene.check_in("a3", 25)
+  scene.report_install("a4", 1, :dropped, 25)
+  scene.report_health("a4", 26, :critical)
+  scene.report_install("a5", 1, :dropped, 26)
+  scene.report_health("a8", 26, :fault)
+  scene.report_health("a6", 80, :critical)
+  expect Campaign.load(seventh_layout) == scene.campaign
+}
+
+// The seventh version saved this as `three_cars_halted_after_a_lapse` leaves the campaign.
+const after_a_lapse: [u8] = embed "snapshots/seventh_layout_after_a_lapse.snapshot"
+
+test "a car in a snapshot from the seventh version gets its lapsed place back" {
+  var scene = Scene { ..Scene(Campaign.load(after_a_lapse)), next_daily_report: 96 }
+  expect_a_place_back_despite_the_halt(edit scene)
+}
+
+// The seventh version saved this as `three_cars_after_a_fast_clock_and_a_drop` leaves the campaign.
+const after_a_drop: [u8] = embed "snapshots/seventh_layout_after_a_drop.snapshot"
+
+test "a snapshot from the seventh version keeps a car's fast clock and the time of its drop" {
+  var scene = Scene { ..Scene(Campaign.load(after_a_drop)), next_daily_report: 72 }
+  expect_a_halt_only_for_a_fault_taken_by_the_drop(edit scene)
 }
