@@ -1,5 +1,7 @@
 // What's known about one car.
 
+part car/terms
+
 import bytes { Bytes }
 import ./evidence { Exposure }
 import ./plan { Plan }
@@ -176,18 +178,6 @@ pub fn Car.is_first_result(self, offer: Int, outcome: Outcome) -> Bool {
 
 pub fn Car.heard_at(self) -> Moment? { @contact?.heard_at }
 
-// It has just been heard, and is back in the comparison on the side that its record shows.
-pub spec fn Car.is_just_heard(self, now: Moment) -> Bool {
-  @heard_at() == now and @is_compared() and @is_exposed() == not @is_waiting()
-}
-
-// It hasn't been heard since it was like this, nor left out or let back in, nor made waiting.
-pub spec fn Car.is_unheard_since(self, was: Car) -> Bool {
-  @heard_at() == was.heard_at()
-    and @is_compared() == was.is_compared()
-    and (@is_exposed() or not was.is_exposed() or was.heard_at() is none)
-}
-
 pub fn Car.is_missing(self, plan: Plan, now: Moment) -> Bool {
   @heard_at() is some(heard_at) and now - heard_at > plan.max_silence
 }
@@ -200,42 +190,11 @@ pub fn Car.is_exposed(self) -> Bool {
   @wave is not none or @install is not :untried or @contact?.has_dropped == true
 }
 
-// The update can't have touched it.
-pub spec fn Car.is_waiting(self) -> Bool { @install is :untried and @wave is none }
-
-// Any place that it had was freed before this time.
-spec fn Car.is_waiting_at(self, time: Moment) -> Bool {
-  @is_waiting() and not @was_freed_since(time)
-}
-
-// If it's being watched for the baseline, that began after this time.
-pub spec fn Car.is_watched_after(self, time: Moment) -> Bool {
-  not (@is_waiting() and @watch is :since(since) and since <= time)
-}
-
-pub spec fn Car.has_past_dates(self, now: Moment) -> Bool { @skew.is_past(now) }
-
-// None of its reports has arrived before its date.
-pub spec fn Car.has_true_clock(self) -> Bool { @skew == Skew.new() }
-
-// It's waiting, with a clock that has never been fast, and is in the baseline up to this time.
-pub spec fn Car.has_waited_until(self, time: Moment) -> Bool {
-  @is_waiting_at(time) and @skew == Skew.new() and @newest == time and @watch == :since(time)
-}
-
-// It's waiting, with a clock that has never been fast, and has been out of the baseline since its
-// fault at this time.
-pub spec fn Car.has_paused_since(self, time: Moment) -> Bool {
-  @is_waiting_at(time) and @skew == Skew.new() and @watch == :paused(time)
-}
-
 // It's known to have had the update before this time, and has had no order to retry since.
 fn Car.was_updated_before(self, time: Moment) -> Bool {
   if @install is :running(streak) and streak.since < time { return true }
   @install is :running(_) | :failed and @installed_by is some(installed) and installed < time
 }
-
-pub spec fn Car.has_freed_place(self) -> Bool { @freed is not none }
 
 // A drop or a report freed its place at this time, or later.
 pub fn Car.was_freed_since(self, time: Moment) -> Bool {
@@ -247,66 +206,6 @@ pub fn Car.has_unexplained_critical(self) -> Bool { @freed?.has_critical == true
 
 // It has been unwell ever since it was waiting, so its faults aren't blamed on the update.
 pub fn Car.has_old_fault(self) -> Bool { @is_unwell and not @is_fault_suspect }
-
-pub spec fn Car.is_spoiled(self) -> Bool {
-  @has_failed or @worst != :healthy or @critical_at != :waiting
-}
-
-// It has added its one fault on the update to the comparison.
-spec fn Car.has_added_fault(self) -> Bool {
-  @watch is :over and @worst != :healthy and @install is not :untried
-}
-
-// A healthy report with this date can bring the car no nearer to success.
-pub spec fn Car.is_used_up(self, date: Moment) -> Bool {
-  @is_spoiled() or (@install is :running(streak) and @skew.time_of(date) <= streak.until)
-}
-
-// A critical fault in this report would be its first on the update, its first since an install
-// failed, or its first while it held an offer.
-pub spec fn Car.is_first_critical(self, report: HealthReport) -> Bool {
-  if report.runs_update { return @critical_at != :updated }
-  if @install is :failed | :retrying { return @critical_at is :waiting | :offered }
-  @critical_at == :waiting
-    and (@wave is not none or @install is :running(_) or @was_freed_since(report.taken_at))
-}
-
-// Nothing has changed of what the car has reported, apart from an order to retry.
-pub spec fn Car.has_same_record(self, was: Car) -> Bool {
-  record = if was.install is :failed and @install is :retrying {
-    Car { ..was, install: :retrying, installed_by: none, has_rolled_back: false }
-  } else {
-    was
-  }
-
-  self == Car {
-    ..record,
-    has_consent: @has_consent,
-    wave: @wave,
-    last_offer: @last_offer,
-    has_retry_offer: @has_retry_offer,
-    has_result: @has_result,
-    contact: @contact,
-    life: @life,
-    freed: @freed,
-  }
-}
-
-// Its latest offer is the same one, with the same life, and has got no further.
-pub spec fn Car.has_same_offer(self, was: Car) -> Bool {
-  @last_offer == was.last_offer
-    and @life == was.life
-    and @install == was.install
-    and @lapsed_in() == was.lapsed_in()
-}
-
-// The car has stayed healthy through the observation period, and hasn't gone silent since.
-pub spec fn Car.is_success(self, plan: Plan, now: Moment) -> Bool {
-  @install is :running(streak)
-    and not @is_spoiled()
-    and streak.until.micros() - streak.since.micros() >= plan.observation.micros()
-    and now.micros() - streak.until.micros() <= plan.max_silence.micros()
-}
 
 pub fn Car.standing(self, plan: Plan, now: Moment) -> Standing {
   claim (result == :healthy) == @is_success(plan, now)
@@ -331,13 +230,6 @@ pub fn Car.restart_comparison(edit self, plan: Plan, now: Moment) {
   if edit @contact is some(contact) { contact.is_left_out = true }
 }
 
-// Returns the car as it would be after that. It's only for claims.
-pub fn Car.after_restart(self, plan: Plan, now: Moment) -> Car {
-  var car = self
-  car.restart_comparison(plan, now)
-  car
-}
-
 // It has been given an offer that it can still act on, so giving it that again is no new offer.
 pub fn Car.has_open_offer(self) -> Bool {
   @wave is not none
@@ -347,15 +239,6 @@ pub fn Car.has_open_offer(self) -> Bool {
 
 // Its latest offer's life is over, and it isn't known to have started the install.
 pub fn Car.has_ended_offer(self) -> Bool { @install is :untried and @life is :ended(_) }
-
-// Its latest offer's life ended before this time, and it isn't known to have started the install.
-pub spec fn Car.has_unused_offer_at(self, time: Moment) -> Bool {
-  @install is :untried and @life is :until(end) | :ended(end) and end < time
-}
-
-pub spec fn Car.has_outlived_offer(self, now: Moment) -> Bool {
-  @has_ended_offer() or @has_unused_offer_at(now)
-}
 
 // This is remembered, or a clock that went back would bring the offer to life again.
 pub fn Car.end_offer_if_due(edit self, now: Moment) {
@@ -475,15 +358,6 @@ pub fn Car.take_place_back(edit self, wave: Size) {
   @wave = wave
 }
 
-pub spec fn Car.with_place(self, wave: Size) -> Car { Car { ..self, wave } }
-
-// Returns the car as it would be after this result. It's only for claims.
-pub fn Car.after_install(self, offer: Int, outcome: Outcome, now: Moment) -> Car {
-  var car = self
-  car.report_install(offer, outcome, now)
-  car
-}
-
 // Observation starts when the server hears of the install, which can only be later than the truth.
 fn Car.start_running(edit self, now: Moment) {
   if @install is :running(_) { return }
@@ -501,15 +375,6 @@ fn Car.watch_on_update(edit self, now: Moment) {
 fn Car.fail_install(edit self) {
   @install = :failed
   @has_failed = true
-}
-
-// Returns the car as it would be after this report, and what that would add. It's only for claims.
-pub fn Car.after_health(self, report: HealthReport, plan: Plan, now: Moment) -> (Car, Exposure) {
-  require plan.max_silence > 0s
-
-  var car = self
-  added = car.report_health(report, plan, now)
-  (car, added)
 }
 
 // Returns what the report adds to the comparison.
