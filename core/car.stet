@@ -7,6 +7,7 @@ import ./evidence { Exposure }
 import ./plan { Plan }
 import ./problem { Problem }
 import ./skew { Skew }
+import ./watch { Watch }
 
 // `dropped` means that the car has given up the offer untried, and can no longer act on it.
 pub type Outcome = installed | failed | dropped
@@ -25,11 +26,6 @@ pub type Install = untried | running(Streak) | failed | retrying
 
 // How near the update a car was when it made a report, from the farthest to the nearest.
 pub type Stage = waiting | offered | failed | updated
-
-// For the comparison, a car is watched from a time when it's healthy until its next fault. So an
-// old fault isn't counted, and nor is a repeated one. On the update the watch is then over. While
-// the car waits it's only paused, from the time of that fault.
-type Watch = not_yet | since(Moment) | over | paused(Moment)
 
 // The last time at which a car may start the install of its latest offer. `ended` means that the
 // server's clock has been seen past that, with no word of an install.
@@ -344,7 +340,7 @@ fn Car.give_up_place(edit self, now: Moment) {
   if @life is :until(_) { @life = :endless }
 
   // Its faults didn't join the baseline while it held the offer, so that time mustn't either.
-  if @watch is :since(_) { @watch = :not_yet }
+  @watch.interrupt()
 }
 
 // The wave whose place it lost when its latest offer lapsed, unless it's known to have tried that.
@@ -500,12 +496,7 @@ pub fn Car.report_health(edit self, report: HealthReport, plan: Plan, now: Momen
   @is_fault_suspect = @is_unwell and not is_old_fault
   @is_critical = report.health == :critical or (@is_critical and @is_unwell)
 
-  if report.runs_update {
-    // Time that a car spent silent doesn't count in the update's favor.
-    added = @watch.hear(taken_at, is_fault)
-    return Exposure { ..added, seconds: min(added.seconds, plan.max_silence.seconds()) }
-  }
-
+  if report.runs_update { return @watch.hear_on_update(taken_at, is_fault, plan) }
   if is_news { @lapse_if_unused(taken_at) }
   if not shows_waiting { return Exposure {} }
   @watch.hear_while_waiting(taken_at, is_fault, plan, now)
@@ -534,7 +525,7 @@ fn Car.hear_of_update(edit self, report: HealthReport, is_news: Bool, plan: Plan
 
   // The report that it had got over an old fault may have arrived after the install.
   taken_at = @skew.time_of(report.taken_at)
-  if @watch is :not_yet and not @has_old_fault() { @watch = :since(taken_at) }
+  if not @has_old_fault() { @watch.start(taken_at) }
   if report.health == :healthy { @extend_streak(taken_at, plan) }
   if Int(report.health) > Int(@worst) { @worst = report.health }
 }
@@ -554,34 +545,6 @@ fn Car.stage_of(self, report: HealthReport) -> Stage {
 fn Car.note_critical(edit self, stage: Stage) {
   if Int(stage) > Int(@critical_at) { @critical_at = stage }
   if stage == :waiting and edit @freed is some(freed) { freed.has_critical = true }
-}
-
-fn Watch.hear(edit self, taken_at: Moment, is_fault: Bool) -> Exposure {
-  if self is :not_yet and not is_fault { self = :since(taken_at) }
-  :since(since) = self else return Exposure {}
-  until = max(since, taken_at)
-  self = if is_fault { :over } else { :since(until) }
-  Exposure { faults: if is_fault { 1 } else { 0 }, seconds: until.seconds() - since.seconds() }
-}
-
-// An old snapshot has `over` in place of `paused`, so its fault is taken as long past.
-fn Watch.hear_while_waiting(
-  edit self,
-  taken_at: Moment,
-  is_fault: Bool,
-  plan: Plan,
-  now: Moment,
-) -> Exposure {
-  if self is :paused(fault_at) and taken_at - fault_at < plan.observation { return Exposure {} }
-  if self is not :since(_) {
-    // A clock that was reset would start decades of time in which nobody watched the car.
-    if is_fault or now - taken_at > plan.max_silence { return Exposure {} }
-    self = :since(taken_at)
-  }
-
-  added = @hear(taken_at, is_fault)
-  if is_fault { self = :paused(taken_at) }
-  added
 }
 
 fn Car.extend_streak(edit self, healthy_at: Moment, plan: Plan) {
