@@ -113,7 +113,7 @@ spec fn tells_of_halt(was: Campaign, now: Campaign, position: Size, told: Halt?)
     and halt.cause == rollout.halt
 }
 
-Campaign is Bytes
+Campaign is Bytes { is_saved = true }
 
 export fn Campaign.new() -> Campaign {
   claim result.is_up_to_date()

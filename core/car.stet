@@ -1,6 +1,6 @@
 // What's known about one car.
 
-part car/terms
+part car/saved, car/terms
 
 import bytes { Bytes }
 import ./evidence { Exposure }
@@ -50,11 +50,11 @@ pub type Car {
   pub readonly last_offer: Size = 0,
   // A check-in has given it the offer that an order to retry numbered, and it hasn't dropped that.
   has_retry_offer: Bool = false,
-  // Whether its latest offer has had a result, installed or failed. Old snapshots don't say.
-  has_result: Bool? = none,
+  // Whether its latest offer has had a result, installed or failed.
+  has_result: Bool = false,
   pub readonly install: Install = :untried,
   // The earliest that its latest install is known to have been done, and whether it has gone back
-  // to its old software. An order to retry clears both, and old snapshots don't have them.
+  // to its old software. An order to retry clears both.
   pub readonly installed_by: Moment? = none,
   pub readonly has_rolled_back: Bool = false,
   // These three are never reset, so a car can't live down a failure or a fault on the update.
@@ -67,7 +67,7 @@ pub type Car {
   newest: Moment? = none,
   // It has told of a fault, and hasn't sent news that it's healthy since.
   pub readonly is_unwell: Bool = false,
-  // One of those faults was critical. Old snapshots don't have it.
+  // One of those faults was critical.
   pub readonly is_critical: Bool = false,
   // It's unwell, but isn't known to have been so before the update could touch it.
   is_fault_suspect: Bool = false,
@@ -75,7 +75,7 @@ pub type Car {
   skew: Skew = Skew.new(),
   pub readonly contact: Contact? = none,
   pub readonly life: Life = :endless,
-  // Old snapshots don't have it. It's in a box to keep cars small.
+  // It's in a box to keep cars small.
   freed: Box<Freed>? = none,
 }
   // A car on the update is watched until it has had a fault there.
@@ -137,8 +137,6 @@ pub type Car {
     }
   }
 
-pub Car is Bytes
-
 pub fn Car.new(segment: Size) -> Car {
   claim not result.has_consent and result.install is :untried and not result.is_critical
   claim result.critical_at == :waiting and not result.is_spoiled() and not result.is_unwell
@@ -160,16 +158,9 @@ pub fn Car.is_news(self, date: Moment) -> Bool {
   @skew.time_of(date) > newest
 }
 
-// Where a snapshot doesn't say, a result that may have come is taken to have, or its repeat could
-// pass for a sign of life.
-fn Car.awaits_result(self) -> Bool {
-  if @has_result is some(has_result) { return not has_result }
-  @install is :untried or (@install is :retrying and @wave is not none)
-}
-
 // This would be the first result of its latest offer.
 pub fn Car.is_first_result(self, offer: Int, outcome: Outcome) -> Bool {
-  outcome != :dropped and offer == @last_offer and @awaits_result()
+  outcome != :dropped and offer == @last_offer and not @has_result
 }
 
 pub fn Car.heard_at(self) -> Moment? { @contact?.heard_at }
@@ -309,9 +300,11 @@ pub fn Car.report_install(edit self, offer: Int, outcome: Outcome, now: Moment) 
 
   claim not @is_first_result(offer, outcome)
 
-  is_first = @is_first_result(offer, outcome)
-  if is_first { @hear(now) }
-  @has_result = is_first or not @awaits_result()
+  if @is_first_result(offer, outcome) {
+    @hear(now)
+    @has_result = true
+  }
+
   if outcome == :failed and offer == @last_offer and @has_unexplained_critical() {
     @note_critical(:failed)
   }
@@ -470,9 +463,6 @@ pub fn Car.report_health(edit self, report: HealthReport, plan: Plan, now: Momen
     @newest = taken_at
     @hear(now)
   }
-
-  // This settles what an old snapshot didn't say, before the report can stand in for the result.
-  @has_result = not @awaits_result()
 
   if report.runs_update {
     @hear_of_update(report, is_news, plan, now)

@@ -251,7 +251,7 @@ pub spec fn Rollout.has_passed(self, now: Moment) -> Bool {
       >= @plan.waves[@wave].healthy_needed
 }
 
-pub Rollout is Bytes
+pub Rollout is Bytes { is_saved = true }
 
 pub fn Rollout.new(plan: Plan) -> Rollout fails Problem {
   claim if succeeds {

@@ -177,7 +177,7 @@ test "a snapshot from the sixth version doesn't say when or in which wave a plac
   expect status.halt is none and status.places_taken == 0
 }
 
-// The seventh version saved this at the end of the next test's story. It's also today's layout.
+// The seventh version saved this at the end of the next test's story.
 const seventh_layout: [u8] = embed "snapshots/seventh_layout.snapshot"
 
 // Saving and loading could agree with each other, and still mix up two of a car's fields.
