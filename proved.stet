@@ -1,7 +1,8 @@
 // Claims about several calls in a row. Each tells a story that would hurt an owner if it ended
 // another way, and proves its ending for every plan, date and time. Nothing calls these.
 
-import ./core/car { Car, Health, HealthReport, Outcome }
+import ./core/car { Car, HealthReport, Outcome }
+import ./core/condition { Health }
 import ./core/evidence { Exposure }
 import ./core/plan { Plan }
 import ./core/rollout { Rollout }
@@ -97,13 +98,13 @@ pub fn outlives_wrong_dates(
 // whatever else is heard from the car, and in whatever order.
 pub fn breaks_after_offer(plan: Plan, take car: Car, messages: [Message]) -> Bool {
   require plan.max_silence > 0s
-  require car.wave is not none and not car.is_unwell and car.worst == :healthy
+  require car.wave is not none and not car.condition.is_unwell() and car.condition.worst == :healthy
   require messages.all(message => message is not :result(_, :dropped, _))
   claim result
 
   var is_counted = false
   for message in messages {
-    invariant car.wave is not none and not car.has_old_fault()
+    invariant car.wave is not none and not car.condition.has_old_fault()
 
     if deliver(edit car, message, plan) > 0 { is_counted = true }
 
@@ -111,7 +112,7 @@ pub fn breaks_after_offer(plan: Plan, take car: Car, messages: [Message]) -> Boo
     if car.wave is none { return car.has_ended_offer() }
   }
 
-  car.worst == :healthy or is_counted
+  car.condition.worst == :healthy or is_counted
 }
 
 // A report that's delivered again does the update no favor, whatever was heard in between. It adds
@@ -137,8 +138,8 @@ pub fn repeats_a_report(
   before = copy car
   added = car.report_health(report, plan, again)
   (report.runs_update or added == Exposure {})
-    and (car.is_unwell or not before.is_unwell)
-    and (before.has_old_fault() or not car.has_old_fault())
+    and (car.condition.is_unwell() or not before.condition.is_unwell())
+    and (before.condition.has_old_fault() or not car.condition.has_old_fault())
 }
 
 // A report from the old software is a failed install if it's dated after the install's result
@@ -252,7 +253,10 @@ pub fn asks_with_a_critical_fault(take rollout: Rollout, at: Size, events: [Even
 
   var is_critical = false, held: Int? = none
   for event in events {
-    invariant if is_critical { rollout.cars[at].is_critical and rollout.cars[at].is_unwell }
+    invariant if is_critical {
+      rollout.cars[at].condition.is_critical() and rollout.cars[at].condition.is_unwell()
+    }
+
     invariant if rollout.cars[at].has_open_offer() { held == rollout.cars[at].last_offer }
 
     match event {
@@ -556,7 +560,7 @@ pub fn reports_a_critical_fault_late(
   }
 
   rollout.report_health(at, critical, now)
-  rollout.cars[at].critical_at != :waiting
+  rollout.cars[at].condition.critical_at != :waiting
 }
 
 // So is one that comes with the failure of the offer that the car holds, whatever their order and
@@ -570,7 +574,7 @@ pub fn fails_with_a_critical_fault(plan: Plan, take car: Car, messages: [Message
   for message in messages {
     invariant car.wave is not none or car.has_freed_place()
     invariant if has_failed or car.has_failed { car.install is not :untried }
-    invariant if is_critical and car.critical_at == :waiting {
+    invariant if is_critical and car.condition.critical_at == :waiting {
       car.wave is none and car.has_unexplained_critical() and not has_failed
     }
 
@@ -579,7 +583,7 @@ pub fn fails_with_a_critical_fault(plan: Plan, take car: Car, messages: [Message
     _ = deliver(edit car, message, plan)
   }
 
-  not (is_critical and has_failed) or car.critical_at != :waiting
+  not (is_critical and has_failed) or car.condition.critical_at != :waiting
 }
 
 // No report adds time to the baseline from before the drop or the report that freed its car's

@@ -199,7 +199,7 @@ export fn Campaign.check_in(edit self, car: Str, now: Moment) -> Answer fails Pr
   }
 
   claim if succeeds and result is :offer(_) and (old self).car(car) is some(was) {
-    not was.is_critical or was.has_open_offer()
+    not was.condition.is_critical() or was.has_open_offer()
   }
 
   claim if @homes.get(car) is some(home)
@@ -261,7 +261,7 @@ export fn Campaign.report_health(
 ) -> ignorable Halt? fails Problem {
   claim succeeds == @homes.has(car)
   claim if @homes.get(car) is some(home) and report.runs_update and report.health != :healthy {
-    @variants.value_at(home.variant).cars[home.at].worst != :healthy
+    @variants.value_at(home.variant).cars[home.at].condition.worst != :healthy
   }
 
   claim if @homes.get(car) is some(home) and report.health == :critical {

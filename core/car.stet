@@ -3,6 +3,7 @@
 part car/saved, car/terms
 
 import bytes { Bytes }
+import ./condition { Condition, Fault, Health, Stage }
 import ./evidence { Exposure }
 import ./plan { Plan }
 import ./problem { Problem }
@@ -12,10 +13,6 @@ import ./watch { Watch }
 // `dropped` means that the car has given up the offer untried, and can no longer act on it.
 pub type Outcome = installed | failed | dropped
 
-// A report covers the time since the car's last one, so `healthy` means no fault since then.
-// These are in order, from the best to the worst.
-pub type Health = healthy | fault | critical
-
 pub data HealthReport { taken_at: Moment, runs_update: Bool, health: Health }
 
 // A stretch of time on the update that's covered by healthy reports, with no silence in it.
@@ -23,9 +20,6 @@ pub data Streak { since: Moment, until: Moment }
 
 // `retrying` means that the install failed, and a person has allowed another try.
 pub type Install = untried | running(Streak) | failed | retrying
-
-// How near the update a car was when it made a report, from the farthest to the nearest.
-pub type Stage = waiting | offered | failed | updated
 
 // The last time at which a car may start the install of its latest offer. `ended` means that the
 // server's clock has been seen past that, with no word of an install.
@@ -57,20 +51,11 @@ pub type Car {
   // to its old software. An order to retry clears both.
   pub readonly installed_by: Moment? = none,
   pub readonly has_rolled_back: Bool = false,
-  // These three are never reset, so a car can't live down a failure or a fault on the update.
+  // This is never reset, so a car can't live down a failure.
   pub readonly has_failed: Bool = false,
-  // The worst that it has reported on the update.
-  pub readonly worst: Health = :healthy,
-  // The nearest to the update that it has had a critical fault. One at a nearer stage halts.
-  pub readonly critical_at: Stage = :waiting,
+  pub readonly condition: Condition = Condition {},
   // When its newest report was taken.
   newest: Moment? = none,
-  // It has told of a fault, and hasn't sent news that it's healthy since.
-  pub readonly is_unwell: Bool = false,
-  // One of those faults was critical.
-  pub readonly is_critical: Bool = false,
-  // It's unwell, but isn't known to have been so before the update could touch it.
-  is_fault_suspect: Bool = false,
   watch: Watch = :not_yet,
   skew: Skew = Skew.new(),
   pub readonly contact: Contact? = none,
@@ -79,7 +64,7 @@ pub type Car {
   freed: Box<Freed>? = none,
 }
   // A car on the update is watched until it has had a fault there.
-  claim if @install is :running(_) and @watch is :over { @worst != :healthy }
+  claim if @install is :running(_) and @watch is :over { @condition.worst != :healthy }
   claim if @install is :running(_) { @watch is not :paused(_) }
   claim if @has_rolled_back { @has_failed }
   claim if @install is :running(streak) { streak.since <= streak.until }
@@ -108,12 +93,11 @@ pub type Car {
     every date: Moment { (old self).is_news(date) or not @is_news(date) }
   }
   claim every pub method except [report_health] {
-    @worst == old @worst
-      and @is_unwell == old @is_unwell
-      and @is_critical == old @is_critical
-      and @has_old_fault() == (old self).has_old_fault()
+    @condition.worst == old @condition.worst and @condition.fault == old @condition.fault
   }
-  claim every pub method except [report_install, report_health] { @critical_at == old @critical_at }
+  claim every pub method except [report_install, report_health] {
+    @condition.critical_at == old @condition.critical_at
+  }
   // When its place was freed is never forgotten.
   claim every pub method {
     every time: Moment {
@@ -138,8 +122,10 @@ pub type Car {
   }
 
 pub fn Car.new(segment: Size) -> Car {
-  claim not result.has_consent and result.install is :untried and not result.is_critical
-  claim result.critical_at == :waiting and not result.is_spoiled() and not result.is_unwell
+  claim not result.has_consent and result.install is :untried and not result.condition.is_critical()
+  claim result.condition.critical_at == :waiting
+    and not result.is_spoiled()
+    and not result.condition.is_unwell()
   claim result.heard_at() is none and not result.is_exposed()
 
   Car { segment }
@@ -191,16 +177,15 @@ pub fn Car.was_freed_since(self, time: Moment) -> Bool {
 // It has had a critical fault since its latest offer's place was freed.
 pub fn Car.has_unexplained_critical(self) -> Bool { @freed?.has_critical == true }
 
-// It has been unwell ever since it was waiting, so its faults aren't blamed on the update.
-pub fn Car.has_old_fault(self) -> Bool { @is_unwell and not @is_fault_suspect }
-
 pub fn Car.standing(self, plan: Plan, now: Moment) -> Standing {
   claim (result == :healthy) == @is_success(plan, now)
 
   match @install {
     :untried => if @wave is none { :waiting } else { :offered }
     :failed | :retrying => :failed
-    :running(_) if @has_failed or @worst != :healthy or @critical_at != :waiting => :faulty
+    :running(_)
+      if @has_failed or @condition.worst != :healthy or @condition.critical_at != :waiting =>
+        :faulty
     :running(streak) if now - streak.until > plan.max_silence => :silent
     :running(streak) if streak.until - streak.since < plan.observation => :observing
     :running(_) => :healthy
@@ -287,8 +272,10 @@ pub fn Car.report_install(edit self, offer: Int, outcome: Outcome, now: Moment) 
   claim @has_rolled_back == old @has_rolled_back
 
   // A failure only counts as critical if the car has reported such a fault.
-  claim @critical_at == old @critical_at
-    or (outcome == :failed and (old self).has_unexplained_critical() and @critical_at == :failed)
+  claim @condition.critical_at == old @condition.critical_at
+    or (outcome == :failed
+      and (old self).has_unexplained_critical()
+      and @condition.critical_at == :failed)
 
   claim if @install is :running(streak) and @install != old @install { streak.since == now }
 
@@ -306,7 +293,7 @@ pub fn Car.report_install(edit self, offer: Int, outcome: Outcome, now: Moment) 
   }
 
   if outcome == :failed and offer == @last_offer and @has_unexplained_critical() {
-    @note_critical(:failed)
+    @condition.note_critical(:failed)
   }
 
   // Word of an offer from before a retry mustn't cancel that.
@@ -357,8 +344,8 @@ fn Car.start_running(edit self, now: Moment) {
 
 fn Car.watch_on_update(edit self, now: Moment) {
   // It has already added its one fault on the update.
-  if @watch is :over and @worst != :healthy { return }
-  @watch = if @has_old_fault() { :not_yet } else { :since(now) }
+  if @watch is :over and @condition.worst != :healthy { return }
+  @watch = if @condition.has_old_fault() { :not_yet } else { :since(now) }
 }
 
 fn Car.fail_install(edit self) {
@@ -414,32 +401,38 @@ pub fn Car.report_health(edit self, report: HealthReport, plan: Plan, now: Momen
   }
 
   // Only a critical fault on the update is recorded as one.
-  claim (@critical_at == :updated)
-    == (old @critical_at == :updated or (report.runs_update and report.health == :critical))
+  claim (@condition.critical_at == :updated)
+    == (old @condition.critical_at == :updated
+      or (report.runs_update and report.health == :critical))
 
-  claim report.health == :critical or @critical_at == old @critical_at
+  claim report.health == :critical or @condition.critical_at == old @condition.critical_at
 
   // The other claims go by these fields, so they have to say what the car did.
   claim if report.runs_update and @install is not :running(_) {
     @install is :failed | :retrying and @newest == old @newest
   }
 
-  claim if report.health != :healthy { @is_unwell }
+  claim if report.health != :healthy { @condition.is_unwell() }
   claim if report.health == :healthy and report.taken_at <= now {
-    @is_unwell == (old @is_unwell and not (old self).is_news(report.taken_at))
+    @condition.is_unwell()
+      == ((old self).condition.is_unwell() and not (old self).is_news(report.taken_at))
   }
 
   // Only news that it's healthy ends a critical fault, and no other fault passes for one.
   claim if report.health != :healthy {
-    @is_critical == (old @is_critical or report.health == :critical)
+    @condition.is_critical() == ((old self).condition.is_critical() or report.health == :critical)
   }
 
-  claim if report.health == :healthy { @is_critical == (old @is_critical and @is_unwell) }
+  claim if report.health == :healthy {
+    @condition.is_critical() == ((old self).condition.is_critical() and @condition.is_unwell())
+  }
 
-  claim (report.runs_update and report.health != :healthy) or @worst == old @worst
-  claim if @has_old_fault() {
+  claim (report.runs_update and report.health != :healthy)
+    or @condition.worst == old @condition.worst
+  claim if @condition.has_old_fault() {
     report.health != :healthy
-      and ((old self).has_old_fault() or ((old self).is_waiting() and not report.runs_update))
+      and ((old self).condition.has_old_fault()
+        or ((old self).is_waiting() and not report.runs_update))
   }
 
   // A report adds at most one fault, only if it tells of one, and no silent time on the update.
@@ -474,18 +467,14 @@ pub fn Car.report_health(edit self, report: HealthReport, plan: Plan, now: Momen
 
   // An install that's under way or has failed can do harm too.
   stage = @stage_of(report)
-  if report.health == :critical { @note_critical(stage) }
+  @condition.note(report.health, stage, is_news)
+  if report.health == :critical and stage == :waiting and edit @freed is some(freed) {
+    freed.has_critical = true
+  }
 
   // A car that may be installing, or has tried to, no longer shows what waiting is like.
   shows_waiting = is_news and stage == :waiting
-
-  // A report that seems old may be from a clock that was reset, so its fault is still believed.
   is_fault = report.health != :healthy
-  is_old_fault = is_fault and (shows_waiting or @has_old_fault())
-  @is_unwell = is_fault or (@is_unwell and not is_news)
-  @is_fault_suspect = @is_unwell and not is_old_fault
-  @is_critical = report.health == :critical or (@is_critical and @is_unwell)
-
   if report.runs_update { return @watch.hear_on_update(taken_at, is_fault, plan) }
   if is_news { @lapse_if_unused(taken_at) }
   if not shows_waiting { return Exposure {} }
@@ -515,9 +504,8 @@ fn Car.hear_of_update(edit self, report: HealthReport, is_news: Bool, plan: Plan
 
   // The report that it had got over an old fault may have arrived after the install.
   taken_at = @skew.time_of(report.taken_at)
-  if not @has_old_fault() { @watch.start(taken_at) }
+  if not @condition.has_old_fault() { @watch.start(taken_at) }
   if report.health == :healthy { @extend_streak(taken_at, plan) }
-  if Int(report.health) > Int(@worst) { @worst = report.health }
 }
 
 fn Car.stage_of(self, report: HealthReport) -> Stage {
@@ -530,11 +518,6 @@ fn Car.stage_of(self, report: HealthReport) -> Stage {
     // It's a late one, from before the install.
     :running(_) => :offered
   }
-}
-
-fn Car.note_critical(edit self, stage: Stage) {
-  if Int(stage) > Int(@critical_at) { @critical_at = stage }
-  if stage == :waiting and edit @freed is some(freed) { freed.has_critical = true }
 }
 
 fn Car.extend_streak(edit self, healthy_at: Moment, plan: Plan) {

@@ -61,7 +61,7 @@ pub type Rollout {
   // Whichever call puts a critical fault on a car's record halts the variant.
   claim every pub method {
     every at, was in old @cars {
-      if @cars[at].critical_at != was.critical_at {
+      if @cars[at].condition.critical_at != was.condition.critical_at {
         @halt == :critical_fault and @last_halt == old @last_halt + 1
       }
     }
@@ -176,7 +176,9 @@ pub spec fn Rollout.has_grounds_to_halt(self, was: Rollout) -> Bool {
   cause = @halt else return false
   match cause {
     :ordered | :missing_cars => false
-    :critical_fault => any at, car in was.cars { @cars.get(at)?.critical_at != car.critical_at }
+    :critical_fault => any at, car in was.cars {
+      @cars.get(at)?.condition.critical_at != car.condition.critical_at
+    }
     :excess_faults => @evidence.has_excess_faults(@plan)
     :failed_installs => @evidence.has_excess_failures(@plan)
   }
@@ -190,10 +192,10 @@ pub spec fn Rollout.owes_offer(self, at: Size, now: Moment) -> Bool {
   }
 
   is_over = car.has_outlived_offer(now)
-  if car.is_critical and (is_over or not car.has_open_offer()) { return false }
+  if car.condition.is_critical() and (is_over or not car.has_open_offer()) { return false }
   wave = @plan.waves.get(@wave) else return true
   if car.wave is not none and not is_over { return true }
-  if car.is_unwell or @bars_after_lapse(car, now) { return false }
+  if car.condition.is_unwell() or @bars_after_lapse(car, now) { return false }
   car.wave == @wave
     or (@taken < wave.cap and @segments.kept_since is some(since) and now - since >= @plan.reserve)
 }
@@ -286,14 +288,14 @@ fn Rollout.deferral(self, car: Car, now: Moment) -> Deferral? {
   if @halt is not none { return :halted }
   if not car.has_consent { return :no_consent }
   if @wave < @plan.waves.size and car.is_sitting_out(@plan, now) { return :offer_lapsed }
-  if car.is_critical and not car.has_open_offer() { return :has_fault }
+  if car.condition.is_critical() and not car.has_open_offer() { return :has_fault }
 
   // An offer that's repeated takes no second place.
   if car.wave is not none and not car.has_ended_offer() { return none }
   wave = @plan.waves.get(@wave) else return none
 
   // It could never count as healthy, so it would waste a place.
-  if car.is_unwell { return :has_fault }
+  if car.condition.is_unwell() { return :has_fault }
   if @needs_place(car) and @taken >= wave.cap { return :wave_full }
   none
 }
@@ -395,8 +397,8 @@ pub fn Rollout.report_health(edit self, at: Size, report: HealthReport, now: Mom
 
   // A car's first fault on the update is never missed, unless it had one already.
   claim if report.runs_update and report.health != :healthy {
-    (old @cars[at]).has_old_fault()
-      or old @cars[at].worst != :healthy
+    (old @cars[at]).condition.has_old_fault()
+      or old @cars[at].condition.worst != :healthy
       or @evidence.updated.faults == old @evidence.updated.faults + 1
   }
 
@@ -431,7 +433,7 @@ fn Rollout.weigh(edit self, before: Car, at: Size) {
   if car.has_failed and not before.has_failed { @evidence.count_failure() }
 
   // This replaces a halt that's in force, so that nobody resumes without having heard of it.
-  if car.critical_at != before.critical_at { @stop(:critical_fault) }
+  if car.condition.critical_at != before.condition.critical_at { @stop(:critical_fault) }
   @stop_if_in_trouble()
 }
 

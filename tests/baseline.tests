@@ -2,7 +2,7 @@
 
 import ./fleets { fleet, lapsing_plan, large_fleet, three_cars }
 import ./scene { hour, offered }
-import /core/car { Health }
+import /core/condition { Health }
 import /core/evidence { Exposure }
 import /core/plan { Plan, Wave }
 

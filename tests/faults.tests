@@ -2,7 +2,7 @@
 
 import ./fleets { fleet, large_fleet, released_fleet, small_plan, three_cars }
 import ./scene { Scene, Software, hour, offered }
-import /core/car { Health }
+import /core/condition { Health }
 import /core/evidence { Exposure }
 import /core/plan { Plan }
 import /waveplan { Halt }

@@ -1,7 +1,8 @@
 // A plain model of one variant, which is written from NOTES.md and shares no logic with the
 // library. It keeps histories where the library keeps totals. Times are whole hours.
 
-import /core/car { Health, Outcome, Standing }
+import /core/car { Outcome, Standing }
+import /core/condition { Health }
 import /core/entry as listed
 import /core/evidence { Exposure }
 import /core/plan { Allowance, MissingAllowance, Wave }

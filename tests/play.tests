@@ -2,7 +2,8 @@
 
 import random
 import ./model { Model, ModelCar, Report, hour, max_silence, observation }
-import /core/car { Health, HealthReport, Outcome, Standing }
+import /core/car { HealthReport, Outcome, Standing }
+import /core/condition { Health }
 import /core/plan { Allowance, MissingAllowance, Plan, Wave }
 import /core/rollout { Cause }
 import /waveplan { Campaign, Halt, Verdict, Widening }

@@ -1,6 +1,7 @@
 // The helpers for tests that tell a story about a campaign. Times are whole hours.
 
-import /core/car { Health, HealthReport, Outcome }
+import /core/car { HealthReport, Outcome }
+import /core/condition { Health }
 import /core/entry { Entry, Selection }
 import /core/plan { Plan }
 import /core/problem { Problem }

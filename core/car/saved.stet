@@ -8,6 +8,14 @@ pub Car is Bytes {
 
   fn upgrade(take old: CarV1) -> Car {
     has_result = old.has_result else old.may_have_result()
+
+    // No version has set either of the other two flags on a car that's well.
+    fault: Fault? = if old.is_unwell {
+      Fault { is_critical: old.is_critical, is_old: not old.is_fault_suspect }
+    } else {
+      none
+    }
+
     Car {
       segment: old.segment,
       has_consent: old.has_consent,
@@ -21,13 +29,9 @@ pub Car is Bytes {
       installed_by: old.installed_by,
       has_rolled_back: old.has_rolled_back,
       has_failed: old.has_failed,
-      worst: old.worst,
-      critical_at: old.critical_at,
+      condition: Condition { fault, worst: old.worst, critical_at: old.critical_at },
       newest: old.newest,
       skew: old.skew,
-      is_unwell: old.is_unwell,
-      is_critical: old.is_critical,
-      is_fault_suspect: old.is_fault_suspect,
       watch: old.watch,
       contact: old.contact,
     }

@@ -12,7 +12,7 @@ pub spec fn Car.is_success(self, plan: Plan, now: Moment) -> Bool {
 }
 
 pub spec fn Car.is_spoiled(self) -> Bool {
-  @has_failed or @worst != :healthy or @critical_at != :waiting
+  @has_failed or @condition.worst != :healthy or @condition.critical_at != :waiting
 }
 
 // A healthy report with this date can bring the car no nearer to success.
@@ -23,15 +23,15 @@ pub spec fn Car.is_used_up(self, date: Moment) -> Bool {
 // A critical fault in this report would be its first on the update, its first since an install
 // failed, or its first while it held an offer.
 pub spec fn Car.is_first_critical(self, report: HealthReport) -> Bool {
-  if report.runs_update { return @critical_at != :updated }
-  if @install is :failed | :retrying { return @critical_at is :waiting | :offered }
-  @critical_at == :waiting
+  if report.runs_update { return @condition.critical_at != :updated }
+  if @install is :failed | :retrying { return @condition.critical_at is :waiting | :offered }
+  @condition.critical_at == :waiting
     and (@wave is not none or @install is :running(_) or @was_freed_since(report.taken_at))
 }
 
 // It has added its one fault on the update to the comparison.
 spec fn Car.has_added_fault(self) -> Bool {
-  @watch is :over and @worst != :healthy and @install is not :untried
+  @watch is :over and @condition.worst != :healthy and @install is not :untried
 }
 
 // The update can't have touched it.
