@@ -24,7 +24,7 @@ pub fn speaks_once(
   car.report_install(1, :installed, installed_at)
   for arrival in arrivals {
     // Only the first delivery can lengthen the streak.
-    invariant if not car.is_spoiled() and car.install is :running(streak) {
+    invariant if not car.is_spoiled() and car.installs.latest is :running(streak) {
       streak.since == streak.until
         or (car.is_used_up(report.taken_at) and streak.until - streak.since <= plan.max_silence)
     }
@@ -156,7 +156,7 @@ pub fn rolls_back(
 ) -> Bool {
   require plan.max_silence > 0s
   require first.runs_update and not rollback.runs_update and rollback.taken_at <= now
-  require car.install is :untried
+  require car.installs.latest is :untried
   require (result_at is some(time) and time < rollback.taken_at)
     or (car.is_news(first.taken_at)
       and first.taken_at <= first_arrival
@@ -166,16 +166,16 @@ pub fn rolls_back(
   if result_at is some(time) { car.report_install(car.last_offer, :installed, time) }
   _ = car.report_health(first, plan, first_arrival)
   for message in between {
-    invariant car.has_failed
-      or (car.install is :running(_)
-        and car.installed_by is some(time)
+    invariant car.installs.has_failed
+      or (car.installs.latest is :running(_)
+        and car.installs.done_by is some(time)
         and time < rollback.taken_at)
 
     _ = deliver(edit car, message, plan)
   }
 
   _ = car.report_health(rollback, plan, now)
-  car.has_failed
+  car.installs.has_failed
 }
 
 // A car that has rolled back can be given a retry, whatever is heard from it short of a new report
@@ -189,14 +189,16 @@ pub fn stays_rolled_back(
   later: [Message],
 ) -> Bool {
   require plan.max_silence > 0s
-  require car.install is :running(_) and not rollback.runs_update
-  require car.installed_by is some(time) and time < rollback.taken_at <= now
+  require car.installs.latest is :running(_) and not rollback.runs_update
+  require car.installs.done_by is some(time) and time < rollback.taken_at <= now
   claim result
 
   if failed_at is some(time) { car.report_install(car.last_offer, :failed, time) }
   _ = car.report_health(rollback, plan, now)
   for message in later {
-    invariant car.install is :failed and car.has_failed and car.has_rolled_back
+    invariant car.installs.latest is :failed
+      and car.installs.has_failed
+      and car.installs.has_rolled_back
 
     if message is :report(report, _) and report.runs_update and car.is_news(report.taken_at) {
       return true
@@ -218,27 +220,28 @@ pub fn repeats_after_a_retry(
   again: Moment,
 ) -> Bool {
   require plan.max_silence > 0s
-  require car.has_failed or car.install is not :failed
+  require car.installs.has_failed or car.installs.latest is not :failed
   require message is not :result(offer, _, _) or 1 <= offer <= car.last_offer
   claim result
 
   _ = deliver(edit car, message, plan)
   spec offers = car.last_offer
   for other in between {
-    invariant car.last_offer == offers and (car.has_failed or car.install is not :failed)
+    invariant car.last_offer == offers
+      and (car.installs.has_failed or car.installs.latest is not :failed)
     invariant if message is :report(report, _) { not car.is_news(report.taken_at) }
 
     _ = deliver(edit car, other, plan)
   }
 
-  car.allow_retry() catch _ { return car.install is not :failed }
+  car.allow_retry() catch _ { return car.installs.latest is not :failed }
   repeat: Message = match message {
     :result(offer, outcome, _) => :result(offer, outcome, again)
     :report(report, _) => :report(report, again)
   }
 
   _ = deliver(edit car, repeat, plan)
-  car.install is :retrying
+  car.installs.latest is :retrying
 }
 
 // Anything that can bear on whether one car gets an offer.
@@ -331,26 +334,33 @@ fn is_sign_of_life(event: Event, last: Message) -> Bool {
 
 // It has turned out to have tried the update, and has the place that it lost to a lapse.
 spec fn has_place_back(was: Car, car: Car) -> Bool {
-  was.lapsed_in() is some(wave) and car.wave == wave and car.install is :running(_) | :failed
+  was.lapsed_in() is some(wave)
+    and car.wave == wave
+    and car.installs.latest is :running(_) | :failed
 }
 
 // The car's offer is as it was, or has been used or lost, or has given way to a retry's.
 spec fn has_no_new_life(was: Car, car: Car) -> Bool {
   (car.wave == was.wave or car.wave is none or has_place_back(was, car))
-    and (car.install is not :untried or was.install is :untried)
-    and (car.has_failed or not was.has_failed)
-    and (car.install is not :failed or was.install is :failed or car.has_failed)
+    and (car.installs.latest is not :untried or was.installs.latest is :untried)
+    and (car.installs.has_failed or not was.installs.has_failed)
+    and (car.installs.latest is not :failed
+      or was.installs.latest is :failed
+      or car.installs.has_failed)
     and if car.last_offer == was.last_offer {
       car.wave is none
-        or (car.life == was.life and (car.install is not :retrying or was.install is :retrying))
+        or (car.life == was.life
+          and (car.installs.latest is not :retrying or was.installs.latest is :retrying))
     } else {
-      car.last_offer > was.last_offer and was.install is :failed and car.install is :retrying
+      car.last_offer > was.last_offer
+        and was.installs.latest is :failed
+        and car.installs.latest is :retrying
     }
 }
 
 spec fn has_same_place(was: Car, car: Car) -> Bool {
   (car.wave == was.wave or has_place_back(was, car))
-    and (car.life == was.life or (was.install is :failed and car.life is :endless))
+    and (car.life == was.life or (was.installs.latest is :failed and car.life is :endless))
 }
 
 fn befall(edit rollout: Rollout, at: Size, event: Event) {
@@ -367,7 +377,7 @@ fn befall(edit rollout: Rollout, at: Size, event: Event) {
   claim every other, was in old rollout.cars {
     if was.lapsed_in() is some(wave) and rollout.cars[other].last_offer == was.last_offer {
       car = rollout.cars[other]
-      if car.install is :untried {
+      if car.installs.latest is :untried {
         car.lapsed_in() == wave
       } else {
         car.wave == if (old rollout).owes_place(other, car) { wave } else { none }
@@ -396,11 +406,12 @@ fn befall(edit rollout: Rollout, at: Size, event: Event) {
 // no life. Until then, or for ever, the car keeps its place and is told of no lapse, if it doesn't
 // drop the offer. Each repeat says the same.
 pub fn keeps_an_offer(take rollout: Rollout, at: Size, given: Moment, events: [Event]) -> Bool {
-  require at < rollout.cars.size and rollout.cars[at].install is :untried | :retrying
+  require at < rollout.cars.size and rollout.cars[at].installs.latest is :untried | :retrying
   require rollout.cars[at].wave is none or rollout.cars[at].has_ended_offer()
   claim result
 
-  can_lapse = rollout.wave < rollout.plan.waves.size and rollout.cars[at].install is :untried
+  can_lapse =
+    rollout.wave < rollout.plan.waves.size and rollout.cars[at].installs.latest is :untried
   end = if can_lapse { rollout.plan.offer_life.map(life => given + life) } else { none }
   :offer(first) = rollout.check_in(at, given) else return true
   if first.ends_at != end { return false }
@@ -408,8 +419,10 @@ pub fn keeps_an_offer(take rollout: Rollout, at: Size, given: Moment, events: [E
   for event in events {
     invariant at < rollout.cars.size and rollout.cars[at].wave == wave
     invariant rollout.cars[at].life is not :ended(_)
-    invariant rollout.cars[at].install is not :failed or rollout.cars[at].has_failed
-    invariant (rollout.cars[at].has_failed and rollout.cars[at].install is not :untried)
+    invariant rollout.cars[at].installs.latest is not :failed
+      or rollout.cars[at].installs.has_failed
+    invariant (rollout.cars[at].installs.has_failed
+        and rollout.cars[at].installs.latest is not :untried)
       or (rollout.cars[at].last_offer == first.number and rollout.cars[at].offer_ends_at() == end)
 
     if event is :heard(:result(_, :dropped, _)) { return true }
@@ -420,7 +433,7 @@ pub fn keeps_an_offer(take rollout: Rollout, at: Size, given: Moment, events: [E
     if event is :check_in(now) {
       answer = rollout.check_in(at, now)
       if answer == :defer(:offer_lapsed) { return false }
-      if answer is :offer(offer) and offer != first and not rollout.cars[at].has_failed {
+      if answer is :offer(offer) and offer != first and not rollout.cars[at].installs.has_failed {
         return false
       }
     } else {
@@ -439,7 +452,7 @@ pub fn lets_an_offer_lapse(
   given: Moment,
   events: [Event],
 ) -> Bool {
-  require at < rollout.cars.size and rollout.cars[at].install is :untried
+  require at < rollout.cars.size and rollout.cars[at].installs.latest is :untried
   require if rollout.plan.offer_life is some(life) { life > 0s }
   claim result
 
@@ -449,8 +462,8 @@ pub fn lets_an_offer_lapse(
   for event in events {
     invariant at < rollout.cars.size and rollout.cars[at].last_offer >= first.number
     invariant if rollout.cars[at].last_offer == first.number and rollout.cars[at].wave is not none {
-      rollout.cars[at].install is not :retrying
-        and (rollout.cars[at].install is not :untried
+      rollout.cars[at].installs.latest is not :retrying
+        and (rollout.cars[at].installs.latest is not :untried
           or rollout.cars[at].life is :ended(_)
           or (rollout.cars[at].life == :until(end) and not has_lapsed))
     }
@@ -480,7 +493,7 @@ pub fn ignores_an_offer(
   report: HealthReport,
 ) -> ProofOnly<Bool> {
   require at < rollout.cars.size and not report.runs_update and end < report.taken_at
-  require rollout.cars[at].wave == rollout.wave and rollout.cars[at].install is :untried
+  require rollout.cars[at].wave == rollout.wave and rollout.cars[at].installs.latest is :untried
   require rollout.cars[at].life is :until(last) | :ended(last) and last == end
   require rollout.cars[at].is_news(report.taken_at)
   proved require rollout.cars[at].has_true_clock()
@@ -520,7 +533,7 @@ pub fn tries_after_a_lapse(
       and rollout.taken < limits.cap
     if car < rollout.cars.size { befall(edit rollout, car, event) }
     if rollout.cars[at].last_offer != offer { return true }
-    if rollout.cars[at].install is not :untried {
+    if rollout.cars[at].installs.latest is not :untried {
       return rollout.cars[at].wave == if has_room { wave } else { none }
     }
   }
@@ -566,14 +579,14 @@ pub fn reports_a_critical_fault_late(
 // So is one that comes with the failure of the offer that the car holds, whatever their order and
 // dates, and whatever else is heard from the car.
 pub fn fails_with_a_critical_fault(plan: Plan, take car: Car, messages: [Message]) -> Bool {
-  require plan.max_silence > 0s and car.wave is not none and not car.has_failed
+  require plan.max_silence > 0s and car.wave is not none and not car.installs.has_failed
   claim result
 
   offer = car.last_offer
   var is_critical = false, has_failed = false
   for message in messages {
     invariant car.wave is not none or car.has_freed_place()
-    invariant if has_failed or car.has_failed { car.install is not :untried }
+    invariant if has_failed or car.installs.has_failed { car.installs.latest is not :untried }
     invariant if is_critical and car.condition.critical_at == :waiting {
       car.wave is none and car.has_unexplained_critical() and not has_failed
     }

@@ -195,7 +195,7 @@ export fn Campaign.check_in(edit self, car: Str, now: Moment) -> Answer fails Pr
   claim if succeeds and result is :offer(offer) and @car(car) is some(offered) {
     offer.number == offered.last_offer
       and offer.ends_at == offered.offer_ends_at()
-      and offered.install is :untried | :retrying
+      and offered.installs.latest is :untried | :retrying
   }
 
   claim if succeeds and result is :offer(_) and (old self).car(car) is some(was) {

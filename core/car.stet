@@ -5,6 +5,7 @@ part car/saved, car/terms
 import bytes { Bytes }
 import ./condition { Condition, Fault, Health, Stage }
 import ./evidence { Exposure }
+import ./installs { Install, Installs }
 import ./plan { Plan }
 import ./problem { Problem }
 import ./skew { Skew }
@@ -14,12 +15,6 @@ import ./watch { Watch }
 pub type Outcome = installed | failed | dropped
 
 pub data HealthReport { taken_at: Moment, runs_update: Bool, health: Health }
-
-// A stretch of time on the update that's covered by healthy reports, with no silence in it.
-pub data Streak { since: Moment, until: Moment }
-
-// `retrying` means that the install failed, and a person has allowed another try.
-pub type Install = untried | running(Streak) | failed | retrying
 
 // The last time at which a car may start the install of its latest offer. `ended` means that the
 // server's clock has been seen past that, with no word of an install.
@@ -46,13 +41,7 @@ pub type Car {
   has_retry_offer: Bool = false,
   // Whether its latest offer has had a result, installed or failed.
   has_result: Bool = false,
-  pub readonly install: Install = :untried,
-  // The earliest that its latest install is known to have been done, and whether it has gone back
-  // to its old software. An order to retry clears both.
-  pub readonly installed_by: Moment? = none,
-  pub readonly has_rolled_back: Bool = false,
-  // This is never reset, so a car can't live down a failure.
-  pub readonly has_failed: Bool = false,
+  pub readonly installs: Installs = Installs {},
   pub readonly condition: Condition = Condition {},
   // When its newest report was taken.
   newest: Moment? = none,
@@ -64,10 +53,10 @@ pub type Car {
   freed: Box<Freed>? = none,
 }
   // A car on the update is watched until it has had a fault there.
-  claim if @install is :running(_) and @watch is :over { @condition.worst != :healthy }
-  claim if @install is :running(_) { @watch is not :paused(_) }
-  claim if @has_rolled_back { @has_failed }
-  claim if @install is :running(streak) { streak.since <= streak.until }
+  claim if @installs.latest is :running(_) and @watch is :over { @condition.worst != :healthy }
+  claim if @installs.latest is :running(_) { @watch is not :paused(_) }
+  claim if @installs.has_rolled_back { @installs.has_failed }
+  claim if @installs.latest is :running(streak) { streak.since <= streak.until }
   // A fault or a failure is never forgotten.
   claim every pub method {
     if (old self).is_spoiled() { @is_spoiled() }
@@ -80,7 +69,9 @@ pub type Car {
   }
   // Time alone earns nothing. Only a health report lengthens a streak.
   claim every pub method except [report_health] {
-    if @install is :running(streak) { @install == old @install or streak.since == streak.until }
+    if @installs.latest is :running(streak) {
+      @installs.latest == old @installs.latest or streak.since == streak.until
+    }
   }
   // A report that has vouched for the car is never forgotten, whatever happens in between.
   claim every pub method {
@@ -106,7 +97,8 @@ pub type Car {
   }
   // So each car is counted once as having tried the update, and once as having failed.
   claim every pub method {
-    (old @install is :untried or @install is not :untried) and (not old @has_failed or @has_failed)
+    (old @installs.latest is :untried or @installs.latest is not :untried)
+      and (not old @installs.has_failed or @installs.has_failed)
   }
   claim every pub method {
     if (old self).has_added_fault() { @has_added_fault() }
@@ -122,7 +114,9 @@ pub type Car {
   }
 
 pub fn Car.new(segment: Size) -> Car {
-  claim not result.has_consent and result.install is :untried and not result.condition.is_critical()
+  claim not result.has_consent
+    and result.installs.latest is :untried
+    and not result.condition.is_critical()
   claim result.condition.critical_at == :waiting
     and not result.is_spoiled()
     and not result.condition.is_unwell()
@@ -134,8 +128,8 @@ pub fn Car.new(segment: Size) -> Car {
 // Whether it has a place in this wave, or could still get one, as after an earlier offer ends.
 pub fn Car.is_candidate(self, wave: Size) -> Bool {
   @wave == wave
-    or (@wave is none and @install is :untried | :retrying)
-    or (@install is :untried and @life is not :endless)
+    or (@wave is none and @installs.latest is :untried | :retrying)
+    or (@installs.latest is :untried and @life is not :endless)
 }
 
 // A report with this date is newer than any so far, so it says how the car is now.
@@ -160,13 +154,7 @@ pub fn Car.is_compared(self) -> Bool { @contact is some(contact) and not contact
 
 // The server may drop the offer of a car that the install killed, so that doesn't make it waiting.
 pub fn Car.is_exposed(self) -> Bool {
-  @wave is not none or @install is not :untried or @contact?.has_dropped == true
-}
-
-// It's known to have had the update before this time, and has had no order to retry since.
-fn Car.was_updated_before(self, time: Moment) -> Bool {
-  if @install is :running(streak) and streak.since < time { return true }
-  @install is :running(_) | :failed and @installed_by is some(installed) and installed < time
+  @wave is not none or @installs.latest is not :untried or @contact?.has_dropped == true
 }
 
 // A drop or a report freed its place at this time, or later.
@@ -180,12 +168,13 @@ pub fn Car.has_unexplained_critical(self) -> Bool { @freed?.has_critical == true
 pub fn Car.standing(self, plan: Plan, now: Moment) -> Standing {
   claim (result == :healthy) == @is_success(plan, now)
 
-  match @install {
+  match @installs.latest {
     :untried => if @wave is none { :waiting } else { :offered }
     :failed | :retrying => :failed
     :running(_)
-      if @has_failed or @condition.worst != :healthy or @condition.critical_at != :waiting =>
-        :faulty
+      if @installs.has_failed
+        or @condition.worst != :healthy
+        or @condition.critical_at != :waiting => :faulty
     :running(streak) if now - streak.until > plan.max_silence => :silent
     :running(streak) if streak.until - streak.since < plan.observation => :observing
     :running(_) => :healthy
@@ -206,31 +195,31 @@ pub fn Car.restart_comparison(edit self, plan: Plan, now: Moment) {
 pub fn Car.has_open_offer(self) -> Bool {
   @wave is not none
     and not @has_ended_offer()
-    and (@install is :untried or (@install is :retrying and @has_retry_offer))
+    and (@installs.latest is :untried or (@installs.latest is :retrying and @has_retry_offer))
 }
 
 // Its latest offer's life is over, and it isn't known to have started the install.
-pub fn Car.has_ended_offer(self) -> Bool { @install is :untried and @life is :ended(_) }
+pub fn Car.has_ended_offer(self) -> Bool { @installs.latest is :untried and @life is :ended(_) }
 
 // This is remembered, or a clock that went back would bring the offer to life again.
 pub fn Car.end_offer_if_due(edit self, now: Moment) {
-  if @install is :untried and @life is :until(end) and now > end { @life = :ended(end) }
+  if @installs.latest is :untried and @life is :until(end) and now > end { @life = :ended(end) }
 }
 
 // It has to wait for one more life after an offer that it didn't use.
 pub fn Car.is_sitting_out(self, plan: Plan, now: Moment) -> Bool {
   life = plan.offer_life else return false
-  @install is :untried and @life is :ended(end) and now - end <= life
+  @installs.latest is :untried and @life is :ended(end) and now - end <= life
 }
 
 // Gives it its offer. A new one takes a place in this wave, and ends at `ends_at` unless it's for a
 // retry.
 pub fn Car.offer(edit self, wave: Size, ends_at: Moment?) {
-  @has_retry_offer = @install is :retrying
+  @has_retry_offer = @installs.latest is :retrying
   if @wave is not none and not @has_ended_offer() { return }
   @wave = wave
   @number_offer()
-  if @install is :untried and ends_at is some(end) { @life = :until(end) }
+  if @installs.latest is :untried and ends_at is some(end) { @life = :until(end) }
 }
 
 fn Car.number_offer(edit self) {
@@ -248,28 +237,25 @@ fn Car.holds(self, offer: Int) -> Bool { @wave is not none and offer == @last_of
 
 // The car keeps its place, so the new offer exposes no further car to the update.
 pub fn Car.allow_retry(edit self) fails Problem {
-  if @install is not :failed { fail :not_failed }
-  @install = :retrying
-  @installed_by = none
-  @has_rolled_back = false
+  @installs.allow_retry()
   @has_retry_offer = false
   if @wave is not none { @number_offer() }
 }
 
 pub fn Car.report_install(edit self, offer: Int, outcome: Outcome, now: Moment) {
   claim if outcome == :failed { @is_spoiled() }
-  claim if outcome == :failed and not old @has_failed { @install is :failed }
-  claim if outcome == :installed and old @has_rolled_back {
+  claim if outcome == :failed and not old @installs.has_failed { @installs.latest is :failed }
+  claim if outcome == :installed and old @installs.has_rolled_back {
     self == Car { ..old self, has_result: @has_result, contact: @contact }
   }
 
   claim if outcome == :installed
-      and not old @has_rolled_back
-      and (not old @has_failed or @holds(offer)) {
-    @install is :running(_)
+      and not old @installs.has_rolled_back
+      and (not old @installs.has_failed or @holds(offer)) {
+    @installs.latest is :running(_)
   }
 
-  claim @has_rolled_back == old @has_rolled_back
+  claim @installs.has_rolled_back == old @installs.has_rolled_back
 
   // A failure only counts as critical if the car has reported such a fault.
   claim @condition.critical_at == old @condition.critical_at
@@ -277,7 +263,9 @@ pub fn Car.report_install(edit self, offer: Int, outcome: Outcome, now: Moment) 
       and (old self).has_unexplained_critical()
       and @condition.critical_at == :failed)
 
-  claim if @install is :running(streak) and @install != old @install { streak.since == now }
+  claim if @installs.latest is :running(streak) and @installs.latest != old @installs.latest {
+    streak.since == now
+  }
 
   claim if (old self).is_first_result(offer, outcome) {
     @is_just_heard(now)
@@ -297,15 +285,15 @@ pub fn Car.report_install(edit self, offer: Int, outcome: Outcome, now: Moment) 
   }
 
   // Word of an offer from before a retry mustn't cancel that.
-  if @has_failed and not @holds(offer) { return }
+  if @installs.has_failed and not @holds(offer) { return }
   match outcome {
     // After a rollback it can only be word of the install that was undone.
-    :installed => if not @has_rolled_back { @start_running(now) }
-    :failed => @fail_install()
+    :installed => if not @installs.has_rolled_back { @start_running(now) }
+    :failed => @installs.note_failure()
     // A late answer to an older offer mustn't free the place of one that's still outstanding.
     :dropped => if @holds(offer) {
       @has_retry_offer = false
-      if @install is :untried { @give_up_place(now) }
+      if @installs.latest is :untried { @give_up_place(now) }
       if edit @contact is some(contact) { contact.has_dropped = true }
     }
   }
@@ -329,28 +317,21 @@ pub fn Car.lapsed_in(self) -> Size? {
 }
 
 pub fn Car.take_place_back(edit self, wave: Size) {
-  require @install is :running(_) | :failed
+  require @installs.latest is :running(_) | :failed
 
   @wave = wave
 }
 
-// Observation starts when the server hears of the install, which can only be later than the truth.
 fn Car.start_running(edit self, now: Moment) {
-  if @install is :running(_) { return }
+  if @installs.latest is :running(_) { return }
   @watch_on_update(now)
-  @install = :running(Streak { since: now, until: now })
-  @installed_by = now
+  @installs.start_running(now)
 }
 
 fn Car.watch_on_update(edit self, now: Moment) {
   // It has already added its one fault on the update.
   if @watch is :over and @condition.worst != :healthy { return }
   @watch = if @condition.has_old_fault() { :not_yet } else { :since(now) }
-}
-
-fn Car.fail_install(edit self) {
-  @install = :failed
-  @has_failed = true
 }
 
 // Returns what the report adds to the comparison.
@@ -360,22 +341,22 @@ pub fn Car.report_health(edit self, report: HealthReport, plan: Plan, now: Momen
 
   // A streak only grows by a healthy report on the update. It never reaches past that report or
   // the server's clock, and never spans a silence.
-  claim if @install is :running(streak)
-      and @install != old @install
+  claim if @installs.latest is :running(streak)
+      and @installs.latest != old @installs.latest
       and streak.since != streak.until {
     report.runs_update
       and report.health == :healthy
       and streak.until <= report.taken_at
       and streak.until <= now
-      and old @install is :running(earlier)
+      and old @installs.latest is :running(earlier)
       and streak.since == earlier.since
       and streak.until.micros() - earlier.until.micros() <= plan.max_silence.micros()
   }
 
   // A new streak isn't backdated. It starts when the server hears of the install, or after a
   // silence, with the report that ends it.
-  claim if @install is :running(streak) and @install != old @install {
-    if old @install is :running(_) {
+  claim if @installs.latest is :running(streak) and @installs.latest != old @installs.latest {
+    if old @installs.latest is :running(_) {
       streak.until == @skew.time_of(report.taken_at)
     } else {
       streak.since == now
@@ -389,15 +370,17 @@ pub fn Car.report_health(edit self, report: HealthReport, plan: Plan, now: Momen
   // A report is news only once, and vouches only once.
   claim not @is_news(report.taken_at)
   claim if report.runs_update { @is_used_up(report.taken_at) }
-  claim if (old self).is_used_up(report.taken_at) { @is_spoiled() or @install == old @install }
-
-  // Word from the old software, dated within its streak or later, ends a car's chances.
-  claim if not report.runs_update and old @install is :running(streak) {
-    if streak.since < report.taken_at <= now { @has_failed }
+  claim if (old self).is_used_up(report.taken_at) {
+    @is_spoiled() or @installs.latest == old @installs.latest
   }
 
-  claim if @has_rolled_back != old @has_rolled_back {
-    not report.runs_update and @install is :failed
+  // Word from the old software, dated within its streak or later, ends a car's chances.
+  claim if not report.runs_update and old @installs.latest is :running(streak) {
+    if streak.since < report.taken_at <= now { @installs.has_failed }
+  }
+
+  claim if @installs.has_rolled_back != old @installs.has_rolled_back {
+    not report.runs_update and @installs.latest is :failed
   }
 
   // Only a critical fault on the update is recorded as one.
@@ -408,8 +391,8 @@ pub fn Car.report_health(edit self, report: HealthReport, plan: Plan, now: Momen
   claim report.health == :critical or @condition.critical_at == old @condition.critical_at
 
   // The other claims go by these fields, so they have to say what the car did.
-  claim if report.runs_update and @install is not :running(_) {
-    @install is :failed | :retrying and @newest == old @newest
+  claim if report.runs_update and @installs.latest is not :running(_) {
+    @installs.latest is :failed | :retrying and @newest == old @newest
   }
 
   claim if report.health != :healthy { @condition.is_unwell() }
@@ -459,10 +442,9 @@ pub fn Car.report_health(edit self, report: HealthReport, plan: Plan, now: Momen
 
   if report.runs_update {
     @hear_of_update(report, is_news, plan, now)
-  } else if @was_updated_before(min(report.taken_at, now)) {
-    // It has gone back to its old software. The date isn't set back here, which could hide that.
-    @fail_install()
-    @has_rolled_back = true
+  } else {
+    // The date isn't set back here, which could hide a rollback.
+    @installs.note_old_software(min(report.taken_at, now))
   }
 
   // An install that's under way or has failed can do harm too.
@@ -484,12 +466,12 @@ pub fn Car.report_health(edit self, report: HealthReport, plan: Plan, now: Momen
 // It still ran its old software at this time. Nothing less frees the place, since a car that's
 // silent may have started the install in time, and been killed by it.
 fn Car.lapse_if_unused(edit self, seen_at: Moment) {
-  if @wave is none or @install is not :untried { return }
+  if @wave is none or @installs.latest is not :untried { return }
   if @life is :until(end) | :ended(end) and seen_at > end { @give_up_place(seen_at) }
 }
 
 fn Car.hear_of_update(edit self, report: HealthReport, is_news: Bool, plan: Plan, now: Moment) {
-  if @has_failed and not is_news and @install is :failed | :retrying {
+  if @installs.has_failed and not is_news and @installs.latest is :failed | :retrying {
     // It's from an install that has been undone since, but its fault counts.
     @watch_on_update(now)
   } else {
@@ -498,19 +480,17 @@ fn Car.hear_of_update(edit self, report: HealthReport, is_news: Bool, plan: Plan
   }
 
   // An older date may be from a clock that was reset, and would make old reports into rollbacks.
-  if is_news and @install is :running(streak) {
-    @installed_by = min(report.taken_at, @installed_by else streak.since)
-  }
+  if is_news { @installs.note_update(report.taken_at) }
 
   // The report that it had got over an old fault may have arrived after the install.
   taken_at = @skew.time_of(report.taken_at)
   if not @condition.has_old_fault() { @watch.start(taken_at) }
-  if report.health == :healthy { @extend_streak(taken_at, plan) }
+  if report.health == :healthy { @installs.extend_streak(taken_at, plan) }
 }
 
 fn Car.stage_of(self, report: HealthReport) -> Stage {
   if report.runs_update { return :updated }
-  match @install {
+  match @installs.latest {
     :untried if @wave is not none => :offered
     // It may be a late one, from before the place was freed.
     :untried => if @was_freed_since(@skew.time_of(report.taken_at)) { :offered } else { :waiting }
@@ -518,11 +498,4 @@ fn Car.stage_of(self, report: HealthReport) -> Stage {
     // It's a late one, from before the install.
     :running(_) => :offered
   }
-}
-
-fn Car.extend_streak(edit self, healthy_at: Moment, plan: Plan) {
-  :running(streak) = @install else return
-  if healthy_at <= streak.until { return }
-  since = if healthy_at - streak.until > plan.max_silence { healthy_at } else { streak.since }
-  @install = :running(Streak { since, until: healthy_at })
 }

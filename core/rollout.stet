@@ -142,7 +142,7 @@ pub spec fn Rollout.has_recorded(self, was: Rollout, at: Size, after: Car) -> Bo
 // The car's offer lapsed in this wave, which has a place free, and it turns out to have tried that.
 pub spec fn Rollout.owes_place(self, at: Size, after: Car) -> Bool {
   @cars.get(at)?.lapsed_in() == @wave
-    and after.install is not :untried
+    and after.installs.latest is not :untried
     and @plan.waves.get(@wave) is some(wave)
     and @taken < wave.cap
 }
@@ -165,8 +165,8 @@ pub spec fn Rollout.has_counted_health(
 pub spec fn Rollout.has_counted_install(self, was: Rollout, at: Size) -> Bool {
   before = was.cars.get(at) else return false
   car = @cars.get(at) else return false
-  is_first_try = before.install is :untried and car.install is not :untried
-  is_first_failure = car.has_failed and not before.has_failed
+  is_first_try = before.installs.latest is :untried and car.installs.latest is not :untried
+  is_first_failure = car.installs.has_failed and not before.installs.has_failed
   @evidence.installs_tried == was.evidence.installs_tried + (if is_first_try { 1 } else { 0 })
     and @evidence.installs_failed
       == was.evidence.installs_failed + (if is_first_failure { 1 } else { 0 })
@@ -187,7 +187,7 @@ pub spec fn Rollout.has_grounds_to_halt(self, was: Rollout) -> Bool {
 // Nothing stands between this car and an offer, not even a place that's kept for another segment.
 pub spec fn Rollout.owes_offer(self, at: Size, now: Moment) -> Bool {
   car = @cars.get(at) else return false
-  if @halt is not none or not car.has_consent or car.install is :running(_) | :failed {
+  if @halt is not none or not car.has_consent or car.installs.latest is :running(_) | :failed {
     return false
   }
 
@@ -283,8 +283,8 @@ pub fn Rollout.set_consent(edit self, at: Size, has_consent: Bool) {
 
 // Returns why a car can't have the update now, if it can't.
 fn Rollout.deferral(self, car: Car, now: Moment) -> Deferral? {
-  if car.install is :running(_) { return :already_updated }
-  if car.install is :failed { return :install_failed }
+  if car.installs.latest is :running(_) { return :already_updated }
+  if car.installs.latest is :failed { return :install_failed }
   if @halt is not none { return :halted }
   if not car.has_consent { return :no_consent }
   if @wave < @plan.waves.size and car.is_sitting_out(@plan, now) { return :offer_lapsed }
@@ -352,7 +352,7 @@ pub fn Rollout.report_install(edit self, at: Size, offer: Int, outcome: Outcome,
       or (other == at
         and outcome == :dropped
         and offer == was.last_offer
-        and was.install is :untried)
+        and was.installs.latest is :untried)
       or (other == at and (old self).owes_place(at, @cars[at]))
   }
 
@@ -361,7 +361,7 @@ pub fn Rollout.report_install(edit self, at: Size, offer: Int, outcome: Outcome,
   }
 
   claim @has_counted_install(old self, at)
-  claim if succeeds and outcome == :failed { @cars[at].has_failed }
+  claim if succeeds and outcome == :failed { @cars[at].installs.has_failed }
 
   if not 1 <= offer <= @cars[at].last_offer { fail :unknown_offer }
   before = copy @cars[at]
@@ -429,8 +429,11 @@ fn Rollout.weigh(edit self, before: Car, at: Size) {
     @segments.recount(car.segment, if car.is_candidate(@wave) { 1 } else { -1 })
   }
 
-  if before.install is :untried and car.install is not :untried { @evidence.count_try() }
-  if car.has_failed and not before.has_failed { @evidence.count_failure() }
+  if before.installs.latest is :untried and car.installs.latest is not :untried {
+    @evidence.count_try()
+  }
+
+  if car.installs.has_failed and not before.installs.has_failed { @evidence.count_failure() }
 
   // This replaces a halt that's in force, so that nobody resumes without having heard of it.
   if car.condition.critical_at != before.condition.critical_at { @stop(:critical_fault) }
@@ -442,7 +445,7 @@ fn Rollout.give_place_back(edit self, at: Size) {
   require at < @cars.size and @cars[at].wave is none
 
   wave = @plan.waves.get(@wave) else return
-  if @cars[at].install is not :running(_) | :failed or @taken >= wave.cap { return }
+  if @cars[at].installs.latest is not :running(_) | :failed or @taken >= wave.cap { return }
   @cars[at].take_place_back(@wave)
   @segments.take_place(@cars[at].segment)
   @taken += 1

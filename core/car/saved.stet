@@ -25,10 +25,12 @@ pub Car is Bytes {
       has_result,
       life: old.life,
       freed: old.freed,
-      install: old.install,
-      installed_by: old.installed_by,
-      has_rolled_back: old.has_rolled_back,
-      has_failed: old.has_failed,
+      installs: Installs {
+        latest: old.install,
+        done_by: old.installed_by,
+        has_rolled_back: old.has_rolled_back,
+        has_failed: old.has_failed,
+      },
       condition: Condition { fault, worst: old.worst, critical_at: old.critical_at },
       newest: old.newest,
       skew: old.skew,

@@ -5,37 +5,40 @@ part of car
 
 // The car has stayed healthy through the observation period, and hasn't gone silent since.
 pub spec fn Car.is_success(self, plan: Plan, now: Moment) -> Bool {
-  @install is :running(streak)
+  @installs.latest is :running(streak)
     and not @is_spoiled()
     and streak.until.micros() - streak.since.micros() >= plan.observation.micros()
     and now.micros() - streak.until.micros() <= plan.max_silence.micros()
 }
 
 pub spec fn Car.is_spoiled(self) -> Bool {
-  @has_failed or @condition.worst != :healthy or @condition.critical_at != :waiting
+  @installs.has_failed or @condition.worst != :healthy or @condition.critical_at != :waiting
 }
 
 // A healthy report with this date can bring the car no nearer to success.
 pub spec fn Car.is_used_up(self, date: Moment) -> Bool {
-  @is_spoiled() or (@install is :running(streak) and @skew.time_of(date) <= streak.until)
+  @is_spoiled() or (@installs.latest is :running(streak) and @skew.time_of(date) <= streak.until)
 }
 
 // A critical fault in this report would be its first on the update, its first since an install
 // failed, or its first while it held an offer.
 pub spec fn Car.is_first_critical(self, report: HealthReport) -> Bool {
   if report.runs_update { return @condition.critical_at != :updated }
-  if @install is :failed | :retrying { return @condition.critical_at is :waiting | :offered }
+  if @installs.latest is :failed | :retrying {
+    return @condition.critical_at is :waiting | :offered
+  }
+
   @condition.critical_at == :waiting
-    and (@wave is not none or @install is :running(_) or @was_freed_since(report.taken_at))
+    and (@wave is not none or @installs.latest is :running(_) or @was_freed_since(report.taken_at))
 }
 
 // It has added its one fault on the update to the comparison.
 spec fn Car.has_added_fault(self) -> Bool {
-  @watch is :over and @condition.worst != :healthy and @install is not :untried
+  @watch is :over and @condition.worst != :healthy and @installs.latest is not :untried
 }
 
 // The update can't have touched it.
-pub spec fn Car.is_waiting(self) -> Bool { @install is :untried and @wave is none }
+pub spec fn Car.is_waiting(self) -> Bool { @installs.latest is :untried and @wave is none }
 
 // Any place that it had was freed before this time.
 spec fn Car.is_waiting_at(self, time: Moment) -> Bool {
@@ -67,13 +70,13 @@ pub spec fn Car.has_past_dates(self, now: Moment) -> Bool { @skew.is_past(now) }
 pub spec fn Car.has_same_offer(self, was: Car) -> Bool {
   @last_offer == was.last_offer
     and @life == was.life
-    and @install == was.install
+    and @installs.latest == was.installs.latest
     and @lapsed_in() == was.lapsed_in()
 }
 
 // Its latest offer's life ended before this time, and it isn't known to have started the install.
 pub spec fn Car.has_unused_offer_at(self, time: Moment) -> Bool {
-  @install is :untried and @life is :until(end) | :ended(end) and end < time
+  @installs.latest is :untried and @life is :until(end) | :ended(end) and end < time
 }
 
 pub spec fn Car.has_outlived_offer(self, now: Moment) -> Bool {
@@ -98,14 +101,15 @@ pub spec fn Car.is_unheard_since(self, was: Car) -> Bool {
 
 // Nothing has changed of what the car has reported, apart from an order to retry.
 pub spec fn Car.has_same_record(self, was: Car) -> Bool {
-  record = if was.install is :failed and @install is :retrying {
-    Car { ..was, install: :retrying, installed_by: none, has_rolled_back: false }
+  installs = if was.installs.latest is :failed and @installs.latest is :retrying {
+    Installs { ..was.installs, latest: :retrying, done_by: none, has_rolled_back: false }
   } else {
-    was
+    was.installs
   }
 
   self == Car {
-    ..record,
+    ..was,
+    installs,
     has_consent: @has_consent,
     wave: @wave,
     last_offer: @last_offer,
