@@ -98,18 +98,20 @@ pub fn outlives_wrong_dates(
 // whatever else is heard from the car, and in whatever order.
 pub fn breaks_after_offer(plan: Plan, take car: Car, messages: [Message]) -> Bool {
   require plan.max_silence > 0s
-  require car.wave is not none and not car.condition.is_unwell() and car.condition.worst == :healthy
+  require car.offers.wave is not none
+    and not car.condition.is_unwell()
+    and car.condition.worst == :healthy
   require messages.all(message => message is not :result(_, :dropped, _))
   claim result
 
   var is_counted = false
   for message in messages {
-    invariant car.wave is not none and not car.condition.has_old_fault()
+    invariant car.offers.wave is not none and not car.condition.has_old_fault()
 
     if deliver(edit car, message, plan) > 0 { is_counted = true }
 
     // Its offer has lapsed, so from here on it may have a waiting car's faults.
-    if car.wave is none { return car.has_ended_offer() }
+    if car.offers.wave is none { return car.has_ended_offer() }
   }
 
   car.condition.worst == :healthy or is_counted
@@ -163,7 +165,7 @@ pub fn rolls_back(
       and first.taken_at < rollback.taken_at)
   claim result
 
-  if result_at is some(time) { car.report_install(car.last_offer, :installed, time) }
+  if result_at is some(time) { car.report_install(car.offers.latest, :installed, time) }
   _ = car.report_health(first, plan, first_arrival)
   for message in between {
     invariant car.installs.has_failed
@@ -193,7 +195,7 @@ pub fn stays_rolled_back(
   require car.installs.done_by is some(time) and time < rollback.taken_at <= now
   claim result
 
-  if failed_at is some(time) { car.report_install(car.last_offer, :failed, time) }
+  if failed_at is some(time) { car.report_install(car.offers.latest, :failed, time) }
   _ = car.report_health(rollback, plan, now)
   for message in later {
     invariant car.installs.latest is :failed
@@ -221,13 +223,13 @@ pub fn repeats_after_a_retry(
 ) -> Bool {
   require plan.max_silence > 0s
   require car.installs.has_failed or car.installs.latest is not :failed
-  require message is not :result(offer, _, _) or 1 <= offer <= car.last_offer
+  require message is not :result(offer, _, _) or 1 <= offer <= car.offers.latest
   claim result
 
   _ = deliver(edit car, message, plan)
-  spec offers = car.last_offer
+  spec offers = car.offers.latest
   for other in between {
-    invariant car.last_offer == offers
+    invariant car.offers.latest == offers
       and (car.installs.has_failed or car.installs.latest is not :failed)
     invariant if message is :report(report, _) { not car.is_news(report.taken_at) }
 
@@ -251,7 +253,7 @@ pub type Event = heard(Message) | check_in(Moment) | retry | resume(Moment) | re
 // in any wave or the release, and whatever a person orders. An offer is new unless a check-in has
 // given it to the car already, and the car hasn't dropped it.
 pub fn asks_with_a_critical_fault(take rollout: Rollout, at: Size, events: [Event]) -> Bool {
-  require at < rollout.cars.size and rollout.cars[at].wave is none
+  require at < rollout.cars.size and rollout.cars[at].offers.wave is none
   claim result
 
   var is_critical = false, held: Int? = none
@@ -260,7 +262,7 @@ pub fn asks_with_a_critical_fault(take rollout: Rollout, at: Size, events: [Even
       rollout.cars[at].condition.is_critical() and rollout.cars[at].condition.is_unwell()
     }
 
-    invariant if rollout.cars[at].has_open_offer() { held == rollout.cars[at].last_offer }
+    invariant if rollout.cars[at].has_open_offer() { held == rollout.cars[at].offers.latest }
 
     match event {
       :heard(:report(report, now)) => {
@@ -298,7 +300,7 @@ pub fn dies_after_a_message(
   now: Moment,
 ) -> Bool {
   require at < rollout.cars.size
-  require last is not :result(offer, _, _) or 1 <= offer <= rollout.cars[at].last_offer
+  require last is not :result(offer, _, _) or 1 <= offer <= rollout.cars[at].offers.latest
   claim result
 
   befall(edit rollout, at, :heard(last))
@@ -309,7 +311,7 @@ pub fn dies_after_a_message(
     invariant rollout.cars[at].is_exposed() or not was_exposed
     invariant if last is :report(report, _) { not rollout.cars[at].is_news(report.taken_at) }
     invariant if last is :result(offer, outcome, _) {
-      1 <= offer <= rollout.cars[at].last_offer
+      1 <= offer <= rollout.cars[at].offers.latest
         and not rollout.cars[at].is_first_result(offer, outcome)
     }
 
@@ -335,52 +337,55 @@ fn is_sign_of_life(event: Event, last: Message) -> Bool {
 // It has turned out to have tried the update, and has the place that it lost to a lapse.
 spec fn has_place_back(was: Car, car: Car) -> Bool {
   was.lapsed_in() is some(wave)
-    and car.wave == wave
+    and car.offers.wave == wave
     and car.installs.latest is :running(_) | :failed
 }
 
 // The car's offer is as it was, or has been used or lost, or has given way to a retry's.
 spec fn has_no_new_life(was: Car, car: Car) -> Bool {
-  (car.wave == was.wave or car.wave is none or has_place_back(was, car))
+  (car.offers.wave == was.offers.wave or car.offers.wave is none or has_place_back(was, car))
     and (car.installs.latest is not :untried or was.installs.latest is :untried)
     and (car.installs.has_failed or not was.installs.has_failed)
     and (car.installs.latest is not :failed
       or was.installs.latest is :failed
       or car.installs.has_failed)
-    and if car.last_offer == was.last_offer {
-      car.wave is none
-        or (car.life == was.life
+    and if car.offers.latest == was.offers.latest {
+      car.offers.wave is none
+        or (car.offers.life == was.offers.life
           and (car.installs.latest is not :retrying or was.installs.latest is :retrying))
     } else {
-      car.last_offer > was.last_offer
+      car.offers.latest > was.offers.latest
         and was.installs.latest is :failed
         and car.installs.latest is :retrying
     }
 }
 
 spec fn has_same_place(was: Car, car: Car) -> Bool {
-  (car.wave == was.wave or has_place_back(was, car))
-    and (car.life == was.life or (was.installs.latest is :failed and car.life is :endless))
+  (car.offers.wave == was.offers.wave or has_place_back(was, car))
+    and (car.offers.life == was.offers.life
+      or (was.installs.latest is :failed and car.offers.life is :endless))
 }
 
 fn befall(edit rollout: Rollout, at: Size, event: Event) {
   require at < rollout.cars.size
   claim rollout.cars.size == old rollout.cars.size
   claim every time: Moment {
-    rollout.cars[at].was_freed_since(time) or not (old rollout.cars[at]).was_freed_since(time)
+    rollout.cars[at].offers.was_freed_since(time)
+      or not (old rollout.cars[at]).offers.was_freed_since(time)
   }
 
-  claim if (old rollout.cars[at]).wave is some(wave) and rollout.cars[at].wave is none {
+  claim if (old rollout.cars[at]).offers.wave is some(wave)
+      and rollout.cars[at].offers.wave is none {
     rollout.cars[at].lapsed_in() == wave or not rollout.cars[at].has_ended_offer()
   }
 
   claim every other, was in old rollout.cars {
-    if was.lapsed_in() is some(wave) and rollout.cars[other].last_offer == was.last_offer {
+    if was.lapsed_in() is some(wave) and rollout.cars[other].offers.latest == was.offers.latest {
       car = rollout.cars[other]
       if car.installs.latest is :untried {
         car.lapsed_in() == wave
       } else {
-        car.wave == if (old rollout).owes_place(other, car) { wave } else { none }
+        car.offers.wave == if (old rollout).owes_place(other, car) { wave } else { none }
       }
     }
   }
@@ -407,7 +412,7 @@ fn befall(edit rollout: Rollout, at: Size, event: Event) {
 // drop the offer. Each repeat says the same.
 pub fn keeps_an_offer(take rollout: Rollout, at: Size, given: Moment, events: [Event]) -> Bool {
   require at < rollout.cars.size and rollout.cars[at].installs.latest is :untried | :retrying
-  require rollout.cars[at].wave is none or rollout.cars[at].has_ended_offer()
+  require rollout.cars[at].offers.wave is none or rollout.cars[at].has_ended_offer()
   claim result
 
   can_lapse =
@@ -417,13 +422,14 @@ pub fn keeps_an_offer(take rollout: Rollout, at: Size, given: Moment, events: [E
   if first.ends_at != end { return false }
   wave = rollout.wave
   for event in events {
-    invariant at < rollout.cars.size and rollout.cars[at].wave == wave
-    invariant rollout.cars[at].life is not :ended(_)
+    invariant at < rollout.cars.size and rollout.cars[at].offers.wave == wave
+    invariant rollout.cars[at].offers.life is not :ended(_)
     invariant rollout.cars[at].installs.latest is not :failed
       or rollout.cars[at].installs.has_failed
     invariant (rollout.cars[at].installs.has_failed
         and rollout.cars[at].installs.latest is not :untried)
-      or (rollout.cars[at].last_offer == first.number and rollout.cars[at].offer_ends_at() == end)
+      or (rollout.cars[at].offers.latest == first.number
+        and rollout.cars[at].offers.ends_at() == end)
 
     if event is :heard(:result(_, :dropped, _)) { return true }
     if end is some(last) and event is :check_in(now) | :heard(:report(_, now)) and now > last {
@@ -441,7 +447,7 @@ pub fn keeps_an_offer(take rollout: Rollout, at: Size, given: Moment, events: [E
     }
   }
 
-  rollout.cars[at].wave == wave
+  rollout.cars[at].offers.wave == wave
 }
 
 // An offer is never given after the end that it stated. Nor is it given again once its car has
@@ -460,15 +466,16 @@ pub fn lets_an_offer_lapse(
   end = first.ends_at else return true
   var has_lapsed = false
   for event in events {
-    invariant at < rollout.cars.size and rollout.cars[at].last_offer >= first.number
-    invariant if rollout.cars[at].last_offer == first.number and rollout.cars[at].wave is not none {
+    invariant at < rollout.cars.size and rollout.cars[at].offers.latest >= first.number
+    invariant if rollout.cars[at].offers.latest == first.number
+        and rollout.cars[at].offers.wave is not none {
       rollout.cars[at].installs.latest is not :retrying
         and (rollout.cars[at].installs.latest is not :untried
-          or rollout.cars[at].life is :ended(_)
-          or (rollout.cars[at].life == :until(end) and not has_lapsed))
+          or rollout.cars[at].offers.life is :ended(_)
+          or (rollout.cars[at].offers.life == :until(end) and not has_lapsed))
     }
 
-    if rollout.cars[at].wave is none { has_lapsed = true }
+    if rollout.cars[at].offers.wave is none { has_lapsed = true }
     if event is :check_in(now) {
       if now > end { has_lapsed = true }
       if rollout.check_in(at, now) is :offer(offer)
@@ -493,8 +500,9 @@ pub fn ignores_an_offer(
   report: HealthReport,
 ) -> ProofOnly<Bool> {
   require at < rollout.cars.size and not report.runs_update and end < report.taken_at
-  require rollout.cars[at].wave == rollout.wave and rollout.cars[at].installs.latest is :untried
-  require rollout.cars[at].life is :until(last) | :ended(last) and last == end
+  require rollout.cars[at].offers.wave == rollout.wave
+    and rollout.cars[at].installs.latest is :untried
+  require rollout.cars[at].offers.life is :until(last) | :ended(last) and last == end
   require rollout.cars[at].is_news(report.taken_at)
   proved require rollout.cars[at].has_true_clock()
   claim result
@@ -520,21 +528,24 @@ pub fn tries_after_a_lapse(
   require at < rollout.cars.size
   claim result
 
-  wave = rollout.cars[at].wave else return true
+  wave = rollout.cars[at].offers.wave else return true
   befall(edit rollout, at, :heard(lapse))
-  if rollout.cars[at].wave is not none or not rollout.cars[at].has_ended_offer() { return true }
-  offer = rollout.cars[at].last_offer
+  if rollout.cars[at].offers.wave is not none or not rollout.cars[at].has_ended_offer() {
+    return true
+  }
+
+  offer = rollout.cars[at].offers.latest
   for (car, event) in events {
     invariant at < rollout.cars.size and rollout.cars[at].lapsed_in() == wave
-    invariant rollout.cars[at].last_offer == offer
+    invariant rollout.cars[at].offers.latest == offer
 
     has_room = rollout.wave == wave
       and rollout.plan.waves.get(wave) is some(limits)
       and rollout.taken < limits.cap
     if car < rollout.cars.size { befall(edit rollout, car, event) }
-    if rollout.cars[at].last_offer != offer { return true }
+    if rollout.cars[at].offers.latest != offer { return true }
     if rollout.cars[at].installs.latest is not :untried {
-      return rollout.cars[at].wave == if has_room { wave } else { none }
+      return rollout.cars[at].offers.wave == if has_room { wave } else { none }
     }
   }
 
@@ -559,15 +570,15 @@ pub fn reports_a_critical_fault_late(
   critical: HealthReport,
   now: Moment,
 ) -> Bool {
-  require at < rollout.cars.size and rollout.cars[at].wave is not none
+  require at < rollout.cars.size and rollout.cars[at].offers.wave is not none
   require critical.health == :critical and is_sent_since(freeing, critical.taken_at)
   proved require freeing is :result(_, _, _) or rollout.cars[at].has_true_clock()
   claim result
 
   befall(edit rollout, at, :heard(freeing))
-  if rollout.cars[at].wave is not none { return true }
+  if rollout.cars[at].offers.wave is not none { return true }
   for event in between {
-    invariant at < rollout.cars.size and rollout.cars[at].was_freed_since(critical.taken_at)
+    invariant at < rollout.cars.size and rollout.cars[at].offers.was_freed_since(critical.taken_at)
 
     befall(edit rollout, at, event)
   }
@@ -579,16 +590,16 @@ pub fn reports_a_critical_fault_late(
 // So is one that comes with the failure of the offer that the car holds, whatever their order and
 // dates, and whatever else is heard from the car.
 pub fn fails_with_a_critical_fault(plan: Plan, take car: Car, messages: [Message]) -> Bool {
-  require plan.max_silence > 0s and car.wave is not none and not car.installs.has_failed
+  require plan.max_silence > 0s and car.offers.wave is not none and not car.installs.has_failed
   claim result
 
-  offer = car.last_offer
+  offer = car.offers.latest
   var is_critical = false, has_failed = false
   for message in messages {
-    invariant car.wave is not none or car.has_freed_place()
+    invariant car.offers.wave is not none or car.has_freed_place()
     invariant if has_failed or car.installs.has_failed { car.installs.latest is not :untried }
     invariant if is_critical and car.condition.critical_at == :waiting {
-      car.wave is none and car.has_unexplained_critical() and not has_failed
+      car.offers.wave is none and car.offers.has_unexplained_critical() and not has_failed
     }
 
     if message is :report(report, _) and report.health == :critical { is_critical = true }
@@ -608,14 +619,16 @@ pub fn waits_after_an_offer(
   freeing: Message,
   later: [Message],
 ) -> Bool {
-  require plan.max_silence > 0s and car.wave is not none and is_sent_since(freeing, held_at)
+  require plan.max_silence > 0s and car.offers.wave is not none and is_sent_since(freeing, held_at)
   proved require freeing is :result(_, _, _) or car.has_true_clock()
   claim result
 
   _ = deliver(edit car, freeing, plan)
-  if car.wave is not none { return true }
+  if car.offers.wave is not none { return true }
   for message in later {
-    invariant car.wave is none and car.was_freed_since(held_at) and car.is_watched_after(held_at)
+    invariant car.offers.wave is none
+      and car.offers.was_freed_since(held_at)
+      and car.is_watched_after(held_at)
 
     if message is :report(report, now) and not report.runs_update {
       added = car.report_health(report, plan, now)

@@ -186,15 +186,15 @@ export fn Campaign.check_in(edit self, car: Str, now: Moment) -> Answer fails Pr
   claim if succeeds and result is :offer(_) and @homes.get(car) is some(home) {
     @variants.value_at(home.variant).halt is none
       and @variants.value_at(home.variant).cars[home.at].has_consent
-      and @variants.value_at(home.variant).cars[home.at].wave is not none
+      and @variants.value_at(home.variant).cars[home.at].offers.wave is not none
   }
 
   claim if @car(car) is some(heard) { heard.is_just_heard(now) }
 
   // The number is the one that its result has to quote, and a failed install needs a person first.
   claim if succeeds and result is :offer(offer) and @car(car) is some(offered) {
-    offer.number == offered.last_offer
-      and offer.ends_at == offered.offer_ends_at()
+    offer.number == offered.offers.latest
+      and offer.ends_at == offered.offers.ends_at()
       and offered.installs.latest is :untried | :retrying
   }
 
@@ -226,7 +226,7 @@ export fn Campaign.report_install(
   claim spares_others(old self, self, car)
   claim if @homes.get(car) is some(home)
       and (old self).car(car) is some(was)
-      and 1 <= offer <= was.last_offer {
+      and 1 <= offer <= was.offers.latest {
     succeeds
       and @variants.value_at(home.variant).has_recorded(
         (old @variants).value_at(home.variant),

@@ -6,6 +6,7 @@ import bytes { Bytes }
 import ./condition { Condition, Fault, Health, Stage }
 import ./evidence { Exposure }
 import ./installs { Install, Installs }
+import ./offers { Freed, Life, Offers }
 import ./plan { Plan }
 import ./problem { Problem }
 import ./skew { Skew }
@@ -16,31 +17,16 @@ pub type Outcome = installed | failed | dropped
 
 pub data HealthReport { taken_at: Moment, runs_update: Bool, health: Health }
 
-// The last time at which a car may start the install of its latest offer. `ended` means that the
-// server's clock has been seen past that, with no word of an install.
-pub type Life = endless | until(Moment) | ended(Moment)
-
 // Only a car that's `healthy` counts as a success.
 pub type Standing = waiting | offered | failed | faulty | silent | observing | healthy
 
 // When a car was last heard, by the server's clock, and what has become of it since.
 pub data Contact { heard_at: Moment, has_dropped: Bool = false, is_left_out: Bool = false }
 
-// The last place that a drop or a report freed, and whether the car has had a critical fault since,
-// which a late failure of that offer would explain.
-data Freed { wave: Size, at: Moment, has_critical: Bool = false }
-
 pub type Car {
   pub readonly segment: Size,
   pub readonly has_consent: Bool = false,
-  // The wave in which it holds a place, from the moment that it's offered the update.
-  pub readonly wave: Size? = none,
-  // A car's offers are numbered from 1, so that a late answer to an old one can be told apart.
-  pub readonly last_offer: Size = 0,
-  // A check-in has given it the offer that an order to retry numbered, and it hasn't dropped that.
-  has_retry_offer: Bool = false,
-  // Whether its latest offer has had a result, installed or failed.
-  has_result: Bool = false,
+  pub readonly offers: Offers = Offers {},
   pub readonly installs: Installs = Installs {},
   pub readonly condition: Condition = Condition {},
   // When its newest report was taken.
@@ -48,9 +34,6 @@ pub type Car {
   watch: Watch = :not_yet,
   skew: Skew = Skew.new(),
   pub readonly contact: Contact? = none,
-  pub readonly life: Life = :endless,
-  // It's in a box to keep cars small.
-  freed: Box<Freed>? = none,
 }
   // A car on the update is watched until it has had a fault there.
   claim if @installs.latest is :running(_) and @watch is :over { @condition.worst != :healthy }
@@ -64,7 +47,7 @@ pub type Car {
   claim every pub method except [set_consent] { @has_consent == old @has_consent }
   claim every pub method except [offer] {
     if @has_open_offer() {
-      (old self).has_open_offer() and @last_offer == old @last_offer
+      (old self).has_open_offer() and @offers.latest == old @offers.latest
     }
   }
   // Time alone earns nothing. Only a health report lengthens a streak.
@@ -92,7 +75,7 @@ pub type Car {
   // When its place was freed is never forgotten.
   claim every pub method {
     every time: Moment {
-      @was_freed_since(time) or not (old self).was_freed_since(time)
+      @offers.was_freed_since(time) or not (old self).offers.was_freed_since(time)
     }
   }
   // So each car is counted once as having tried the update, and once as having failed.
@@ -108,7 +91,7 @@ pub type Car {
   }
   // A result that has been given is never the first again.
   claim every pub method {
-    every offer in 1..=old @last_offer {
+    every offer in 1..=old @offers.latest {
       (old self).is_first_result(offer, :installed) or not @is_first_result(offer, :installed)
     }
   }
@@ -127,9 +110,9 @@ pub fn Car.new(segment: Size) -> Car {
 
 // Whether it has a place in this wave, or could still get one, as after an earlier offer ends.
 pub fn Car.is_candidate(self, wave: Size) -> Bool {
-  @wave == wave
-    or (@wave is none and @installs.latest is :untried | :retrying)
-    or (@installs.latest is :untried and @life is not :endless)
+  @offers.wave == wave
+    or (@offers.wave is none and @installs.latest is :untried | :retrying)
+    or (@installs.latest is :untried and @offers.life is not :endless)
 }
 
 // A report with this date is newer than any so far, so it says how the car is now.
@@ -140,7 +123,7 @@ pub fn Car.is_news(self, date: Moment) -> Bool {
 
 // This would be the first result of its latest offer.
 pub fn Car.is_first_result(self, offer: Int, outcome: Outcome) -> Bool {
-  outcome != :dropped and offer == @last_offer and not @has_result
+  outcome != :dropped and offer == @offers.latest and not @offers.has_result
 }
 
 pub fn Car.heard_at(self) -> Moment? { @contact?.heard_at }
@@ -154,22 +137,14 @@ pub fn Car.is_compared(self) -> Bool { @contact is some(contact) and not contact
 
 // The server may drop the offer of a car that the install killed, so that doesn't make it waiting.
 pub fn Car.is_exposed(self) -> Bool {
-  @wave is not none or @installs.latest is not :untried or @contact?.has_dropped == true
+  @offers.wave is not none or @installs.latest is not :untried or @contact?.has_dropped == true
 }
-
-// A drop or a report freed its place at this time, or later.
-pub fn Car.was_freed_since(self, time: Moment) -> Bool {
-  @freed is some(freed) and time <= freed.at
-}
-
-// It has had a critical fault since its latest offer's place was freed.
-pub fn Car.has_unexplained_critical(self) -> Bool { @freed?.has_critical == true }
 
 pub fn Car.standing(self, plan: Plan, now: Moment) -> Standing {
   claim (result == :healthy) == @is_success(plan, now)
 
   match @installs.latest {
-    :untried => if @wave is none { :waiting } else { :offered }
+    :untried => if @offers.wave is none { :waiting } else { :offered }
     :failed | :retrying => :failed
     :running(_)
       if @installs.has_failed
@@ -193,65 +168,57 @@ pub fn Car.restart_comparison(edit self, plan: Plan, now: Moment) {
 
 // It has been given an offer that it can still act on, so giving it that again is no new offer.
 pub fn Car.has_open_offer(self) -> Bool {
-  @wave is not none
+  @offers.wave is not none
     and not @has_ended_offer()
-    and (@installs.latest is :untried or (@installs.latest is :retrying and @has_retry_offer))
+    and (@installs.latest is :untried or (@installs.latest is :retrying and @offers.is_retry_given))
 }
 
 // Its latest offer's life is over, and it isn't known to have started the install.
-pub fn Car.has_ended_offer(self) -> Bool { @installs.latest is :untried and @life is :ended(_) }
+pub fn Car.has_ended_offer(self) -> Bool {
+  @installs.latest is :untried and @offers.life is :ended(_)
+}
 
-// This is remembered, or a clock that went back would bring the offer to life again.
 pub fn Car.end_offer_if_due(edit self, now: Moment) {
-  if @installs.latest is :untried and @life is :until(end) and now > end { @life = :ended(end) }
+  if @installs.latest is :untried { @offers.end_if_due(now) }
 }
 
 // It has to wait for one more life after an offer that it didn't use.
 pub fn Car.is_sitting_out(self, plan: Plan, now: Moment) -> Bool {
   life = plan.offer_life else return false
-  @installs.latest is :untried and @life is :ended(end) and now - end <= life
+  @installs.latest is :untried and @offers.life is :ended(end) and now - end <= life
 }
 
 // Gives it its offer. A new one takes a place in this wave, and ends at `ends_at` unless it's for a
 // retry.
 pub fn Car.offer(edit self, wave: Size, ends_at: Moment?) {
-  @has_retry_offer = @installs.latest is :retrying
-  if @wave is not none and not @has_ended_offer() { return }
-  @wave = wave
-  @number_offer()
-  if @installs.latest is :untried and ends_at is some(end) { @life = :until(end) }
+  @offers.is_retry_given = @installs.latest is :retrying
+  if @offers.wave is not none and not @has_ended_offer() { return }
+  @offers.wave = wave
+  @offers.start_next()
+  if @installs.latest is :untried and ends_at is some(end) { @offers.life = :until(end) }
 }
-
-fn Car.number_offer(edit self) {
-  @last_offer += 1
-  @has_result = false
-  @life = :endless
-  if edit @freed is some(freed) { freed.has_critical = false }
-}
-
-pub fn Car.offer_ends_at(self) -> Moment? {
-  if @life is :until(end) { end } else { none }
-}
-
-fn Car.holds(self, offer: Int) -> Bool { @wave is not none and offer == @last_offer }
 
 // The car keeps its place, so the new offer exposes no further car to the update.
 pub fn Car.allow_retry(edit self) fails Problem {
   @installs.allow_retry()
-  @has_retry_offer = false
-  if @wave is not none { @number_offer() }
+  @offers.is_retry_given = false
+  if @offers.wave is not none { @offers.start_next() }
 }
 
 pub fn Car.report_install(edit self, offer: Int, outcome: Outcome, now: Moment) {
   claim if outcome == :failed { @is_spoiled() }
   claim if outcome == :failed and not old @installs.has_failed { @installs.latest is :failed }
   claim if outcome == :installed and old @installs.has_rolled_back {
-    self == Car { ..old self, has_result: @has_result, contact: @contact }
+    self == Car {
+      ..old self,
+      offers: Offers { ..old @offers, has_result: @offers.has_result },
+      contact: @contact,
+    }
   }
 
   claim if outcome == :installed
       and not old @installs.has_rolled_back
-      and (not old @installs.has_failed or @holds(offer)) {
+      and (not old @installs.has_failed or @offers.holds(offer)) {
     @installs.latest is :running(_)
   }
 
@@ -260,7 +227,7 @@ pub fn Car.report_install(edit self, offer: Int, outcome: Outcome, now: Moment) 
   // A failure only counts as critical if the car has reported such a fault.
   claim @condition.critical_at == old @condition.critical_at
     or (outcome == :failed
-      and (old self).has_unexplained_critical()
+      and (old self).offers.has_unexplained_critical()
       and @condition.critical_at == :failed)
 
   claim if @installs.latest is :running(streak) and @installs.latest != old @installs.latest {
@@ -277,22 +244,22 @@ pub fn Car.report_install(edit self, offer: Int, outcome: Outcome, now: Moment) 
 
   if @is_first_result(offer, outcome) {
     @hear(now)
-    @has_result = true
+    @offers.has_result = true
   }
 
-  if outcome == :failed and offer == @last_offer and @has_unexplained_critical() {
+  if outcome == :failed and offer == @offers.latest and @offers.has_unexplained_critical() {
     @condition.note_critical(:failed)
   }
 
   // Word of an offer from before a retry mustn't cancel that.
-  if @installs.has_failed and not @holds(offer) { return }
+  if @installs.has_failed and not @offers.holds(offer) { return }
   match outcome {
     // After a rollback it can only be word of the install that was undone.
     :installed => if not @installs.has_rolled_back { @start_running(now) }
     :failed => @installs.note_failure()
     // A late answer to an older offer mustn't free the place of one that's still outstanding.
-    :dropped => if @holds(offer) {
-      @has_retry_offer = false
+    :dropped => if @offers.holds(offer) {
+      @offers.is_retry_given = false
       if @installs.latest is :untried { @give_up_place(now) }
       if edit @contact is some(contact) { contact.has_dropped = true }
     }
@@ -300,12 +267,7 @@ pub fn Car.report_install(edit self, offer: Int, outcome: Outcome, now: Moment) 
 }
 
 fn Car.give_up_place(edit self, now: Moment) {
-  wave = @wave.take() else return
-  @freed = Box.of(Freed { wave, at: max(now, @freed?.at else now) })
-  @end_offer_if_due(now)
-
-  // An offer that's given up in time can't lapse later.
-  if @life is :until(_) { @life = :endless }
+  @offers.free_place(now)
 
   // Its faults didn't join the baseline while it held the offer, so that time mustn't either.
   @watch.interrupt()
@@ -313,13 +275,13 @@ fn Car.give_up_place(edit self, now: Moment) {
 
 // The wave whose place it lost when its latest offer lapsed, unless it's known to have tried that.
 pub fn Car.lapsed_in(self) -> Size? {
-  if @wave is none and @has_ended_offer() { @freed?.wave } else { none }
+  if @offers.wave is none and @has_ended_offer() { @offers.freed?.wave } else { none }
 }
 
 pub fn Car.take_place_back(edit self, wave: Size) {
   require @installs.latest is :running(_) | :failed
 
-  @wave = wave
+  @offers.wave = wave
 }
 
 fn Car.start_running(edit self, now: Moment) {
@@ -450,9 +412,7 @@ pub fn Car.report_health(edit self, report: HealthReport, plan: Plan, now: Momen
   // An install that's under way or has failed can do harm too.
   stage = @stage_of(report)
   @condition.note(report.health, stage, is_news)
-  if report.health == :critical and stage == :waiting and edit @freed is some(freed) {
-    freed.has_critical = true
-  }
+  if report.health == :critical and stage == :waiting { @offers.note_critical_while_waiting() }
 
   // A car that may be installing, or has tried to, no longer shows what waiting is like.
   shows_waiting = is_news and stage == :waiting
@@ -466,8 +426,8 @@ pub fn Car.report_health(edit self, report: HealthReport, plan: Plan, now: Momen
 // It still ran its old software at this time. Nothing less frees the place, since a car that's
 // silent may have started the install in time, and been killed by it.
 fn Car.lapse_if_unused(edit self, seen_at: Moment) {
-  if @wave is none or @installs.latest is not :untried { return }
-  if @life is :until(end) | :ended(end) and seen_at > end { @give_up_place(seen_at) }
+  if @offers.wave is none or @installs.latest is not :untried { return }
+  if @offers.life is :until(end) | :ended(end) and seen_at > end { @give_up_place(seen_at) }
 }
 
 fn Car.hear_of_update(edit self, report: HealthReport, is_news: Bool, plan: Plan, now: Moment) {
@@ -491,9 +451,13 @@ fn Car.hear_of_update(edit self, report: HealthReport, is_news: Bool, plan: Plan
 fn Car.stage_of(self, report: HealthReport) -> Stage {
   if report.runs_update { return :updated }
   match @installs.latest {
-    :untried if @wave is not none => :offered
+    :untried if @offers.wave is not none => :offered
     // It may be a late one, from before the place was freed.
-    :untried => if @was_freed_since(@skew.time_of(report.taken_at)) { :offered } else { :waiting }
+    :untried => if @offers.was_freed_since(@skew.time_of(report.taken_at)) {
+      :offered
+    } else {
+      :waiting
+    }
     :failed | :retrying => :failed
     // It's a late one, from before the install.
     :running(_) => :offered

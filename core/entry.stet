@@ -36,8 +36,8 @@ pub fn entry_of(name: Str, variant: Str, rollout: Rollout, at: Size, now: Moment
     variant,
     segment: rollout.segments.name(car.segment),
     standing: car.standing(rollout.plan, now),
-    wave: car.wave,
-    last_offer: if car.last_offer == 0 { none } else { car.last_offer },
+    wave: car.offers.wave,
+    last_offer: if car.offers.latest == 0 { none } else { car.offers.latest },
     heard_at: car.heard_at(),
     is_missing: car.is_missing(rollout.plan, now),
   }

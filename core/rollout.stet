@@ -42,13 +42,15 @@ pub type Rollout {
   claim @plan.observation > 0s and @plan.max_silence > 0s
   claim every wave in @plan.waves { wave.healthy_needed >= 1 }
   claim @wave <= @plan.waves.size
-  claim @taken == @cars.count(car => car.wave == @wave)
+  claim @taken == @cars.count(car => car.offers.wave == @wave)
   claim every car in @cars {
-    if car.wave is some(number) { number <= @wave }
+    if car.offers.wave is some(number) { number <= @wave }
   }
   // No wave ever has more cars than its cap.
   // allow(slow-guard): Loading makes one pass over the cars for each wave, and plans have few.
-  claim every number, wave in @plan.waves { @cars.count(car => car.wave == number) <= wave.cap }
+  claim every number, wave in @plan.waves {
+    @cars.count(car => car.offers.wave == number) <= wave.cap
+  }
   claim every pub method except [widen] { @wave == old @wave }
   claim every pub method except [raise_cap] { @plan == old @plan }
   claim every pub method except [resume] {
@@ -76,7 +78,9 @@ pub type Rollout {
   // car have their own claims.
   claim every pub method { @cars.size >= old @cars.size }
   claim every pub method except [check_in, report_install, report_health] {
-    every at, was in old @cars { was.wave is none or @cars[at].wave == was.wave }
+    every at, was in old @cars {
+      was.offers.wave is none or @cars[at].offers.wave == was.offers.wave
+    }
   }
   claim every pub method except [check_in, report_install, report_health, allow_retry] {
     every at, was in old @cars { @cars[at].has_same_offer(was) }
@@ -85,7 +89,7 @@ pub type Rollout {
   claim every pub method except [check_in] {
     every at, was in old @cars {
       if @cars[at].has_open_offer() {
-        was.has_open_offer() and @cars[at].last_offer == was.last_offer
+        was.has_open_offer() and @cars[at].offers.latest == was.offers.latest
       }
     }
   }
@@ -194,9 +198,9 @@ pub spec fn Rollout.owes_offer(self, at: Size, now: Moment) -> Bool {
   is_over = car.has_outlived_offer(now)
   if car.condition.is_critical() and (is_over or not car.has_open_offer()) { return false }
   wave = @plan.waves.get(@wave) else return true
-  if car.wave is not none and not is_over { return true }
+  if car.offers.wave is not none and not is_over { return true }
   if car.condition.is_unwell() or @bars_after_lapse(car, now) { return false }
-  car.wave == @wave
+  car.offers.wave == @wave
     or (@taken < wave.cap and @segments.kept_since is some(since) and now - since >= @plan.reserve)
 }
 
@@ -205,7 +209,7 @@ pub spec fn Rollout.bars_after_lapse(self, car: Car, now: Moment) -> Bool {
   car.has_outlived_offer(now)
     and @wave < @plan.waves.size
     and @plan.offer_life is some(life)
-    and car.life is :until(end) | :ended(end)
+    and car.offers.life is :until(end) | :ended(end)
     and now.micros() <= end.micros() + life.micros()
 }
 
@@ -249,7 +253,7 @@ pub spec fn Rollout.has_restarted_sides(self, was: Rollout, now: Moment) -> Bool
 pub spec fn Rollout.has_passed(self, now: Moment) -> Bool {
   @halt is none
     and @wave < @plan.waves.size
-    and @cars.count(car => car.wave == @wave and car.is_success(@plan, now))
+    and @cars.count(car => car.offers.wave == @wave and car.is_success(@plan, now))
       >= @plan.waves[@wave].healthy_needed
 }
 
@@ -291,7 +295,7 @@ fn Rollout.deferral(self, car: Car, now: Moment) -> Deferral? {
   if car.condition.is_critical() and not car.has_open_offer() { return :has_fault }
 
   // An offer that's repeated takes no second place.
-  if car.wave is not none and not car.has_ended_offer() { return none }
+  if car.offers.wave is not none and not car.has_ended_offer() { return none }
   wave = @plan.waves.get(@wave) else return none
 
   // It could never count as healthy, so it would waste a place.
@@ -302,13 +306,13 @@ fn Rollout.deferral(self, car: Car, now: Moment) -> Deferral? {
 
 // A new offer has to count toward this wave's cap, even if the car has a place in an earlier one.
 fn Rollout.needs_place(self, car: Car) -> Bool {
-  car.wave is none or (car.has_ended_offer() and car.wave != @wave)
+  car.offers.wave is none or (car.has_ended_offer() and car.offers.wave != @wave)
 }
 
 pub fn Rollout.check_in(edit self, at: Size, now: Moment) -> Answer {
   require at < @cars.size
   claim if result is :offer(_) {
-    (old @cars[at]).has_consent and old @halt is none and @cars[at].wave is not none
+    (old @cars[at]).has_consent and old @halt is none and @cars[at].offers.wave is not none
   }
 
   claim if (old self).owes_offer(at, now) { result is :offer(_) }
@@ -320,9 +324,9 @@ pub fn Rollout.check_in(edit self, at: Size, now: Moment) -> Answer {
 
   // Asking never frees a place. It only moves one to this wave, for a new offer after one ended.
   claim @spares_other_cars(old self, at)
-  claim was.wave is none
-    or @cars[at].wave == was.wave
-    or (was.has_outlived_offer(now) and result is :offer(_) and @cars[at].wave == @wave)
+  claim was.offers.wave is none
+    or @cars[at].offers.wave == was.offers.wave
+    or (was.has_outlived_offer(now) and result is :offer(_) and @cars[at].offers.wave == @wave)
 
   @cars[at].hear(now)
   @cars[at].end_offer_if_due(now)
@@ -341,17 +345,17 @@ pub fn Rollout.check_in(edit self, at: Size, now: Moment) -> Answer {
 
   life = if @wave < @plan.waves.size { @plan.offer_life } else { none }
   @cars[at].offer(@wave, life.map(length => now + length))
-  :offer(Offer { number: @cars[at].last_offer, ends_at: @cars[at].offer_ends_at() })
+  :offer(Offer { number: @cars[at].offers.latest, ends_at: @cars[at].offers.ends_at() })
 }
 
 pub fn Rollout.report_install(edit self, at: Size, offer: Int, outcome: Outcome, now: Moment)
     fails Problem {
   require at < @cars.size
   claim every other, was in old @cars {
-    @cars[other].wave == was.wave
+    @cars[other].offers.wave == was.offers.wave
       or (other == at
         and outcome == :dropped
-        and offer == was.last_offer
+        and offer == was.offers.latest
         and was.installs.latest is :untried)
       or (other == at and (old self).owes_place(at, @cars[at]))
   }
@@ -363,10 +367,10 @@ pub fn Rollout.report_install(edit self, at: Size, offer: Int, outcome: Outcome,
   claim @has_counted_install(old self, at)
   claim if succeeds and outcome == :failed { @cars[at].installs.has_failed }
 
-  if not 1 <= offer <= @cars[at].last_offer { fail :unknown_offer }
+  if not 1 <= offer <= @cars[at].offers.latest { fail :unknown_offer }
   before = copy @cars[at]
   @cars[at].report_install(offer, outcome, now)
-  if before.wave == @wave and @cars[at].wave is none {
+  if before.offers.wave == @wave and @cars[at].offers.wave is none {
     @segments.free_place(before.segment)
     @taken -= 1
   }
@@ -388,7 +392,7 @@ pub fn Rollout.report_health(edit self, at: Size, report: HealthReport, now: Mom
   claim @has_counted_install(old self, at)
 
   // A car that may have started its install in time keeps its place.
-  claim @cars[at].wave == old @cars[at].wave
+  claim @cars[at].offers.wave == old @cars[at].offers.wave
     or (old self).owes_place(at, @cars[at])
     or (not report.runs_update
       and (old @cars[at]).has_unused_offer_at(min(report.taken_at, now))
@@ -410,7 +414,7 @@ pub fn Rollout.report_health(edit self, at: Size, report: HealthReport, now: Mom
 
   before = copy @cars[at]
   exposure = @cars[at].report_health(report, @plan, now)
-  if before.wave == @wave and @cars[at].wave is none {
+  if before.offers.wave == @wave and @cars[at].offers.wave is none {
     @segments.free_place(before.segment)
     @taken -= 1
   }
@@ -423,7 +427,7 @@ pub fn Rollout.report_health(edit self, at: Size, report: HealthReport, now: Mom
 fn Rollout.weigh(edit self, before: Car, at: Size) {
   require at < @cars.size
 
-  if before.lapsed_in() == @wave and @cars[at].wave is none { @give_place_back(at) }
+  if before.lapsed_in() == @wave and @cars[at].offers.wave is none { @give_place_back(at) }
   car = @cars[at]
   if car.is_candidate(@wave) != before.is_candidate(@wave) {
     @segments.recount(car.segment, if car.is_candidate(@wave) { 1 } else { -1 })
@@ -442,7 +446,7 @@ fn Rollout.weigh(edit self, before: Car, at: Size) {
 
 // A car that has tried the update is in the wave already, so it may have even a reserved place.
 fn Rollout.give_place_back(edit self, at: Size) {
-  require at < @cars.size and @cars[at].wave is none
+  require at < @cars.size and @cars[at].offers.wave is none
 
   wave = @plan.waves.get(@wave) else return
   if @cars[at].installs.latest is not :running(_) | :failed or @taken >= wave.cap { return }
@@ -477,7 +481,7 @@ pub fn Rollout.stop_if_cars_are_missing(edit self, now: Moment) -> ignorable Boo
 
 // Returns how many of the current wave's cars count as successes.
 pub fn Rollout.successes(self, now: Moment) -> Int {
-  @cars.count(car => car.wave == @wave and car.standing(@plan, now) == :healthy)
+  @cars.count(car => car.offers.wave == @wave and car.standing(@plan, now) == :healthy)
 }
 
 // Opens the next wave if this one has passed, and returns whether it did.

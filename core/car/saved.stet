@@ -19,12 +19,14 @@ pub Car is Bytes {
     Car {
       segment: old.segment,
       has_consent: old.has_consent,
-      wave: old.wave,
-      last_offer: old.last_offer,
-      has_retry_offer: old.has_retry_offer,
-      has_result,
-      life: old.life,
-      freed: old.freed,
+      offers: Offers {
+        wave: old.wave,
+        latest: old.last_offer,
+        life: old.life,
+        has_result,
+        is_retry_given: old.has_retry_offer,
+        freed: old.freed,
+      },
       installs: Installs {
         latest: old.install,
         done_by: old.installed_by,

@@ -29,7 +29,9 @@ pub spec fn Car.is_first_critical(self, report: HealthReport) -> Bool {
   }
 
   @condition.critical_at == :waiting
-    and (@wave is not none or @installs.latest is :running(_) or @was_freed_since(report.taken_at))
+    and (@offers.wave is not none
+      or @installs.latest is :running(_)
+      or @offers.was_freed_since(report.taken_at))
 }
 
 // It has added its one fault on the update to the comparison.
@@ -38,11 +40,11 @@ spec fn Car.has_added_fault(self) -> Bool {
 }
 
 // The update can't have touched it.
-pub spec fn Car.is_waiting(self) -> Bool { @installs.latest is :untried and @wave is none }
+pub spec fn Car.is_waiting(self) -> Bool { @installs.latest is :untried and @offers.wave is none }
 
 // Any place that it had was freed before this time.
 spec fn Car.is_waiting_at(self, time: Moment) -> Bool {
-  @is_waiting() and not @was_freed_since(time)
+  @is_waiting() and not @offers.was_freed_since(time)
 }
 
 // If it's being watched for the baseline, that began after this time.
@@ -68,24 +70,26 @@ pub spec fn Car.has_past_dates(self, now: Moment) -> Bool { @skew.is_past(now) }
 
 // Its latest offer is the same one, with the same life, and has got no further.
 pub spec fn Car.has_same_offer(self, was: Car) -> Bool {
-  @last_offer == was.last_offer
-    and @life == was.life
+  @offers.latest == was.offers.latest
+    and @offers.life == was.offers.life
     and @installs.latest == was.installs.latest
     and @lapsed_in() == was.lapsed_in()
 }
 
 // Its latest offer's life ended before this time, and it isn't known to have started the install.
 pub spec fn Car.has_unused_offer_at(self, time: Moment) -> Bool {
-  @installs.latest is :untried and @life is :until(end) | :ended(end) and end < time
+  @installs.latest is :untried and @offers.life is :until(end) | :ended(end) and end < time
 }
 
 pub spec fn Car.has_outlived_offer(self, now: Moment) -> Bool {
   @has_ended_offer() or @has_unused_offer_at(now)
 }
 
-pub spec fn Car.has_freed_place(self) -> Bool { @freed is not none }
+pub spec fn Car.has_freed_place(self) -> Bool { @offers.freed is not none }
 
-pub spec fn Car.with_place(self, wave: Size) -> Car { Car { ..self, wave } }
+pub spec fn Car.with_place(self, wave: Size) -> Car {
+  Car { ..self, offers: Offers { ..@offers, wave } }
+}
 
 // It has just been heard, and is back in the comparison on the side that its record shows.
 pub spec fn Car.is_just_heard(self, now: Moment) -> Bool {
@@ -107,18 +111,7 @@ pub spec fn Car.has_same_record(self, was: Car) -> Bool {
     was.installs
   }
 
-  self == Car {
-    ..was,
-    installs,
-    has_consent: @has_consent,
-    wave: @wave,
-    last_offer: @last_offer,
-    has_retry_offer: @has_retry_offer,
-    has_result: @has_result,
-    contact: @contact,
-    life: @life,
-    freed: @freed,
-  }
+  self == Car { ..was, installs, has_consent: @has_consent, offers: @offers, contact: @contact }
 }
 
 // Returns the car as it would be after this result.
