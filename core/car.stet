@@ -3,7 +3,7 @@
 part car/saved, car/terms
 
 import bytes { Bytes }
-import ./condition { Condition, Fault, Health, Stage }
+import ./condition { Condition, Health, Stage, fault_of }
 import ./evidence { Exposure }
 import ./installs { Install, Installs }
 import ./offers { Freed, Life, Offers }

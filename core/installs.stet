@@ -62,3 +62,17 @@ pub fn Installs.extend_streak(edit self, healthy_at: Moment, plan: Plan) {
   since = if healthy_at - streak.until > plan.max_silence { healthy_at } else { streak.since }
   @latest = :running(Streak { since, until: healthy_at })
 }
+
+// A snapshot holds just the values, since a record's names would be repeated for every car.
+pub type SavedInstalls = (Install, Moment?, Bool, Bool)
+
+pub Installs is StandIn {
+  is_lossless = true
+
+  fn stand_in(self) -> SavedInstalls { (@latest, @done_by, @has_rolled_back, @has_failed) }
+
+  fn from_stand_in(take saved: SavedInstalls) -> Installs? {
+    (latest, done_by, has_rolled_back, has_failed) = saved
+    Installs { latest, done_by, has_rolled_back, has_failed }
+  }
+}

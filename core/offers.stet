@@ -64,3 +64,19 @@ pub fn Offers.free_place(edit self, time: Moment) {
   // An offer that's given up in time can't lapse later.
   if @life is :until(_) { @life = :endless }
 }
+
+// A snapshot holds just the values, since a record's names would be repeated for every car.
+pub type SavedOffers = (Size?, Size, Life, Bool, Bool, Box<Freed>?)
+
+pub Offers is StandIn {
+  is_lossless = true
+
+  fn stand_in(self) -> SavedOffers {
+    (@wave, @latest, @life, @has_result, @is_retry_given, @freed)
+  }
+
+  fn from_stand_in(take saved: SavedOffers) -> Offers? {
+    (wave, latest, life, has_result, is_retry_given, freed) = take saved
+    Offers { wave, latest, life, has_result, is_retry_given, freed }
+  }
+}

@@ -177,11 +177,12 @@ test "a snapshot from the sixth version doesn't say when or in which wave a plac
   expect status.halt is none and status.places_taken == 0
 }
 
-// The seventh version saved this at the end of the next test's story.
+// The seventh version and today's each saved one of these at the end of the next test's story.
 const seventh_layout: [u8] = embed "snapshots/seventh_layout.snapshot"
+const eighth_layout: [u8] = embed "snapshots/eighth_layout.snapshot"
 
 // Saving and loading could agree with each other, and still mix up two of a car's fields.
-test "each field of a car in a snapshot from the seventh version means what it did" {
+test "each field of a car in a snapshot means what it did when that was saved" {
   var scene = fleet(Plan { ..large_plan(9, 9), offer_life: 72h }, 11)
   for number in 0..10 { scene.report_health("a{number}", 0) }
   scene.install(["a0", "a1", "a2"], 1)
@@ -198,6 +199,7 @@ test "each field of a car in a snapshot from the seventh version means what it d
   scene.report_health("a8", 26, :fault)
   scene.report_health("a6", 80, :critical)
   expect Campaign.load(seventh_layout) == scene.campaign
+  expect Campaign.load(eighth_layout) == scene.campaign
 }
 
 // The seventh version saved this as `three_cars_halted_after_a_lapse` leaves the campaign.

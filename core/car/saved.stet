@@ -10,10 +10,10 @@ pub Car is Bytes {
     has_result = old.has_result else old.may_have_result()
 
     // No version has set either of the other two flags on a car that's well.
-    fault: Fault? = if old.is_unwell {
-      Fault { is_critical: old.is_critical, is_old: not old.is_fault_suspect }
+    fault = if old.is_unwell {
+      fault_of(old.is_critical, not old.is_fault_suspect)
     } else {
-      none
+      :absent
     }
 
     Car {
