@@ -1,6 +1,7 @@
-// What's known about one car.
+// What's known about one car. Each group of its fields has a module with its own rules, and this
+// one has the rules that join them.
 
-part car/saved, car/terms
+part car/contact, car/reports, car/saved, car/terms
 
 import bytes { Bytes }
 import ./condition { Condition, Health, Stage, fault_of }
@@ -15,13 +16,8 @@ import ./watch { Watch }
 // `dropped` means that the car has given up the offer untried, and can no longer act on it.
 pub type Outcome = installed | failed | dropped
 
-pub data HealthReport { taken_at: Moment, runs_update: Bool, health: Health }
-
 // Only a car that's `healthy` counts as a success.
 pub type Standing = waiting | offered | failed | faulty | silent | observing | healthy
-
-// When a car was last heard, by the server's clock, and what has become of it since.
-pub data Contact { heard_at: Moment, has_dropped: Bool = false, is_left_out: Bool = false }
 
 pub type Car {
   pub readonly segment: Size,
@@ -29,11 +25,11 @@ pub type Car {
   pub readonly offers: Offers = Offers {},
   pub readonly installs: Installs = Installs {},
   pub readonly condition: Condition = Condition {},
-  // When its newest report was taken.
-  newest: Moment? = none,
   watch: Watch = :not_yet,
-  skew: Skew = Skew.new(),
   pub readonly contact: Contact? = none,
+  // When its newest report was taken, and how to correct its dates.
+  newest: Moment? = none,
+  skew: Skew = Skew.new(),
 }
   // A car on the update is watched until it has had a fault there.
   claim if @installs.latest is :running(_) and @watch is :over { @condition.worst != :healthy }
@@ -115,29 +111,9 @@ pub fn Car.is_candidate(self, wave: Size) -> Bool {
     or (@installs.latest is :untried and @offers.life is not :endless)
 }
 
-// A report with this date is newer than any so far, so it says how the car is now.
-pub fn Car.is_news(self, date: Moment) -> Bool {
-  newest = @newest else return true
-  @skew.time_of(date) > newest
-}
-
 // This would be the first result of its latest offer.
 pub fn Car.is_first_result(self, offer: Int, outcome: Outcome) -> Bool {
   outcome != :dropped and offer == @offers.latest and not @offers.has_result
-}
-
-pub fn Car.heard_at(self) -> Moment? { @contact?.heard_at }
-
-pub fn Car.is_missing(self, plan: Plan, now: Moment) -> Bool {
-  @heard_at() is some(heard_at) and now - heard_at > plan.max_silence
-}
-
-// It's on one side or the other in the comparison of missing cars.
-pub fn Car.is_compared(self) -> Bool { @contact is some(contact) and not contact.is_left_out }
-
-// The server may drop the offer of a car that the install killed, so that doesn't make it waiting.
-pub fn Car.is_exposed(self) -> Bool {
-  @offers.wave is not none or @installs.latest is not :untried or @contact?.has_dropped == true
 }
 
 pub fn Car.standing(self, plan: Plan, now: Moment) -> Standing {
@@ -157,14 +133,6 @@ pub fn Car.standing(self, plan: Plan, now: Moment) -> Standing {
 }
 
 pub fn Car.set_consent(edit self, has_consent: Bool) { @has_consent = has_consent }
-
-pub fn Car.hear(edit self, now: Moment) { @contact = Contact { heard_at: now } }
-
-// Only the exposed cars that aren't missing stay in the comparison when it starts again.
-pub fn Car.restart_comparison(edit self, plan: Plan, now: Moment) {
-  if @is_exposed() and not @is_missing(plan, now) { return }
-  if edit @contact is some(contact) { contact.is_left_out = true }
-}
 
 // It has been given an offer that it can still act on, so giving it that again is no new offer.
 pub fn Car.has_open_offer(self) -> Bool {
@@ -294,172 +262,4 @@ fn Car.watch_on_update(edit self, now: Moment) {
   // It has already added its one fault on the update.
   if @watch is :over and @condition.worst != :healthy { return }
   @watch = if @condition.has_old_fault() { :not_yet } else { :since(now) }
-}
-
-// Returns what the report adds to the comparison.
-pub fn Car.report_health(edit self, report: HealthReport, plan: Plan, now: Moment) -> Exposure {
-  require plan.max_silence > 0s
-  claim if report.runs_update and report.health != :healthy { @is_spoiled() }
-
-  // A streak only grows by a healthy report on the update. It never reaches past that report or
-  // the server's clock, and never spans a silence.
-  claim if @installs.latest is :running(streak)
-      and @installs.latest != old @installs.latest
-      and streak.since != streak.until {
-    report.runs_update
-      and report.health == :healthy
-      and streak.until <= report.taken_at
-      and streak.until <= now
-      and old @installs.latest is :running(earlier)
-      and streak.since == earlier.since
-      and streak.until.micros() - earlier.until.micros() <= plan.max_silence.micros()
-  }
-
-  // A new streak isn't backdated. It starts when the server hears of the install, or after a
-  // silence, with the report that ends it.
-  claim if @installs.latest is :running(streak) and @installs.latest != old @installs.latest {
-    if old @installs.latest is :running(_) {
-      streak.until == @skew.time_of(report.taken_at)
-    } else {
-      streak.since == now
-    }
-  }
-
-  // Only news counts as hearing from it.
-  claim if not (old self).is_news(report.taken_at) { @is_unheard_since(old self) }
-  claim if (old self).is_news(report.taken_at) and report.taken_at <= now { @is_just_heard(now) }
-
-  // A report is news only once, and vouches only once.
-  claim not @is_news(report.taken_at)
-  claim if report.runs_update { @is_used_up(report.taken_at) }
-  claim if (old self).is_used_up(report.taken_at) {
-    @is_spoiled() or @installs.latest == old @installs.latest
-  }
-
-  // Word from the old software, dated within its streak or later, ends a car's chances.
-  claim if not report.runs_update and old @installs.latest is :running(streak) {
-    if streak.since < report.taken_at <= now { @installs.has_failed }
-  }
-
-  claim if @installs.has_rolled_back != old @installs.has_rolled_back {
-    not report.runs_update and @installs.latest is :failed
-  }
-
-  // Only a critical fault on the update is recorded as one.
-  claim (@condition.critical_at == :updated)
-    == (old @condition.critical_at == :updated
-      or (report.runs_update and report.health == :critical))
-
-  claim report.health == :critical or @condition.critical_at == old @condition.critical_at
-
-  // The other claims go by these fields, so they have to say what the car did.
-  claim if report.runs_update and @installs.latest is not :running(_) {
-    @installs.latest is :failed | :retrying and @newest == old @newest
-  }
-
-  claim if report.health != :healthy { @condition.is_unwell() }
-  claim if report.health == :healthy and report.taken_at <= now {
-    @condition.is_unwell()
-      == ((old self).condition.is_unwell() and not (old self).is_news(report.taken_at))
-  }
-
-  // Only news that it's healthy ends a critical fault, and no other fault passes for one.
-  claim if report.health != :healthy {
-    @condition.is_critical() == ((old self).condition.is_critical() or report.health == :critical)
-  }
-
-  claim if report.health == :healthy {
-    @condition.is_critical() == ((old self).condition.is_critical() and @condition.is_unwell())
-  }
-
-  claim (report.runs_update and report.health != :healthy)
-    or @condition.worst == old @condition.worst
-  claim if @condition.has_old_fault() {
-    report.health != :healthy
-      and ((old self).condition.has_old_fault()
-        or ((old self).is_waiting() and not report.runs_update))
-  }
-
-  // A report adds at most one fault, only if it tells of one, and no silent time on the update.
-  claim result.faults <= if report.health == :healthy { 0 } else { 1 }
-  claim if report.runs_update { result.seconds <= plan.max_silence.seconds() }
-
-  // One that's late or repeated adds nothing to the baseline.
-  claim if not report.runs_update and not (old self).is_news(report.taken_at) {
-    result == Exposure {}
-  }
-
-  // A car adds only one fault on the update.
-  claim if report.runs_update and result.faults == 1 { @has_added_fault() }
-  claim if (old self).has_added_fault() { result == Exposure {} }
-
-  // A car whose clock runs fast can't vouch for time that hasn't passed.
-  @skew.note(report.taken_at, now)
-  taken_at = @skew.time_of(report.taken_at)
-  is_news = @is_news(report.taken_at)
-  if is_news {
-    @newest = taken_at
-    @hear(now)
-  }
-
-  if report.runs_update {
-    @hear_of_update(report, is_news, plan, now)
-  } else {
-    // The date isn't set back here, which could hide a rollback.
-    @installs.note_old_software(min(report.taken_at, now))
-  }
-
-  // An install that's under way or has failed can do harm too.
-  stage = @stage_of(report)
-  @condition.note(report.health, stage, is_news)
-  if report.health == :critical and stage == :waiting { @offers.note_critical_while_waiting() }
-
-  // A car that may be installing, or has tried to, no longer shows what waiting is like.
-  shows_waiting = is_news and stage == :waiting
-  is_fault = report.health != :healthy
-  if report.runs_update { return @watch.hear_on_update(taken_at, is_fault, plan) }
-  if is_news { @lapse_if_unused(taken_at) }
-  if not shows_waiting { return Exposure {} }
-  @watch.hear_while_waiting(taken_at, is_fault, plan, now)
-}
-
-// It still ran its old software at this time. Nothing less frees the place, since a car that's
-// silent may have started the install in time, and been killed by it.
-fn Car.lapse_if_unused(edit self, seen_at: Moment) {
-  if @offers.wave is none or @installs.latest is not :untried { return }
-  if @offers.life is :until(end) | :ended(end) and seen_at > end { @give_up_place(seen_at) }
-}
-
-fn Car.hear_of_update(edit self, report: HealthReport, is_news: Bool, plan: Plan, now: Moment) {
-  if @installs.has_failed and not is_news and @installs.latest is :failed | :retrying {
-    // It's from an install that has been undone since, but its fault counts.
-    @watch_on_update(now)
-  } else {
-    // The install's own result may be late or lost.
-    @start_running(now)
-  }
-
-  // An older date may be from a clock that was reset, and would make old reports into rollbacks.
-  if is_news { @installs.note_update(report.taken_at) }
-
-  // The report that it had got over an old fault may have arrived after the install.
-  taken_at = @skew.time_of(report.taken_at)
-  if not @condition.has_old_fault() { @watch.start(taken_at) }
-  if report.health == :healthy { @installs.extend_streak(taken_at, plan) }
-}
-
-fn Car.stage_of(self, report: HealthReport) -> Stage {
-  if report.runs_update { return :updated }
-  match @installs.latest {
-    :untried if @offers.wave is not none => :offered
-    // It may be a late one, from before the place was freed.
-    :untried => if @offers.was_freed_since(@skew.time_of(report.taken_at)) {
-      :offered
-    } else {
-      :waiting
-    }
-    :failed | :retrying => :failed
-    // It's a late one, from before the install.
-    :running(_) => :offered
-  }
 }
