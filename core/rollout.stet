@@ -5,7 +5,7 @@ part rollout/terms
 import bytes { Bytes }
 import ./car { Car, HealthReport, Outcome }
 import ./evidence { Evidence, Exposure }
-import ./plan { Plan }
+import ./plan { Plan, Wave }
 import ./problem { Problem }
 import ./segments { Segments }
 import ./sides { count_missing, count_side, missing_allowed, sides_of }
@@ -147,6 +147,17 @@ pub fn Rollout.new(plan: Plan) -> Rollout fails Problem {
   Rollout { plan, segments: Segments.new() }
 }
 
+// Every wave has passed, and the general release has opened.
+fn Rollout.is_released(self) -> Bool { @wave == @plan.waves.size }
+
+// The current wave's cap, and what it takes to pass.
+pub fn Rollout.limits(self) -> Wave? {
+  if @is_released() { none } else { @plan.waves[@wave] }
+}
+
+// The general release is never full.
+fn Rollout.is_full(self) -> Bool { @limits() is some(wave) and @taken >= wave.cap }
+
 // Returns the car's position, by which the other methods know it.
 pub fn Rollout.enroll(edit self, segment: Str) -> Size {
   claim result == old @cars.size and @cars == old @cars + [Car.new(@cars[result].segment)]
@@ -168,16 +179,16 @@ fn Rollout.deferral(self, car: Car, now: Moment) -> Deferral? {
   if car.installs.latest is :failed { return :install_failed }
   if @halt is not none { return :halted }
   if not car.has_consent { return :no_consent }
-  if @wave < @plan.waves.size and car.is_sitting_out(@plan, now) { return :offer_lapsed }
+  if not @is_released() and car.is_sitting_out(@plan, now) { return :offer_lapsed }
   if car.condition.is_critical() and not car.has_open_offer() { return :has_fault }
 
   // An offer that's repeated takes no second place.
   if car.offers.wave is not none and not car.has_ended_offer() { return none }
-  wave = @plan.waves.get(@wave) else return none
+  if @is_released() { return none }
 
   // It could never count as healthy, so it would waste a place.
   if car.condition.is_unwell() { return :has_fault }
-  if @needs_place(car) and @taken >= wave.cap { return :wave_full }
+  if @needs_place(car) and @is_full() { return :wave_full }
   none
 }
 
@@ -210,7 +221,7 @@ pub fn Rollout.check_in(edit self, at: Size, now: Moment) -> Answer {
   if @deferral(@cars[at], now) is some(reason) { return :defer(reason) }
   if @needs_place(@cars[at]) {
     segment = @cars[at].segment
-    if @plan.waves.get(@wave) is some(wave) {
+    if @limits() is some(wave) {
       if not @segments.admits(segment, wave.cap, @plan.reserve, now) {
         return :defer(:places_reserved)
       }
@@ -220,7 +231,7 @@ pub fn Rollout.check_in(edit self, at: Size, now: Moment) -> Answer {
     @taken += 1
   }
 
-  life = if @wave < @plan.waves.size { @plan.offer_life } else { none }
+  life = if @is_released() { none } else { @plan.offer_life }
   @cars[at].offer(@wave, life.map(length => now + length))
   :offer(Offer { number: @cars[at].offers.latest, ends_at: @cars[at].offers.ends_at() })
 }
@@ -325,8 +336,8 @@ fn Rollout.weigh(edit self, before: Car, at: Size) {
 fn Rollout.give_place_back(edit self, at: Size) {
   require at < @cars.size and @cars[at].offers.wave is none
 
-  wave = @plan.waves.get(@wave) else return
-  if @cars[at].installs.latest is not :running(_) | :failed or @taken >= wave.cap { return }
+  if @is_released() or @is_full() { return }
+  if @cars[at].installs.latest is not :running(_) | :failed { return }
   @cars[at].take_place_back(@wave)
   @segments.take_place(@cars[at].segment)
   @taken += 1
@@ -379,7 +390,7 @@ pub fn Rollout.widen(edit self, now: Moment) -> Bool {
       and @segments.kept_since is none
   }
 
-  wave = @plan.waves.get(@wave) else return false
+  wave = @limits() else return false
   if @halt is not none or @successes(now) < wave.healthy_needed { return false }
   @wave += 1
   @taken = 0
@@ -476,7 +487,7 @@ pub fn Rollout.raise_cap(edit self, wave: Int, cap: Int) fails Problem {
   claim @plan.waves.map(each => each.healthy_needed)
     == (old @plan.waves).map(each => each.healthy_needed)
 
-  if wave != @wave or @wave == @plan.waves.size { fail :stale_order }
+  if wave != @wave or @is_released() { fail :stale_order }
   if cap <= @plan.waves[@wave].cap { fail :cap_too_low }
   @plan.waves[@wave].cap = cap
   @segments.keep_afresh()

@@ -50,7 +50,7 @@ pub fn status_of(rollout: Rollout, now: Moment) -> Status {
 
   Status {
     wave: rollout.wave,
-    limits: rollout.plan.waves.get(rollout.wave),
+    limits: rollout.limits(),
     places_taken: rollout.taken,
     successes: rollout.successes(now),
     halt: rollout.halt,
