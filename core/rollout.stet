@@ -219,20 +219,16 @@ pub fn Rollout.check_in(edit self, at: Size, now: Moment) -> Answer {
   @cars[at].hear(now)
   @cars[at].end_offer_if_due(now)
   if @deferral(@cars[at], now) is some(reason) { return :defer(reason) }
-  if @needs_place(@cars[at]) {
-    segment = @cars[at].segment
-    if @limits() is some(wave) {
-      if not @segments.admits(segment, wave.cap, @plan.reserve, now) {
-        return :defer(:places_reserved)
-      }
-    }
-
-    @segments.take_place(segment)
-    @taken += 1
+  if @needs_place(@cars[at])
+      and @limits() is some(wave)
+      and not @segments.admits(@cars[at].segment, wave.cap, @plan.reserve, now) {
+    return :defer(:places_reserved)
   }
 
   life = if @is_released() { none } else { @plan.offer_life }
-  @cars[at].offer(@wave, life.map(length => now + length))
+  var car = @cars[at]
+  car.offer(@wave, life.map(length => now + length))
+  @store(at, car)
   :offer(Offer { number: @cars[at].offers.latest, ends_at: @cars[at].offers.ends_at() })
 }
 
@@ -256,14 +252,10 @@ pub fn Rollout.report_install(edit self, at: Size, offer: Int, outcome: Outcome,
   claim if succeeds and outcome == :failed { @cars[at].installs.has_failed }
 
   if not 1 <= offer <= @cars[at].offers.latest { fail :unknown_offer }
-  before = copy @cars[at]
-  @cars[at].report_install(offer, outcome, now)
-  if before.offers.wave == @wave and @cars[at].offers.wave is none {
-    @segments.free_place(before.segment)
-    @taken -= 1
-  }
-
-  @weigh(before, at)
+  var car = @cars[at]
+  car.report_install(offer, outcome, now)
+  if @regains_place(@cars[at], car) { car.take_place_back(@wave) }
+  @weigh(at, car)
 }
 
 pub fn Rollout.report_health(edit self, at: Size, report: HealthReport, now: Moment) {
@@ -300,47 +292,59 @@ pub fn Rollout.report_health(edit self, at: Size, report: HealthReport, now: Mom
       and @evidence.ever_waiting == old @evidence.ever_waiting
   }
 
-  before = copy @cars[at]
-  exposure = @cars[at].report_health(report, @plan, now)
-  if before.offers.wave == @wave and @cars[at].offers.wave is none {
-    @segments.free_place(before.segment)
-    @taken -= 1
-  }
-
-  @evidence.add(exposure, report.runs_update)
-  @weigh(before, at)
+  var car = @cars[at]
+  @evidence.add(car.report_health(report, @plan, now), report.runs_update)
+  if @regains_place(@cars[at], car) { car.take_place_back(@wave) }
+  @weigh(at, car)
 }
 
-// Counts what has just changed about a car, and halts if that calls for it.
-fn Rollout.weigh(edit self, before: Car, at: Size) {
+// A message has just shown that a car tried the update, after its offer lapsed in this wave. It's
+// in the wave already, so it may have even a reserved place.
+fn Rollout.regains_place(self, before: Car, car: Car) -> Bool {
+  before.lapsed_in() == @wave
+    and car.installs.latest is :running(_) | :failed
+    and not @is_released()
+    and not @is_full()
+}
+
+// Stores a car as a message has left it, counts any first try or failure, and halts if that calls
+// for it.
+fn Rollout.weigh(edit self, at: Size, take car: Car) {
   require at < @cars.size
+  proved require @has_room_for(at, car)
 
-  if before.lapsed_in() == @wave and @cars[at].offers.wave is none { @give_place_back(at) }
-  car = @cars[at]
-  if car.is_candidate(@wave) != before.is_candidate(@wave) {
-    @segments.recount(car.segment, if car.is_candidate(@wave) { 1 } else { -1 })
-  }
-
+  before = @cars[at]
   if before.installs.latest is :untried and car.installs.latest is not :untried {
     @evidence.count_try()
   }
 
   if car.installs.has_failed and not before.installs.has_failed { @evidence.count_failure() }
+  is_critical = car.condition.critical_at != before.condition.critical_at
+  @store(at, car)
 
   // This replaces a halt that's in force, so that nobody resumes without having heard of it.
-  if car.condition.critical_at != before.condition.critical_at { @stop(:critical_fault) }
+  if is_critical { @stop(:critical_fault) }
   @stop_if_in_trouble()
 }
 
-// A car that has tried the update is in the wave already, so it may have even a reserved place.
-fn Rollout.give_place_back(edit self, at: Size) {
-  require at < @cars.size and @cars[at].offers.wave is none
+// Puts a changed car back, and keeps the books. Within a wave, nothing else changes the number of
+// places that are taken, in all or by a segment.
+fn Rollout.store(edit self, at: Size, take car: Car) {
+  require at < @cars.size
+  proved require @has_room_for(at, car)
 
-  if @is_released() or @is_full() { return }
-  if @cars[at].installs.latest is not :running(_) | :failed { return }
-  @cars[at].take_place_back(@wave)
-  @segments.take_place(@cars[at].segment)
-  @taken += 1
+  before = replace(edit @cars[at], car)
+  after = @cars[at]
+  places = change(before.offers.wave == @wave, after.offers.wave == @wave)
+  candidates = change(before.is_candidate(@wave), after.is_candidate(@wave))
+  if places != 0 { @segments.count_places(after.segment, places) }
+  if candidates != 0 { @segments.count_cars(after.segment, candidates) }
+  @taken += places
+}
+
+// What it adds to a count of cars when something that was or wasn't so of one now is or isn't.
+fn change(was_so: Bool, is_so: Bool) -> i8 {
+  if was_so == is_so { 0 } else if is_so { 1 } else { -1 }
 }
 
 fn Rollout.stop_if_in_trouble(edit self) {
@@ -496,7 +500,7 @@ pub fn Rollout.raise_cap(edit self, wave: Int, cap: Int) fails Problem {
 pub fn Rollout.allow_retry(edit self, at: Size) fails Problem {
   require at < @cars.size
 
-  before = copy @cars[at]
-  @cars[at].allow_retry()
-  @weigh(before, at)
+  var car = @cars[at]
+  car.allow_retry()
+  @store(at, car)
 }

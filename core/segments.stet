@@ -27,7 +27,7 @@ pub fn Segments.name(self, segment: Size) -> Str {
 // Counts a new car, and returns its segment's position.
 pub fn Segments.enroll(edit self, name: Str) -> Size {
   segment = @by_name.position_or_insert(name, Segment {})
-  @recount(segment, 1)
+  @count_cars(segment, 1)
   segment
 }
 
@@ -45,15 +45,17 @@ pub fn Segments.start_wave(edit self, candidates: [Size]) {
 
 pub fn Segments.resize(edit self, candidates: [Size]) {
   for _, edit segment in @by_name { segment.cars = 0 }
-  for segment in candidates { @recount(segment, 1) }
+  for segment in candidates { @count_cars(segment, 1) }
   @has_old_sizes = false
 }
 
-pub fn Segments.recount(edit self, segment: Size, change: i8) {
+pub fn Segments.count_cars(edit self, segment: Size, change: i8) {
   edit counts = @at(segment)
   counts.cars =
     u32.of(Int(counts.cars) + change) else panic("a segment has from 0 to 2^32 - 1 cars")
 }
+
+pub fn Segments.count_places(edit self, segment: Size, change: i8) { @at(segment).taken += change }
 
 pub fn Segments.keep_afresh(edit self) { @kept_since = none }
 
@@ -69,10 +71,6 @@ pub fn Segments.admits(edit self, segment: Size, cap: Int, reserve: Duration, no
   if now - since >= reserve { return true }
   @at(segment).taken < shares(cap, @by_name.map((_, each) => each.cars))[segment]
 }
-
-pub fn Segments.take_place(edit self, segment: Size) { @at(segment).taken += 1 }
-
-pub fn Segments.free_place(edit self, segment: Size) { @at(segment).taken -= 1 }
 
 // Gives each segment that has cars one place, if there are enough, and shares the rest by size.
 fn shares(places: Int, sizes: [u32]) -> List<Int> {

@@ -22,6 +22,13 @@ pub spec fn Rollout.owes_place(self, at: Size, after: Car) -> Bool {
     and @taken < wave.cap
 }
 
+// The changed car has the place that it had, or none, or one that's free in the current wave.
+spec fn Rollout.has_room_for(self, at: Size, car: Car) -> Bool {
+  wave = car.offers.wave else return true
+  @cars.get(at)?.offers.wave == wave
+    or (wave == @wave and (@plan.waves.get(wave) is not some(limits) or @taken < limits.cap))
+}
+
 // What a report added has gone to its own side of the comparison, and nothing else has.
 pub spec fn Rollout.has_counted_health(
   self,
