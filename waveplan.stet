@@ -37,7 +37,10 @@ pub type Campaign {
     every variant, was in old @variants { was.halt is none or @is_halted(variant) }
   }
   claim every pub method {
-    if (old self).is_up_to_date() { @is_up_to_date() }
+    if (old self).halts_for_trouble() { @halts_for_trouble() }
+  }
+  claim every pub method {
+    if (old self).has_current_sizes() { @has_current_sizes() }
   }
   // The two that can halt one for missing cars have their own claims, since that needs the time.
   claim every pub method except [halt, review, resume] {
@@ -76,8 +79,14 @@ spec fn Campaign.is_halted(self, variant: Str) -> Bool {
   @variants.get(variant) is some(rollout) and rollout.halt is not none
 }
 
-spec fn Campaign.is_up_to_date(self) -> Bool {
-  every _, rollout in @variants { rollout.is_up_to_date() }
+// No variant is left running with too many faults or failed installs.
+spec fn Campaign.halts_for_trouble(self) -> Bool {
+  every _, rollout in @variants { rollout.halts_for_trouble() }
+}
+
+// No variant's segments are still sized by an earlier version's rule.
+spec fn Campaign.has_current_sizes(self) -> Bool {
+  every _, rollout in @variants { not rollout.segments.has_old_sizes }
 }
 
 // Every variant but this car's is exactly as it was.
@@ -116,7 +125,7 @@ spec fn tells_of_halt(was: Campaign, now: Campaign, position: Size, told: Halt?)
 Campaign is Bytes { is_saved = true }
 
 export fn Campaign.new() -> Campaign {
-  claim result.is_up_to_date()
+  claim result.halts_for_trouble() and result.has_current_sizes()
 
   Campaign {}
 }
@@ -474,9 +483,9 @@ fn decode_snapshot(snapshot: [u8]) -> Campaign fails Problem {
 // An earlier version allowed more faults, so a variant that it left running may halt here. Its
 // segments are sized again too.
 export fn Campaign.load(snapshot: [u8]) -> Campaign fails Problem {
-  claim if succeeds { result.is_up_to_date() }
+  claim if succeeds { result.halts_for_trouble() and result.has_current_sizes() }
   claim if decode_snapshot(snapshot) returns saved {
-    succeeds and (result == saved or not saved.is_up_to_date())
+    succeeds and (result == saved or not saved.halts_for_trouble() or not saved.has_current_sizes())
   }
 
   var campaign = decode_snapshot(snapshot)
@@ -485,8 +494,8 @@ export fn Campaign.load(snapshot: [u8]) -> Campaign fails Problem {
 }
 
 fn Campaign.catch_up(edit self) {
-  claim @is_up_to_date()
-  claim if (old self).is_up_to_date() { self == old self }
+  claim @halts_for_trouble() and @has_current_sizes()
+  claim if (old self).halts_for_trouble() and (old self).has_current_sizes() { self == old self }
 
   for _, edit rollout in @variants { rollout.catch_up() }
 }

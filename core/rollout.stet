@@ -74,7 +74,7 @@ pub type Rollout {
     if (old self).halts_for_trouble() { @halts_for_trouble() }
   }
   claim every pub method {
-    if (old self).is_up_to_date() { @is_up_to_date() }
+    if not old @segments.has_old_sizes { not @segments.has_old_sizes }
   }
   // No car is forgotten, and time alone takes no place from one. The three calls that hear from a
   // car have their own claims.
@@ -138,7 +138,10 @@ pub Rollout is Bytes { is_saved = true }
 
 pub fn Rollout.new(plan: Plan) -> Rollout fails Problem {
   claim if succeeds {
-    result.is_up_to_date() and result.wave == 0 and result.plan == plan
+    result.halts_for_trouble()
+      and not result.segments.has_old_sizes
+      and result.wave == 0
+      and result.plan == plan
   }
 
   claim if plan.offer_life is some(life) and life <= 0s { fails }
@@ -412,10 +415,15 @@ fn Rollout.candidates(self) -> List<Size> {
 
 // Applies today's rules to what a snapshot held.
 pub fn Rollout.catch_up(edit self) {
-  claim @is_up_to_date()
-  claim if (old self).is_up_to_date() { identical(self, old self) }
+  claim @halts_for_trouble()
+  claim not @segments.has_old_sizes
+  claim if (old self).halts_for_trouble() and not old @segments.has_old_sizes {
+    identical(self, old self)
+  }
 
   if @segments.has_old_sizes { @segments.resize(@candidates()) }
+
+  // The versions that saved layouts 1 to 3 allowed more faults.
   @stop_if_in_trouble()
 }
 

@@ -9,7 +9,8 @@ pub type Segments {
   by_name: Map<Text, Segment> = Map(),
   // When a car first asked for one of the places that are now being kept.
   pub readonly kept_since: Moment? = none,
-  // In an old snapshot, the sizes leave out the cars that have an earlier wave's offer.
+  // In snapshot layouts 1 to 6, the sizes leave out the cars that have an earlier wave's offer.
+  // Those layouts don't have this field, so they get its default, and that's why it's true.
   pub readonly has_old_sizes: Bool = true,
 }
 

@@ -97,11 +97,6 @@ pub spec fn Rollout.halts_for_trouble(self) -> Bool {
     or not (@evidence.has_excess_faults(@plan) or @evidence.has_excess_failures(@plan))
 }
 
-// An earlier version's snapshot may not be.
-pub spec fn Rollout.is_up_to_date(self) -> Bool {
-  @halts_for_trouble() and not @segments.has_old_sizes
-}
-
 pub spec fn Rollout.has_too_many_missing(self, now: Moment) -> Bool {
   allowance = @plan.missing else return false
   exposed = count_side(@cars, true)
