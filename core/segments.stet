@@ -56,7 +56,10 @@ pub fn Segments.count_cars(edit self, segment: Size, change: i8) {
     u32.of(Int(counts.cars) + change) else panic("a segment has from 0 to 2^32 - 1 cars")
 }
 
-pub fn Segments.count_places(edit self, segment: Size, change: i8) { @at(segment).taken += change }
+pub fn Segments.count_places(edit self, segment: Size, change: i8) {
+  edit counts = @at(segment)
+  counts.taken = counts.taken.checked_add(change) else panic("a segment has under 2^63 places")
+}
 
 pub fn Segments.keep_afresh(edit self) { @kept_since = none }
 
