@@ -45,8 +45,15 @@ fn deliver(edit car: Car, message: Message, plan: Plan) -> u32 {
   }
 }
 
-// Anything that can bear on whether one car gets an offer.
-pub type Event = heard(Message) | check_in(Moment) | retry | resume(Moment) | review(Moment)
+// Anything that can bear on whether one car gets an offer. A review is a `count_missing` and then a
+// `widen`, and the stories allow either by itself too.
+pub type Event =
+  | heard(Message)
+  | check_in(Moment)
+  | retry
+  | resume(Moment)
+  | count_missing(Moment)
+  | widen(Moment)
 
 // Only a living car could cause this event, if that was its last message.
 fn is_sign_of_life(event: Event, last: Message) -> Bool {
@@ -56,23 +63,32 @@ fn is_sign_of_life(event: Event, last: Message) -> Bool {
     :heard(:result(offer, outcome, _)) =>
       not (last is :result(number, sent, _) and number == offer and sent == outcome)
     :check_in(_) => true
-    :retry | :resume(_) | :review(_) => false
+    :retry | :resume(_) | :count_missing(_) | :widen(_) => false
   }
 }
 
+// Makes the call that an event stands for, and carries on if it's refused. Each claim is what a
+// story needs to know of a single event, to carry its invariant through any number of them.
 fn befall(edit rollout: Rollout, at: Size, event: Event) {
   require at < rollout.cars.size
+
+  // For every story: the car is still there.
   claim rollout.cars.size == old rollout.cars.size
+
+  // For `reports_a_critical_fault_late`: when its place was freed is never forgotten.
   claim every time: Moment {
     rollout.cars[at].offers.was_freed_since(time)
       or not (old rollout.cars[at]).offers.was_freed_since(time)
   }
 
+  // For the start of `tries_after_a_lapse`: a lapse records the wave whose place was lost.
   claim if (old rollout.cars[at]).offers.wave is some(wave)
       and rollout.cars[at].offers.wave is none {
     rollout.cars[at].lapsed_in() == wave or not rollout.cars[at].has_ended_offer()
   }
 
+  // For the rest of it: any car keeps that record until it has a new offer, or turns out to have
+  // tried the update. In that case it gets the place back exactly if it's owed it.
   claim every other, was in old rollout.cars {
     if was.lapsed_in() is some(wave) and rollout.cars[other].offers.latest == was.offers.latest {
       car = rollout.cars[other]
@@ -84,9 +100,14 @@ fn befall(edit rollout: Rollout, at: Size, event: Event) {
     }
   }
 
+  // For `lets_an_offer_lapse`: nothing but a check-in gives an offer more time.
   claim event is :check_in(_) or has_no_new_life(old rollout.cars[at], rollout.cars[at])
+
+  // For `keeps_an_offer`: only a check-in, a drop or a report that arrives after an unused offer's
+  // life can take the car's place, or change that life.
   claim event is :check_in(_) | :heard(:result(_, :dropped, _))
-    or has_same_place(old rollout.cars[at], rollout.cars[at])
+    or (loses_no_place(old rollout.cars[at], rollout.cars[at])
+      and keeps_life(old rollout.cars[at], rollout.cars[at]))
     or (event is :heard(:report(_, now)) and (old rollout.cars[at]).has_unused_offer_at(now))
 
   match event {
@@ -97,7 +118,8 @@ fn befall(edit rollout: Rollout, at: Size, event: Event) {
     :check_in(now) => _ = rollout.check_in(at, now)
     :retry => rollout.allow_retry(at) catch _ {}
     :resume(now) => rollout.resume(rollout.last_halt, now) catch _ {}
-    :review(now) => if not rollout.stop_if_cars_are_missing(now) { _ = rollout.widen(now) }
+    :count_missing(now) => rollout.stop_if_cars_are_missing(now)
+    :widen(now) => _ = rollout.widen(now)
   }
 }
 
@@ -108,9 +130,20 @@ spec fn has_place_back(was: Car, car: Car) -> Bool {
     and car.installs.latest is :running(_) | :failed
 }
 
+// It has whatever place it had, or has got back the one that it lost to a lapse.
+spec fn loses_no_place(was: Car, car: Car) -> Bool {
+  car.offers.wave == was.offers.wave or has_place_back(was, car)
+}
+
+// Its offer's life is as it was, unless that has given way to a retry's, which has no end.
+spec fn keeps_life(was: Car, car: Car) -> Bool {
+  car.offers.life == was.offers.life
+    or (was.installs.latest is :failed and car.offers.life is :endless)
+}
+
 // The car's offer is as it was, or has been used or lost, or has given way to a retry's.
 spec fn has_no_new_life(was: Car, car: Car) -> Bool {
-  (car.offers.wave == was.offers.wave or car.offers.wave is none or has_place_back(was, car))
+  (loses_no_place(was, car) or car.offers.wave is none)
     and (car.installs.latest is not :untried or was.installs.latest is :untried)
     and (car.installs.has_failed or not was.installs.has_failed)
     and (car.installs.latest is not :failed
@@ -125,10 +158,4 @@ spec fn has_no_new_life(was: Car, car: Car) -> Bool {
         and was.installs.latest is :failed
         and car.installs.latest is :retrying
     }
-}
-
-spec fn has_same_place(was: Car, car: Car) -> Bool {
-  (car.offers.wave == was.offers.wave or has_place_back(was, car))
-    and (car.offers.life == was.offers.life
-      or (was.installs.latest is :failed and car.offers.life is :endless))
 }

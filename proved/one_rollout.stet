@@ -13,32 +13,29 @@ pub fn asks_with_a_critical_fault(take rollout: Rollout, at: Size, events: [Even
 
   var is_critical = false, held: Int? = none
   for event in events {
-    invariant if is_critical {
-      rollout.cars[at].condition.is_critical() and rollout.cars[at].condition.is_unwell()
+    invariant at < rollout.cars.size
+    invariant if is_critical { rollout.cars[at].condition.is_critical() }
+    invariant if rollout.cars[at].offers.wave is not none
+        and rollout.cars[at].installs.latest is :untried | :retrying {
+      rollout.cars[at].offers.latest >= 1
     }
 
     invariant if rollout.cars[at].has_open_offer() { held == rollout.cars[at].offers.latest }
 
-    match event {
-      :heard(:report(report, now)) => {
-        if report.health == :critical { is_critical = true }
-        if report.health == :healthy and rollout.cars[at].is_news(report.taken_at) {
-          is_critical = false
-        }
+    if event is :heard(:report(report, _)) {
+      if report.health == :critical { is_critical = true }
+      if report.health == :healthy and rollout.cars[at].is_news(report.taken_at) {
+        is_critical = false
+      }
+    }
 
-        rollout.report_health(at, report, now)
-      }
-      :heard(:result(offer, outcome, now)) => {
-        rollout.report_install(at, offer, outcome, now) catch _ { continue }
-        if outcome == :dropped and held == offer { held = none }
-      }
-      :check_in(now) => if rollout.check_in(at, now) is :offer(offer) {
-        if is_critical and held != offer.number { return false }
-        held = offer.number
-      }
-      :retry => rollout.allow_retry(at) catch _ {}
-      :resume(now) => rollout.resume(rollout.last_halt, now) catch _ {}
-      :review(now) => _ = rollout.widen(now)
+    if event is :heard(:result(offer, :dropped, _)) and held == offer { held = none }
+    if event is :check_in(now) {
+      :offer(offer) = rollout.check_in(at, now) else continue
+      if is_critical and held != offer.number { return false }
+      held = offer.number
+    } else {
+      befall(edit rollout, at, event)
     }
   }
 
