@@ -14,7 +14,7 @@ import (
 // New returns a campaign with no variants.
 func New() (*Campaign, error) {
 	c := allocate()
-	if err := c.call(func() status { return C.waveplan_try_Campaign_new(c.heap, c.handle) }); err != nil {
+	if err := c.call(func() callEnd { return C.waveplan_try_Campaign_new(c.heap, c.handle) }); err != nil {
 		return nil, err
 	}
 	return c, nil
@@ -42,7 +42,7 @@ func (c *Campaign) AddVariant(variant string, plan Plan) error {
 			is_some: plan.OfferLife != 0, value: C.waveplan_Duration(plan.OfferLife.Microseconds()),
 		},
 	}
-	return c.change(func(result *C.waveplan_NothingOrProblem) status {
+	return c.change(func(result *C.waveplan_NothingOrProblem) callEnd {
 		return C.waveplan_try_Campaign_add_variant(c.heap, c.handle, str(variant), &native, result)
 	}, variant)
 }
@@ -50,7 +50,7 @@ func (c *Campaign) AddVariant(variant string, plan Plan) error {
 // Enroll adds a car, whose owner hasn't consented yet. Repeating the call does nothing. Its segment is
 // any label that early waves should be representative of, such as a climate and a kind of use.
 func (c *Campaign) Enroll(car, variant, segment string) error {
-	return c.change(func(result *C.waveplan_NothingOrProblem) status {
+	return c.change(func(result *C.waveplan_NothingOrProblem) callEnd {
 		return C.waveplan_try_Campaign_enroll(c.heap, c.handle, str(car), str(variant), str(segment), result)
 	}, car, variant, segment)
 }
@@ -58,7 +58,7 @@ func (c *Campaign) Enroll(car, variant, segment string) error {
 // SetConsent records the owner's latest choice. Withdrawing consent doesn't free an offer's place,
 // since the car may be installing already.
 func (c *Campaign) SetConsent(car string, hasConsent bool) error {
-	return c.change(func(result *C.waveplan_NothingOrProblem) status {
+	return c.change(func(result *C.waveplan_NothingOrProblem) callEnd {
 		return C.waveplan_try_Campaign_set_consent(c.heap, c.handle, str(car), C.bool(hasConsent), result)
 	}, car)
 }
@@ -71,27 +71,19 @@ func (c *Campaign) CheckIn(car string, now time.Time) (Decision, error) {
 		return Decision{}, err
 	}
 	var result C.waveplan_AnswerOrProblem
-	err = c.call(func() status {
+	return fetch(c, reply{&result.kind, result.anon0[:]}, func() callEnd {
 		return C.waveplan_try_Campaign_check_in(c.heap, c.handle, str(car), at, &result)
-	}, car)
-	if err == nil {
-		err = refusal(result.kind, result.anon0[:])
-	}
-	if err != nil {
-		return Decision{}, err
-	}
-
-	answer := member[C.waveplan_Answer](result.anon0[:])
-	if answer.kind == C.waveplan_Answer_offer {
-		return offerDecision(member[C.waveplan_Offer](answer.anon0[:])), nil
-	}
-	return Decision{Kind: Defer, Reason: deferrals[answer.anon0[0]]}, nil
+	}, answerDecision, nil, car)
 }
 
-func offerDecision(offer *C.waveplan_Offer) Decision {
+func answerDecision(answer *C.waveplan_Answer) Decision {
+	if answer.kind != C.waveplan_Answer_offer {
+		return Decision{Kind: Defer, Reason: deferrals[answer.anon0[0]]}
+	}
+	offer := member[C.waveplan_Offer](answer.anon0[:])
 	decision := Decision{Kind: Offer, Offer: int(offer.number)}
 	if offer.ends_at.is_some {
-		decision.CanLapse, decision.EndsAt = true, time.UnixMicro(int64(offer.ends_at.value)).UTC()
+		decision.CanLapse, decision.EndsAt = true, goTime(offer.ends_at.value)
 	}
 	return decision
 }
@@ -107,7 +99,7 @@ func (c *Campaign) ReportInstall(car string, offer int, outcome Outcome, now tim
 	if !ok {
 		return Decision{}, ErrBadReport
 	}
-	return c.mayHalt(func(result *C.waveplan_HaltOrNoneOrProblem) status {
+	return c.mayHalt(func(result *C.waveplan_HaltOrNoneOrProblem) callEnd {
 		return C.waveplan_try_Campaign_report_install(c.heap, c.handle, str(car), C.int64_t(offer), native, at, result)
 	}, car)
 }
@@ -128,7 +120,7 @@ func (c *Campaign) ReportHealth(car string, report HealthReport, now time.Time) 
 		return Decision{}, ErrBadReport
 	}
 	native := C.waveplan_HealthReport{taken_at: takenAt, runs_update: C.bool(report.RunsUpdate), health: health}
-	return c.mayHalt(func(result *C.waveplan_HaltOrNoneOrProblem) status {
+	return c.mayHalt(func(result *C.waveplan_HaltOrNoneOrProblem) callEnd {
 		return C.waveplan_try_Campaign_report_health(c.heap, c.handle, str(car), &native, at, result)
 	}, car)
 }
@@ -141,10 +133,10 @@ func (c *Campaign) Review(now time.Time) ([]Decision, error) {
 		return nil, err
 	}
 	var decisions []Decision
-	err = c.call(func() status {
+	err = c.call(func() callEnd {
 		var list C.waveplan_VerdictList
-		if s := C.waveplan_try_Campaign_review(c.heap, c.handle, at, &list); s != C.waveplan_RETURNED {
-			return s
+		if end := C.waveplan_try_Campaign_review(c.heap, c.handle, at, &list); end != C.waveplan_RETURNED {
+			return end
 		}
 		for _, verdict := range unsafe.Slice(list.data, list.size) {
 			decisions = append(decisions, goVerdict(&verdict))

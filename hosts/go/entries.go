@@ -54,21 +54,10 @@ func (c *Campaign) Car(car string, now time.Time) (Entry, error) {
 	if err != nil {
 		return Entry{}, err
 	}
-	var entry Entry
 	var result C.waveplan_EntryOrProblem
-	err = c.call(func() status {
-		s := C.waveplan_try_Campaign_entry(c.heap, c.handle, str(car), at, &result)
-		if s != C.waveplan_RETURNED || result.kind != C.waveplan_EntryOrProblem_ok {
-			return s
-		}
-		native := member[C.waveplan_Entry](result.anon0[:])
-		entry = goEntry(native)
-		return C.waveplan_try_drop_Entry(c.heap, native)
-	}, car)
-	if err != nil {
-		return Entry{}, err
-	}
-	return entry, refusal(result.kind, result.anon0[:])
+	return fetch(c, reply{&result.kind, result.anon0[:]}, func() callEnd {
+		return C.waveplan_try_Campaign_entry(c.heap, c.handle, str(car), at, &result)
+	}, goEntry, dropEntry, car)
 }
 
 // Cars lists all of a variant's cars, in the order that they were enrolled.
@@ -97,25 +86,19 @@ func (c *Campaign) entries(variant string, selection C.waveplan_Selection, now t
 	if err != nil {
 		return nil, err
 	}
-	var entries []Entry
 	var result C.waveplan_EntryListOrProblem
-	err = c.call(func() status {
-		s := C.waveplan_try_Campaign_entries(c.heap, c.handle, str(variant), &selection, at, &result)
-		if s != C.waveplan_RETURNED || result.kind != C.waveplan_EntryListOrProblem_ok {
-			return s
-		}
-		list := member[C.waveplan_EntryList](result.anon0[:])
-		natives := unsafe.Slice(list.data, list.size)
-		entries = slices.Grow(entries, len(natives))
-		for i := range natives {
-			entries = append(entries, goEntry(&natives[i]))
-		}
-		return C.waveplan_try_drop_EntryList(c.heap, list)
-	}, variant)
-	if err != nil {
-		return nil, err
+	return fetch(c, reply{&result.kind, result.anon0[:]}, func() callEnd {
+		return C.waveplan_try_Campaign_entries(c.heap, c.handle, str(variant), &selection, at, &result)
+	}, goEntries, dropEntries, variant)
+}
+
+func goEntries(list *C.waveplan_EntryList) []Entry {
+	natives := unsafe.Slice(list.data, list.size)
+	entries := slices.Grow([]Entry(nil), len(natives))
+	for i := range natives {
+		entries = append(entries, goEntry(&natives[i]))
 	}
-	return entries, refusal(result.kind, result.anon0[:])
+	return entries
 }
 
 func goEntry(native *C.waveplan_Entry) Entry {
@@ -133,7 +116,7 @@ func goEntry(native *C.waveplan_Entry) Entry {
 		entry.Offer = int(native.last_offer.value)
 	}
 	if native.heard_at.is_some {
-		entry.WasHeard, entry.HeardAt = true, time.UnixMicro(int64(native.heard_at.value)).UTC()
+		entry.WasHeard, entry.HeardAt = true, goTime(native.heard_at.value)
 	}
 	return entry
 }

@@ -29,7 +29,8 @@ type Campaign struct {
 	handle *C.waveplan_Campaign
 }
 
-type status = C.waveplan_TryStatus
+// A callEnd says whether a call into the library returned, or was stopped partway.
+type callEnd = C.waveplan_TryStatus
 
 func allocate() *Campaign {
 	return &Campaign{
@@ -57,7 +58,7 @@ func (c *Campaign) free() {
 
 // call runs f, which calls the library, with the campaign locked. It first checks the texts that f
 // passes, because an invalid one would stop the call and so cost the whole campaign.
-func (c *Campaign) call(f func() status, texts ...string) error {
+func (c *Campaign) call(f func() callEnd, texts ...string) error {
 	for _, text := range texts {
 		if !utf8.ValidString(text) {
 			return ErrBadText
@@ -81,25 +82,58 @@ func (c *Campaign) call(f func() status, texts ...string) error {
 	return nil
 }
 
-// A result that can fail is a tag and then a union, which cgo shows as bytes. Every such type
-// lists its cases in the same order.
-func refusal(kind C.uint8_t, union []byte) error {
-	if kind == C.waveplan_NothingOrProblem_ok {
-		return nil
-	}
-	return problems[union[0]]
-}
-
-// member reads a union as one of its members.
+// member reads a union, which cgo shows as bytes, as one of its members.
 func member[T any](union []byte) *T { return (*T)(unsafe.Pointer(&union[0])) }
 
-// change is call for an export that returns nothing, but may be refused.
-func (c *Campaign) change(f func(*C.waveplan_NothingOrProblem) status, texts ...string) error {
-	var result C.waveplan_NothingOrProblem
-	if err := c.call(func() status { return f(&result) }, texts...); err != nil {
-		return err
+// A reply points into the result of an export that may be refused. Each such result has a C type of
+// its own, but all are a tag, whose cases are in the same order, and a union of a value and a problem.
+type reply struct {
+	kind  *C.uint8_t
+	union []byte
+}
+
+// fetch is call for an export that may be refused, and that f makes fill in the reply. It returns the
+// refusal, or else the value as convert gives it. If that value owns memory, drop has to free it.
+func fetch[Native, Value any](
+	c *Campaign, r reply, f func() callEnd,
+	convert func(*Native) Value, drop func(*C.waveplan_Heap, *Native) callEnd, texts ...string,
+) (Value, error) {
+	var value, zero Value
+	var refusal error
+	err := c.call(func() callEnd {
+		if end := f(); end != C.waveplan_RETURNED {
+			return end
+		}
+		if *r.kind != C.waveplan_NothingOrProblem_ok {
+			refusal = problems[r.union[0]]
+			return C.waveplan_RETURNED
+		}
+		native := member[Native](r.union)
+		value = convert(native)
+		if drop == nil {
+			return C.waveplan_RETURNED
+		}
+		return drop(c.heap, native)
+	}, texts...)
+	if err != nil {
+		return zero, err
 	}
-	return refusal(result.kind, result.anon0[:])
+	return value, refusal
+}
+
+// change is fetch for an export that returns nothing.
+func (c *Campaign) change(f func(*C.waveplan_NothingOrProblem) callEnd, texts ...string) error {
+	var result C.waveplan_NothingOrProblem
+	_, err := fetch(c, reply{&result.kind, result.anon0[:]}, func() callEnd { return f(&result) },
+		func(nothing *struct{}) struct{} { return *nothing }, nil, texts...)
+	return err
+}
+
+// mayHalt is fetch for an export that may return a halt.
+func (c *Campaign) mayHalt(f func(*C.waveplan_HaltOrNoneOrProblem) callEnd, texts ...string) (Decision, error) {
+	var result C.waveplan_HaltOrNoneOrProblem
+	return fetch(c, reply{&result.kind, result.anon0[:]}, func() callEnd { return f(&result) },
+		haltOrNoDecision, dropHaltOrNone, texts...)
 }
 
 func str(s string) C.waveplan_Str {
@@ -119,26 +153,33 @@ func moment(t time.Time) (C.waveplan_Moment, error) {
 	return C.waveplan_Moment(t.UnixMicro()), nil
 }
 
+func goTime(at C.waveplan_Moment) time.Time { return time.UnixMicro(int64(at)).UTC() }
+
 func haltDecision(halt *C.waveplan_Halt) Decision {
 	return Decision{Kind: Halt, Variant: goText(halt.variant), Halt: int(halt.number), Reason: causes[halt.cause]}
 }
 
-// mayHalt is call for an export that may return a halt.
-func (c *Campaign) mayHalt(f func(*C.waveplan_HaltOrNoneOrProblem) status, texts ...string) (Decision, error) {
-	var decision Decision
-	var result C.waveplan_HaltOrNoneOrProblem
-	err := c.call(func() status {
-		if s := f(&result); s != C.waveplan_RETURNED || result.kind != C.waveplan_HaltOrNoneOrProblem_ok {
-			return s
-		}
-		halt := member[C.waveplan_HaltOrNone](result.anon0[:])
-		if halt.is_some {
-			decision = haltDecision(&halt.value)
-		}
-		return C.waveplan_try_drop_HaltOrNone(c.heap, halt)
-	}, texts...)
-	if err != nil {
-		return Decision{}, err
+func haltOrNoDecision(halt *C.waveplan_HaltOrNone) Decision {
+	if !halt.is_some {
+		return Decision{}
 	}
-	return decision, refusal(result.kind, result.anon0[:])
+	return haltDecision(&halt.value)
+}
+
+// These are for fetch, since cgo can't pass a C function as a value.
+
+func dropHalt(heap *C.waveplan_Heap, halt *C.waveplan_Halt) callEnd {
+	return C.waveplan_try_drop_Halt(heap, halt)
+}
+
+func dropHaltOrNone(heap *C.waveplan_Heap, halt *C.waveplan_HaltOrNone) callEnd {
+	return C.waveplan_try_drop_HaltOrNone(heap, halt)
+}
+
+func dropEntry(heap *C.waveplan_Heap, entry *C.waveplan_Entry) callEnd {
+	return C.waveplan_try_drop_Entry(heap, entry)
+}
+
+func dropEntries(heap *C.waveplan_Heap, list *C.waveplan_EntryList) callEnd {
+	return C.waveplan_try_drop_EntryList(heap, list)
 }

@@ -36,21 +36,10 @@ func (c *Campaign) Halt(variant, person string, now time.Time) (Decision, error)
 	if err != nil {
 		return Decision{}, err
 	}
-	var decision Decision
 	var result C.waveplan_HaltOrProblem
-	err = c.call(func() status {
-		s := C.waveplan_try_Campaign_halt(c.heap, c.handle, str(variant), str(person), at, &result)
-		if s != C.waveplan_RETURNED || result.kind != C.waveplan_HaltOrProblem_ok {
-			return s
-		}
-		halt := member[C.waveplan_Halt](result.anon0[:])
-		decision = haltDecision(halt)
-		return C.waveplan_try_drop_Halt(c.heap, halt)
-	}, variant, person)
-	if err != nil {
-		return Decision{}, err
-	}
-	return decision, refusal(result.kind, result.anon0[:])
+	return fetch(c, reply{&result.kind, result.anon0[:]}, func() callEnd {
+		return C.waveplan_try_Campaign_halt(c.heap, c.handle, str(variant), str(person), at, &result)
+	}, haltDecision, dropHalt, variant, person)
 }
 
 // Resume lifts the halt with this number, so an order that's late or repeated can't lift a newer one.
@@ -60,7 +49,7 @@ func (c *Campaign) Resume(variant string, halt int, person string, now time.Time
 	if err != nil {
 		return Decision{}, err
 	}
-	return c.mayHalt(func(result *C.waveplan_HaltOrNoneOrProblem) status {
+	return c.mayHalt(func(result *C.waveplan_HaltOrNoneOrProblem) callEnd {
 		return C.waveplan_try_Campaign_resume(c.heap, c.handle, str(variant), C.int64_t(halt), str(person), at, result)
 	}, variant, person)
 }
@@ -71,7 +60,7 @@ func (c *Campaign) RaiseCap(variant string, wave, newCap int, person string, now
 	if err != nil {
 		return err
 	}
-	return c.change(func(result *C.waveplan_NothingOrProblem) status {
+	return c.change(func(result *C.waveplan_NothingOrProblem) callEnd {
 		return C.waveplan_try_Campaign_raise_cap(
 			c.heap, c.handle, str(variant), C.int64_t(wave), C.int64_t(newCap), str(person), at, result)
 	}, variant, person)
@@ -83,7 +72,7 @@ func (c *Campaign) AllowRetry(car, person string, now time.Time) error {
 	if err != nil {
 		return err
 	}
-	return c.change(func(result *C.waveplan_NothingOrProblem) status {
+	return c.change(func(result *C.waveplan_NothingOrProblem) callEnd {
 		return C.waveplan_try_Campaign_allow_retry(c.heap, c.handle, str(car), str(person), at, result)
 	}, car, person)
 }
@@ -91,15 +80,15 @@ func (c *Campaign) AllowRetry(car, person string, now time.Time) error {
 // Orders returns every order that was carried out, oldest first.
 func (c *Campaign) Orders() ([]Order, error) {
 	var orders []Order
-	err := c.call(func() status {
+	err := c.call(func() callEnd {
 		var log C.waveplan_OrderSlice // This points into the campaign, so it isn't freed.
-		s := C.waveplan_try_Campaign_order_log(c.heap, c.handle, &log)
-		if s == C.waveplan_RETURNED {
+		end := C.waveplan_try_Campaign_order_log(c.heap, c.handle, &log)
+		if end == C.waveplan_RETURNED {
 			for _, order := range unsafe.Slice(log.data, log.size) {
 				orders = append(orders, goOrder(order))
 			}
 		}
-		return s
+		return end
 	})
 	return orders, err
 }
@@ -108,7 +97,7 @@ func goOrder(native C.waveplan_Order) Order {
 	order := Order{
 		Person:  goText(native.person),
 		Variant: goText(native.variant),
-		GivenAt: time.UnixMicro(int64(native.given_at)).UTC(),
+		GivenAt: goTime(native.given_at),
 	}
 	value := native.action.anon0[:]
 	switch native.action.kind {

@@ -11,10 +11,10 @@ import (
 // Save returns a snapshot of the whole campaign, for Load.
 func (c *Campaign) Save() ([]byte, error) {
 	var snapshot []byte
-	err := c.call(func() status {
+	err := c.call(func() callEnd {
 		var list C.waveplan_U8List
-		if s := C.waveplan_try_Campaign_save(c.heap, c.handle, &list); s != C.waveplan_RETURNED {
-			return s
+		if end := C.waveplan_try_Campaign_save(c.heap, c.handle, &list); end != C.waveplan_RETURNED {
+			return end
 		}
 		snapshot = bytes.Clone(unsafe.Slice((*byte)(list.data), list.size))
 		return C.waveplan_try_drop_U8List(c.heap, &list)
@@ -31,14 +31,14 @@ func Load(snapshot []byte) (*Campaign, error) {
 	c := allocate()
 	input := C.waveplan_Bytes{data: (*C.uint8_t)(unsafe.SliceData(snapshot)), size: C.size_t(len(snapshot))}
 	var result C.waveplan_CampaignOrProblem
-	err := c.call(func() status { return C.waveplan_try_Campaign_load(c.heap, input, &result) })
-	if err == nil {
-		err = refusal(result.kind, result.anon0[:])
-	}
+	// The campaign is kept and not dropped. Close frees it with its heap.
+	loaded, err := fetch(c, reply{&result.kind, result.anon0[:]}, func() callEnd {
+		return C.waveplan_try_Campaign_load(c.heap, input, &result)
+	}, func(native *C.waveplan_Campaign) C.waveplan_Campaign { return *native }, nil)
 	if err != nil {
 		c.Close()
 		return nil, err
 	}
-	*c.handle = *member[C.waveplan_Campaign](result.anon0[:])
+	*c.handle = loaded
 	return c, nil
 }

@@ -53,16 +53,9 @@ func (c *Campaign) Status(variant string, now time.Time) (Status, error) {
 		return Status{}, err
 	}
 	var result C.waveplan_StatusOrProblem
-	err = c.call(func() status {
+	return fetch(c, reply{&result.kind, result.anon0[:]}, func() callEnd {
 		return C.waveplan_try_Campaign_status(c.heap, c.handle, str(variant), at, &result)
-	}, variant)
-	if err == nil {
-		err = refusal(result.kind, result.anon0[:])
-	}
-	if err != nil {
-		return Status{}, err
-	}
-	return goStatus(member[C.waveplan_Status](result.anon0[:])), nil
+	}, goStatus, nil, variant)
 }
 
 func goStatus(native *C.waveplan_Status) Status {
