@@ -71,10 +71,14 @@ func must[T any](value T, err error) T {
 
 func (s *server) chance(p float64) bool { return s.random.Float64() < p }
 
+// flaggedChance is chance for trouble that a flag turns on. While that's off it draws no number, so
+// a seed plays out just as it would in a demo with no such flag. The tests rely on their seeds.
+func (s *server) flaggedChance(p float64) bool { return p > 0 && s.chance(p) }
+
 // ignoreOffers makes this share of owners never start an install.
 func (s *server) ignoreOffers(share float64) {
 	for i := range s.fleet {
-		s.fleet[i].isIgnored = share > 0 && s.chance(share)
+		s.fleet[i].isIgnored = s.flaggedChance(share)
 	}
 }
 
@@ -107,20 +111,27 @@ func (s *server) connect(c *car, now time.Time) {
 
 	decision := must(s.campaign.CheckIn(c.vin, now))
 	switch {
-	case c.isIgnored: // The planner takes its place back, with no word from the server.
+	case c.isIgnored:
+		// The planner takes its place back, with no word from the server.
 	case decision.Reason == waveplan.OfferLapsed:
+		// It stayed away for too long. Its report has freed the place, so there's nothing to drop.
 		c.offer = 0
-	case c.offer == 0, decision.Kind == waveplan.Offer && decision.Offer != c.offer:
+	case decision.Kind == waveplan.Offer && decision.Offer != c.offer:
+		// This offer is new to it, even if it held one that has lapsed. It installs on its next visit.
 		c.offer = decision.Offer
+	case c.offer == 0:
+		// It's deferred, and has no offer to give up.
 	case decision.Kind == waveplan.Offer:
+		// The offer that it got on an earlier visit still stands.
 		outcome := waveplan.Installed
 		if s.chance(0.003) {
 			outcome = waveplan.Failed
 		}
 		s.announce(must(s.campaign.ReportInstall(c.vin, c.offer, outcome, now)), now)
 		c.offer, c.isUpdated = 0, outcome == waveplan.Installed
-		c.isSilent = c.isUpdated && s.kills > 0 && s.chance(s.kills)
-	default: // The offer no longer stands, so the car gives it up.
+		c.isSilent = c.isUpdated && s.flaggedChance(s.kills)
+	default:
+		// The offer no longer stands, so the car gives it up.
 		s.announce(must(s.campaign.ReportInstall(c.vin, c.offer, waveplan.Dropped, now)), now)
 		c.offer = 0
 	}
