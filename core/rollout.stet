@@ -336,13 +336,13 @@ fn Rollout.store(edit self, at: Size, take car: Car) {
   require at < @cars.size
   proved require @has_room_for(at, car)
 
-  before = replace(edit @cars[at], car)
-  after = @cars[at]
-  places = change(before.offers.wave == @wave, after.offers.wave == @wave)
-  candidates = change(before.is_candidate(@wave), after.is_candidate(@wave))
-  if places != 0 { @segments.count_places(after.segment, places) }
-  if candidates != 0 { @segments.count_cars(after.segment, candidates) }
+  before = @cars[at]
+  places = change(before.offers.wave == @wave, car.offers.wave == @wave)
+  candidates = change(before.is_candidate(@wave), car.is_candidate(@wave))
+  if places != 0 { @segments.count_places(car.segment, places) }
+  if candidates != 0 { @segments.count_cars(car.segment, candidates) }
   @taken += places
+  @cars[at] = car
 }
 
 // What it adds to a count of cars when something that was or wasn't so of one now is or isn't.
