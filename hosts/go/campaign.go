@@ -70,10 +70,12 @@ func (c *Campaign) CheckIn(car string, now time.Time) (Decision, error) {
 	if err != nil {
 		return Decision{}, err
 	}
+	var decision Decision
 	var result C.waveplan_AnswerOrProblem
-	return fetch(c, reply{&result.kind, result.anon0[:]}, func() callEnd {
+	err = fetch(c, reply{&result.kind, result.anon0[:]}, func() callEnd {
 		return C.waveplan_try_Campaign_check_in(c.heap, c.handle, str(car), at, &result)
-	}, answerDecision, nil, car)
+	}, func(answer *C.waveplan_Answer) { decision = answerDecision(answer) }, nil, car)
+	return decision, err
 }
 
 func answerDecision(answer *C.waveplan_Answer) Decision {

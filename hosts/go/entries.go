@@ -54,10 +54,12 @@ func (c *Campaign) Car(car string, now time.Time) (Entry, error) {
 	if err != nil {
 		return Entry{}, err
 	}
+	var entry Entry
 	var result C.waveplan_EntryOrProblem
-	return fetch(c, reply{&result.kind, result.anon0[:]}, func() callEnd {
+	err = fetch(c, reply{&result.kind, result.anon0[:]}, func() callEnd {
 		return C.waveplan_try_Campaign_entry(c.heap, c.handle, str(car), at, &result)
-	}, goEntry, dropEntry, car)
+	}, func(native *C.waveplan_Entry) { entry = goEntry(native) }, dropEntry, car)
+	return entry, err
 }
 
 // Cars lists all of a variant's cars, in the order that they were enrolled.
@@ -86,10 +88,12 @@ func (c *Campaign) entries(variant string, selection C.waveplan_Selection, now t
 	if err != nil {
 		return nil, err
 	}
+	var entries []Entry
 	var result C.waveplan_EntryListOrProblem
-	return fetch(c, reply{&result.kind, result.anon0[:]}, func() callEnd {
+	err = fetch(c, reply{&result.kind, result.anon0[:]}, func() callEnd {
 		return C.waveplan_try_Campaign_entries(c.heap, c.handle, str(variant), &selection, at, &result)
-	}, goEntries, dropEntries, variant)
+	}, func(list *C.waveplan_EntryList) { entries = goEntries(list) }, dropEntries, variant)
+	return entries, err
 }
 
 func goEntries(list *C.waveplan_EntryList) []Entry {

@@ -92,48 +92,50 @@ type reply struct {
 	union []byte
 }
 
+func (r reply) isRefusal() bool { return *r.kind != C.waveplan_NothingOrProblem_ok }
+
 // fetch is call for an export that may be refused, and that f makes fill in the reply. It returns the
-// refusal, or else the value as convert gives it. If that value owns memory, drop has to free it.
-func fetch[Native, Value any](
+// refusal, or else passes the value to read. If that value owns memory, drop has to free it.
+func fetch[Value any](
 	c *Campaign, r reply, f func() callEnd,
-	convert func(*Native) Value, drop func(*C.waveplan_Heap, *Native) callEnd, texts ...string,
-) (Value, error) {
-	var value, zero Value
-	var refusal error
+	read func(*Value), drop func(*C.waveplan_Heap, *Value) callEnd, texts ...string,
+) error {
 	err := c.call(func() callEnd {
-		if end := f(); end != C.waveplan_RETURNED {
+		if end := f(); end != C.waveplan_RETURNED || r.isRefusal() {
 			return end
 		}
-		if *r.kind != C.waveplan_NothingOrProblem_ok {
-			refusal = problems[r.union[0]]
-			return C.waveplan_RETURNED
-		}
-		native := member[Native](r.union)
-		value = convert(native)
+		value := member[Value](r.union)
+		read(value)
 		if drop == nil {
 			return C.waveplan_RETURNED
 		}
-		return drop(c.heap, native)
+		return drop(c.heap, value)
 	}, texts...)
-	if err != nil {
-		return zero, err
+	if err == nil && r.isRefusal() {
+		return problems[r.union[0]]
 	}
-	return value, refusal
+	return err
 }
 
 // change is fetch for an export that returns nothing.
 func (c *Campaign) change(f func(*C.waveplan_NothingOrProblem) callEnd, texts ...string) error {
 	var result C.waveplan_NothingOrProblem
-	_, err := fetch(c, reply{&result.kind, result.anon0[:]}, func() callEnd { return f(&result) },
-		func(nothing *struct{}) struct{} { return *nothing }, nil, texts...)
-	return err
+	return fetch(c, reply{&result.kind, result.anon0[:]}, func() callEnd { return f(&result) },
+		func(*struct{}) {}, nil, texts...)
 }
 
 // mayHalt is fetch for an export that may return a halt.
 func (c *Campaign) mayHalt(f func(*C.waveplan_HaltOrNoneOrProblem) callEnd, texts ...string) (Decision, error) {
+	var decision Decision
 	var result C.waveplan_HaltOrNoneOrProblem
-	return fetch(c, reply{&result.kind, result.anon0[:]}, func() callEnd { return f(&result) },
-		haltOrNoDecision, dropHaltOrNone, texts...)
+	err := fetch(c, reply{&result.kind, result.anon0[:]}, func() callEnd {
+		return f(&result)
+	}, func(halt *C.waveplan_HaltOrNone) {
+		if halt.is_some {
+			decision = haltDecision(&halt.value)
+		}
+	}, dropHaltOrNone, texts...)
+	return decision, err
 }
 
 func str(s string) C.waveplan_Str {
@@ -159,13 +161,6 @@ func haltDecision(halt *C.waveplan_Halt) Decision {
 	return Decision{Kind: Halt, Variant: goText(halt.variant), Halt: int(halt.number), Reason: causes[halt.cause]}
 }
 
-func haltOrNoDecision(halt *C.waveplan_HaltOrNone) Decision {
-	if !halt.is_some {
-		return Decision{}
-	}
-	return haltDecision(&halt.value)
-}
-
 // These are for fetch, since cgo can't pass a C function as a value.
 
 func dropHalt(heap *C.waveplan_Heap, halt *C.waveplan_Halt) callEnd {
@@ -173,7 +168,10 @@ func dropHalt(heap *C.waveplan_Heap, halt *C.waveplan_Halt) callEnd {
 }
 
 func dropHaltOrNone(heap *C.waveplan_Heap, halt *C.waveplan_HaltOrNone) callEnd {
-	return C.waveplan_try_drop_HaltOrNone(heap, halt)
+	if !halt.is_some {
+		return C.waveplan_RETURNED // It owns nothing, so most reports need no second call.
+	}
+	return dropHalt(heap, &halt.value)
 }
 
 func dropEntry(heap *C.waveplan_Heap, entry *C.waveplan_Entry) callEnd {

@@ -36,10 +36,12 @@ func (c *Campaign) Halt(variant, person string, now time.Time) (Decision, error)
 	if err != nil {
 		return Decision{}, err
 	}
+	var decision Decision
 	var result C.waveplan_HaltOrProblem
-	return fetch(c, reply{&result.kind, result.anon0[:]}, func() callEnd {
+	err = fetch(c, reply{&result.kind, result.anon0[:]}, func() callEnd {
 		return C.waveplan_try_Campaign_halt(c.heap, c.handle, str(variant), str(person), at, &result)
-	}, haltDecision, dropHalt, variant, person)
+	}, func(halt *C.waveplan_Halt) { decision = haltDecision(halt) }, dropHalt, variant, person)
+	return decision, err
 }
 
 // Resume lifts the halt with this number, so an order that's late or repeated can't lift a newer one.

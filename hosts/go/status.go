@@ -52,10 +52,12 @@ func (c *Campaign) Status(variant string, now time.Time) (Status, error) {
 	if err != nil {
 		return Status{}, err
 	}
+	var status Status
 	var result C.waveplan_StatusOrProblem
-	return fetch(c, reply{&result.kind, result.anon0[:]}, func() callEnd {
+	err = fetch(c, reply{&result.kind, result.anon0[:]}, func() callEnd {
 		return C.waveplan_try_Campaign_status(c.heap, c.handle, str(variant), at, &result)
-	}, goStatus, nil, variant)
+	}, func(native *C.waveplan_Status) { status = goStatus(native) }, nil, variant)
+	return status, err
 }
 
 func goStatus(native *C.waveplan_Status) Status {
