@@ -70,24 +70,22 @@ func (c *Campaign) CheckIn(car string, now time.Time) (Decision, error) {
 	if err != nil {
 		return Decision{}, err
 	}
-	var decision Decision
 	var result C.waveplan_AnswerOrProblem
-	err = fetch(c, reply{&result.kind, result.anon0[:]}, func() callEnd {
+	answer, err := fetch[C.waveplan_Answer](c, reply{&result.kind, result.anon0[:]}, func() callEnd {
 		return C.waveplan_try_Campaign_check_in(c.heap, c.handle, str(car), at, &result)
-	}, func(answer *C.waveplan_Answer) { decision = answerDecision(answer) }, nil, car)
-	return decision, err
-}
-
-func answerDecision(answer *C.waveplan_Answer) Decision {
+	}, car)
+	if err != nil {
+		return Decision{}, err
+	}
 	if answer.kind != C.waveplan_Answer_offer {
-		return Decision{Kind: Defer, Reason: deferrals[answer.anon0[0]]}
+		return Decision{Kind: Defer, Reason: deferrals[answer.anon0[0]]}, nil
 	}
 	offer := member[C.waveplan_Offer](answer.anon0[:])
 	decision := Decision{Kind: Offer, Offer: int(offer.number)}
 	if offer.ends_at.is_some {
 		decision.CanLapse, decision.EndsAt = true, goTime(offer.ends_at.value)
 	}
-	return decision
+	return decision, nil
 }
 
 // ReportInstall records what became of an offer, and returns Halt or None.

@@ -56,7 +56,7 @@ func (c *Campaign) Car(car string, now time.Time) (Entry, error) {
 	}
 	var entry Entry
 	var result C.waveplan_EntryOrProblem
-	err = fetch(c, reply{&result.kind, result.anon0[:]}, func() callEnd {
+	err = consume(c, reply{&result.kind, result.anon0[:]}, func() callEnd {
 		return C.waveplan_try_Campaign_entry(c.heap, c.handle, str(car), at, &result)
 	}, func(native *C.waveplan_Entry) { entry = goEntry(native) }, dropEntry, car)
 	return entry, err
@@ -90,7 +90,7 @@ func (c *Campaign) entries(variant string, selection C.waveplan_Selection, now t
 	}
 	var entries []Entry
 	var result C.waveplan_EntryListOrProblem
-	err = fetch(c, reply{&result.kind, result.anon0[:]}, func() callEnd {
+	err = consume(c, reply{&result.kind, result.anon0[:]}, func() callEnd {
 		return C.waveplan_try_Campaign_entries(c.heap, c.handle, str(variant), &selection, at, &result)
 	}, func(list *C.waveplan_EntryList) { entries = goEntries(list) }, dropEntries, variant)
 	return entries, err

@@ -95,40 +95,46 @@ type reply struct {
 func (r reply) isRefusal() bool { return *r.kind != C.waveplan_NothingOrProblem_ok }
 
 // fetch is call for an export that may be refused, and that f makes fill in the reply. It returns the
-// refusal, or else passes the value to read. If that value owns memory, drop has to free it.
-func fetch[Value any](
+// value or the refusal. Nothing frees the value, so for one that owns memory, use consume.
+func fetch[Value any](c *Campaign, r reply, f func() callEnd, texts ...string) (*Value, error) {
+	if err := c.call(f, texts...); err != nil {
+		return nil, err
+	}
+	if r.isRefusal() {
+		return nil, problems[r.union[0]]
+	}
+	return member[Value](r.union), nil
+}
+
+// consume is fetch for a value that owns memory. It passes that to read and then to drop, before
+// the campaign is unlocked.
+func consume[Value any](
 	c *Campaign, r reply, f func() callEnd,
 	read func(*Value), drop func(*C.waveplan_Heap, *Value) callEnd, texts ...string,
 ) error {
-	err := c.call(func() callEnd {
+	_, err := fetch[Value](c, r, func() callEnd {
 		if end := f(); end != C.waveplan_RETURNED || r.isRefusal() {
 			return end
 		}
 		value := member[Value](r.union)
 		read(value)
-		if drop == nil {
-			return C.waveplan_RETURNED
-		}
 		return drop(c.heap, value)
 	}, texts...)
-	if err == nil && r.isRefusal() {
-		return problems[r.union[0]]
-	}
 	return err
 }
 
 // change is fetch for an export that returns nothing.
 func (c *Campaign) change(f func(*C.waveplan_NothingOrProblem) callEnd, texts ...string) error {
 	var result C.waveplan_NothingOrProblem
-	return fetch(c, reply{&result.kind, result.anon0[:]}, func() callEnd { return f(&result) },
-		func(*struct{}) {}, nil, texts...)
+	_, err := fetch[struct{}](c, reply{&result.kind, result.anon0[:]}, func() callEnd { return f(&result) }, texts...)
+	return err
 }
 
-// mayHalt is fetch for an export that may return a halt.
+// mayHalt is consume for an export that may return a halt.
 func (c *Campaign) mayHalt(f func(*C.waveplan_HaltOrNoneOrProblem) callEnd, texts ...string) (Decision, error) {
 	var decision Decision
 	var result C.waveplan_HaltOrNoneOrProblem
-	err := fetch(c, reply{&result.kind, result.anon0[:]}, func() callEnd {
+	err := consume(c, reply{&result.kind, result.anon0[:]}, func() callEnd {
 		return f(&result)
 	}, func(halt *C.waveplan_HaltOrNone) {
 		if halt.is_some {
@@ -161,7 +167,7 @@ func haltDecision(halt *C.waveplan_Halt) Decision {
 	return Decision{Kind: Halt, Variant: goText(halt.variant), Halt: int(halt.number), Reason: causes[halt.cause]}
 }
 
-// These are for fetch, since cgo can't pass a C function as a value.
+// These are for consume, since cgo can't pass a C function as a value.
 
 func dropHalt(heap *C.waveplan_Heap, halt *C.waveplan_Halt) callEnd {
 	return C.waveplan_try_drop_Halt(heap, halt)

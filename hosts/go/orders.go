@@ -38,7 +38,7 @@ func (c *Campaign) Halt(variant, person string, now time.Time) (Decision, error)
 	}
 	var decision Decision
 	var result C.waveplan_HaltOrProblem
-	err = fetch(c, reply{&result.kind, result.anon0[:]}, func() callEnd {
+	err = consume(c, reply{&result.kind, result.anon0[:]}, func() callEnd {
 		return C.waveplan_try_Campaign_halt(c.heap, c.handle, str(variant), str(person), at, &result)
 	}, func(halt *C.waveplan_Halt) { decision = haltDecision(halt) }, dropHalt, variant, person)
 	return decision, err

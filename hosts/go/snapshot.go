@@ -32,12 +32,13 @@ func Load(snapshot []byte) (*Campaign, error) {
 	input := C.waveplan_Bytes{data: (*C.uint8_t)(unsafe.SliceData(snapshot)), size: C.size_t(len(snapshot))}
 	var result C.waveplan_CampaignOrProblem
 	// The campaign is kept and not dropped. Close frees it with its heap.
-	err := fetch(c, reply{&result.kind, result.anon0[:]}, func() callEnd {
+	loaded, err := fetch[C.waveplan_Campaign](c, reply{&result.kind, result.anon0[:]}, func() callEnd {
 		return C.waveplan_try_Campaign_load(c.heap, input, &result)
-	}, func(loaded *C.waveplan_Campaign) { *c.handle = *loaded }, nil)
+	})
 	if err != nil {
 		c.Close()
 		return nil, err
 	}
+	*c.handle = *loaded
 	return c, nil
 }

@@ -52,12 +52,14 @@ func (c *Campaign) Status(variant string, now time.Time) (Status, error) {
 	if err != nil {
 		return Status{}, err
 	}
-	var status Status
 	var result C.waveplan_StatusOrProblem
-	err = fetch(c, reply{&result.kind, result.anon0[:]}, func() callEnd {
+	native, err := fetch[C.waveplan_Status](c, reply{&result.kind, result.anon0[:]}, func() callEnd {
 		return C.waveplan_try_Campaign_status(c.heap, c.handle, str(variant), at, &result)
-	}, func(native *C.waveplan_Status) { status = goStatus(native) }, nil, variant)
-	return status, err
+	}, variant)
+	if err != nil {
+		return Status{}, err
+	}
+	return goStatus(native), nil
 }
 
 func goStatus(native *C.waveplan_Status) Status {
