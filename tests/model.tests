@@ -1,5 +1,5 @@
-// A plain model of one variant, which is written from NOTES.md and shares no logic with the
-// library. It keeps histories where the library keeps totals. Times are whole hours.
+// A plain model of one variant, which is written from README.md and NOTES.md, and shares no
+// logic with the library. It keeps histories where the library keeps totals. Times are whole hours.
 
 import /core/car { Outcome, Standing }
 import /core/condition { Health }
