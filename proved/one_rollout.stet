@@ -13,7 +13,6 @@ pub fn asks_with_a_critical_fault(take rollout: Rollout, at: Size, events: [Even
 
   var is_critical = false, held: Int? = none
   for event in events {
-    invariant at < rollout.cars.size
     invariant if is_critical { rollout.cars[at].condition.is_critical() }
     invariant if rollout.cars[at].offers.wave is not none
         and rollout.cars[at].installs.latest is :untried | :retrying {
